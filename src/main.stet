@@ -1,0 +1,48 @@
+// Watches the dust in each zone of a demolition site. README.md has the protocols.
+import cli
+import net
+import system
+import tasks
+import server/config
+import server/listener
+import server/state_machine
+import ./intake
+import ./state { Engine, State }
+import ./talk
+
+data Options is cli.Cli {
+  data: cli.File,         // the folder that holds the history
+  monitors: net.Address,  // where monitors send readings, over UDP
+  listen: net.Address,    // where supervisors connect, over TCP
+}
+
+fn serve(options: Options) {
+  socket = net.listen_udp(options.monitors.host, options.monitors.port)
+  has_listened = listener.serve(
+    options.listen.host,
+    options.listen.port,
+    talk.options,
+    port => Console.line("listening on {options.listen.line_with_port(port)}"),
+    connection => talk.handle_connection(edit connection),
+    talk.send_goodbye,
+    background: () => intake.run(socket),
+  )
+  if not has_listened { fail config.exit_error(1, "can't listen for supervisors") }
+}
+
+// The exit code is 2 for a bad setting, 3 if the data is in use, 4 if it's damaged, and 1 for any
+// other failure.
+fn main() {
+  system.private_file_modes()  // so that this machine's other users can't read what it saves
+  options = cli.read<Options>("dust")
+  with Engine = state_machine.new() {
+    state_machine.run(
+      Engine,
+      "{options.data.path()}/state",
+      State.new,
+      execute: State.execute,
+      look_up: State.look_up,
+      serve: () => serve(options),
+    )
+  }
+}
