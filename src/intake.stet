@@ -3,23 +3,48 @@ import logging
 import net
 import tasks
 import server/state_machine
-import ./readings
-import ./state { Command, Engine, Query }
+import ./engine { Command, Engine, Query }
+import ./readings { Second }
+import ./site { Site }
 
 const max_datagram_size = 512
 const max_batch_size = 1_000
 
+// One reading from far in the future would make all of its monitor's true ones look late.
+const max_seconds_ahead = 60
+const max_seconds_behind = 24 * 3_600
+
+const warning_interval = 1m
+
+type Fault = malformed | unknown_monitor | ahead_of_clock | behind_clock | not_saved
+data Dropped { fault: Fault, detail: Text = "" }
+
+fn admit(datagram: [u8], site: Site, now: Second) -> Command fails Dropped {
+  reading = readings.parse(datagram) else fail Dropped { fault: :malformed }
+  detail = reading.monitor
+  zone = site.zone_of(reading.monitor) else fail Dropped { fault: :unknown_monitor, detail }
+  if reading.time - now > max_seconds_ahead { fail Dropped { fault: :ahead_of_clock, detail } }
+  if now - reading.time > max_seconds_behind { fail Dropped { fault: :behind_clock, detail } }
+  :record(zone, reading)
+}
+
 // Runs until it's canceled. Each batch shares one wait for the disk.
-pub fn run(socket: net.Socket) {
+pub fn run(socket: net.Socket, site: Site) {
+  var warnings = Warnings {}
   while not tasks.is_canceled() {
     var calls = List<state_machine.Call<Command, Query>>()
     for datagram in receive_batch(socket) {
-      reading = readings.parse(datagram) else continue
-      calls.push(:execute(:record(reading)))
+      command = admit(datagram, site, readings.now()) catch dropped {
+        warnings.log(dropped)
+        continue
+      }
+
+      calls.push(:execute(command))
     }
 
+    if calls.is_empty() { continue }
     for reply in state_machine.call_all(Engine, calls) {
-      if reply is :failed(e) { logging.error("can't save a reading", [("error", "{e}")]) }
+      if reply is :failed(e) { warnings.log(Dropped { fault: :not_saved, detail: "{e}" }) }
     }
   }
 }
@@ -41,4 +66,14 @@ fn receive_batch(socket: net.Socket) -> List<List<u8>> {
   }
 
   batch
+}
+
+// Each kind of fault is logged once in a while, so that a broken monitor can't flood the log.
+type Warnings { logged_at: Map<Fault, MonotonicTime> = Map() }
+
+fn Warnings.log(edit self, dropped: Dropped) {
+  now = Clock.monotonic()
+  if @logged_at.get(dropped.fault) is some(last) and now - last < warning_interval { return }
+  @logged_at[dropped.fault] = now
+  logging.warn("reading dropped", [("why", "{dropped.fault.name}"), ("detail", "{dropped.detail}")])
 }

@@ -6,26 +6,29 @@ import tasks
 import server/config
 import server/listener
 import server/state_machine
+import ./engine { Engine }
 import ./intake
-import ./state { Engine, State }
+import ./site { Site }
+import ./state { State }
 import ./talk
 
 data Options is cli.Cli {
+  site: cli.File,         // the site file, in JSON
   data: cli.File,         // the folder that holds the history
   monitors: net.Address,  // where monitors send readings, over UDP
   listen: net.Address,    // where supervisors connect, over TCP
 }
 
-fn serve(options: Options) {
+fn serve(options: Options, site: Site) {
   socket = net.listen_udp(options.monitors.host, options.monitors.port)
   has_listened = listener.serve(
     options.listen.host,
     options.listen.port,
     talk.options,
     port => Console.line("listening on {options.listen.line_with_port(port)}"),
-    connection => talk.handle_connection(edit connection),
+    connection => talk.handle_connection(edit connection, site),
     talk.send_goodbye,
-    background: () => intake.run(socket),
+    background: () => intake.run(socket, site),
   )
   if not has_listened { fail config.exit_error(1, "can't listen for supervisors") }
 }
@@ -35,14 +38,16 @@ fn serve(options: Options) {
 fn main() {
   system.private_file_modes()  // so that this machine's other users can't read what it saves
   options = cli.read<Options>("dust")
+  this_site = site.load(options.site.path())
   with Engine = state_machine.new() {
     state_machine.run(
       Engine,
       "{options.data.path()}/state",
       State.new,
-      execute: State.execute,
-      look_up: State.look_up,
-      serve: () => serve(options),
+      execute: engine.execute,
+      look_up: engine.look_up,
+      serve: () => serve(options, this_site),
+      precheck: engine.precheck,
     )
   }
 }

@@ -1,15 +1,22 @@
 // These tests run the real main on a simulated network, disk and clock. The clock starts on
 // 2027-03-01, just after 09:00 UTC.
-import server/scenarios { checkpoint, kill, send_sigterm, start, udp_connect_to, write_bytes }
+import server/scenarios {
+  checkpoint, kill, send_sigterm, start, udp_connect_to, write_bytes, write_file,
+}
 
 with scenarios
 
 const nine_o_clock = 1_803_891_600
 
+const flags = "--site site.json --data data --monitors 127.0.0.1:8091 --listen 127.0.0.1:8090"
+
+fn site_file(zones: Str) -> Text { `{"zones":` + zones + "}" }
+
 fn with_server(scenario: fn()) {
   scenarios.run(
     main,
-    settings: ["--data", "data", "--monitors", "127.0.0.1:8091", "--listen", "127.0.0.1:8090"],
+    settings: flags.words().list(),
+    files: [("site.json", site_file(`{"north":["n1","n2"],"south":["s1"]}`))],
     () => {
       udp_connect_to("monitors", 8091)
       scenario()
@@ -41,7 +48,42 @@ test "repeated, late and malformed readings change nothing, even after a restart
     send_datagram("n1 {nine_o_clock} 9")
     send_datagram("n1 {nine_o_clock - 1} 9")
     send_datagram("n1 {nine_o_clock + 1} lots")
-    expect ask("MONITORS") == "OK 1\nn1 time=2027-03-01T09:00:00Z level=0.02\n"
+    expect ask("MONITORS") == """
+      OK 3
+      n1 zone=north time=2027-03-01T09:00:00Z level=0.02
+      n2 zone=north time=none level=none
+      s1 zone=south time=none level=none
+
+      """
+  })
+}
+
+test "a reading with a wild time is dropped, and doesn't shut out its monitor's true ones" {
+  with_server(() => {
+    since = checkpoint()
+    send_datagram("n1 {nine_o_clock + 61} 9")
+    send_datagram("n1 {nine_o_clock + 99_000_000} 9")
+    send_datagram("n2 {nine_o_clock - 86_401} 9")
+    send_datagram("stranger {nine_o_clock} 9")
+    send_datagram("n1 {nine_o_clock} 0.02")
+    expect ask("MONITORS").contains("level=0.02\nn2 zone=north time=none")
+
+    warnings = since.log_lines().filter(line => line.contains("reading dropped"))
+    expect warnings.size == 3
+    expect warnings[0].contains("ahead_of_clock") and warnings[2].contains("stranger")
+  })
+}
+
+test "a monitor that has been moved can't repeat a reading in its new zone" {
+  with_server(() => {
+    send_datagram("n2 {nine_o_clock} 0.02")
+    send_sigterm()
+    write_file("site.json", site_file(`{"north":["n1"],"south":["n2"]}`))
+    start([])
+    send_datagram("n2 {nine_o_clock} 0.02")
+    expect ask("MONITORS").contains("n2 zone=south time=none")
+    send_datagram("n2 {nine_o_clock + 1} 0.03")
+    expect ask("MONITORS").contains("n2 zone=south time=2027-03-01T09:00:01Z level=0.03")
   })
 }
 
@@ -54,7 +96,7 @@ test "a line that isn't a request closes the connection" {
 
 test "a shutdown doesn't wait for an idle client" {
   with_server(() => {
-    expect send("a", "MONITORS\n") == "OK 0\n"
+    expect send("a", "MONITORS\n").starts_with("OK 3\n")
     since = checkpoint()
     send_sigterm()
     expect since.exit_codes() == [0] and checkpoint().at - since.at < 1000

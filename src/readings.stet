@@ -11,6 +11,10 @@ fn is_name(text: Str) -> Bool {
 // A time, in whole seconds since 1970.
 pub type Second = Int where 0 <= it <= 253_402_300_799
 
+pub fn now() -> Second {
+  Second.of(Clock.now().seconds()) else panic("the clock isn't set")
+}
+
 pub fn format_time(second: Second) -> Text {
   zone.format("%Y-%m-%dT%H:%M:%SZ", Moment.from_seconds(second))
 }

@@ -1,44 +1,27 @@
-// Everything that's saved, and the commands that change it. A restart runs the logged commands
-// again, so each command carries all that it depends on.
+// Everything that's saved, and the rules that span zones. Nothing here waits or reads a clock.
 import bytes { Bytes }
-import server/state_machine
 import ./readings { Name, Reading }
-import ./tracks { Sample, Track }
+import ./zones { Zone }
 
-pub shared port Engine = state_machine.Machine<State, Command, Query, Answer, Refusal, Lines>
-
-pub type State { tracks: Map<Name, Track> = Map() }
+pub type State { pub readonly zones: Map<Name, Zone> = Map() }
 pub State is Bytes
 
-pub type Command = record(Reading)
-pub Command is Bytes
-
-pub type Answer = done
 pub type Refusal = stale
-pub type Query = monitors
-pub type Lines = List<Text>
 
 pub fn State.new() -> State { State {} }
 
-pub fn State.execute(edit self, command: Command) -> Answer fails Refusal {
-  match command {
-    :record(reading) => @record(reading)
-  }
-
-  :done
+// Every zone is asked, since the monitor may have been moved.
+pub fn State.is_stale(self, reading: Reading) -> Bool {
+  @zones.any((_, zone) => zone.has_reached(reading.monitor, reading.time))
 }
 
-fn State.record(edit self, reading: Reading) fails Refusal {
-  if @tracks.get(reading.monitor) is some(known) and known.has_reached(reading.time) { fail :stale }
-  edit track = @tracks.get_or_insert(reading.monitor, Track.new())
-  track.add(Sample { time: reading.time, level: reading.level })
-}
+pub fn State.record(edit self, zone_name: Name, reading: Reading) fails Refusal {
+  // A reading that repeats its monitor's time, or comes after a later one, changes nothing. Any
+  // other is accepted, and can't be accepted again.
+  claim fails == (any _, zone in old @zones { zone.has_reached(reading.monitor, reading.time) })
+  claim if fails { identical(self, old self) }
+  claim @is_stale(reading)
 
-pub fn State.look_up(self, query: Query) -> Lines {
-  match query {
-    :monitors => @tracks.filter_map((monitor, track) => {
-      latest = try track.samples.last()
-      "{monitor} time={readings.format_time(latest.time)} level={readings.format_level(latest.level)}"
-    })
-  }
+  if @is_stale(reading) { fail :stale }
+  @zones.get_or_insert(zone_name, Zone.new()).record(reading)
 }

@@ -2,8 +2,9 @@
 import logging
 import net
 import server/listener
-import server/state_machine
-import ./state { Engine }
+import ./engine
+import ./readings { format_level, format_time }
+import ./site { Site }
 
 const max_line_size = 1_024
 
@@ -23,14 +24,14 @@ fn parse_request(line: [u8]) -> Request? {
   }
 }
 
-pub fn handle_connection(edit connection: listener.Connection) {
+pub fn handle_connection(edit connection: listener.Connection, site: Site) {
   loop {
     connection.mark_idle()  // A shutdown doesn't wait for a connection that is between requests.
     line = connection.read_line(max_line_size)
 
     // A bad line closes the connection, since the client may be speaking some other protocol.
     request = parse_request(line) else return connection.send("ERR bad_request\n")
-    reply = respond(request) catch e {
+    reply = respond(request, site) catch e {
       logging.error("can't answer a supervisor", [("error", "{e}")])
       "ERR unavailable\n"
     }
@@ -39,10 +40,27 @@ pub fn handle_connection(edit connection: listener.Connection) {
   }
 }
 
-fn respond(request: Request) -> Text {
+fn respond(request: Request, site: Site) -> Text {
   match request {
-    :monitors => listing(state_machine.look_up(Engine, :monitors))
+    :monitors => listing(monitor_lines(site))
   }
+}
+
+fn monitor_lines(site: Site) -> List<Text> {
+  var lines = List<Text>()
+  for zone, monitors in site.zones {
+    for monitor in monitors {
+      latest = if engine.latest_sample(zone, monitor) is some(sample) {
+        "time={format_time(sample.time)} level={format_level(sample.level)}"
+      } else {
+        "time=none level=none"
+      }
+
+      lines.push("{monitor} zone={zone} {latest}")
+    }
+  }
+
+  lines
 }
 
 fn listing(lines: [Text]) -> Text { "OK {lines.size}\n" + lines.map(line => "{line}\n").join("") }
