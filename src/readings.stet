@@ -11,6 +11,9 @@ fn is_name(text: Str) -> Bool {
 // A time, in whole seconds since 1970.
 pub type Second = Int where 0 <= it <= 253_402_300_799
 
+// A length of time, in seconds.
+pub type Span = Int where 1 <= it <= 86_400
+
 pub fn now() -> Second {
   Second.of(Clock.now().seconds()) else panic("the clock isn't set")
 }

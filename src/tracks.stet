@@ -1,6 +1,6 @@
 // One monitor's readings, in order of time.
 import bytes { Bytes }
-import ./readings { Level, Second }
+import ./readings { Level, Second, Span }
 
 pub data Sample { time: Second, level: Level }
 
@@ -23,4 +23,33 @@ pub fn Track.add(edit self, sample: Sample) {
   claim @samples == old @samples + [sample]
 
   @samples.push(sample)
+}
+
+// A reading stands from its own second until the next reading, but for `hold` seconds at most.
+pub spec fn Track.level_at(self, second: Int, hold: Int) -> Level? {
+  sample = try @samples.last_where(each => each.time <= second)
+  if second < sample.time + hold { sample.level } else { none }
+}
+
+// Returns the monitor's level in each second of `from..to`, or none where it's missing.
+pub fn Track.levels(self, from: Second, to: Second, hold: Span) -> List<Level?> {
+  require from <= to
+  claim result.size == to - from
+  claim every i in 0..result.size { result[i] == @level_at(from + i, hold) }
+
+  var levels = List<Level?>()
+  levels.reserve(to - from)
+  var begun = @samples.partition_point(sample => sample.time < from)
+  for second in from..to {
+    invariant 0 <= begun <= @samples.size
+    invariant every k in 0..@samples.size { (k < begun) == (@samples[k].time < second) }
+    invariant levels.size == second - from
+    invariant every i in 0..levels.size { levels[i] == @level_at(from + i, hold) }
+
+    if begun < @samples.size and @samples[begun].time == second { begun += 1 }
+    is_held = begun > 0 and second < @samples[begun - 1].time + hold
+    levels.push(if is_held { @samples[begun - 1].level } else { none })
+  }
+
+  levels
 }

@@ -1,6 +1,6 @@
 // One zone of the site.
 import bytes { Bytes }
-import ./readings { Name, Reading, Second }
+import ./readings { Level, Name, Reading, Second, Span }
 import ./tracks { Sample, Track }
 
 // If a monitor is moved, its earlier readings stay in the zone where they were taken.
@@ -23,4 +23,43 @@ pub fn Zone.record(edit self, reading: Reading) {
 
   edit track = @tracks.get_or_insert(reading.monitor, Track.new())
   track.add(Sample { time: reading.time, level: reading.level })
+}
+
+// Returns one level for each second of `from..to`, however many monitors there are.
+pub fn Zone.levels(self, from: Second, to: Second, hold: Span) -> List<Level?> {
+  require from <= to
+  claim result.size == to - from
+
+  // A clean monitor can't hide a dusty one, and a second is missing only if every monitor missed
+  // it.
+  claim every i in 0..result.size {
+    every _, track in @tracks { is_at_least(result[i], track.level_at(from + i, hold)) }
+  }
+
+  // A level is never made up.
+  claim every i in 0..result.size {
+    result[i] is none or any _, track in @tracks { track.level_at(from + i, hold) == result[i] }
+  }
+
+  var levels = List<Level?>.filled(to - from, none)
+  for _, track in @tracks { raise(edit levels, track.levels(from, to, hold)) }
+
+  levels
+}
+
+spec fn is_at_least(level: Level?, other: Level?) -> Bool {
+  other is none or (level is some(high) and other is some(low) and high >= low)
+}
+
+fn raise(edit levels: [Level?], others: [Level?]) {
+  require levels.size == others.size
+  claim every i in 0..levels.size {
+    is_at_least(levels[i], others[i]) and is_at_least(levels[i], (old levels)[i])
+  }
+
+  claim every i in 0..levels.size { levels[i] == others[i] or levels[i] == (old levels)[i] }
+
+  for i, other in others {
+    if other is some(level) and level >= (levels[i] else level) { levels[i] = level }
+  }
 }
