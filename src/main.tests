@@ -10,7 +10,9 @@ const nine_o_clock = 1_803_891_600
 
 const flags = "--site site.json --data data --monitors 127.0.0.1:8091 --listen 127.0.0.1:8090"
 
-fn site_file(zones: Str) -> Text { `{"zones":` + zones + "}" }
+fn site_file(zones: Str) -> Text {
+  `{"time_zone":"UTC","shifts":[{"start":"09:00","end":"17:00"}],"zones":` + zones + "}"
+}
 
 fn with_server(scenario: fn()) {
   scenarios.run(

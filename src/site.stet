@@ -1,18 +1,38 @@
 // The site file, which the operator writes.
 import json { Json }
 import settings
+import tzdata
 import server/config
 import ./readings { Name }
+import ./shifts { Hours, Schedule }
 
 data SiteFile is Json {
+  time_zone: Text,
+  shifts: List<Hours>,
   zones: Map<Name, List<Name>>,  // each zone's monitors
 }
 
-pub type Site { pub readonly zones: Map<Name, List<Name>>, zone_by_monitor: Map<Name, Name> }
+pub type Site {
+  pub readonly schedule: Schedule,
+  pub readonly zones: Map<Name, List<Name>>,
+  zone_by_monitor: Map<Name, Name>,
+}
 
 pub fn load(path: Path) -> Site { check(settings.json_file<SiteFile>(path)) }
 
 fn check(file: SiteFile) -> Site {
+  Site { schedule: schedule_of(file), zones: file.zones, zone_by_monitor: index_monitors(file) }
+}
+
+fn schedule_of(file: SiteFile) -> Schedule {
+  time_zone =
+    tzdata.load(file.time_zone) else fail config.invalid("--site", "its time zone is unknown")
+  if file.shifts.is_empty() { fail config.invalid("--site", "it has no shifts") }
+  if shifts.has_overlap(file.shifts) { fail config.invalid("--site", "its shifts overlap") }
+  Schedule { time_zone, shifts: file.shifts }
+}
+
+fn index_monitors(file: SiteFile) -> Map<Name, Name> {
   if file.zones.is_empty() { fail config.invalid("--site", "it has no zones") }
   var zone_by_monitor = Map<Name, Name>()
   for zone, monitors in file.zones {
@@ -26,7 +46,7 @@ fn check(file: SiteFile) -> Site {
     }
   }
 
-  Site { zones: file.zones, zone_by_monitor }
+  zone_by_monitor
 }
 
 pub fn Site.zone_of(self, monitor: Name) -> Name? { @zone_by_monitor.get(monitor) }

@@ -1,13 +1,23 @@
-fn read(zones: Str) -> Site { check(json.decode<SiteFile>(`{"zones":` + zones + "}")) }
+const good_file = `{"time_zone":"UTC","shifts":[{"start":"07:00","end":"15:00"}],`
+  + `"zones":{"north":["n1","n2"],"south":["s1"]}}`
+
+fn read(text: Str) -> Site { check(json.decode<SiteFile>(text)) }
 
 test "each monitor belongs to its zone" {
-  site = read(`{"north":["n1","n2"],"south":["s1"]}`)
+  site = read(good_file)
   expect site.zone_of("n2") == "north" and site.zone_of("s1") == "south"
   expect site.zone_of("north") is none
 }
 
-test "a site needs zones, each with monitors of its own" {
-  expect read(
-    each(`{}`, `{"north":[]}`, `{"north":["n1"],"south":["n1"]}`, `{"a b":["n1"]}`)
-  ) fails _
+test "a site file with a mistake is refused" {
+  (good, bad) = each(
+    (`{"north":["n1","n2"],"south":["s1"]}`, `{}`),
+    (`["s1"]`, `[]`),
+    ("s1", "n1"),
+    ("south", "far south"),
+    ("UTC", "Mars/Olympus"),
+    (`{"start":"07:00","end":"15:00"}`, ""),
+    (`"15:00"}`, `"15:00"},{"start":"14:00","end":"22:00"}`),
+  )
+  expect read(good_file.replace(good, bad)) fails _
 }

@@ -1,0 +1,49 @@
+import tzdata
+
+// Reads hours such as "07:00-15:00 15:00-23:00".
+fn hours_of(text: Str) -> List<Hours> {
+  text.words().map(word => Hours {
+    start: time.TimeOfDay.parse(word[..5]) else panic("a bad start"),
+    end: time.TimeOfDay.parse(word[6..]) else panic("a bad end"),
+  })
+}
+
+fn london(hours: Str) -> Schedule {
+  Schedule {
+    time_zone: tzdata.load("Europe/London") else panic("no London"),
+    shifts: hours_of(hours),
+  }
+}
+
+fn utc(text: Str) -> Second { (time.parse("{text}Z") else panic("a bad time")).seconds() }
+
+fn shift(start: Str, end: Str) -> Shift { Shift { start: utc(start), end: utc(end) } }
+
+test "a shift includes its start and not its end, by local time" {
+  schedule = london("07:00-15:00")
+  expected = shift("2027-07-01T06:00:00", "2027-07-01T14:00:00")
+  expect schedule.shift_at(each(expected.start, expected.end - 1)) == expected
+  expect schedule.shift_at(each(expected.start - 1, expected.end)) is none
+}
+
+test "a night shift runs past midnight" {
+  now = utc(each("2027-01-07T23:00:00", "2027-01-08T05:59:59"))
+  expect london("22:00-06:00").shift_at(now) == shift("2027-01-07T22:00:00", "2027-01-08T06:00:00")
+}
+
+test "shifts around the clock leave no gap when the clocks change" {
+  schedule =
+    london(each("01:30-09:30 09:30-17:30 17:30-01:30", "06:00-18:00 18:00-06:00", "01:00-01:00"))
+  var now = utc(each("2027-03-26T12:00:00", "2027-10-29T12:00:00"))
+  for _ in 0..9 {
+    current = schedule.shift_at(now) else panic("a gap")
+    expect schedule.shift_at(current.end - 1) == current
+    expect schedule.shift_at(current.end)?.start == current.end
+    now = current.end
+  }
+}
+
+expect not has_overlap(hours_of("06:00-14:00 14:00-22:00 22:00-06:00"))
+expect has_overlap(hours_of("06:00-14:00 13:59-22:00"))
+expect has_overlap(hours_of("06:00-14:00 22:00-06:01"))
+expect has_overlap(hours_of("06:00-14:00 06:00-07:00"))
