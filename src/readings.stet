@@ -25,7 +25,8 @@ pub fn format_time(second: Second) -> Text {
 pub type Concentration = Decimal(6)  // in mg/m³
 
 // What a monitor can report. The top of the range is far beyond any instrument's.
-pub type Level = Concentration where 0 <= it <= 100_000
+pub const max_level: Concentration = 100_000
+pub type Level = Concentration where 0 <= it <= max_level
 
 pub fn format_level(level: Concentration) -> Text { level.text().without_trailing_zeros() }
 
