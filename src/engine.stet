@@ -2,9 +2,11 @@
 // each command carries all that it depends on.
 import bytes { Bytes }
 import server/state_machine
+import ./exposure { Outlook }
 import ./readings { Name, Reading }
 import ./state { Refusal, State }
 import ./tracks { Sample }
+import ./zones { Conditions, Zone }
 
 pub shared port Engine = state_machine.Machine<State, Command, Query, Answer, Refusal, View>
 
@@ -28,17 +30,27 @@ pub fn precheck(state: State, command: Command) fails Refusal {
   }
 }
 
-// Each query is answered by the view of the same name.
-pub type Query = latest(zone: Name, monitor: Name)
-pub type View = latest(Sample?)
+pub type Query = latest(zone: Name, monitor: Name) | status(zone: Name, conditions: Conditions)
+pub type View = latest(Sample?) | status(Outlook?)
 
 pub fn look_up(state: State, query: Query) -> View {
   match query {
     :latest(zone, monitor) => :latest(state.zones.get(zone)?.tracks.get(monitor)?.samples.last())
+    :status(name, conditions) => {
+      zone = state.zones.get(name) else return :status(Zone.new().outlook(conditions))
+      :status(zone.outlook(conditions))
+    }
   }
 }
 
 pub fn latest_sample(zone: Name, monitor: Name) -> Sample? {
-  :latest(sample) = state_machine.look_up(Engine, :latest(zone, monitor))
+  :latest(sample) = state_machine.look_up(Engine, :latest(zone, monitor)) else wrong_view()
   sample
 }
+
+pub fn status(zone: Name, conditions: Conditions) -> Outlook? {
+  :status(outlook) = state_machine.look_up(Engine, :status(zone, conditions)) else wrong_view()
+  outlook
+}
+
+fn wrong_view() -> never { panic("a query is answered by the view of the same name") }

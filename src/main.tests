@@ -1,8 +1,9 @@
 // These tests run the real main on a simulated network, disk and clock. The clock starts on
 // 2027-03-01, just after 09:00 UTC.
 import server/scenarios {
-  checkpoint, kill, send_sigterm, start, udp_connect_to, write_bytes, write_file,
+  checkpoint, kill, move_clock, send_sigterm, start, udp_connect_to, write_bytes, write_file,
 }
+import ./readings { Level }
 
 with scenarios
 
@@ -11,7 +12,9 @@ const nine_o_clock = 1_803_891_600
 const flags = "--site site.json --data data --monitors 127.0.0.1:8091 --listen 127.0.0.1:8090"
 
 fn site_file(zones: Str) -> Text {
-  `{"time_zone":"UTC","shifts":[{"start":"09:00","end":"17:00"}],"zones":` + zones + "}"
+  `{"limit":0.05,"time_zone":"UTC","shifts":[{"start":"09:00","end":"17:00"}],"zones":`
+    + zones
+    + "}"
 }
 
 fn with_server(scenario: fn()) {
@@ -33,6 +36,15 @@ fn send(connection: Str, text: Str) -> Text {
 
 fn send_datagram(text: Str) {
   expect write_bytes("monitors", text, 10ms).bytes().is_empty()
+}
+
+// Times are in seconds from the start of the first shift.
+fn report(monitor: Str, at: Int, level: Level) {
+  send_datagram("{monitor} {nine_o_clock + at} {level}")
+}
+
+fn set_clock(at: Int) {
+  move_clock(Duration.from_ms((nine_o_clock + at) * 1_000 - checkpoint().at))
 }
 
 // Sends a request on a new connection, and returns the reply.
@@ -86,6 +98,24 @@ test "a monitor that has been moved can't repeat a reading in its new zone" {
     expect ask("MONITORS").contains("n2 zone=south time=none")
     send_datagram("n2 {nine_o_clock + 1} 0.03")
     expect ask("MONITORS").contains("n2 zone=south time=2027-03-01T09:00:01Z level=0.03")
+  })
+}
+
+test "the status shows each zone's average and projection" {
+  with_server(() => {
+    set_clock(600)
+    report("n1", 0, 0.02)
+    report("n2", 30, 0.04)
+    report("n1", 571, 0.01)
+    expect ask("STATUS") == """
+      OK 2
+      north projection=0.010075 limit=0.05 recent=0.01 average=0.0275 measured=120 missing=481 remaining=28199
+      south projection=none limit=0.05 recent=none average=none measured=0 missing=601 remaining=28199
+
+      """
+
+    set_clock(8 * 3_600)
+    expect ask("STATUS") == "OK 2\nnorth shift=none\nsouth shift=none\n"
   })
 }
 

@@ -3,17 +3,23 @@ import json { Json }
 import settings
 import tzdata
 import server/config
-import ./readings { Name }
+import ./exposure { Rules }
+import ./readings { Level, Name, Second, Span }
 import ./shifts { Hours, Schedule }
+import ./zones { Conditions }
 
 data SiteFile is Json {
+  limit: Level,
+  hold_seconds: Span = 60,
+  recent_seconds: Span = 300,
   time_zone: Text,
   shifts: List<Hours>,
   zones: Map<Name, List<Name>>,  // each zone's monitors
 }
 
 pub type Site {
-  pub readonly schedule: Schedule,
+  rules: Rules,
+  schedule: Schedule,
   pub readonly zones: Map<Name, List<Name>>,
   zone_by_monitor: Map<Name, Name>,
 }
@@ -21,7 +27,18 @@ pub type Site {
 pub fn load(path: Path) -> Site { check(settings.json_file<SiteFile>(path)) }
 
 fn check(file: SiteFile) -> Site {
-  Site { schedule: schedule_of(file), zones: file.zones, zone_by_monitor: index_monitors(file) }
+  rules = Rules {
+    limit: file.limit,
+    hold_seconds: file.hold_seconds,
+    recent_seconds: file.recent_seconds,
+  }
+
+  Site {
+    rules,
+    schedule: schedule_of(file),
+    zones: file.zones,
+    zone_by_monitor: index_monitors(file),
+  }
 }
 
 fn schedule_of(file: SiteFile) -> Schedule {
@@ -50,3 +67,7 @@ fn index_monitors(file: SiteFile) -> Map<Name, Name> {
 }
 
 pub fn Site.zone_of(self, monitor: Name) -> Name? { @zone_by_monitor.get(monitor) }
+
+pub fn Site.conditions(self, now: Second) -> Conditions {
+  Conditions { now, shift: @schedule.shift_at(now), rules: @rules }
+}

@@ -1,4 +1,4 @@
-const good_file = `{"time_zone":"UTC","shifts":[{"start":"07:00","end":"15:00"}],`
+const good_file = `{"limit":0.05,"time_zone":"UTC","shifts":[{"start":"07:00","end":"15:00"}],`
   + `"zones":{"north":["n1","n2"],"south":["s1"]}}`
 
 fn read(text: Str) -> Site { check(json.decode<SiteFile>(text)) }
@@ -14,6 +14,9 @@ test "a site file with a mistake is refused" {
     (`{"north":["n1","n2"],"south":["s1"]}`, `{}`),
     (`["s1"]`, `[]`),
     ("s1", "n1"),
+    ("0.05", "-1"),
+    (`"limit":0.05,`, ""),
+    ("0.05", `0.05,"hold_seconds":0`),
     ("south", "far south"),
     ("UTC", "Mars/Olympus"),
     (`{"start":"07:00","end":"15:00"}`, ""),

@@ -3,7 +3,8 @@ import logging
 import net
 import server/listener
 import ./engine
-import ./readings { format_level, format_time }
+import ./readings
+import ./reports
 import ./site { Site }
 
 const max_line_size = 1_024
@@ -15,11 +16,12 @@ pub const options: listener.Options = listener.Options {
   files_per_connection: 0,
 }
 
-type Request = monitors
+type Request = monitors | status
 
 fn parse_request(line: [u8]) -> Request? {
   match (try line.utf8()).words().list() {
     ["MONITORS"] => :monitors
+    ["STATUS"] => :status
     else => none
   }
 }
@@ -43,6 +45,7 @@ pub fn handle_connection(edit connection: listener.Connection, site: Site) {
 fn respond(request: Request, site: Site) -> Text {
   match request {
     :monitors => listing(monitor_lines(site))
+    :status => listing(status_lines(site))
   }
 }
 
@@ -50,17 +53,17 @@ fn monitor_lines(site: Site) -> List<Text> {
   var lines = List<Text>()
   for zone, monitors in site.zones {
     for monitor in monitors {
-      latest = if engine.latest_sample(zone, monitor) is some(sample) {
-        "time={format_time(sample.time)} level={format_level(sample.level)}"
-      } else {
-        "time=none level=none"
-      }
-
-      lines.push("{monitor} zone={zone} {latest}")
+      lines.push(reports.monitor_line(monitor, zone, engine.latest_sample(zone, monitor)))
     }
   }
 
   lines
+}
+
+fn status_lines(site: Site) -> List<Text> {
+  conditions = site.conditions(readings.now())
+  site.zones.keys()
+    .map(zone => reports.status_line(zone, engine.status(zone, conditions), conditions))
 }
 
 fn listing(lines: [Text]) -> Text { "OK {lines.size}\n" + lines.map(line => "{line}\n").join("") }

@@ -1,7 +1,15 @@
 // One zone of the site.
 import bytes { Bytes }
+import ./exposure { Outlook, Rules }
 import ./readings { Level, Name, Reading, Second, Span }
+import ./shifts { Shift }
 import ./tracks { Sample, Track }
+
+// What a zone is judged by at one moment. `shift` is none between shifts.
+pub data Conditions { now: Second, shift: Shift?, rules: Rules }
+  where if shift is some(current) { current.has(now) }
+
+pub Conditions is Bytes
 
 // If a monitor is moved, its earlier readings stay in the zone where they were taken.
 pub type Zone { pub readonly tracks: Map<Name, Track> = Map() }
@@ -23,6 +31,22 @@ pub fn Zone.record(edit self, reading: Reading) {
 
   edit track = @tracks.get_or_insert(reading.monitor, Track.new())
   track.add(Sample { time: reading.time, level: reading.level })
+}
+
+// The current second counts as past, so a reading takes effect at once. Returns none between
+// shifts.
+pub fn Zone.outlook(self, conditions: Conditions) -> Outlook? {
+  claim (result is none) == (conditions.shift is none)
+
+  // Each second of the shift is measured, missing or still to come, and only one of those.
+  claim if result is some(outlook) and conditions.shift is some(shift) {
+    outlook.so_far.measured + outlook.so_far.missing == conditions.now + 1 - shift.start
+      and outlook.remaining == shift.end - (conditions.now + 1)
+  }
+
+  shift = try conditions.shift
+  levels = @levels(shift.start, conditions.now + 1, conditions.rules.hold_seconds)
+  Outlook.of(levels, shift.end - (conditions.now + 1), conditions.rules.recent_seconds)
 }
 
 // Returns one level for each second of `from..to`, however many monitors there are.

@@ -1,0 +1,27 @@
+// The lines that people are sent. Each begins with its subject, and goes on with `name=value`
+// pairs.
+import ./exposure { Outlook, Tally }
+import ./readings { Concentration, Name, format_level, format_time }
+import ./tracks { Sample }
+import ./zones { Conditions }
+
+fn level_or_none(level: Concentration?) -> Text {
+  if level is some(known) { format_level(known) } else { "none" }
+}
+
+pub fn monitor_line(monitor: Name, zone: Name, latest: Sample?) -> Text {
+  time: Text = if latest is some(sample) { format_time(sample.time) } else { "none" }
+  "{monitor} zone={zone} time={time} level={level_or_none(latest?.level)}"
+}
+
+fn tally_fields(tally: Tally) -> Text {
+  "average={level_or_none(tally.average())} measured={tally.measured} missing={tally.missing}"
+}
+
+pub fn status_line(zone: Name, outlook: Outlook?, conditions: Conditions) -> Text {
+  current = outlook else return "{zone} shift=none"
+  limit = format_level(conditions.rules.limit)
+  "{zone} projection={level_or_none(current.projection())} limit={limit}"
+    + " recent={level_or_none(current.recent)} {tally_fields(current.so_far)}"
+    + " remaining={current.remaining}"
+}
