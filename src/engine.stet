@@ -2,43 +2,46 @@
 // each command carries all that it depends on.
 import bytes { Bytes }
 import server/state_machine
-import ./exposure { Outlook }
+import ./events { Event }
 import ./readings { Name, Reading }
 import ./state { Refusal, State }
 import ./tracks { Sample }
-import ./zones { Conditions, Zone }
+import ./zones { Conditions, Status, Zone }
 
 pub shared port Engine = state_machine.Machine<State, Command, Query, Answer, Refusal, View>
 
-pub type Command = record(zone: Name, reading: Reading)
+pub type Command = record(zone: Name, reading: Reading) | review(zone: Name, conditions: Conditions)
 pub Command is Bytes
 
-pub type Answer = done
+pub type Answer = done | decided(Event)
 
 pub fn execute(edit state: State, command: Command) -> Answer fails Refusal {
   match command {
-    :record(zone, reading) => state.record(zone, reading)
+    :record(zone, reading) => {
+      state.record(zone, reading)
+      :done
+    }
+    :review(zone, conditions) => :decided(state.review(zone, conditions) else return :done)
   }
-
-  :done
 }
 
 // Keeps the commands that would change nothing out of the log.
 pub fn precheck(state: State, command: Command) fails Refusal {
   match command {
     :record(_, reading) => if state.is_stale(reading) { fail :stale }
+    :review(zone, conditions) => if not state.needs_review(zone, conditions) { fail :nothing_due }
   }
 }
 
 pub type Query = latest(zone: Name, monitor: Name) | status(zone: Name, conditions: Conditions)
-pub type View = latest(Sample?) | status(Outlook?)
+pub type View = latest(Sample?) | status(Status)
 
 pub fn look_up(state: State, query: Query) -> View {
   match query {
     :latest(zone, monitor) => :latest(state.zones.get(zone)?.tracks.get(monitor)?.samples.last())
     :status(name, conditions) => {
-      zone = state.zones.get(name) else return :status(Zone.new().outlook(conditions))
-      :status(zone.outlook(conditions))
+      zone = state.zones.get(name) else return :status(Zone.new().status(conditions))
+      :status(zone.status(conditions))
     }
   }
 }
@@ -48,9 +51,9 @@ pub fn latest_sample(zone: Name, monitor: Name) -> Sample? {
   sample
 }
 
-pub fn status(zone: Name, conditions: Conditions) -> Outlook? {
-  :status(outlook) = state_machine.look_up(Engine, :status(zone, conditions)) else wrong_view()
-  outlook
+pub fn status(zone: Name, conditions: Conditions) -> Status {
+  :status(found) = state_machine.look_up(Engine, :status(zone, conditions)) else wrong_view()
+  found
 }
 
 fn wrong_view() -> never { panic("a query is answered by the view of the same name") }

@@ -3,6 +3,7 @@ import cli
 import net
 import system
 import tasks
+import tasks
 import server/config
 import server/listener
 import server/state_machine
@@ -11,6 +12,7 @@ import ./intake
 import ./site { Site }
 import ./state { State }
 import ./talk
+import ./watch
 
 data Options is cli.Cli {
   site: cli.File,         // the site file, in JSON
@@ -28,7 +30,9 @@ fn serve(options: Options, site: Site) {
     port => Console.line("listening on {options.listen.line_with_port(port)}"),
     connection => talk.handle_connection(edit connection, site),
     talk.send_goodbye,
-    background: () => intake.run(socket, site),
+    background: () => {
+      _ = tasks.all(() => intake.run(socket, site), () => watch.run(site))
+    },
   )
   if not has_listened { fail config.exit_error(1, "can't listen for supervisors") }
 }

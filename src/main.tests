@@ -1,7 +1,7 @@
 // These tests run the real main on a simulated network, disk and clock. The clock starts on
 // 2027-03-01, just after 09:00 UTC.
 import server/scenarios {
-  checkpoint, kill, move_clock, send_sigterm, start, udp_connect_to, write_bytes, write_file,
+  checkpoint, kill, move_clock, send_sigterm, start, udp_connect_to, wait, write_bytes, write_file,
 }
 import ./readings { Level }
 
@@ -109,13 +109,50 @@ test "the status shows each zone's average and projection" {
     report("n1", 571, 0.01)
     expect ask("STATUS") == """
       OK 2
-      north projection=0.010075 limit=0.05 recent=0.01 average=0.0275 measured=120 missing=481 remaining=28199
-      south projection=none limit=0.05 recent=none average=none measured=0 missing=601 remaining=28199
+      north work=allowed projection=0.010075 limit=0.05 recent=0.01 average=0.0275 measured=120 missing=481 remaining=28199
+      south work=allowed projection=none limit=0.05 recent=none average=none measured=0 missing=601 remaining=28199
 
       """
 
     set_clock(8 * 3_600)
-    expect ask("STATUS") == "OK 2\nnorth shift=none\nsouth shift=none\n"
+    expect ask("STATUS") == "OK 2\nnorth work=allowed shift=none\nsouth work=allowed shift=none\n"
+  })
+}
+
+test "a zone is stopped once, as soon as its projection crosses the limit" {
+  with_server(() => {
+    since = checkpoint()
+    report("n1", 0, 0.05)
+    wait(5s)
+    expect not since.was_logged("stop work")
+
+    for at in 5..10 {
+      report("n1", at, 0.2)
+      wait(1s)
+      expect since.was_logged("stop work")
+    }
+
+    kill()
+    start([])
+    wait(5s)
+    [notice] =
+      since.log_lines().filter(line => line.contains("stop work"))[..] else panic("not one")
+    expect notice.contains("north") and notice.contains("over the limit 0.05")
+    status = ask("STATUS")
+    expect status.contains("north work=stopped") and status.contains("south work=allowed")
+  })
+}
+
+test "a held reading can take a silent zone over the limit" {
+  with_server(() => {
+    since = checkpoint()
+    set_clock(600)
+    for at in 0..600 by 60 { report("n1", at, 0.04) }
+    report("n1", 600, 0.14)
+    wait(25s)
+    expect not since.was_logged("stop work")
+    wait(10s)
+    expect since.was_logged("stop work")
   })
 }
 

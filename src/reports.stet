@@ -1,9 +1,11 @@
 // The lines that people are sent. Each begins with its subject, and goes on with `name=value`
 // pairs.
-import ./exposure { Outlook, Tally }
+import logging
+import ./events { Event }
+import ./exposure { Tally }
 import ./readings { Concentration, Name, format_level, format_time }
 import ./tracks { Sample }
-import ./zones { Conditions }
+import ./zones { Conditions, Status }
 
 fn level_or_none(level: Concentration?) -> Text {
   if level is some(known) { format_level(known) } else { "none" }
@@ -18,10 +20,22 @@ fn tally_fields(tally: Tally) -> Text {
   "average={level_or_none(tally.average())} measured={tally.measured} missing={tally.missing}"
 }
 
-pub fn status_line(zone: Name, outlook: Outlook?, conditions: Conditions) -> Text {
-  current = outlook else return "{zone} shift=none"
+pub fn status_line(zone: Name, status: Status, conditions: Conditions) -> Text {
+  work = if status.is_stopped { "stopped" } else { "allowed" }
+  current = status.outlook else return "{zone} work={work} shift=none"
   limit = format_level(conditions.rules.limit)
-  "{zone} projection={level_or_none(current.projection())} limit={limit}"
+  "{zone} work={work} projection={level_or_none(current.projection())} limit={limit}"
     + " recent={level_or_none(current.recent)} {tally_fields(current.so_far)}"
     + " remaining={current.remaining}"
+}
+
+pub fn log(event: Event) {
+  match event.decision {
+    :stop(stop) => logging.warn("stop work", [
+      ("number", "{event.number}"),
+      ("zone", "{event.zone}"),
+      ("level", "{format_level(stop.recent)}"),
+      ("reason", "projection {stop.projection} is over the limit {stop.limit}"),
+    ])
+  }
 }

@@ -1,12 +1,18 @@
 // Everything that's saved, and the rules that span zones. Nothing here waits or reads a clock.
 import bytes { Bytes }
-import ./readings { Name, Reading }
-import ./zones { Zone }
+import ./events { Decision, Event }
+import ./readings { Name, Reading, Second }
+import ./zones { Conditions, Zone }
 
-pub type State { pub readonly zones: Map<Name, Zone> = Map() }
+pub type State {
+  pub readonly zones: Map<Name, Zone> = Map(),
+  pub readonly events: List<Event> = [],
+}
+  claim every i, event in @events { event.number == i + 1 }
+
 pub State is Bytes
 
-pub type Refusal = stale
+pub type Refusal = stale | nothing_due
 
 pub fn State.new() -> State { State {} }
 
@@ -24,4 +30,23 @@ pub fn State.record(edit self, zone_name: Name, reading: Reading) fails Refusal 
 
   if @is_stale(reading) { fail :stale }
   @zones.get_or_insert(zone_name, Zone.new()).record(reading)
+}
+
+pub fn State.needs_review(self, name: Name, conditions: Conditions) -> Bool {
+  zone = @zones.get(name) else return true
+  zone.needs_review(conditions)
+}
+
+pub fn State.review(edit self, name: Name, conditions: Conditions) -> Event? {
+  // A notice joins the history, and nothing else in it changes.
+  claim @events == if result is some(event) { old @events + [event] } else { old @events }
+
+  stop = try @zones.get_or_insert(name, Zone.new()).review(conditions)
+  @add_event(name, conditions.now, :stop(stop))
+}
+
+fn State.add_event(edit self, zone: Name, time: Second, decision: Decision) -> Event {
+  event = Event { number: @events.size + 1, zone, time, decision }
+  @events.push(event)
+  event
 }

@@ -1,5 +1,6 @@
 // One zone of the site.
 import bytes { Bytes }
+import ./events { Stop }
 import ./exposure { Outlook, Rules }
 import ./readings { Level, Name, Reading, Second, Span }
 import ./shifts { Shift }
@@ -11,11 +12,22 @@ pub data Conditions { now: Second, shift: Shift?, rules: Rules }
 
 pub Conditions is Bytes
 
-// If a monitor is moved, its earlier readings stay in the zone where they were taken.
-pub type Zone { pub readonly tracks: Map<Name, Track> = Map() }
+pub type Zone {
+  // If a monitor is moved, its earlier readings stay in the zone where they were taken.
+  pub readonly tracks: Map<Name, Track> = Map(),
+  pub readonly is_stopped: Bool = false,
+
+  // The shift whose projection was over the limit at the last review, if it was.
+  pub readonly over_in: Shift? = none,
+}
+  // Work never goes on in a zone that was found to be over the limit.
+  claim @over_in is none or @is_stopped
+
 pub Zone is Bytes
 
 pub fn Zone.new() -> Zone { Zone {} }
+
+// ## Readings
 
 // Whether the monitor has already reported this time or a later one, in this zone.
 pub fn Zone.has_reached(self, monitor: Name, time: Second) -> Bool {
@@ -86,4 +98,50 @@ fn raise(edit levels: [Level?], others: [Level?]) {
   for i, other in others {
     if other is some(level) and level >= (levels[i] else level) { levels[i] = level }
   }
+}
+
+// ## Stopping work
+
+pub data Status { is_stopped: Bool, outlook: Outlook? }
+
+pub fn Zone.status(self, conditions: Conditions) -> Status {
+  Status { is_stopped: @is_stopped, outlook: @outlook(conditions) }
+}
+
+pub fn Zone.is_over(self, conditions: Conditions) -> Bool {
+  @outlook(conditions) is some(outlook) and outlook.is_over(conditions.rules.limit)
+}
+
+// Whether `review` has anything to do.
+pub fn Zone.needs_review(self, conditions: Conditions) -> Bool {
+  @over_in != if @is_over(conditions) { conditions.shift } else { none }
+}
+
+// Stops the zone and returns a notice if its projection has crossed the limit since the last
+// review.
+pub fn Zone.review(edit self, conditions: Conditions) -> Stop? {
+  spec is_over = (old self).is_over(conditions)
+
+  // There's a notice exactly when the projection is over the limit and, in this shift, wasn't
+  // before.
+  claim (result is not none) == (is_over and old @over_in != conditions.shift)
+  claim @over_in == if is_over { conditions.shift } else { none }
+  claim if result is some(stop) { stop.projection > conditions.rules.limit }
+
+  // Only a notice stops a zone, and a review never resumes one.
+  claim @is_stopped == (old @is_stopped or result is not none)
+  claim if is_over { @is_stopped }
+  claim identical(@tracks, old @tracks)
+  claim if not (old self).needs_review(conditions) { result is none and identical(self, old self) }
+
+  limit = conditions.rules.limit
+  if @outlook(conditions) is some(outlook) and outlook.is_over(limit) {
+    if @over_in == conditions.shift { return none }
+    @is_stopped = true
+    @over_in = conditions.shift
+    return Stop { projection: try outlook.projection(), limit, recent: try outlook.recent }
+  }
+
+  @over_in = none
+  none
 }

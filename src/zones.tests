@@ -20,3 +20,32 @@ test "each second has the level of the dustiest monitor, whichever was heard fir
   zone = zone_with([("b", 2, 7), ("b", 3, 1), ("a", 0, 4)])
   expect zone.levels(0, 8, hold: 4) == [4, 4, 7, 4, 1, 1, 1, none]
 }
+
+const day_shift = Shift { start: 0, end: 28_800 }
+const late_shift = Shift { start: 28_800, end: 57_600 }
+
+// The recent level is just the last measured second's.
+fn at(now: Second) -> Conditions {
+  shift = [day_shift, late_shift].first_where(each => each.has(now))
+  Conditions { now, shift, rules: Rules { limit: 5, hold_seconds: 10, recent_seconds: 1 } }
+}
+
+// Returns whether there's a notice.
+fn Zone.hear(edit self, time: Second, level: Level) -> Bool {
+  @record(Reading { monitor: "a", time, level })
+  @review(at(time)) is not none
+}
+
+test "each crossing gets one notice, and the zone stays stopped between them" {
+  var zone = Zone.new()
+  expect not zone.hear(0, 5) and not zone.is_stopped
+  expect zone.hear(1, 6) and not zone.hear(2, 9)
+  expect not zone.hear(3, 1) and zone.is_stopped
+  expect zone.hear(4, 6)
+}
+
+test "each shift's projection crosses for itself, and there's none between shifts" {
+  var zone = Zone.new()
+  expect zone.hear(28_799, 6) and zone.hear(28_800, 6) and not zone.hear(28_801, 6)
+  expect not zone.hear(57_600, 99) and zone.is_stopped
+}
