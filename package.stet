@@ -5,3 +5,4 @@ limits src/main.stet
   may listen on $--listen, $--monitors
   may read $BACKUP_SENT, $--site
   may edit $--data
+  may connect to $--office

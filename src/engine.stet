@@ -10,7 +10,11 @@ import ./zones { Conditions, Status, Zone }
 
 pub shared port Engine = state_machine.Machine<State, Command, Query, Answer, Refusal, View>
 
-pub type Command = record(zone: Name, reading: Reading) | review(zone: Name, conditions: Conditions)
+pub type Command =
+  | record(zone: Name, reading: Reading)
+  | review(zone: Name, conditions: Conditions)
+  | acknowledge(number: Int)
+
 pub Command is Bytes
 
 pub type Answer = done | decided(Event)
@@ -22,6 +26,10 @@ pub fn execute(edit state: State, command: Command) -> Answer fails Refusal {
       :done
     }
     :review(zone, conditions) => :decided(state.review(zone, conditions) else return :done)
+    :acknowledge(number) => {
+      state.acknowledge(number)
+      :done
+    }
   }
 }
 
@@ -30,11 +38,18 @@ pub fn precheck(state: State, command: Command) fails Refusal {
   match command {
     :record(_, reading) => if state.is_stale(reading) { fail :stale }
     :review(zone, conditions) => if not state.needs_review(zone, conditions) { fail :nothing_due }
+    :acknowledge(number) => if not state.can_acknowledge(number) { fail :nothing_due }
   }
 }
 
-pub type Query = latest(zone: Name, monitor: Name) | status(zone: Name, conditions: Conditions)
-pub type View = latest(Sample?) | status(Status)
+pub type Query =
+  | latest(zone: Name, monitor: Name)
+  | status(zone: Name, conditions: Conditions)
+  | unacknowledged(after: Size)
+
+pub type View = latest(Sample?) | status(Status) | unacknowledged(List<Event>)
+
+const max_events = 1_000  // in one view
 
 pub fn look_up(state: State, query: Query) -> View {
   match query {
@@ -43,6 +58,7 @@ pub fn look_up(state: State, query: Query) -> View {
       zone = state.zones.get(name) else return :status(Zone.new().status(conditions))
       :status(zone.status(conditions))
     }
+    :unacknowledged(after) => :unacknowledged(state.unacknowledged(after).first_items(max_events))
   }
 }
 
@@ -54,6 +70,17 @@ pub fn latest_sample(zone: Name, monitor: Name) -> Sample? {
 pub fn status(zone: Name, conditions: Conditions) -> Status {
   :status(found) = state_machine.look_up(Engine, :status(zone, conditions)) else wrong_view()
   found
+}
+
+pub fn unacknowledged(after: Size) -> List<Event> {
+  :unacknowledged(found) = state_machine.look_up(Engine, :unacknowledged(after)) else wrong_view()
+  found
+}
+
+// Returns false if that event had been acknowledged already.
+pub fn acknowledge(number: Int) -> Bool {
+  _ = state_machine.execute(Engine, :acknowledge(number)) catch Refusal(_) { return false }
+  true
 }
 
 fn wrong_view() -> never { panic("a query is answered by the view of the same name") }

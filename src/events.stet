@@ -7,5 +7,5 @@ pub data Stop { projection: Concentration, limit: Level, recent: Level }
 pub type Decision = stop(Stop)
 
 // Events are numbered from 1, across the whole site.
-pub data Event { number: Int, zone: Name, time: Second, decision: Decision }
+pub data Event { number: Size, zone: Name, time: Second, decision: Decision }
 pub Event is Bytes

@@ -6,6 +6,7 @@ import server/state_machine
 import ./engine { Command, Engine, Query }
 import ./readings { Second }
 import ./site { Site }
+import ./throttle { Throttle }
 
 const max_datagram_size = 512
 const max_batch_size = 1_000
@@ -13,8 +14,6 @@ const max_batch_size = 1_000
 // One reading from far in the future would make all of its monitor's true ones look late.
 const max_seconds_ahead = 60
 const max_seconds_behind = 24 * 3_600
-
-const warning_interval = 1m
 
 type Fault = malformed | unknown_monitor | ahead_of_clock | behind_clock | not_saved
 data Dropped { fault: Fault, detail: Text = "" }
@@ -68,12 +67,9 @@ fn receive_batch(socket: net.Socket) -> List<List<u8>> {
   batch
 }
 
-// Each kind of fault is logged once in a while, so that a broken monitor can't flood the log.
-type Warnings { logged_at: Map<Fault, MonotonicTime> = Map() }
+type Warnings { throttles: Map<Fault, Throttle> = Map() }
 
 fn Warnings.log(edit self, dropped: Dropped) {
-  now = Clock.monotonic()
-  if @logged_at.get(dropped.fault) is some(last) and now - last < warning_interval { return }
-  @logged_at[dropped.fault] = now
+  if not @throttles.get_or_insert(dropped.fault, Throttle.new()).allow() { return }
   logging.warn("reading dropped", [("why", "{dropped.fault.name}"), ("detail", "{dropped.detail}")])
 }

@@ -1,6 +1,7 @@
 // Watches the dust in each zone of a demolition site. README.md has the protocols.
 import cli
 import net
+import settings
 import system
 import tasks
 import tasks
@@ -9,6 +10,7 @@ import server/listener
 import server/state_machine
 import ./engine { Engine }
 import ./intake
+import ./office
 import ./site { Site }
 import ./state { State }
 import ./talk
@@ -19,6 +21,7 @@ data Options is cli.Cli {
   data: cli.File,         // the folder that holds the history
   monitors: net.Address,  // where monitors send readings, over UDP
   listen: net.Address,    // where supervisors connect, over TCP
+  office: settings.Peer,  // where the site office takes notices, over TCP
 }
 
 fn serve(options: Options, site: Site) {
@@ -31,7 +34,11 @@ fn serve(options: Options, site: Site) {
     connection => talk.handle_connection(edit connection, site),
     talk.send_goodbye,
     background: () => {
-      _ = tasks.all(() => intake.run(socket, site), () => watch.run(site))
+      _ = tasks.all(
+        () => intake.run(socket, site),
+        () => watch.run(site),
+        () => office.run(options.office),
+      )
     },
   )
   if not has_listened { fail config.exit_error(1, "can't listen for supervisors") }

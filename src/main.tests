@@ -1,7 +1,8 @@
 // These tests run the real main on a simulated network, disk and clock. The clock starts on
 // 2027-03-01, just after 09:00 UTC.
 import server/scenarios {
-  checkpoint, kill, move_clock, send_sigterm, start, udp_connect_to, wait, write_bytes, write_file,
+  checkpoint, kill, listen_at, move_clock, power_loss, send_sigterm, start, udp_connect_to, wait,
+  write_bytes, write_file,
 }
 import ./readings { Level }
 
@@ -10,6 +11,7 @@ with scenarios
 const nine_o_clock = 1_803_891_600
 
 const flags = "--site site.json --data data --monitors 127.0.0.1:8091 --listen 127.0.0.1:8090"
+  + " --office 127.0.0.1:9000"
 
 fn site_file(zones: Str) -> Text {
   `{"limit":0.05,"time_zone":"UTC","shifts":[{"start":"09:00","end":"17:00"}],"zones":`
@@ -140,6 +142,26 @@ test "a zone is stopped once, as soon as its projection crosses the limit" {
     expect notice.contains("north") and notice.contains("over the limit 0.05")
     status = ask("STATUS")
     expect status.contains("north work=stopped") and status.contains("south work=allowed")
+  })
+}
+
+test "the office is sent a notice until it acknowledges it, across restarts" {
+  with_server(() => {
+    report("n1", 0, 0.2)
+    wait(2s)
+    power_loss()
+    listen_at("office", 9000)
+    start([])
+    expect send("office", "")
+      == "STOP 1 zone=north time=2027-03-01T09:00:01Z projection=0.2 limit=0.05 recent=0.2\n"
+    expect send("office", "ACK 1\n") == ""
+
+    power_loss()
+    listen_at("office", 9000)
+    start([])
+    report("s1", 0, 0.06)
+    wait(2s)
+    expect send("office", "").starts_with("STOP 2 zone=south ")
   })
 }
 

@@ -29,6 +29,14 @@ pub fn status_line(zone: Name, status: Status, conditions: Conditions) -> Text {
     + " remaining={current.remaining}"
 }
 
+pub fn event_line(event: Event) -> Text {
+  heading = "{event.number} zone={event.zone} time={format_time(event.time)}"
+  match event.decision {
+    :stop(stop) => "STOP {heading} projection={format_level(stop.projection)}"
+      + " limit={format_level(stop.limit)} recent={format_level(stop.recent)}"
+  }
+}
+
 pub fn log(event: Event) {
   match event.decision {
     :stop(stop) => logging.warn("stop work", [

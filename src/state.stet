@@ -7,7 +7,9 @@ import ./zones { Conditions, Zone }
 pub type State {
   pub readonly zones: Map<Name, Zone> = Map(),
   pub readonly events: List<Event> = [],
+  pub readonly acknowledged: Size = 0,  // how many of the events the office has
 }
+  claim @acknowledged <= @events.size
   claim every i, event in @events { event.number == i + 1 }
 
 pub State is Bytes
@@ -49,4 +51,18 @@ fn State.add_event(edit self, zone: Name, time: Second, decision: Decision) -> E
   event = Event { number: @events.size + 1, zone, time, decision }
   @events.push(event)
   event
+}
+
+pub fn State.can_acknowledge(self, number: Int) -> Bool { @acknowledged < number <= @events.size }
+
+pub fn State.acknowledge(edit self, number: Int) fails Refusal {
+  if not @can_acknowledge(number) { fail :nothing_due }
+  @acknowledged = number
+}
+
+// The events that the office still needs, from the one that follows number `after`.
+pub fn State.unacknowledged(self, after: Size) -> [Event] {
+  require after <= @events.size
+
+  @events[max(after, @acknowledged)..]
 }
