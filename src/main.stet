@@ -24,14 +24,14 @@ data Options is cli.Cli {
   office: settings.Peer,  // where the site office takes notices, over TCP
 }
 
-fn serve(options: Options, site: Site) {
+fn serve(options: Options, site: Site, tokens: config.Tokens) {
   socket = net.listen_udp(options.monitors.host, options.monitors.port)
   has_listened = listener.serve(
     options.listen.host,
     options.listen.port,
     talk.options,
     port => Console.line("listening on {options.listen.line_with_port(port)}"),
-    connection => talk.handle_connection(edit connection, site),
+    connection => talk.handle_connection(edit connection, site, tokens),
     talk.send_goodbye,
     background: () => {
       _ = tasks.all(
@@ -50,6 +50,7 @@ fn main() {
   system.private_file_modes()  // so that this machine's other users can't read what it saves
   options = cli.read<Options>("dust")
   this_site = site.load(options.site.path())
+  tokens = config.tokens_from_env("SUPERVISORS")
   with Engine = state_machine.new() {
     state_machine.run(
       Engine,
@@ -57,7 +58,7 @@ fn main() {
       State.new,
       execute: engine.execute,
       look_up: engine.look_up,
-      serve: () => serve(options, this_site),
+      serve: () => serve(options, this_site, tokens),
       precheck: engine.precheck,
     )
   }

@@ -10,8 +10,10 @@ with scenarios
 
 const nine_o_clock = 1_803_891_600
 
+const token = "0123456789abcdef0123456789abcdef"
+
 const flags = "--site site.json --data data --monitors 127.0.0.1:8091 --listen 127.0.0.1:8090"
-  + " --office 127.0.0.1:9000"
+  + " --office 127.0.0.1:9000 SUPERVISORS=ann:{token}"
 
 fn site_file(zones: Str) -> Text {
   `{"limit":0.05,"time_zone":"UTC","shifts":[{"start":"09:00","end":"17:00"}],"zones":`
@@ -49,11 +51,11 @@ fn set_clock(at: Int) {
   move_clock(Duration.from_ms((nine_o_clock + at) * 1_000 - checkpoint().at))
 }
 
-// Sends a request on a new connection, and returns the reply.
-fn ask(request: Str) -> Text {
-  reply = send("supervisor", "{request}\n")
-  scenarios.close("supervisor")
-  reply
+// Signs in on a new connection, sends a request, and returns the reply.
+fn ask(request: Str, connection: Str = "supervisor") -> Text {
+  reply = send(connection, "LOGIN {token}\n{request}\n")
+  scenarios.close(connection)
+  reply.trim_prefix("OK\n")
 }
 
 test "repeated, late and malformed readings change nothing, even after a restart" {
@@ -178,16 +180,24 @@ test "a held reading can take a silent zone over the limit" {
   })
 }
 
+test "nothing is answered before a supervisor's token" {
+  with_server(() => {
+    first_line = each("STATUS", "LOGIN", "LOGIN ", "LOGIN ann", "LOGIN {token}0")
+    reply = write_bytes("a", "{first_line}\nSTATUS\n", 1s)
+    expect reply.bytes() == "ERR denied\n" and reply.is_closed()
+  })
+}
+
 test "a line that isn't a request closes the connection" {
   with_server(() => {
-    reply = write_bytes("a", "DANCE\nMONITORS\n", 1s)
-    expect reply.bytes() == "ERR bad_request\n" and reply.is_closed()
+    reply = write_bytes("a", "LOGIN {token}\nDANCE\nMONITORS\n", 1s)
+    expect reply.bytes() == "OK\nERR bad_request\n" and reply.is_closed()
   })
 }
 
 test "a shutdown doesn't wait for an idle client" {
   with_server(() => {
-    expect send("a", "MONITORS\n").starts_with("OK 3\n")
+    expect send("a", "LOGIN {token}\n") == "OK\n"
     since = checkpoint()
     send_sigterm()
     expect since.exit_codes() == [0] and checkpoint().at - since.at < 1000

@@ -1,6 +1,8 @@
 // Handles a supervisor's connection: it reads each line, parses it, and sends the reply.
 import logging
 import net
+import server/auth_throttle
+import server/config
 import server/listener
 import ./engine
 import ./readings
@@ -26,7 +28,18 @@ fn parse_request(line: [u8]) -> Request? {
   }
 }
 
-pub fn handle_connection(edit connection: listener.Connection, site: Site) {
+// Reads the first line, and returns the name of the supervisor whose token it has.
+fn sign_in(edit connection: listener.Connection, tokens: config.Tokens) -> Text? {
+  connection.mark_idle()
+  line = connection.read_line(max_line_size)
+  token = try (try line.utf8()).strip_prefix("LOGIN ")
+  :valid(name) = auth_throttle.verify_token_text(connection.socket, token, tokens) else return none
+  name
+}
+
+pub fn handle_connection(edit connection: listener.Connection, site: Site, tokens: config.Tokens) {
+  _ = sign_in(edit connection, tokens) else return connection.send("ERR denied\n")
+  connection.send("OK\n")
   loop {
     connection.mark_idle()  // A shutdown doesn't wait for a connection that is between requests.
     line = connection.read_line(max_line_size)
