@@ -2,7 +2,7 @@
 // each command carries all that it depends on.
 import bytes { Bytes }
 import server/state_machine
-import ./events { Event }
+import ./events { Event, Reason }
 import ./readings { Name, Reading }
 import ./state { Refusal, State }
 import ./tracks { Sample }
@@ -13,6 +13,7 @@ pub shared port Engine = state_machine.Machine<State, Command, Query, Answer, Re
 pub type Command =
   | record(zone: Name, reading: Reading)
   | review(zone: Name, conditions: Conditions)
+  | resume(zone: Name, conditions: Conditions, supervisor: Text, reason: Reason)
   | acknowledge(number: Int)
 
 pub Command is Bytes
@@ -26,6 +27,8 @@ pub fn execute(edit state: State, command: Command) -> Answer fails Refusal {
       :done
     }
     :review(zone, conditions) => :decided(state.review(zone, conditions) else return :done)
+    :resume(zone, conditions, supervisor, reason) =>
+      :decided(state.resume(zone, conditions, supervisor, reason))
     :acknowledge(number) => {
       state.acknowledge(number)
       :done
@@ -38,6 +41,7 @@ pub fn precheck(state: State, command: Command) fails Refusal {
   match command {
     :record(_, reading) => if state.is_stale(reading) { fail :stale }
     :review(zone, conditions) => if not state.needs_review(zone, conditions) { fail :nothing_due }
+    :resume(_, _, _, _) => {}
     :acknowledge(number) => if not state.can_acknowledge(number) { fail :nothing_due }
   }
 }
@@ -75,6 +79,19 @@ pub fn status(zone: Name, conditions: Conditions) -> Status {
 pub fn unacknowledged(after: Size) -> List<Event> {
   :unacknowledged(found) = state_machine.look_up(Engine, :unacknowledged(after)) else wrong_view()
   found
+}
+
+pub fn resume(zone: Name, conditions: Conditions, supervisor: Str, reason: Reason) -> Event {
+  answer = state_machine.execute(
+    Engine,
+    :resume(zone, conditions, supervisor, reason),
+  ) catch Refusal(refusal) {
+    :cannot_resume(why) = refusal else panic("a resumption has its own refusals")
+    fail why
+  }
+
+  :decided(event) = answer else panic("a resumption is an event")
+  event
 }
 
 // Returns false if that event had been acknowledged already.

@@ -1,10 +1,23 @@
 // What has been decided about a zone.
 import bytes { Bytes }
+import unicode
 import ./readings { Concentration, Level, Name, Second }
 
 pub data Stop { projection: Concentration, limit: Level, recent: Level }
 
-pub type Decision = stop(Stop)
+// A supervisor's own words, on one line.
+pub type Reason = Text where is_reason(it)
+
+fn is_reason(text: Str) -> Bool {
+  text.size <= 500
+    and not unicode.trim(text).is_empty()
+    and not text.chars.any(c => c.is_unsafe_to_print())
+}
+
+// `recent` is the zone's level at the time, if it had one.
+pub data Resumption { supervisor: Text, reason: Reason, recent: Level? }
+
+pub type Decision = stop(Stop) | resumption(Resumption)
 
 // Events are numbered from 1, across the whole site.
 pub data Event { number: Size, zone: Name, time: Second, decision: Decision }

@@ -180,6 +180,59 @@ test "a held reading can take a silent zone over the limit" {
   })
 }
 
+// Stops the north zone with event 1, and then clears its air. That takes the clock to 400.
+fn stop_and_remediate() {
+  report("n1", 0, 0.2)
+  wait(2s)
+  set_clock(400)
+  for at in 60..=400 by 20 { report("n1", at, 0.01) }
+}
+
+test "a supervisor resumes a zone, which is logged and sent to the office with the reason" {
+  with_server(() => {
+    stop_and_remediate()
+    since = checkpoint()
+    expect ask(`RESUME north hosed down, "twice"`) == "OK\n"
+    expect since.was_logged(
+      `work resumed number=2 zone="north" level="0.01" by="ann" reason="hosed down`
+    )
+
+    power_loss()
+    listen_at("office", 9000)
+    start([])
+    expect ask("STATUS").contains("north work=allowed")
+    expect send("office", "").lines()[1]
+      == `RESUME 2 zone=north time=2027-03-01T09:06:40Z recent=0.01 by="ann" reason="hosed down, \"twice\""`
+
+    report("n1", 401, 20)
+    wait(3s)
+    expect send("office", "").starts_with("STOP 3 zone=north ")
+  })
+}
+
+test "a resumption needs a stopped zone that's back under the limit, and a reason" {
+  with_server(() => {
+    report("n1", 0, 0.2)
+    wait(2s)
+    expect ask("RESUME north we're behind schedule") == "ERR over_limit\n"
+    expect ask("RESUME south swept") == "ERR not_stopped\n"
+    expect ask("RESUME east swept") == "ERR unknown_zone\n"
+    for reason in ["", " \u{a0}", "a\rSTOP 9", "x".repeat(501)] {
+      expect ask("RESUME north {reason}") == "ERR bad_reason\n"
+    }
+
+    expect ask("STATUS").contains("north work=stopped")
+  })
+}
+
+test "supervisors who resume a zone at the same time resume it once" {
+  with_server(() => {
+    stop_and_remediate()
+    replies = simulate(only: [], () => tasks.map_index(3, i => ask("RESUME north swept", "s{i}")))
+    expect replies.sorted() == ["ERR not_stopped\n", "ERR not_stopped\n", "OK\n"]
+  })
+}
+
 test "nothing is answered before a supervisor's token" {
   with_server(() => {
     first_line = each("STATUS", "LOGIN", "LOGIN ", "LOGIN ann", "LOGIN {token}0")

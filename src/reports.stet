@@ -1,5 +1,6 @@
 // The lines that people are sent. Each begins with its subject, and goes on with `name=value`
 // pairs.
+import json
 import logging
 import ./events { Event }
 import ./exposure { Tally }
@@ -34,6 +35,8 @@ pub fn event_line(event: Event) -> Text {
   match event.decision {
     :stop(stop) => "STOP {heading} projection={format_level(stop.projection)}"
       + " limit={format_level(stop.limit)} recent={format_level(stop.recent)}"
+    :resumption(resumption) => "RESUME {heading} recent={level_or_none(resumption.recent)}"
+      + " by={json.quote(resumption.supervisor)} reason={json.quote(resumption.reason)}"
   }
 }
 
@@ -44,6 +47,13 @@ pub fn log(event: Event) {
       ("zone", "{event.zone}"),
       ("level", "{format_level(stop.recent)}"),
       ("reason", "projection {stop.projection} is over the limit {stop.limit}"),
+    ])
+    :resumption(resumption) => logging.info("work resumed", [
+      ("number", "{event.number}"),
+      ("zone", "{event.zone}"),
+      ("level", "{level_or_none(resumption.recent)}"),
+      ("by", "{resumption.supervisor}"),
+      ("reason", "{resumption.reason}"),
     ])
   }
 }

@@ -1,8 +1,8 @@
 // Everything that's saved, and the rules that span zones. Nothing here waits or reads a clock.
 import bytes { Bytes }
-import ./events { Decision, Event }
+import ./events { Decision, Event, Reason, Resumption }
 import ./readings { Name, Reading, Second }
-import ./zones { Conditions, Zone }
+import ./zones { Conditions, ResumeRefusal, Zone }
 
 pub type State {
   pub readonly zones: Map<Name, Zone> = Map(),
@@ -14,7 +14,7 @@ pub type State {
 
 pub State is Bytes
 
-pub type Refusal = stale | nothing_due
+pub type Refusal = stale | nothing_due | cannot_resume(ResumeRefusal)
 
 pub fn State.new() -> State { State {} }
 
@@ -45,6 +45,28 @@ pub fn State.review(edit self, name: Name, conditions: Conditions) -> Event? {
 
   stop = try @zones.get_or_insert(name, Zone.new()).review(conditions)
   @add_event(name, conditions.now, :stop(stop))
+}
+
+pub fn State.resume(
+  edit self,
+  name: Name,
+  conditions: Conditions,
+  supervisor: Str,
+  reason: Reason,
+) -> Event fails Refusal {
+  // A resumption joins the history, with who made it and why.
+  claim if succeeds { @events == old @events + [result] } else { @events == old @events }
+  claim if succeeds {
+    result.zone == name
+      and result.decision is :resumption(logged)
+      and logged.supervisor == supervisor
+      and logged.reason == reason
+  }
+
+  edit zone = @zones.get(name) else fail :cannot_resume(:not_stopped)
+  zone.resume(conditions) catch why { fail :cannot_resume(why) }
+  recent = zone.outlook(conditions)?.recent
+  @add_event(name, conditions.now, :resumption(Resumption { supervisor, reason, recent }))
 }
 
 fn State.add_event(edit self, zone: Name, time: Second, decision: Decision) -> Event {

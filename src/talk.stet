@@ -1,13 +1,16 @@
 // Handles a supervisor's connection: it reads each line, parses it, and sends the reply.
+import error
 import logging
 import net
 import server/auth_throttle
 import server/config
 import server/listener
 import ./engine
-import ./readings
+import ./events { Reason }
+import ./readings { Name }
 import ./reports
 import ./site { Site }
+import ./zones { ResumeRefusal }
 
 const max_line_size = 1_024
 
@@ -18,15 +21,22 @@ pub const options: listener.Options = listener.Options {
   files_per_connection: 0,
 }
 
-type Request = monitors | status
+type Request = monitors | status | resume(zone: Text, reason: Text)
 
 fn parse_request(line: [u8]) -> Request? {
-  match (try line.utf8()).words().list() {
-    ["MONITORS"] => :monitors
-    ["STATUS"] => :status
+  (verb, rest) = (try line.utf8()).trim().cut(' ')
+  match (verb, rest) {
+    ("MONITORS", none) => :monitors
+    ("STATUS", none) => :status
+    ("RESUME", some(arguments)) => {
+      (zone, reason) = arguments.trim().cut(' ')
+      :resume(zone, (reason else "").trim())
+    }
     else => none
   }
 }
+
+type Rejection = unknown_zone | bad_reason
 
 // Reads the first line, and returns the name of the supervisor whose token it has.
 fn sign_in(edit connection: listener.Connection, tokens: config.Tokens) -> Text? {
@@ -38,7 +48,7 @@ fn sign_in(edit connection: listener.Connection, tokens: config.Tokens) -> Text?
 }
 
 pub fn handle_connection(edit connection: listener.Connection, site: Site, tokens: config.Tokens) {
-  _ = sign_in(edit connection, tokens) else return connection.send("ERR denied\n")
+  supervisor = sign_in(edit connection, tokens) else return connection.send("ERR denied\n")
   connection.send("OK\n")
   loop {
     connection.mark_idle()  // A shutdown doesn't wait for a connection that is between requests.
@@ -46,19 +56,40 @@ pub fn handle_connection(edit connection: listener.Connection, site: Site, token
 
     // A bad line closes the connection, since the client may be speaking some other protocol.
     request = parse_request(line) else return connection.send("ERR bad_request\n")
-    reply = respond(request, site) catch e {
-      logging.error("can't answer a supervisor", [("error", "{e}")])
-      "ERR unavailable\n"
+    reply = respond(request, site, supervisor) catch e {
+      match e {
+        Rejection(why) => "ERR {why.name}\n"
+        ResumeRefusal(why) => "ERR {why.name}\n"
+        error.Error(failure) => {
+          logging.error("can't answer a supervisor", [("error", "{failure}")])
+          "ERR unavailable\n"
+        }
+      }
     }
 
     connection.send(reply)
   }
 }
 
-fn respond(request: Request, site: Site) -> Text {
+fn respond(request: Request, site: Site, supervisor: Str) -> Text {
   match request {
     :monitors => listing(monitor_lines(site))
     :status => listing(status_lines(site))
+    :resume(zone, words) => {
+      name = known_zone(site, zone)
+      reason = Reason.of(words) else fail Rejection.bad_reason
+      event = engine.resume(name, site.conditions(readings.now()), supervisor, reason)
+      reports.log(event)
+      "OK\n"
+    }
+  }
+}
+
+fn known_zone(site: Site, text: Str) -> Name {
+  if Name.of(text) is some(name) and site.zones.has(name) {
+    name
+  } else {
+    fail Rejection.unknown_zone
   }
 }
 

@@ -100,7 +100,7 @@ fn raise(edit levels: [Level?], others: [Level?]) {
   }
 }
 
-// ## Stopping work
+// ## Stopping and resuming work
 
 pub data Status { is_stopped: Bool, outlook: Outlook? }
 
@@ -144,4 +144,19 @@ pub fn Zone.review(edit self, conditions: Conditions) -> Stop? {
 
   @over_in = none
   none
+}
+
+pub type ResumeRefusal = not_stopped | over_limit
+
+pub fn Zone.resume(edit self, conditions: Conditions) fails ResumeRefusal {
+  // Nobody is sent back into a zone that's still over the limit, where no new crossing could ever
+  // warn them. Any other stopped zone can be resumed, and its next crossing gets a notice.
+  claim succeeds == (old @is_stopped and not (old self).is_over(conditions))
+  claim if succeeds { not @is_stopped and @over_in is none } else { identical(self, old self) }
+  claim identical(@tracks, old @tracks)
+
+  if not @is_stopped { fail :not_stopped }
+  if @is_over(conditions) { fail :over_limit }
+  @over_in = none
+  @is_stopped = false
 }

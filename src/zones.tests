@@ -49,3 +49,13 @@ test "each shift's projection crosses for itself, and there's none between shift
   expect zone.hear(28_799, 6) and zone.hear(28_800, 6) and not zone.hear(28_801, 6)
   expect not zone.hear(57_600, 99) and zone.is_stopped
 }
+
+test "a zone that's resumed between two reviews is stopped again by its next crossing" {
+  var zone = Zone.new()
+  expect zone.hear(0, 6)
+  expect zone.resume(at(0)) fails :over_limit
+  zone.record(Reading { monitor: "a", time: 1, level: 1 })
+  zone.resume(at(1))
+  expect zone.resume(at(1)) fails :not_stopped
+  expect zone.hear(2, 6) and zone.is_stopped
+}
