@@ -4,7 +4,7 @@ import bytes { Bytes }
 import server/state_machine
 import ./events { Event, Reason }
 import ./readings { Name, Reading }
-import ./state { Refusal, State }
+import ./state { History, Refusal, State }
 import ./tracks { Sample }
 import ./zones { Conditions, Status, Zone }
 
@@ -49,9 +49,10 @@ pub fn precheck(state: State, command: Command) fails Refusal {
 pub type Query =
   | latest(zone: Name, monitor: Name)
   | status(zone: Name, conditions: Conditions)
+  | history(zone: Name)
   | unacknowledged(after: Size)
 
-pub type View = latest(Sample?) | status(Status) | unacknowledged(List<Event>)
+pub type View = latest(Sample?) | status(Status) | history(History?) | unacknowledged(List<Event>)
 
 const max_events = 1_000  // in one view
 
@@ -62,6 +63,7 @@ pub fn look_up(state: State, query: Query) -> View {
       zone = state.zones.get(name) else return :status(Zone.new().status(conditions))
       :status(zone.status(conditions))
     }
+    :history(zone) => :history(state.history(zone))
     :unacknowledged(after) => :unacknowledged(state.unacknowledged(after).first_items(max_events))
   }
 }
@@ -73,6 +75,11 @@ pub fn latest_sample(zone: Name, monitor: Name) -> Sample? {
 
 pub fn status(zone: Name, conditions: Conditions) -> Status {
   :status(found) = state_machine.look_up(Engine, :status(zone, conditions)) else wrong_view()
+  found
+}
+
+pub fn history(zone: Name) -> History? {
+  :history(found) = state_machine.look_up(Engine, :history(zone)) else wrong_view()
   found
 }
 

@@ -76,6 +76,8 @@ pub type Outlook {
   pub readonly remaining: Seconds,
 } where (recent is none) == (so_far.measured == 0)
 
+pub Outlook is Bytes
+
 // `levels` has each second of the shift so far.
 pub fn Outlook.of(levels: [Level?], remaining: Seconds, window: Span) -> Outlook {
   require levels.size + remaining <= max_shift_seconds

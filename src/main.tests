@@ -233,6 +233,42 @@ test "supervisors who resume a zone at the same time resume it once" {
   })
 }
 
+test "the history outlasts a long outage, and the zone's removal from the site" {
+  with_server(() => {
+    stop_and_remediate()
+    expect ask("RESUME north swept") == "OK\n"
+    power_loss()
+    set_clock(3 * 86_400)
+    start([])
+    report("n1", 3 * 86_400, 0.1)
+    wait(2s)
+
+    send_sigterm()
+    write_file("site.json", site_file(`{"east":["e1"]}`))
+    start([])
+    expect ask("HISTORY north") == """
+      OK 4
+      STOP 1 zone=north time=2027-03-01T09:00:01Z projection=0.2 limit=0.05 recent=0.2
+      RESUME 2 zone=north time=2027-03-01T09:06:40Z recent=0.01 by="ann" reason="swept"
+      SHIFT zone=north start=2027-03-01T09:00:00Z end=2027-03-01T17:00:00Z eight_hour=0.034783 average=0.034782 measured=460 missing=28340
+      STOP 3 zone=north time=2027-03-04T09:00:01Z projection=0.1 limit=0.05 recent=0.1
+
+      """
+    expect ask("HISTORY east") == "OK 0\n" and ask("HISTORY west") == "ERR unknown_zone\n"
+  })
+}
+
+test "a shift goes on where it was after the clock jumps ahead and comes back" {
+  with_server(() => {
+    stop_and_remediate()
+    before = ask("STATUS")
+    set_clock(365 * 86_400)
+    wait(3s)
+    set_clock(400)
+    expect ask("STATUS") == before
+  })
+}
+
 test "nothing is answered before a supervisor's token" {
   with_server(() => {
     first_line = each("STATUS", "LOGIN", "LOGIN ", "LOGIN ann", "LOGIN {token}0")

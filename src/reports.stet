@@ -3,8 +3,10 @@
 import json
 import logging
 import ./events { Event }
-import ./exposure { Tally }
+import ./exposure { Outlook, Tally }
 import ./readings { Concentration, Name, format_level, format_time }
+import ./shifts { Shift }
+import ./state { History }
 import ./tracks { Sample }
 import ./zones { Conditions, Status }
 
@@ -38,6 +40,26 @@ pub fn event_line(event: Event) -> Text {
     :resumption(resumption) => "RESUME {heading} recent={level_or_none(resumption.recent)}"
       + " by={json.quote(resumption.supervisor)} reason={json.quote(resumption.reason)}"
   }
+}
+
+fn shift_line(zone: Name, shift: Shift, ending: Outlook) -> Text {
+  "SHIFT zone={zone} start={format_time(shift.start)} end={format_time(shift.end)}"
+    + " eight_hour={level_or_none(ending.projection())} {tally_fields(ending.so_far)}"
+}
+
+// Events are in the order that they were decided, and each shift follows those of its time.
+pub fn history_lines(zone: Name, history: History) -> List<Text> {
+  var lines = List<Text>(), shown = 0
+  for shift in history.shifts.keys().sorted_by(each => each.end) {
+    while history.events.get(shown) is some(event) and event.time < shift.end {
+      lines.push(event_line(event))
+      shown += 1
+    }
+
+    lines.push(shift_line(zone, shift, history.shifts[shift]))
+  }
+
+  lines + history.events[shown..].map(event => event_line(event))
 }
 
 pub fn log(event: Event) {

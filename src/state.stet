@@ -1,7 +1,9 @@
 // Everything that's saved, and the rules that span zones. Nothing here waits or reads a clock.
 import bytes { Bytes }
 import ./events { Decision, Event, Reason, Resumption }
+import ./exposure { Outlook }
 import ./readings { Name, Reading, Second }
+import ./shifts { Shift }
 import ./zones { Conditions, ResumeRefusal, Zone }
 
 pub type State {
@@ -36,15 +38,17 @@ pub fn State.record(edit self, zone_name: Name, reading: Reading) fails Refusal 
 
 pub fn State.needs_review(self, name: Name, conditions: Conditions) -> Bool {
   zone = @zones.get(name) else return true
-  zone.needs_review(conditions)
+  zone.needs_review(conditions) or zone.are_shifts_due(conditions)
 }
 
 pub fn State.review(edit self, name: Name, conditions: Conditions) -> Event? {
   // A notice joins the history, and nothing else in it changes.
   claim @events == if result is some(event) { old @events + [event] } else { old @events }
 
-  stop = try @zones.get_or_insert(name, Zone.new()).review(conditions)
-  @add_event(name, conditions.now, :stop(stop))
+  edit zone = @zones.get_or_insert(name, Zone.new())
+  stop = zone.review(conditions)
+  zone.update_shifts(conditions)
+  @add_event(name, conditions.now, :stop(try stop))
 }
 
 pub fn State.resume(
@@ -87,4 +91,12 @@ pub fn State.unacknowledged(self, after: Size) -> [Event] {
   require after <= @events.size
 
   @events[max(after, @acknowledged)..]
+}
+
+pub data History { shifts: Map<Shift, Outlook>, events: List<Event> }
+
+// Returns none if nothing is known of the zone.
+pub fn State.history(self, name: Name) -> History? {
+  zone = try @zones.get(name)
+  History { shifts: zone.finished_shifts, events: @events.filter(event => event.zone == name) }
 }

@@ -21,13 +21,14 @@ pub const options: listener.Options = listener.Options {
   files_per_connection: 0,
 }
 
-type Request = monitors | status | resume(zone: Text, reason: Text)
+type Request = monitors | status | history(zone: Text) | resume(zone: Text, reason: Text)
 
 fn parse_request(line: [u8]) -> Request? {
   (verb, rest) = (try line.utf8()).trim().cut(' ')
   match (verb, rest) {
     ("MONITORS", none) => :monitors
     ("STATUS", none) => :status
+    ("HISTORY", some(zone)) => :history(zone.trim())
     ("RESUME", some(arguments)) => {
       (zone, reason) = arguments.trim().cut(' ')
       :resume(zone, (reason else "").trim())
@@ -75,6 +76,7 @@ fn respond(request: Request, site: Site, supervisor: Str) -> Text {
   match request {
     :monitors => listing(monitor_lines(site))
     :status => listing(status_lines(site))
+    :history(zone) => listing(history_lines(site, zone))
     :resume(zone, words) => {
       name = known_zone(site, zone)
       reason = Reason.of(words) else fail Rejection.bad_reason
@@ -108,6 +110,16 @@ fn status_lines(site: Site) -> List<Text> {
   conditions = site.conditions(readings.now())
   site.zones.keys()
     .map(zone => reports.status_line(zone, engine.status(zone, conditions), conditions))
+}
+
+// A zone keeps its history after it's taken out of the site file.
+fn history_lines(site: Site, zone: Str) -> List<Text> {
+  if Name.of(zone) is some(name) and engine.history(name) is some(history) {
+    return reports.history_lines(name, history)
+  }
+
+  _ = known_zone(site, zone)
+  []
 }
 
 fn listing(lines: [Text]) -> Text { "OK {lines.size}\n" + lines.map(line => "{line}\n").join("") }

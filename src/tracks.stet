@@ -25,6 +25,19 @@ pub fn Track.add(edit self, sample: Sample) {
   @samples.push(sample)
 }
 
+// Drops the readings that had been replaced by `second`.
+pub fn Track.forget_before(edit self, second: Second) {
+  // That changes no level from then on, and lets no old reading in again.
+  claim every later: Second, hold: Span {
+    if later >= second { @level_at(later, hold) == (old self).level_at(later, hold) }
+  }
+
+  claim @samples.last() == (old @samples).last()
+
+  begun = @samples.partition_point(sample => sample.time <= second)
+  if begun > 1 { @samples.remove_range(0, begun - 1) }
+}
+
 // A reading stands from its own second until the next reading, but for `hold` seconds at most.
 pub spec fn Track.level_at(self, second: Int, hold: Int) -> Level? {
   sample = try @samples.last_where(each => each.time <= second)

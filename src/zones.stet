@@ -6,6 +6,9 @@ import ./readings { Level, Name, Reading, Second, Span }
 import ./shifts { Shift }
 import ./tracks { Sample, Track }
 
+// How long after its end a shift is summed up, so that its last readings have time to arrive.
+const settling_seconds = 300
+
 // What a zone is judged by at one moment. `shift` is none between shifts.
 pub data Conditions { now: Second, shift: Shift?, rules: Rules }
   where if shift is some(current) { current.has(now) }
@@ -19,6 +22,10 @@ pub type Zone {
 
   // The shift whose projection was over the limit at the last review, if it was.
   pub readonly over_in: Shift? = none,
+
+  // The shifts that have begun and aren't summed up yet, and how each of the others ended.
+  open_shifts: List<Shift> = [],
+  pub readonly finished_shifts: Map<Shift, Outlook> = Map(),
 }
   // Work never goes on in a zone that was found to be over the limit.
   claim @over_in is none or @is_stopped
@@ -159,4 +166,34 @@ pub fn Zone.resume(edit self, conditions: Conditions) fails ResumeRefusal {
   if @is_over(conditions) { fail :over_limit }
   @over_in = none
   @is_stopped = false
+}
+
+// ## The record of shifts
+
+fn is_settled(shift: Shift, now: Second) -> Bool { now >= shift.end + settling_seconds }
+
+// Whether `update_shifts` has anything to do.
+pub fn Zone.are_shifts_due(self, conditions: Conditions) -> Bool {
+  has_begun = conditions.shift is some(current) and not @open_shifts.has(current)
+  has_begun or @open_shifts.any(shift => is_settled(shift, conditions.now))
+}
+
+// Opens the current shift, and sums up those that are over.
+pub fn Zone.update_shifts(edit self, conditions: Conditions) {
+  claim @is_stopped == old @is_stopped and @over_in == old @over_in
+
+  if conditions.shift is some(current) { _ = @open_shifts.push_unique(current) }
+  settled = @open_shifts.filter(shift => is_settled(shift, conditions.now))
+  if settled.is_empty() { return }
+  for shift in settled {
+    levels = @levels(shift.start, shift.end, conditions.rules.hold_seconds)
+    @finished_shifts[shift] = Outlook.of(levels, remaining: 0, conditions.rules.recent_seconds)
+  }
+
+  // The settled shifts' own readings are kept until the next time. If the clock has only jumped
+  // ahead by mistake, a shift can then go on from where it was.
+  oldest = @open_shifts.map(shift => shift.start).min() else panic("a settled shift is open")
+  for _, edit track in @tracks { track.forget_before(oldest) }
+
+  @open_shifts.retain(shift => not is_settled(shift, conditions.now))
 }

@@ -59,3 +59,26 @@ test "a zone that's resumed between two reviews is stopped again by its next cro
   expect zone.resume(at(1)) fails :not_stopped
   expect zone.hear(2, 6) and zone.is_stopped
 }
+
+test "a shift is summed up once its last readings have had time to arrive" {
+  var zone = zone_with([("a", 0, 4)])
+  zone.update_shifts(at(0))
+  zone.update_shifts(at(29_099))
+  expect zone.finished_shifts.is_empty() and not zone.are_shifts_due(at(29_099))
+
+  zone.record(Reading { monitor: "a", time: 28_790, level: 2 })
+  expect zone.are_shifts_due(at(29_100))
+  zone.update_shifts(at(29_100))
+  tally = zone.finished_shifts[day_shift].so_far
+  expect tally.average() == 3 and tally.measured == 20 and tally.missing == 28_780
+}
+
+test "readings are forgotten once a later shift is summed up, apart from each monitor's last" {
+  var zone = zone_with([("a", 0, 4), ("a", 5, 4), ("a", 28_795, 3), ("a", 30_000, 1), ("b", 7, 1)])
+  for now in [0, 28_800, 29_100] { zone.update_shifts(at(now)) }
+  expect zone.tracks["a"].samples.size == 4
+
+  zone.update_shifts(at(60_000))
+  expect zone.tracks["a"].samples.map(sample => sample.time) == [28_795, 30_000]
+  expect zone.has_reached("b", 7) and zone.finished_shifts[late_shift].so_far.measured == 15
+}
