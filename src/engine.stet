@@ -4,7 +4,7 @@ import bytes { Bytes }
 import server/state_machine
 import ./events { Event, Reason }
 import ./readings { Name, Reading }
-import ./state { History, Refusal, State }
+import ./state { Batch, History, Refusal, State }
 import ./tracks { Sample }
 import ./zones { Conditions, Status, Zone }
 
@@ -15,6 +15,7 @@ pub type Command =
   | review(zone: Name, conditions: Conditions)
   | resume(zone: Name, conditions: Conditions, supervisor: Text, reason: Reason)
   | acknowledge(number: Int)
+  | close_batch(number: Size, size: Size)
 
 pub Command is Bytes
 
@@ -33,16 +34,24 @@ pub fn execute(edit state: State, command: Command) -> Answer fails Refusal {
       state.acknowledge(number)
       :done
     }
+    :close_batch(number, size) => {
+      state.close_batch(number, size)
+      :done
+    }
   }
 }
+
+// If memory runs short, only readings are refused. Notices go on, and so does the work that frees
+// it.
+pub fn may_grow(command: Command) -> Bool { command is :record(_, _) }
 
 // Keeps the commands that would change nothing out of the log.
 pub fn precheck(state: State, command: Command) fails Refusal {
   match command {
     :record(_, reading) => if state.is_stale(reading) { fail :stale }
     :review(zone, conditions) => if not state.needs_review(zone, conditions) { fail :nothing_due }
-    :resume(_, _, _, _) => {}
     :acknowledge(number) => if not state.can_acknowledge(number) { fail :nothing_due }
+    :resume(_, _, _, _) | :close_batch(_, _) => {}
   }
 }
 
@@ -51,8 +60,14 @@ pub type Query =
   | status(zone: Name, conditions: Conditions)
   | history(zone: Name)
   | unacknowledged(after: Size)
+  | unfiled(max_size: Size)
 
-pub type View = latest(Sample?) | status(Status) | history(History?) | unacknowledged(List<Event>)
+pub type View =
+  | latest(Sample?)
+  | status(Status)
+  | history(History?)
+  | unacknowledged(List<Event>)
+  | unfiled(Batch)
 
 const max_events = 1_000  // in one view
 
@@ -65,6 +80,7 @@ pub fn look_up(state: State, query: Query) -> View {
     }
     :history(zone) => :history(state.history(zone))
     :unacknowledged(after) => :unacknowledged(state.unacknowledged(after).first_items(max_events))
+    :unfiled(max_size) => :unfiled(state.oldest_batch(max_size))
   }
 }
 
@@ -105,6 +121,16 @@ pub fn resume(zone: Name, conditions: Conditions, supervisor: Str, reason: Reaso
 pub fn acknowledge(number: Int) -> Bool {
   _ = state_machine.execute(Engine, :acknowledge(number)) catch Refusal(_) { return false }
   true
+}
+
+pub fn unfiled(max_size: Size) -> Batch {
+  :unfiled(batch) = state_machine.look_up(Engine, :unfiled(max_size)) else wrong_view()
+  batch
+}
+
+pub fn close_batch(number: Size, size: Size) {
+  // It's refused if an earlier try, which seemed to fail, has gone through after all.
+  _ = state_machine.execute(Engine, :close_batch(number, size)) catch Refusal(_) { return }
 }
 
 fn wrong_view() -> never { panic("a query is answered by the view of the same name") }

@@ -4,11 +4,11 @@ import net
 import settings
 import system
 import tasks
-import tasks
 import server/config
 import server/listener
 import server/state_machine
-import ./engine { Engine }
+import ./archive
+import ./engine { Command, Engine }
 import ./intake
 import ./office
 import ./site { Site }
@@ -24,7 +24,7 @@ data Options is cli.Cli {
   office: settings.Peer,  // where the site office takes notices, over TCP
 }
 
-fn serve(options: Options, site: Site, tokens: config.Tokens) {
+fn serve(options: Options, data: Path, site: Site, tokens: config.Tokens) {
   socket = net.listen_udp(options.monitors.host, options.monitors.port)
   has_listened = listener.serve(
     options.listen.host,
@@ -38,6 +38,7 @@ fn serve(options: Options, site: Site, tokens: config.Tokens) {
         () => intake.run(socket, site),
         () => watch.run(site),
         () => office.run(options.office),
+        () => archive.run("{data}/readings"),
       )
     },
   )
@@ -49,16 +50,18 @@ fn serve(options: Options, site: Site, tokens: config.Tokens) {
 fn main() {
   system.private_file_modes()  // so that this machine's other users can't read what it saves
   options = cli.read<Options>("dust")
+  data = options.data.path()
   this_site = site.load(options.site.path())
   tokens = config.tokens_from_env("SUPERVISORS")
   with Engine = state_machine.new() {
     state_machine.run(
       Engine,
-      "{options.data.path()}/state",
+      "{data}/state",
       State.new,
+      state_machine.Config<Command> { may_grow: engine.may_grow },
       execute: engine.execute,
       look_up: engine.look_up,
-      serve: () => serve(options, this_site, tokens),
+      serve: () => serve(options, data, this_site, tokens),
       precheck: engine.precheck,
     )
   }

@@ -1,8 +1,8 @@
 // These tests run the real main on a simulated network, disk and clock. The clock starts on
 // 2027-03-01, just after 09:00 UTC.
 import server/scenarios {
-  checkpoint, kill, listen_at, move_clock, power_loss, send_sigterm, start, udp_connect_to, wait,
-  write_bytes, write_file,
+  checkpoint, kill, listen_at, move_clock, power_loss, read_file, send_sigterm, start,
+  udp_connect_to, wait, write_bytes, write_file,
 }
 import ./readings { Level }
 
@@ -266,6 +266,22 @@ test "a shift goes on where it was after the clock jumps ahead and comes back" {
     wait(3s)
     set_clock(400)
     expect ask("STATUS") == before
+  })
+}
+
+test "accepted readings are in a file within a minute, or at the next start" {
+  with_server(() => {
+    report("n1", 1, 0.02)
+    report("n1", each(0, 1), 0.03)
+    wait(1m)
+    first = "time,zone,monitor,level\n2027-03-01T09:00:01Z,north,n1,0.02\n"
+    expect read_file("data/readings/000001.csv") == first
+
+    report("s1", 60, 0)
+    power_loss()
+    start([])
+    wait(1s)
+    expect read_file("data/readings/000001.csv") == first + "2027-03-01T09:01:00Z,south,s1,0\n"
   })
 }
 

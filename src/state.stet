@@ -6,10 +6,16 @@ import ./readings { Name, Reading, Second }
 import ./shifts { Shift }
 import ./zones { Conditions, ResumeRefusal, Zone }
 
+pub data Entry { zone: Name, reading: Reading }
+
 pub type State {
   pub readonly zones: Map<Name, Zone> = Map(),
   pub readonly events: List<Event> = [],
   pub readonly acknowledged: Size = 0,  // how many of the events the office has
+
+  // The readings that aren't in a full file yet, in the order that they were accepted.
+  pub readonly unfiled: List<Entry> = [],
+  full_files: Size = 0,
 }
   claim @acknowledged <= @events.size
   claim every i, event in @events { event.number == i + 1 }
@@ -19,6 +25,8 @@ pub State is Bytes
 pub type Refusal = stale | nothing_due | cannot_resume(ResumeRefusal)
 
 pub fn State.new() -> State { State {} }
+
+// ## Readings
 
 // Every zone is asked, since the monitor may have been moved.
 pub fn State.is_stale(self, reading: Reading) -> Bool {
@@ -31,10 +39,30 @@ pub fn State.record(edit self, zone_name: Name, reading: Reading) fails Refusal 
   claim fails == (any _, zone in old @zones { zone.has_reached(reading.monitor, reading.time) })
   claim if fails { identical(self, old self) }
   claim @is_stale(reading)
+  claim if succeeds {
+    @unfiled == old @unfiled + [Entry { zone: zone_name, reading }]
+  }
 
   if @is_stale(reading) { fail :stale }
   @zones.get_or_insert(zone_name, Zone.new()).record(reading)
+  @unfiled.push(Entry { zone: zone_name, reading })
 }
+
+// The readings that belong in one file.
+pub data Batch { number: Size, entries: List<Entry> }
+
+pub fn State.oldest_batch(self, max_size: Size) -> Batch {
+  Batch { number: @full_files + 1, entries: @unfiled.first_items(max_size) }
+}
+
+// Forgets the readings of a file that's full. The number makes it safe to ask twice.
+pub fn State.close_batch(edit self, number: Size, size: Size) fails Refusal {
+  if number != @full_files + 1 or size > @unfiled.size { fail :nothing_due }
+  @unfiled.remove_range(0, size)
+  @full_files = number
+}
+
+// ## Events
 
 pub fn State.needs_review(self, name: Name, conditions: Conditions) -> Bool {
   zone = @zones.get(name) else return true
