@@ -1,8 +1,8 @@
 // These tests run the real main on a simulated network, disk and clock. The clock starts on
 // 2027-03-01, just after 09:00 UTC.
 import server/scenarios {
-  checkpoint, kill, listen_at, move_clock, power_loss, read_file, send_sigterm, start,
-  udp_connect_to, wait, write_bytes, write_file,
+  checkpoint, kill, listen_at, move_clock, power_loss, read_file, send_sigterm, set_disk_fault,
+  start, udp_connect_to, wait, write_bytes, write_file,
 }
 import ./readings { Level }
 
@@ -282,6 +282,55 @@ test "accepted readings are in a file within a minute, or at the next start" {
     start([])
     wait(1s)
     expect read_file("data/readings/000001.csv") == first + "2027-03-01T09:01:00Z,south,s1,0\n"
+  })
+}
+
+test "whatever fails, a crossing gets one notice, which reaches the office" {
+  with_server(() => {
+    simulate(() => {
+      report("n1", 0, 0.2)
+      wait(2s)
+    })
+
+    // The reading may have been lost, and its monitor goes on.
+    report("n1", checkpoint().at / 1_000 - nine_o_clock, 0.2)
+    wait(2s)
+    power_loss()
+    listen_at("office", 9000)
+    start([])
+    notice = send("office", "")
+    expect notice.starts_with("STOP 1 zone=north ") and notice.lines().size == 1
+    expect ask("HISTORY north") == "OK 1\n{notice}"
+  })
+}
+
+test "whatever fails, a resumption that was confirmed is kept" {
+  with_server(() => {
+    stop_and_remediate()
+    reply = simulate(() => ask("RESUME north swept"))
+    power_loss()
+    start([])
+    is_in_history = ask("HISTORY north").contains("RESUME 2 ")
+    expect is_in_history == ask("STATUS").contains("north work=allowed")
+    if reply == "OK\n" { expect is_in_history }
+  })
+}
+
+test "a full disk is reported, and the watch goes on once there's room" {
+  with_server(() => {
+    wait(2s)
+    since = checkpoint()
+    set_disk_fault(:full)
+    report("n1", 2, 0.2)
+    wait(5s)
+    expect since.was_logged("not_saved")
+      and ask("STATUS").contains("north work=allowed projection=none")
+
+    set_disk_fault(:ok)
+    wait(5s)
+    report("n1", 12, 0.2)
+    wait(2s)
+    expect ask("STATUS").contains("north work=stopped")
   })
 }
 

@@ -70,6 +70,16 @@ pub fn State.needs_review(self, name: Name, conditions: Conditions) -> Bool {
 }
 
 pub fn State.review(edit self, name: Name, conditions: Conditions) -> Event? {
+  // A zone gets a notice exactly when it's over the limit and wasn't at its last review in this
+  // shift.
+  claim (result is not none)
+    == ((old @zones).get(name) is some(before)
+      and before.is_over(conditions)
+      and before.over_in != conditions.shift)
+
+  // So skipping a review that isn't needed loses none.
+  claim if not (old self).needs_review(name, conditions) { result is none }
+
   // A notice joins the history, and nothing else in it changes.
   claim @events == if result is some(event) { old @events + [event] } else { old @events }
 
