@@ -1,0 +1,114 @@
+#!/usr/bin/env python3
+"""Runs the built server on real sockets, with nearly a whole shift of readings from every monitor.
+
+PROGRAM is the server, and PORT is the first of three free ports. Set ZONES to try a larger site.
+"""
+import glob
+import json
+import os
+import socket
+import subprocess
+import time
+
+PORT = int(os.environ["PORT"])
+MONITOR_PORT, OFFICE_PORT = PORT + 1, PORT + 2
+TOKEN = "0123456789abcdef0123456789abcdef"
+ZONES = {f"z{z}": [f"z{z}-{m}" for m in range(3)] for z in range(int(os.environ.get("ZONES", 30)))}
+START = (int(time.time()) - 7 * 3600) // 60 * 60
+BURST = 150  # few enough to fit in the smallest receive buffer
+
+
+def clock_time(second):
+    return time.strftime("%H:%M", time.gmtime(second))
+
+
+def start_server():
+    server = subprocess.Popen(
+        [os.environ["PROGRAM"], "--site", "site.json", "--data", "data",
+         "--listen", f"127.0.0.1:{PORT}", "--monitors", f"127.0.0.1:{MONITOR_PORT}",
+         "--office", f"127.0.0.1:{OFFICE_PORT}"],
+        env={**os.environ, "SUPERVISORS": f"ann:{TOKEN}"},
+        stdout=subprocess.PIPE,
+    )
+    assert server.stdout.readline().startswith(b"listening")
+    return server
+
+
+def ask(request):
+    with socket.create_connection(("127.0.0.1", PORT), timeout=30) as connection:
+        connection.sendall(f"LOGIN {TOKEN}\n{request}\n".encode())
+        connection.shutdown(socket.SHUT_WR)
+        return connection.makefile().read().removeprefix("OK\n")
+
+
+def wait_until(what, test):
+    deadline = time.monotonic() + 60
+    while not test():
+        assert time.monotonic() < deadline, f"gave up waiting for {what}"
+        time.sleep(0.001)
+
+
+def send(readings):
+    """Sends them no faster than the server takes them, since UDP would drop the rest."""
+    for at in range(0, len(readings), BURST):
+        burst = readings[at:at + BURST]
+        for reading in burst:
+            monitors.sendto("{} {} {}".format(*reading).encode(), ("127.0.0.1", MONITOR_PORT))
+        monitor, second, _ = burst[-1]
+        stamp = time.strftime("%Y-%m-%dT%H:%M:%SZ", time.gmtime(second))
+        line = f"\n{monitor} zone={monitor.split('-')[0]} time={stamp}"
+        wait_until("a reading", lambda: line in ask("MONITORS"))
+
+
+def filed_count():
+    return sum(len(open(name).readlines()) - 1 for name in glob.glob("data/readings/*.csv"))
+
+
+with open("site.json", "w") as file:
+    shift = {"start": clock_time(START), "end": clock_time(START + 8 * 3600)}
+    site = {"limit": 0.05, "hold_seconds": 3600, "time_zone": "UTC", "shifts": [shift]}
+    json.dump({**site, "zones": ZONES}, file)
+
+monitors = socket.socket(socket.AF_INET, socket.SOCK_DGRAM)
+office = socket.create_server(("127.0.0.1", OFFICE_PORT))
+office.settimeout(30)
+server = start_server()
+try:
+    link = office.accept()[0]
+    link.settimeout(30)
+    shift_so_far = [
+        (monitor, second, level)
+        for second in range(START, START + 7 * 3600 - 300, 5)
+        for names in ZONES.values()
+        for monitor, level in zip(names, ["0.01", "0.04", "0.02"])
+    ]
+    began = time.monotonic()
+    send(shift_so_far)
+    print(f"{len(shift_so_far)} readings in {time.monotonic() - began:.1f} s")
+    status = ask("STATUS")
+    assert status.count("work=allowed projection=0.04 ") == len(ZONES), status
+    assert status.count(" missing=0 ") == len(ZONES), status
+
+    # Junk, up to the largest datagram, changes nothing.
+    for junk in [b"", b"\xff" * 512, b"z0-0 " * 13_000]:
+        monitors.sendto(junk, ("127.0.0.1", MONITOR_PORT))
+    began = time.monotonic()
+    send([("z0-0", int(time.time()), "100000")])
+    notice = link.makefile().readline()
+    print(f"a notice in {time.monotonic() - began:.1f} s")
+    assert notice.startswith("STOP 1 zone=z0 "), notice
+
+    server.kill()
+    server.wait()
+    began = time.monotonic()
+    server = start_server()
+    print(f"a restart in {time.monotonic() - began:.1f} s")
+    assert ask("HISTORY z0") == f"OK 1\n{notice}"
+    assert ask("RESUME z0 " + "x" * 500) == "ERR over_limit\n"
+    assert ask("STATUS").count("work=allowed projection=0.04 ") == len(ZONES) - 1
+    wait_until("the files", lambda: filed_count() == len(shift_so_far) + 1)
+
+    server.terminate()
+    assert server.wait(30) == 0
+finally:
+    server.kill()
