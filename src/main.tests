@@ -141,7 +141,7 @@ test "a zone is stopped once, as soon as its projection crosses the limit" {
     wait(5s)
     [notice] =
       since.log_lines().filter(line => line.contains("stop work"))[..] else panic("not one")
-    expect notice.contains("north") and notice.contains("over the limit 0.05")
+    expect notice.contains(`zone="north" level="`) and notice.contains(`over the limit 0.05"`)
     status = ask("STATUS")
     expect status.contains("north work=stopped") and status.contains("south work=allowed")
   })

@@ -2,7 +2,7 @@
 // pairs.
 import json
 import logging
-import ./events { Event }
+import ./events { Event, Stop }
 import ./exposure { Outlook, Tally }
 import ./readings { Concentration, Name, format_level, format_time }
 import ./shifts { Shift }
@@ -62,13 +62,17 @@ pub fn history_lines(zone: Name, history: History) -> List<Text> {
   lines + history.events[shown..].map(event => event_line(event))
 }
 
+fn stop_reason(stop: Stop) -> Text {
+  "projection {format_level(stop.projection)} is over the limit {format_level(stop.limit)}"
+}
+
 pub fn log(event: Event) {
   match event.decision {
     :stop(stop) => logging.warn("stop work", [
       ("number", "{event.number}"),
       ("zone", "{event.zone}"),
       ("level", "{format_level(stop.recent)}"),
-      ("reason", "projection {stop.projection} is over the limit {stop.limit}"),
+      ("reason", "{stop_reason(stop)}"),
     ])
     :resumption(resumption) => logging.info("work resumed", [
       ("number", "{event.number}"),
