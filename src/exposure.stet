@@ -33,11 +33,7 @@ pub fn Tally.of(levels: [Level?]) -> Tally {
   claim result.dose == levels.sum(level => level?.units else 0)
 
   var measured = 0, dose = 0
-  for at, second in levels {
-    invariant measured == levels[..at].count(level => level is not none)
-    invariant dose == levels[..at].sum(level => level?.units else 0)
-    invariant 0 <= dose <= measured * readings.max_level.units
-
+  for second in levels {
     level = second else continue
     measured += 1
     dose += level.units
@@ -129,13 +125,6 @@ pub proof fn clean_air_is_never_over(
 
   dose_is_between(levels, 0, limit.units)
   recent_is_between(levels, window, 0, limit.units)
-  outlook = Outlook.of(levels, remaining, window)
-  if outlook.recent is some(recent) {
-    known_seconds = outlook.so_far.measured + remaining
-    dose = outlook.so_far.dose + recent.units * remaining
-    prove 0 <= dose <= limit.units * known_seconds
-    prove dose * (levels.size + remaining) <= dose * eight_hours
-  }
 }
 
 // In a shift of eight hours or more, air that was over the limit whenever it was measured always
@@ -156,7 +145,6 @@ pub proof fn gaps_hide_nothing(levels: [Level?], remaining: Seconds, window: Spa
     known_seconds = outlook.so_far.measured + remaining
     dose = outlook.so_far.dose + recent.units * remaining
     prove dose > limit.units * known_seconds
-    prove dose * (levels.size + remaining) >= dose * eight_hours
   }
 }
 

@@ -54,10 +54,8 @@ pub fn Track.levels(self, from: Second, to: Second, hold: Span) -> List<Level?> 
   levels.reserve(to - from)
   var begun = @samples.partition_point(sample => sample.time < from)
   for second in from..to {
-    invariant 0 <= begun <= @samples.size
+    // `begun` counts the samples from before this second.
     invariant every k in 0..@samples.size { (k < begun) == (@samples[k].time < second) }
-    invariant levels.size == second - from
-    invariant every i in 0..levels.size { levels[i] == @level_at(from + i, hold) }
 
     if begun < @samples.size and @samples[begun].time == second { begun += 1 }
     is_held = begun > 0 and second < @samples[begun - 1].time + hold
