@@ -47,6 +47,11 @@ pub fn Zone.has_reached(self, monitor: Name, time: Second) -> Bool {
 pub fn Zone.record(edit self, reading: Reading) {
   proved require not @has_reached(reading.monitor, reading.time)
   claim @has_reached(reading.monitor, reading.time)
+  claim @tracks.get(reading.monitor) is some(own)
+    and own.samples.last() == Sample { time: reading.time, level: reading.level }
+  claim every other: Name {
+    other == reading.monitor or @tracks.get(other) == (old @tracks).get(other)
+  }
 
   edit track = @tracks.get_or_insert(reading.monitor, Track.new())
   track.add(Sample { time: reading.time, level: reading.level })
@@ -61,6 +66,15 @@ pub fn Zone.outlook(self, conditions: Conditions) -> Outlook? {
   claim if result is some(outlook) and conditions.shift is some(shift) {
     outlook.so_far.measured + outlook.so_far.missing == conditions.now + 1 - shift.start
       and outlook.remaining == shift.end - (conditions.now + 1)
+  }
+
+  // The figures come from the zone's levels in exactly those seconds.
+  claim if result is some(outlook) and conditions.shift is some(shift) {
+    outlook == Outlook.of(
+      @levels(shift.start, conditions.now + 1, conditions.rules.hold_seconds),
+      outlook.remaining,
+      conditions.rules.recent_seconds,
+    )
   }
 
   shift = try conditions.shift
@@ -116,6 +130,10 @@ pub fn Zone.status(self, conditions: Conditions) -> Status {
 }
 
 pub fn Zone.is_over(self, conditions: Conditions) -> Bool {
+  claim result
+    == (@outlook(conditions)?.projection() is some(projection)
+      and projection > conditions.rules.limit)
+
   @outlook(conditions) is some(outlook) and outlook.is_over(conditions.rules.limit)
 }
 
