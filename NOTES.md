@@ -1,11 +1,46 @@
 # Notes
 
+## Open questions about the spec
+- **May a zone be resumed while its projection is still over the limit?** No, since it could never
+  cross again, and the crew would get no warning. So a monitor that's stuck high, or a dose that's
+  already spent, can keep a zone stopped until the shift ends.
+- **Is it a new crossing if a stopped zone's projection dips and rises again?** Yes, and it gets
+  another notice. A projection that hovers at the limit can give several.
+- **What does missing time add to the average?** It's taken to be like the rest of the shift. A zone
+  whose monitors are all silent isn't stopped for that, and the office isn't told. `STATUS` and
+  `MONITORS` show it. Should silence be a notice of its own?
+- **What should happen when the disk is full?** No reading or notice can be saved, so none is acted
+  on until there's room. That's logged each minute, but the office isn't told.
+- **How do several monitors make one zone's level?** The highest counts, and not their mean.
+- **Can readings be trusted?** The spec gives a monitor only an id, so anyone who can reach the UDP
+  port can speak for one.
+
 ## Rules that must always hold
 1. A reading that repeats its monitor's time, or arrives after a later one, changes nothing.
 2. Each second of a shift is counted once, however many monitors a zone has.
 3. A reading is held for the set time at most. After that the gap is missing, and missing time is
    never taken for clean air.
 4. A zone gets one notice each time its projection crosses the limit, and none before it does.
-5. Nobody is told to keep working in a zone whose projection is over the limit.
+5. A zone whose projection is over the limit is stopped, and nobody is sent back in while it is.
 6. Only a supervisor resumes a zone, and their name and reason are kept.
 7. A restart loses no history, and every notice reaches the office in the end.
+
+## Other rules
+- A reading is dropped if it's malformed (which includes a negative level), from a monitor that
+  isn't in the site file, over 60 seconds ahead of the server's clock, or over a day behind it. Each
+  of those is logged at most once a minute. Repeated and late readings aren't logged.
+- A reading that's ahead of the clock counts once its time comes. One from before a shift is held
+  into it.
+- A projection that equals the limit hasn't crossed it. Projections are rounded up to six places,
+  and averages and recent levels down.
+- A projection needs only one measured second, so a shift's first reading can stop a zone.
+- Shifts are worked every day. One whose end isn't after its start ends on the next day. Between
+  shifts, readings are kept, but there's no projection and no notice.
+- Each shift starts its figures afresh, and can have its own crossing. A stopped zone stays stopped
+  until it's resumed, which is allowed whenever there's no projection.
+- A shift is summed up five minutes after its end, and readings that arrive later are only filed. A
+  shift that the server missed entirely has no summary.
+- A change to the site file applies to the whole of any shift that isn't summed up yet. A moved
+  monitor's earlier readings stay in their zone, and a removed zone keeps its `HISTORY`.
+- A reason is one line of up to 500 bytes, which isn't blank and has no control characters.
+- A supervisor's connection is closed after ten idle minutes.

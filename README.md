@@ -1,3 +1,72 @@
 # Demolition dust exposure
 
-A server that gathers a demolition site's dust readings over UDP. SPEC.md says what it's for.
+A server that gathers a site's dust readings over UDP, and keeps each zone's time-weighted average over the shift. Every second it projects that to an eight-hour average at the end of the shift. When the projection crosses the limit, it stops the zone and sends a notice to the site office. A supervisor resumes the zone, with a reason. The history survives restarts.
+
+## Running it
+`stet build` writes tmp/main. `SUPERVISORS` is a list of `name:token` pairs, separated by commas.
+
+    export TOKEN=$(openssl rand -hex 16)
+    SUPERVISORS=ann:$TOKEN tmp/main --site site.example.json --data data \
+      --monitors 127.0.0.1:7001 --listen 127.0.0.1:7002 --office 127.0.0.1:7003 &
+
+Once it's listening, play a monitor and then a supervisor, in bash:
+
+    echo "north-1 $(date +%s) 0.2" > /dev/udp/127.0.0.1/7001; sleep 2
+    exec 3<> /dev/tcp/127.0.0.1/7002
+    printf 'LOGIN %s\nSTATUS\nHISTORY north\n' "$TOKEN" >&3; head -n 6 <&3
+
+Nothing is encrypted and readings aren't signed, so keep all three addresses on the site's own network. Stop the server with SIGTERM before you upgrade it.
+
+## The site file
+It's read at each start. [site.example.json](site.example.json) has every field.
+
+| Field | Meaning |
+|-|-|
+| `limit` | The limit on the eight-hour average, in mg/m³ |
+| `hold_seconds` | How long a reading stands if no other follows it. After that, time is missing. 60 by default |
+| `recent_seconds` | How many seconds are averaged for the recent level. 300 by default |
+| `time_zone`, `shifts` | The daily shifts in local time, which can't overlap |
+| `zones` | Each zone's monitors. A name is up to 64 letters, digits, `-` and `_` |
+
+## The figures
+- A zone's **level** in each second is the highest that any of its monitors holds then. If none holds one, the second is **missing**.
+- The **average** is the mean of the shift's measured seconds. Missing ones are left out, and not counted as clean.
+- The **recent** level is the average of the `recent_seconds` that end with the last measured second.
+- The **projection** fills the rest of the shift with the recent level, takes the mean, and multiplies it by the shift's length over eight hours.
+
+## The protocols
+**A monitor** sends one reading in each datagram, and gets no reply. A reading is its id, the Unix time in whole seconds, and the level in mg/m³, from 0 to 100,000 with up to six decimal places.
+
+    north-1 1803891600 0.042
+
+**The office** listens, and the server connects to it and sends a line for each event:
+
+    STOP 1 zone=north time=2027-03-01T09:00:01Z projection=0.2 limit=0.05 recent=0.2
+    RESUME 2 zone=north time=2027-03-01T09:06:40Z recent=0.01 by="ann" reason="hosed down"
+
+The office replies with a line such as `ACK 2`, which acknowledges every event through that number. If it hasn't in 10 seconds, or the connection fails, the server reconnects and sends the rest again. So an event may arrive twice, with the same number, and each repeat needs its `ACK` too.
+
+**A supervisor** connects, and sends a request on each line. A listing is `OK n` and then n lines.
+
+| Request | Reply |
+|-|-|
+| `LOGIN token` | `OK`, or `ERR denied`. It has to come first |
+| `STATUS` | A listing of each zone's figures, and whether work is `allowed` or `stopped`. `measured`, `missing` and `remaining` are in seconds |
+| `MONITORS` | A listing of each monitor's latest reading |
+| `HISTORY zone` | A listing of the zone's events and finished shifts, or `ERR unknown_zone` |
+| `RESUME zone reason…` | `OK`, or `ERR` and `unknown_zone`, `bad_reason`, `not_stopped` or `over_limit` |
+
+`ERR denied` and `ERR bad_request` close the connection. After `ERR unavailable`, a `RESUME` may or may not have happened, so check `STATUS`.
+
+Events are also logged to standard error. Every accepted reading is written to `readings/*.csv` in the data folder within a minute, 10,000 to a file.
+
+## What's proved
+- A reading is refused, and changes nothing, exactly when the saved readings have that time or a later one from its monitor.
+- Each second's level is the highest that the zone's monitors hold then, and a reading is held until the next one or for the set time, whichever ends first.
+- Each second of a shift counts once, as measured, missing or still to come. The average, the recent level and the test against the limit follow the definitions above.
+- A dose that's already past the limit always counts as over it. So does air that was over the limit whenever it was measured, in a shift of eight hours or more. Air that was always within the limit never does, in a shift of up to eight hours.
+- A review of a zone gives a notice exactly when its projection is over the limit and wasn't when it was last checked in that shift. A zone that's found to be over the limit is stopped.
+- A zone can be resumed exactly when it's stopped and isn't over the limit, and that adds the supervisor and the reason to the history.
+
+## What's only tested
+Parsing and the wording of replies, sign-in, finding the current shift, that each zone is reviewed every second, delivery to the office, the summaries of finished shifts, the CSV files, and recovery from crashes, power cuts and a full disk. The rules are also compared with a slow model, and test/full_shift.py runs the built server through seven hours of readings. With 300 monitors that each report every five seconds, the reviews took about 4% of a core.
