@@ -1,19 +1,7 @@
 # Notes
 
 ## Open questions about the spec
-- **May a zone be resumed while its projection is still over the limit?** No, since it could never
-  cross again, and the crew would get no warning. So a monitor that's stuck high, or a dose that's
-  already spent, can keep a zone stopped until the shift ends.
-- **Is it a new crossing if a stopped zone's projection dips and rises again?** Yes, and it gets
-  another notice. A projection that hovers at the limit can give several.
-- **What does missing time add to the average?** It's taken to be like the rest of the shift. A zone
-  whose monitors are all silent isn't stopped for that, and the office isn't told. `STATUS` and
-  `MONITORS` show it. Should silence be a notice of its own?
-- **What should happen when the disk is full?** No reading or notice can be saved, so none is acted
-  on until there's room. That's logged each minute, but the office isn't told.
-- **How do several monitors make one zone's level?** The highest counts, and not their mean.
-- **Can readings be trusted?** The spec gives a monitor only an id, so anyone who can reach the UDP
-  port can speak for one.
+None.
 
 ## Rules that must always hold
 1. A reading that repeats its monitor's time, or arrives after a later one, changes nothing.
@@ -26,6 +14,16 @@
 7. A restart loses no history, and every notice reaches the office in the end.
 
 ## Other rules
+- A zone can't be resumed while its projection is over the limit. So a monitor that's stuck high, or
+  a dose that's already spent, can keep a zone stopped until the shift ends.
+- If a stopped zone's projection dips and rises again, that's a new crossing, with another notice. A
+  projection that hovers at the limit can give several.
+- Missing time is taken to be like the rest of the shift. A zone whose monitors are all silent isn't
+  stopped for that, and the office isn't told. `STATUS` and `MONITORS` show it.
+- While the disk is full, no reading or notice can be saved, so none is acted on. That's logged each
+  minute, and the office isn't told.
+- Of a zone's monitors, the highest counts, and not their mean.
+- A monitor is known only by its id, so anyone who can reach the UDP port can speak for one.
 - A reading is dropped if it's malformed (which includes a negative level), from a monitor that
   isn't in the site file, over 60 seconds ahead of the server's clock, or over a day behind it. Each
   of those is logged at most once a minute. Repeated and late readings aren't logged.
