@@ -1,5 +1,6 @@
 // These tests run the real main on a simulated network, disk and clock. The clock starts on
 // 2027-03-01, just after 09:00 UTC.
+import time
 import server/scenarios {
   checkpoint, kill, listen_at, move_clock, power_loss, read_file, send_sigterm, set_disk_fault,
   start, udp_connect_to, wait, write_bytes, write_file,
@@ -355,5 +356,207 @@ test "a shutdown doesn't wait for an idle client" {
     since = checkpoint()
     send_sigterm()
     expect since.exit_codes() == [0] and checkpoint().at - since.at < 1000
+  })
+}
+
+// ## Changing the hours
+
+// Reads a time of the first day, such as "06:00", as `set_clock` takes it.
+fn clock_at(time_of_day: Str) -> Int {
+  parsed = time.TimeOfDay.parse(time_of_day) else panic("a bad time")
+  parsed.ms_since_midnight() / 1_000 - 9 * 3_600
+}
+
+fn read_clock() -> Int { checkpoint().at / 1_000 - nine_o_clock }
+
+// Restarts with hours such as "06:00-14:00 14:00-22:00".
+fn change_hours(hours: Str, hold: Int = 60) {
+  shifts = hours.words().map(word => "\{\"start\":\"{word[..5]}\",\"end\":\"{word[6..]}\"}")
+  write_file(
+    "site.json",
+    `{"limit":0.05,"time_zone":"UTC","zones":{"b":["b1"]},`
+      + "\"hold_seconds\":{hold},\"shifts\":[{shifts.join(",")}]}",
+  )
+  start([])
+  wait(2s)
+}
+
+// Runs a scenario that begins at 06:00, with no data and the server not started.
+fn from_six_o_clock(scenario: fn()) {
+  scenarios.run(main, autostart: false, settings: flags.words().list(), () => {
+    set_clock(clock_at("06:00"))
+    udp_connect_to("monitors", 8091)
+    scenario()
+  })
+}
+
+// Zone b's monitor, which reports every 30 seconds.
+type Monitor { level: Level, next: Int }
+
+fn begin_day(hours: Str, level: Level) -> Monitor {
+  change_hours(hours)
+  var monitor = Monitor { level, next: clock_at("06:00") }
+  monitor.run_until("06:00")
+  monitor
+}
+
+fn Monitor.run_until(edit self, time_of_day: Str) {
+  while @next <= clock_at(time_of_day) {
+    if read_clock() < @next { set_clock(@next) }
+    report("b1", @next, @level)
+    @next += 30
+  }
+
+  wait(2s)
+}
+
+fn history_of(kind: Str) -> List<Text> {
+  ask("HISTORY b").lines().filter(line => line.starts_with(kind)).map(line => "{line}")
+}
+
+// The line of a shift that was measured throughout.
+fn shift_line(hours: Str, eight_hour: Str, average: Str) -> Text {
+  "SHIFT zone=b start=2027-03-01T{hours[..5]}:00Z end=2027-03-01T{hours[6..]}:00Z"
+    + " eight_hour={eight_hour} average={average}"
+    + " measured={clock_at(hours[6..]) - clock_at(hours[..5])} missing=0"
+}
+
+test "overtime gives no second notice, and one record" {
+  from_six_o_clock(() => {
+    var monitor = begin_day("06:00-14:00", 0.08)
+    expect history_of("STOP").size == 1
+    monitor.run_until("13:00")
+    change_hours("06:00-16:00")
+    expect ask("STATUS").contains("work=stopped projection=0.1 ")
+    start([])
+    monitor.run_until("14:10")
+    expect history_of("STOP").size == 1 and history_of("SHIFT").is_empty()
+    monitor.run_until("16:10")
+    expect history_of("SHIFT") == [shift_line("06:00-16:00", "0.1", "0.08")]
+    expect history_of("STOP").size == 1
+  })
+}
+
+test "overtime that takes a zone over the limit gives one notice" {
+  from_six_o_clock(() => {
+    var monitor = begin_day("06:00-14:00", 0.045)
+    monitor.run_until("13:00")
+    expect history_of("STOP").is_empty()
+    change_hours("06:00-16:00")
+    monitor.run_until("16:10")
+    stops = history_of("STOP")
+    expect stops.size == 1 and stops[0].contains("projection=0.05625 ")
+    expect history_of("SHIFT") == [shift_line("06:00-16:00", "0.05625", "0.045")]
+  })
+}
+
+test "a zone that shorter hours bring under the limit stays stopped until it's resumed" {
+  from_six_o_clock(() => {
+    var monitor = begin_day("06:00-14:00", 0.06)
+    monitor.run_until("11:00")
+    change_hours("06:00-12:00")
+    expect ask("STATUS").contains("work=stopped projection=0.045 ")
+    expect ask("RESUME b going home early") == "OK\n"
+    monitor.run_until("14:10")
+    history = history_of("")
+    expect history.map(line => "{line.cut(' ').0}") == ["OK", "STOP", "RESUME", "SHIFT"]
+    expect history[3] == shift_line("06:00-12:00", "0.045", "0.06")
+  })
+}
+
+test "a shift whose new end has passed is summed up by the new hours" {
+  from_six_o_clock(() => {
+    var monitor = begin_day("06:00-14:00", 0.08)
+    monitor.run_until("13:00")
+    change_hours("06:00-12:00")
+    expect ask("STATUS").contains("work=stopped shift=none")
+    for time_of_day in ["13:01", "14:10"] {
+      monitor.run_until(time_of_day)
+      expect history_of("STOP").size == 1
+      expect history_of("SHIFT") == [shift_line("06:00-12:00", "0.06", "0.08")]
+    }
+  })
+}
+
+test "moving a shift's start gives no second notice, and one record" {
+  from_six_o_clock(() => {
+    var monitor = begin_day("06:00-14:00", 0.08)
+    monitor.run_until("10:00")
+    change_hours("07:00-14:00")
+    expect ask("STATUS").contains("projection=0.07 ")
+    monitor.run_until("14:10")
+    expect history_of("STOP").size == 1
+    expect history_of("SHIFT") == [shift_line("07:00-14:00", "0.07", "0.08")]
+  })
+}
+
+test "the shift after a lengthened one has its own crossing" {
+  from_six_o_clock(() => {
+    var monitor = begin_day("06:00-14:00 14:00-22:00", 0.08)
+    monitor.run_until("13:00")
+    change_hours("06:00-15:00 15:00-22:00")
+    for time_of_day in ["14:00", "14:59", "15:00", "22:10"] { monitor.run_until(time_of_day) }
+
+    stops = history_of("STOP")
+    expect stops.size == 2
+    expect stops[1].contains("time=2027-03-01T15:00:0") and stops[1].contains("projection=0.07 ")
+    expect history_of("SHIFT")
+      == [shift_line("06:00-15:00", "0.09", "0.08"), shift_line("15:00-22:00", "0.07", "0.08")]
+  })
+}
+
+test "a shift that shares no second with the new hours is summed up by its old ones" {
+  from_six_o_clock(() => {
+    var monitor = begin_day("06:00-14:00", 0.02)
+    monitor.run_until("10:00")
+    change_hours("18:00-22:00")
+    monitor.run_until("14:10")
+    expect history_of("SHIFT") == [shift_line("06:00-14:00", "0.02", "0.02")]
+  })
+}
+
+test "lengthening a shift that's summed up leaves its line, and adds another" {
+  from_six_o_clock(() => {
+    var monitor = begin_day("06:00-14:00", 0.02)
+    monitor.run_until("14:30")
+    change_hours("06:00-16:00")
+    monitor.run_until("16:10")
+    expect history_of("SHIFT")
+      == [shift_line("06:00-14:00", "0.02", "0.02"), shift_line("06:00-16:00", "0.025", "0.02")]
+  })
+}
+
+test "overtime that's entered after the shift's end gives no second notice" {
+  from_six_o_clock(() => {
+    var monitor = begin_day("06:00-14:00", 0.08)
+    (time_of_day, lines) = each(("14:02", 1), ("14:30", 2))
+    monitor.run_until(time_of_day)
+    change_hours("06:00-16:00")
+    monitor.run_until("16:10")
+    expect history_of("STOP").size == 1 and history_of("SHIFT").size == lines
+  })
+}
+
+test "overtime that's entered after the next shift has begun leaves each shift one notice" {
+  from_six_o_clock(() => {
+    var monitor = begin_day("06:00-14:00 14:00-22:00", 0.08)
+    monitor.run_until("14:02")
+    expect history_of("STOP").size == 2
+    change_hours("06:00-15:00 15:00-22:00")
+    for time_of_day in ["15:00", "22:10"] { monitor.run_until(time_of_day) }
+
+    expect history_of("STOP").size == 2
+    expect history_of("SHIFT")
+      == [shift_line("06:00-15:00", "0.09", "0.08"), shift_line("15:00-22:00", "0.07", "0.08")]
+  })
+}
+
+test "a zone that was resumed after its shift's end is stopped again by overtime" {
+  from_six_o_clock(() => {
+    var monitor = begin_day("06:00-14:00", 0.08)
+    monitor.run_until("14:02")
+    expect ask("RESUME b the shift is over") == "OK\n"
+    change_hours("06:00-16:00")
+    expect ask("STATUS").contains("work=stopped") and history_of("STOP").size == 2
   })
 }
