@@ -560,3 +560,173 @@ test "a zone that was resumed after its shift's end is stopped again by overtime
     expect ask("STATUS").contains("work=stopped") and history_of("STOP").size == 2
   })
 }
+
+// ## Any change of the hours, against a model
+
+// The day is cut at these hours, and each piece is either a shift or time off.
+type Hour = Int where 0 <= it < 24
+data Cut { hour: Hour, is_worked: Bool }
+data Roster { first: Hour, others: List<Cut> } where others.size <= 3
+
+// A shift's times are in minutes from the first midnight.
+data Minutes { from: Int, to: Int }
+
+// Returns the shifts of the days that a test can reach, in order.
+fn Roster.shifts(self) -> List<Minutes> {
+  var cuts: List<Cut> = [Cut { hour: @first, is_worked: true }]
+  cuts.extend(@others)
+  cuts.sort_by(cut => cut.hour)
+  cuts.dedup_by(cut => cut.hour)
+  var shifts = List<Minutes>()
+  for day in -4..9 {
+    for i, cut in cuts {
+      end = cuts.get(i + 1)?.hour else (cuts[0].hour + 24)
+      if not cut.is_worked { continue }
+      shifts.push(Minutes { from: (day * 24 + cut.hour) * 60, to: (day * 24 + end) * 60 })
+    }
+  }
+
+  shifts
+}
+
+fn Roster.hours(self) -> Text {
+  @shifts()
+    .filter(shift => 0 <= shift.from < 24 * 60)
+    .map(shift => "{(shift.from / 60).zero_pad(2)}:00-{(shift.to / 60 % 24).zero_pad(2)}:00")
+    .join(" ")
+}
+
+fn Minutes.has(self, minute: Int) -> Bool { @from <= minute < @to }
+
+fn Minutes.shared_with(self, other: Minutes) -> Int {
+  List.filled_by((@to - @from) / 60, i => @from + i * 60).count(minute => other.has(minute))
+}
+
+// A crew's shift stays the same one, whatever becomes of its hours.
+data Crew { hours: Minutes, is_summed_up: Bool = false, has_notice: Bool = false }
+
+// The zone's level never changes, so only the shift's length decides its projection.
+data Diary {
+  level: Level,
+  shifts: List<Minutes>,
+  now: Int = 6 * 60,
+  crews: List<Crew> = [],
+  is_stopped: Bool = false,
+  notices: Int = 0,
+  records: List<Minutes> = [],
+}
+
+fn Diary.current(self) -> Minutes? { @shifts.first_where(shift => shift.has(@now)) }
+
+fn Diary.is_over(self) -> Bool {
+  @current() is some(shift) and @level.units * (shift.to - shift.from) > 50_000 * 8 * 60
+}
+
+fn Diary.change(edit self, roster: Roster) {
+  @shifts = roster.shifts()
+  for edit crew in @crews {
+    was = crew.hours
+    var most = 0
+    for shift in @shifts {
+      if was.shared_with(shift) <= most { continue }
+      most = was.shared_with(shift)
+      crew.hours = shift
+    }
+  }
+}
+
+fn Diary.end_crossing(edit self) {
+  for edit crew in @crews { crew.has_notice = false }
+}
+
+fn Diary.review(edit self) {
+  if @current() is some(hours) {
+    is_new_crossing = not @crews.any(crew => crew.hours == hours and crew.has_notice)
+    if not @is_over() {
+      @end_crossing()
+    } else if is_new_crossing {
+      @notices += 1
+      @is_stopped = true
+    }
+
+    @crews.push(Crew { hours, has_notice: @is_over() })
+  }
+
+  for edit crew in @crews {
+    if crew.is_summed_up or @now < crew.hours.to + 5 { continue }
+    crew.is_summed_up = true
+    @records.push_unique(crew.hours)
+  }
+}
+
+fn Diary.check(self) {
+  expect history_of("STOP").size == @notices
+  expect ask("STATUS").contains("work=stopped") == @is_stopped
+
+  headings = @records.map(hours => {
+    start_time = readings.format_time(nine_o_clock + (hours.from - 9 * 60) * 60)
+    end_time = readings.format_time(nine_o_clock + (hours.to - 9 * 60) * 60)
+    "SHIFT zone=b start={start_time} end={end_time}"
+  })
+
+  lines = history_of("SHIFT").map(line => "{line.cut_text(" eight_hour").0}")
+  expect lines.sorted() == headings.sorted()
+}
+
+// Two minutes after its end a shift isn't summed up yet, and after thirty it is.
+table Delay | minutes: Int {
+  short     | 2
+  long      | 30
+}
+
+table Air    | level: Level {
+  dusty      | 0.08
+  thick      | 0.5
+  borderline | 0.045
+}
+
+// Time passes, for an hour or to the shift's end and then a little more. Then come the changes.
+data Turn { is_to_end: Bool, delay: Delay, is_resumed: Bool, roster: Roster? }
+type Turns = List<Turn> where it.size <= 4
+
+test "however the hours change, a shift has one record and a crossing has one notice" (
+  air: Air,
+  first: Roster,
+  turns: Turns,
+) {
+  from_six_o_clock(() => {
+    var diary = Diary { level: air.level, shifts: first.shifts() }
+    change_hours(first.hours(), hold: 86_400)
+    last_turn = Turn { is_to_end: true, delay: :long, is_resumed: false, roster: none }
+    report("b1", read_clock(), air.level)
+    wait(2s)
+    diary.review()
+
+    for turn in turns + [last_turn] {
+      hour = if turn.is_to_end and diary.current() is some(shift) {
+        shift.to
+      } else {
+        diary.now + 60
+      }
+
+      diary.now = hour - hour % 60 + turn.delay.minutes
+      set_clock((diary.now - 9 * 60) * 60)
+      report("b1", read_clock(), air.level)
+      wait(2s)
+      diary.review()
+      diary.check()
+
+      if turn.is_resumed and diary.is_stopped and not diary.is_over() {
+        expect ask("RESUME b swept") == "OK\n"
+        diary.is_stopped = false
+        diary.end_crossing()
+      }
+
+      roster = turn.roster else continue
+      change_hours(roster.hours(), hold: 86_400)
+      diary.change(roster)
+      diary.review()
+      diary.check()
+    }
+  })
+}
