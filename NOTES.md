@@ -8,10 +8,12 @@ None.
 2. Each second of a shift is counted once, however many monitors a zone has.
 3. A reading is held for the set time at most. After that the gap is missing, and missing time is
    never taken for clean air.
-4. A zone gets one notice each time its projection crosses the limit, and none before it does.
+4. A zone gets one notice each time its projection crosses the limit, and none before it does. That's
+   so even if the shift's hours change.
 5. A zone whose projection is over the limit is stopped, and nobody is sent back in while it is.
 6. Only a supervisor resumes a zone, and their name and reason are kept.
 7. A restart loses no history, and every notice reaches the office in the end.
+8. Changing a shift's hours before it's summed up never records it twice, and never loses its record.
 
 ## Other rules
 - A zone can't be resumed while its projection is over the limit. So a monitor that's stuck high, or
@@ -40,5 +42,13 @@ None.
   shift that the server missed entirely has no summary.
 - A change to the site file applies to the whole of any shift that isn't summed up yet. A moved
   monitor's earlier readings stay in their zone, and a removed zone keeps its `HISTORY`.
+- A crossing ends when the projection is within the limit again, or the zone is resumed. A time with
+  no projection doesn't end it. So overtime that's entered after the shift's end gives no further
+  notice, even if the shift has been summed up.
+- Two shifts that become the same one have one `SHIFT` line. If a shift is split, a piece that it
+  doesn't become is a new shift, which has no summary if it's already over.
+- A shift that's given the very hours of a `SHIFT` line leaves that line as it is, and adds none.
+- Readings from before the start of the last shift that was summed up are only in the CSV files. If a
+  start is moved earlier than that, those seconds are missing.
 - A reason is one line of up to 500 bytes, which isn't blank and has no control characters.
 - A supervisor's connection is closed after ten idle minutes.

@@ -28,6 +28,14 @@ It's read at each start. [site.example.json](site.example.json) has every field.
 | `time_zone`, `shifts` | The daily shifts in local time, which can't overlap |
 | `zones` | Each zone's monitors. A name is up to 64 letters, digits, `-` and `_` |
 
+### Changing the hours
+For overtime, or any other change to `shifts`, edit the file and restart.
+
+- A shift that isn't summed up yet becomes the new file's shift that shares the most seconds with it, the earlier on a tie. If none shares any, it's summed up by its old hours.
+- It's still the same shift. It has one `SHIFT` line in `HISTORY`, and a zone that stays over the limit gets no further notice. The following shift has its own crossing.
+- A zone that the change takes over the limit gets one notice. One that it brings under stays stopped until it's resumed.
+- A shift is summed up five minutes after its end, and a `SHIFT` line that's in the history stays. **So lengthening a shift after that can add a second line,** which covers the whole of the longer shift.
+
 ## The figures
 - A zone's **level** in each second is the highest that any of its monitors holds then. If none holds one, the second is **missing**.
 - The **average** is the mean of the shift's measured seconds. Missing ones are left out, and not counted as clean.
@@ -65,7 +73,7 @@ Events are also logged to standard error. Every accepted reading is written to `
 - Each second's level is the highest that the zone's monitors hold then, and a reading is held until the next one or for the set time, whichever ends first.
 - Each second of a shift counts once, as measured, missing or still to come. The average, the recent level and the test against the limit follow the definitions above.
 - A dose that's already past the limit always counts as over it. So does air that was over the limit whenever it was measured, in a shift of eight hours or more. Air that was always within the limit never does, in a shift of up to eight hours.
-- A review of a zone gives a notice exactly when its projection is over the limit and wasn't when it was last checked in that shift. A zone that's found to be over the limit is stopped.
+- A review of a zone gives a notice exactly when its projection is over the limit, and that shift has had no notice since the zone was last found within the limit or was resumed. A zone that's found to be over the limit is stopped.
 - A zone can be resumed exactly when it's stopped and isn't over the limit, and that adds the supervisor and the reason to the history.
 
 ## What's only tested

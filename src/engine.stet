@@ -4,6 +4,7 @@ import bytes { Bytes }
 import server/state_machine
 import ./events { Event, Reason }
 import ./readings { Name, Reading }
+import ./shifts { Moves, Shift }
 import ./state { Batch, History, Refusal, State }
 import ./tracks { Sample }
 import ./zones { Conditions, Status, Zone }
@@ -16,6 +17,7 @@ pub type Command =
   | resume(zone: Name, conditions: Conditions, supervisor: Text, reason: Reason)
   | acknowledge(number: Int)
   | close_batch(number: Size, size: Size)
+  | move_shifts(moves: Moves)
 
 pub Command is Bytes
 
@@ -38,6 +40,10 @@ pub fn execute(edit state: State, command: Command) -> Answer fails Refusal {
       state.close_batch(number, size)
       :done
     }
+    :move_shifts(moves) => {
+      state.move_shifts(moves)
+      :done
+    }
   }
 }
 
@@ -51,6 +57,7 @@ pub fn precheck(state: State, command: Command) fails Refusal {
     :record(_, reading) => if state.is_stale(reading) { fail :stale }
     :review(zone, conditions) => if not state.needs_review(zone, conditions) { fail :nothing_due }
     :acknowledge(number) => if not state.can_acknowledge(number) { fail :nothing_due }
+    :move_shifts(moves) => if moves.by_old_shift.is_empty() { fail :nothing_due }
     :resume(_, _, _, _) | :close_batch(_, _) => {}
   }
 }
@@ -61,6 +68,7 @@ pub type Query =
   | history(zone: Name)
   | unacknowledged(after: Size)
   | unfiled(max_size: Size)
+  | movable_shifts
 
 pub type View =
   | latest(Sample?)
@@ -68,6 +76,7 @@ pub type View =
   | history(History?)
   | unacknowledged(List<Event>)
   | unfiled(Batch)
+  | movable_shifts(List<Shift>)
 
 const max_events = 1_000  // in one view
 
@@ -81,6 +90,7 @@ pub fn look_up(state: State, query: Query) -> View {
     :history(zone) => :history(state.history(zone))
     :unacknowledged(after) => :unacknowledged(state.unacknowledged(after).first_items(max_events))
     :unfiled(max_size) => :unfiled(state.oldest_batch(max_size))
+    :movable_shifts => :movable_shifts(state.movable_shifts())
   }
 }
 
@@ -131,6 +141,16 @@ pub fn unfiled(max_size: Size) -> Batch {
 pub fn close_batch(number: Size, size: Size) {
   // It's refused if an earlier try, which seemed to fail, has gone through after all.
   _ = state_machine.execute(Engine, :close_batch(number, size)) catch Refusal(_) { return }
+}
+
+pub fn movable_shifts() -> List<Shift> {
+  :movable_shifts(found) = state_machine.look_up(Engine, :movable_shifts) else wrong_view()
+  found
+}
+
+pub fn move_shifts(moves: Moves) {
+  // It's refused if there's nothing to move.
+  _ = state_machine.execute(Engine, :move_shifts(moves)) catch Refusal(_) { return }
 }
 
 fn wrong_view() -> never { panic("a query is answered by the view of the same name") }

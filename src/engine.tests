@@ -1,5 +1,6 @@
 // Compares the engine's rules with a slow model, which keeps every reading and shares no code with
 // them.
+import codec
 import ./exposure { Rules }
 import ./readings { Concentration }
 import ./shifts { Shift }
@@ -126,4 +127,28 @@ test "the engine agrees with the model" (steps: List<Step>) {
       expect ending.so_far.measured == measured.size and ending.so_far.dose == measured.sum()
     }
   }
+}
+
+// A state with version 1 of Zone. Zone z read 0.08 at second 0, and its shift was then lengthened
+// from eight hours to ten, so it has both open, and a notice for each.
+const version_1 = "855a033566d674eed45cf100a102c579d7df832774447cd8c641611a80380100417a62417a852f16"
+  + "844264671aacecd082241ff46119a08c0060a202241ff4611980700019a08c0001624161819aafa1"
+  + "02447cd8c61a8038010000a204766b86c4d8c6d7df01c1b6e1830b04c99deeeb1a8038011a803801"
+  + "1950c300417a02c1b6e1830b04c99deeeb1a8038011aa086011950c301417a"
+
+test "a state that an earlier build saved keeps its crossing, and has one record of its shift" {
+  saved = codec.from_hex(version_1) else panic("it isn't hex")
+  var state = bytes.try_decode<State>(saved) else panic("it didn't load")
+  shift = Shift { start: 0, end: 36_000 }
+  rules = Rules { limit: 0.05, hold_seconds: 60, recent_seconds: 300 }
+  state.move_shifts(Moves {
+    by_old_shift: Map.of_pairs([(Shift { start: 0, end: 28_800 }, shift)]),
+  })
+
+  expect state.review("z", Conditions { now: 2, shift, rules }) is none
+  expect state.zones["z"].is_stopped and state.events.size == 2
+
+  _ = state.review("z", Conditions { now: 40_000, shift: none, rules })
+  expect state.zones["z"].finished_shifts.keys() == [shift]
+  expect state.zones["z"].finished_shifts[shift].so_far.measured == 60
 }

@@ -369,14 +369,18 @@ fn clock_at(time_of_day: Str) -> Int {
 
 fn read_clock() -> Int { checkpoint().at / 1_000 - nine_o_clock }
 
-// Restarts with hours such as "06:00-14:00 14:00-22:00".
-fn change_hours(hours: Str, hold: Int = 60) {
+// Writes a site file with hours such as "06:00-14:00 14:00-22:00".
+fn write_hours(hours: Str, hold: Int = 60) {
   shifts = hours.words().map(word => "\{\"start\":\"{word[..5]}\",\"end\":\"{word[6..]}\"}")
   write_file(
     "site.json",
     `{"limit":0.05,"time_zone":"UTC","zones":{"b":["b1"]},`
       + "\"hold_seconds\":{hold},\"shifts\":[{shifts.join(",")}]}",
   )
+}
+
+fn change_hours(hours: Str, hold: Int = 60) {
+  write_hours(hours, hold)
   start([])
   wait(2s)
 }
@@ -558,6 +562,38 @@ test "a zone that was resumed after its shift's end is stopped again by overtime
     expect ask("RESUME b the shift is over") == "OK\n"
     change_hours("06:00-16:00")
     expect ask("STATUS").contains("work=stopped") and history_of("STOP").size == 2
+  })
+}
+
+test "a SHIFT line stays as it is when a lengthened shift gets its old hours back" {
+  from_six_o_clock(() => {
+    var monitor = begin_day("06:00-14:00", 0.02)
+    monitor.run_until("14:30")
+    change_hours("06:00-16:00")
+    change_hours("06:00-14:00", hold: 10)  // With this hold, a new summary would differ.
+    monitor.run_until("16:10")
+    expect history_of("SHIFT") == [shift_line("06:00-14:00", "0.02", "0.02")]
+  })
+}
+
+test "whatever fails as the hours change, there's one notice and one record" {
+  from_six_o_clock(() => {
+    _ = begin_day("06:00-14:00", 0.08)
+    send_sigterm()
+    write_hours("06:00-16:00")
+    simulate(() => {
+      start([])
+      wait(3s)
+    })
+
+    power_loss()
+    start([])
+    wait(2s)
+    set_clock(clock_at("16:10"))
+    wait(2s)
+    lines = history_of("SHIFT")
+    expect lines.size == 1 and lines[0].contains("end=2027-03-01T16:00:00Z")
+    expect history_of("STOP").size == 1
   })
 }
 

@@ -14,6 +14,24 @@ pub Shift is Bytes
 
 pub fn Shift.has(self, second: Second) -> Bool { @start <= second < @end }
 
+fn Shift.shared_seconds(self, other: Shift) -> Int {
+  max(min(@end, other.end) - max(@start, other.start), 0)
+}
+
+// Returns none if no candidate shares a second with the shift.
+fn Shift.closest(self, candidates: [Shift]) -> Shift? {
+  // Shifts can overlap when the clocks go forward, and one that's unchanged mustn't lose a tie.
+  if candidates.has(self) { return self }
+  best = try candidates.min_by(each => (-@shared_seconds(each), each.start))
+  if @shared_seconds(best) > 0 { best } else { none }
+}
+
+// What a change of the hours has made of each shift. Those that aren't listed keep their hours.
+pub data Moves { by_old_shift: Map<Shift, Shift> }
+pub Moves is Bytes
+
+pub fn Moves.apply(self, shift: Shift) -> Shift { @by_old_shift.get(shift) else shift }
+
 // When a shift is worked each day. Unless `end` is after `start`, it's on the next day.
 pub data Hours { start: time.TimeOfDay, end: time.TimeOfDay }
 pub Hours is Json
@@ -36,7 +54,7 @@ pub data Schedule { time_zone: zone.Zone, shifts: List<Hours> }
 pub fn Schedule.shift_at(self, now: Second) -> Shift? {
   claim if result is some(shift) { shift.has(now) }
 
-  today = @time_zone.to_local(Moment.from_seconds(now)).date
+  today = @date_of(now)
   for date in [today, try today.plus_days(-1)] {
     for hours in @shifts {
       if @shift_on(date, hours) is some(shift) and shift.has(now) { return shift }
@@ -44,6 +62,34 @@ pub fn Schedule.shift_at(self, now: Second) -> Shift? {
   }
 
   none
+}
+
+// Says what this schedule makes of shifts that may have come from an earlier one.
+pub fn Schedule.moves(self, shifts: [Shift]) -> Moves {
+  var by_old_shift = Map<Shift, Shift>()
+  for shift in shifts {
+    if shift.closest(@shifts_around(shift)) is some(moved) and moved != shift {
+      by_old_shift[shift] = moved
+    }
+  }
+
+  Moves { by_old_shift }
+}
+
+// Includes every shift that shares a second with this one.
+fn Schedule.shifts_around(self, shift: Shift) -> List<Shift> {
+  var found = List<Shift>()
+  var next = @date_of(shift.start).plus_days(-1)
+  while next is some(date) and date <= @date_of(shift.end) {
+    found.append(@shifts.filter_map(hours => @shift_on(date, hours)))
+    next = date.plus_days(1)
+  }
+
+  found
+}
+
+fn Schedule.date_of(self, second: Second) -> time.Date {
+  @time_zone.to_local(Moment.from_seconds(second)).date
 }
 
 // Returns none if the clocks skip the whole shift.

@@ -43,6 +43,30 @@ test "shifts around the clock leave no gap when the clocks change" {
   }
 }
 
+fn moved(was: Shift, hours: Str) -> Shift { london(hours).moves([was]).apply(was) }
+
+test "a shift becomes the one that shares the most with it, and the earlier on a tie" {
+  was = shift("2027-01-07T06:00:00", "2027-01-07T14:00:00")
+  expect moved(was, "06:00-09:59 09:59-14:00")
+    == shift("2027-01-07T09:59:00", "2027-01-07T14:00:00")
+  expect moved(was, "10:00-14:00 06:00-10:00")
+    == shift("2027-01-07T06:00:00", "2027-01-07T10:00:00")
+  expect moved(was, "10:00-10:00") == shift("2027-01-06T10:00:00", "2027-01-07T10:00:00")
+  expect moved(was, "14:00-06:00") == was
+}
+
+test "a night shift can become one that begins on the next day" {
+  was = shift("2027-01-07T22:00:00", "2027-01-08T06:00:00")
+  expect moved(was, "00:30-23:00") == shift("2027-01-08T00:30:00", "2027-01-08T23:00:00")
+}
+
+test "the same hours move nothing, even when the clocks change" {
+  schedule = london(each("06:00-18:00 18:00-06:00", "01:00-01:00", "17:30-01:30 02:00-02:15"))
+  midnight = utc(each("2027-03-28T00:00:00", "2027-10-31T00:00:00"))
+  shifts = List.filled_by(48, i => schedule.shift_at(midnight + i * 600)).filter_map(each => each)
+  expect shifts.size > 0 and schedule.moves(shifts).by_old_shift.is_empty()
+}
+
 expect not has_overlap(hours_of("06:00-14:00 14:00-22:00 22:00-06:00"))
 expect has_overlap(hours_of("06:00-14:00 13:59-22:00"))
 expect has_overlap(hours_of("06:00-14:00 22:00-06:01"))

@@ -3,7 +3,7 @@ import bytes { Bytes }
 import ./events { Decision, Event, Reason, Resumption }
 import ./exposure { Outlook }
 import ./readings { Name, Reading, Second }
-import ./shifts { Shift }
+import ./shifts { Moves, Shift }
 import ./zones { Conditions, ResumeRefusal, Zone }
 
 pub data Entry { zone: Name, reading: Reading }
@@ -20,7 +20,7 @@ pub type State {
   claim @acknowledged <= @events.size
   claim every i, event in @events { event.number == i + 1 }
 
-pub State is Bytes
+pub State is Bytes { is_saved = true }
 
 pub type Refusal = stale | nothing_due | cannot_resume(ResumeRefusal)
 
@@ -62,6 +62,19 @@ pub fn State.close_batch(edit self, number: Size, size: Size) fails Refusal {
   @full_files = number
 }
 
+// ## Changes to the hours
+
+pub fn State.movable_shifts(self) -> List<Shift> {
+  var found = Set<Shift>()
+  for _, zone in @zones { found.extend(zone.movable_shifts()) }
+
+  found.keys()
+}
+
+pub fn State.move_shifts(edit self, moves: Moves) {
+  for _, edit zone in @zones { zone.move_shifts(moves) }
+}
+
 // ## Events
 
 pub fn State.needs_review(self, name: Name, conditions: Conditions) -> Bool {
@@ -70,12 +83,13 @@ pub fn State.needs_review(self, name: Name, conditions: Conditions) -> Bool {
 }
 
 pub fn State.review(edit self, name: Name, conditions: Conditions) -> Event? {
-  // A zone gets a notice exactly when it's over the limit and wasn't at its last review in this
-  // shift.
+  // A zone gets a notice exactly when it's over the limit and this shift hasn't had one for that
+  // crossing.
   claim (result is not none)
     == ((old @zones).get(name) is some(before)
       and before.is_over(conditions)
-      and before.over_in != conditions.shift)
+      and conditions.shift is some(shift)
+      and not before.over_in.has(shift))
 
   // So skipping a review that isn't needed loses none.
   claim if not (old self).needs_review(name, conditions) { result is none }

@@ -1,5 +1,6 @@
 // Reviews every zone once a second. A projection moves with time as well as with readings, so it
 // can cross the limit while a zone's monitors are silent.
+import error
 import logging
 import tasks
 import server/state_machine
@@ -12,6 +13,13 @@ import ./throttle { Throttle }
 // Runs until it's canceled.
 pub fn run(site: Site) {
   var errors = Throttle.new()
+
+  // The hours may have changed since the last run. A review would take a shift that hasn't been
+  // moved to its new ones for another shift.
+  while not move_shifts(site, edit errors) {
+    if tasks.sleep(1s) is not :woke { return }
+  }
+
   while tasks.sleep(1s) is :woke {
     conditions = site.conditions(readings.now())
     calls: List<state_machine.Call<Command, Query>> =
@@ -20,13 +28,25 @@ pub fn run(site: Site) {
     for reply in state_machine.call_all(Engine, calls) {
       match reply {
         :answered(:decided(event)) => reports.log(event)
-        :failed(e) => {
-          if not tasks.is_canceled() and errors.allow() {
-            logging.error("can't review the zones", [("error", "{e}")])
-          }
-        }
+        :failed(e) => log_failure(e, edit errors)
         :answered(:done) | :refused(_) | :looked_up(_) => {}
       }
     }
+  }
+}
+
+// Returns false if it has to be tried again.
+fn move_shifts(site: Site, edit errors: Throttle) -> Bool {
+  engine.move_shifts(site.schedule.moves(engine.movable_shifts())) catch e {
+    log_failure(e, edit errors)
+    return false
+  }
+
+  true
+}
+
+fn log_failure(failure: error.Error, edit errors: Throttle) {
+  if not tasks.is_canceled() and errors.allow() {
+    logging.error("can't review the zones", [("error", "{failure}")])
   }
 }

@@ -3,7 +3,7 @@ import bytes { Bytes }
 import ./events { Stop }
 import ./exposure { Outlook, Rules }
 import ./readings { Level, Name, Reading, Second, Span }
-import ./shifts { Shift }
+import ./shifts { Moves, Shift }
 import ./tracks { Sample, Track }
 
 // How long after its end a shift is summed up, so that its last readings have time to arrive.
@@ -20,17 +20,41 @@ pub type Zone {
   pub readonly tracks: Map<Name, Track> = Map(),
   pub readonly is_stopped: Bool = false,
 
-  // The shift whose projection was over the limit at the last review, if it was.
-  pub readonly over_in: Shift? = none,
+  // The shifts that have had a notice since the zone was last within the limit, or was resumed. One
+  // that has ended stays here, since longer hours can bring it back.
+  pub readonly over_in: List<Shift> = [],
 
   // The shifts that have begun and aren't summed up yet, and how each of the others ended.
   open_shifts: List<Shift> = [],
   pub readonly finished_shifts: Map<Shift, Outlook> = Map(),
 }
   // Work never goes on in a zone that was found to be over the limit.
-  claim @over_in is none or @is_stopped
+  claim @over_in.is_empty() or @is_stopped
 
-pub Zone is Bytes
+pub Zone is Bytes {
+  is_saved = true
+  version = 2
+  fn upgrade(take old: ZoneV1) -> Zone {
+    ZoneV1 { tracks, is_stopped, over_in, open_shifts, finished_shifts } = take old
+    Zone {
+      tracks,
+      is_stopped,
+      over_in: if over_in is some(shift) { [shift] } else { [] },
+      open_shifts,
+      finished_shifts,
+    }
+  }
+}
+
+type ZoneV1 {
+  tracks: Map<Name, Track> = Map(),
+  is_stopped: Bool = false,
+  over_in: Shift? = none,
+  open_shifts: List<Shift> = [],
+  finished_shifts: Map<Shift, Outlook> = Map(),
+} where over_in is none or is_stopped
+
+pub ZoneV1 is Bytes
 
 pub fn Zone.new() -> Zone { Zone {} }
 
@@ -137,9 +161,17 @@ pub fn Zone.is_over(self, conditions: Conditions) -> Bool {
   @outlook(conditions) is some(outlook) and outlook.is_over(conditions.rules.limit)
 }
 
+// A zone that has no projection is neither over the limit nor within it.
+spec fn Zone.is_within(self, conditions: Conditions) -> Bool {
+  @outlook(conditions)?.projection() is some(projection) and projection <= conditions.rules.limit
+}
+
 // Whether `review` has anything to do.
 pub fn Zone.needs_review(self, conditions: Conditions) -> Bool {
-  @over_in != if @is_over(conditions) { conditions.shift } else { none }
+  shift = conditions.shift else return false
+  outlook = @outlook(conditions) else return false
+  if outlook.is_over(conditions.rules.limit) { return not @over_in.has(shift) }
+  outlook.projection() is not none and not @over_in.is_empty()
 }
 
 // Stops the zone and returns a notice if its projection has crossed the limit since the last
@@ -147,10 +179,18 @@ pub fn Zone.needs_review(self, conditions: Conditions) -> Bool {
 pub fn Zone.review(edit self, conditions: Conditions) -> Stop? {
   spec is_over = (old self).is_over(conditions)
 
-  // There's a notice exactly when the projection is over the limit and, in this shift, wasn't
-  // before.
-  claim (result is not none) == (is_over and old @over_in != conditions.shift)
-  claim @over_in == if is_over { conditions.shift } else { none }
+  // There's a notice exactly when the projection is over the limit, and this shift hasn't had one
+  // for that crossing. Only a projection that's within the limit ends a crossing.
+  claim (result is not none)
+    == (is_over and conditions.shift is some(shift) and not (old @over_in).has(shift))
+  claim if result is not none and conditions.shift is some(shift) {
+    @over_in == old @over_in + [shift]
+  } else if (old self).is_within(conditions) {
+    @over_in.is_empty()
+  } else {
+    @over_in == old @over_in
+  }
+
   claim if result is some(stop) { stop.projection > conditions.rules.limit }
 
   // Only a notice stops a zone, and a review never resumes one.
@@ -159,16 +199,19 @@ pub fn Zone.review(edit self, conditions: Conditions) -> Stop? {
   claim identical(@tracks, old @tracks)
   claim if not (old self).needs_review(conditions) { result is none and identical(self, old self) }
 
+  shift = try conditions.shift
+  outlook = try @outlook(conditions)
+  projection = try outlook.projection()
   limit = conditions.rules.limit
-  if @outlook(conditions) is some(outlook) and outlook.is_over(limit) {
-    if @over_in == conditions.shift { return none }
-    @is_stopped = true
-    @over_in = conditions.shift
-    return Stop { projection: try outlook.projection(), limit, recent: try outlook.recent }
+  if not outlook.is_over(limit) {
+    @over_in.clear()
+    return none
   }
 
-  @over_in = none
-  none
+  if @over_in.has(shift) { return none }
+  @is_stopped = true
+  @over_in.push(shift)
+  Stop { projection, limit, recent: try outlook.recent }
 }
 
 pub type ResumeRefusal = not_stopped | over_limit
@@ -177,12 +220,12 @@ pub fn Zone.resume(edit self, conditions: Conditions) fails ResumeRefusal {
   // Nobody is sent back into a zone that's still over the limit, where no new crossing could ever
   // warn them. Any other stopped zone can be resumed, and its next crossing gets a notice.
   claim succeeds == (old @is_stopped and not (old self).is_over(conditions))
-  claim if succeeds { not @is_stopped and @over_in is none } else { identical(self, old self) }
+  claim if succeeds { not @is_stopped and @over_in.is_empty() } else { identical(self, old self) }
   claim identical(@tracks, old @tracks)
 
   if not @is_stopped { fail :not_stopped }
   if @is_over(conditions) { fail :over_limit }
-  @over_in = none
+  @over_in.clear()
   @is_stopped = false
 }
 
@@ -214,4 +257,24 @@ pub fn Zone.update_shifts(edit self, conditions: Conditions) {
   for _, edit track in @tracks { track.forget_before(oldest) }
 
   @open_shifts.retain(shift => not is_settled(shift, conditions.now))
+}
+
+// ## Changes to the hours
+
+// The shifts that `move_shifts` can affect.
+pub fn Zone.movable_shifts(self) -> List<Shift> { @open_shifts + @over_in }
+
+// Each shift is still the same one under its new hours.
+pub fn Zone.move_shifts(edit self, moves: Moves) {
+  @over_in = @over_in.map(shift => moves.apply(shift))
+
+  var open_shifts = List<Shift>()
+  for shift in @open_shifts {
+    moved = moves.apply(shift)
+
+    // If the new hours have been summed up already, that record stands.
+    if moved == shift or not @finished_shifts.has(moved) { open_shifts.push_unique(moved) }
+  }
+
+  @open_shifts = open_shifts
 }

@@ -82,3 +82,16 @@ test "readings are forgotten once a later shift is summed up, apart from each mo
   expect zone.tracks["a"].samples.map(sample => sample.time) == [28_795, 30_000]
   expect zone.has_reached("b", 7) and zone.finished_shifts[late_shift].so_far.measured == 15
 }
+
+test "a time with no projection doesn't end a crossing" {
+  var zone = Zone.new()
+  expect zone.hear(0, 9)
+
+  later = Shift { start: 100, end: 28_800 }
+  zone.move_shifts(Moves { by_old_shift: Map.of_pairs([(day_shift, later)]) })
+  expect zone.review(Conditions { ..at(100), shift: later }) is none
+
+  zone.record(Reading { monitor: "a", time: 101, level: 9 })
+  conditions = Conditions { ..at(101), shift: later }
+  expect zone.is_over(conditions) and zone.review(conditions) is none
+}
