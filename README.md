@@ -74,7 +74,8 @@ Events are also logged to standard error. Every accepted reading is written to `
 - Each second of a shift counts once, as measured, missing or still to come. The average, the recent level and the test against the limit follow the definitions above.
 - A dose that's already past the limit always counts as over it. So does air that was over the limit whenever it was measured, in a shift of eight hours or more. Air that was always within the limit never does, in a shift of up to eight hours.
 - A review of a zone gives a notice exactly when its projection is over the limit, and that shift has had no notice since the zone was last found within the limit or was resumed. A zone that's found to be over the limit is stopped.
+- Of the new shifts that it's compared with, a shift becomes the one that shares the most seconds, the earlier on a tie. Its notice goes with it. It's then waiting to be summed up under the new hours only, unless those have their `SHIFT` line already. Moving it resumes no zone and changes no `SHIFT` line.
 - A zone can be resumed exactly when it's stopped and isn't over the limit, and that adds the supervisor and the reason to the history.
 
 ## What's only tested
-Parsing and the wording of replies, sign-in, finding the current shift, that each zone is reviewed every second, delivery to the office, the summaries of finished shifts, the CSV files, and recovery from crashes, power cuts and a full disk. The rules are also compared with a slow model, and test/full_shift.py runs the built server through seven hours of readings. With 300 monitors that each report every five seconds, the reviews took about 4% of a core.
+Parsing and the wording of replies, sign-in, finding the current shift, finding the new shifts to compare after a change of the hours and moving every zone's shifts to them before its first review, that each zone is reviewed every second, delivery to the office, the summaries of finished shifts, the CSV files, and recovery from crashes, power cuts and a full disk. The rules, and random changes of the hours, are also compared with slow models, and test/full_shift.py runs the built server through seven hours of readings. With 300 monitors that each report every five seconds, the reviews took about 4% of a core.

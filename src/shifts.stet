@@ -15,11 +15,24 @@ pub Shift is Bytes
 pub fn Shift.has(self, second: Second) -> Bool { @start <= second < @end }
 
 fn Shift.shared_seconds(self, other: Shift) -> Int {
+  claim (result > 0) == (@has(other.start) or other.has(@start))
+
   max(min(@end, other.end) - max(@start, other.start), 0)
 }
 
 // Returns none if no candidate shares a second with the shift.
 fn Shift.closest(self, candidates: [Shift]) -> Shift? {
+  claim (result is none) == candidates.all(each => @shared_seconds(each) == 0)
+  claim if candidates.has(self) { result == self }
+
+  // No candidate shares more, and of those that share as much, none is earlier.
+  claim if result is some(chosen) and chosen != self {
+    candidates.has(chosen) and every other in candidates {
+      @shared_seconds(other) < @shared_seconds(chosen)
+        or (@shared_seconds(other) == @shared_seconds(chosen) and other.start >= chosen.start)
+    }
+  }
+
   // Shifts can overlap when the clocks go forward, and one that's unchanged mustn't lose a tie.
   if candidates.has(self) { return self }
   best = try candidates.min_by(each => (-@shared_seconds(each), each.start))

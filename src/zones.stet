@@ -266,6 +266,22 @@ pub fn Zone.movable_shifts(self) -> List<Shift> { @open_shifts + @over_in }
 
 // Each shift is still the same one under its new hours.
 pub fn Zone.move_shifts(edit self, moves: Moves) {
+  // No shift's record is lost, and none is left waiting under its old hours as well.
+  claim every shift in old @open_shifts {
+    @open_shifts.has(moves.apply(shift)) or @finished_shifts.has(moves.apply(shift))
+  }
+
+  claim every shift in @open_shifts {
+    any was in old @open_shifts { moves.apply(was) == shift }
+  }
+
+  // A notice goes with its shift, and to no other.
+  claim @over_in == (old @over_in).map(shift => moves.apply(shift))
+
+  // Nobody is sent back in, and the readings and the history stay as they are.
+  claim @is_stopped == old @is_stopped and identical(@tracks, old @tracks)
+  claim identical(@finished_shifts, old @finished_shifts)
+
   @over_in = @over_in.map(shift => moves.apply(shift))
 
   var open_shifts = List<Shift>()
