@@ -64,11 +64,14 @@ def filed_count():
     return sum(len(open(name).readlines()) - 1 for name in glob.glob("data/readings/*.csv"))
 
 
-with open("site.json", "w") as file:
-    shift = {"start": clock_time(START), "end": clock_time(START + 8 * 3600)}
+def write_site(hours):
+    shift = {"start": clock_time(START), "end": clock_time(START + hours * 3600)}
     site = {"limit": 0.05, "hold_seconds": 3600, "time_zone": "UTC", "shifts": [shift]}
-    json.dump({**site, "zones": ZONES}, file)
+    with open("site.json", "w") as file:
+        json.dump({**site, "zones": ZONES}, file)
 
+
+write_site(hours=8)
 monitors = socket.socket(socket.AF_INET, socket.SOCK_DGRAM)
 office = socket.create_server(("127.0.0.1", OFFICE_PORT))
 office.settimeout(30)
@@ -107,6 +110,17 @@ try:
     assert ask("RESUME z0 " + "x" * 500) == "ERR over_limit\n"
     assert ask("STATUS").count("work=allowed projection=0.04 ") == len(ZONES) - 1
     wait_until("the files", lambda: filed_count() == len(shift_so_far) + 1)
+
+    # The longest overtime takes every other zone over the limit, and z0 has had its notice.
+    server.terminate()
+    assert server.wait(30) == 0
+    write_site(hours=24)
+    began = time.monotonic()
+    server = start_server()
+    wait_until("the notices", lambda: ask("STATUS").count("work=stopped") == len(ZONES))
+    print(f"a change of the hours in {time.monotonic() - began:.1f} s")
+    assert ask("HISTORY z0") == f"OK 1\n{notice}"
+    assert all(ask(f"HISTORY {zone}").startswith("OK 1\nSTOP ") for zone in ZONES)
 
     server.terminate()
     assert server.wait(30) == 0
