@@ -45,8 +45,8 @@ None.
 - A crossing ends when the projection is within the limit again, or the zone is resumed. A time with
   no projection doesn't end it. So overtime that's entered after the shift's end gives no further
   notice, even if the shift has been summed up.
-- Two shifts that become the same one have one `SHIFT` line. If a shift is split, a piece that it
-  doesn't become is a new shift, which has no summary if it's already over.
+- Two shifts that are merged before they're summed up have one `SHIFT` line. If a shift is split, a
+  piece that it doesn't become is a new shift, which has no summary if it's already over.
 - A shift that's given the very hours of a `SHIFT` line leaves that line as it is, and adds none.
 - Readings from before the start of the last shift that was summed up are only in the CSV files. If a
   start is moved earlier than that, those seconds are missing.

@@ -26,7 +26,7 @@ fn Shift.closest(self, candidates: [Shift]) -> Shift? {
   claim if candidates.has(self) { result == self }
 
   // No candidate shares more, and of those that share as much, none is earlier.
-  claim if result is some(chosen) and chosen != self {
+  claim if result is some(chosen) and not candidates.has(self) {
     candidates.has(chosen) and every other in candidates {
       @shared_seconds(other) < @shared_seconds(chosen)
         or (@shared_seconds(other) == @shared_seconds(chosen) and other.start >= chosen.start)
