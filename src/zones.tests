@@ -32,6 +32,8 @@ fn at(now: Second) -> Conditions {
 
 // Returns whether there's a notice.
 fn Zone.hear(edit self, time: Second, level: Level) -> Bool {
+  require not @has_reached("a", time)
+
   @record(Reading { monitor: "a", time, level })
   @review(at(time)) is not none
 }
