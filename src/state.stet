@@ -26,6 +26,15 @@ pub type Refusal = stale | nothing_due | cannot_resume(ResumeRefusal)
 
 pub fn State.new() -> State { State {} }
 
+// A zone that has nothing saved yet is like a new one.
+pub spec fn State.zone(self, name: Name) -> Zone { @zones.get(name) else Zone.new() }
+
+spec fn State.keeps_other_zones(self, before: State, name: Name) -> Bool {
+  every other: Name {
+    other == name or identical(@zones.get(other), before.zones.get(other))
+  }
+}
+
 // ## Readings
 
 // Every zone is asked, since the monitor may have been moved.
@@ -110,13 +119,33 @@ pub fn State.resume(
   supervisor: Str,
   reason: Reason,
 ) -> Event fails Refusal {
+  spec before = (old self).zone(name)
+
+  // A zone can be resumed exactly when it's stopped and isn't over the limit.
+  claim succeeds == (before.is_stopped and not before.is_over(conditions))
+  claim if fails { identical(self, old self) }
+  claim if not before.is_stopped { fails :cannot_resume(:not_stopped) }
+  claim if before.is_stopped and fails { fails :cannot_resume(:over_limit) }
+
+  // Work goes on there and nowhere else, and its next crossing will get a notice.
+  claim if succeeds {
+    not @zone(name).is_stopped and @zone(name).over_in.is_empty()
+  }
+
+  claim @keeps_other_zones(old self, name)
+
+  // The crew's dose so far isn't wiped.
+  claim identical(@zone(name).tracks, before.tracks)
+
   // A resumption joins the history, with who made it and why.
   claim if succeeds { @events == old @events + [result] } else { @events == old @events }
   claim if succeeds {
     result.zone == name
+      and result.time == conditions.now
       and result.decision is :resumption(logged)
       and logged.supervisor == supervisor
       and logged.reason == reason
+      and logged.recent == before.outlook(conditions)?.recent
   }
 
   edit zone = @zones.get(name) else fail :cannot_resume(:not_stopped)

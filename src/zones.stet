@@ -221,7 +221,8 @@ pub fn Zone.resume(edit self, conditions: Conditions) fails ResumeRefusal {
   // warn them. Any other stopped zone can be resumed, and its next crossing gets a notice.
   claim succeeds == (old @is_stopped and not (old self).is_over(conditions))
   claim if succeeds { not @is_stopped and @over_in.is_empty() } else { identical(self, old self) }
-  claim identical(@tracks, old @tracks)
+  claim identical(self, Zone { ..old self, is_stopped: @is_stopped, over_in: @over_in })
+  claim @outlook(conditions) == (old self).outlook(conditions)
 
   if not @is_stopped { fail :not_stopped }
   if @is_over(conditions) { fail :over_limit }
