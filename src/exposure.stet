@@ -87,6 +87,14 @@ pub fn Outlook.of(levels: [Level?], remaining: Seconds, window: Span) -> Outlook
 // has been measured. Missing seconds are taken to be like the rest of the shift. It's rounded up,
 // so that it's over a limit exactly when the unrounded figure is.
 pub fn Outlook.projection(self) -> Concentration? {
+  claim (result is none) == (@so_far.measured == 0)
+  claim if result is some(projection) and @recent is some(recent) {
+    spec known = @so_far.measured + @remaining
+    (projection.units - 1) * 8 * 3_600 * known
+      < (@so_far.dose + recent.units * @remaining) * (known + @so_far.missing)
+      <= projection.units * 8 * 3_600 * known
+  }
+
   dose = i128(@so_far.dose) + i128((try @recent).units) * @remaining
   known_seconds = @so_far.measured + @remaining
   shift_seconds = known_seconds + @so_far.missing

@@ -92,13 +92,34 @@ pub fn State.needs_review(self, name: Name, conditions: Conditions) -> Bool {
 }
 
 pub fn State.review(edit self, name: Name, conditions: Conditions) -> Event? {
+  spec before = (old self).zone(name)
+
   // A zone gets a notice exactly when it's over the limit and this shift hasn't had one for that
-  // crossing.
+  // crossing. Only a projection that's within the limit ends a crossing.
   claim (result is not none)
-    == ((old @zones).get(name) is some(before)
-      and before.is_over(conditions)
+    == (before.is_over(conditions)
       and conditions.shift is some(shift)
       and not before.over_in.has(shift))
+  claim if result is not none and conditions.shift is some(shift) {
+    @zone(name).over_in == before.over_in + [shift]
+  } else if before.is_within(conditions) {
+    @zone(name).over_in.is_empty()
+  } else {
+    @zone(name).over_in == before.over_in
+  }
+
+  // The notice names that zone, and has its figures.
+  claim if result is some(event) {
+    event.zone == name
+      and event.time == conditions.now
+      and event.decision is :stop(notice)
+      and before.is_described_by(notice, conditions)
+  }
+
+  // Only a notice stops the zone, and it isn't left working while it's over the limit.
+  claim @zone(name).is_stopped == (before.is_stopped or result is not none)
+  claim if before.is_over(conditions) { @zone(name).is_stopped }
+  claim @keeps_other_zones(old self, name)
 
   // So skipping a review that isn't needed loses none.
   claim if not (old self).needs_review(name, conditions) { result is none }

@@ -162,8 +162,17 @@ pub fn Zone.is_over(self, conditions: Conditions) -> Bool {
 }
 
 // A zone that has no projection is neither over the limit nor within it.
-spec fn Zone.is_within(self, conditions: Conditions) -> Bool {
+pub spec fn Zone.is_within(self, conditions: Conditions) -> Bool {
   @outlook(conditions)?.projection() is some(projection) and projection <= conditions.rules.limit
+}
+
+// Whether a notice has this zone's own figures, and they're over the limit.
+pub spec fn Zone.is_described_by(self, stop: Stop, conditions: Conditions) -> Bool {
+  @outlook(conditions) is some(outlook)
+    and outlook.projection() == stop.projection
+    and outlook.recent == stop.recent
+    and stop.limit == conditions.rules.limit
+    and stop.projection > stop.limit
 }
 
 // Whether `review` has anything to do.
@@ -191,12 +200,12 @@ pub fn Zone.review(edit self, conditions: Conditions) -> Stop? {
     @over_in == old @over_in
   }
 
-  claim if result is some(stop) { stop.projection > conditions.rules.limit }
+  claim if result is some(stop) { (old self).is_described_by(stop, conditions) }
 
   // Only a notice stops a zone, and a review never resumes one.
   claim @is_stopped == (old @is_stopped or result is not none)
   claim if is_over { @is_stopped }
-  claim identical(@tracks, old @tracks)
+  claim identical(self, Zone { ..old self, is_stopped: @is_stopped, over_in: @over_in })
   claim if not (old self).needs_review(conditions) { result is none and identical(self, old self) }
 
   shift = try conditions.shift
