@@ -48,6 +48,14 @@ pub fn State.record(edit self, zone_name: Name, reading: Reading) fails Refusal 
   claim fails == (any _, zone in old @zones { zone.has_reached(reading.monitor, reading.time) })
   claim if fails { identical(self, old self) }
   claim @is_stale(reading)
+
+  // It lands in the named zone and in the readings to be filed, and changes nothing else.
+  claim if succeeds {
+    @zone(zone_name).has_added(reading, (old self).zone(zone_name))
+  }
+
+  claim @keeps_other_zones(old self, zone_name)
+  claim identical(self, State { ..old self, zones: @zones, unfiled: @unfiled })
   claim if succeeds {
     @unfiled == old @unfiled + [Entry { zone: zone_name, reading }]
   }

@@ -68,13 +68,30 @@ pub fn Zone.has_reached(self, monitor: Name, time: Second) -> Bool {
   @tracks.get(monitor) is some(track) and track.has_reached(time)
 }
 
+// Whether this is the zone `before`, with the reading after its monitor's earlier ones and with
+// nothing else changed.
+pub spec fn Zone.has_added(self, reading: Reading, before: Zone) -> Bool {
+  earlier = before.tracks.get(reading.monitor) else Track.new()
+  @tracks.get(reading.monitor) is some(own)
+    and own.samples == earlier.samples + [Sample { time: reading.time, level: reading.level }]
+    and identical(self, Zone { ..before, tracks: @tracks })
+    and every other: Name {
+      other == reading.monitor or @tracks.get(other) == before.tracks.get(other)
+    }
+}
+
 pub fn Zone.record(edit self, reading: Reading) {
   proved require not @has_reached(reading.monitor, reading.time)
   claim @has_reached(reading.monitor, reading.time)
-  claim @tracks.get(reading.monitor) is some(own)
-    and own.samples.last() == Sample { time: reading.time, level: reading.level }
-  claim every other: Name {
-    other == reading.monitor or @tracks.get(other) == (old @tracks).get(other)
+  claim @has_added(reading, old self)
+
+  // A reading changes no second before its own, so it can't wipe out dust that was breathed.
+  claim every monitor, track in old @tracks {
+    every second in 0..reading.time {
+      every hold: Span {
+        @tracks[monitor].level_at(second, hold) == track.level_at(second, hold)
+      }
+    }
   }
 
   edit track = @tracks.get_or_insert(reading.monitor, Track.new())
