@@ -40,6 +40,8 @@ None.
   until it's resumed, which is allowed whenever there's no projection.
 - A shift is summed up five minutes after its end, and readings that arrive later are only filed. A
   shift that the server missed entirely has no summary.
+- If the clock goes back into a shift that has its `SHIFT` line, the shift is summed up again when it
+  next ends. The line that measured more seconds stands, or on a tie the one with more dust.
 - A change to the site file applies to the whole of any shift that isn't summed up yet. A moved
   monitor's earlier readings stay in their zone, and a removed zone keeps its `HISTORY`.
 - A crossing ends when the projection is within the limit again, or the zone is resumed. A time with

@@ -52,6 +52,11 @@ pub fn Tally.average(self) -> Level? {
   if @measured == 0 { none } else { Concentration.units(@dose / @measured) }
 }
 
+// Whether it measured fewer seconds than the other, or less dust in as many.
+pub fn Tally.shows_less_than(self, other: Tally) -> Bool {
+  (@measured, @dose) < (other.measured, other.dose)
+}
+
 // The average of the `window` seconds that end with the last measured one. So when a zone's
 // monitors fall silent, its recent level stays where it was.
 fn recent_level(levels: [Level?], window: Span) -> Level? {

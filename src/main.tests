@@ -270,6 +270,52 @@ test "a shift goes on where it was after the clock jumps ahead and comes back" {
   })
 }
 
+fn shift_lines(zone: Str) -> List<Text> {
+  ask("HISTORY {zone}").lines().filter(line => line.starts_with("SHIFT")).map(line => "{line}")
+}
+
+// Moves the clock, and lets the zones be reviewed.
+fn pass_to(at: Int) {
+  set_clock(at)
+  wait(2s)
+}
+
+test "a SHIFT line that a jump of the clock wrote early is replaced when the shift really ends" {
+  with_server(() => {
+    report("n1", 0, 0.04)
+    pass_to(100)
+    pass_to(10 * 3_600)
+    expect shift_lines("north")[0].ends_with("average=0.04 measured=60 missing=28740")
+
+    pass_to(200)
+    report("n1", 200, 0)
+    pass_to(10 * 3_600)
+    [line] = shift_lines("north")[..] else panic("not one")
+    expect line.ends_with("average=0.02 measured=120 missing=28680")
+  })
+}
+
+test "a start with the clock set back to an old shift doesn't wipe out its SHIFT line" {
+  with_server(() => {
+    for midday in [3 * 3_600, 27 * 3_600] {
+      pass_to(midday)
+      report("n1", midday - 100, 0.04)
+      report("n1", midday, 0.01)
+      pass_to(midday + 7 * 3_600)
+    }
+
+    lines = shift_lines("north")
+    expect lines.size == 2 and lines.all(line => line.contains("average=0.025 measured=120 "))
+
+    power_loss()
+    set_clock(3_600)
+    start([])
+    wait(2s)
+    pass_to(35 * 3_600)
+    expect shift_lines("north") == lines
+  })
+}
+
 test "accepted readings are in a file within a minute, or at the next start" {
   with_server(() => {
     report("n1", 1, 0.02)

@@ -275,7 +275,14 @@ pub fn Zone.update_shifts(edit self, conditions: Conditions) {
   if settled.is_empty() { return }
   for shift in settled {
     levels = @levels(shift.start, shift.end, conditions.rules.hold_seconds)
-    @finished_shifts[shift] = Outlook.of(levels, remaining: 0, conditions.rules.recent_seconds)
+    summary = Outlook.of(levels, remaining: 0, conditions.rules.recent_seconds)
+
+    // If the clock went back, a shift can end twice, and its readings may be forgotten by now.
+    if @finished_shifts.get(shift) is some(first) and summary.so_far.shows_less_than(first.so_far) {
+      continue
+    }
+
+    @finished_shifts[shift] = summary
   }
 
   // The settled shifts' own readings are kept until the next time. If the clock has only jumped
