@@ -129,8 +129,15 @@ pub fn State.review(edit self, name: Name, conditions: Conditions) -> Event? {
   claim if before.is_over(conditions) { @zone(name).is_stopped }
   claim @keeps_other_zones(old self, name)
 
-  // So skipping a review that isn't needed loses none.
-  claim if not (old self).needs_review(name, conditions) { result is none }
+  // Its finished shifts are summed up, and its figures are as they were.
+  claim @zone(name).has_summed_up(before, conditions) and @zone(name).keeps_summaries(before)
+  claim @zone(name).keeps_readings(before)
+  claim @zone(name).outlook(conditions) == before.outlook(conditions)
+
+  // So skipping a review that isn't needed loses nothing.
+  claim if not (old self).needs_review(name, conditions) {
+    result is none and identical(self, old self)
+  }
 
   // A notice joins the history, and nothing else in it changes.
   claim @events == if result is some(event) { old @events + [event] } else { old @events }

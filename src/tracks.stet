@@ -28,10 +28,7 @@ pub fn Track.add(edit self, sample: Sample) {
 // Drops the readings that had been replaced by `second`.
 pub fn Track.forget_before(edit self, second: Second) {
   // That changes no level from then on, and lets no old reading in again.
-  claim every later: Second, hold: Span {
-    if later >= second { @level_at(later, hold) == (old self).level_at(later, hold) }
-  }
-
+  claim @agrees_from(second, old self)
   claim @samples.last() == (old @samples).last()
 
   begun = @samples.partition_point(sample => sample.time <= second)
@@ -42,6 +39,12 @@ pub fn Track.forget_before(edit self, second: Second) {
 pub spec fn Track.level_at(self, second: Int, hold: Int) -> Level? {
   sample = try @samples.last_where(each => each.time <= second)
   if second < sample.time + hold { sample.level } else { none }
+}
+
+pub spec fn Track.agrees_from(self, second: Int, other: Track) -> Bool {
+  every later: Second, hold: Span {
+    if later >= second { @level_at(later, hold) == other.level_at(later, hold) }
+  }
 }
 
 // Returns the monitor's level in each second of `from..to`, or none where it's missing.

@@ -1,7 +1,7 @@
 // One zone of the site.
 import bytes { Bytes }
 import ./events { Stop }
-import ./exposure { Outlook, Rules }
+import ./exposure { Outlook, Rules, Tally }
 import ./readings { Level, Name, Reading, Second, Span }
 import ./shifts { Moves, Shift }
 import ./tracks { Sample, Track }
@@ -25,7 +25,7 @@ pub type Zone {
   pub readonly over_in: List<Shift> = [],
 
   // The shifts that have begun and aren't summed up yet, and how each of the others ended.
-  open_shifts: List<Shift> = [],
+  pub readonly open_shifts: List<Shift> = [],
   pub readonly finished_shifts: Map<Shift, Outlook> = Map(),
 }
   // Work never goes on in a zone that was found to be over the limit.
@@ -258,7 +258,74 @@ pub fn Zone.resume(edit self, conditions: Conditions) fails ResumeRefusal {
 
 // ## The record of shifts
 
-fn is_settled(shift: Shift, now: Second) -> Bool { now >= shift.end + settling_seconds }
+fn is_settled(shift: Shift, now: Second) -> Bool {
+  claim result == (now - shift.end >= 5 * 60)
+
+  now >= shift.end + settling_seconds
+}
+
+// If the clock went back, a shift can end twice, and its readings may be forgotten by the second
+// time. So the fuller summary stands.
+fn Zone.summary(self, shift: Shift, rules: Rules) -> Outlook {
+  spec tally = Tally.of(@levels(shift.start, shift.end, rules.hold_seconds))
+  claim if @finished_shifts.get(shift) is some(first) and tally.shows_less_than(first.so_far) {
+    result == first
+  } else {
+    result.so_far == tally and result.remaining == 0
+  }
+
+  levels = @levels(shift.start, shift.end, rules.hold_seconds)
+  summary = Outlook.of(levels, remaining: 0, rules.recent_seconds)
+  first = @finished_shifts.get(shift) else return summary
+  if summary.so_far.shows_less_than(first.so_far) { first } else { summary }
+}
+
+// Whether this is what becomes of the shifts in `before`. Each that has settled is summed up and
+// closed, the current one is open, and every other is as it was.
+pub spec fn Zone.has_summed_up(self, before: Zone, conditions: Conditions) -> Bool {
+  every shift: Shift {
+    if before.open_shifts.has(shift) and is_settled(shift, conditions.now) {
+      @finished_shifts.get(shift) == before.summary(shift, conditions.rules)
+        and not @open_shifts.has(shift)
+    } else {
+      @finished_shifts.get(shift) == before.finished_shifts.get(shift)
+        and @open_shifts.has(shift) == (before.open_shifts.has(shift) or conditions.shift == shift)
+    }
+  }
+}
+
+// Whether no summary that `before` had is lost, or has lost a measured second.
+pub spec fn Zone.keeps_summaries(self, before: Zone) -> Bool {
+  every shift, earlier in before.finished_shifts {
+    @finished_shifts.get(shift) is some(kept) and kept.so_far.measured >= earlier.so_far.measured
+  }
+}
+
+// Whether each monitor has the latest reading that it had in `before`, and the same levels from the
+// start of each open shift on.
+pub spec fn Zone.keeps_readings(self, before: Zone) -> Bool {
+  every monitor: Name {
+    if before.tracks.get(monitor) is some(was) {
+      @tracks.get(monitor) is some(track)
+        and track.samples.last() == was.samples.last()
+        and every shift in @open_shifts { track.agrees_from(shift.start, was) }
+    } else {
+      not @tracks.has(monitor)
+    }
+  }
+}
+
+proof fn levels_are_kept(zone: Zone, before: Zone, shift: Shift, to: Second, hold: Span) {
+  require zone.keeps_readings(before) and zone.open_shifts.has(shift)
+  require shift.start <= to <= shift.end
+  claim zone.levels(shift.start, to, hold) == before.levels(shift.start, to, hold)
+
+  levels = zone.levels(shift.start, to, hold)
+  earlier = before.levels(shift.start, to, hold)
+  prove every i in 0..levels.size { is_at_least(levels[i], earlier[i]) }
+  prove every i in 0..levels.size { is_at_least(earlier[i], levels[i]) }
+  prove every i in 0..levels.size { earlier[i] == levels[i] }
+}
 
 // Whether `update_shifts` has anything to do.
 pub fn Zone.are_shifts_due(self, conditions: Conditions) -> Bool {
@@ -269,20 +336,41 @@ pub fn Zone.are_shifts_due(self, conditions: Conditions) -> Bool {
 // Opens the current shift, and sums up those that are over.
 pub fn Zone.update_shifts(edit self, conditions: Conditions) {
   claim @is_stopped == old @is_stopped and @over_in == old @over_in
+  claim @has_summed_up(old self, conditions)
+  claim @keeps_summaries(old self)
+  claim @keeps_readings(old self)
+
+  // Forgetting readings changes no open shift's levels, and so not the projection either.
+  spec hold = conditions.rules.hold_seconds
+  claim every shift in @open_shifts {
+    @levels(shift.start, shift.end, hold) == (old self).levels(shift.start, shift.end, hold)
+  } by {
+    levels_are_kept(self, old self, shift, shift.end, hold)
+  }
+
+  claim @outlook(conditions) == (old self).outlook(conditions) by {
+    if conditions.shift is some(shift) {
+      levels_are_kept(self, old self, shift, conditions.now + 1, hold)
+    }
+  }
+
+  claim if not (old self).are_shifts_due(conditions) { identical(self, old self) }
 
   if conditions.shift is some(current) { _ = @open_shifts.push_unique(current) }
   settled = @open_shifts.filter(shift => is_settled(shift, conditions.now))
   if settled.is_empty() { return }
-  for shift in settled {
-    levels = @levels(shift.start, shift.end, conditions.rules.hold_seconds)
-    summary = Outlook.of(levels, remaining: 0, conditions.rules.recent_seconds)
-
-    // If the clock went back, a shift can end twice, and its readings may be forgotten by now.
-    if @finished_shifts.get(shift) is some(first) and summary.so_far.shows_less_than(first.so_far) {
-      continue
+  for at, shift in settled {
+    invariant identical(@tracks, old @tracks)
+    invariant every each: Shift {
+      @finished_shifts.get(each)
+        == if settled[..at].has(each) {
+          (old self).summary(each, conditions.rules)
+        } else {
+          (old @finished_shifts).get(each)
+        }
     }
 
-    @finished_shifts[shift] = summary
+    @finished_shifts[shift] = @summary(shift, conditions.rules)
   }
 
   // The settled shifts' own readings are kept until the next time. If the clock has only jumped
