@@ -16,22 +16,39 @@ pub fn Shift.has(self, second: Second) -> Bool { @start <= second < @end }
 
 fn Shift.shared_seconds(self, other: Shift) -> Int {
   claim (result > 0) == (@has(other.start) or other.has(@start))
+  claim result == range_list(@start, @end).count(second => other.start <= second < other.end) by {
+    count_between(@start, @end, other)
+  }
 
   max(min(@end, other.end) - max(@start, other.start), 0)
+}
+
+proof fn count_between(from: Int, to: Int, shift: Shift) {
+  claim range_list(from, to).count(second => shift.start <= second < shift.end)
+    == max(min(to, shift.end) - max(from, shift.start), 0)
+  decreases to - from
+
+  if from < to { count_between(from, to - 1, shift) }
+}
+
+// Whether a change of the hours to `candidates` makes `moved` of this shift. It keeps its hours if
+// they're still there, or if no candidate shares a second with it. Otherwise no candidate shares
+// more than `moved`, and of those that share as much, none is earlier.
+spec fn Shift.becomes(self, moved: Shift, candidates: [Shift]) -> Bool {
+  if candidates.has(self) or candidates.all(each => @shared_seconds(each) == 0) {
+    moved == self
+  } else {
+    candidates.has(moved) and every other in candidates {
+      @shared_seconds(other) < @shared_seconds(moved)
+        or (@shared_seconds(other) == @shared_seconds(moved) and other.start >= moved.start)
+    }
+  }
 }
 
 // Returns none if no candidate shares a second with the shift.
 fn Shift.closest(self, candidates: [Shift]) -> Shift? {
   claim (result is none) == candidates.all(each => @shared_seconds(each) == 0)
-  claim if candidates.has(self) { result == self }
-
-  // No candidate shares more, and of those that share as much, none is earlier.
-  claim if result is some(chosen) and not candidates.has(self) {
-    candidates.has(chosen) and every other in candidates {
-      @shared_seconds(other) < @shared_seconds(chosen)
-        or (@shared_seconds(other) == @shared_seconds(chosen) and other.start >= chosen.start)
-    }
-  }
+  claim @becomes(result else self, candidates)
 
   // Shifts can overlap when the clocks go forward, and one that's unchanged mustn't lose a tie.
   if candidates.has(self) { return self }
@@ -43,7 +60,11 @@ fn Shift.closest(self, candidates: [Shift]) -> Shift? {
 pub data Moves { by_old_shift: Map<Shift, Shift> }
 pub Moves is Bytes
 
-pub fn Moves.apply(self, shift: Shift) -> Shift { @by_old_shift.get(shift) else shift }
+pub fn Moves.apply(self, shift: Shift) -> Shift {
+  claim result == if @by_old_shift.has(shift) { @by_old_shift[shift] } else { shift }
+
+  @by_old_shift.get(shift) else shift
+}
 
 // When a shift is worked each day. Unless `end` is after `start`, it's on the next day.
 pub data Hours { start: time.TimeOfDay, end: time.TimeOfDay }
@@ -79,8 +100,19 @@ pub fn Schedule.shift_at(self, now: Second) -> Shift? {
 
 // Says what this schedule makes of shifts that may have come from an earlier one.
 pub fn Schedule.moves(self, shifts: [Shift]) -> Moves {
+  claim every shift in shifts { shift.becomes(result.apply(shift), @shifts_around(shift)) }
+  claim every shift, _ in result.by_old_shift { shifts.has(shift) }
+
   var by_old_shift = Map<Shift, Shift>()
-  for shift in shifts {
+  for at, shift in shifts {
+    invariant every was, moved in by_old_shift {
+      shifts[..at].has(was) and was.becomes(moved, @shifts_around(was))
+    }
+
+    invariant every was in shifts[..at] {
+      by_old_shift.has(was) or was.becomes(was, @shifts_around(was))
+    }
+
     if shift.closest(@shifts_around(shift)) is some(moved) and moved != shift {
       by_old_shift[shift] = moved
     }
@@ -91,14 +123,29 @@ pub fn Schedule.moves(self, shifts: [Shift]) -> Moves {
 
 // Includes every shift that shares a second with this one.
 fn Schedule.shifts_around(self, shift: Shift) -> List<Shift> {
+  first = @date_of(shift.start).plus_days(-1) else panic("no shift is from before 1970")
+  @shifts_on(first.through(@date_of(shift.end)))
+}
+
+fn Schedule.shifts_on(self, dates: [time.Date]) -> List<Shift> {
+  claim every shift: Shift {
+    result.has(shift) == any date in dates { @begins_on(date, shift) }
+  }
+
   var found = List<Shift>()
-  var next = @date_of(shift.start).plus_days(-1)
-  while next is some(date) and date <= @date_of(shift.end) {
+  for at, date in dates {
+    invariant every shift: Shift {
+      found.has(shift) == any done in dates[..at] { @begins_on(done, shift) }
+    }
+
     found.append(@shifts.filter_map(hours => @shift_on(date, hours)))
-    next = date.plus_days(1)
   }
 
   found
+}
+
+spec fn Schedule.begins_on(self, date: time.Date, shift: Shift) -> Bool {
+  any hours in @shifts { @shift_on(date, hours) == shift }
 }
 
 fn Schedule.date_of(self, second: Second) -> time.Date {

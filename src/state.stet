@@ -82,6 +82,11 @@ pub fn State.close_batch(edit self, number: Size, size: Size) fails Refusal {
 // ## Changes to the hours
 
 pub fn State.movable_shifts(self) -> List<Shift> {
+  claim every shift: Shift {
+    result.has(shift)
+      == any _, zone in @zones { zone.open_shifts.has(shift) or zone.over_in.has(shift) }
+  }
+
   var found = Set<Shift>()
   for _, zone in @zones { found.extend(zone.movable_shifts()) }
 
@@ -89,6 +94,13 @@ pub fn State.movable_shifts(self) -> List<Shift> {
 }
 
 pub fn State.move_shifts(edit self, moves: Moves) {
+  claim every name, before in old @zones {
+    @zones.get(name) is some(zone) and zone.has_moved(before, moves)
+  }
+
+  claim @zones.keys() == (old @zones).keys()
+  claim identical(self, State { ..old self, zones: @zones })
+
   for _, edit zone in @zones { zone.move_shifts(moves) }
 }
 

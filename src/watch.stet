@@ -12,6 +12,8 @@ import ./throttle { Throttle }
 
 // Runs until it's canceled.
 pub fn run(site: Site) {
+  claim before review_zones(_, _) { move_shifts(site: site) returned true }
+
   var errors = Throttle.new()
 
   // The hours may have changed since the last run. A review would take a shift that hasn't been
@@ -20,23 +22,30 @@ pub fn run(site: Site) {
     if tasks.sleep(1s) is not :woke { return }
   }
 
-  while tasks.sleep(1s) is :woke {
-    conditions = site.conditions(readings.now())
-    calls: List<state_machine.Call<Command, Query>> =
-      site.zones.map((zone, _) => :execute(:review(zone, conditions)))
+  while tasks.sleep(1s) is :woke { review_zones(site, edit errors) }
+}
 
-    for reply in state_machine.call_all(Engine, calls) {
-      match reply {
-        :answered(:decided(event)) => reports.log(event)
-        :failed(e) => log_failure(e, edit errors)
-        :answered(:done) | :refused(_) | :looked_up(_) => {}
-      }
+fn review_zones(site: Site, edit errors: Throttle) {
+  conditions = site.conditions(readings.now())
+  calls: List<state_machine.Call<Command, Query>> =
+    site.zones.map((zone, _) => :execute(:review(zone, conditions)))
+
+  for reply in state_machine.call_all(Engine, calls) {
+    match reply {
+      :answered(:decided(event)) => reports.log(event)
+      :failed(e) => log_failure(e, edit errors)
+      :answered(:done) | :refused(_) | :looked_up(_) => {}
     }
   }
 }
 
 // Returns false if it has to be tried again.
 fn move_shifts(site: Site, edit errors: Throttle) -> Bool {
+  claim if result { engine.move_shifts returned _ }
+  claim before engine.move_shifts(moves) {
+    last engine.movable_shifts returned saved and identical(moves, site.schedule.moves(saved))
+  }
+
   engine.move_shifts(site.schedule.moves(engine.movable_shifts())) catch e {
     log_failure(e, edit errors)
     return false

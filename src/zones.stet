@@ -386,23 +386,31 @@ pub fn Zone.update_shifts(edit self, conditions: Conditions) {
 // The shifts that `move_shifts` can affect.
 pub fn Zone.movable_shifts(self) -> List<Shift> { @open_shifts + @over_in }
 
+// Whether this is the zone `before`, with its shifts under their new hours.
+pub spec fn Zone.has_moved(self, before: Zone, moves: Moves) -> Bool {
+  // No shift's record is lost.
+  is_each_kept = every was in before.open_shifts {
+    @open_shifts.has(moves.apply(was)) or @finished_shifts.has(moves.apply(was))
+  }
+
+  // None is left waiting under its old hours as well, or for a second summary under its new ones.
+  is_none_added = every shift in @open_shifts {
+    any was in before.open_shifts {
+      moves.apply(was) == shift and (was == shift or not @finished_shifts.has(shift))
+    }
+  }
+
+  // A notice goes with its shift, and to no other. Nobody is sent back in, and the readings and the
+  // history stay as they are.
+  is_each_kept
+    and is_none_added
+    and @over_in == before.over_in.map(shift => moves.apply(shift))
+    and identical(self, Zone { ..before, open_shifts: @open_shifts, over_in: @over_in })
+}
+
 // Each shift is still the same one under its new hours.
 pub fn Zone.move_shifts(edit self, moves: Moves) {
-  // No shift's record is lost, and none is left waiting under its old hours as well.
-  claim every shift in old @open_shifts {
-    @open_shifts.has(moves.apply(shift)) or @finished_shifts.has(moves.apply(shift))
-  }
-
-  claim every shift in @open_shifts {
-    any was in old @open_shifts { moves.apply(was) == shift }
-  }
-
-  // A notice goes with its shift, and to no other.
-  claim @over_in == (old @over_in).map(shift => moves.apply(shift))
-
-  // Nobody is sent back in, and the readings and the history stay as they are.
-  claim @is_stopped == old @is_stopped and identical(@tracks, old @tracks)
-  claim identical(@finished_shifts, old @finished_shifts)
+  claim @has_moved(old self, moves)
 
   @over_in = @over_in.map(shift => moves.apply(shift))
 
