@@ -24,6 +24,12 @@ pub Command is Bytes
 pub type Answer = done | decided(Event)
 
 pub fn execute(edit state: State, command: Command) -> Answer fails Refusal {
+  // A refusal changes nothing, and nor would a command that `precheck` keeps out of the log.
+  claim if fails { identical(state, old state) }
+  claim if is_kept_out(old state, command) {
+    identical(state, old state) and (fails or result is :done)
+  }
+
   match command {
     :record(zone, reading) => {
       state.record(zone, reading)
@@ -60,6 +66,11 @@ pub fn precheck(state: State, command: Command) fails Refusal {
     :move_shifts(moves) => if moves.by_old_shift.is_empty() { fail :nothing_due }
     :resume(_, _, _, _) | :close_batch(_, _) => {}
   }
+}
+
+fn is_kept_out(state: State, command: Command) -> Bool {
+  precheck(state, command) catch _ { return true }
+  false
 }
 
 pub type Query =

@@ -100,7 +100,9 @@ pub fn State.move_shifts(edit self, moves: Moves) {
 
   claim @zones.keys() == (old @zones).keys()
   claim identical(self, State { ..old self, zones: @zones })
+  claim if moves.by_old_shift.is_empty() { identical(self, old self) }
 
+  if moves.by_old_shift.is_empty() { return }
   for _, edit zone in @zones { zone.move_shifts(moves) }
 }
 
