@@ -2,7 +2,7 @@
 // each command carries all that it depends on.
 import bytes { Bytes }
 import server/state_machine
-import ./events { Event, Reason }
+import ./events { Decision, Event, Reason }
 import ./readings { Name, Reading }
 import ./shifts { Moves, Shift }
 import ./state { Batch, History, Refusal, State }
@@ -30,6 +30,50 @@ pub fn execute(edit state: State, command: Command) -> Answer fails Refusal {
     identical(state, old state) and (fails or result is :done)
   }
 
+  // Whatever the command, no event or summary is lost, and no old reading can get in again.
+  claim state.events
+    == if succeeds and result is :decided(event) {
+      old state.events + [event]
+    } else {
+      old state.events
+    }
+
+  claim every name: Name { state.zone(name).keeps_summaries((old state).zone(name)) }
+  claim every reading: Reading {
+    if (old state).is_stale(reading) { state.is_stale(reading) }
+  }
+
+  // Work only stops with a notice, and only goes on again with a supervisor's name and reason.
+  claim every name: Name {
+    if state.zone(name).is_stopped != (old state).zone(name).is_stopped {
+      succeeds
+        and result is :decided(event)
+        and event.zone == name
+        and is_called_for(event.decision, command, (old state).zone(name))
+    }
+  }
+
+  // Only the office's acknowledgment ends the sending of an event, and a reading only stops waiting
+  // to be filed when its file is closed.
+  claim state.acknowledged
+    == if succeeds and command is :acknowledge(number) { number } else { old state.acknowledged }
+  claim command is :close_batch(_, _)
+    or state.unfiled.first_items(old state.unfiled.size) == old state.unfiled
+
+  // None of that comes from doing nothing.
+  claim if command is :record(name, reading) and not (old state).is_stale(reading) {
+    state.zone(name).has_added(reading, (old state).zone(name))
+  }
+
+  claim if command is :review(name, conditions) and (old state).zone(name).is_over(conditions) {
+    state.zone(name).is_stopped
+  }
+
+  claim if command is :resume(name, conditions, _, _)
+      and not (old state).zone(name).is_over(conditions) {
+    not state.zone(name).is_stopped
+  }
+
   match command {
     :record(zone, reading) => {
       state.record(zone, reading)
@@ -50,6 +94,21 @@ pub fn execute(edit state: State, command: Command) -> Answer fails Refusal {
       state.move_shifts(moves)
       :done
     }
+  }
+}
+
+// Whether the command may stop or resume this zone, and the decision is a true record of that.
+spec fn is_called_for(decision: Decision, command: Command, zone: Zone) -> Bool {
+  if zone.is_stopped {
+    command is :resume(_, conditions, supervisor, reason)
+      and not zone.is_over(conditions)
+      and decision is :resumption(logged)
+      and logged.supervisor == supervisor
+      and logged.reason == reason
+  } else {
+    command is :review(_, conditions)
+      and decision is :stop(stop)
+      and zone.is_described_by(stop, conditions)
   }
 }
 

@@ -74,6 +74,9 @@ pub fn State.oldest_batch(self, max_size: Size) -> Batch {
 
 // Forgets the readings of a file that's full. The number makes it safe to ask twice.
 pub fn State.close_batch(edit self, number: Size, size: Size) fails Refusal {
+  claim succeeds == (number == old @full_files + 1 and size <= old @unfiled.size)
+  claim if succeeds { @full_files == number and @unfiled == (old @unfiled)[size..] }
+
   if number != @full_files + 1 or size > @unfiled.size { fail :nothing_due }
   @unfiled.remove_range(0, size)
   @full_files = number
@@ -220,6 +223,10 @@ pub fn State.acknowledge(edit self, number: Int) fails Refusal {
 // The events that the office still needs, from the one that follows number `after`.
 pub fn State.unacknowledged(self, after: Size) -> [Event] {
   require after <= @events.size
+  claim every i, event in result { event.number == max(after, @acknowledged) + 1 + i }
+  claim every event in @events {
+    result.has(event) == (event.number > after and event.number > @acknowledged)
+  }
 
   @events[max(after, @acknowledged)..]
 }
