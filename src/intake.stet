@@ -19,6 +19,18 @@ type Fault = malformed | unknown_monitor | ahead_of_clock | behind_clock | not_s
 data Dropped { fault: Fault, detail: Text = "" }
 
 fn admit(datagram: [u8], site: Site, now: Second) -> Command fails Dropped {
+  // A datagram can only ever record its own reading, in its monitor's zone.
+  claim if succeeds {
+    result is :record(name, taken)
+      and readings.parse(datagram) == taken
+      and site.zone_of(taken.monitor) == name
+  }
+
+  claim succeeds
+    == (readings.parse(datagram) is some(sent)
+      and site.zone_of(sent.monitor) is not none
+      and now - 86_400 <= sent.time <= now + 60)
+
   reading = readings.parse(datagram) else fail Dropped { fault: :malformed }
   detail = reading.monitor
   zone = site.zone_of(reading.monitor) else fail Dropped { fault: :unknown_monitor, detail }

@@ -16,6 +16,9 @@ import ./state { State }
 import ./talk
 import ./watch
 
+// Only a connection that has signed in asks for a zone to be resumed.
+claim never uses engine.resume except [talk.handle_connection]
+
 data Options is cli.Cli {
   site: cli.File,         // the site file, in JSON
   data: cli.File,         // the folder that holds the history

@@ -49,6 +49,15 @@ fn sign_in(edit connection: listener.Connection, tokens: config.Tokens) -> Text?
 }
 
 pub fn handle_connection(edit connection: listener.Connection, site: Site, tokens: config.Tokens) {
+  // No request is acted on before a valid token, and a resumption has the name of its owner.
+  claim before respond(_, _, _) {
+    auth_throttle.verify_token_text(_, _, tokens) returned :valid(_)
+  }
+
+  claim before engine.resume(_, _, name, _) {
+    last auth_throttle.verify_token_text(_, _, tokens) returned :valid(owner) and name == owner
+  }
+
   supervisor = sign_in(edit connection, tokens) else return connection.send("ERR denied\n")
   connection.send("OK\n")
   loop {
