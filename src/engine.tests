@@ -1,72 +1,160 @@
 // Compares the engine's rules with a slow model, which keeps every reading and shares no code with
 // them.
 import codec
-import ./exposure { Rules }
+import ./exposure { Outlook, Rules }
 import ./readings { Concentration }
 import ./shifts { Shift }
 
 // A "day" begins with two short shifts, and is long enough for them to be summed up.
 const day = 400
 const shift_seconds = 12
-const hold = 3
-const window = 4
 
 // A step of 2,400 mg/m³ for a whole short shift is an eight-hour average of 1 mg/m³.
 const step_units = 2_400 * 1_000_000
-const limit_units = 1_000_000
 
 type Monitor = a | b | c
-type Step = hear(Monitor, Skew, Steps) | pass(Pause) | next_day | resume | restart
+type Place = north | south
+
+type Step =
+  | hear(Monitor, Skew, Steps)
+  | pass(Pause)
+  | near_summing_up
+  | next_day
+  | resume(Place)
+  | restart
+  | move(Monitor)
+  | change(Settings)
 
 type Skew = Int where -4 <= it <= 2
 type Steps = Int where 0 <= it <= 3
 type Pause = Int where 1 <= it <= 5
 
-data Heard { monitor: Monitor, time: Int, units: Int }
+// The longest hold carries a reading into the next day.
+table Hold | seconds: Int {
+  shortest | 1
+  short    | 3
+  long     | 7
+  longest  | 500
+}
+
+data Settings { half_limits: Halves, hold: Hold, window: Window }
+type Halves = Int where 0 <= it <= 5
+type Window = Int where 1 <= it <= 13
+
+fn Settings.limit_units(self) -> Int { @half_limits * 500_000 }
+
+data Heard { place: Place, monitor: Monitor, time: Int, units: Int }
+data Figures { measured: Int, missing: Int, dose: Int, recent: Int?, projection: Int? }
+
+// The model knows a shift by its start.
+data Area {
+  is_stopped: Bool = false,
+  notified: Set<Int> = Set(),
+  seen: Set<Int> = Set(),
+  summaries: Map<Int, Figures> = Map(),
+  events: List<Event> = [],
+}
 
 data Model {
+  settings: Settings,
   now: Int = day,
+  places: List<Place> = [:north, :north, :south],  // by monitor
   heard: List<Heard> = [],
-  is_stopped: Bool = false,
-  was_over_in: Int? = none,
+  areas: List<Area> = [Area {}, Area {}],  // by place
 }
 
 fn Model.shift_start(self) -> Int? {
   if @now % day < 2 * shift_seconds { @now - @now % day % shift_seconds } else { none }
 }
 
-fn Model.level(self, second: Int) -> Int? {
+fn Model.level(self, place: Place, second: Int) -> Int? {
   Monitor.all
     .filter_map(monitor => {
-      latest = try @heard.last_where(each => each.monitor == monitor and each.time <= second)
-      if second - latest.time < hold { latest.units } else { none }
+      latest = try @heard.last_where(
+        each => each.place == place and each.monitor == monitor and each.time <= second
+      )
+      if second - latest.time < @settings.hold.seconds { latest.units } else { none }
     })
     .max()
 }
 
-fn Model.measured(self, from: Int, through: Int) -> List<Int> {
-  List.filled_by(through + 1 - from, i => @level(from + i)).filter_map(level => level)
+fn Model.measured(self, place: Place, from: Int, through: Int) -> List<Int> {
+  List.filled_by(through + 1 - from, i => @level(place, from + i)).filter_map(level => level)
 }
 
-fn Model.is_over(self) -> Bool {
-  start = @shift_start() else return false
-  var last = @now
-  while last >= start and @level(last) is none { last -= 1 }
-  if last < start { return false }
+fn Model.figures(self, place: Place, start: Int) -> Figures {
+  through = min(@now, start + shift_seconds - 1)
+  past = @measured(place, start, through)
+  missing = through + 1 - start - past.size
+  if past.is_empty() {
+    return Figures { measured: 0, missing, dose: 0, recent: none, projection: none }
+  }
 
-  recent = @measured(max(start, last - window + 1), last)
-  future = List.filled(start + shift_seconds - 1 - @now, recent.sum() / recent.size)
-  known = @measured(start, @now) + future
-  known.sum() * shift_seconds > limit_units * 8 * 3_600 * known.size
+  var last = through
+  while @level(place, last) is none { last -= 1 }
+  window = @measured(place, max(start, last - @settings.window + 1), last)
+  recent = window.sum() / window.size
+  known = past + List.filled(start + shift_seconds - 1 - through, recent)
+  projection = (known.sum() * shift_seconds).ceil_div(8 * 3_600 * known.size)
+  Figures { measured: past.size, missing, dose: past.sum(), recent, projection }
 }
+
+fn Model.current(self, place: Place) -> Figures? { @figures(place, try @shift_start()) }
 
 fn Model.conditions(self) -> Conditions {
   shift = @shift_start().map(start => Shift { start, end: start + shift_seconds })
-  limit = Concentration.units(limit_units)
-  Conditions {
-    now: @now,
-    shift,
-    rules: Rules { limit, hold_seconds: hold, recent_seconds: window },
+  rules = Rules {
+    limit: Concentration.units(@settings.limit_units()),
+    hold_seconds: @settings.hold.seconds,
+    recent_seconds: @settings.window,
+  }
+
+  Conditions { now: @now, shift, rules }
+}
+
+fn Model.add_event(edit self, place: Place, decision: Decision) -> Answer {
+  number = @areas.sum(area => area.events.size) + 1
+  event = Event { number, zone: place.name, time: @now, decision }
+  @areas[Int(place)].events.push(event)
+  :decided(event)
+}
+
+fn Model.resume(edit self, place: Place) -> Answer? {
+  figures = @current(place)
+  if figures?.projection is some(units) and units > @settings.limit_units() { return none }
+  edit area = @areas[Int(place)]
+  if not area.is_stopped { return none }
+  area.is_stopped = false
+  area.notified.clear()
+  recent = figures?.recent.map(units => Concentration.units(units))
+  @add_event(place, :resumption(events.Resumption { supervisor: "ann", reason: "swept", recent }))
+}
+
+// Returns the notice, if there is one.
+fn Model.review(edit self, place: Place) -> Answer? {
+  start = try @shift_start()
+  figures = @figures(place, start)
+  projection = try figures.projection
+  limit = @settings.limit_units()
+  edit area = @areas[Int(place)]
+  if projection <= limit { area.notified.clear() }
+  if projection <= limit or not area.notified.add(start) { return none }
+  area.is_stopped = true
+  stop = events.Stop {
+    projection: Concentration.units(projection),
+    limit: Concentration.units(limit),
+    recent: Concentration.units(try figures.recent),
+  }
+
+  @add_event(place, :stop(stop))
+}
+
+fn Model.sum_up(edit self, place: Place) {
+  if @shift_start() is some(start) { @areas[Int(place)].seen.add(start) }
+  for start in @areas[Int(place)].seen.keys() {
+    if @now < start + shift_seconds + 300 or @areas[Int(place)].summaries.has(start) { continue }
+    figures = @figures(place, start)
+    @areas[Int(place)].summaries[start] = figures
   }
 }
 
@@ -79,53 +167,64 @@ fn submit(edit state: State, command: Command) -> Answer? {
 fn take_step(edit state: State, edit model: Model, step: Step) {
   match step {
     :hear(monitor, skew, steps) => {
-      heard = Heard { monitor, time: model.now + skew, units: steps * step_units }
+      place = model.places[Int(monitor)]
+      heard = Heard { place, monitor, time: model.now + skew, units: steps * step_units }
       is_new = model.heard.all(each => each.monitor != monitor or each.time < heard.time)
       if is_new { model.heard.push(heard) }
       level = Concentration.units(heard.units)
       reading = Reading { monitor: monitor.name, time: heard.time, level }
-      expect (submit(edit state, :record("z", reading)) is not none) == is_new
+      expect (submit(edit state, :record(place.name, reading)) is not none) == is_new
     }
     :pass(seconds) => model.now += seconds
+    :near_summing_up => model.now += max(shift_seconds + 299 - model.now % day, 0)
     :next_day => model.now += day - model.now % day
-    :resume => {
-      may_resume = model.is_stopped and not model.is_over()
-      if may_resume { model.is_stopped = false }
-      answer = submit(edit state, :resume("z", model.conditions(), "ann", "swept"))
-      expect (answer is not none) == may_resume
+    :resume(place) => {
+      answer = submit(edit state, :resume(place.name, model.conditions(), "ann", "swept"))
+      expect answer == model.resume(place)
     }
     :restart => state = bytes.try_decode<State>(bytes.encode(state)) else panic("it didn't load")
+    :move(monitor) => {
+      edit place = model.places[Int(monitor)]
+      place = if place is :north { :south } else { :north }
+    }
+    :change(settings) => model.settings = settings
   }
 }
 
-fn review_both(edit state: State, edit model: Model) {
-  over_in = if model.is_over() { model.shift_start() } else { none }
-  has_crossed = over_in is not none and over_in != model.was_over_in
-  model.was_over_in = over_in
-  if has_crossed { model.is_stopped = true }
-
-  answer = submit(edit state, :review("z", model.conditions()))
-  expect (answer is some(:decided(_))) == has_crossed
-  expect state.zones["z"].is_stopped == model.is_stopped
+fn review_both(edit state: State, edit model: Model, place: Place) {
+  answer = submit(edit state, :review(place.name, model.conditions()))
+  expect (answer else :done) == (model.review(place) else :done)
+  model.sum_up(place)
 }
 
-test "the engine agrees with the model" (steps: List<Step>) {
-  var state = State.new(), model = Model {}
-  for step in steps {
+fn figures_of(outlook: Outlook) -> Figures {
+  Figures {
+    measured: outlook.so_far.measured,
+    missing: outlook.so_far.missing,
+    dose: outlook.so_far.dose,
+    recent: outlook.recent?.units,
+    projection: outlook.projection()?.units,
+  }
+}
+
+fn compare(state: State, model: Model, place: Place) {
+  area = model.areas[Int(place)]
+  :status(found) = look_up(state, :status(place.name, model.conditions())) else wrong_view()
+  expect found.is_stopped == area.is_stopped
+  expect found.outlook.map(outlook => figures_of(outlook)) == model.current(place)
+
+  :history(some(past)) = look_up(state, :history(place.name)) else wrong_view()
+  expect past.events == area.events
+  summaries = past.shifts.map((shift, ending) => (Int(shift.start), figures_of(ending)))
+  expect Map.of_pairs(summaries) == area.summaries
+}
+
+test "the engine agrees with the model" (settings: Settings, steps: List<Step>) {
+  var state = State.new(), model = Model { settings }
+  for step in steps + [:next_day] {
     take_step(edit state, edit model, step)
-    review_both(edit state, edit model)
-
-    zone = state.zones["z"]
-    if model.shift_start() is some(start) {
-      tally = (zone.outlook(model.conditions()) else panic("a shift has an outlook")).so_far
-      measured = model.measured(start, model.now)
-      expect tally.measured == measured.size and tally.dose == measured.sum()
-    }
-
-    for shift, ending in zone.finished_shifts {
-      measured = model.measured(shift.start, shift.end - 1)
-      expect ending.so_far.measured == measured.size and ending.so_far.dose == measured.sum()
-    }
+    for place in Place.all { review_both(edit state, edit model, place) }
+    for place in Place.all { compare(state, model, place) }
   }
 }
 
