@@ -36,6 +36,8 @@ None.
 - A projection needs only one measured second, so a shift's first reading can stop a zone.
 - Shifts are worked every day. One whose end isn't after its start ends on the next day. Between
   shifts, readings are kept, but there's no projection and no notice.
+- A start or an end that the clocks repeat is taken the first time. One that they skip moves forward
+  with them, so 01:30 becomes 02:30.
 - Each shift starts its figures afresh, and can have its own crossing. A stopped zone stays stopped
   until it's resumed, which is allowed whenever there's no projection.
 - A shift is summed up five minutes after its end, and readings that arrive later are only filed. A

@@ -88,8 +88,9 @@ pub data Schedule { time_zone: zone.Zone, shifts: List<Hours> }
 pub fn Schedule.shift_at(self, now: Second) -> Shift? {
   claim if result is some(shift) { shift.has(now) }
 
+  // An end that the clocks skip can be pushed past midnight, into a shift's third day.
   today = @date_of(now)
-  for date in [today, try today.plus_days(-1)] {
+  for date in [today, try today.plus_days(-1), try today.plus_days(-2)] {
     for hours in @shifts {
       if @shift_on(date, hours) is some(shift) and shift.has(now) { return shift }
     }
@@ -123,7 +124,7 @@ pub fn Schedule.moves(self, shifts: [Shift]) -> Moves {
 
 // Includes every shift that shares a second with this one.
 fn Schedule.shifts_around(self, shift: Shift) -> List<Shift> {
-  first = @date_of(shift.start).plus_days(-1) else panic("no shift is from before 1970")
+  first = @date_of(shift.start).plus_days(-2) else panic("no shift is from before 1970")
   @shifts_on(first.through(@date_of(shift.end)))
 }
 

@@ -67,6 +67,46 @@ test "the same hours move nothing, even when the clocks change" {
   expect shifts.size > 0 and schedule.moves(shifts).by_old_shift.is_empty()
 }
 
+test "a repeated time is taken the first time, and a skipped one moves on with the clocks" {
+  expect london("01:30-09:00").shift_at(utc("2027-10-31T05:00:00"))
+    == shift("2027-10-31T00:30:00", "2027-10-31T09:00:00")
+  expect london("01:30-09:00").shift_at(utc("2027-03-28T05:00:00"))
+    == shift("2027-03-28T01:30:00", "2027-03-28T08:00:00")
+  expect london("01:30-02:15").shift_at(utc(each("2027-03-28T01:00:00", "2027-03-28T01:30:00")))
+    is none
+}
+
+// The proofs don't show that enough days are searched, so this compares with a search of many more.
+// Nuuk's clocks skip the last hour of a day, and Santiago's the first.
+test "no shift is overlooked around a change of the clocks" {
+  (place, change) = each(
+    ("Europe/London", "2027-03-28T01:00:00"),
+    ("Europe/London", "2027-10-31T01:00:00"),
+    ("America/Nuuk", "2027-03-28T01:00:00"),
+    ("America/Nuuk", "2027-10-31T01:00:00"),
+    ("America/Santiago", "2027-04-04T03:00:00"),
+    ("America/Santiago", "2027-09-05T04:00:00"),
+    ("Australia/Lord_Howe", "2027-04-03T15:00:00"),
+    ("Australia/Lord_Howe", "2027-10-02T15:30:00"),
+  )
+  time_zone = tzdata.load(place) else panic("no such place")
+  times: List<Text> = ["00:00", "00:30", "01:30", "02:15", "12:00", "23:00", "23:30"]
+  days = List.filled_by(13, i => time.date(Moment.from_seconds(utc(change) + (i - 6) * 86_400)))
+  for hours in times.flat_map(start => times.map(end => "{start}-{end}")) {
+    schedule = Schedule { time_zone, shifts: hours_of(hours) }
+    shifts = schedule.shifts_on(days)
+    for now in utc(change) - 86_400..utc(change) + 86_400 by 1_800 {
+      // If a skipped hour makes two days' shifts overlap, the later one is current.
+      expect (hours, schedule.shift_at(now)) == (hours, shifts.last_where(each => each.has(now)))
+
+      for length in [600, 86_400] {
+        was = Shift { start: now, end: now + length }
+        expect schedule.moves([was]).apply(was) == (was.closest(shifts) else was)
+      }
+    }
+  }
+}
+
 expect not has_overlap(hours_of("06:00-14:00 14:00-22:00 22:00-06:00"))
 expect has_overlap(hours_of("06:00-14:00 13:59-22:00"))
 expect has_overlap(hours_of("06:00-14:00 22:00-06:01"))
