@@ -151,6 +151,14 @@ pub type View =
 const max_events = 1_000  // in one view
 
 pub fn look_up(state: State, query: Query) -> View {
+  // However long the backlog, the office is sent the oldest events that it lacks, and skips none.
+  claim if query is :unacknowledged(after) {
+    spec next = max(after, state.acknowledged)
+    result is :unacknowledged(due)
+      and due.is_empty() == (next == state.events.size)
+      and due == state.events[next..next + due.size]
+  }
+
   match query {
     :latest(zone, monitor) => :latest(state.zones.get(zone)?.tracks.get(monitor)?.samples.last())
     :status(name, conditions) => {

@@ -251,3 +251,11 @@ test "a state that an earlier build saved keeps its crossing, and has one record
   expect state.zones["z"].finished_shifts.keys() == [shift]
   expect state.zones["z"].finished_shifts[shift].so_far.measured == 60
 }
+
+test "a notice and its acknowledgment aren't refused when memory is short" (
+  conditions: Conditions,
+) {
+  expect not may_grow(:review("north", conditions)) and not may_grow(:acknowledge(1))
+  expect not may_grow(:close_batch(1, 1))
+  expect may_grow(:record("north", Reading { monitor: "n1", time: 0, level: 0 }))
+}

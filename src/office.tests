@@ -95,6 +95,23 @@ test "an acknowledgment may arrive in pieces, and covers the earlier notices" {
   expect deliveries((_, number) => if number == 2 { pieces } else { [] }).size == 2
 }
 
+test "an acknowledgment doesn't cover a later notice, which is sent again" {
+  heard = deliveries((connection, number) => match (connection, number) {
+    (0, 1) => []
+    (0, _) => ack(1)
+    else => ack(number)
+  })
+
+  expect heard
+    == ["2s: connection 0, event 1", "4s: connection 0, event 2", "15s: connection 1, event 2"]
+}
+
+test "a repeated acknowledgment doesn't hide that a later notice has none" {
+  heard = deliveries((connection, number) => if connection == 0 { ack(1) } else { ack(number) })
+  expect heard
+    == ["2s: connection 0, event 1", "4s: connection 0, event 2", "15s: connection 1, event 2"]
+}
+
 test "a notice is sent again after a reset, a close or a bad reply" {
   mishap = each(
     Step { action: :reset },
