@@ -90,6 +90,11 @@ test "a reading with a wild time is dropped, and doesn't shut out its monitor's 
     warnings = since.log_lines().filter(line => line.contains("reading dropped"))
     expect warnings.size == 3
     expect warnings[0].contains("ahead_of_clock") and warnings[2].contains("stranger")
+
+    wait(1m)
+    later = checkpoint()
+    send_datagram("stranger {nine_o_clock} 9")
+    expect later.was_logged("unknown_monitor")
   })
 }
 
@@ -145,6 +150,55 @@ test "a zone is stopped once, as soon as its projection crosses the limit" {
     expect notice.contains(`zone="north" level="`) and notice.contains(`over the limit 0.05"`)
     status = ask("STATUS")
     expect status.contains("north work=stopped") and status.contains("south work=allowed")
+  })
+}
+
+test "the site file's limit, hold, recent window and time zone decide the notice" {
+  with_server(() => {
+    send_sigterm()
+    write_file(
+      "site.json",
+      `{"limit":2,"hold_seconds":20,"recent_seconds":10,"time_zone":"Asia/Tokyo",`
+        + `"shifts":[{"start":"18:00","end":"02:00"}],"zones":{"north":["n1"],"south":["s1"]}}`,
+    )
+    set_clock(100)
+    start([])
+    since = checkpoint()
+    report("n1", 0, 1)
+    report("n1", 95, 1)
+    report("s1", 100, 2)
+    report("n1", 102, 12)
+    wait(5s)
+
+    // North has 27 seconds at 1, and then one at 12. The recent level is (7 + 12) / 8, and the
+    // projection is (27 + 12 + 2.375 × 28,697) / 28,725.
+    figures = "projection=2.374043 limit=2 recent=2.375"
+    expect ask("HISTORY north") == "OK 1\nSTOP 1 zone=north time=2027-03-01T09:01:42Z {figures}\n"
+    expect since.was_logged(
+      `zone="north" level="2.375" reason="projection 2.374043 is over the limit 2"`
+    )
+    expect ask("HISTORY south") == "OK 0\n"
+  })
+}
+
+test "a zone is stopped in the very second that it crosses the limit" {
+  with_server(() => {
+    at = each(5..9)
+    report("n1", at, 0.2)
+    wait(10s)
+    expect ask("HISTORY north").contains("STOP 1 zone=north time=2027-03-01T09:00:0{at}Z ")
+  })
+}
+
+test "readings that queue behind a slow disk are taken in the order that they came" {
+  with_server(() => {
+    set_disk_fault(:slow(1s))
+    for at in [0, 1, 3, 2, 4] { report("n1", at, 0.01) }
+
+    set_disk_fault(:ok)
+    wait(65s)
+    rows = [0, 1, 3, 4].map(at => "2027-03-01T09:00:0{at}Z,north,n1,0.01\n")
+    expect read_file("data/readings/000001.csv") == "time,zone,monitor,level\n" + rows.join("")
   })
 }
 
@@ -208,6 +262,20 @@ test "a supervisor resumes a zone, which is logged and sent to the office with t
     report("n1", 401, 20)
     wait(3s)
     expect send("office", "").starts_with("STOP 3 zone=north ")
+  })
+}
+
+test "a resumption has the name of the supervisor who asked for it" {
+  with_server(() => {
+    other_token = "fedcba9876543210fedcba9876543210"
+    send_sigterm()
+    start(["SUPERVISORS=ann:{token},bo:{other_token}"])
+    stop_and_remediate()
+    expect send("bo", "LOGIN {other_token}\n") == "OK\n"
+    expect send("ann", "LOGIN {token}\n") == "OK\n"
+    expect send("stranger", "RESUME north swept\n") == "ERR denied\n"
+    expect send("bo", "RESUME north swept\n") == "OK\n"
+    expect ask("HISTORY north").ends_with(`by="bo" reason="swept"` + "\n")
   })
 }
 

@@ -18,6 +18,7 @@ test "a site file with a mistake is refused" {
     (`"limit":0.05,`, ""),
     ("0.05", `0.05,"hold_seconds":0`),
     ("south", "far south"),
+    ("south", "north"),
     ("UTC", "Mars/Olympus"),
     (`{"start":"07:00","end":"15:00"}`, ""),
     (`"15:00"}`, `"15:00"},{"start":"14:00","end":"22:00"}`),
