@@ -45,7 +45,8 @@ None.
 - If the clock goes back into a shift that has its `SHIFT` line, the shift is summed up again when it
   next ends. The line that measured more seconds stands, or on a tie the one with more dust.
 - A change to the site file applies to the whole of any shift that isn't summed up yet. A moved
-  monitor's earlier readings stay in their zone, and a removed zone keeps its `HISTORY`.
+  monitor's earlier readings stay in their zone. A removed zone keeps its `HISTORY`, and the shifts
+  that it had begun are still summed up.
 - A crossing ends when the projection is within the limit again, or the zone is resumed. A time with
   no projection doesn't end it. So overtime that's entered after the shift's end gives no further
   notice, even if the shift has been summed up.

@@ -139,6 +139,7 @@ pub type Query =
   | unacknowledged(after: Size)
   | unfiled(max_size: Size)
   | movable_shifts
+  | zones
 
 pub type View =
   | latest(Sample?)
@@ -147,6 +148,7 @@ pub type View =
   | unacknowledged(List<Event>)
   | unfiled(Batch)
   | movable_shifts(List<Shift>)
+  | zones(List<Name>)
 
 const max_events = 1_000  // in one view
 
@@ -169,6 +171,7 @@ pub fn look_up(state: State, query: Query) -> View {
     :unacknowledged(after) => :unacknowledged(state.unacknowledged(after).first_items(max_events))
     :unfiled(max_size) => :unfiled(state.oldest_batch(max_size))
     :movable_shifts => :movable_shifts(state.movable_shifts())
+    :zones => :zones(state.zones.keys())
   }
 }
 
@@ -229,6 +232,11 @@ pub fn movable_shifts() -> List<Shift> {
 pub fn move_shifts(moves: Moves) {
   // It's refused if there's nothing to move.
   _ = state_machine.execute(Engine, :move_shifts(moves)) catch Refusal(_) { return }
+}
+
+pub fn zones() -> List<Name> {
+  :zones(found) = state_machine.look_up(Engine, :zones) else wrong_view()
+  found
 }
 
 fn wrong_view() -> never { panic("a query is answered by the view of the same name") }

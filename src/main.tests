@@ -348,6 +348,25 @@ fn pass_to(at: Int) {
   wait(2s)
 }
 
+test "a zone that's taken out of the site file has its last shift summed up, and no later one" {
+  with_server(() => {
+    report("n1", 0, 0.04)
+    wait(2s)
+    send_sigterm()
+    write_file("site.json", site_file(`{"south":["s1"]}`))
+    set_clock(each(3_600, 23 * 3_600))
+    start([])
+    wait(2s)
+    for hour in [23, 25, 33] { pass_to(hour * 3_600) }
+
+    expect ask("HISTORY north") == """
+      OK 1
+      SHIFT zone=north start=2027-03-01T09:00:00Z end=2027-03-01T17:00:00Z eight_hour=0.04 average=0.04 measured=60 missing=28740
+
+      """
+  })
+}
+
 test "a SHIFT line that a jump of the clock wrote early is replaced when the shift really ends" {
   with_server(() => {
     report("n1", 0, 0.04)

@@ -5,30 +5,38 @@ import logging
 import tasks
 import server/state_machine
 import ./engine { Command, Engine, Query }
-import ./readings
+import ./readings { Name }
 import ./reports
 import ./site { Site }
 import ./throttle { Throttle }
+import ./zones { Conditions }
 
 // Runs until it's canceled.
 pub fn run(site: Site) {
-  claim before review_zones(_, _) { move_shifts(site: site) returned true }
+  claim before review_zones(_, _, _) { move_shifts(site: site) returned true }
 
   var errors = Throttle.new()
+  loop {
+    // The hours may have changed since the last run. A review would take a shift that hasn't been
+    // moved to its new ones for another shift.
+    if move_shifts(site, edit errors) and removed_zones(site, edit errors) is some(removed) {
+      while tasks.sleep(1s) is :woke { review_zones(site, removed, edit errors) }
+      return
+    }
 
-  // The hours may have changed since the last run. A review would take a shift that hasn't been
-  // moved to its new ones for another shift.
-  while not move_shifts(site, edit errors) {
     if tasks.sleep(1s) is not :woke { return }
   }
-
-  while tasks.sleep(1s) is :woke { review_zones(site, edit errors) }
 }
 
-fn review_zones(site: Site, edit errors: Throttle) {
+fn review_zones(site: Site, removed: [Name], edit errors: Throttle) {
   conditions = site.conditions(readings.now())
-  calls: List<state_machine.Call<Command, Query>> =
+  var calls: List<state_machine.Call<Command, Query>> =
     site.zones.map((zone, _) => :execute(:review(zone, conditions)))
+
+  // Nobody works in a zone that has left the site file, but its last shift still needs summing up.
+  for zone in removed {
+    calls.push(:execute(:review(zone, Conditions { ..conditions, shift: none })))
+  }
 
   for reply in state_machine.call_all(Engine, calls) {
     match reply {
@@ -52,6 +60,16 @@ fn move_shifts(site: Site, edit errors: Throttle) -> Bool {
   }
 
   true
+}
+
+// Returns none if it has to be tried again.
+fn removed_zones(site: Site, edit errors: Throttle) -> List<Name>? {
+  saved = engine.zones() catch e {
+    log_failure(e, edit errors)
+    return none
+  }
+
+  saved.filter(zone => not site.zones.has(zone))
 }
 
 fn log_failure(failure: error.Error, edit errors: Throttle) {
