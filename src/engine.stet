@@ -69,6 +69,14 @@ pub fn execute(edit state: State, command: Command) -> Answer fails Refusal {
     state.zone(name).is_stopped
   }
 
+  claim if command is :review(name, conditions) {
+    state.zone(name).has_summed_up((old state).zone(name), conditions)
+  }
+
+  claim if command is :move_shifts(moves) {
+    every name, before in old state.zones { state.zone(name).has_moved(before, moves) }
+  }
+
   claim if command is :resume(name, conditions, _, _)
       and not (old state).zone(name).is_over(conditions) {
     not state.zone(name).is_stopped

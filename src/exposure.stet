@@ -54,6 +54,9 @@ pub fn Tally.average(self) -> Level? {
 
 // Whether it measured fewer seconds than the other, or less dust in as many.
 pub fn Tally.shows_less_than(self, other: Tally) -> Bool {
+  claim result
+    == (@measured < other.measured or (@measured == other.measured and @dose < other.dose))
+
   (@measured, @dose) < (other.measured, other.dose)
 }
 
