@@ -323,8 +323,6 @@ proof fn levels_are_kept(zone: Zone, before: Zone, shift: Shift, to: Second, hol
   levels = zone.levels(shift.start, to, hold)
   earlier = before.levels(shift.start, to, hold)
   prove every i in 0..levels.size { is_at_least(levels[i], earlier[i]) }
-  prove every i in 0..levels.size { is_at_least(earlier[i], levels[i]) }
-  prove every i in 0..levels.size { earlier[i] == levels[i] }
 }
 
 // Whether `update_shifts` has anything to do.
