@@ -169,6 +169,10 @@ pub fn look_up(state: State, query: Query) -> View {
       and due == state.events[next..next + due.size]
   }
 
+  claim if query is :movable_shifts {
+    result is :movable_shifts(found) and found == state.movable_shifts()
+  }
+
   match query {
     :latest(zone, monitor) => :latest(state.zones.get(zone)?.tracks.get(monitor)?.samples.last())
     :status(name, conditions) => {
