@@ -42,8 +42,8 @@ None.
   until it's resumed, which is allowed whenever there's no projection.
 - A shift is summed up five minutes after its end, and readings that arrive later are only filed. A
   shift that the server missed entirely has no summary.
-- If the clock goes back into a shift that has its `SHIFT` line, the shift is summed up again when it
-  next ends. The line that measured more seconds stands, or on a tie the one with more dust.
+- If the clock goes back into a shift that has its `SHIFT` line, the shift is summed up again when
+  it next ends. The line that measured more seconds stands, or on a tie the one with more dust.
 - A change to the site file applies to the whole of any shift that isn't summed up yet. A moved
   monitor's earlier readings stay in their zone. A removed zone keeps its `HISTORY`, and the shifts
   that it had begun are still summed up.
@@ -54,6 +54,7 @@ None.
   piece that it doesn't become is a new shift, which has no summary if it's already over.
 - A shift that's given the very hours of a `SHIFT` line leaves that line as it is, and adds none.
 - Readings from before the start of the last shift that was summed up are only in the CSV files. If a
-  start is moved earlier than that, those seconds are missing.
+  start is moved earlier than that, those seconds are missing. So is the first part of the current
+  shift, if the clock jumps ahead, stays there until another shift is summed up, and comes back.
 - A reason is one line of up to 500 bytes, which isn't blank and has no control characters.
 - A supervisor's connection is closed after ten idle minutes.

@@ -69,13 +69,38 @@ The office replies with a line such as `ACK 2`, which acknowledges every event t
 Events are also logged to standard error. Every accepted reading is written to `readings/*.csv` in the data folder within a minute, 10,000 to a file.
 
 ## What's proved
-- A reading is refused, and changes nothing, exactly when the saved readings have that time or a later one from its monitor.
+The saved state changes only by commands: a reading, a review of a zone, a resumption, an acknowledgment, a closed file or a change of the hours. The proofs are about one command at a time, given its time, its shift and the site's rules.
+
+**Readings**
+- A datagram that parses is passed on exactly when its monitor has a zone and its time is from a day behind the clock to a minute ahead. All that it can do is record its own reading, in that zone.
+- A reading is then refused, and changes nothing, exactly when the saved readings have that time or a later one from its monitor. No later command lets it in. Any other reading joins its monitor's earlier ones in that zone, and changes no other monitor or zone.
+
+**The figures**
 - Each second's level is the highest that the zone's monitors hold then, and a reading is held until the next one or for the set time, whichever ends first.
-- Each second of a shift counts once, as measured, missing or still to come. The average, the recent level and the test against the limit follow the definitions above.
+- Each second of a shift counts once, as measured, missing or still to come. The average, the recent level, the projection and the test against the limit follow the definitions above.
 - A dose that's already past the limit always counts as over it. So does air that was over the limit whenever it was measured, in a shift of eight hours or more. Air that was always within the limit never does, in a shift of up to eight hours.
-- A review of a zone gives a notice exactly when its projection is over the limit, and that shift has had no notice since the zone was last found within the limit or was resumed. A zone that's found to be over the limit is stopped.
-- Of the new shifts that it's compared with, a shift becomes the one that shares the most seconds, the earlier on a tie. Its notice goes with it. It's then waiting to be summed up under the new hours only, unless those have their `SHIFT` line already. Moving it resumes no zone and changes no `SHIFT` line.
-- A zone can be resumed exactly when it's stopped and isn't over the limit, and that adds the supervisor and the reason to the history.
+
+**Stopping and resuming**
+- A review of a zone gives a notice exactly when its projection is over the limit, and that shift has had no notice since the zone was last found within the limit or was resumed. The notice has that zone's name, the time, its projection, its recent level and the limit. A zone that's over the limit ends up stopped, and no other zone changes.
+- A zone can be resumed exactly when it's stopped and isn't over the limit. That adds the supervisor and the reason to the history, keeps its readings, and changes no other zone. No other command resumes a zone, and only a notice stops one.
+- No request on a connection is acted on until its token has been found valid, and a resumption that it asks for has the name of the token's owner.
+
+**The history**
+- A review sums up each of the zone's open shifts that ended at least five minutes ago, from the levels of exactly its seconds, unless it has a fuller summary already. The other summaries stay as they are. Forgetting old readings changes no level of a shift that's still open.
+- No command changes or removes an event, removes a summary, or replaces one with a summary of fewer measured seconds.
+- An event stays due to the office until its number or a later one is acknowledged, and events are handed out for sending oldest first, with none skipped.
+- A command that's refused changes nothing. One that's kept out of the log, such as a review with nothing to do, would have changed nothing and given no notice.
+
+**Changing the hours**
+- The shifts that are looked at are all those that any zone has waiting to be summed up, or has a standing notice for. No review begins until they've been moved.
+- Each is compared with the new file's shifts on the days around it. It keeps its hours if they're among those, or if none shares a second with it. Otherwise it becomes the one that shares the most seconds, the earlier on a tie. That enough days are searched is only tested.
+- In every zone its notice goes with it. It's then waiting to be summed up under the new hours only, unless those have their `SHIFT` line already. Moving it resumes no zone, and changes no reading, event or `SHIFT` line.
 
 ## What's only tested
-Parsing and the wording of replies, sign-in, finding the current shift, finding the new shifts to compare after a change of the hours and moving every zone's shifts to them before its first review, that each zone is reviewed every second, delivery to the office, the summaries of finished shifts, the CSV files, and recovery from crashes, power cuts and a full disk. The rules, and random changes of the hours, are also compared with slow models, and test/full_shift.py runs the built server through seven hours of readings. With 300 monitors that each report every five seconds, the reviews took about 4% of a core.
+- **What feeds the commands:** parsing, that the site file's settings and zones are the ones used, turning local hours into shifts, finding the current shift, and that each zone is reviewed every second, even after it leaves the site file. The calls that carry each command and query to the saved state are only tested too. Checking a token is left to Stet's library.
+- **What comes out:** the wording and order of replies and of the log, delivery to the office, and the CSV files.
+- **Recovery** from crashes, power cuts, a full disk and a clock that jumps.
+
+The rules are also compared with a slow model that has two zones, monitors that move, and a limit, hold and recent window that change. Random changes of the hours run through the server against another. test/full_shift.py runs the built server through seven hours of readings. With 300 monitors that each report every five seconds, the reviews took about 4% of a core.
+
+Saved data is checked as it's loaded: each monitor's times must rise, the events must be numbered in order, and a zone with a standing notice must be stopped.
