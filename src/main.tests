@@ -709,6 +709,36 @@ test "a SHIFT line stays as it is when a lengthened shift gets its old hours bac
   })
 }
 
+test "merging the day's shifts counts the dust of those that were summed up" {
+  from_six_o_clock(() => {
+    var monitor = begin_day("06:00-10:00 10:00-12:00 12:00-16:00", 0.09)
+    monitor.run_until("10:00")
+    monitor.level = 0.02
+    monitor.run_until("13:00")
+    change_hours("06:00-16:00")
+
+    // That's (14,430 × 0.09 + 21,570 × 0.02) / 28,800.
+    status = ask("STATUS")
+    expect status.contains("work=stopped projection=0.060073 ") and status.contains(" missing=0 ")
+  })
+}
+
+test "a spent dose still counts after the clock has been ahead for the end of another shift" {
+  from_six_o_clock(() => {
+    var monitor = begin_day("06:00-14:00 14:00-22:00", 0.2)
+    monitor.run_until("09:00")
+    monitor.level = 0.01
+    monitor.run_until("10:00")
+    days = each(0, 365)
+    for time_of_day in ["21:59", "22:06"] { pass_to(days * 86_400 + clock_at(time_of_day)) }
+
+    pass_to(clock_at("10:07"))
+    monitor.run_until("10:10")
+    expect ask("RESUME b swept") == "ERR over_limit\n"
+    expect ask("STATUS").contains(" missing=0 ")
+  })
+}
+
 test "whatever fails as the hours change, there's one notice and one record" {
   from_six_o_clock(() => {
     _ = begin_day("06:00-14:00", 0.08)
