@@ -3,7 +3,7 @@
 import bytes { Bytes }
 import server/state_machine
 import ./events { Decision, Event, Reason }
-import ./readings { Name, Reading }
+import ./readings { Name, Reading, Second }
 import ./shifts { Moves, Shift }
 import ./state { Batch, History, Refusal, State }
 import ./tracks { Sample }
@@ -41,6 +41,13 @@ pub fn execute(edit state: State, command: Command) -> Answer fails Refusal {
   claim every name: Name { state.zone(name).keeps_summaries((old state).zone(name)) }
   claim every reading: Reading {
     if (old state).is_stale(reading) { state.is_stale(reading) }
+  }
+
+  // Whatever the clock says, only a new reading changes the day before a zone's latest one.
+  claim every name: Name, time: Second {
+    if command is not :record(_, _) and (old state).zone(name).is_silent_after(time) {
+      state.zone(name).keeps_day_before(time, (old state).zone(name))
+    }
   }
 
   // Work only stops with a notice, and only goes on again with a supervisor's name and reason.

@@ -315,6 +315,18 @@ pub spec fn Zone.keeps_readings(self, before: Zone) -> Bool {
   }
 }
 
+// Whether each monitor has the levels that it had in `before`, from 26 hours before `time` on. No
+// shift that has `time` begins earlier, however its hours are changed.
+pub spec fn Zone.keeps_day_before(self, time: Second, before: Zone) -> Bool {
+  every monitor, was in before.tracks {
+    @tracks.get(monitor) is some(track) and track.agrees_from(time - 26 * 3_600, was)
+  }
+}
+
+pub spec fn Zone.is_silent_after(self, time: Second) -> Bool {
+  every _, track in @tracks { track.samples.all(sample => sample.time <= time) }
+}
+
 proof fn levels_are_kept(zone: Zone, before: Zone, shift: Shift, to: Second, hold: Span) {
   require zone.keeps_readings(before) and zone.open_shifts.has(shift)
   require shift.start <= to <= shift.end
@@ -337,6 +349,12 @@ pub fn Zone.update_shifts(edit self, conditions: Conditions) {
   claim @has_summed_up(old self, conditions)
   claim @keeps_summaries(old self)
   claim @keeps_readings(old self)
+
+  // The last day's dust is kept, both by the clock and by the monitors, since either may be wrong.
+  claim @keeps_day_before(conditions.now, old self)
+  claim every time: Second {
+    if (old self).is_silent_after(time) { @keeps_day_before(time, old self) }
+  }
 
   // Forgetting readings changes no open shift's levels, and so not the projection either.
   spec hold = conditions.rules.hold_seconds
