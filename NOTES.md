@@ -53,8 +53,7 @@ None.
 - Two shifts that are merged before they're summed up have one `SHIFT` line. If a shift is split, a
   piece that it doesn't become is a new shift, which has no summary if it's already over.
 - A shift that's given the very hours of a `SHIFT` line leaves that line as it is, and adds none.
-- Readings from before the start of the last shift that was summed up are only in the CSV files. If a
-  start is moved earlier than that, those seconds are missing. So is the first part of the current
-  shift, if the clock jumps ahead, stays there until another shift is summed up, and comes back.
+- A reading can count in a shift for at least 26 hours, by both the clock and the zone's latest
+  reading. After that it may be only in the CSV files.
 - A reason is one line of up to 500 bytes, which isn't blank and has no control characters.
 - A supervisor's connection is closed after ten idle minutes.

@@ -86,7 +86,7 @@ The saved state changes only by commands: a reading, a review of a zone, a resum
 - No request on a connection is acted on until its token has been found valid, and a resumption that it asks for has the name of the token's owner.
 
 **The history**
-- A review sums up each of the zone's open shifts that ended at least five minutes ago, from the levels of exactly its seconds, unless it has a fuller summary already. The other summaries stay as they are. Forgetting old readings changes no level of a shift that's still open.
+- A review sums up each of the zone's open shifts that ended at least five minutes ago, from the levels of exactly its seconds, unless it has a fuller summary already. The other summaries stay as they are. Forgetting old readings changes no level of a shift that's still open, or of the 26 hours before either the clock's time or the zone's latest reading.
 - No command changes or removes an event, removes a summary, or replaces one with a summary of fewer measured seconds.
 - An event stays due to the office until its number or a later one is acknowledged, and events are handed out for sending oldest first, with none skipped.
 - A command that's refused changes nothing. One that's kept out of the log, such as a review with nothing to do, would have changed nothing and given no notice.

@@ -20,6 +20,7 @@ type Step =
   | pass(Pause)
   | near_summing_up
   | next_day
+  | long_pause
   | resume(Place)
   | restart
   | move(Monitor)
@@ -178,6 +179,7 @@ fn take_step(edit state: State, edit model: Model, step: Step) {
     :pass(seconds) => model.now += seconds
     :near_summing_up => model.now += max(shift_seconds + 299 - model.now % day, 0)
     :next_day => model.now += day - model.now % day
+    :long_pause => model.now += 233 * day  // Nearly 26 hours, after which readings are forgotten.
     :resume(place) => {
       answer = submit(edit state, :resume(place.name, model.conditions(), "ann", "swept"))
       expect answer == model.resume(place)

@@ -384,7 +384,8 @@ test "a SHIFT line that a jump of the clock wrote early is replaced when the shi
 
 test "a start with the clock set back to an old shift doesn't wipe out its SHIFT line" {
   with_server(() => {
-    for midday in [3 * 3_600, 27 * 3_600] {
+    // By the third day, the first one's readings are forgotten.
+    for midday in [3 * 3_600, 27 * 3_600, 51 * 3_600] {
       pass_to(midday)
       report("n1", midday - 100, 0.04)
       report("n1", midday, 0.01)
@@ -392,13 +393,13 @@ test "a start with the clock set back to an old shift doesn't wipe out its SHIFT
     }
 
     lines = shift_lines("north")
-    expect lines.size == 2 and lines.all(line => line.contains("average=0.025 measured=120 "))
+    expect lines.size == 3 and lines.all(line => line.contains("average=0.025 measured=120 "))
 
     power_loss()
     set_clock(3_600)
     start([])
     wait(2s)
-    pass_to(35 * 3_600)
+    pass_to(59 * 3_600)
     expect shift_lines("north") == lines
   })
 }

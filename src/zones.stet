@@ -9,6 +9,9 @@ import ./tracks { Sample, Track }
 // How long after its end a shift is summed up, so that its last readings have time to arrive.
 const settling_seconds = 300
 
+// How long readings are kept at least. That's the longest shift, on a day when the clocks go back.
+const kept_seconds = 26 * 3_600
+
 // What a zone is judged by at one moment. `shift` is none between shifts.
 pub data Conditions { now: Second, shift: Shift?, rules: Rules }
   where if shift is some(current) { current.has(now) }
@@ -66,6 +69,20 @@ pub fn Zone.has_reached(self, monitor: Name, time: Second) -> Bool {
     == (@tracks.get(monitor) is some(track) and track.samples.any(sample => sample.time >= time))
 
   @tracks.get(monitor) is some(track) and track.has_reached(time)
+}
+
+// The time of the latest reading, or 0 if there's none.
+fn Zone.last_heard(self) -> Second {
+  claim every time: Second {
+    if @is_silent_after(time) { result <= time }
+  }
+
+  var latest: Second = 0
+  for _, track in @tracks {
+    if track.samples.last() is some(sample) { latest = max(latest, sample.time) }
+  }
+
+  latest
 }
 
 // Whether this is the zone `before`, with the reading after its monitor's earlier ones and with
@@ -389,9 +406,10 @@ pub fn Zone.update_shifts(edit self, conditions: Conditions) {
     @finished_shifts[shift] = @summary(shift, conditions.rules)
   }
 
-  // The settled shifts' own readings are kept until the next time. If the clock has only jumped
-  // ahead by mistake, a shift can then go on from where it was.
-  oldest = @open_shifts.map(shift => shift.start).min() else panic("a settled shift is open")
+  // A change of the hours can bring earlier readings into a shift. Their age is also judged by the
+  // latest one, so that a clock that has jumped ahead by mistake doesn't wipe them out.
+  first_start = @open_shifts.map(shift => shift.start).min() else panic("a settled shift is open")
+  oldest = min(first_start, max(min(conditions.now, @last_heard()) - kept_seconds, 0))
   for _, edit track in @tracks { track.forget_before(oldest) }
 
   @open_shifts.retain(shift => not is_settled(shift, conditions.now))

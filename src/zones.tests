@@ -75,12 +75,15 @@ test "a shift is summed up once its last readings have had time to arrive" {
   expect tally.average() == 3 and tally.measured == 20 and tally.missing == 28_780
 }
 
-test "readings are forgotten once a later shift is summed up, apart from each monitor's last" {
+test "a summing up forgets the readings from over 26 hours ago, apart from each monitor's last" {
   var zone = zone_with([("a", 0, 4), ("a", 5, 4), ("a", 28_795, 3), ("a", 30_000, 1), ("b", 7, 1)])
   for now in [0, 28_800, 29_100] { zone.update_shifts(at(now)) }
   expect zone.tracks["a"].samples.size == 4
 
-  zone.update_shifts(at(60_000))
+  // It's the earlier of the clock and the latest reading that counts.
+  (now, heard) = each((122_400, 122_400), (122_400, 999_999), (999_999, 122_400))
+  zone.record(Reading { monitor: "c", time: heard, level: 0 })
+  zone.update_shifts(at(now))
   expect zone.tracks["a"].samples.map(sample => sample.time) == [28_795, 30_000]
   expect zone.has_reached("b", 7) and zone.finished_shifts[late_shift].so_far.measured == 15
 }
