@@ -338,6 +338,44 @@ test "a shift goes on where it was after the clock jumps ahead and comes back" {
   })
 }
 
+test "a clock that steps back over a crossing gives it no second notice" {
+  with_server(() => {
+    pass_to(600)
+    for at in 0..=600 by 60 { report("n1", at, 0.04) }
+    report("n1", 605, 20)
+    wait(6s)
+    history = ask("HISTORY north")
+    expect history.starts_with("OK 1\nSTOP 1 ")
+
+    move_clock(-10s)
+    wait(15s)
+    expect ask("HISTORY north") == history
+  })
+}
+
+test "a start with a stale clock doesn't let a crew back in after its dose is spent" {
+  with_server(() => {
+    report("n1", 0, 0.01)
+    pass_to(3_600)
+    report("n1", 3_600, 100)
+    pass_to(3_700)
+    power_loss()
+    set_clock(1_800)
+    start([])
+    wait(2s)
+    expect ask("RESUME north swept") == "ERR over_limit\n"
+  })
+}
+
+test "a clock that goes back doesn't stop a resumed zone again for the same dust" {
+  with_server(() => {
+    stop_and_remediate()
+    expect ask("RESUME north swept") == "OK\n"
+    for at in [30, 500] { pass_to(at) }
+    expect ask("STATUS").contains("north work=allowed")
+  })
+}
+
 fn shift_lines(zone: Str) -> List<Text> {
   ask("HISTORY {zone}").lines().filter(line => line.starts_with("SHIFT")).map(line => "{line}")
 }
