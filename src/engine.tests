@@ -230,6 +230,34 @@ test "the engine agrees with the model" (settings: Settings, steps: List<Step>) 
   }
 }
 
+// One second, after which the clock goes back by `rewind` and catches up again.
+data Tick { heard: Steps?, is_resumed: Bool, rewind: Rewind }
+type Rewind = Int where 0 <= it <= 30
+
+test "going over the same seconds again gives no notice, and lets nobody back in" (
+  settings: Settings,
+  ticks: List<Tick>,
+) {
+  // The model isn't told that the clock went back.
+  var state = State.new(), model = Model { settings }
+  for tick in ticks {
+    if tick.heard is some(steps) { take_step(edit state, edit model, :hear(:a, 0, steps)) }
+    review_both(edit state, edit model, :north)
+    if tick.is_resumed { take_step(edit state, edit model, :resume(:north)) }
+
+    is_over = model.current(:north)?.projection is some(units) and units > settings.limit_units()
+    for now in model.now - tick.rewind..=model.now {
+      conditions = Model { settings, now }.conditions()
+      expect submit(edit state, :review("north", conditions)) is none | some(:done)
+      if is_over {
+        expect submit(edit state, :resume("north", conditions, "ann", "swept")) is none
+      }
+    }
+
+    model.now += 1
+  }
+}
+
 // A state with version 1 of Zone. Zone z read 0.08 at second 0, and its shift was then lengthened
 // from eight hours to ten, so it has both open, and a notice for each.
 const version_1 = "855a033566d674eed45cf100a102c579d7df832774447cd8c641611a80380100417a62417a852f16"
