@@ -9,7 +9,7 @@ None.
 3. A reading is held for the set time at most. After that the gap is missing, and missing time is
    never taken for clean air.
 4. A zone gets one notice each time its projection crosses the limit, and none before it does. That's
-   so even if the shift's hours change.
+   so even if the shift's hours change, or the clock goes back.
 5. A zone whose projection is over the limit is stopped, and nobody is sent back in while it is.
 6. Only a supervisor resumes a zone, and their name and reason are kept.
 7. A restart loses no history, and every notice reaches the office in the end.
@@ -42,6 +42,10 @@ None.
   until it's resumed, which is allowed whenever there's no projection.
 - A shift is summed up five minutes after its end, and readings that arrive later are only filed. A
   shift that the server missed entirely has no summary.
+- If the clock goes back to before a zone last crossed the limit, either way, or was resumed, the
+  zone isn't judged until the clock catches up. If it was over the limit, `RESUME` gets `over_limit`
+  meanwhile. In case it's the earlier clock that was wrong, a new reading ends that wait a minute
+  after its own time.
 - If the clock goes back into a shift that has its `SHIFT` line, the shift is summed up again when
   it next ends. The line that measured more seconds stands, or on a tie the one with more dust.
 - A change to the site file applies to the whole of any shift that isn't summed up yet. A moved

@@ -83,6 +83,7 @@ The saved state changes only by commands: a reading, a review of a zone, a resum
 **Stopping and resuming**
 - A review of a zone gives a notice exactly when its projection is over the limit, and that shift has had no notice since the zone was last found within the limit or was resumed. The notice has that zone's name, the time, its projection, its recent level and the limit. A zone that's over the limit ends up stopped, and no other zone changes.
 - A zone can be resumed exactly when it's stopped and isn't over the limit. That adds the supervisor and the reason to the history, keeps its readings, and changes no other zone. No other command resumes a zone, and only a notice stops one.
+- Those two rules have one exception. While the clock is back before the zone last crossed the limit, either way, or was resumed, a review gives no notice and ends no crossing, and a zone with a standing notice can't be resumed. Any new reading ends that a minute after its own time at the latest.
 - No request on a connection is acted on until its token has been found valid, and a resumption that it asks for has the name of the token's owner.
 
 **The history**

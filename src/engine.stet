@@ -60,6 +60,13 @@ pub fn execute(edit state: State, command: Command) -> Answer fails Refusal {
     }
   }
 
+  // While the clock goes forward, no zone's review is put off.
+  claim every name: Name {
+    state.zone(name).decided_at <= (old state).zone(name).decided_at
+      or (command is :review(_, conditions) | :resume(_, conditions, _, _)
+        and state.zone(name).decided_at == conditions.now)
+  }
+
   // Only the office's acknowledgment ends the sending of an event, and a reading only stops waiting
   // to be filed when its file is closed.
   claim state.acknowledged
@@ -72,7 +79,8 @@ pub fn execute(edit state: State, command: Command) -> Answer fails Refusal {
     state.zone(name).has_added(reading, (old state).zone(name))
   }
 
-  claim if command is :review(name, conditions) and (old state).zone(name).is_over(conditions) {
+  claim if command is :review(name, conditions)
+      and (old state).zone(name).is_found_over(conditions) {
     state.zone(name).is_stopped
   }
 
@@ -85,7 +93,7 @@ pub fn execute(edit state: State, command: Command) -> Answer fails Refusal {
   }
 
   claim if command is :resume(name, conditions, _, _)
-      and not (old state).zone(name).is_over(conditions) {
+      and (old state).zone(name).is_safe_to_resume(conditions) {
     not state.zone(name).is_stopped
   }
 
@@ -116,7 +124,7 @@ pub fn execute(edit state: State, command: Command) -> Answer fails Refusal {
 spec fn is_called_for(decision: Decision, command: Command, zone: Zone) -> Bool {
   if zone.is_stopped {
     command is :resume(_, conditions, supervisor, reason)
-      and not zone.is_over(conditions)
+      and zone.is_safe_to_resume(conditions)
       and decision is :resumption(logged)
       and logged.supervisor == supervisor
       and logged.reason == reason

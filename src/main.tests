@@ -376,6 +376,18 @@ test "a clock that goes back doesn't stop a resumed zone again for the same dust
   })
 }
 
+test "a decision that was made while the clock was ahead delays a notice by a minute at most" {
+  with_server(() => {
+    stop_and_remediate()
+    pass_to(each(3_600, 365 * 86_400))
+    expect ask("RESUME north swept") == "OK\n"
+    pass_to(500)
+    report("n1", 500, 20)
+    wait(1m)
+    expect ask("HISTORY north").contains("STOP 3 zone=north time=2027-03-01T09:09:20Z ")
+  })
+}
+
 fn shift_lines(zone: Str) -> List<Text> {
   ask("HISTORY {zone}").lines().filter(line => line.starts_with("SHIFT")).map(line => "{line}")
 }

@@ -122,16 +122,19 @@ pub fn State.review(edit self, name: Name, conditions: Conditions) -> Event? {
   // A zone gets a notice exactly when it's over the limit and this shift hasn't had one for that
   // crossing. Only a projection that's within the limit ends a crossing.
   claim (result is not none)
-    == (before.is_over(conditions)
+    == (before.is_found_over(conditions)
       and conditions.shift is some(shift)
       and not before.over_in.has(shift))
   claim if result is not none and conditions.shift is some(shift) {
     @zone(name).over_in == before.over_in + [shift]
-  } else if before.is_within(conditions) {
+  } else if before.is_found_within(conditions) {
     @zone(name).over_in.is_empty()
   } else {
     @zone(name).over_in == before.over_in
   }
+
+  claim @zone(name).decided_at
+    == if @zone(name).over_in == before.over_in { before.decided_at } else { conditions.now }
 
   // The notice names that zone, and has its figures.
   claim if result is some(event) {
@@ -143,7 +146,7 @@ pub fn State.review(edit self, name: Name, conditions: Conditions) -> Event? {
 
   // Only a notice stops the zone, and it isn't left working while it's over the limit.
   claim @zone(name).is_stopped == (before.is_stopped or result is not none)
-  claim if before.is_over(conditions) { @zone(name).is_stopped }
+  claim if before.is_found_over(conditions) { @zone(name).is_stopped }
   claim @keeps_other_zones(old self, name)
 
   // Its finished shifts are summed up, and its figures are as they were.
@@ -174,15 +177,17 @@ pub fn State.resume(
 ) -> Event fails Refusal {
   spec before = (old self).zone(name)
 
-  // A zone can be resumed exactly when it's stopped and isn't over the limit.
-  claim succeeds == (before.is_stopped and not before.is_over(conditions))
+  // A zone can be resumed exactly when it's stopped and isn't over the limit, as far as is known.
+  claim succeeds == (before.is_stopped and before.is_safe_to_resume(conditions))
   claim if fails { identical(self, old self) }
   claim if not before.is_stopped { fails :cannot_resume(:not_stopped) }
   claim if before.is_stopped and fails { fails :cannot_resume(:over_limit) }
 
   // Work goes on there and nowhere else, and its next crossing will get a notice.
   claim if succeeds {
-    not @zone(name).is_stopped and @zone(name).over_in.is_empty()
+    not @zone(name).is_stopped
+      and @zone(name).over_in.is_empty()
+      and @zone(name).decided_at == max(before.decided_at, conditions.now)
   }
 
   claim @keeps_other_zones(old self, name)

@@ -12,6 +12,10 @@ const settling_seconds = 300
 // How long readings are kept at least. That's the longest shift, on a day when the clocks go back.
 const kept_seconds = 26 * 3_600
 
+// How far a reading may be behind a zone's last decision before the clock is taken to have been
+// ahead when that was made.
+const max_reading_lag = 60
+
 // What a zone is judged by at one moment. `shift` is none between shifts.
 pub data Conditions { now: Second, shift: Shift?, rules: Rules }
   where if shift is some(current) { current.has(now) }
@@ -26,6 +30,10 @@ pub type Zone {
   // The shifts that have had a notice since the zone was last within the limit, or was resumed. One
   // that has ended stays here, since longer hours can bring it back.
   pub readonly over_in: List<Shift> = [],
+
+  // When it last crossed the limit, either way, or was resumed. If the clock goes back, the seconds
+  // before this aren't judged a second time.
+  pub readonly decided_at: Second = 0,
 
   // The shifts that have begun and aren't summed up yet, and how each of the others ended.
   pub readonly open_shifts: List<Shift> = [],
@@ -85,13 +93,14 @@ fn Zone.last_heard(self) -> Second {
   latest
 }
 
-// Whether this is the zone `before`, with the reading after its monitor's earlier ones and with
-// nothing else changed.
+// Whether this is the zone `before`, with the reading after its monitor's earlier ones. All else
+// that can change is that the zone is judged again from a minute after the reading's time.
 pub spec fn Zone.has_added(self, reading: Reading, before: Zone) -> Bool {
   earlier = before.tracks.get(reading.monitor) else Track.new()
   @tracks.get(reading.monitor) is some(own)
     and own.samples == earlier.samples + [Sample { time: reading.time, level: reading.level }]
-    and identical(self, Zone { ..before, tracks: @tracks })
+    and @decided_at == min(before.decided_at, reading.time + 60)
+    and identical(self, Zone { ..before, tracks: @tracks, decided_at: @decided_at })
     and every other: Name {
       other == reading.monitor or @tracks.get(other) == before.tracks.get(other)
     }
@@ -111,6 +120,7 @@ pub fn Zone.record(edit self, reading: Reading) {
     }
   }
 
+  @decided_at = min(@decided_at, reading.time + max_reading_lag)
   edit track = @tracks.get_or_insert(reading.monitor, Track.new())
   track.add(Sample { time: reading.time, level: reading.level })
 }
@@ -195,9 +205,24 @@ pub fn Zone.is_over(self, conditions: Conditions) -> Bool {
   @outlook(conditions) is some(outlook) and outlook.is_over(conditions.rules.limit)
 }
 
-// A zone that has no projection is neither over the limit nor within it.
-pub spec fn Zone.is_within(self, conditions: Conditions) -> Bool {
-  @outlook(conditions)?.projection() is some(projection) and projection <= conditions.rules.limit
+// Whether the clock has gone back to before the zone's last decision.
+fn Zone.is_rewound(self, conditions: Conditions) -> Bool { conditions.now < @decided_at }
+
+// A review finds a zone neither over the limit nor within it if it has no projection, or if the
+// clock has gone back.
+pub spec fn Zone.is_found_over(self, conditions: Conditions) -> Bool {
+  conditions.now >= @decided_at and @is_over(conditions)
+}
+
+pub spec fn Zone.is_found_within(self, conditions: Conditions) -> Bool {
+  conditions.now >= @decided_at
+    and @outlook(conditions)?.projection() is some(projection)
+    and projection <= conditions.rules.limit
+}
+
+// A clock that has gone back can't show that a crossing is over.
+pub spec fn Zone.is_safe_to_resume(self, conditions: Conditions) -> Bool {
+  not @is_over(conditions) and (@over_in.is_empty() or conditions.now >= @decided_at)
 }
 
 // Whether a notice has this zone's own figures, and they're over the limit.
@@ -209,8 +234,18 @@ pub spec fn Zone.is_described_by(self, stop: Stop, conditions: Conditions) -> Bo
     and stop.projection > stop.limit
 }
 
+spec fn Zone.differs_only_in_decisions(self, before: Zone) -> Bool {
+  identical(self, Zone {
+    ..before,
+    is_stopped: @is_stopped,
+    over_in: @over_in,
+    decided_at: @decided_at,
+  })
+}
+
 // Whether `review` has anything to do.
 pub fn Zone.needs_review(self, conditions: Conditions) -> Bool {
+  if @is_rewound(conditions) { return false }
   shift = conditions.shift else return false
   outlook = @outlook(conditions) else return false
   if outlook.is_over(conditions.rules.limit) { return not @over_in.has(shift) }
@@ -220,7 +255,7 @@ pub fn Zone.needs_review(self, conditions: Conditions) -> Bool {
 // Stops the zone and returns a notice if its projection has crossed the limit since the last
 // review.
 pub fn Zone.review(edit self, conditions: Conditions) -> Stop? {
-  spec is_over = (old self).is_over(conditions)
+  spec is_over = (old self).is_found_over(conditions)
 
   // There's a notice exactly when the projection is over the limit, and this shift hasn't had one
   // for that crossing. Only a projection that's within the limit ends a crossing.
@@ -228,7 +263,7 @@ pub fn Zone.review(edit self, conditions: Conditions) -> Stop? {
     == (is_over and conditions.shift is some(shift) and not (old @over_in).has(shift))
   claim if result is not none and conditions.shift is some(shift) {
     @over_in == old @over_in + [shift]
-  } else if (old self).is_within(conditions) {
+  } else if (old self).is_found_within(conditions) {
     @over_in.is_empty()
   } else {
     @over_in == old @over_in
@@ -239,14 +274,17 @@ pub fn Zone.review(edit self, conditions: Conditions) -> Stop? {
   // Only a notice stops a zone, and a review never resumes one.
   claim @is_stopped == (old @is_stopped or result is not none)
   claim if is_over { @is_stopped }
-  claim identical(self, Zone { ..old self, is_stopped: @is_stopped, over_in: @over_in })
+  claim @decided_at == if @over_in == old @over_in { old @decided_at } else { conditions.now }
+  claim @differs_only_in_decisions(old self)
   claim if not (old self).needs_review(conditions) { result is none and identical(self, old self) }
 
+  if @is_rewound(conditions) { return none }
   shift = try conditions.shift
   outlook = try @outlook(conditions)
   projection = try outlook.projection()
   limit = conditions.rules.limit
   if not outlook.is_over(limit) {
+    if not @over_in.is_empty() { @decided_at = conditions.now }
     @over_in.clear()
     return none
   }
@@ -254,6 +292,7 @@ pub fn Zone.review(edit self, conditions: Conditions) -> Stop? {
   if @over_in.has(shift) { return none }
   @is_stopped = true
   @over_in.push(shift)
+  @decided_at = conditions.now
   Stop { projection, limit, recent: try outlook.recent }
 }
 
@@ -262,15 +301,18 @@ pub type ResumeRefusal = not_stopped | over_limit
 pub fn Zone.resume(edit self, conditions: Conditions) fails ResumeRefusal {
   // Nobody is sent back into a zone that's still over the limit, where no new crossing could ever
   // warn them. Any other stopped zone can be resumed, and its next crossing gets a notice.
-  claim succeeds == (old @is_stopped and not (old self).is_over(conditions))
+  claim succeeds == (old @is_stopped and (old self).is_safe_to_resume(conditions))
   claim if succeeds { not @is_stopped and @over_in.is_empty() } else { identical(self, old self) }
-  claim identical(self, Zone { ..old self, is_stopped: @is_stopped, over_in: @over_in })
+  claim if succeeds { @decided_at == max(old @decided_at, conditions.now) }
+  claim @differs_only_in_decisions(old self)
   claim @outlook(conditions) == (old self).outlook(conditions)
 
   if not @is_stopped { fail :not_stopped }
   if @is_over(conditions) { fail :over_limit }
+  if @is_rewound(conditions) and not @over_in.is_empty() { fail :over_limit }
   @over_in.clear()
   @is_stopped = false
+  @decided_at = max(@decided_at, conditions.now)
 }
 
 // ## The record of shifts
@@ -363,6 +405,7 @@ pub fn Zone.are_shifts_due(self, conditions: Conditions) -> Bool {
 // Opens the current shift, and sums up those that are over.
 pub fn Zone.update_shifts(edit self, conditions: Conditions) {
   claim @is_stopped == old @is_stopped and @over_in == old @over_in
+  claim @decided_at == old @decided_at
   claim @has_summed_up(old self, conditions)
   claim @keeps_summaries(old self)
   claim @keeps_readings(old self)
