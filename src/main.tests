@@ -265,6 +265,35 @@ test "a supervisor resumes a zone, which is logged and sent to the office with t
   })
 }
 
+test "a resumption whose sync fails is logged once it's saved" {
+  with_server(() => {
+    stop_and_remediate()
+    since = checkpoint()
+    set_disk_fault(:error)
+    _ = ask("RESUME north swept")
+    wait(1m)
+    set_disk_fault(:ok)
+    wait(1m)
+    expect ask("HISTORY north").contains("RESUME 2 ")
+    expect since.log_lines().count(line => line.contains("work resumed number=2 ")) == 1
+  })
+}
+
+test "a notice that's being saved as the server stops is logged" {
+  with_server(() => {
+    wait(2s)
+    since = checkpoint()
+    report("n1", 4, 0.2)
+    set_disk_fault(:slow(5s))
+    wait(3s)
+    if each(true, false) { send_sigterm() } else { kill() }
+    set_disk_fault(:ok)
+    start([])
+    wait(2s)
+    expect ask("HISTORY north").contains("STOP 1 ") and since.was_logged("stop work number=1 ")
+  })
+}
+
 test "a resumption has the name of the supervisor who asked for it" {
   with_server(() => {
     other_token = "fedcba9876543210fedcba9876543210"
