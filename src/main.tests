@@ -530,6 +530,25 @@ test "whatever fails, a resumption that was confirmed is kept" {
   })
 }
 
+test "whatever fails, the log has each event of the history, and no other" {
+  with_server(() => {
+    since = checkpoint()
+    stop_and_remediate()
+    simulate(() => {
+      _ = ask("RESUME north swept")
+      report("n1", 402, 20)
+      wait(3s)
+    })
+
+    power_loss()
+    start([])
+    wait(3s)
+    saved = ask("HISTORY north").lines()[1..].filter_map(line => line.words().get(1)?.to_int())
+    logged = since.log_lines().filter_map(line => line.cut_text(" number=").1?.cut(' ').0.to_int())
+    expect Set.of(logged) == Set.of(saved)
+  })
+}
+
 test "a full disk is reported, and the watch goes on once there's room" {
   with_server(() => {
     wait(2s)
