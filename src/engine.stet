@@ -18,6 +18,7 @@ pub type Command =
   | acknowledge(number: Int)
   | close_batch(number: Size, size: Size)
   | move_shifts(moves: Moves)
+  | mark_logged(number: Size)
 
 pub Command is Bytes
 
@@ -74,6 +75,14 @@ pub fn execute(edit state: State, command: Command) -> Answer fails Refusal {
   claim command is :close_batch(_, _)
     or state.unfiled.first_items(old state.unfiled.size) == old state.unfiled
 
+  // A new event waits to be logged, and only a mark ends that wait.
+  claim state.logged_through()
+    == if succeeds and command is :mark_logged(number) {
+      number
+    } else {
+      (old state).logged_through()
+    }
+
   // None of that comes from doing nothing.
   claim if command is :record(name, reading) and not (old state).is_stale(reading) {
     state.zone(name).has_added(reading, (old state).zone(name))
@@ -117,6 +126,10 @@ pub fn execute(edit state: State, command: Command) -> Answer fails Refusal {
       state.move_shifts(moves)
       :done
     }
+    :mark_logged(number) => {
+      state.mark_logged(number)
+      :done
+    }
   }
 }
 
@@ -146,7 +159,7 @@ pub fn precheck(state: State, command: Command) fails Refusal {
     :review(zone, conditions) => if not state.needs_review(zone, conditions) { fail :nothing_due }
     :acknowledge(number) => if not state.can_acknowledge(number) { fail :nothing_due }
     :move_shifts(moves) => if moves.by_old_shift.is_empty() { fail :nothing_due }
-    :resume(_, _, _, _) | :close_batch(_, _) => {}
+    :resume(_, _, _, _) | :close_batch(_, _) | :mark_logged(_) => {}
   }
 }
 
@@ -160,6 +173,7 @@ pub type Query =
   | status(zone: Name, conditions: Conditions)
   | history(zone: Name)
   | unacknowledged(after: Size)
+  | unlogged
   | unfiled(max_size: Size)
   | movable_shifts
   | zones
@@ -169,6 +183,7 @@ pub type View =
   | status(Status)
   | history(History?)
   | unacknowledged(List<Event>)
+  | unlogged(List<Event>)
   | unfiled(Batch)
   | movable_shifts(List<Shift>)
   | zones(List<Name>)
@@ -184,6 +199,10 @@ pub fn look_up(state: State, query: Query) -> View {
       and due == state.events[next..next + due.size]
   }
 
+  claim if query is :unlogged {
+    result is :unlogged(due) and due == state.events[state.logged_through()..]
+  }
+
   claim if query is :movable_shifts {
     result is :movable_shifts(found) and found == state.movable_shifts()
   }
@@ -196,6 +215,7 @@ pub fn look_up(state: State, query: Query) -> View {
     }
     :history(zone) => :history(state.history(zone))
     :unacknowledged(after) => :unacknowledged(state.unacknowledged(after).first_items(max_events))
+    :unlogged => :unlogged(state.events.last_items(state.unlogged))
     :unfiled(max_size) => :unfiled(state.oldest_batch(max_size))
     :movable_shifts => :movable_shifts(state.movable_shifts())
     :zones => :zones(state.zones.keys())
@@ -222,23 +242,30 @@ pub fn unacknowledged(after: Size) -> List<Event> {
   found
 }
 
-pub fn resume(zone: Name, conditions: Conditions, supervisor: Str, reason: Reason) -> Event {
-  answer = state_machine.execute(
+pub fn resume(zone: Name, conditions: Conditions, supervisor: Str, reason: Reason) {
+  _ = state_machine.execute(
     Engine,
     :resume(zone, conditions, supervisor, reason),
   ) catch Refusal(refusal) {
     :cannot_resume(why) = refusal else panic("a resumption has its own refusals")
     fail why
   }
-
-  :decided(event) = answer else panic("a resumption is an event")
-  event
 }
 
 // Returns false if that event had been acknowledged already.
 pub fn acknowledge(number: Int) -> Bool {
   _ = state_machine.execute(Engine, :acknowledge(number)) catch Refusal(_) { return false }
   true
+}
+
+pub fn unlogged() -> List<Event> {
+  :unlogged(found) = state_machine.look_up(Engine, :unlogged) else wrong_view()
+  found
+}
+
+pub fn mark_logged(number: Size) {
+  // It's refused if an earlier try, which seemed to fail, has gone through after all.
+  _ = state_machine.execute(Engine, :mark_logged(number)) catch Refusal(_) { return }
 }
 
 pub fn unfiled(max_size: Size) -> Batch {

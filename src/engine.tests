@@ -275,7 +275,7 @@ test "a state that an earlier build saved keeps its crossing, and has one record
   })
 
   expect state.review("z", Conditions { now: 2, shift, rules }) is none
-  expect state.zones["z"].is_stopped and state.events.size == 2
+  expect state.zones["z"].is_stopped and state.events.size == 2 and state.unlogged == 0
 
   _ = state.review("z", Conditions { now: 40_000, shift: none, rules })
   expect state.zones["z"].finished_shifts.keys() == [shift]

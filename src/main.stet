@@ -9,6 +9,7 @@ import server/listener
 import server/state_machine
 import ./archive
 import ./engine { Command, Engine }
+import ./event_log
 import ./intake
 import ./office
 import ./site { Site }
@@ -41,6 +42,7 @@ fn serve(options: Options, data: Path, site: Site, tokens: config.Tokens) {
         () => intake.run(socket, site),
         () => watch.run(site),
         () => office.run(options.office),
+        () => event_log.run(),
         () => archive.run("{data}/readings"),
       )
     },

@@ -73,6 +73,7 @@ pub fn log(event: Event) {
       ("zone", "{event.zone}"),
       ("level", "{format_level(stop.recent)}"),
       ("reason", "{stop_reason(stop)}"),
+      ("decided", "{format_time(event.time)}"),
     ])
     :resumption(resumption) => logging.info("work resumed", [
       ("number", "{event.number}"),
@@ -80,6 +81,7 @@ pub fn log(event: Event) {
       ("level", "{level_or_none(resumption.recent)}"),
       ("by", "{resumption.supervisor}"),
       ("reason", "{resumption.reason}"),
+      ("decided", "{format_time(event.time)}"),
     ])
   }
 }

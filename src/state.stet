@@ -12,12 +12,14 @@ pub type State {
   pub readonly zones: Map<Name, Zone> = Map(),
   pub readonly events: List<Event> = [],
   pub readonly acknowledged: Size = 0,  // how many of the events the office has
+  pub readonly unlogged: Size = 0,      // how many of the newest events may not be in the log yet
 
   // The readings that aren't in a full file yet, in the order that they were accepted.
   pub readonly unfiled: List<Entry> = [],
   full_files: Size = 0,
 }
   claim @acknowledged <= @events.size
+  claim @unlogged <= @events.size
   claim every i, event in @events { event.number == i + 1 }
 
 pub State is Bytes { is_saved = true }
@@ -215,6 +217,7 @@ pub fn State.resume(
 fn State.add_event(edit self, zone: Name, time: Second, decision: Decision) -> Event {
   event = Event { number: @events.size + 1, zone, time, decision }
   @events.push(event)
+  @unlogged += 1
   event
 }
 
@@ -234,6 +237,14 @@ pub fn State.unacknowledged(self, after: Size) -> [Event] {
   }
 
   @events[max(after, @acknowledged)..]
+}
+
+// The number of the last event that's known to be in the log.
+pub fn State.logged_through(self) -> Size { @events.size - @unlogged }
+
+pub fn State.mark_logged(edit self, number: Size) fails Refusal {
+  if not (@logged_through() < number <= @events.size) { fail :nothing_due }
+  @unlogged = @events.size - number
 }
 
 pub data History { shifts: Map<Shift, Outlook>, events: List<Event> }

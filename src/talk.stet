@@ -89,8 +89,7 @@ fn respond(request: Request, site: Site, supervisor: Str) -> Text {
     :resume(zone, words) => {
       name = known_zone(site, zone)
       reason = Reason.of(words) else fail Rejection.bad_reason
-      event = engine.resume(name, site.conditions(readings.now()), supervisor, reason)
-      reports.log(event)
+      engine.resume(name, site.conditions(readings.now()), supervisor, reason)
       "OK\n"
     }
   }

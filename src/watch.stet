@@ -6,7 +6,6 @@ import tasks
 import server/state_machine
 import ./engine { Command, Engine, Query }
 import ./readings { Name }
-import ./reports
 import ./site { Site }
 import ./throttle { Throttle }
 import ./zones { Conditions }
@@ -39,11 +38,7 @@ fn review_zones(site: Site, removed: [Name], edit errors: Throttle) {
   }
 
   for reply in state_machine.call_all(Engine, calls) {
-    match reply {
-      :answered(:decided(event)) => reports.log(event)
-      :failed(e) => log_failure(e, edit errors)
-      :answered(:done) | :refused(_) | :looked_up(_) => {}
-    }
+    if reply is :failed(e) { log_failure(e, edit errors) }
   }
 }
 
