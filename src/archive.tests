@@ -3,30 +3,31 @@ import sim
 import system { FakeDisk }
 import server/state_machine
 import ./engine { Engine }
-import ./readings { Reading }
+import ./readings { Reading, Second }
 import ./state { State }
 
 with Fs, Disk, FileInfo, FileControl = FakeDisk.new()
 
-// Sends five readings, as their monitor might again after a restart, and files them two at a time.
-fn record_and_file() {
+// Sends a reading for each of the seconds, and files them two at a time.
+fn record_and_file(seconds: [Second]) {
   var archive = Archive { folder: "readings", file_size: 2 }
-  for time in 1..=5 {
+  for time in seconds {
     reading = Reading { monitor: "a", time, level: 0.5 }
     _ = state_machine.execute(Engine, :record("north", reading)) catch state.Refusal(_) { :done }
     archive.catch_up()
   }
 }
 
-fn run_server() {
+// `folder` holds the saved state.
+fn run_server(folder: Path, seconds: [Second]) {
   with Engine = state_machine.new() {
     state_machine.run(
       Engine,
-      "state",
+      folder,
       State.new,
       execute: engine.execute,
       look_up: engine.look_up,
-      serve: () => record_and_file() catch e { fail error.other("{e}") },
+      serve: () => record_and_file(seconds) catch e { fail error.other("{e}") },
       precheck: engine.precheck,
     )
   }
@@ -38,14 +39,21 @@ fn file_of(seconds: [Int]) -> Text {
 
 test "whatever fails, each reading ends up in exactly one file" {
   simulate(() => sim.with_crashes(() => {
-    run_server() catch _ {}
+    run_server("state", [1, 2, 3, 4, 5]) catch _ {}
   }))
 
   Disk.restart(Sim.below(9))
-  run_server()
+  run_server("state", [1, 2, 3, 4, 5])  // A monitor might send them again after a restart.
 
   names = io.list_names("readings").filter(name => name.ends_with(".csv")).sorted()
   expect names == ["000001.csv", "000002.csv", "000003.csv"]
   expect names.map(name => io.read("readings/{name}").utf8_lossy())
     == [file_of([1, 2]), file_of([3, 4]), file_of([5])]
+}
+
+test "a start on a new state keeps the files of the one that was lost" {
+  run_server("lost", [1, 2, 3])
+  run_server("new", [4])
+  files = io.list_names("readings").map(name => io.read("readings/{name}").utf8_lossy())
+  expect files.sorted() == [file_of([1, 2]), file_of([3]), file_of([4])]
 }
