@@ -1,12 +1,12 @@
 import error
 import sim
-import system { FakeDisk }
+import system { FakeDisk, FakeEnv }
 import server/state_machine
 import ./engine { Engine }
 import ./readings { Reading, Second }
 import ./state { State }
 
-with Fs, Disk, FileInfo, FileControl = FakeDisk.new()
+with Fs, Disk, FileInfo, FileControl = FakeDisk.new(), Env = FakeEnv.new()
 
 // Sends a reading for each of the seconds, and files them two at a time.
 fn record_and_file(seconds: [Second]) {
@@ -56,4 +56,32 @@ test "a start on a new state keeps the files of the one that was lost" {
   run_server("new", [4])
   files = io.list_names("readings").map(name => io.read("readings/{name}").utf8_lossy())
   expect files.sorted() == [file_of([1, 2]), file_of([3]), file_of([4])]
+}
+
+// A start on the state that an earlier run left, or else on a new one.
+data Run { runs_back: Few, readings: Few }
+type Few = Int where 0 <= it <= 3
+type Runs = List<Run> where it.size <= 5
+
+fn copy_state(from: Path, to: Path) {
+  io.make_folders(to)
+  for name in io.list_names(from) { io.copy_file("{from}/{name}", "{to}/{name}") }
+}
+
+test "whichever backup the server starts on, a reading that was filed stays in a file" (
+  runs: Runs,
+) {
+  io.make_folders("readings")
+  var sent = 0
+  for at, run in runs {
+    earlier = at - 1 - run.runs_back
+    if earlier >= 0 { copy_state("state-{earlier}", "state-{at}") }
+    run_server("state-{at}", List.filled_by(run.readings, i => sent + i))
+    sent += run.readings
+
+    files = io.list_names("readings").map(name => io.read("readings/{name}").utf8_lossy())
+    for time in 0..sent {
+      expect files.any(file => file.contains(readings.format_time(time)))
+    }
+  }
 }
