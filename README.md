@@ -66,7 +66,9 @@ The office replies with a line such as `ACK 2`, which acknowledges every event t
 
 `ERR denied` and `ERR bad_request` close the connection. After `ERR unavailable`, a `RESUME` may or may not have happened, so check `STATUS`.
 
-Events are also logged to standard error, once they're saved. A restart just then can delay an event's line until the next start, or repeat it with the same number. Every accepted reading is written to `readings/*.csv` in the data folder within a minute, 10,000 to a file.
+Events are also logged to standard error, once they're saved. A restart just then can delay an event's line until the next start, or repeat it with the same number.
+
+Every accepted reading is written to `readings/*.csv` in the data folder within a minute, or else at the next start, 10,000 to a file. If the saved state is lost or restored from a backup, a file that would be overwritten is first renamed, as in `000007-earlier-1.csv`. A reading can then be in two files.
 
 ## What's proved
 The saved state changes only by commands: a reading, a review of a zone, a resumption, an acknowledgment, a closed file or a change of the hours. The proofs are about one command at a time, given its time, its shift and the site's rules.

@@ -53,5 +53,17 @@ fn save(folder: Path, batch: Batch) {
   }
 
   io.make_folders(folder)
-  io.save("{folder}/{batch.number.zero_pad(6)}.csv", text)
+  name = batch.number.zero_pad(6)
+  path: Path = "{folder}/{name}.csv"
+
+  // If the state was restored from a backup, or lost, the file may have readings that it lacks.
+  if io.exists(path) and not text.bytes.starts_with(io.read(path)) { set_aside(path, folder, name) }
+  io.save(path, text)
+}
+
+fn set_aside(path: Path, folder: Path, name: Str) {
+  var count = 1
+  while io.exists("{folder}/{name}-earlier-{count}.csv") { count += 1 }
+  io.rename_new(path, "{folder}/{name}-earlier-{count}.csv")
+  logging.warn("set aside a file of readings that the saved state lacks", [("file", "{path}")])
 }
