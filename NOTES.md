@@ -1,7 +1,31 @@
 # Notes
 
 ## Open questions about the spec
-None.
+The figures are for a limit of 0.05 and an eight-hour shift.
+1. Should a zone be resumable while its monitors are silent? It is, once silence has brought its
+   projection down. A zone that read 0.005 for four hours and 0.2 for ten minutes can be resumed
+   three hours later, with 0.2 as its last reading. Missing time could count at the recent level
+   instead, or a resumption could need a fresh reading.
+2. Should the office be told when the server can't see a zone? It isn't, whether the monitors are
+   silent or the disk is full. If just one of a zone's monitors is silent, the others stand for the
+   zone and nothing counts as missing. Telling it needs a new kind of message.
+3. Should a monitor whose clock is slow be reported? Its readings count at their own times, so a
+   clean monitor beside it sets the recent level. At 0.2 and an hour slow, the notice comes 41
+   minutes after the crew's dose is spent.
+4. Should there be a way to reset a monitor's latest time? If its clock and the server's were both
+   ahead, its true readings are late until that time comes, as the spec says, and that isn't logged.
+   Today the cure is to give it a new id.
+5. Should a zone that's already stopped get more notices? It gets one for each crossing, which was
+   27 in an hour of noisy readings around 0.048. A crossing could last until the zone is resumed.
+6. Should a shift's first seconds be enough to stop a zone? Five seconds at 0.06 across a change of
+   shift are, in air that's otherwise 0.01. The recent level could reach back before the shift.
+7. Does the office ignore an event whose number it has seen? If the saved state is lost or restored
+   from a backup, numbers are used again, so it would have to compare the whole line.
+8. Should readings be signed? Anyone who can reach the UDP port can speak for a monitor, and by
+   stamping readings a minute ahead can shut its true ones out.
+9. Should every hour that was worked be in exactly one `SHIFT` line? Overtime that's entered after a
+   shift is summed up gives two, and a shift that the server missed, or a past piece of one that's
+   split, has none. Summing up again would change lines that are already in the history.
 
 ## Rules that must always hold
 1. A reading that repeats its monitor's time, or arrives after a later one, changes nothing.
@@ -53,7 +77,8 @@ None.
   that it had begun are still summed up.
 - A crossing ends when the projection is within the limit again, or the zone is resumed. A time with
   no projection doesn't end it. So overtime that's entered after the shift's end gives no further
-  notice, even if the shift has been summed up.
+  notice, even if the shift has been summed up, unless the next shift was within the limit
+  meanwhile.
 - Two shifts that are merged before they're summed up have one `SHIFT` line. If a shift is split, a
   piece that it doesn't become is a new shift, which has no summary if it's already over.
 - A shift that's given the very hours of a `SHIFT` line leaves that line as it is, and adds none.

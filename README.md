@@ -39,7 +39,7 @@ For overtime, or any other change to `shifts`, edit the file and restart.
 ## The figures
 - A zone's **level** in each second is the highest that any of its monitors holds then. If none holds one, the second is **missing**.
 - The **average** is the mean of the shift's measured seconds. Missing ones are left out, and not counted as clean.
-- The **recent** level is the average of the `recent_seconds` that end with the last measured second.
+- The **recent** level is the average of the `recent_seconds` that end with the last measured second, leaving out any from before the shift.
 - The **projection** fills the rest of the shift with the recent level, takes the mean, and multiplies it by the shift's length over eight hours.
 
 ## The protocols
@@ -71,7 +71,7 @@ Events are also logged to standard error, once they're saved. A restart just the
 Every accepted reading is written to `readings/*.csv` in the data folder within a minute, or else at the next start, 10,000 to a file. If the saved state is lost or restored from a backup, a file that would be overwritten is first renamed, as in `000007-earlier-1.csv`. A reading can then be in two files.
 
 ## What's proved
-The saved state changes only by commands: a reading, a review of a zone, a resumption, an acknowledgment, a closed file or a change of the hours. The proofs are about one command at a time, given its time, its shift and the site's rules.
+The saved state changes only by commands: a reading, a review of a zone, a resumption, an acknowledgment, a mark that events are logged, a closed file or a change of the hours. The proofs are about one command at a time, given its time, its shift and the site's rules.
 
 **Readings**
 - A datagram that parses is passed on exactly when its monitor has a zone and its time is from a day behind the clock to a minute ahead. All that it can do is record its own reading, in that zone.
@@ -85,13 +85,15 @@ The saved state changes only by commands: a reading, a review of a zone, a resum
 **Stopping and resuming**
 - A review of a zone gives a notice exactly when its projection is over the limit, and that shift has had no notice since the zone was last found within the limit or was resumed. The notice has that zone's name, the time, its projection, its recent level and the limit. A zone that's over the limit ends up stopped, and no other zone changes.
 - A zone can be resumed exactly when it's stopped and isn't over the limit. That adds the supervisor and the reason to the history, keeps its readings, and changes no other zone. No other command resumes a zone, and only a notice stops one.
-- Those two rules have one exception. While the clock is back before the zone last crossed the limit, either way, or was resumed, a review gives no notice and ends no crossing, and a zone with a standing notice can't be resumed. Any new reading ends that a minute after its own time at the latest.
+- Those two rules have one exception. While the clock is back before the zone last crossed the limit, either way, or was resumed, a review gives no notice and ends no crossing, and a zone with a standing notice can't be resumed. A new reading in the zone ends that wait, a minute after the reading's time at the latest.
 - No request on a connection is acted on until its token has been found valid, and a resumption that it asks for has the name of the token's owner.
 
 **The history**
-- A review sums up each of the zone's open shifts that ended at least five minutes ago, from the levels of exactly its seconds, unless it has a fuller summary already. The other summaries stay as they are. Forgetting old readings changes no level of a shift that's still open, or of the 26 hours before either the clock's time or the zone's latest reading.
+- A review sums up each of the zone's open shifts that ended at least five minutes ago, from the levels of exactly its seconds, unless it has a fuller summary already. The other summaries stay as they are.
+- Forgetting old readings changes no level of a shift that's still open. Nor does it touch the last 26 hours, whether they're counted back from the clock or from the zone's latest reading.
 - No command changes or removes an event, removes a summary, or replaces one with a summary of fewer measured seconds.
 - An event stays due to the office until its number or a later one is acknowledged, and events are handed out for sending oldest first, with none skipped.
+- An event is handed out for logging until it's marked as logged. That its line is written before the mark is only tested.
 - A command that's refused changes nothing. One that's kept out of the log, such as a review with nothing to do, would have changed nothing and given no notice.
 
 **Changing the hours**
@@ -102,8 +104,8 @@ The saved state changes only by commands: a reading, a review of a zone, a resum
 ## What's only tested
 - **What feeds the commands:** parsing, that the site file's settings and zones are the ones used, turning local hours into shifts, finding the current shift, and that each zone is reviewed every second, even after it leaves the site file. The calls that carry each command and query to the saved state are only tested too. Checking a token is left to Stet's library.
 - **What comes out:** the wording and order of replies and of the log, delivery to the office, and the CSV files.
-- **Recovery** from crashes, power cuts, a full disk and a clock that jumps.
+- **Recovery** from crashes, power cuts, a full disk, a restored backup and a clock that jumps.
 
-The rules are also compared with a slow model that has two zones, monitors that move, and a limit, hold and recent window that change. Random changes of the hours run through the server against another. test/full_shift.py runs the built server through seven hours of readings. With 300 monitors that each report every five seconds, the reviews took about 4% of a core.
+The rules are also compared with a slow model that has two zones, monitors that move, and a limit, hold and recent window that change. That model also checks random steps back of the clock. Random changes of the hours run through the server against a second model. test/full_shift.py runs the built server through seven hours of readings. With 300 monitors that each report every five seconds, the reviews took about 4% of a core.
 
 Saved data is checked as it's loaded: each monitor's times must rise, the events must be numbered in order, and a zone with a standing notice must be stopped.
