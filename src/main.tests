@@ -1028,3 +1028,115 @@ test "however the hours change, a shift has one record and a crossing has one no
     }
   })
 }
+
+// ## Resuming only on live readings
+
+// Runs a scenario on a site whose one zone is north, with these monitors.
+fn with_north(monitors: Str, scenario: fn()) {
+  with_server(() => {
+    give_north(monitors)
+    scenario()
+  })
+}
+
+fn give_north(monitors: Str) {
+  send_sigterm()
+  write_file("site.json", site_file("\{\"north\":[{monitors}]}"))
+  start([])
+}
+
+// Moves the clock to the reading's time, and lets the zones be reviewed.
+fn report_live(monitor: Str, at: Int, level: Level) {
+  set_clock(at)
+  report(monitor, at, level)
+  wait(1s)
+}
+
+fn resume_at(at: Int) -> Text {
+  set_clock(at)
+  ask("RESUME north swept")
+}
+
+// The kind and number of each event among some lines, such as "STOP 1".
+fn events_in(lines: Str) -> List<Text> {
+  lines.lines()
+    .filter(line => line.starts_with("STOP") or line.starts_with("RESUME"))
+    .map(line => line.words().list()[..2].join(" "))
+}
+
+test "a zone whose monitor has died can't be resumed until it reports again" {
+  with_north(`"n1"`, () => {
+    for at in 0..15_000 by 60 {
+      report_live("n1", at, if at < 14_400 { 0.005 } else { 0.2 })
+    }
+
+    expect resume_at(6 * 3_600) == "ERR over_limit\n"
+
+    set_clock(25_800)
+    expect send("ann", "LOGIN {token}\nRESUME north hosed down\n") == "OK\nERR no_reading\n"
+    expect ask("STATUS").contains("north work=stopped projection=0.04")
+    history = ask("HISTORY north")
+    expect history.starts_with("OK 1\n") and events_in(history) == ["STOP 1"]
+
+    report_live("n1", 25_810, 0.005)
+    expect send("ann", "RESUME north hosed down\n") == "OK\n"
+  })
+}
+
+test "a clean monitor can't stand in for a dead one, until that's taken out of the site file" {
+  with_north(`"n1","n2"`, () => {
+    for at in 0..=7_200 by 60 {
+      report_live("n2", at, 0.005)
+      if at < 6_600 {
+        report_live("n1", at, if at < 6_000 { 0.005 } else { 0.2 })
+      }
+    }
+
+    expect events_in(ask("HISTORY north")) == ["STOP 1"]
+    expect ask("STATUS").contains("north work=stopped projection=0.009")
+    expect ask("RESUME north swept") == "ERR no_reading\n"
+
+    give_north(`"n2"`)
+    report_live("n2", 7_230, 0.005)
+    expect ask("RESUME north swept") == "OK\n"
+  })
+}
+
+test "a reading allows a resumption until its hold ends" {
+  with_north(`"n1"`, () => {
+    stop_and_remediate()
+    expect resume_at(400 + 59) == "OK\n"
+  })
+}
+
+test "a reading that's ahead of the clock allows no resumption until its time comes" {
+  with_north(`"n1"`, () => {
+    stop_and_remediate()
+    expect resume_at(400 + 60) == "ERR no_reading\n"
+    set_clock(400 + 60)
+    report("n1", 400 + 90, 0.01)
+    for at in [60, 89] { expect resume_at(400 + at) == "ERR no_reading\n" }
+    expect resume_at(400 + 90) == "OK\n"
+  })
+}
+
+test "a resumption needs a reading between shifts too" {
+  with_north(`"n1"`, () => {
+    stop_and_remediate()
+    expect resume_at(9 * 3_600) == "ERR no_reading\n"
+    report_live("n1", 9 * 3_600 + 10, 0.01)
+    expect ask("RESUME north swept") == "OK\n"
+    expect resume_at(10 * 3_600) == "ERR not_stopped\n"
+  })
+}
+
+test "a moved monitor's reading in its old zone allows no resumption in its new one" {
+  with_server(() => {
+    stop_and_remediate()
+    report("s1", 400, 0.01)
+    give_north(`"n1","s1"`)
+    expect resume_at(410) == "ERR no_reading\n"
+    report("s1", 410, 0.01)
+    expect ask("RESUME north swept") == "OK\n"
+  })
+}
