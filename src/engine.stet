@@ -61,6 +61,11 @@ pub fn execute(edit state: State, command: Command) -> Answer fails Refusal {
     }
   }
 
+  // Nobody is sent back into air that one of the zone's monitors isn't measuring.
+  claim if succeeds and command is :resume(name, conditions, _, _) {
+    (old state).zone(name).is_measured(conditions)
+  }
+
   // While the clock goes forward, no zone's review is put off.
   claim every name: Name {
     state.zone(name).decided_at <= (old state).zone(name).decided_at

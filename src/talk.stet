@@ -58,6 +58,11 @@ pub fn handle_connection(edit connection: listener.Connection, site: Site, token
     last auth_throttle.verify_token_text(_, _, tokens) returned :valid(owner) and name == owner
   }
 
+  // A resumption is judged by every monitor that the site file gives the zone.
+  claim before engine.resume(zone, conditions, _, _) {
+    site.zones.get(zone) is some(listed) and conditions.monitors == listed
+  }
+
   supervisor = sign_in(edit connection, tokens) else return connection.send("ERR denied\n")
   connection.send("OK\n")
   loop {

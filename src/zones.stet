@@ -16,8 +16,9 @@ const kept_seconds = 26 * 3_600
 // ahead when that was made.
 const max_reading_lag = 60
 
-// What a zone is judged by at one moment. `shift` is none between shifts.
-pub data Conditions { now: Second, shift: Shift?, rules: Rules }
+// What a zone is judged by at one moment. `shift` is none between shifts. `monitors` are those that
+// the site file gives the zone, which only a resumption needs.
+pub data Conditions { now: Second, shift: Shift?, rules: Rules, monitors: List<Name> = [] }
   where if shift is some(current) { current.has(now) }
 
 pub Conditions is Bytes
@@ -223,6 +224,14 @@ pub spec fn Zone.is_found_within(self, conditions: Conditions) -> Bool {
 // A clock that has gone back can't show that a crossing is over.
 pub spec fn Zone.is_safe_to_resume(self, conditions: Conditions) -> Bool {
   not @is_over(conditions) and (@over_in.is_empty() or conditions.now >= @decided_at)
+}
+
+// Whether each of its monitors holds a reading in this zone for the current second.
+pub spec fn Zone.is_measured(self, conditions: Conditions) -> Bool {
+  every monitor in conditions.monitors {
+    @tracks.get(monitor) is some(track)
+      and track.level_at(conditions.now, conditions.rules.hold_seconds) is not none
+  }
 }
 
 // Whether a notice has this zone's own figures, and they're over the limit.
