@@ -2,10 +2,6 @@
 
 ## Open questions about the spec
 The figures are for a limit of 0.05 and an eight-hour shift.
-1. Should a zone be resumable while its monitors are silent? It is, once silence has brought its
-   projection down. A zone that read 0.005 for four hours and 0.2 for ten minutes can be resumed
-   three hours later, with 0.2 as its last reading. Missing time could count at the recent level
-   instead, or a resumption could need a fresh reading.
 2. Should the office be told when the server can't see a zone? It isn't, whether the monitors are
    silent or the disk is full. If just one of a zone's monitors is silent, the others stand for the
    zone and nothing counts as missing. Telling it needs a new kind of message.
@@ -34,7 +30,8 @@ The figures are for a limit of 0.05 and an eight-hour shift.
    never taken for clean air.
 4. A zone gets one notice each time its projection crosses the limit, and none before it does. That's
    so even if the shift's hours change, or the clock goes back.
-5. A zone whose projection is over the limit is stopped, and nobody is sent back in while it is.
+5. A zone whose projection is over the limit is stopped. Nobody is sent back in while it is, or
+   while any of the zone's monitors has no reading.
 6. Only a supervisor resumes a zone, and their name and reason are kept.
 7. A restart loses no history, and every notice reaches the office in the end.
 8. Changing a shift's hours before it's summed up never records it twice, and never loses its record.
@@ -63,7 +60,7 @@ The figures are for a limit of 0.05 and an eight-hour shift.
 - A start or an end that the clocks repeat is taken the first time. One that they skip moves forward
   with them, so 01:30 becomes 02:30.
 - Each shift starts its figures afresh, and can have its own crossing. A stopped zone stays stopped
-  until it's resumed, which is allowed whenever there's no projection.
+  until it's resumed, which between shifts needs only a reading from each of its monitors.
 - A shift is summed up five minutes after its end, and readings that arrive later are only filed. A
   shift that the server missed entirely has no summary.
 - If the clock goes back to before a zone last crossed the limit, either way, or was resumed, the

@@ -62,7 +62,9 @@ The office replies with a line such as `ACK 2`, which acknowledges every event t
 | `STATUS` | A listing of each zone's figures, and whether work is `allowed` or `stopped`. `measured`, `missing` and `remaining` are in seconds |
 | `MONITORS` | A listing of each monitor's latest reading |
 | `HISTORY zone` | A listing of the zone's events and finished shifts, or `ERR unknown_zone` |
-| `RESUME zone reason…` | `OK`, or `ERR` and `unknown_zone`, `bad_reason`, `not_stopped` or `over_limit` |
+| `RESUME zone reason…` | `OK`, or `ERR` and `unknown_zone`, `bad_reason`, `not_stopped`, `over_limit` or `no_reading`, whichever applies first |
+
+A zone can be resumed only while every monitor that the site file gives it holds a reading, in that zone, for the current second. That's so between shifts too. **A dead monitor has to be replaced or taken out of the site file** before its zone can be resumed. `MONITORS` shows which one it is.
 
 `ERR denied` and `ERR bad_request` close the connection. After `ERR unavailable`, a `RESUME` may or may not have happened, so check `STATUS`.
 

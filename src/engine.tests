@@ -68,15 +68,19 @@ fn Model.shift_start(self) -> Int? {
   if @now % day < 2 * shift_seconds { @now - @now % day % shift_seconds } else { none }
 }
 
+fn Model.held(self, place: Place, monitor: Monitor, second: Int) -> Int? {
+  latest = try @heard.last_where(
+    each => each.place == place and each.monitor == monitor and each.time <= second
+  )
+  if second - latest.time < @settings.hold.seconds { latest.units } else { none }
+}
+
 fn Model.level(self, place: Place, second: Int) -> Int? {
-  Monitor.all
-    .filter_map(monitor => {
-      latest = try @heard.last_where(
-        each => each.place == place and each.monitor == monitor and each.time <= second
-      )
-      if second - latest.time < @settings.hold.seconds { latest.units } else { none }
-    })
-    .max()
+  Monitor.all.filter_map(monitor => @held(place, monitor, second)).max()
+}
+
+fn Model.monitors(self, place: Place) -> List<Monitor> {
+  Monitor.all.filter(monitor => @places[Int(monitor)] == place)
 }
 
 fn Model.measured(self, place: Place, from: Int, through: Int) -> List<Int> {
@@ -123,6 +127,7 @@ fn Model.add_event(edit self, place: Place, decision: Decision) -> Answer {
 fn Model.resume(edit self, place: Place) -> Answer? {
   figures = @current(place)
   if figures?.projection is some(units) and units > @settings.limit_units() { return none }
+  if @monitors(place).any(monitor => @held(place, monitor, @now) is none) { return none }
   edit area = @areas[Int(place)]
   if not area.is_stopped { return none }
   area.is_stopped = false
@@ -181,7 +186,9 @@ fn take_step(edit state: State, edit model: Model, step: Step) {
     :next_day => model.now += day - model.now % day
     :long_pause => model.now += 233 * day  // Nearly 26 hours, after which readings are forgotten.
     :resume(place) => {
-      answer = submit(edit state, :resume(place.name, model.conditions(), "ann", "swept"))
+      monitors: List<Name> = model.monitors(place).map(monitor => monitor.name)
+      conditions = Conditions { ..model.conditions(), monitors }
+      answer = submit(edit state, :resume(place.name, conditions, "ann", "swept"))
       expect answer == model.resume(place)
     }
     :restart => state = bytes.try_decode<State>(bytes.encode(state)) else panic("it didn't load")
@@ -238,8 +245,8 @@ test "going over the same seconds again gives no notice, and lets nobody back in
   settings: Settings,
   ticks: List<Tick>,
 ) {
-  // The model isn't told that the clock went back.
-  var state = State.new(), model = Model { settings }
+  // The model isn't told that the clock went back. North's one monitor is a.
+  var state = State.new(), model = Model { settings, places: [:north, :south, :south] }
   for tick in ticks {
     if tick.heard is some(steps) { take_step(edit state, edit model, :hear(:a, 0, steps)) }
     review_both(edit state, edit model, :north)

@@ -241,6 +241,7 @@ fn stop_and_remediate() {
   wait(2s)
   set_clock(400)
   for at in 60..=400 by 20 { report("n1", at, 0.01) }
+  report("n2", 400, 0.01)
 }
 
 test "a supervisor resumes a zone, which is logged and sent to the office with the reason" {
@@ -408,8 +409,13 @@ test "a clock that goes back doesn't stop a resumed zone again for the same dust
 test "a decision that was made while the clock was ahead delays a notice by a minute at most" {
   with_server(() => {
     stop_and_remediate()
-    pass_to(each(3_600, 365 * 86_400))
+
+    // The resumption needs a monitor whose clock is ahead too.
+    ahead = each(3_600, 365 * 86_400)
+    give_north(`"n2"`)
+    report_live("n2", ahead, 0.01)
     expect ask("RESUME north swept") == "OK\n"
+    give_north(`"n1"`)
     pass_to(500)
     report("n1", 500, 20)
     wait(1m)

@@ -179,11 +179,17 @@ pub fn State.resume(
 ) -> Event fails Refusal {
   spec before = (old self).zone(name)
 
-  // A zone can be resumed exactly when it's stopped and isn't over the limit, as far as is known.
+  // A zone can be resumed exactly when it's stopped, measured and not over the limit.
   claim succeeds == (before.is_stopped and before.is_safe_to_resume(conditions))
   claim if fails { identical(self, old self) }
   claim if not before.is_stopped { fails :cannot_resume(:not_stopped) }
-  claim if before.is_stopped and fails { fails :cannot_resume(:over_limit) }
+  claim if before.is_stopped and before.may_be_over(conditions) {
+    fails :cannot_resume(:over_limit)
+  }
+
+  claim if before.is_stopped and not before.may_be_over(conditions) and fails {
+    fails :cannot_resume(:no_reading)
+  }
 
   // Work goes on there and nowhere else, and its next crossing will get a notice.
   claim if succeeds {

@@ -10,7 +10,7 @@ import ./events { Reason }
 import ./readings { Name }
 import ./reports
 import ./site { Site }
-import ./zones { ResumeRefusal }
+import ./zones { Conditions, ResumeRefusal }
 
 const max_line_size = 1_024
 
@@ -94,7 +94,8 @@ fn respond(request: Request, site: Site, supervisor: Str) -> Text {
     :resume(zone, words) => {
       name = known_zone(site, zone)
       reason = Reason.of(words) else fail Rejection.bad_reason
-      engine.resume(name, site.conditions(readings.now()), supervisor, reason)
+      conditions = Conditions { ..site.conditions(readings.now()), monitors: site.zones[name] }
+      engine.resume(name, conditions, supervisor, reason)
       "OK\n"
     }
   }

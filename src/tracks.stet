@@ -41,6 +41,13 @@ pub spec fn Track.level_at(self, second: Int, hold: Int) -> Level? {
   if second < sample.time + hold { sample.level } else { none }
 }
 
+pub fn Track.holds_reading(self, second: Second, hold: Span) -> Bool {
+  claim result == (@level_at(second, hold) is not none)
+
+  @samples.last_where(sample => sample.time <= second) is some(latest)
+    and second < latest.time + hold
+}
+
 pub spec fn Track.agrees_from(self, second: Int, other: Track) -> Bool {
   every later: Second, hold: Span {
     if later >= second { @level_at(later, hold) == other.level_at(later, hold) }

@@ -222,8 +222,8 @@ pub spec fn Zone.is_found_within(self, conditions: Conditions) -> Bool {
 }
 
 // A clock that has gone back can't show that a crossing is over.
-pub spec fn Zone.is_safe_to_resume(self, conditions: Conditions) -> Bool {
-  not @is_over(conditions) and (@over_in.is_empty() or conditions.now >= @decided_at)
+pub spec fn Zone.may_be_over(self, conditions: Conditions) -> Bool {
+  @is_over(conditions) or (not @over_in.is_empty() and conditions.now < @decided_at)
 }
 
 // Whether each of its monitors holds a reading in this zone for the current second.
@@ -232,6 +232,10 @@ pub spec fn Zone.is_measured(self, conditions: Conditions) -> Bool {
     @tracks.get(monitor) is some(track)
       and track.level_at(conditions.now, conditions.rules.hold_seconds) is not none
   }
+}
+
+pub spec fn Zone.is_safe_to_resume(self, conditions: Conditions) -> Bool {
+  not @may_be_over(conditions) and @is_measured(conditions)
 }
 
 // Whether a notice has this zone's own figures, and they're over the limit.
@@ -305,11 +309,12 @@ pub fn Zone.review(edit self, conditions: Conditions) -> Stop? {
   Stop { projection, limit, recent: try outlook.recent }
 }
 
-pub type ResumeRefusal = not_stopped | over_limit
+pub type ResumeRefusal = not_stopped | over_limit | no_reading
 
 pub fn Zone.resume(edit self, conditions: Conditions) fails ResumeRefusal {
   // Nobody is sent back into a zone that's still over the limit, where no new crossing could ever
-  // warn them. Any other stopped zone can be resumed, and its next crossing gets a notice.
+  // warn them, or into one that isn't measured. Any other stopped zone can be resumed, and its next
+  // crossing gets a notice.
   claim succeeds == (old @is_stopped and (old self).is_safe_to_resume(conditions))
   claim if succeeds { not @is_stopped and @over_in.is_empty() } else { identical(self, old self) }
   claim if succeeds { @decided_at == max(old @decided_at, conditions.now) }
@@ -319,6 +324,11 @@ pub fn Zone.resume(edit self, conditions: Conditions) fails ResumeRefusal {
   if not @is_stopped { fail :not_stopped }
   if @is_over(conditions) { fail :over_limit }
   if @is_rewound(conditions) and not @over_in.is_empty() { fail :over_limit }
+  for monitor in conditions.monitors {
+    track = @tracks.get(monitor) else fail :no_reading
+    if not track.holds_reading(conditions.now, conditions.rules.hold_seconds) { fail :no_reading }
+  }
+
   @over_in.clear()
   @is_stopped = false
   @decided_at = max(@decided_at, conditions.now)
