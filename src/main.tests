@@ -406,6 +406,18 @@ test "a clock that goes back doesn't stop a resumed zone again for the same dust
   })
 }
 
+test "a resumption with the clock set back leaves nobody in the dust of the seconds after it" {
+  with_north(`"n1"`, () => {
+    for at in 0..=600 by 60 { report_live("n1", at, 0.01) }
+    report_live("n1", 605, 4)
+    for at in 610..=1_000 by 30 { report_live("n1", at, 0.01) }
+
+    _ = resume_at(590)
+    pass_to(700)
+    expect ask("STATUS").contains("north work=stopped projection=0.07")
+  })
+}
+
 test "a decision that was made while the clock was ahead delays a notice by a minute at most" {
   with_server(() => {
     stop_and_remediate()
