@@ -66,6 +66,12 @@ pub fn execute(edit state: State, command: Command) -> Answer fails Refusal {
     (old state).zone(name).is_measured(conditions)
   }
 
+  // A zone that's over the limit is stopped, whatever the clock has done, unless it's back before
+  // the last resumption in the zone's history.
+  claim if command is :review(name, conditions) and (old state).zone(name).is_over(conditions) {
+    state.zone(name).is_stopped or conditions.now < events.last_resumption(old state.events, name)
+  }
+
   // While the clock goes forward, no zone's review is put off.
   claim every name: Name {
     state.zone(name).decided_at <= (old state).zone(name).decided_at

@@ -22,3 +22,8 @@ pub type Decision = stop(Stop) | resumption(Resumption)
 // Events are numbered from 1, across the whole site.
 pub data Event { number: Size, zone: Name, time: Second, decision: Decision }
 pub Event is Bytes
+
+// The time of the zone's last resumption, or 0 if it has had none.
+pub fn last_resumption(events: [Event], zone: Name) -> Second {
+  events.last_where(event => event.zone == zone and event.decision is :resumption(_))?.time else 0
+}
