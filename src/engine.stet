@@ -75,8 +75,16 @@ pub fn execute(edit state: State, command: Command) -> Answer fails Refusal {
   // While the clock goes forward, no zone's review is put off.
   claim every name: Name {
     state.zone(name).decided_at <= (old state).zone(name).decided_at
-      or (command is :review(_, conditions) | :resume(_, conditions, _, _)
-        and state.zone(name).decided_at == conditions.now)
+      or (command is :review(_, conditions) and state.zone(name).decided_at == conditions.now)
+  }
+
+  // A wait that a reading has cut short stays that short, until the zone's next resumption.
+  claim every name: Name {
+    state.zone(name).resumed_at <= (old state).zone(name).resumed_at
+      or (succeeds
+        and command is :resume(resumed, conditions, _, _)
+        and resumed == name
+        and state.zone(name).resumed_at == conditions.now)
   }
 
   // Only the office's acknowledgment ends the sending of an event, and a reading only stops waiting

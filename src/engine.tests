@@ -273,8 +273,7 @@ const version_1 = "855a033566d674eed45cf100a102c579d7df832774447cd8c641611a80380
   + "1950c300417a02c1b6e1830b04c99deeeb1a8038011aa086011950c301417a"
 
 test "a state that an earlier build saved keeps its crossing, and has one record of its shift" {
-  saved = codec.from_hex(version_1) else panic("it isn't hex")
-  var state = bytes.try_decode<State>(saved) else panic("it didn't load")
+  var state = load(version_1)
   shift = Shift { start: 0, end: 36_000 }
   rules = Rules { limit: 0.05, hold_seconds: 60, recent_seconds: 300 }
   state.move_shifts(Moves {
@@ -287,6 +286,39 @@ test "a state that an earlier build saved keeps its crossing, and has one record
   _ = state.review("z", Conditions { now: 40_000, shift: none, rules })
   expect state.zones["z"].finished_shifts.keys() == [shift]
   expect state.zones["z"].finished_shifts[shift].so_far.measured == 60
+}
+
+// A state with version 1 of State. Zones a and b each read 0.08 at second 10, and were resumed at
+// 20 for the reason "...". In the next shift, a read 0.08 at 28,810 and dipped to 0.01 at 28,820.
+const state_version_1 =
+  "865a033566d674eed4fee55cf100a602c579d7df832774447cd8c641611a8038010a416183277444"
+    + "7cd8c64161191027144161832774447cd8c641611a803801198a704161832774447cd8c641611910"
+    + "271994704161832774447cd8c641621a8038010a4162832774447cd8c64162191027144162644161"
+    + "8700002f168442646714901aacecd0026060a202241ff461198070001900e1198070199470016241"
+    + "61819aafa402447cd8c61a8038010a191027141a803801198a7019102719947041628700002f1684"
+    + "42646714901aacecd0026060a102241ff461198070001400624162819aafa202447cd8c61a803801"
+    + "0a191027140005a504766b86c4d8c6d7df01c1b6e1830b04c99deeeb1a8038011a8038011950c30a"
+    + "416102c10582830b040e24baa619102743616e6e432e2e2e14416103c1b6e1830b04c99deeeb1a80"
+    + "38011a8038011950c3198a70416104c1b6e1830b04c99deeeb1a8038011a8038011950c30a416205"
+    + "c10582830b040e24baa619102743616e6e432e2e2e144162"
+
+fn load(hex: Str) -> State {
+  saved = codec.from_hex(hex) else panic("it isn't hex")
+  bytes.try_decode<State>(saved) else panic("it didn't load")
+}
+
+// The conditions under which that state was saved.
+fn saved_conditions(now: Second) -> Conditions {
+  start = now - now % 28_800
+  rules = Rules { limit: 0.05, hold_seconds: 60, recent_seconds: 1 }
+  Conditions { now, shift: Shift { start, end: start + 28_800 }, rules }
+}
+
+test "a zone that an earlier build resumed is stopped again only by the dust since then" {
+  var state = load(state_version_1)
+  expect state.review("b", saved_conditions(19)) is none
+  state.record("b", Reading { monitor: "b", time: 21, level: 0.08 })
+  expect state.review("b", saved_conditions(21)) is not none
 }
 
 test "a notice and its acknowledgment aren't refused when memory is short" (

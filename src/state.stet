@@ -22,7 +22,34 @@ pub type State {
   claim @unlogged <= @events.size
   claim every i, event in @events { event.number == i + 1 }
 
-pub State is Bytes { is_saved = true }
+  // The only seconds that a zone can be spared are before the last resumption in its history.
+  claim every name, zone in @zones { zone.resumed_at <= events.last_resumption(@events, name) }
+
+pub State is Bytes {
+  is_saved = true
+  version = 2
+  fn upgrade(take old: StateV1) -> State {
+    StateV1 { zones: saved, events: history, acknowledged, unlogged, unfiled, full_files } =
+      take old
+    var zones = saved
+    for name, edit zone in zones { zone.recall(name, history) }
+    State { zones, events: history, acknowledged, unlogged, unfiled, full_files }
+  }
+}
+
+type StateV1 {
+  zones: Map<Name, Zone> = Map(),
+  events: List<Event> = [],
+  acknowledged: Size = 0,
+  unlogged: Size = 0,
+  unfiled: List<Entry> = [],
+  full_files: Size = 0,
+}
+  claim @acknowledged <= @events.size
+  claim @unlogged <= @events.size
+  claim every i, event in @events { event.number == i + 1 }
+
+pub StateV1 is Bytes
 
 pub type Refusal = stale | nothing_due | cannot_resume(ResumeRefusal)
 
@@ -167,7 +194,7 @@ pub fn State.review(edit self, name: Name, conditions: Conditions) -> Event? {
   edit zone = @zones.get_or_insert(name, Zone.new())
   stop = zone.review(conditions)
   zone.update_shifts(conditions)
-  @add_event(name, conditions.now, :stop(try stop))
+  add_event(edit @events, edit @unlogged, name, conditions.now, :stop(try stop))
 }
 
 pub fn State.resume(
@@ -195,7 +222,7 @@ pub fn State.resume(
   claim if succeeds {
     not @zone(name).is_stopped
       and @zone(name).over_in.is_empty()
-      and @zone(name).decided_at == max(before.decided_at, conditions.now)
+      and @zone(name).resumed_at == conditions.now
   }
 
   claim @keeps_other_zones(old self, name)
@@ -217,13 +244,20 @@ pub fn State.resume(
   edit zone = @zones.get(name) else fail :cannot_resume(:not_stopped)
   zone.resume(conditions) catch why { fail :cannot_resume(why) }
   recent = zone.outlook(conditions)?.recent
-  @add_event(name, conditions.now, :resumption(Resumption { supervisor, reason, recent }))
+  resumption = Resumption { supervisor, reason, recent }
+  add_event(edit @events, edit @unlogged, name, conditions.now, :resumption(resumption))
 }
 
-fn State.add_event(edit self, zone: Name, time: Second, decision: Decision) -> Event {
-  event = Event { number: @events.size + 1, zone, time, decision }
-  @events.push(event)
-  @unlogged += 1
+fn add_event(
+  edit history: List<Event>,
+  edit unlogged: Size,
+  zone: Name,
+  time: Second,
+  decision: Decision,
+) -> Event {
+  event = Event { number: history.size + 1, zone, time, decision }
+  history.push(event)
+  unlogged += 1
   event
 }
 

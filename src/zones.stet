@@ -1,6 +1,6 @@
 // One zone of the site.
 import bytes { Bytes }
-import ./events { Stop }
+import ./events { Event, Stop }
 import ./exposure { Outlook, Rules, Tally }
 import ./readings { Level, Name, Reading, Second, Span }
 import ./shifts { Moves, Shift }
@@ -32,9 +32,12 @@ pub type Zone {
   // that has ended stays here, since longer hours can bring it back.
   pub readonly over_in: List<Shift> = [],
 
-  // When it last crossed the limit, either way, or was resumed. If the clock goes back, the seconds
-  // before this aren't judged a second time.
+  // When it last crossed the limit, either way. If the clock goes back while it's stopped, the
+  // seconds before this aren't judged a second time.
   pub readonly decided_at: Second = 0,
+
+  // When it was last resumed. If the clock goes back, the dust before this doesn't stop it again.
+  pub readonly resumed_at: Second = 0,
 
   // The shifts that have begun and aren't summed up yet, and how each of the others ended.
   pub readonly open_shifts: List<Shift> = [],
@@ -70,6 +73,13 @@ pub ZoneV1 is Bytes
 
 pub fn Zone.new() -> Zone { Zone {} }
 
+// Fills in, from the site's history, what version 1 of the state didn't keep.
+pub fn Zone.recall(edit self, name: Name, history: [Event]) {
+  claim @resumed_at <= events.last_resumption(history, name)
+
+  @resumed_at = min(@decided_at, events.last_resumption(history, name))
+}
+
 // ## Readings
 
 // Whether the monitor has already reported this time or a later one, in this zone.
@@ -101,7 +111,13 @@ pub spec fn Zone.has_added(self, reading: Reading, before: Zone) -> Bool {
   @tracks.get(reading.monitor) is some(own)
     and own.samples == earlier.samples + [Sample { time: reading.time, level: reading.level }]
     and @decided_at == min(before.decided_at, reading.time + 60)
-    and identical(self, Zone { ..before, tracks: @tracks, decided_at: @decided_at })
+    and @resumed_at == min(before.resumed_at, reading.time + 60)
+    and identical(self, Zone {
+      ..before,
+      tracks: @tracks,
+      decided_at: @decided_at,
+      resumed_at: @resumed_at,
+    })
     and every other: Name {
       other == reading.monitor or @tracks.get(other) == before.tracks.get(other)
     }
@@ -122,6 +138,7 @@ pub fn Zone.record(edit self, reading: Reading) {
   }
 
   @decided_at = min(@decided_at, reading.time + max_reading_lag)
+  @resumed_at = min(@resumed_at, reading.time + max_reading_lag)
   edit track = @tracks.get_or_insert(reading.monitor, Track.new())
   track.add(Sample { time: reading.time, level: reading.level })
 }
@@ -206,17 +223,20 @@ pub fn Zone.is_over(self, conditions: Conditions) -> Bool {
   @outlook(conditions) is some(outlook) and outlook.is_over(conditions.rules.limit)
 }
 
-// Whether the clock has gone back to before the zone's last decision.
-fn Zone.is_rewound(self, conditions: Conditions) -> Bool { conditions.now < @decided_at }
+// Whether the clock has gone back to before the zone's last resumption, or if it's stopped, to
+// before its last crossing.
+fn Zone.is_rewound(self, conditions: Conditions) -> Bool {
+  conditions.now < @resumed_at or (@is_stopped and conditions.now < @decided_at)
+}
 
 // A review finds a zone neither over the limit nor within it if it has no projection, or if the
 // clock has gone back.
 pub spec fn Zone.is_found_over(self, conditions: Conditions) -> Bool {
-  conditions.now >= @decided_at and @is_over(conditions)
+  not @is_rewound(conditions) and @is_over(conditions)
 }
 
 pub spec fn Zone.is_found_within(self, conditions: Conditions) -> Bool {
-  conditions.now >= @decided_at
+  not @is_rewound(conditions)
     and @outlook(conditions)?.projection() is some(projection)
     and projection <= conditions.rules.limit
 }
@@ -253,6 +273,7 @@ spec fn Zone.differs_only_in_decisions(self, before: Zone) -> Bool {
     is_stopped: @is_stopped,
     over_in: @over_in,
     decided_at: @decided_at,
+    resumed_at: @resumed_at,
   })
 }
 
@@ -288,7 +309,7 @@ pub fn Zone.review(edit self, conditions: Conditions) -> Stop? {
   claim @is_stopped == (old @is_stopped or result is not none)
   claim if is_over { @is_stopped }
   claim @decided_at == if @over_in == old @over_in { old @decided_at } else { conditions.now }
-  claim @differs_only_in_decisions(old self)
+  claim @differs_only_in_decisions(old self) and @resumed_at == old @resumed_at
   claim if not (old self).needs_review(conditions) { result is none and identical(self, old self) }
 
   if @is_rewound(conditions) { return none }
@@ -317,13 +338,16 @@ pub fn Zone.resume(edit self, conditions: Conditions) fails ResumeRefusal {
   // crossing gets a notice.
   claim succeeds == (old @is_stopped and (old self).is_safe_to_resume(conditions))
   claim if succeeds { not @is_stopped and @over_in.is_empty() } else { identical(self, old self) }
-  claim if succeeds { @decided_at == max(old @decided_at, conditions.now) }
+  claim if succeeds {
+    @resumed_at == conditions.now and @decided_at == old @decided_at
+  }
+
   claim @differs_only_in_decisions(old self)
   claim @outlook(conditions) == (old self).outlook(conditions)
 
   if not @is_stopped { fail :not_stopped }
   if @is_over(conditions) { fail :over_limit }
-  if @is_rewound(conditions) and not @over_in.is_empty() { fail :over_limit }
+  if conditions.now < @decided_at and not @over_in.is_empty() { fail :over_limit }
   for monitor in conditions.monitors {
     track = @tracks.get(monitor) else fail :no_reading
     if not track.holds_reading(conditions.now, conditions.rules.hold_seconds) { fail :no_reading }
@@ -331,7 +355,7 @@ pub fn Zone.resume(edit self, conditions: Conditions) fails ResumeRefusal {
 
   @over_in.clear()
   @is_stopped = false
-  @decided_at = max(@decided_at, conditions.now)
+  @resumed_at = conditions.now
 }
 
 // ## The record of shifts
@@ -424,7 +448,7 @@ pub fn Zone.are_shifts_due(self, conditions: Conditions) -> Bool {
 // Opens the current shift, and sums up those that are over.
 pub fn Zone.update_shifts(edit self, conditions: Conditions) {
   claim @is_stopped == old @is_stopped and @over_in == old @over_in
-  claim @decided_at == old @decided_at
+  claim @decided_at == old @decided_at and @resumed_at == old @resumed_at
   claim @has_summed_up(old self, conditions)
   claim @keeps_summaries(old self)
   claim @keeps_readings(old self)
