@@ -321,6 +321,16 @@ test "a zone that an earlier build resumed is stopped again only by the dust sin
   expect state.review("b", saved_conditions(21)) is not none
 }
 
+test "a zone that an earlier build left in a dip has had its notice for that shift alone" {
+  var state = load(state_version_1)
+  state.record("a", Reading { monitor: "a", time: 28_821, level: 0.08 })
+  expect state.zones["a"].is_over(saved_conditions(28_821))
+  expect state.review("a", saved_conditions(28_821)) is none
+
+  state.record("a", Reading { monitor: "a", time: 57_600, level: 0.08 })
+  expect state.review("a", saved_conditions(57_600)) is not none
+}
+
 test "a notice and its acknowledgment aren't refused when memory is short" (
   conditions: Conditions,
 ) {

@@ -1158,3 +1158,92 @@ test "a moved monitor's reading in its old zone allows no resumption in its new 
     expect ask("RESUME north swept") == "OK\n"
   })
 }
+
+// ## Stopping a zone only once
+
+// After four hours at the limit, five seconds of each of these leave the projection over it,
+// within, over, within and over.
+const hovering: List<Level> = [0.06, 0.03, 0.08, 0.01, 0.1]
+const hovering_from = 4 * 3_600
+
+// Plays those readings in the shift that begins at `shift_start`. `then` is called in each of their
+// seconds, which it's given counted from 0.
+fn hover(shift_start: Int, then: fn(Int)) {
+  from = shift_start + hovering_from
+  for at in shift_start..from by 60 { report_live("n1", at, 0.05) }
+  for i, level in hovering {
+    for second in 5 * i..5 * i + 5 {
+      report_live("n1", from + second, level)
+      set_clock(from + second)
+      then(second)
+    }
+
+    set_clock(from + 5 * i + 4)
+    expect is_projected_over() == (i % 2 == 0)
+  }
+}
+
+fn is_projected_over() -> Bool {
+  figure = ask("STATUS").cut_text("projection=").1?.cut(' ').0 else panic("no projection")
+  (readings.Concentration.read(figure) else panic("no figure")) > 0.05
+}
+
+test "a projection that hovers at the limit gives one notice, even across a restart" {
+  with_north(`"n1"`, () => {
+    monitors = each("", `"n1"`, `"n1","n2"`)
+    hover(0, second => if second == 7 and monitors != "" { give_north(monitors) })
+    history = ask("HISTORY north")
+    expect events_in(history) == ["STOP 1"] and history.contains("time=2027-03-01T13:00:00Z")
+  })
+}
+
+test "a clock that goes back to a dip lets nobody back in" {
+  with_north(`"n1"`, () => {
+    hover(0, _ => {})
+    for second in [19, 9] {
+      set_clock(hovering_from + second)
+      expect not is_projected_over()
+      expect resume_at(hovering_from + second) == "ERR over_limit\n"
+    }
+
+    wait(20s)
+    expect events_in(ask("HISTORY north")) == ["STOP 1"]
+  })
+}
+
+test "a clock that goes back to a dip that no review saw lets nobody back in" {
+  with_north(`"n1"`, () => {
+    report_live("n1", 0, 0.06)
+    pass_to(20)
+
+    // The dip's reading arrives late, along with the one that ends it.
+    report("n1", 5, 0)
+    report("n1", 10, 9)
+    wait(2s)
+    expect resume_at(9) == "ERR over_limit\n"
+  })
+}
+
+test "a zone that's resumed in a dip gets one more notice, for its next crossing" {
+  with_north(`"n1"`, () => {
+    hover(0, second => if second == 9 { expect ask("RESUME north swept") == "OK\n" })
+    listen_at("office", 9000)
+    wait(2s)
+    told = send("office", "")
+    expect events_in(told) == ["STOP 1", "RESUME 2", "STOP 3"]
+    expect [10, 11, 12, 13, 14].any(
+      second => told.contains("STOP 3 zone=north time=2027-03-01T13:00:{second}Z")
+    )
+  })
+}
+
+test "a zone that's left stopped gets one notice in a later shift" {
+  with_north(`"n1"`, () => {
+    report_live("n1", 0, 0.2)
+    wait(1s)
+    hover(86_400, _ => {})
+    history = ask("HISTORY north")
+    expect events_in(history) == ["STOP 1", "STOP 2"]
+    expect history.contains("STOP 2 zone=north time=2027-03-02T13:00:00Z")
+  })
+}
