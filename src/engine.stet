@@ -61,6 +61,23 @@ pub fn execute(edit state: State, command: Command) -> Answer fails Refusal {
     }
   }
 
+  // Between one resumption and the next, a zone gets at most one notice for each shift. A notice
+  // goes only to a shift that isn't marked, and marks it. Only a resumption takes the mark away.
+  claim if succeeds and result is :decided(event) and event.decision is :stop(_) {
+    command is :review(_, conditions)
+      and conditions.shift is some(shift)
+      and not (old state).zone(event.zone).over_in.has(shift)
+      and state.zone(event.zone).over_in.has(shift)
+  }
+
+  claim every name: Name {
+    (succeeds and command is :resume(resumed, _, _, _) and resumed == name)
+      or every shift in (old state).zone(name).over_in {
+        state.zone(name).over_in
+          .has(if command is :move_shifts(moves) { moves.apply(shift) } else { shift })
+      }
+  }
+
   // Nobody is sent back into air that one of the zone's monitors isn't measuring.
   claim if succeeds and command is :resume(name, conditions, _, _) {
     (old state).zone(name).is_measured(conditions)

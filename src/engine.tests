@@ -247,16 +247,18 @@ test "going over the same seconds again gives no notice, and lets nobody back in
 ) {
   // The model isn't told that the clock went back. North's one monitor is a.
   var state = State.new(), model = Model { settings, places: [:north, :south, :south] }
+  var last_over = 0
   for tick in ticks {
     if tick.heard is some(steps) { take_step(edit state, edit model, :hear(:a, 0, steps)) }
     review_both(edit state, edit model, :north)
     if tick.is_resumed { take_step(edit state, edit model, :resume(:north)) }
 
     is_over = model.current(:north)?.projection is some(units) and units > settings.limit_units()
+    if is_over { last_over = model.now }
     for now in model.now - tick.rewind..=model.now {
       conditions = Model { settings, now }.conditions()
       expect submit(edit state, :review("north", conditions)) is none | some(:done)
-      if is_over {
+      if now <= last_over {
         expect submit(edit state, :resume("north", conditions, "ann", "swept")) is none
       }
     }
