@@ -11,8 +11,6 @@ The figures are for a limit of 0.05 and an eight-hour shift.
 4. Should there be a way to reset a monitor's latest time? If its clock and the server's were both
    ahead, its true readings are late until that time comes, as the spec says, and that isn't logged.
    Today the cure is to give it a new id.
-5. Should a zone that's already stopped get more notices? It gets one for each crossing, which was
-   27 in an hour of noisy readings around 0.048. A crossing could last until the zone is resumed.
 6. Should a shift's first seconds be enough to stop a zone? Five seconds at 0.06 across a change of
    shift are, in air that's otherwise 0.01. The recent level could reach back before the shift.
 7. Does the office ignore an event whose number it has seen? If the saved state is lost or restored
@@ -28,10 +26,12 @@ The figures are for a limit of 0.05 and an eight-hour shift.
 2. Each second of a shift is counted once, however many monitors a zone has.
 3. A reading is held for the set time at most. After that the gap is missing, and missing time is
    never taken for clean air.
-4. A zone gets one notice each time its projection crosses the limit, and none before it does. That's
-   so even if the shift's hours change, or the clock goes back.
-5. A zone whose projection is over the limit is stopped. Nobody is sent back in while it is, or
-   while any of the zone's monitors has no reading.
+4. Between one resumption and the next, a zone gets at most one notice for each shift, and none
+   before its projection crosses the limit. That's so even if the projection dips, the server
+   restarts, the site file changes or the clock goes back.
+5. A zone whose projection is over the limit is stopped, with a notice, even if it was resumed
+   earlier. Only the seconds before its last resumption are spared. Nobody is sent back in while
+   it's over the limit, or while any of its monitors has no reading.
 6. Only a supervisor resumes a zone, and their name and reason are kept.
 7. A restart loses no history, and every notice reaches the office in the end.
 8. Changing a shift's hours before it's summed up never records it twice, and never loses its record.
@@ -39,8 +39,6 @@ The figures are for a limit of 0.05 and an eight-hour shift.
 ## Other rules
 - A zone can't be resumed while its projection is over the limit. So a monitor that's stuck high, or
   a dose that's already spent, can keep a zone stopped until the shift ends.
-- If a stopped zone's projection dips and rises again, that's a new crossing, with another notice. A
-  projection that hovers at the limit can give several.
 - Missing time is taken to be like the rest of the shift. A zone whose monitors are all silent isn't
   stopped for that, and the office isn't told. `STATUS` and `MONITORS` show it.
 - While the disk is full, no reading or notice can be saved, so none is acted on. That's logged each
@@ -63,19 +61,19 @@ The figures are for a limit of 0.05 and an eight-hour shift.
   until it's resumed, which between shifts needs only a reading from each of its monitors.
 - A shift is summed up five minutes after its end, and readings that arrive later are only filed. A
   shift that the server missed entirely has no summary.
-- If the clock goes back to before a zone last crossed the limit, either way, or was resumed, the
-  zone isn't judged until the clock catches up. If it was over the limit, `RESUME` gets `over_limit`
-  meanwhile. In case it's the earlier clock that was wrong, a new reading ends that wait a minute
-  after its own time.
+- If the clock goes back to before a zone's last resumption, the zone isn't judged until the clock
+  catches up. If it goes back to before a second in which the zone was found over the limit,
+  `RESUME` gets `over_limit` until it catches up. In case it's the earlier clock that was wrong, a
+  new reading ends either wait a minute after its own time.
 - If the clock goes back into a shift that has its `SHIFT` line, the shift is summed up again when
   it next ends. The line that measured more seconds stands, or on a tie the one with more dust.
 - A change to the site file applies to the whole of any shift that isn't summed up yet. A moved
   monitor's earlier readings stay in their zone. A removed zone keeps its `HISTORY`, and the shifts
   that it had begun are still summed up.
-- A crossing ends when the projection is within the limit again, or the zone is resumed. A time with
-  no projection doesn't end it. So overtime that's entered after the shift's end gives no further
-  notice, even if the shift has been summed up, unless the next shift was within the limit
-  meanwhile.
+- Overtime that's entered after the shift's end gives no further notice, even if the shift has been
+  summed up, unless the zone was resumed meanwhile.
+- In data from a build whose crossings ended at a dip, a notice counts for the shifts whose hours
+  have its time. So if the hours had been moved off it, the stopped zone can get one more.
 - Two shifts that are merged before they're summed up have one `SHIFT` line. If a shift is split, a
   piece that it doesn't become is a new shift, which has no summary if it's already over.
 - A shift that's given the very hours of a `SHIFT` line leaves that line as it is, and adds none.

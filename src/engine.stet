@@ -89,10 +89,20 @@ pub fn execute(edit state: State, command: Command) -> Answer fails Refusal {
     state.zone(name).is_stopped or conditions.now < events.last_resumption(old state.events, name)
   }
 
-  // While the clock goes forward, no zone's review is put off.
+  // A zone isn't resumed in a second before one that it was found over the limit in. Only a new
+  // reading there cuts that wait short, and while the clock goes forward there's none.
   claim every name: Name {
-    state.zone(name).decided_at <= (old state).zone(name).decided_at
-      or (command is :review(_, conditions) and state.zone(name).decided_at == conditions.now)
+    spec before = (old state).zone(name)
+    state.zone(name).over_at
+      == if command is :review(zone, conditions)
+          and zone == name
+          and before.is_found_over(conditions) {
+            max(before.over_at, conditions.now)
+          } else if succeeds and command is :record(zone, reading) and zone == name {
+            min(before.over_at, reading.time + 60)
+          } else {
+            before.over_at
+          }
   }
 
   // A wait that a reading has cut short stays that short, until the zone's next resumption.

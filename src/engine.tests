@@ -143,7 +143,6 @@ fn Model.review(edit self, place: Place) -> Answer? {
   projection = try figures.projection
   limit = @settings.limit_units()
   edit area = @areas[Int(place)]
-  if projection <= limit { area.notified.clear() }
   if projection <= limit or not area.notified.add(start) { return none }
   area.is_stopped = true
   stop = events.Stop {

@@ -958,9 +958,7 @@ fn Diary.end_crossing(edit self) {
 fn Diary.review(edit self) {
   if @current() is some(hours) {
     is_new_crossing = not @crews.any(crew => crew.hours == hours and crew.has_notice)
-    if not @is_over() {
-      @end_crossing()
-    } else if is_new_crossing {
+    if @is_over() and is_new_crossing {
       @notices += 1
       @is_stopped = true
     }

@@ -149,21 +149,24 @@ pub fn State.review(edit self, name: Name, conditions: Conditions) -> Event? {
   spec before = (old self).zone(name)
 
   // A zone gets a notice exactly when it's over the limit and this shift hasn't had one for that
-  // crossing. Only a projection that's within the limit ends a crossing.
+  // crossing. No review ends a crossing.
   claim (result is not none)
     == (before.is_found_over(conditions)
       and conditions.shift is some(shift)
       and not before.over_in.has(shift))
   claim if result is not none and conditions.shift is some(shift) {
     @zone(name).over_in == before.over_in + [shift]
-  } else if before.is_found_within(conditions) {
-    @zone(name).over_in.is_empty()
   } else {
     @zone(name).over_in == before.over_in
   }
 
-  claim @zone(name).decided_at
-    == if @zone(name).over_in == before.over_in { before.decided_at } else { conditions.now }
+  claim @zone(name).resumed_at == before.resumed_at
+  claim @zone(name).over_at
+    == if before.is_found_over(conditions) {
+      max(before.over_at, conditions.now)
+    } else {
+      before.over_at
+    }
 
   // The notice names that zone, and has its figures.
   claim if result is some(event) {

@@ -12,8 +12,8 @@ const settling_seconds = 300
 // How long readings are kept at least. That's the longest shift, on a day when the clocks go back.
 const kept_seconds = 26 * 3_600
 
-// How far a reading may be behind a zone's last decision before the clock is taken to have been
-// ahead when that was made.
+// How far a reading may be behind a zone's `over_at` or `resumed_at` before the clock is taken to
+// have been ahead then.
 const max_reading_lag = 60
 
 // What a zone is judged by at one moment. `shift` is none between shifts. `monitors` are those that
@@ -28,13 +28,14 @@ pub type Zone {
   pub readonly tracks: Map<Name, Track> = Map(),
   pub readonly is_stopped: Bool = false,
 
-  // The shifts that have had a notice since the zone was last within the limit, or was resumed. One
-  // that has ended stays here, since longer hours can bring it back.
+  // The shifts that have had a notice since the zone was last resumed. One that has ended stays
+  // here, since longer hours can bring it back.
   pub readonly over_in: List<Shift> = [],
 
-  // When it last crossed the limit, either way. If the clock goes back while it's stopped, the
-  // seconds before this aren't judged a second time.
-  pub readonly decided_at: Second = 0,
+  // The latest second in which it was found over the limit. If the clock goes back, it can't be
+  // resumed before this. The start of a crossing wouldn't do, as late readings can put a dip after
+  // it.
+  pub readonly over_at: Second = 0,
 
   // When it was last resumed. If the clock goes back, the dust before this doesn't stop it again.
   pub readonly resumed_at: Second = 0,
@@ -49,6 +50,7 @@ pub type Zone {
 pub Zone is Bytes {
   is_saved = true
   version = 2
+  over_at as "decided_at"
   fn upgrade(take old: ZoneV1) -> Zone {
     ZoneV1 { tracks, is_stopped, over_in, open_shifts, finished_shifts } = take old
     Zone {
@@ -73,11 +75,21 @@ pub ZoneV1 is Bytes
 
 pub fn Zone.new() -> Zone { Zone {} }
 
-// Fills in, from the site's history, what version 1 of the state didn't keep.
+// Fills in, from the site's history, what version 1 of the state didn't keep. There `over_at` was
+// also set by a resumption, and a dip below the limit emptied `over_in`.
 pub fn Zone.recall(edit self, name: Name, history: [Event]) {
   claim @resumed_at <= events.last_resumption(history, name)
 
-  @resumed_at = min(@decided_at, events.last_resumption(history, name))
+  @resumed_at = min(@over_at, events.last_resumption(history, name))
+  if not @is_stopped { return }
+  known = @open_shifts + @finished_shifts.keys()
+  for _, event in reverse history {
+    if event.zone != name { continue }
+    if event.decision is :resumption(_) { break }
+    for shift in known {
+      if shift.has(event.time) { @over_in.push_unique(shift) }
+    }
+  }
 }
 
 // ## Readings
@@ -110,12 +122,12 @@ pub spec fn Zone.has_added(self, reading: Reading, before: Zone) -> Bool {
   earlier = before.tracks.get(reading.monitor) else Track.new()
   @tracks.get(reading.monitor) is some(own)
     and own.samples == earlier.samples + [Sample { time: reading.time, level: reading.level }]
-    and @decided_at == min(before.decided_at, reading.time + 60)
+    and @over_at == min(before.over_at, reading.time + 60)
     and @resumed_at == min(before.resumed_at, reading.time + 60)
     and identical(self, Zone {
       ..before,
       tracks: @tracks,
-      decided_at: @decided_at,
+      over_at: @over_at,
       resumed_at: @resumed_at,
     })
     and every other: Name {
@@ -137,7 +149,7 @@ pub fn Zone.record(edit self, reading: Reading) {
     }
   }
 
-  @decided_at = min(@decided_at, reading.time + max_reading_lag)
+  @over_at = min(@over_at, reading.time + max_reading_lag)
   @resumed_at = min(@resumed_at, reading.time + max_reading_lag)
   edit track = @tracks.get_or_insert(reading.monitor, Track.new())
   track.add(Sample { time: reading.time, level: reading.level })
@@ -223,27 +235,16 @@ pub fn Zone.is_over(self, conditions: Conditions) -> Bool {
   @outlook(conditions) is some(outlook) and outlook.is_over(conditions.rules.limit)
 }
 
-// Whether the clock has gone back to before the zone's last resumption, or if it's stopped, to
-// before its last crossing.
-fn Zone.is_rewound(self, conditions: Conditions) -> Bool {
-  conditions.now < @resumed_at or (@is_stopped and conditions.now < @decided_at)
-}
+// Whether the clock has gone back to before the zone's last resumption.
+fn Zone.is_rewound(self, conditions: Conditions) -> Bool { conditions.now < @resumed_at }
 
-// A review finds a zone neither over the limit nor within it if it has no projection, or if the
-// clock has gone back.
 pub spec fn Zone.is_found_over(self, conditions: Conditions) -> Bool {
-  not @is_rewound(conditions) and @is_over(conditions)
+  conditions.now >= @resumed_at and @is_over(conditions)
 }
 
-pub spec fn Zone.is_found_within(self, conditions: Conditions) -> Bool {
-  not @is_rewound(conditions)
-    and @outlook(conditions)?.projection() is some(projection)
-    and projection <= conditions.rules.limit
-}
-
-// A clock that has gone back can't show that a crossing is over.
+// A clock that has gone back can't show that the zone is within the limit.
 pub spec fn Zone.may_be_over(self, conditions: Conditions) -> Bool {
-  @is_over(conditions) or (not @over_in.is_empty() and conditions.now < @decided_at)
+  @is_over(conditions) or conditions.now < @over_at
 }
 
 // Whether each of its monitors holds a reading in this zone for the current second.
@@ -272,7 +273,7 @@ spec fn Zone.differs_only_in_decisions(self, before: Zone) -> Bool {
     ..before,
     is_stopped: @is_stopped,
     over_in: @over_in,
-    decided_at: @decided_at,
+    over_at: @over_at,
     resumed_at: @resumed_at,
   })
 }
@@ -281,24 +282,20 @@ spec fn Zone.differs_only_in_decisions(self, before: Zone) -> Bool {
 pub fn Zone.needs_review(self, conditions: Conditions) -> Bool {
   if @is_rewound(conditions) { return false }
   shift = conditions.shift else return false
-  outlook = @outlook(conditions) else return false
-  if outlook.is_over(conditions.rules.limit) { return not @over_in.has(shift) }
-  outlook.projection() is not none and not @over_in.is_empty()
+  @is_over(conditions) and (conditions.now > @over_at or not @over_in.has(shift))
 }
 
-// Stops the zone and returns a notice if its projection has crossed the limit since the last
-// review.
+// Stops the zone and returns a notice if it's over the limit for the first time in this shift since
+// it was last resumed.
 pub fn Zone.review(edit self, conditions: Conditions) -> Stop? {
   spec is_over = (old self).is_found_over(conditions)
 
   // There's a notice exactly when the projection is over the limit, and this shift hasn't had one
-  // for that crossing. Only a projection that's within the limit ends a crossing.
+  // for that crossing. No review ends a crossing.
   claim (result is not none)
     == (is_over and conditions.shift is some(shift) and not (old @over_in).has(shift))
   claim if result is not none and conditions.shift is some(shift) {
     @over_in == old @over_in + [shift]
-  } else if (old self).is_found_within(conditions) {
-    @over_in.is_empty()
   } else {
     @over_in == old @over_in
   }
@@ -308,7 +305,7 @@ pub fn Zone.review(edit self, conditions: Conditions) -> Stop? {
   // Only a notice stops a zone, and a review never resumes one.
   claim @is_stopped == (old @is_stopped or result is not none)
   claim if is_over { @is_stopped }
-  claim @decided_at == if @over_in == old @over_in { old @decided_at } else { conditions.now }
+  claim @over_at == if is_over { max(old @over_at, conditions.now) } else { old @over_at }
   claim @differs_only_in_decisions(old self) and @resumed_at == old @resumed_at
   claim if not (old self).needs_review(conditions) { result is none and identical(self, old self) }
 
@@ -317,16 +314,11 @@ pub fn Zone.review(edit self, conditions: Conditions) -> Stop? {
   outlook = try @outlook(conditions)
   projection = try outlook.projection()
   limit = conditions.rules.limit
-  if not outlook.is_over(limit) {
-    if not @over_in.is_empty() { @decided_at = conditions.now }
-    @over_in.clear()
-    return none
-  }
-
+  if not outlook.is_over(limit) { return none }
+  @over_at = max(@over_at, conditions.now)
   if @over_in.has(shift) { return none }
   @is_stopped = true
   @over_in.push(shift)
-  @decided_at = conditions.now
   Stop { projection, limit, recent: try outlook.recent }
 }
 
@@ -338,16 +330,13 @@ pub fn Zone.resume(edit self, conditions: Conditions) fails ResumeRefusal {
   // crossing gets a notice.
   claim succeeds == (old @is_stopped and (old self).is_safe_to_resume(conditions))
   claim if succeeds { not @is_stopped and @over_in.is_empty() } else { identical(self, old self) }
-  claim if succeeds {
-    @resumed_at == conditions.now and @decided_at == old @decided_at
-  }
+  claim if succeeds { @resumed_at == conditions.now and @over_at == old @over_at }
 
   claim @differs_only_in_decisions(old self)
   claim @outlook(conditions) == (old self).outlook(conditions)
 
   if not @is_stopped { fail :not_stopped }
-  if @is_over(conditions) { fail :over_limit }
-  if conditions.now < @decided_at and not @over_in.is_empty() { fail :over_limit }
+  if conditions.now < @over_at or @is_over(conditions) { fail :over_limit }
   for monitor in conditions.monitors {
     track = @tracks.get(monitor) else fail :no_reading
     if not track.holds_reading(conditions.now, conditions.rules.hold_seconds) { fail :no_reading }
@@ -448,7 +437,7 @@ pub fn Zone.are_shifts_due(self, conditions: Conditions) -> Bool {
 // Opens the current shift, and sums up those that are over.
 pub fn Zone.update_shifts(edit self, conditions: Conditions) {
   claim @is_stopped == old @is_stopped and @over_in == old @over_in
-  claim @decided_at == old @decided_at and @resumed_at == old @resumed_at
+  claim @over_at == old @over_at and @resumed_at == old @resumed_at
   claim @has_summed_up(old self, conditions)
   claim @keeps_summaries(old self)
   claim @keeps_readings(old self)

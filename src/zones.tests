@@ -38,12 +38,12 @@ fn Zone.hear(edit self, time: Second, level: Level) -> Bool {
   @review(at(time)) is not none
 }
 
-test "each crossing gets one notice, and the zone stays stopped between them" {
+test "a crossing gets one notice, and a dip ends neither it nor the stop" {
   var zone = Zone.new()
   expect not zone.hear(0, 5) and not zone.is_stopped
   expect zone.hear(1, 6) and not zone.hear(2, 9)
   expect not zone.hear(3, 1) and zone.is_stopped
-  expect zone.hear(4, 6)
+  expect not zone.hear(4, 6) and zone.is_stopped
 }
 
 test "each shift's projection crosses for itself, and there's none between shifts" {
