@@ -3,6 +3,7 @@
 import codec
 import ./exposure { Outlook, Rules }
 import ./readings { Concentration }
+import ./reports
 import ./shifts { Shift }
 
 // A "day" begins with two short shifts, and is long enough for them to be summed up.
@@ -330,6 +331,12 @@ test "a zone that an earlier build left in a dip has had its notice for that shi
 
   state.record("a", Reading { monitor: "a", time: 57_600, level: 0.08 })
   expect state.review("a", saved_conditions(57_600)) is not none
+}
+
+test "a reason that an earlier build saved stays in the history, though it has no letter" {
+  past = load(state_version_1).history("b") else panic("no history")
+  expect reports.history_lines("b", past)[1]
+    == `RESUME 5 zone=b time=1970-01-01T00:00:20Z recent=0.01 by="ann" reason="..."`
 }
 
 test "a notice and its acknowledgment aren't refused when memory is short" (

@@ -1245,3 +1245,22 @@ test "a zone that's left stopped gets one notice in a later shift" {
     expect history.contains("STOP 2 zone=north time=2027-03-02T13:00:00Z")
   })
 }
+
+// ## Reasons
+
+test "a reason with no letter or digit that can be seen is refused" {
+  with_server(() => {
+    stop_and_remediate()
+    reason = each("\u{200b}", "...", "\u{3164}")  // The last is a letter, but a blank one.
+    expect ask("RESUME north {reason}") == "ERR bad_reason\n"
+    expect events_in(ask("HISTORY north")) == ["STOP 1"]
+  })
+}
+
+test "a letter or a digit in any script makes a reason" {
+  with_server(() => {
+    stop_and_remediate()
+    reason = each("ok", "3", "散水", "٣", "...ok\u{200b}")
+    expect ask("RESUME north {reason}") == "OK\n"
+  })
+}
