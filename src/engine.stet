@@ -2,7 +2,7 @@
 // each command carries all that it depends on.
 import bytes { Bytes }
 import server/state_machine
-import ./events { Decision, Event, Reason }
+import ./events { Decision, Event, LegibleReason, Reason }
 import ./readings { Name, Reading, Second }
 import ./shifts { Moves, Shift }
 import ./state { Batch, History, Refusal, State }
@@ -288,7 +288,7 @@ pub fn unacknowledged(after: Size) -> List<Event> {
   found
 }
 
-pub fn resume(zone: Name, conditions: Conditions, supervisor: Str, reason: Reason) {
+pub fn resume(zone: Name, conditions: Conditions, supervisor: Str, reason: LegibleReason) {
   _ = state_machine.execute(
     Engine,
     :resume(zone, conditions, supervisor, reason),

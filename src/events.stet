@@ -14,6 +14,14 @@ fn is_reason(text: Str) -> Bool {
     and not text.chars.any(c => c.is_unsafe_to_print())
 }
 
+// What a supervisor has to give today. A reason that's already saved needn't be one.
+pub type LegibleReason = Reason where it.chars.any(c => is_legible(c))
+
+// A few letters, such as U+3164, are fillers that show nothing.
+fn is_legible(c: Char) -> Bool {
+  (unicode.is_letter(c) or unicode.is_digit(c)) and not unicode.is_default_ignorable(c)
+}
+
 // `recent` is the zone's level at the time, if it had one.
 pub data Resumption { supervisor: Text, reason: Reason, recent: Level? }
 
