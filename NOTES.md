@@ -79,5 +79,6 @@ The figures are for a limit of 0.05 and an eight-hour shift.
 - A shift that's given the very hours of a `SHIFT` line leaves that line as it is, and adds none.
 - A reading can count in a shift for at least 26 hours, by both the clock and the zone's latest
   reading. After that it may be only in the CSV files.
-- A reason is one line of up to 500 bytes, which isn't blank and has no control characters.
+- A reason is one line of up to 500 bytes, with no control characters. A new one needs a letter or a
+  decimal digit, in any script. A letter that shows nothing, such as U+3164, doesn't count.
 - A supervisor's connection is closed after ten idle minutes.

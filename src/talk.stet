@@ -6,7 +6,7 @@ import server/auth_throttle
 import server/config
 import server/listener
 import ./engine
-import ./events { Reason }
+import ./events { LegibleReason }
 import ./readings { Name }
 import ./reports
 import ./site { Site }
@@ -93,7 +93,7 @@ fn respond(request: Request, site: Site, supervisor: Str) -> Text {
     :history(zone) => listing(history_lines(site, zone))
     :resume(zone, words) => {
       name = known_zone(site, zone)
-      reason = Reason.of(words) else fail Rejection.bad_reason
+      reason = LegibleReason.of(words) else fail Rejection.bad_reason
       conditions = Conditions { ..site.conditions(readings.now()), monitors: site.zones[name] }
       engine.resume(name, conditions, supervisor, reason)
       "OK\n"
