@@ -331,7 +331,6 @@ pub fn Zone.resume(edit self, conditions: Conditions) fails ResumeRefusal {
   claim succeeds == (old @is_stopped and (old self).is_safe_to_resume(conditions))
   claim if succeeds { not @is_stopped and @over_in.is_empty() } else { identical(self, old self) }
   claim if succeeds { @resumed_at == conditions.now and @over_at == old @over_at }
-
   claim @differs_only_in_decisions(old self)
   claim @outlook(conditions) == (old self).outlook(conditions)
 

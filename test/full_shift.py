@@ -122,6 +122,18 @@ try:
     assert ask("HISTORY z0") == f"OK 1\n{notice}"
     assert all(ask(f"HISTORY {zone}").startswith("OK 1\nSTOP ") for zone in ZONES)
 
+    # Without the overtime they can be resumed, but not one whose new monitor hasn't reported.
+    server.terminate()
+    assert server.wait(30) == 0
+    ZONES["z1"].append("z1-new")
+    write_site(hours=8)
+    server = start_server()
+    began = time.monotonic()
+    assert ask("RESUME z1 swept") == "ERR no_reading\n"
+    assert ask("RESUME z2 " + "." * 500) == "ERR bad_reason\n"
+    assert ask("RESUME z2 " + "." * 499 + "x") == "OK\n"
+    print(f"three requests to resume in {time.monotonic() - began:.2f} s")
+
     server.terminate()
     assert server.wait(30) == 0
 finally:
