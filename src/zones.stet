@@ -278,10 +278,13 @@ spec fn Zone.differs_only_in_decisions(self, before: Zone) -> Bool {
   })
 }
 
-// Whether `review` has anything to do.
+// Whether `review` may have anything to do.
 pub fn Zone.needs_review(self, conditions: Conditions) -> Bool {
   if @is_rewound(conditions) { return false }
   shift = conditions.shift else return false
+
+  // A zone that was over a second ago most likely still is, so its outlook is worked out only once.
+  if @over_at == conditions.now - 1 { return true }
   @is_over(conditions) and (conditions.now > @over_at or not @over_in.has(shift))
 }
 
