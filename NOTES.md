@@ -1,25 +1,11 @@
 # Notes
 
 ## Open questions about the spec
-The figures are for a limit of 0.05 and an eight-hour shift.
-2. Should the office be told when the server can't see a zone? It isn't, whether the monitors are
-   silent or the disk is full. If just one of a zone's monitors is silent, the others stand for the
-   zone and nothing counts as missing. Telling it needs a new kind of message.
-3. Should a monitor whose clock is slow be reported? Its readings count at their own times, so a
-   clean monitor beside it sets the recent level. At 0.2 and an hour slow, the notice comes 41
-   minutes after the crew's dose is spent.
-4. Should there be a way to reset a monitor's latest time? If its clock and the server's were both
-   ahead, its true readings are late until that time comes, as the spec says, and that isn't logged.
-   Today the cure is to give it a new id.
-6. Should a shift's first seconds be enough to stop a zone? Five seconds at 0.06 across a change of
-   shift are, in air that's otherwise 0.01. The recent level could reach back before the shift.
-7. Does the office ignore an event whose number it has seen? If the saved state is lost or restored
-   from a backup, numbers are used again, so it would have to compare the whole line.
-8. Should readings be signed? Anyone who can reach the UDP port can speak for a monitor, and by
-   stamping readings a minute ahead can shut its true ones out.
-9. Should every hour that was worked be in exactly one `SHIFT` line? Overtime that's entered after a
-   shift is summed up gives two, and a shift that the server missed, or a past piece of one that's
-   split, has none. Summing up again would change lines that are already in the history.
+1. Should a reading that's over a minute old be able to end the wait to resume after the clock has
+   gone back? It can, since that's how the server learns that its earlier clock was ahead. But a slow
+   or late monitor looks the same. If the clock then stands in a dip, and every monitor holds a
+   reading for that second, the zone can be resumed although it has gone over the limit since.
+   Without this, a clock that was a year ahead could keep a zone stopped for a year.
 
 ## Rules that must always hold
 1. A reading that repeats its monitor's time, or arrives after a later one, changes nothing.
@@ -40,11 +26,12 @@ The figures are for a limit of 0.05 and an eight-hour shift.
 - A zone can't be resumed while its projection is over the limit. So a monitor that's stuck high, or
   a dose that's already spent, can keep a zone stopped until the shift ends.
 - Missing time is taken to be like the rest of the shift. A zone whose monitors are all silent isn't
-  stopped for that, and the office isn't told. `STATUS` and `MONITORS` show it.
+  stopped for that. `STATUS` and `MONITORS` show it.
+- A monitor whose clock is slow by the hold time or more never has a reading for the current second,
+  so it keeps its zone from being resumed, as a dead one does.
 - While the disk is full, no reading or notice can be saved, so none is acted on. That's logged each
-  minute, and the office isn't told.
+  minute.
 - Of a zone's monitors, the highest counts, and not their mean.
-- A monitor is known only by its id, so anyone who can reach the UDP port can speak for one.
 - A reading is dropped if it's malformed (which includes a negative level), from a monitor that
   isn't in the site file, over 60 seconds ahead of the server's clock, or over a day behind it. Each
   of those is logged at most once a minute. Repeated and late readings aren't logged.
@@ -52,15 +39,13 @@ The figures are for a limit of 0.05 and an eight-hour shift.
   into it.
 - A projection that equals the limit hasn't crossed it. Projections are rounded up to six places,
   and averages and recent levels down.
-- A projection needs only one measured second, so a shift's first reading can stop a zone.
 - Shifts are worked every day. One whose end isn't after its start ends on the next day. Between
   shifts, readings are kept, but there's no projection and no notice.
 - A start or an end that the clocks repeat is taken the first time. One that they skip moves forward
   with them, so 01:30 becomes 02:30.
 - Each shift starts its figures afresh, and can have its own crossing. A stopped zone stays stopped
   until it's resumed, which between shifts needs only a reading from each of its monitors.
-- A shift is summed up five minutes after its end, and readings that arrive later are only filed. A
-  shift that the server missed entirely has no summary.
+- A shift is summed up five minutes after its end, and readings that arrive later are only filed.
 - If the clock goes back to before a zone's last resumption, the zone isn't judged until the clock
   catches up. If it goes back to before a second in which the zone was found over the limit,
   `RESUME` gets `over_limit` until it catches up. In case it's the earlier clock that was wrong, a

@@ -1,6 +1,6 @@
 # Demolition dust exposure
 
-A server that gathers a site's dust readings over UDP, and keeps each zone's time-weighted average over the shift. Every second it projects that to an eight-hour average at the end of the shift. When the projection crosses the limit, it stops the zone and sends a notice to the site office. A supervisor resumes the zone, with a reason. The history survives restarts.
+A server that gathers a site's dust readings over UDP, and keeps each zone's time-weighted average over the shift. Every second it projects that to an eight-hour average at the end of the shift. When the projection crosses the limit, it stops the zone and sends a notice to the site office. The crossing lasts until a supervisor resumes the zone, with a reason, so a zone that's left stopped gets at most one notice in each shift. The history survives restarts.
 
 ## Running it
 `stet build` writes tmp/main. `SUPERVISORS` is a list of `name:token` pairs, separated by commas.
@@ -32,8 +32,8 @@ It's read at each start. [site.example.json](site.example.json) has every field.
 For overtime, or any other change to `shifts`, edit the file and restart.
 
 - A shift that isn't summed up yet becomes the new file's shift that shares the most seconds with it, the earlier on a tie. If none shares any, it's summed up by its old hours.
-- It's still the same shift. It has one `SHIFT` line in `HISTORY`, and a zone that stays over the limit gets no further notice. The following shift has its own crossing.
-- A zone that the change takes over the limit gets one notice. One that it brings under stays stopped until it's resumed.
+- It's still the same shift. It has one `SHIFT` line in `HISTORY`, and a zone that has had its notice gets no other until it's resumed. The following shift has its own crossing.
+- A zone that the change takes over the limit gets one notice, unless that shift has had it. One that it brings under stays stopped until it's resumed.
 - A shift is summed up five minutes after its end, and a `SHIFT` line that's in the history stays. **So lengthening a shift after that can add a second line,** which covers the whole of the longer shift.
 
 ## The figures
@@ -52,7 +52,7 @@ For overtime, or any other change to `shifts`, edit the file and restart.
     STOP 1 zone=north time=2027-03-01T09:00:01Z projection=0.2 limit=0.05 recent=0.2
     RESUME 2 zone=north time=2027-03-01T09:06:40Z recent=0.01 by="ann" reason="hosed down"
 
-The office replies with a line such as `ACK 2`, which acknowledges every event through that number. If it hasn't in 10 seconds, or the connection fails, the server reconnects and sends the rest again. So an event may arrive twice, with the same number, and each repeat needs its `ACK` too.
+The office replies with a line such as `ACK 2`, which acknowledges every event through that number. If it hasn't in 10 seconds, or the connection fails, the server reconnects and sends the rest again. So an event may arrive twice, and each repeat needs its `ACK` too. **An event is a repeat only if its whole line is the same,** since numbers are used again if the saved state is lost or restored from a backup.
 
 **A supervisor** connects, and sends a request on each line. A listing is `OK n` and then n lines.
 
@@ -64,13 +64,21 @@ The office replies with a line such as `ACK 2`, which acknowledges every event t
 | `HISTORY zone` | A listing of the zone's events and finished shifts, or `ERR unknown_zone` |
 | `RESUME zone reason…` | `OK`, or `ERR` and `unknown_zone`, `bad_reason`, `not_stopped`, `over_limit` or `no_reading`, whichever applies first |
 
-A zone can be resumed only while every monitor that the site file gives it holds a reading, in that zone, for the current second. That's so between shifts too. **A dead monitor has to be replaced or taken out of the site file** before its zone can be resumed. `MONITORS` shows which one it is.
+A reason needs a letter or a digit, in any script. A zone can be resumed only while every monitor that the site file gives it holds a reading, in that zone, for the current second. That's so between shifts too. **A dead monitor has to be replaced or taken out of the site file** before its zone can be resumed. `MONITORS` shows which one it is.
 
 `ERR denied` and `ERR bad_request` close the connection. After `ERR unavailable`, a `RESUME` may or may not have happened, so check `STATUS`.
 
 Events are also logged to standard error, once they're saved. A restart just then can delay an event's line until the next start, or repeat it with the same number.
 
 Every accepted reading is written to `readings/*.csv` in the data folder within a minute, or else at the next start, 10,000 to a file. If the saved state is lost or restored from a backup, a file that would be overwritten is first renamed, as in `000007-earlier-1.csv`. A reading can then be in two files.
+
+## Limits
+- The office isn't told when the server can't see a zone, whether its monitors are silent or the disk is full, and if only some are silent the others stand for the zone's figures.
+- A monitor whose clock is slow isn't reported, and since its readings count at their own times, a clean monitor beside it can delay the notice until after the dose is spent.
+- If a monitor's clock and the server's were both ahead, its true readings are dropped unlogged until that time comes, unless it's given a new id.
+- A shift's first seconds are enough to stop a zone, since the recent level doesn't reach back before the shift.
+- Readings aren't signed, so anyone who can reach the UDP port can speak for a monitor, or shut its true readings out by stamping theirs a minute ahead.
+- An hour that was worked isn't always in exactly one `SHIFT` line: overtime that's entered after the summing up gives two, and a shift that the server missed, or a past piece of one that's split, has none.
 
 ## What's proved
 The saved state changes only by commands: a reading, a review of a zone, a resumption, an acknowledgment, a mark that events are logged, a closed file or a change of the hours. The proofs are about one command at a time, given its time, its shift and the site's rules.
@@ -85,9 +93,10 @@ The saved state changes only by commands: a reading, a review of a zone, a resum
 - A dose that's already past the limit always counts as over it. So does air that was over the limit whenever it was measured, in a shift of eight hours or more. Air that was always within the limit never does, in a shift of up to eight hours.
 
 **Stopping and resuming**
-- A review of a zone gives a notice exactly when its projection is over the limit, and that shift has had no notice since the zone was last found within the limit or was resumed. The notice has that zone's name, the time, its projection, its recent level and the limit. A zone that's over the limit ends up stopped, and no other zone changes.
-- A zone can be resumed exactly when it's stopped and isn't over the limit. That adds the supervisor and the reason to the history, keeps its readings, and changes no other zone. No other command resumes a zone, and only a notice stops one.
-- Those two rules have one exception. While the clock is back before the zone last crossed the limit, either way, or was resumed, a review gives no notice and ends no crossing, and a zone with a standing notice can't be resumed. A new reading in the zone ends that wait, a minute after the reading's time at the latest.
+- A review of a zone gives a notice exactly when its projection is over the limit, and that shift has had no notice since the zone was last resumed. The notice has that zone's name, the time, its projection, its recent level and the limit. A zone that's over the limit ends up stopped, and no other zone changes.
+- That holds whatever the clock has done, except while it's back before the zone's last resumption, when a review gives no notice and stops nothing. A new reading in the zone ends that wait, a minute after the reading's time at the latest.
+- Between one resumption and the next, a zone gets at most one notice for each shift. No other command makes it forget that a shift has had one.
+- A zone can be resumed exactly when it's stopped, isn't over the limit, each monitor that the site file gives it holds a reading there for that second, and the clock isn't back before a second in which a review found it over the limit. A new reading ends that last wait in the same way. A resumption adds the supervisor and the reason to the history, keeps its readings, and changes no other zone. No other command resumes a zone, and only a notice stops one.
 - No request on a connection is acted on until its token has been found valid, and a resumption that it asks for has the name of the token's owner.
 
 **The history**
@@ -104,10 +113,10 @@ The saved state changes only by commands: a reading, a review of a zone, a resum
 - In every zone its notice goes with it. It's then waiting to be summed up under the new hours only, unless those have their `SHIFT` line already. Moving it resumes no zone, and changes no reading, event or `SHIFT` line.
 
 ## What's only tested
-- **What feeds the commands:** parsing, that the site file's settings and zones are the ones used, turning local hours into shifts, finding the current shift, and that each zone is reviewed every second, even after it leaves the site file. The calls that carry each command and query to the saved state are only tested too. Checking a token is left to Stet's library.
+- **What feeds the commands:** parsing, which reasons are refused, that the site file's settings and zones are the ones used, turning local hours into shifts, finding the current shift, and that each zone is reviewed every second, even after it leaves the site file. The calls that carry each command and query to the saved state are only tested too. Checking a token is left to Stet's library.
 - **What comes out:** the wording and order of replies and of the log, delivery to the office, and the CSV files.
-- **Recovery** from crashes, power cuts, a full disk, a restored backup and a clock that jumps.
+- **Recovery** from crashes, power cuts, a full disk, a restored backup and a clock that jumps, and finding which shifts have had a notice in an earlier build's data.
 
-The rules are also compared with a slow model that has two zones, monitors that move, and a limit, hold and recent window that change. That model also checks random steps back of the clock. Random changes of the hours run through the server against a second model. test/full_shift.py runs the built server through seven hours of readings. With 300 monitors that each report every five seconds, the reviews took about 4% of a core.
+The rules are also compared with a slow model that has two zones, monitors that move, and a limit, hold and recent window that change. That model also checks random steps back of the clock. Random changes of the hours run through the server against a second model. test/full_shift.py runs the built server through seven hours of readings. With 300 monitors that each report every five seconds, the reviews took about 4% of a core, and the server about 6% with every zone over the limit.
 
-Saved data is checked as it's loaded: each monitor's times must rise, the events must be numbered in order, and a zone with a standing notice must be stopped.
+Saved data is checked as it's loaded: each monitor's times must rise, the events must be numbered in order, a zone with a standing notice must be stopped, and no zone may be spared a review beyond its last resumption.
