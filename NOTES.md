@@ -1,11 +1,7 @@
 # Notes
 
 ## Open questions about the spec
-1. Should a reading that's over a minute old be able to end the wait to resume after the clock has
-   gone back? It can, since that's how the server learns that its earlier clock was ahead. But a slow
-   or late monitor looks the same. If the clock then stands in a dip, and every monitor holds a
-   reading for that second, the zone can be resumed although it has gone over the limit since.
-   Without this, a clock that was a year ahead could keep a zone stopped for a year.
+None.
 
 ## Rules that must always hold
 1. A reading that repeats its monitor's time, or arrives after a later one, changes nothing.
@@ -17,21 +13,32 @@
    restarts, the site file changes or the clock goes back.
 5. A zone whose projection is over the limit is stopped, with a notice, even if it was resumed
    earlier. Only the seconds before its last resumption are spared. Nobody is sent back in while
-   it's over the limit, or while any of its monitors has no reading.
-6. Only a supervisor resumes a zone, and their name and reason are kept.
+   it's over the limit, or has no monitor in service, or has one in service that isn't live.
+6. Only a supervisor resumes a zone, or withdraws or restores a monitor, and their name and reason
+   are kept.
 7. A restart loses no history, and every notice reaches the office in the end.
 8. Changing a shift's hours before it's summed up never records it twice, and never loses its record.
+9. Taking a monitor out of service or putting it back changes no earlier second's level, and resumes
+   no zone.
+10. Each outage gets exactly one `SILENT`, and a live monitor never gets one.
 
 ## Other rules
-- A zone can't be resumed while its projection is over the limit. So a monitor that's stuck high, or
-  a dose that's already spent, can keep a zone stopped until the shift ends.
+- A zone can't be resumed while its projection is over the limit. So a dose that's already spent can
+  keep a zone stopped until the shift ends, even if it came from a monitor that's since withdrawn.
 - Missing time is taken to be like the rest of the shift. A zone whose monitors are all silent isn't
-  stopped for that. `STATUS` and `MONITORS` show it.
+  stopped for that.
 - A monitor whose clock is slow by the hold time or more never has a reading for the current second,
-  so it keeps its zone from being resumed, as a dead one does.
+  so it keeps its zone from being resumed until it's withdrawn, as a dead one does.
 - While the disk is full, no reading or notice can be saved, so none is acted on. That's logged each
   minute.
-- Of a zone's monitors, the highest counts, and not their mean.
+- Of a zone's monitors, the highest counts, and not their mean. A withdrawn one is left out of each
+  second after its withdrawal's and before its restoration's, however late its readings arrive.
+- An outage begins once a monitor in service has held no reading for `silent_seconds`, all in the
+  current shift, and none before the server's start or its last `RESTORE`. It ends when the monitor
+  is live, with a `HEARD`, or is withdrawn, without one.
+- A monitor can be withdrawn only while another of its zone's is in service and live.
+- Withdrawals and outages belong to the zone, and last through shifts, restarts and changes to the
+  site file.
 - A reading is dropped if it's malformed (which includes a negative level), from a monitor that
   isn't in the site file, over 60 seconds ahead of the server's clock, or over a day behind it. Each
   of those is logged at most once a minute. Repeated and late readings aren't logged.
@@ -44,7 +51,8 @@
 - A start or an end that the clocks repeat is taken the first time. One that they skip moves forward
   with them, so 01:30 becomes 02:30.
 - Each shift starts its figures afresh, and can have its own crossing. A stopped zone stays stopped
-  until it's resumed, which between shifts needs only a reading from each of its monitors.
+  until it's resumed, which between shifts needs only that the monitors in service are live, and
+  that there is one.
 - A shift is summed up five minutes after its end, and readings that arrive later are only filed.
 - If the clock goes back to before a zone's last resumption, the zone isn't judged until the clock
   catches up. If it goes back to before a second in which the zone was found over the limit,
