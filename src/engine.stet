@@ -6,8 +6,7 @@ import ./events { Decision, Event, LegibleReason, Reason }
 import ./readings { Name, Reading, Second }
 import ./shifts { Moves, Shift }
 import ./state { Batch, History, Refusal, State }
-import ./tracks { Sample }
-import ./zones { Conditions, Status, Zone }
+import ./zones { Conditions, MonitorStatus, Status, Zone }
 
 pub shared port Engine = state_machine.Machine<State, Command, Query, Answer, Refusal, View>
 
@@ -215,7 +214,7 @@ fn is_kept_out(state: State, command: Command) -> Bool {
 }
 
 pub type Query =
-  | latest(zone: Name, monitor: Name)
+  | monitor(zone: Name, monitor: Name, conditions: Conditions)
   | status(zone: Name, conditions: Conditions)
   | history(zone: Name)
   | unacknowledged(after: Size)
@@ -225,7 +224,7 @@ pub type Query =
   | zones
 
 pub type View =
-  | latest(Sample?)
+  | monitor(MonitorStatus)
   | status(Status)
   | history(History?)
   | unacknowledged(List<Event>)
@@ -254,7 +253,12 @@ pub fn look_up(state: State, query: Query) -> View {
   }
 
   match query {
-    :latest(zone, monitor) => :latest(state.zones.get(zone)?.tracks.get(monitor)?.samples.last())
+    :monitor(name, monitor, conditions) => {
+      zone =
+        state.zones.get(name) else return :monitor(Zone.new().monitor_status(monitor, conditions))
+
+      :monitor(zone.monitor_status(monitor, conditions))
+    }
     :status(name, conditions) => {
       zone = state.zones.get(name) else return :status(Zone.new().status(conditions))
       :status(zone.status(conditions))
@@ -268,9 +272,10 @@ pub fn look_up(state: State, query: Query) -> View {
   }
 }
 
-pub fn latest_sample(zone: Name, monitor: Name) -> Sample? {
-  :latest(sample) = state_machine.look_up(Engine, :latest(zone, monitor)) else wrong_view()
-  sample
+pub fn monitor_status(zone: Name, monitor: Name, conditions: Conditions) -> MonitorStatus {
+  :monitor(found) =
+    state_machine.look_up(Engine, :monitor(zone, monitor, conditions)) else wrong_view()
+  found
 }
 
 pub fn status(zone: Name, conditions: Conditions) -> Status {

@@ -69,9 +69,9 @@ test "repeated, late and malformed readings change nothing, even after a restart
     send_datagram("n1 {nine_o_clock + 1} lots")
     expect ask("MONITORS") == """
       OK 3
-      n1 zone=north time=2027-03-01T09:00:00Z level=0.02
-      n2 zone=north time=none level=none
-      s1 zone=south time=none level=none
+      n1 zone=north time=2027-03-01T09:00:00Z level=0.02 state=live
+      n2 zone=north time=none level=none state=no_reading
+      s1 zone=south time=none level=none state=no_reading
 
       """
   })
@@ -85,7 +85,7 @@ test "a reading with a wild time is dropped, and doesn't shut out its monitor's 
     send_datagram("n2 {nine_o_clock - 86_401} 9")
     send_datagram("stranger {nine_o_clock} 9")
     send_datagram("n1 {nine_o_clock} 0.02")
-    expect ask("MONITORS").contains("level=0.02\nn2 zone=north time=none")
+    expect ask("MONITORS").contains("level=0.02 state=live\nn2 zone=north time=none")
 
     warnings = since.log_lines().filter(line => line.contains("reading dropped"))
     expect warnings.size == 3
@@ -119,13 +119,25 @@ test "the status shows each zone's average and projection" {
     report("n1", 571, 0.01)
     expect ask("STATUS") == """
       OK 2
-      north work=allowed projection=0.010075 limit=0.05 recent=0.01 average=0.0275 measured=120 missing=481 remaining=28199
-      south work=allowed projection=none limit=0.05 recent=none average=none measured=0 missing=601 remaining=28199
+      north work=allowed projection=0.010075 limit=0.05 recent=0.01 average=0.0275 measured=120 missing=481 remaining=28199 live=1/2
+      south work=allowed projection=none limit=0.05 recent=none average=none measured=0 missing=601 remaining=28199 live=0/1
 
       """
 
     set_clock(8 * 3_600)
-    expect ask("STATUS") == "OK 2\nnorth work=allowed shift=none\nsouth work=allowed shift=none\n"
+    report("s1", 8 * 3_600, 0.01)
+    expect ask("STATUS")
+      == "OK 2\nnorth work=allowed shift=none live=0/2\nsouth work=allowed shift=none live=1/1\n"
+  })
+}
+
+test "a monitor is live from its reading's time until the hold ends" {
+  with_server(() => {
+    report("s1", 30, 0.01)
+    for (at, state) in [(29, "no_reading"), (30, "live"), (89, "live"), (90, "no_reading")] {
+      set_clock(at)
+      expect ask("MONITORS").ends_with(" level=0.01 state={state}\n")
+    }
   })
 }
 

@@ -4,19 +4,22 @@ import json
 import logging
 import ./events { Event, Stop }
 import ./exposure { Outlook, Tally }
-import ./readings { Concentration, Name, format_level, format_time }
+import ./readings { Concentration, Name, Second, format_level, format_time }
 import ./shifts { Shift }
 import ./state { History }
-import ./tracks { Sample }
-import ./zones { Conditions, Status }
+import ./zones { Conditions, MonitorStatus, Status }
 
 fn level_or_none(level: Concentration?) -> Text {
   if level is some(known) { format_level(known) } else { "none" }
 }
 
-pub fn monitor_line(monitor: Name, zone: Name, latest: Sample?) -> Text {
-  time: Text = if latest is some(sample) { format_time(sample.time) } else { "none" }
-  "{monitor} zone={zone} time={time} level={level_or_none(latest?.level)}"
+fn time_or_none(time: Second?) -> Text {
+  if time is some(known) { format_time(known) } else { "none" }
+}
+
+pub fn monitor_line(monitor: Name, zone: Name, status: MonitorStatus) -> Text {
+  "{monitor} zone={zone} time={time_or_none(status.latest?.time)}"
+    + " level={level_or_none(status.latest?.level)} state={status.state.name}"
 }
 
 fn tally_fields(tally: Tally) -> Text {
@@ -25,11 +28,12 @@ fn tally_fields(tally: Tally) -> Text {
 
 pub fn status_line(zone: Name, status: Status, conditions: Conditions) -> Text {
   work = if status.is_stopped { "stopped" } else { "allowed" }
-  current = status.outlook else return "{zone} work={work} shift=none"
+  live = "{status.live}/{status.in_service}"
+  current = status.outlook else return "{zone} work={work} shift=none live={live}"
   limit = format_level(conditions.rules.limit)
   "{zone} work={work} projection={level_or_none(current.projection())} limit={limit}"
     + " recent={level_or_none(current.recent)} {tally_fields(current.so_far)}"
-    + " remaining={current.remaining}"
+    + " remaining={current.remaining} live={live}"
 }
 
 pub fn event_line(event: Event) -> Text {

@@ -110,10 +110,12 @@ fn known_zone(site: Site, text: Str) -> Name {
 }
 
 fn monitor_lines(site: Site) -> List<Text> {
+  conditions = site.conditions(readings.now())
   var lines = List<Text>()
   for zone, monitors in site.zones {
     for monitor in monitors {
-      lines.push(reports.monitor_line(monitor, zone, engine.latest_sample(zone, monitor)))
+      status = engine.monitor_status(zone, monitor, conditions)
+      lines.push(reports.monitor_line(monitor, zone, status))
     }
   }
 
@@ -122,8 +124,10 @@ fn monitor_lines(site: Site) -> List<Text> {
 
 fn status_lines(site: Site) -> List<Text> {
   conditions = site.conditions(readings.now())
-  site.zones.keys()
-    .map(zone => reports.status_line(zone, engine.status(zone, conditions), conditions))
+  site.zones.map((zone, monitors) => {
+    status = engine.status(zone, Conditions { ..conditions, monitors })
+    reports.status_line(zone, status, conditions)
+  })
 }
 
 // A zone keeps its history after it's taken out of the site file.

@@ -17,7 +17,7 @@ const kept_seconds = 26 * 3_600
 const max_reading_lag = 60
 
 // What a zone is judged by at one moment. `shift` is none between shifts. `monitors` are those that
-// the site file gives the zone, which only a resumption needs.
+// the site file gives the zone, which a review doesn't need.
 pub data Conditions { now: Second, shift: Shift?, rules: Rules, monitors: List<Name> = [] }
   where if shift is some(current) { current.has(now) }
 
@@ -219,12 +219,42 @@ fn raise(edit levels: [Level?], others: [Level?]) {
   }
 }
 
+// ## Monitors
+
+// Whether the monitor holds a reading in this zone for the current second.
+pub fn Zone.is_live(self, monitor: Name, conditions: Conditions) -> Bool {
+  @tracks.get(monitor) is some(track)
+    and track.holds_reading(conditions.now, conditions.rules.hold_seconds)
+}
+
+pub type MonitorState = live | no_reading
+
+fn Zone.state_of(self, monitor: Name, conditions: Conditions) -> MonitorState {
+  if @is_live(monitor, conditions) { :live } else { :no_reading }
+}
+
+pub data MonitorStatus { latest: Sample?, state: MonitorState }
+
+pub fn Zone.monitor_status(self, monitor: Name, conditions: Conditions) -> MonitorStatus {
+  MonitorStatus {
+    latest: @tracks.get(monitor)?.samples.last(),
+    state: @state_of(monitor, conditions),
+  }
+}
+
 // ## Stopping and resuming work
 
-pub data Status { is_stopped: Bool, outlook: Outlook? }
+// `live` and `in_service` count monitors.
+pub data Status { is_stopped: Bool, outlook: Outlook?, live: Size, in_service: Size }
 
 pub fn Zone.status(self, conditions: Conditions) -> Status {
-  Status { is_stopped: @is_stopped, outlook: @outlook(conditions) }
+  states = conditions.monitors.map(monitor => @state_of(monitor, conditions))
+  Status {
+    is_stopped: @is_stopped,
+    outlook: @outlook(conditions),
+    live: states.count(state => state is :live),
+    in_service: states.size,
+  }
 }
 
 pub fn Zone.is_over(self, conditions: Conditions) -> Bool {
@@ -340,8 +370,7 @@ pub fn Zone.resume(edit self, conditions: Conditions) fails ResumeRefusal {
   if not @is_stopped { fail :not_stopped }
   if conditions.now < @over_at or @is_over(conditions) { fail :over_limit }
   for monitor in conditions.monitors {
-    track = @tracks.get(monitor) else fail :no_reading
-    if not track.holds_reading(conditions.now, conditions.rules.hold_seconds) { fail :no_reading }
+    if not @is_live(monitor, conditions) { fail :no_reading }
   }
 
   @over_in.clear()
