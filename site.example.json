@@ -2,6 +2,7 @@
   "limit": 0.05,
   "hold_seconds": 60,
   "recent_seconds": 300,
+  "silent_seconds": 120,
   "time_zone": "Europe/London",
   "shifts": [
     { "start": "06:00", "end": "14:00" },

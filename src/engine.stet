@@ -18,6 +18,7 @@ pub type Command =
   | close_batch(number: Size, size: Size)
   | move_shifts(moves: Moves)
   | mark_logged(number: Size)
+  | check_monitor(zone: Name, monitor: Name, conditions: Conditions, started_at: Second)
 
 pub Command is Bytes
 
@@ -175,6 +176,8 @@ pub fn execute(edit state: State, command: Command) -> Answer fails Refusal {
       state.mark_logged(number)
       :done
     }
+    :check_monitor(zone, monitor, conditions, started_at) =>
+      :decided(state.check_monitor(zone, monitor, conditions, started_at) else return :done)
   }
 }
 
@@ -202,6 +205,9 @@ pub fn precheck(state: State, command: Command) fails Refusal {
   match command {
     :record(_, reading) => if state.is_stale(reading) { fail :stale }
     :review(zone, conditions) => if not state.needs_review(zone, conditions) { fail :nothing_due }
+    :check_monitor(zone, monitor, conditions, started_at) => {
+      if not state.needs_check(zone, monitor, conditions, started_at) { fail :nothing_due }
+    }
     :acknowledge(number) => if not state.can_acknowledge(number) { fail :nothing_due }
     :move_shifts(moves) => if moves.by_old_shift.is_empty() { fail :nothing_due }
     :resume(_, _, _, _) | :close_batch(_, _) | :mark_logged(_) => {}

@@ -25,7 +25,12 @@ fn is_legible(c: Char) -> Bool {
 // `recent` is the zone's level at the time, if it had one.
 pub data Resumption { supervisor: Text, reason: Reason, recent: Level? }
 
-pub type Decision = stop(Stop) | resumption(Resumption)
+// `last` is the time of the monitor's latest reading in the zone, if it has one.
+pub type Decision =
+  | stop(Stop)
+  | resumption(Resumption)
+  | silence(monitor: Name, last: Second?)
+  | heard(monitor: Name)
 
 // Events are numbered from 1, across the whole site.
 pub data Event { number: Size, zone: Name, time: Second, decision: Decision }

@@ -5,10 +5,15 @@ import ./shifts { max_shift_seconds }
 
 const eight_hours = 8 * 3_600
 
+pub const default_silent_seconds = 120
+
 pub data Rules {
   limit: Level,          // on the eight-hour average
   hold_seconds: Span,    // how long a reading stands in for the next one
   recent_seconds: Span,  // how far back the recent level looks
+
+  // How long a monitor can hold no reading before the office is told.
+  silent_seconds: Span = default_silent_seconds,
 }
 
 pub Rules is Bytes

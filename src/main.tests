@@ -16,8 +16,10 @@ const token = "0123456789abcdef0123456789abcdef"
 const flags = "--site site.json --data data --monitors 127.0.0.1:8091 --listen 127.0.0.1:8090"
   + " --office 127.0.0.1:9000 SUPERVISORS=ann:{token}"
 
+// The shift is too short for an outage, so that a test only has to play the monitors that it needs.
 fn site_file(zones: Str) -> Text {
-  `{"limit":0.05,"time_zone":"UTC","shifts":[{"start":"09:00","end":"17:00"}],"zones":`
+  `{"limit":0.05,"silent_seconds":86400,"time_zone":"UTC",`
+    + `"shifts":[{"start":"09:00","end":"17:00"}],"zones":`
     + zones
     + "}"
 }
@@ -1274,5 +1276,209 @@ test "a letter or a digit in any script makes a reason" {
     stop_and_remediate()
     reason = each("ok", "3", "散水", "٣", "...ok\u{200b}")
     expect ask("RESUME north {reason}") == "OK\n"
+  })
+}
+
+// ## Outages
+
+// North, with the default settings and one shift from 06:00 to 14:00.
+fn write_zones(zones: Str, settings: Str = "") {
+  write_file(
+    "site.json",
+    `{"limit":0.05,"time_zone":"UTC","shifts":[{"start":"06:00","end":"14:00"}],`
+      + "{settings}\"zones\":{zones}}",
+  )
+}
+
+const north_alone = `{"north":["n1","n2"]}`
+
+// What n1 and n2 read, or none if they don't report. n1's clock is slow by `lag` seconds.
+type Pair { n1: Level? = 0.01, n2: Level? = 0.01, lag: Int = 0, next: Int = -3 * 3_600 }
+
+// Runs a scenario that begins at 06:00, on a server that has run since 05:00.
+fn with_pair(scenario: fn()) {
+  scenarios.run(main, autostart: false, settings: flags.words().list(), () => {
+    set_clock(clock_at("05:00"))
+    udp_connect_to("monitors", 8091)
+    write_zones(north_alone)
+    start([])
+    wait(2s)
+    set_clock(clock_at("06:00"))
+    scenario()
+  })
+}
+
+// Plays each fifth second's reports through that time, and leaves the clock in it. The clock jumps
+// from one report to the next, so only some seconds are reviewed.
+fn Pair.skip_to(edit self, time_of_day: Str, days: Int = 0) {
+  end = days * 86_400 + clock_at(time_of_day)
+  while @next <= end { @report() }
+
+  set_clock(end)
+}
+
+// The same, but every second is reviewed.
+fn Pair.run_to(edit self, time_of_day: Str, days: Int = 0) {
+  end = days * 86_400 + clock_at(time_of_day)
+  while @next <= end {
+    wait_for(@next)
+    @report()
+  }
+
+  wait_for(end)
+}
+
+fn wait_for(at: Int) {
+  left = (nine_o_clock + at) * 1_000 - checkpoint().at
+  if left > 0 { wait(Duration.from_ms(left)) }
+}
+
+fn Pair.report(edit self) {
+  if read_clock() < @next { set_clock(@next) }
+  if @n1 is some(level) { report("n1", @next - @lag, level) }
+  if @n2 is some(level) { report("n2", @next, level) }
+  @next += 5
+}
+
+fn history(zone: Str = "north") -> List<Text> {
+  ask("HISTORY {zone}").lines()[1..].map(line => "{line}")
+}
+
+fn events(zone: Str = "north") -> List<Text> {
+  history(zone).filter(line => not line.starts_with("SHIFT"))
+}
+
+// An event's line, for north on the first day.
+fn event(heading: Str, time_of_day: Str, fields: Str) -> Text {
+  "{heading} zone=north time=2027-03-01T{time_of_day}Z {fields}"
+}
+
+fn state_of(monitor: Str) -> Text {
+  line = ask("MONITORS").lines().first_where(each => each.starts_with("{monitor} ")) else ""
+  line.cut_text(" state=").1 else panic("it isn't listed")
+}
+
+test "a monitor that falls silent is reported once, and so is its return" {
+  with_pair(() => {
+    since = checkpoint()
+    var pair = Pair {}
+    pair.skip_to("09:00:00")
+    pair.n1 = none
+    pair.run_to("09:00:59")
+    expect state_of("n1") == "live"
+    pair.run_to("09:01:00")
+    expect state_of("n1") == "no_reading"
+    status = ask("STATUS")
+    expect status.contains(" work=allowed ") and status.ends_with(" live=1/2\n")
+
+    pair.run_to("09:03:00")
+    pair.skip_to("09:10:00")
+    kill()
+    start([])
+    pair.run_to("09:13:00")
+    pair.skip_to("09:29:55")
+    pair.n1 = 0.01
+    pair.run_to("09:30:05")
+
+    told = [
+      event("SILENT 1", "09:02:59", "monitor=n1 last=2027-03-01T09:00:00Z"),
+      event("HEARD 2", "09:30:00", "monitor=n1"),
+    ]
+
+    expect history() == told and ask("STATUS").contains(" work=allowed ")
+    expect since.was_logged(
+      `monitor silent number=1 zone="north" monitor="n1" last="2027-03-01T09:`
+    )
+    expect since.was_logged(`monitor heard number=2 zone="north" monitor="n1"`)
+    listen_at("office", 9000)
+    wait(2s)
+    expect send("office", "") == "{told[0]}\n{told[1]}\n"
+  })
+}
+
+test "a monitor that never reports, or whose clock is slow, has one outage through both days" {
+  with_pair(() => {
+    (level, last) = each((Level.of(0.01), "2027-03-01T05:51:55Z"), (none, "none"))
+    var pair = Pair { n1: level, lag: 600 }
+    pair.run_to("06:02:00")
+    pair.skip_to("14:00:00")
+    pair.n2 = none
+    pair.skip_to("05:59:55", days: 1)
+    pair.run_to("06:00:55", days: 1)
+    pair.n2 = 0.01
+    pair.run_to("06:03:00", days: 1)
+    pair.skip_to("12:00:00", days: 1)
+    expect events() == [event("SILENT 1", "06:01:59", "monitor=n1 last={last}")]
+  })
+}
+
+test "the time that the server was down isn't counted as silence" {
+  with_pair(() => {
+    var pair = Pair {}
+    pair.skip_to("09:00:00")
+    kill()
+    set_clock(clock_at("09:10:00"))
+    start([])
+    pair = Pair { n1: none, next: clock_at("09:10:05") }
+    pair.run_to("09:15:00")
+    expect history() == [event("SILENT 1", "09:11:59", "monitor=n1 last=2027-03-01T09:00:00Z")]
+  })
+}
+
+test "an outage can end between shifts, but can't begin there" {
+  with_pair(() => {
+    var pair = Pair { n1: none }
+    pair.run_to("06:02:00")
+    pair.skip_to("13:58:00")
+    pair.n2 = none
+    pair.run_to("14:09:55")
+    pair.n1 = 0.01
+    pair.run_to("14:10:05")
+    expect events() == [
+      event("SILENT 1", "06:01:59", "monitor=n1 last=none"),
+      event("HEARD 2", "14:10:00", "monitor=n1"),
+    ]
+  })
+}
+
+test "the site file says how long a silence has to be" {
+  with_pair(() => {
+    (seconds, time_of_day) = each((1, "06:01:00"), (300, "06:05:59"))
+    send_sigterm()
+    write_zones(north_alone, "\"silent_seconds\":{seconds},")
+    start([])
+    var pair = Pair {}
+    pair.run_to("06:00:00")
+    pair.n1 = none
+    pair.run_to("06:07:00")
+    expect history() == [event("SILENT 1", time_of_day, "monitor=n1 last=2027-03-01T06:00:00Z")]
+  })
+}
+
+test "a clock that goes back to a dead monitor's readings doesn't report its outage again" {
+  with_pair(() => {
+    var pair = Pair {}
+    pair.run_to("06:00:00")
+    pair.n1 = none
+    pair.run_to("06:04:00")
+    set_clock(clock_at("06:00:30"))
+    pair.run_to("06:08:00")
+    expect history() == [event("SILENT 1", "06:02:59", "monitor=n1 last=2027-03-01T06:00:00Z")]
+  })
+}
+
+test "a start with the clock ahead neither prolongs an outage nor hides the next" {
+  with_pair(() => {
+    send_sigterm()
+    set_clock(365 * 86_400)
+    start([])
+    wait(3m)
+    set_clock(clock_at("06:00:00"))
+    var pair = Pair {}
+    pair.run_to("06:00:00")
+    pair.n1 = none
+    pair.run_to("06:03:00")
+    expect events().map(line => "{line.cut(' ').0}")
+      == ["SILENT", "SILENT", "HEARD", "HEARD", "SILENT"]
   })
 }

@@ -43,6 +43,8 @@ pub fn event_line(event: Event) -> Text {
       + " limit={format_level(stop.limit)} recent={format_level(stop.recent)}"
     :resumption(resumption) => "RESUME {heading} recent={level_or_none(resumption.recent)}"
       + " by={json.quote(resumption.supervisor)} reason={json.quote(resumption.reason)}"
+    :silence(monitor, last) => "SILENT {heading} monitor={monitor} last={time_or_none(last)}"
+    :heard(monitor) => "HEARD {heading} monitor={monitor}"
   }
 }
 
@@ -85,6 +87,19 @@ pub fn log(event: Event) {
       ("level", "{level_or_none(resumption.recent)}"),
       ("by", "{resumption.supervisor}"),
       ("reason", "{resumption.reason}"),
+      ("decided", "{format_time(event.time)}"),
+    ])
+    :silence(monitor, last) => logging.warn("monitor silent", [
+      ("number", "{event.number}"),
+      ("zone", "{event.zone}"),
+      ("monitor", "{monitor}"),
+      ("last", "{time_or_none(last)}"),
+      ("decided", "{format_time(event.time)}"),
+    ])
+    :heard(monitor) => logging.info("monitor heard", [
+      ("number", "{event.number}"),
+      ("zone", "{event.zone}"),
+      ("monitor", "{monitor}"),
       ("decided", "{format_time(event.time)}"),
     ])
   }

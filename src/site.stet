@@ -12,6 +12,7 @@ data SiteFile is Json {
   limit: Level,
   hold_seconds: Span = 60,
   recent_seconds: Span = 300,
+  silent_seconds: Span = exposure.default_silent_seconds,
   time_zone: Text,
   shifts: List<Hours>,
   zones: Map<Name, List<Name>>,  // each zone's monitors
@@ -31,6 +32,7 @@ fn check(file: SiteFile) -> Site {
     limit: file.limit,
     hold_seconds: file.hold_seconds,
     recent_seconds: file.recent_seconds,
+    silent_seconds: file.silent_seconds,
   }
 
   Site {

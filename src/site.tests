@@ -17,6 +17,8 @@ test "a site file with a mistake is refused" {
     ("0.05", "-1"),
     (`"limit":0.05,`, ""),
     ("0.05", `0.05,"hold_seconds":0`),
+    ("0.05", `0.05,"silent_seconds":0`),
+    ("0.05", `0.05,"silent_seconds":86401`),
     ("south", "far south"),
     ("south", "north"),
     ("UTC", "Mars/Olympus"),

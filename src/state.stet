@@ -251,6 +251,28 @@ pub fn State.resume(
   add_event(edit @events, edit @unlogged, name, conditions.now, :resumption(resumption))
 }
 
+pub fn State.needs_check(
+  self,
+  name: Name,
+  monitor: Name,
+  conditions: Conditions,
+  started_at: Second,
+) -> Bool {
+  zone = @zones.get(name) else return true
+  zone.needs_check(monitor, conditions, started_at)
+}
+
+pub fn State.check_monitor(
+  edit self,
+  name: Name,
+  monitor: Name,
+  conditions: Conditions,
+  started_at: Second,
+) -> Event? {
+  news = try @zones.get_or_insert(name, Zone.new()).check_monitor(monitor, conditions, started_at)
+  add_event(edit @events, edit @unlogged, name, conditions.now, news)
+}
+
 fn add_event(
   edit history: List<Event>,
   edit unlogged: Size,

@@ -48,6 +48,14 @@ pub fn Track.holds_reading(self, second: Second, hold: Span) -> Bool {
     and second < latest.time + hold
 }
 
+// Whether it holds a reading for any second of `first..=last`.
+pub fn Track.holds_any(self, first: Second, last: Second, hold: Span) -> Bool {
+  require first <= last
+  claim result == any second in first..=last { @level_at(second, hold) is not none }
+
+  @samples.last_where(sample => sample.time <= last) is some(latest) and first < latest.time + hold
+}
+
 pub spec fn Track.agrees_from(self, second: Int, other: Track) -> Bool {
   every later: Second, hold: Span {
     if later >= second { @level_at(later, hold) == other.level_at(later, hold) }

@@ -1,25 +1,25 @@
-// Reviews every zone once a second. A projection moves with time as well as with readings, so it
-// can cross the limit while a zone's monitors are silent.
+// Reviews every zone and checks every monitor once a second. A projection moves with time as well
+// as with readings, so it can cross the limit while a zone's monitors are silent.
 import error
 import logging
 import tasks
 import server/state_machine
 import ./engine { Command, Engine, Query }
-import ./readings { Name }
+import ./readings { Name, Second }
 import ./site { Site }
 import ./throttle { Throttle }
 import ./zones { Conditions }
 
 // Runs until it's canceled.
 pub fn run(site: Site) {
-  claim before review_zones(_, _, _) { move_shifts(site: site) returned true }
+  claim before review_zones(_, _, _, _) { move_shifts(site: site) returned true }
 
-  var errors = Throttle.new()
+  var errors = Throttle.new(), started_at: Second = readings.now()
   loop {
     // The hours may have changed since the last run. A review would take a shift that hasn't been
     // moved to its new ones for another shift.
     if move_shifts(site, edit errors) and removed_zones(site, edit errors) is some(removed) {
-      while tasks.sleep(1s) is :woke { review_zones(site, removed, edit errors) }
+      while tasks.sleep(1s) is :woke { review_zones(site, removed, edit started_at, edit errors) }
       return
     }
 
@@ -27,7 +27,7 @@ pub fn run(site: Site) {
   }
 }
 
-fn review_zones(site: Site, removed: [Name], edit errors: Throttle) {
+fn review_zones(site: Site, removed: [Name], edit started_at: Second, edit errors: Throttle) {
   conditions = site.conditions(readings.now())
   var calls: List<state_machine.Call<Command, Query>> =
     site.zones.map((zone, _) => :execute(:review(zone, conditions)))
@@ -35,6 +35,14 @@ fn review_zones(site: Site, removed: [Name], edit errors: Throttle) {
   // Nobody works in a zone that has left the site file, but its last shift still needs summing up.
   for zone in removed {
     calls.push(:execute(:review(zone, Conditions { ..conditions, shift: none })))
+  }
+
+  // A start with the clock ahead mustn't hide every outage until that time comes.
+  started_at = min(started_at, conditions.now)
+  for zone, monitors in site.zones {
+    for monitor in monitors {
+      calls.push(:execute(:check_monitor(zone, monitor, conditions, started_at)))
+    }
   }
 
   for reply in state_machine.call_all(Engine, calls) {

@@ -1,6 +1,6 @@
 // One zone of the site.
 import bytes { Bytes }
-import ./events { Event, Stop }
+import ./events { Decision, Event, Stop }
 import ./exposure { Outlook, Rules, Tally }
 import ./readings { Level, Name, Reading, Second, Span }
 import ./shifts { Moves, Shift }
@@ -23,6 +23,9 @@ pub data Conditions { now: Second, shift: Shift?, rules: Rules, monitors: List<N
 
 pub Conditions is Bytes
 
+// When the office was told that a monitor was silent, and the time of its latest reading then.
+pub data Outage { reported_at: Second, last: Second? }
+
 pub type Zone {
   // If a monitor is moved, its earlier readings stay in the zone where they were taken.
   pub readonly tracks: Map<Name, Track> = Map(),
@@ -43,6 +46,9 @@ pub type Zone {
   // The shifts that have begun and aren't summed up yet, and how each of the others ended.
   pub readonly open_shifts: List<Shift> = [],
   pub readonly finished_shifts: Map<Shift, Outlook> = Map(),
+
+  // By monitor. One that's moved leaves its outage here, and finds it again if it returns.
+  pub readonly outages: Map<Name, Outage> = Map(),
 }
   // Work never goes on in a zone that was found to be over the limit.
   claim @over_in.is_empty() or @is_stopped
@@ -221,10 +227,20 @@ fn raise(edit levels: [Level?], others: [Level?]) {
 
 // ## Monitors
 
+pub spec fn Zone.reading_at(self, monitor: Name, second: Int, hold: Int) -> Level? {
+  (try @tracks.get(monitor)).level_at(second, hold)
+}
+
 // Whether the monitor holds a reading in this zone for the current second.
 pub fn Zone.is_live(self, monitor: Name, conditions: Conditions) -> Bool {
+  claim result == (@reading_at(monitor, conditions.now, conditions.rules.hold_seconds) is not none)
+
   @tracks.get(monitor) is some(track)
     and track.holds_reading(conditions.now, conditions.rules.hold_seconds)
+}
+
+pub fn Zone.latest_time(self, monitor: Name) -> Second? {
+  @tracks.get(monitor)?.samples.last()?.time
 }
 
 pub type MonitorState = live | no_reading
@@ -240,6 +256,69 @@ pub fn Zone.monitor_status(self, monitor: Name, conditions: Conditions) -> Monit
     latest: @tracks.get(monitor)?.samples.last(),
     state: @state_of(monitor, conditions),
   }
+}
+
+// ## Outages
+
+// Whether the monitor holds no reading for any of the last `silent_seconds`, all of which are in
+// this shift and since the server's start.
+pub fn Zone.is_silent(self, monitor: Name, conditions: Conditions, started_at: Second) -> Bool {
+  spec from = conditions.now + 1 - conditions.rules.silent_seconds
+  claim result
+    == (conditions.shift is some(current)
+      and from >= current.start
+      and from >= started_at
+      and every second in from..=conditions.now {
+        @reading_at(monitor, second, conditions.rules.hold_seconds) is none
+      })
+
+  claim if result { not @is_live(monitor, conditions) }
+
+  shift = conditions.shift else return false
+  first = conditions.now + 1 - conditions.rules.silent_seconds
+  if first < max(shift.start, started_at) { return false }
+  track = @tracks.get(monitor) else return true
+  not track.holds_any(first, conditions.now, conditions.rules.hold_seconds)
+}
+
+// A clock that goes back to a dead monitor's old readings doesn't end its outage, which would then
+// be reported twice.
+fn Zone.ends(self, outage: Outage, monitor: Name, conditions: Conditions) -> Bool {
+  @is_live(monitor, conditions)
+    and (conditions.now >= outage.reported_at or @latest_time(monitor) != outage.last)
+}
+
+// What the office has yet to be told about a monitor.
+fn Zone.news_of(self, monitor: Name, conditions: Conditions, started_at: Second) -> Decision? {
+  if @outages.get(monitor) is some(outage) {
+    if @ends(outage, monitor, conditions) { :heard(monitor) } else { none }
+  } else if @is_silent(monitor, conditions, started_at) {
+    :silence(monitor, @latest_time(monitor))
+  } else {
+    none
+  }
+}
+
+// Whether `check_monitor` has anything to do.
+pub fn Zone.needs_check(self, monitor: Name, conditions: Conditions, started_at: Second) -> Bool {
+  @news_of(monitor, conditions, started_at) is not none
+}
+
+// Begins or ends the monitor's outage, and returns the news of that.
+pub fn Zone.check_monitor(
+  edit self,
+  monitor: Name,
+  conditions: Conditions,
+  started_at: Second,
+) -> Decision? {
+  news = try @news_of(monitor, conditions, started_at)
+  if news is :silence(_, last) {
+    @outages[monitor] = Outage { reported_at: conditions.now, last }
+  } else {
+    _ = @outages.swap_remove(monitor)
+  }
+
+  news
 }
 
 // ## Stopping and resuming work
