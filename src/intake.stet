@@ -7,6 +7,7 @@ import ./engine { Command, Engine, Query }
 import ./readings { Second }
 import ./site { Site }
 import ./throttle { Throttle }
+import ./zones { Conditions }
 
 const max_datagram_size = 512
 const max_batch_size = 1_000
@@ -14,6 +15,9 @@ const max_batch_size = 1_000
 // One reading from far in the future would make all of its monitor's true ones look late.
 const max_seconds_ahead = 60
 const max_seconds_behind = 24 * 3_600
+
+// The watch sleeps for a second between its checks, so it can skip one second of the clock.
+const max_check_gap = 2
 
 type Fault = malformed | unknown_monitor | ahead_of_clock | behind_clock | not_saved
 data Dropped { fault: Fault, detail: Text = "" }
@@ -39,18 +43,31 @@ fn admit(datagram: [u8], site: Site, now: Second) -> Command fails Dropped {
   :record(zone, reading)
 }
 
+// A reading whose hold is about to end can make its monitor live without the watch ever seeing it.
+// So it's checked at once. With no shift, that can end an outage but can't begin one.
+fn last_chance(command: Command, site: Site, now: Second) -> Command? {
+  :record(zone, reading) = command else return none
+  seconds_left = reading.time + site.rules.hold_seconds - now
+  if not (1 <= seconds_left <= max_check_gap) { return none }
+  conditions = Conditions { now, shift: none, rules: site.rules }
+  :check_monitor(zone, reading.monitor, conditions, started_at: now)
+}
+
 // Runs until it's canceled. Each batch shares one wait for the disk.
 pub fn run(socket: net.Socket, site: Site) {
   var warnings = Warnings {}
   while not tasks.is_canceled() {
     var calls = List<state_machine.Call<Command, Query>>()
     for datagram in receive_batch(socket) {
-      command = admit(datagram, site, readings.now()) catch dropped {
+      now = readings.now()
+      command = admit(datagram, site, now) catch dropped {
         warnings.log(dropped)
         continue
       }
 
+      check = last_chance(command, site, now)
       calls.push(:execute(command))
+      if check is some(due) { calls.push(:execute(due)) }
     }
 
     if calls.is_empty() { continue }

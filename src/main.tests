@@ -1403,6 +1403,8 @@ test "a monitor that never reports, or whose clock is slow, has one outage throu
     pair.run_to("06:02:00")
     pair.skip_to("14:00:00")
     pair.n2 = none
+    pair.run_to("14:05:00")
+    pair.next = 86_400 + clock_at("05:55:00")
     pair.skip_to("05:59:55", days: 1)
     pair.run_to("06:00:55", days: 1)
     pair.n2 = 0.01
@@ -1452,6 +1454,23 @@ test "the site file says how long a silence has to be" {
     pair.n1 = none
     pair.run_to("06:07:00")
     expect history() == [event("SILENT 1", time_of_day, "monitor=n1 last=2027-03-01T06:00:00Z")]
+  })
+}
+
+test "a monitor that's only live between two checks is heard, and its next outage is reported" {
+  with_pair(() => {
+    move_clock(each(0ms, 400ms))
+    var pair = Pair { n1: none }
+    pair.run_to("06:03:00")
+
+    // The reading arrives in the last second of its hold, before or after that second's check.
+    wait(each(0ms, 700ms))
+    report("n1", clock_at("06:02:01"), 0.01)
+    pair.run_to("06:06:00")
+    expect history()[1..] == [
+      event("HEARD 2", "06:03:00", "monitor=n1"),
+      event("SILENT 3", "06:05:00", "monitor=n1 last=2027-03-01T06:02:01Z"),
+    ]
   })
 }
 

@@ -19,7 +19,7 @@ data SiteFile is Json {
 }
 
 pub type Site {
-  rules: Rules,
+  pub readonly rules: Rules,
   pub readonly schedule: Schedule,
   pub readonly zones: Map<Name, List<Name>>,
   zone_by_monitor: Map<Name, Name>,
