@@ -2,7 +2,7 @@
 // each command carries all that it depends on.
 import bytes { Bytes }
 import server/state_machine
-import ./events { Decision, Event, LegibleReason, Reason }
+import ./events { Action, Decision, Event, LegibleReason, Order, Reason }
 import ./readings { Name, Reading, Second }
 import ./shifts { Moves, Shift }
 import ./state { Batch, History, Refusal, State }
@@ -19,6 +19,7 @@ pub type Command =
   | move_shifts(moves: Moves)
   | mark_logged(number: Size)
   | check_monitor(zone: Name, monitor: Name, conditions: Conditions, started_at: Second)
+  | change_service(zone: Name, conditions: Conditions, order: Order)
 
 pub Command is Bytes
 
@@ -178,6 +179,8 @@ pub fn execute(edit state: State, command: Command) -> Answer fails Refusal {
     }
     :check_monitor(zone, monitor, conditions, started_at) =>
       :decided(state.check_monitor(zone, monitor, conditions, started_at) else return :done)
+    :change_service(zone, conditions, order) =>
+      :decided(state.change_service(zone, conditions, order))
   }
 }
 
@@ -210,7 +213,7 @@ pub fn precheck(state: State, command: Command) fails Refusal {
     }
     :acknowledge(number) => if not state.can_acknowledge(number) { fail :nothing_due }
     :move_shifts(moves) => if moves.by_old_shift.is_empty() { fail :nothing_due }
-    :resume(_, _, _, _) | :close_batch(_, _) | :mark_logged(_) => {}
+    :resume(_, _, _, _) | :change_service(_, _, _) | :close_batch(_, _) | :mark_logged(_) => {}
   }
 }
 
@@ -305,6 +308,24 @@ pub fn resume(zone: Name, conditions: Conditions, supervisor: Str, reason: Legib
     :resume(zone, conditions, supervisor, reason),
   ) catch Refusal(refusal) {
     :cannot_resume(why) = refusal else panic("a resumption has its own refusals")
+    fail why
+  }
+}
+
+pub fn change_service(
+  zone: Name,
+  conditions: Conditions,
+  action: Action,
+  monitor: Name,
+  supervisor: Str,
+  reason: LegibleReason,
+) {
+  order = Order { action, monitor, supervisor, reason }
+  _ = state_machine.execute(
+    Engine,
+    :change_service(zone, conditions, order),
+  ) catch Refusal(refusal) {
+    :cannot_change(why) = refusal else panic("a change of service has its own refusals")
     fail why
   }
 }

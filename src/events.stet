@@ -25,12 +25,18 @@ fn is_legible(c: Char) -> Bool {
 // `recent` is the zone's level at the time, if it had one.
 pub data Resumption { supervisor: Text, reason: Reason, recent: Level? }
 
-// `last` is the time of the monitor's latest reading in the zone, if it has one.
+pub type Action = withdraw | restore
+
+// A supervisor's word to take a monitor out of service, or to put it back.
+pub data Order { action: Action, monitor: Name, supervisor: Text, reason: Reason }
+
+// `last` is the time of the monitor's latest reading in the zone, and `level` is what it held.
 pub type Decision =
   | stop(Stop)
   | resumption(Resumption)
   | silence(monitor: Name, last: Second?)
   | heard(monitor: Name)
+  | service_change(order: Order, level: Level?)
 
 // Events are numbered from 1, across the whole site.
 pub data Event { number: Size, zone: Name, time: Second, decision: Decision }

@@ -17,8 +17,10 @@ import ./state { State }
 import ./talk
 import ./watch
 
-// Only a connection that has signed in asks for a zone to be resumed.
+// Only a connection that has signed in asks for a zone to be resumed, or a monitor's service to be
+// changed.
 claim never uses engine.resume except [talk.handle_connection]
+claim never uses engine.change_service except [talk.handle_connection]
 
 data Options is cli.Cli {
   site: cli.File,         // the site file, in JSON

@@ -1501,3 +1501,142 @@ test "a start with the clock ahead neither prolongs an outage nor hides the next
       == ["SILENT", "SILENT", "HEARD", "HEARD", "SILENT"]
   })
 }
+
+// ## Monitors out of service
+
+// n1 reads 0.04 until it's withdrawn at 07:59:59, and 9 from then on.
+fn withdraw_before_fault() -> Pair {
+  var pair = Pair { n1: 0.04 }
+  pair.skip_to("07:59:59")
+  expect ask("WITHDRAW n1 inlet blocked") == "OK\n"
+  pair.n1 = 9
+  pair
+}
+
+type Mishap = nothing | restart | late_readings
+
+test "a withdrawn monitor's readings are filed, but count in no figure" {
+  set_time_limit(120s)
+  with_pair(() => {
+    mishap = each(Mishap.all)
+    since = checkpoint()
+    var pair = withdraw_before_fault()
+    if mishap is :late_readings { pair.n1 = none }
+    pair.skip_to("09:00:00")
+    if mishap is :restart {
+      kill()
+      start([])
+    }
+
+    pair.skip_to("09:59:59")
+    if mishap is :late_readings {
+      for at in clock_at("08:00")..clock_at("10:00") by 5 {
+        set_clock(clock_at("09:59:59"))
+        report("n1", at, 9)
+      }
+    }
+
+    pair.n1 = 0.02
+    pair.skip_to("10:00:00")
+    expect ask("RESTORE n1 cleaned") == "OK\n"
+    pair.skip_to("14:00:00")
+    pair.run_to("14:06:00")
+
+    told = [
+      event("WITHDRAW 1", "07:59:59", `monitor=n1 level=0.04 by="ann" reason="inlet blocked"`),
+      event("RESTORE 2", "10:00:00", `monitor=n1 level=0.02 by="ann" reason="cleaned"`),
+    ]
+
+    expect events() == told
+    expect history()[2].ends_with(" eight_hour=0.0225 average=0.0225 measured=28800 missing=0")
+    expect read_file("data/readings/000001.csv")?.count(",north,n1,9\n") == 2 * 720
+    expect since.was_logged(
+      `monitor withdrawn number=1 zone="north" monitor="n1" level="0.04" by="ann" reason="inlet b`
+    )
+    expect since.was_logged(`monitor restored number=2 zone="north" monitor="n1" level="0.02" by=`)
+    listen_at("office", 9000)
+    wait(2s)
+    expect send("office", "") == "{told[0]}\n{told[1]}\n"
+  })
+}
+
+test "a monitor that's restored while it's still faulty counts from that second" {
+  with_pair(() => {
+    var pair = withdraw_before_fault()
+    pair.skip_to("10:00:00")
+    expect ask("RESTORE n1 cleaned") == "OK\n"
+    pair.run_to("10:00:05")
+    expect events()[2].starts_with(event("STOP 3", "10:00:02", "projection=0.063378 "))
+  })
+}
+
+test "withdrawing a stuck monitor doesn't take back its earlier dust" {
+  with_pair(() => {
+    var pair = Pair {}
+    pair.skip_to("07:59:59")
+    pair.n1 = 5
+    pair.skip_to("08:09:59")
+    expect ask("WITHDRAW n1 stuck") == "OK\n"
+    pair.skip_to("13:00:00")
+    expect ask("RESUME north it was the monitor") == "ERR over_limit\n"
+    pair.skip_to("14:00:00")
+    pair.run_to("14:06:00")
+    expect shift_lines("north")[0].contains(" eight_hour=0.113959 ")
+  })
+}
+
+test "a change of service that's refused changes nothing, and leaves the connection open" {
+  with_pair(() => {
+    var pair = Pair {}
+    pair.run_to("06:01:00")
+    expect send("ann", "LOGIN {token}\n") == "OK\n"
+    for (request, reply) in [
+      ("WITHDRAW x9 ...", "ERR unknown_monitor"),
+      ("RESTORE n/1 fine", "ERR unknown_monitor"),
+      ("RESTORE n1 ...", "ERR bad_reason"),
+      ("WITHDRAW n1", "ERR bad_reason"),
+      ("RESTORE n1 fine", "ERR in_service"),
+      ("WITHDRAW n1 due for calibration", "OK"),
+      ("WITHDRAW n1 due for calibration", "ERR withdrawn"),
+      ("WITHDRAW n2 also due", "ERR no_cover"),
+    ] {
+      expect send("ann", "{request}\n") == "{reply}\n"
+    }
+
+    expect history().size == 1
+    expect state_of("n1") == "withdrawn" and state_of("n2") == "live"
+    expect ask("STATUS").ends_with(" live=1/1\n")
+  })
+}
+
+test "a monitor that isn't live is no cover, and nor is another zone's" {
+  with_server(() => {
+    expect ask("WITHDRAW n1 due") == "ERR no_cover\n" and ask("RESTORE n1 ok") == "ERR in_service\n"
+    report("n2", 0, 0.01)
+    set_clock(60)
+    for monitor in ["n1", "s1"] { report(monitor, 60, 0.01) }
+    expect ask("WITHDRAW n1 due") == "ERR no_cover\n"
+  })
+}
+
+test "supervisors who withdraw both monitors at the same time leave one in service" {
+  with_server(() => {
+    for monitor in ["n1", "n2"] { report(monitor, 0, 0.01) }
+    replies =
+      simulate(only: [], () => tasks.map_index(3, i => ask("WITHDRAW n{i % 2 + 1} due", "s{i}")))
+    expect replies.count(reply => reply == "OK\n") == 1 and history().size == 1
+    expect ask("STATUS").contains(" live=1/1\nsouth")
+  })
+}
+
+test "whatever fails, a withdrawal that was confirmed is kept" {
+  with_server(() => {
+    report("n2", 0, 0.01)
+    reply = simulate(() => ask("WITHDRAW n1 due"))
+    power_loss()
+    start([])
+    is_in_history = ask("HISTORY north").contains("WITHDRAW 1 ")
+    expect is_in_history == (state_of("n1") == "withdrawn")
+    if reply == "OK\n" { expect is_in_history }
+  })
+}

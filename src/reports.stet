@@ -2,7 +2,7 @@
 // pairs.
 import json
 import logging
-import ./events { Event, Stop }
+import ./events { Action, Event, Stop }
 import ./exposure { Outlook, Tally }
 import ./readings { Concentration, Name, Second, format_level, format_time }
 import ./shifts { Shift }
@@ -36,6 +36,11 @@ pub fn status_line(zone: Name, status: Status, conditions: Conditions) -> Text {
     + " remaining={current.remaining} live={live}"
 }
 
+table verb(action: Action) -> Str {
+  :withdraw => "WITHDRAW"
+  :restore  => "RESTORE"
+}
+
 pub fn event_line(event: Event) -> Text {
   heading = "{event.number} zone={event.zone} time={format_time(event.time)}"
   match event.decision {
@@ -45,6 +50,9 @@ pub fn event_line(event: Event) -> Text {
       + " by={json.quote(resumption.supervisor)} reason={json.quote(resumption.reason)}"
     :silence(monitor, last) => "SILENT {heading} monitor={monitor} last={time_or_none(last)}"
     :heard(monitor) => "HEARD {heading} monitor={monitor}"
+    :service_change(order, level) => "{verb(order.action)} {heading} monitor={order.monitor}"
+      + " level={level_or_none(level)}"
+      + " by={json.quote(order.supervisor)} reason={json.quote(order.reason)}"
   }
 }
 
@@ -102,5 +110,17 @@ pub fn log(event: Event) {
       ("monitor", "{monitor}"),
       ("decided", "{format_time(event.time)}"),
     ])
+    :service_change(order, level) => logging.info(
+      if order.action is :withdraw { "monitor withdrawn" } else { "monitor restored" },
+      [
+        ("number", "{event.number}"),
+        ("zone", "{event.zone}"),
+        ("monitor", "{order.monitor}"),
+        ("level", "{level_or_none(level)}"),
+        ("by", "{order.supervisor}"),
+        ("reason", "{order.reason}"),
+        ("decided", "{format_time(event.time)}"),
+      ],
+    )
   }
 }

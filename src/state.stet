@@ -1,10 +1,10 @@
 // Everything that's saved, and the rules that span zones. Nothing here waits or reads a clock.
 import bytes { Bytes }
-import ./events { Decision, Event, Reason, Resumption }
+import ./events { Decision, Event, Order, Reason, Resumption }
 import ./exposure { Outlook }
 import ./readings { Name, Reading, Second }
 import ./shifts { Moves, Shift }
-import ./zones { Conditions, ResumeRefusal, Zone }
+import ./zones { Conditions, ResumeRefusal, ServiceRefusal, Zone }
 
 pub data Entry { zone: Name, reading: Reading }
 
@@ -51,7 +51,11 @@ type StateV1 {
 
 pub StateV1 is Bytes
 
-pub type Refusal = stale | nothing_due | cannot_resume(ResumeRefusal)
+pub type Refusal =
+  | stale
+  | nothing_due
+  | cannot_resume(ResumeRefusal)
+  | cannot_change(ServiceRefusal)
 
 pub fn State.new() -> State { State {} }
 
@@ -249,6 +253,20 @@ pub fn State.resume(
   recent = zone.outlook(conditions)?.recent
   resumption = Resumption { supervisor, reason, recent }
   add_event(edit @events, edit @unlogged, name, conditions.now, :resumption(resumption))
+}
+
+pub fn State.change_service(edit self, name: Name, conditions: Conditions, order: Order) -> Event
+    fails Refusal {
+  // In a zone that has nothing saved yet, every monitor is in service and none is live.
+  edit zone = @zones.get(name)
+    else fail :cannot_change(if order.action is :withdraw { :no_cover } else { :in_service })
+
+  zone.change_service(order.action, order.monitor, conditions) catch why {
+    fail :cannot_change(why)
+  }
+
+  level = zone.held_level(order.monitor, conditions)
+  add_event(edit @events, edit @unlogged, name, conditions.now, :service_change(order, level))
 }
 
 pub fn State.needs_check(

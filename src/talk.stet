@@ -6,11 +6,11 @@ import server/auth_throttle
 import server/config
 import server/listener
 import ./engine
-import ./events { LegibleReason }
+import ./events { Action, LegibleReason }
 import ./readings { Name }
 import ./reports
 import ./site { Site }
-import ./zones { Conditions, ResumeRefusal }
+import ./zones { Conditions, ResumeRefusal, ServiceRefusal }
 
 const max_line_size = 1_024
 
@@ -21,7 +21,12 @@ pub const options: listener.Options = listener.Options {
   files_per_connection: 0,
 }
 
-type Request = monitors | status | history(zone: Text) | resume(zone: Text, reason: Text)
+type Request =
+  | monitors
+  | status
+  | history(zone: Text)
+  | resume(zone: Text, reason: Text)
+  | change_service(action: Action, monitor: Text, reason: Text)
 
 fn parse_request(line: [u8]) -> Request? {
   (verb, rest) = (try line.utf8()).trim().cut(' ')
@@ -29,15 +34,20 @@ fn parse_request(line: [u8]) -> Request? {
     ("MONITORS", none) => :monitors
     ("STATUS", none) => :status
     ("HISTORY", some(zone)) => :history(zone.trim())
-    ("RESUME", some(arguments)) => {
-      (zone, reason) = arguments.trim().cut(' ')
-      :resume(zone, (reason else "").trim())
+    ("RESUME" | "WITHDRAW" | "RESTORE", some(arguments)) => {
+      (subject, words) = arguments.trim().cut(' ')
+      reason = (words else "").trim()
+      match verb {
+        "WITHDRAW" => :change_service(:withdraw, subject, reason)
+        "RESTORE" => :change_service(:restore, subject, reason)
+        else => :resume(subject, reason)
+      }
     }
     else => none
   }
 }
 
-type Rejection = unknown_zone | bad_reason
+type Rejection = unknown_zone | unknown_monitor | bad_reason
 
 // Reads the first line, and returns the name of the supervisor whose token it has.
 fn sign_in(edit connection: listener.Connection, tokens: config.Tokens) -> Text? {
@@ -75,6 +85,7 @@ pub fn handle_connection(edit connection: listener.Connection, site: Site, token
       match e {
         Rejection(why) => "ERR {why.name}\n"
         ResumeRefusal(why) => "ERR {why.name}\n"
+        ServiceRefusal(why) => "ERR {why.name}\n"
         error.Error(failure) => {
           logging.error("can't answer a supervisor", [("error", "{failure}")])
           "ERR unavailable\n"
@@ -96,6 +107,14 @@ fn respond(request: Request, site: Site, supervisor: Str) -> Text {
       reason = LegibleReason.of(words) else fail Rejection.bad_reason
       conditions = Conditions { ..site.conditions(readings.now()), monitors: site.zones[name] }
       engine.resume(name, conditions, supervisor, reason)
+      "OK\n"
+    }
+    :change_service(action, text, words) => {
+      monitor = Name.of(text) else fail Rejection.unknown_monitor
+      zone = site.zone_of(monitor) else fail Rejection.unknown_monitor
+      reason = LegibleReason.of(words) else fail Rejection.bad_reason
+      conditions = Conditions { ..site.conditions(readings.now()), monitors: site.zones[zone] }
+      engine.change_service(zone, conditions, action, monitor, supervisor, reason)
       "OK\n"
     }
   }

@@ -41,11 +41,11 @@ pub spec fn Track.level_at(self, second: Int, hold: Int) -> Level? {
   if second < sample.time + hold { sample.level } else { none }
 }
 
-pub fn Track.holds_reading(self, second: Second, hold: Span) -> Bool {
-  claim result == (@level_at(second, hold) is not none)
+pub fn Track.held_level(self, second: Second, hold: Span) -> Level? {
+  claim result == @level_at(second, hold)
 
-  @samples.last_where(sample => sample.time <= second) is some(latest)
-    and second < latest.time + hold
+  latest = try @samples.last_where(sample => sample.time <= second)
+  if second < latest.time + hold { latest.level } else { none }
 }
 
 // Whether it holds a reading for any second of `first..=last`.

@@ -1,8 +1,9 @@
 // One zone of the site.
 import bytes { Bytes }
-import ./events { Decision, Event, Stop }
+import ./events { Action, Decision, Event, Stop }
 import ./exposure { Outlook, Rules, Tally }
 import ./readings { Level, Name, Reading, Second, Span }
+import ./service { Service }
 import ./shifts { Moves, Shift }
 import ./tracks { Sample, Track }
 
@@ -47,8 +48,9 @@ pub type Zone {
   pub readonly open_shifts: List<Shift> = [],
   pub readonly finished_shifts: Map<Shift, Outlook> = Map(),
 
-  // By monitor. One that's moved leaves its outage here, and finds it again if it returns.
+  // By monitor. One that's moved leaves these here, and finds them again if it returns.
   pub readonly outages: Map<Name, Outage> = Map(),
+  pub readonly services: Map<Name, Service> = Map(),  // only for those that have been withdrawn
 }
   // Work never goes on in a zone that was found to be over the limit.
   claim @over_in.is_empty() or @is_stopped
@@ -191,19 +193,24 @@ pub fn Zone.levels(self, from: Second, to: Second, hold: Span) -> List<Level?> {
   require from <= to
   claim result.size == to - from
 
-  // A clean monitor can't hide a dusty one, and a second is missing only if every monitor missed
-  // it.
+  // A clean monitor can't hide a dusty one, and a second is missing only if every monitor missed it
+  // or was out of service.
   claim every i in 0..result.size {
-    every _, track in @tracks { is_at_least(result[i], track.level_at(from + i, hold)) }
+    every monitor, _ in @tracks { is_at_least(result[i], @counted_at(monitor, from + i, hold)) }
   }
 
-  // A level is never made up.
+  // A level is never made up, or taken from a monitor that was out of service.
   claim every i in 0..result.size {
-    result[i] is none or any _, track in @tracks { track.level_at(from + i, hold) == result[i] }
+    result[i] is none
+      or any monitor, _ in @tracks { @counted_at(monitor, from + i, hold) == result[i] }
   }
 
   var levels = List<Level?>.filled(to - from, none)
-  for _, track in @tracks { raise(edit levels, track.levels(from, to, hold)) }
+  for monitor, track in @tracks {
+    var own = track.levels(from, to, hold)
+    if @services.get(monitor) is some(service) { service.leave_out(edit own, from) }
+    raise(edit levels, own)
+  }
 
   levels
 }
@@ -231,21 +238,42 @@ pub spec fn Zone.reading_at(self, monitor: Name, second: Int, hold: Int) -> Leve
   (try @tracks.get(monitor)).level_at(second, hold)
 }
 
+pub spec fn Zone.leaves_out(self, monitor: Name, second: Int) -> Bool {
+  @services.get(monitor) is some(service) and service.leaves_out(second)
+}
+
+// What the monitor adds to the zone's level in that second.
+pub spec fn Zone.counted_at(self, monitor: Name, second: Int, hold: Int) -> Level? {
+  if @leaves_out(monitor, second) { none } else { @reading_at(monitor, second, hold) }
+}
+
+pub fn Zone.held_level(self, monitor: Name, conditions: Conditions) -> Level? {
+  claim result == @reading_at(monitor, conditions.now, conditions.rules.hold_seconds)
+
+  (try @tracks.get(monitor)).held_level(conditions.now, conditions.rules.hold_seconds)
+}
+
 // Whether the monitor holds a reading in this zone for the current second.
 pub fn Zone.is_live(self, monitor: Name, conditions: Conditions) -> Bool {
-  claim result == (@reading_at(monitor, conditions.now, conditions.rules.hold_seconds) is not none)
+  @held_level(monitor, conditions) is not none
+}
 
-  @tracks.get(monitor) is some(track)
-    and track.holds_reading(conditions.now, conditions.rules.hold_seconds)
+pub fn Zone.is_withdrawn(self, monitor: Name) -> Bool {
+  @services.get(monitor)?.withdrawn_at is not none
+}
+
+pub fn Zone.restored_at(self, monitor: Name) -> Second {
+  @services.get(monitor)?.restored_at() else 0
 }
 
 pub fn Zone.latest_time(self, monitor: Name) -> Second? {
   @tracks.get(monitor)?.samples.last()?.time
 }
 
-pub type MonitorState = live | no_reading
+pub type MonitorState = withdrawn | live | no_reading
 
 fn Zone.state_of(self, monitor: Name, conditions: Conditions) -> MonitorState {
+  if @is_withdrawn(monitor) { return :withdrawn }
   if @is_live(monitor, conditions) { :live } else { :no_reading }
 }
 
@@ -258,25 +286,54 @@ pub fn Zone.monitor_status(self, monitor: Name, conditions: Conditions) -> Monit
   }
 }
 
+// ## Taking monitors out of service
+
+pub type ServiceRefusal = withdrawn | in_service | no_cover
+
+pub fn Zone.change_service(edit self, action: Action, monitor: Name, conditions: Conditions)
+    fails ServiceRefusal {
+  match action {
+    :withdraw => @withdraw(monitor, conditions)
+    :restore => @restore(monitor, conditions)
+  }
+}
+
+fn Zone.withdraw(edit self, monitor: Name, conditions: Conditions) fails ServiceRefusal {
+  if @is_withdrawn(monitor) { fail :withdrawn }
+  has_cover =
+    conditions.monitors.any(other => other != monitor and @state_of(other, conditions) is :live)
+  if not has_cover { fail :no_cover }
+  @services.get_or_insert(monitor, Service.new()).withdraw(conditions.now)
+  _ = @outages.swap_remove(monitor)
+}
+
+fn Zone.restore(edit self, monitor: Name, conditions: Conditions) fails ServiceRefusal {
+  if not @is_withdrawn(monitor) { fail :in_service }
+  @services[monitor].restore(conditions.now)
+}
+
 // ## Outages
 
-// Whether the monitor holds no reading for any of the last `silent_seconds`, all of which are in
-// this shift and since the server's start.
+// Whether the monitor is in service and holds no reading for any of the last `silent_seconds`, all
+// of which are in this shift, and since the server's start and the monitor's last restoration.
 pub fn Zone.is_silent(self, monitor: Name, conditions: Conditions, started_at: Second) -> Bool {
   spec from = conditions.now + 1 - conditions.rules.silent_seconds
   claim result
-    == (conditions.shift is some(current)
+    == (not @is_withdrawn(monitor)
+      and conditions.shift is some(current)
       and from >= current.start
       and from >= started_at
+      and from >= @restored_at(monitor)
       and every second in from..=conditions.now {
         @reading_at(monitor, second, conditions.rules.hold_seconds) is none
       })
 
   claim if result { not @is_live(monitor, conditions) }
 
+  if @is_withdrawn(monitor) { return false }
   shift = conditions.shift else return false
   first = conditions.now + 1 - conditions.rules.silent_seconds
-  if first < max(shift.start, started_at) { return false }
+  if first < max(shift.start, max(started_at, @restored_at(monitor))) { return false }
   track = @tracks.get(monitor) else return true
   not track.holds_any(first, conditions.now, conditions.rules.hold_seconds)
 }
@@ -332,7 +389,7 @@ pub fn Zone.status(self, conditions: Conditions) -> Status {
     is_stopped: @is_stopped,
     outlook: @outlook(conditions),
     live: states.count(state => state is :live),
-    in_service: states.size,
+    in_service: states.count(state => state is not :withdrawn),
   }
 }
 
