@@ -79,7 +79,7 @@ pub fn execute(edit state: State, command: Command) -> Answer fails Refusal {
       }
   }
 
-  // Nobody is sent back into air that one of the zone's monitors isn't measuring.
+  // Nobody is sent back into a zone with no monitor in service, or with one that isn't live.
   claim if succeeds and command is :resume(name, conditions, _, _) {
     (old state).zone(name).is_measured(conditions)
   }

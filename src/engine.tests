@@ -128,6 +128,7 @@ fn Model.add_event(edit self, place: Place, decision: Decision) -> Answer {
 fn Model.resume(edit self, place: Place) -> Answer? {
   figures = @current(place)
   if figures?.projection is some(units) and units > @settings.limit_units() { return none }
+  if @monitors(place).is_empty() { return none }
   if @monitors(place).any(monitor => @held(place, monitor, @now) is none) { return none }
   edit area = @areas[Int(place)]
   if not area.is_stopped { return none }
@@ -256,7 +257,7 @@ test "going over the same seconds again gives no notice, and lets nobody back in
     is_over = model.current(:north)?.projection is some(units) and units > settings.limit_units()
     if is_over { last_over = model.now }
     for now in model.now - tick.rewind..=model.now {
-      conditions = Model { settings, now }.conditions()
+      conditions = Conditions { ..Model { settings, now }.conditions(), monitors: ["a"] }
       expect submit(edit state, :review("north", conditions)) is none | some(:done)
       if now <= last_over {
         expect submit(edit state, :resume("north", conditions, "ann", "swept")) is none

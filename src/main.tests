@@ -1585,6 +1585,99 @@ test "withdrawing a stuck monitor doesn't take back its earlier dust" {
   })
 }
 
+test "a zone whose monitor has died can be resumed once that's withdrawn" {
+  with_pair(() => {
+    var pair = Pair { n1: 0.005, n2: 0.005 }
+    pair.skip_to("07:39:59")
+    pair.n1 = 0.2
+    pair.run_to("07:49:55")
+    pair.n1 = none
+    pair.run_to("08:00:00")
+    replies = send(
+      "ann",
+      "LOGIN {token}\nRESUME north hosed down\nWITHDRAW n1 pump failed\nSTATUS\n"
+        + "RESUME north hosed down\n",
+    )
+    expect replies.starts_with("OK\nERR no_reading\nOK\nOK 1\nnorth work=stopped ")
+    expect replies.ends_with(" live=1/1\nOK\n")
+
+    [stop, silent, withdrawal, resumption] = history()[..] else panic("not four")
+    expect stop.starts_with(event("STOP 1", "07:41:26", ""))
+    expect silent == event("SILENT 2", "07:52:54", "monitor=n1 last=2027-03-01T07:49:55Z")
+    expect withdrawal
+      == event("WITHDRAW 3", "08:00:00", `monitor=n1 level=none by="ann" reason="pump failed"`)
+    expect resumption.starts_with(event("RESUME 4", "08:00:00", ""))
+
+    // The withdrawal has ended the outage.
+    is_mended = each(true, false)
+    if is_mended { pair.n1 = 0.005 }
+    pair.skip_to("09:00:00")
+    expect ask("RESTORE n1 new pump") == "OK\n"
+    pair.run_to("09:05:00")
+    again = event("SILENT 6", "09:01:59", "monitor=n1 last=2027-03-01T07:49:55Z")
+    expect history()[5..] == if is_mended { List<Text>() } else { [again] }
+  })
+}
+
+fn change_zones(zones: Str) {
+  send_sigterm()
+  write_zones(zones)
+  start([])
+}
+
+// Leaves north stopped but within the limit, with n1 withdrawn.
+fn stop_and_withdraw() -> Pair {
+  var pair = Pair { n1: 0.06 }
+  pair.run_to("06:00:04")
+  pair.n1 = 0.01
+  pair.run_to("06:01:00")
+  expect ask("WITHDRAW n1 dirty") == "OK\n"
+  pair
+}
+
+test "a zone with no monitor in service can't be resumed" {
+  with_pair(() => {
+    _ = stop_and_withdraw()
+    change_zones(`{"north":["n1"],"south":["n2"]}`)
+    expect ask("STATUS").contains(" live=0/0\nsouth ")
+    expect ask("RESUME north swept") == "ERR no_reading\n"
+    expect ask("RESTORE n1 cleaned") == "OK\n" and ask("RESUME north swept") == "OK\n"
+  })
+}
+
+test "a withdrawn monitor is in service in another zone, and still withdrawn when it returns" {
+  with_pair(() => {
+    var pair = stop_and_withdraw()
+    change_zones(`{"north":["n2"],"south":["n1"]}`)
+    pair.n1 = 0.03
+    pair.run_to("06:02:00")
+    expect state_of("n1") == "live"
+    expect ask("STATUS").contains("south work=allowed projection=0.03 ")
+
+    change_zones(north_alone)
+    pair.skip_to("06:00:00", days: 1)
+    expect state_of("n1") == "withdrawn" and ask("STATUS").contains(" projection=0.01 ")
+  })
+}
+
+test "a silent monitor starts afresh in another zone, and is still silent when it returns" {
+  with_pair(() => {
+    var pair = Pair { n1: none }
+    pair.run_to("06:03:00")
+    change_zones(`{"north":["n2"],"south":["n1"]}`)
+    pair.run_to("06:06:00")
+    expect history("south")
+      == ["SILENT 2 zone=south time=2027-03-01T06:04:59Z monitor=n1 last=none"]
+
+    change_zones(north_alone)
+    pair.run_to("06:09:55")
+    pair.n1 = 0.01
+    pair.run_to("06:10:05")
+    expect history()[1..] == [event("HEARD 3", "06:10:00", "monitor=n1")]
+    expect history("south").size == 1
+  })
+}
+
 test "a change of service that's refused changes nothing, and leaves the connection open" {
   with_pair(() => {
     var pair = Pair {}

@@ -413,12 +413,13 @@ pub spec fn Zone.may_be_over(self, conditions: Conditions) -> Bool {
   @is_over(conditions) or conditions.now < @over_at
 }
 
-// Whether each of its monitors holds a reading in this zone for the current second.
+// Whether it has a monitor in service, and each of those is live.
 pub spec fn Zone.is_measured(self, conditions: Conditions) -> Bool {
-  every monitor in conditions.monitors {
-    @tracks.get(monitor) is some(track)
-      and track.level_at(conditions.now, conditions.rules.hold_seconds) is not none
-  }
+  (any monitor in conditions.monitors { not @is_withdrawn(monitor) })
+    and every monitor in conditions.monitors {
+      @is_withdrawn(monitor)
+        or @reading_at(monitor, conditions.now, conditions.rules.hold_seconds) is not none
+    }
 }
 
 pub spec fn Zone.is_safe_to_resume(self, conditions: Conditions) -> Bool {
@@ -505,8 +506,9 @@ pub fn Zone.resume(edit self, conditions: Conditions) fails ResumeRefusal {
 
   if not @is_stopped { fail :not_stopped }
   if conditions.now < @over_at or @is_over(conditions) { fail :over_limit }
+  if conditions.monitors.all(monitor => @is_withdrawn(monitor)) { fail :no_reading }
   for monitor in conditions.monitors {
-    if not @is_live(monitor, conditions) { fail :no_reading }
+    if @state_of(monitor, conditions) is :no_reading { fail :no_reading }
   }
 
   @over_in.clear()

@@ -27,7 +27,8 @@ const late_shift = Shift { start: 28_800, end: 57_600 }
 // The recent level is just the last measured second's.
 fn at(now: Second) -> Conditions {
   shift = [day_shift, late_shift].first_where(each => each.has(now))
-  Conditions { now, shift, rules: Rules { limit: 5, hold_seconds: 10, recent_seconds: 1 } }
+  rules = Rules { limit: 5, hold_seconds: 10, recent_seconds: 1 }
+  Conditions { now, shift, rules, monitors: ["a"] }
 }
 
 // Returns whether there's a notice.
