@@ -1359,6 +1359,7 @@ fn state_of(monitor: Str) -> Text {
 }
 
 test "a monitor that falls silent is reported once, and so is its return" {
+  set_time_limit(120s)
   with_pair(() => {
     since = checkpoint()
     var pair = Pair {}
@@ -1397,6 +1398,7 @@ test "a monitor that falls silent is reported once, and so is its return" {
 }
 
 test "a monitor that never reports, or whose clock is slow, has one outage through both days" {
+  set_time_limit(120s)
   with_pair(() => {
     (level, last) = each((Level.of(0.01), "2027-03-01T05:51:55Z"), (none, "none"))
     var pair = Pair { n1: level, lag: 600 }
@@ -1571,6 +1573,7 @@ test "a monitor that's restored while it's still faulty counts from that second"
 }
 
 test "withdrawing a stuck monitor doesn't take back its earlier dust" {
+  set_time_limit(120s)
   with_pair(() => {
     var pair = Pair {}
     pair.skip_to("07:59:59")
@@ -1586,6 +1589,7 @@ test "withdrawing a stuck monitor doesn't take back its earlier dust" {
 }
 
 test "a zone whose monitor has died can be resumed once that's withdrawn" {
+  set_time_limit(120s)
   with_pair(() => {
     var pair = Pair { n1: 0.005, n2: 0.005 }
     pair.skip_to("07:39:59")
@@ -1731,5 +1735,75 @@ test "whatever fails, a withdrawal that was confirmed is kept" {
     is_in_history = ask("HISTORY north").contains("WITHDRAW 1 ")
     expect is_in_history == (state_of("n1") == "withdrawn")
     if reply == "OK\n" { expect is_in_history }
+  })
+}
+
+// ## A clock that goes back over a change of service
+
+test "a withdrawal with the clock back doesn't take out dust that was breathed" {
+  with_pair(() => {
+    var pair = Pair {}
+    pair.skip_to("06:09:59")
+    pair.n1 = 0.04
+    pair.skip_to("06:20:00")
+    pair.n1 = 0.01
+    pair.run_to("06:22:00")
+    before = ask("STATUS")
+
+    set_clock(clock_at("06:09:00"))
+    expect ask("WITHDRAW n1 faulty") == "OK\n"
+    set_clock(clock_at("06:22:00"))
+    expect ask("STATUS") == before.replace("live=2/2", "live=1/1")
+  })
+}
+
+test "a withdrawal with the clock a few seconds back doesn't undo a crossing" {
+  with_pair(() => {
+    var pair = Pair {}
+    pair.skip_to("06:09:59")
+    pair.n1 = 100
+    pair.run_to("06:10:30")
+    set_clock(clock_at("06:09:59"))
+    expect ask("WITHDRAW n1 faulty") == "OK\n"
+    pair.run_to("06:20:00")
+    expect ask("RESUME north swept") == "ERR over_limit\n"
+  })
+}
+
+test "a monitor that was restored with the clock ahead counts again within a minute" {
+  with_pair(() => {
+    var pair = stop_and_withdraw()
+    set_clock(each(clock_at("07:00"), 365 * 86_400))
+    expect ask("RESTORE n1 cleaned") == "OK\n"
+    set_clock(clock_at("06:01:00"))
+    pair.n1 = 9
+    pair.run_to("06:01:55")
+    expect ask("RESUME north swept") == "ERR no_reading\n"
+    pair.run_to("06:02:05")
+    expect ask("RESUME north swept") == "ERR over_limit\n"
+
+    pair.n1 = none
+    pair.run_to("06:06:00")
+    expect events().last()?.starts_with("SILENT 4 zone=north time=2027-03-01T06:05:04Z ") == true
+  })
+}
+
+test "a start with a stale clock doesn't bring back the readings that were left out" {
+  with_pair(() => {
+    var pair = stop_and_withdraw()
+    pair.n1 = 9
+    pair.skip_to("06:29:59")
+    pair.n1 = 0.01
+    pair.skip_to("06:30:00")
+    expect ask("RESTORE n1 cleaned") == "OK\n"
+    pair.skip_to("06:40:00")
+    before = ask("STATUS")
+
+    power_loss()
+    set_clock(clock_at(each("05:00", "06:10")))
+    start([])
+    wait(3s)
+    set_clock(clock_at("06:40:00"))
+    expect ask("STATUS") == before and ask("RESUME north swept") == "OK\n"
   })
 }

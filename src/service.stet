@@ -14,9 +14,9 @@ pub Service is Bytes
 
 pub fn Service.new() -> Service { Service {} }
 
-pub spec fn Service.leaves_out(self, second: Int) -> Bool {
+pub fn Service.leaves_out(self, second: Int) -> Bool {
   (@withdrawn_at is some(time) and time < second)
-    or any absence in @absences { absence.withdrawn_at < second < absence.restored_at }
+    or @absences.any(absence => absence.withdrawn_at < second < absence.restored_at)
 }
 
 // The time of its last restoration, or 0 if it has had none.
@@ -33,6 +33,17 @@ pub fn Service.restore(edit self, time: Second) {
 
   withdrawn_at = @withdrawn_at.take() else panic("it's withdrawn")
   @absences.push(Absence { withdrawn_at, restored_at: time })
+}
+
+pub fn Service.is_restored_after(self, time: Int) -> Bool {
+  @absences.any(absence => absence.restored_at > time)
+}
+
+// Moves each later restoration back to `time`.
+pub fn Service.restore_by(edit self, time: Int) {
+  require time >= 0
+
+  for edit absence in @absences { absence.restored_at = min(absence.restored_at, time) }
 }
 
 // Takes out the levels that don't count. The first of `levels` is that of second `from`.

@@ -17,6 +17,10 @@ const kept_seconds = 26 * 3_600
 // have been ahead then.
 const max_reading_lag = 60
 
+// How far the clock can be behind a monitor's reading or restoration before it's taken to have gone
+// back.
+const max_clock_lag = 60
+
 // What a zone is judged by at one moment. `shift` is none between shifts. `monitors` are those that
 // the site file gives the zone, which a review doesn't need.
 pub data Conditions { now: Second, shift: Shift?, rules: Rules, monitors: List<Name> = [] }
@@ -238,7 +242,7 @@ pub spec fn Zone.reading_at(self, monitor: Name, second: Int, hold: Int) -> Leve
   (try @tracks.get(monitor)).level_at(second, hold)
 }
 
-pub spec fn Zone.leaves_out(self, monitor: Name, second: Int) -> Bool {
+pub fn Zone.leaves_out(self, monitor: Name, second: Int) -> Bool {
   @services.get(monitor) is some(service) and service.leaves_out(second)
 }
 
@@ -303,13 +307,22 @@ fn Zone.withdraw(edit self, monitor: Name, conditions: Conditions) fails Service
   has_cover =
     conditions.monitors.any(other => other != monitor and @state_of(other, conditions) is :live)
   if not has_cover { fail :no_cover }
-  @services.get_or_insert(monitor, Service.new()).withdraw(conditions.now)
+
+  // If the clock has gone back, some of the seconds after it have been breathed already.
+  reached = max(@over_at, (@latest_time(monitor) else 0) - max_clock_lag)
+  @services.get_or_insert(monitor, Service.new()).withdraw(max(conditions.now, reached))
   _ = @outages.swap_remove(monitor)
 }
 
 fn Zone.restore(edit self, monitor: Name, conditions: Conditions) fails ServiceRefusal {
   if not @is_withdrawn(monitor) { fail :in_service }
   @services[monitor].restore(conditions.now)
+}
+
+// A restoration that was made with the clock ahead mustn't leave its monitor out until that time
+// comes. But if it's this clock that's wrong, the readings that were left out should stay out.
+fn Zone.restoration_deadline(self, monitor: Name, now: Second) -> Int {
+  max(now + max_clock_lag, @latest_time(monitor) else 0)
 }
 
 // ## Outages
@@ -358,16 +371,22 @@ fn Zone.news_of(self, monitor: Name, conditions: Conditions, started_at: Second)
 
 // Whether `check_monitor` has anything to do.
 pub fn Zone.needs_check(self, monitor: Name, conditions: Conditions, started_at: Second) -> Bool {
-  @news_of(monitor, conditions, started_at) is not none
+  deadline = @restoration_deadline(monitor, conditions.now)
+  (@services.get(monitor) is some(service) and service.is_restored_after(deadline))
+    or @news_of(monitor, conditions, started_at) is not none
 }
 
-// Begins or ends the monitor's outage, and returns the news of that.
+// Begins or ends the monitor's outage, and returns the news of that. If the clock has gone back
+// past its restoration, that's moved back too.
 pub fn Zone.check_monitor(
   edit self,
   monitor: Name,
   conditions: Conditions,
   started_at: Second,
 ) -> Decision? {
+  deadline = @restoration_deadline(monitor, conditions.now)
+  if edit @services.get(monitor) is some(service) { service.restore_by(deadline) }
+
   news = try @news_of(monitor, conditions, started_at)
   if news is :silence(_, last) {
     @outages[monitor] = Outage { reported_at: conditions.now, last }
@@ -413,12 +432,13 @@ pub spec fn Zone.may_be_over(self, conditions: Conditions) -> Bool {
   @is_over(conditions) or conditions.now < @over_at
 }
 
-// Whether it has a monitor in service, and each of those is live.
+// Whether it has a monitor in service, and each of those is live and counts in the current second.
+// One may not count if the clock is back before its restoration.
 pub spec fn Zone.is_measured(self, conditions: Conditions) -> Bool {
   (any monitor in conditions.monitors { not @is_withdrawn(monitor) })
     and every monitor in conditions.monitors {
       @is_withdrawn(monitor)
-        or @reading_at(monitor, conditions.now, conditions.rules.hold_seconds) is not none
+        or @counted_at(monitor, conditions.now, conditions.rules.hold_seconds) is not none
     }
 }
 
@@ -508,7 +528,10 @@ pub fn Zone.resume(edit self, conditions: Conditions) fails ResumeRefusal {
   if conditions.now < @over_at or @is_over(conditions) { fail :over_limit }
   if conditions.monitors.all(monitor => @is_withdrawn(monitor)) { fail :no_reading }
   for monitor in conditions.monitors {
-    if @state_of(monitor, conditions) is :no_reading { fail :no_reading }
+    if @is_withdrawn(monitor) { continue }
+    if @leaves_out(monitor, conditions.now) or not @is_live(monitor, conditions) {
+      fail :no_reading
+    }
   }
 
   @over_in.clear()
