@@ -26,6 +26,7 @@ type Step =
   | restart
   | move(Monitor)
   | change(Settings)
+  | order(Action, Monitor)
 
 type Skew = Int where -4 <= it <= 2
 type Steps = Int where 0 <= it <= 3
@@ -39,9 +40,10 @@ table Hold | seconds: Int {
   longest  | 500
 }
 
-data Settings { half_limits: Halves, hold: Hold, window: Window }
+data Settings { half_limits: Halves, hold: Hold, window: Window, silence: Silence }
 type Halves = Int where 0 <= it <= 5
 type Window = Int where 1 <= it <= 13
+type Silence = Int where 1 <= it <= 6
 
 fn Settings.limit_units(self) -> Int { @half_limits * 500_000 }
 
@@ -55,11 +57,13 @@ data Area {
   seen: Set<Int> = Set(),
   summaries: Map<Int, Figures> = Map(),
   events: List<Event> = [],
+  silent: Set<Monitor> = Set(),
 }
 
 data Model {
   settings: Settings,
   now: Int = day,
+  started_at: Int = day,
   places: List<Place> = [:north, :north, :south],  // by monitor
   heard: List<Heard> = [],
   areas: List<Area> = [Area {}, Area {}],  // by place
@@ -76,12 +80,43 @@ fn Model.held(self, place: Place, monitor: Monitor, second: Int) -> Int? {
   if second - latest.time < @settings.hold.seconds { latest.units } else { none }
 }
 
+// When the monitor was withdrawn or restored there, by the history.
+fn Model.times_of(self, action: Action, place: Place, monitor: Monitor) -> List<Int> {
+  @areas[Int(place)].events
+    .filter(
+      event => event.decision is :service_change(order, _)
+        and order.action == action
+        and order.monitor == monitor.name
+    )
+    .map(event => Int(event.time))
+}
+
+fn Model.is_withdrawn(self, place: Place, monitor: Monitor) -> Bool {
+  @times_of(:withdraw, place, monitor).size > @times_of(:restore, place, monitor).size
+}
+
+fn Model.is_left_out(self, place: Place, monitor: Monitor, second: Int) -> Bool {
+  @times_of(:withdraw, place, monitor).count(time => time < second)
+    > @times_of(:restore, place, monitor).count(time => time <= second)
+}
+
 fn Model.level(self, place: Place, second: Int) -> Int? {
-  Monitor.all.filter_map(monitor => @held(place, monitor, second)).max()
+  Monitor.all
+    .filter(monitor => not @is_left_out(place, monitor, second))
+    .filter_map(monitor => @held(place, monitor, second))
+    .max()
 }
 
 fn Model.monitors(self, place: Place) -> List<Monitor> {
   Monitor.all.filter(monitor => @places[Int(monitor)] == place)
+}
+
+fn Model.in_service(self, place: Place) -> List<Monitor> {
+  @monitors(place).filter(monitor => not @is_withdrawn(place, monitor))
+}
+
+fn Model.live(self, place: Place) -> List<Monitor> {
+  @in_service(place).filter(monitor => @held(place, monitor, @now) is not none)
 }
 
 fn Model.measured(self, place: Place, from: Int, through: Int) -> List<Int> {
@@ -113,9 +148,14 @@ fn Model.conditions(self) -> Conditions {
     limit: Concentration.units(@settings.limit_units()),
     hold_seconds: @settings.hold.seconds,
     recent_seconds: @settings.window,
+    silent_seconds: @settings.silence,
   }
 
   Conditions { now: @now, shift, rules }
+}
+
+fn Model.conditions_in(self, place: Place) -> Conditions {
+  Conditions { ..@conditions(), monitors: @monitors(place).map(monitor => monitor.name) }
 }
 
 fn Model.add_event(edit self, place: Place, decision: Decision) -> Answer {
@@ -128,8 +168,7 @@ fn Model.add_event(edit self, place: Place, decision: Decision) -> Answer {
 fn Model.resume(edit self, place: Place) -> Answer? {
   figures = @current(place)
   if figures?.projection is some(units) and units > @settings.limit_units() { return none }
-  if @monitors(place).is_empty() { return none }
-  if @monitors(place).any(monitor => @held(place, monitor, @now) is none) { return none }
+  if @live(place).is_empty() or @live(place) != @in_service(place) { return none }
   edit area = @areas[Int(place)]
   if not area.is_stopped { return none }
   area.is_stopped = false
@@ -154,6 +193,39 @@ fn Model.review(edit self, place: Place) -> Answer? {
   }
 
   @add_event(place, :stop(stop))
+}
+
+fn Model.change_service(edit self, monitor: Monitor, order: Order) -> Answer? {
+  place = @places[Int(monitor)]
+  if @is_withdrawn(place, monitor) != (order.action is :restore) { return none }
+  if order.action is :withdraw {
+    if @live(place).all(other => other == monitor) { return none }
+    @areas[Int(place)].silent.swap_remove(monitor)
+  }
+
+  level = @held(place, monitor, @now).map(units => Concentration.units(units))
+  @add_event(place, :service_change(order, level))
+}
+
+// Returns the news, if there is any.
+fn Model.check(edit self, monitor: Monitor) -> Answer? {
+  place = @places[Int(monitor)]
+  if @is_withdrawn(place, monitor) { return none }
+  if @areas[Int(place)].silent.has(monitor) {
+    if not @live(place).has(monitor) { return none }
+    @areas[Int(place)].silent.swap_remove(monitor)
+    return @add_event(place, :heard(monitor.name))
+  }
+
+  bounds = [try @shift_start(), @started_at] + @times_of(:restore, place, monitor)
+  for ago in 0..@settings.silence {
+    if bounds.any(bound => @now - ago < bound) { return none }
+    if @held(place, monitor, @now - ago) is not none { return none }
+  }
+
+  @areas[Int(place)].silent.add(monitor)
+  last = @heard.last_where(each => each.place == place and each.monitor == monitor)?.time
+  @add_event(place, :silence(monitor.name, last))
 }
 
 fn Model.sum_up(edit self, place: Place) {
@@ -187,12 +259,19 @@ fn take_step(edit state: State, edit model: Model, step: Step) {
     :next_day => model.now += day - model.now % day
     :long_pause => model.now += 233 * day  // Nearly 26 hours, after which readings are forgotten.
     :resume(place) => {
-      monitors: List<Name> = model.monitors(place).map(monitor => monitor.name)
-      conditions = Conditions { ..model.conditions(), monitors }
-      answer = submit(edit state, :resume(place.name, conditions, "ann", "swept"))
+      answer = submit(edit state, :resume(place.name, model.conditions_in(place), "ann", "swept"))
       expect answer == model.resume(place)
     }
-    :restart => state = bytes.try_decode<State>(bytes.encode(state)) else panic("it didn't load")
+    :order(action, monitor) => {
+      place = model.places[Int(monitor)]
+      order = Order { action, monitor: monitor.name, supervisor: "ann", reason: "due" }
+      answer = submit(edit state, :change_service(place.name, model.conditions_in(place), order))
+      expect answer == model.change_service(monitor, order)
+    }
+    :restart => {
+      state = bytes.try_decode<State>(bytes.encode(state)) else panic("it didn't load")
+      model.started_at = model.now
+    }
     :move(monitor) => {
       edit place = model.places[Int(monitor)]
       place = if place is :north { :south } else { :north }
@@ -207,6 +286,12 @@ fn review_both(edit state: State, edit model: Model, place: Place) {
   model.sum_up(place)
 }
 
+fn check_both(edit state: State, edit model: Model, monitor: Monitor) {
+  place = model.places[Int(monitor)]
+  command: Command = :check_monitor(place.name, monitor.name, model.conditions(), model.started_at)
+  expect (submit(edit state, command) else :done) == (model.check(monitor) else :done)
+}
+
 fn figures_of(outlook: Outlook) -> Figures {
   Figures {
     measured: outlook.so_far.measured,
@@ -219,8 +304,9 @@ fn figures_of(outlook: Outlook) -> Figures {
 
 fn compare(state: State, model: Model, place: Place) {
   area = model.areas[Int(place)]
-  :status(found) = look_up(state, :status(place.name, model.conditions())) else wrong_view()
+  :status(found) = look_up(state, :status(place.name, model.conditions_in(place))) else wrong_view()
   expect found.is_stopped == area.is_stopped
+  expect found.live == model.live(place).size and found.in_service == model.in_service(place).size
   expect found.outlook.map(outlook => figures_of(outlook)) == model.current(place)
 
   :history(some(past)) = look_up(state, :history(place.name)) else wrong_view()
@@ -229,13 +315,40 @@ fn compare(state: State, model: Model, place: Place) {
   expect Map.of_pairs(summaries) == area.summaries
 }
 
-test "the engine agrees with the model" (settings: Settings, steps: List<Step>) {
+fn follow(settings: Settings, steps: List<Step>) {
   var state = State.new(), model = Model { settings }
   for step in steps + [:next_day] {
     take_step(edit state, edit model, step)
     for place in Place.all { review_both(edit state, edit model, place) }
+    for monitor in Monitor.all { check_both(edit state, edit model, monitor) }
     for place in Place.all { compare(state, model, place) }
   }
+}
+
+test "the engine agrees with the model" (settings: Settings, steps: List<Step>) {
+  follow(settings, steps)
+}
+
+// One second in north. Steps that are drawn freely seldom leave a monitor with cover.
+data Beat { a: Steps?, b: Steps?, skew: Skew, order: (Action, Bool)?, is_resumed: Bool }
+
+test "the engine agrees with the model while monitors go in and out of service" (
+  settings: Settings,
+  beats: List<Beat>,
+) {
+  var steps = List<Step>()
+  for beat in beats {
+    if beat.a is some(level) { steps.push(:hear(:a, beat.skew, level)) }
+    if beat.b is some(level) { steps.push(:hear(:b, 0, level)) }
+    if beat.order is some((action, is_a)) {
+      steps.push(:order(action, if is_a { :a } else { :b }))
+    }
+
+    if beat.is_resumed { steps.push(:resume(:north)) }
+    steps.push(:pass(1))
+  }
+
+  follow(settings, steps)
 }
 
 // One second, after which the clock goes back by `rewind` and catches up again.
