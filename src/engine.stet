@@ -115,6 +115,64 @@ pub fn execute(edit state: State, command: Command) -> Answer fails Refusal {
         and state.zone(name).resumed_at == conditions.now)
   }
 
+  // A monitor goes out of service or back in only by a supervisor's order, which joins the history.
+  claim every name: Name, monitor: Name {
+    state.zone(name).is_withdrawn(monitor)
+      == if succeeds
+          and command is :change_service(zone, _, order)
+          and zone == name
+          and order.monitor == monitor {
+            order.action is :withdraw
+          } else {
+            (old state).zone(name).is_withdrawn(monitor)
+          }
+  }
+
+  claim if succeeds and command is :change_service(name, conditions, order) {
+    result is :decided(event)
+      and event.zone == name
+      and event.time == conditions.now
+      and event.decision is :service_change(logged, _)
+      and logged == order
+  }
+
+  // An order changes no earlier second's level. Nor does any other command change which seconds a
+  // monitor is left out of, apart from a check that lets it count again after the clock goes back.
+  claim if command is :change_service(name, conditions, _) {
+    state.zone(name).keeps_levels_before(conditions.now, (old state).zone(name))
+  }
+
+  claim every name: Name, monitor: Name {
+    spec before = (old state).zone(name)
+    state.zone(name).services.get(monitor) == before.services.get(monitor)
+      or (command is :change_service(zone, _, order) and zone == name and order.monitor == monitor)
+      or (command is :check_monitor(zone, checked, conditions, _)
+        and zone == name
+        and checked == monitor
+        and state.zone(name).has_rewound(monitor, conditions.now, before))
+  }
+
+  // Each outage gets exactly one SILENT. It begins with that event and no other way, and ends only
+  // with a HEARD or a withdrawal.
+  claim every name: Name, monitor: Name {
+    spec had_outage = (old state).zone(name).outages.has(monitor)
+    state.zone(name).outages.has(monitor)
+      == if succeeds and result is :decided(event) and event.zone == name {
+        has_outage_after(event.decision, monitor, had_outage)
+      } else {
+        had_outage
+      }
+  }
+
+  // No SILENT is for a monitor that has had one for this outage, or is live or withdrawn.
+  claim if succeeds and result is :decided(event) and event.decision is :silence(monitor, _) {
+    spec before = (old state).zone(event.zone)
+    command is :check_monitor(_, _, conditions, _)
+      and not before.outages.has(monitor)
+      and not before.is_live(monitor, conditions)
+      and not before.is_withdrawn(monitor)
+  }
+
   // Only the office's acknowledgment ends the sending of an event, and a reading only stops waiting
   // to be filed when its file is closed.
   claim state.acknowledged
@@ -142,6 +200,21 @@ pub fn execute(edit state: State, command: Command) -> Answer fails Refusal {
 
   claim if command is :review(name, conditions) {
     state.zone(name).has_summed_up((old state).zone(name), conditions)
+  }
+
+  claim if command is :check_monitor(name, monitor, conditions, started_at) {
+    succeeds
+      and state.zone(name).has_checked(
+        (old state).zone(name),
+        monitor,
+        conditions,
+        started_at,
+        if result is :decided(event) { event.decision } else { none },
+      )
+  }
+
+  claim if command is :change_service(name, conditions, order) {
+    succeeds == ((old state).zone(name).refusal_of(order.action, order.monitor, conditions) is none)
   }
 
   claim if command is :move_shifts(moves) {
@@ -196,6 +269,15 @@ spec fn is_called_for(decision: Decision, command: Command, zone: Zone) -> Bool 
     command is :review(_, conditions)
       and decision is :stop(stop)
       and zone.is_described_by(stop, conditions)
+  }
+}
+
+spec fn has_outage_after(decision: Decision, monitor: Name, had_outage: Bool) -> Bool {
+  match decision {
+    :silence(subject, _) if subject == monitor => true
+    :heard(subject) if subject == monitor => false
+    :service_change(order, _) if order.monitor == monitor and order.action is :withdraw => false
+    else => had_outage
   }
 }
 

@@ -15,8 +15,11 @@ pub Service is Bytes
 pub fn Service.new() -> Service { Service {} }
 
 pub fn Service.leaves_out(self, second: Int) -> Bool {
-  (@withdrawn_at is some(time) and time < second)
-    or @absences.any(absence => absence.withdrawn_at < second < absence.restored_at)
+  (@withdrawn_at is some(time) and time < second) or @was_absent(second)
+}
+
+fn Service.was_absent(self, second: Int) -> Bool {
+  @absences.any(absence => absence.withdrawn_at < second < absence.restored_at)
 }
 
 // The time of its last restoration, or 0 if it has had none.
@@ -24,12 +27,18 @@ pub fn Service.restored_at(self) -> Second { @absences.last()?.restored_at else 
 
 pub fn Service.withdraw(edit self, time: Second) {
   proved require @withdrawn_at is none
+  claim @withdrawn_at == time and @absences == old @absences
 
   @withdrawn_at = time
 }
 
 pub fn Service.restore(edit self, time: Second) {
   proved require @withdrawn_at is not none
+  claim @withdrawn_at is none and @restored_at() == time
+  claim every second: Int {
+    @leaves_out(second)
+      == ((old self).leaves_out(second) and (second < time or (old self).was_absent(second)))
+  }
 
   withdrawn_at = @withdrawn_at.take() else panic("it's withdrawn")
   @absences.push(Absence { withdrawn_at, restored_at: time })
@@ -42,6 +51,12 @@ pub fn Service.is_restored_after(self, time: Int) -> Bool {
 // Moves each later restoration back to `time`.
 pub fn Service.restore_by(edit self, time: Int) {
   require time >= 0
+  claim @withdrawn_at == old @withdrawn_at and @restored_at() == min((old self).restored_at(), time)
+  claim every second: Int {
+    @was_absent(second) == ((old self).was_absent(second) and second < time)
+  }
+
+  claim if not (old self).is_restored_after(time) { identical(self, old self) }
 
   for edit absence in @absences { absence.restored_at = min(absence.restored_at, time) }
 }

@@ -188,6 +188,8 @@ pub fn State.review(edit self, name: Name, conditions: Conditions) -> Event? {
   // Its finished shifts are summed up, and its figures are as they were.
   claim @zone(name).has_summed_up(before, conditions) and @zone(name).keeps_summaries(before)
   claim @zone(name).keeps_readings(before)
+  claim identical(@zone(name).services, before.services)
+    and identical(@zone(name).outages, before.outages)
   claim @zone(name).outlook(conditions) == before.outlook(conditions)
 
   // So skipping a review that isn't needed loses nothing.
@@ -199,8 +201,12 @@ pub fn State.review(edit self, name: Name, conditions: Conditions) -> Event? {
   claim @events == if result is some(event) { old @events + [event] } else { old @events }
 
   edit zone = @zones.get_or_insert(name, Zone.new())
+  prove identical(zone, before)
   stop = zone.review(conditions)
+  prove if stop is some(notice) { before.is_described_by(notice, conditions) }
   zone.update_shifts(conditions)
+  prove zone.resumed_at == before.resumed_at
+  prove before.resumed_at <= events.last_resumption(old @events, name)
   add_event(edit @events, edit @unlogged, name, conditions.now, :stop(try stop))
 }
 
@@ -255,8 +261,45 @@ pub fn State.resume(
   add_event(edit @events, edit @unlogged, name, conditions.now, :resumption(resumption))
 }
 
+// Whether the event has joined the history, and nothing else has changed outside the zones.
+spec fn State.has_added_event(self, event: Event, before: State) -> Bool {
+  @events == before.events + [event]
+    and @unlogged == before.unlogged + 1
+    and identical(self, State { ..before, zones: @zones, events: @events, unlogged: @unlogged })
+}
+
 pub fn State.change_service(edit self, name: Name, conditions: Conditions, order: Order) -> Event
     fails Refusal {
+  spec before = (old self).zone(name)
+  claim match before.refusal_of(order.action, order.monitor, conditions) {
+    some(:withdrawn) => fails :cannot_change(:withdrawn)
+    some(:in_service) => fails :cannot_change(:in_service)
+    some(:no_cover) => fails :cannot_change(:no_cover)
+    none => succeeds
+  }
+
+  claim if fails { identical(self, old self) }
+
+  // Only that monitor changes, and only in this zone.
+  claim @keeps_other_zones(old self, name)
+    and @zone(name).differs_only_in_monitor(order.monitor, before)
+  claim if succeeds {
+    match order.action {
+      :withdraw => @zone(name).has_withdrawn(order.monitor, conditions.now, before)
+      :restore => @zone(name).has_restored(order.monitor, conditions.now, before)
+    }
+  }
+
+  claim @zone(name).keeps_levels_before(conditions.now, before)
+
+  // The order joins the history, with the level that the monitor holds.
+  claim if succeeds {
+    @has_added_event(result, old self)
+      and result.zone == name
+      and result.time == conditions.now
+      and result.decision == :service_change(order, before.held_level(order.monitor, conditions))
+  }
+
   // In a zone that has nothing saved yet, every monitor is in service and none is live.
   edit zone = @zones.get(name)
     else fail :cannot_change(if order.action is :withdraw { :no_cover } else { :in_service })
@@ -287,6 +330,21 @@ pub fn State.check_monitor(
   conditions: Conditions,
   started_at: Second,
 ) -> Event? {
+  spec before = (old self).zone(name)
+  claim @zone(name).has_checked(before, monitor, conditions, started_at, result?.decision)
+  claim @zone(name).has_rewound(monitor, conditions.now, before)
+  claim @keeps_other_zones(old self, name) and @zone(name).differs_only_in_monitor(monitor, before)
+  claim if result is some(event) {
+    @has_added_event(event, old self) and event.zone == name and event.time == conditions.now
+  } else {
+    identical(self, State { ..old self, zones: @zones })
+  }
+
+  // So skipping a check that isn't needed loses nothing.
+  claim if not (old self).needs_check(name, monitor, conditions, started_at) {
+    result is none and identical(self, old self)
+  }
+
   news = try @zones.get_or_insert(name, Zone.new()).check_monitor(monitor, conditions, started_at)
   add_event(edit @events, edit @unlogged, name, conditions.now, news)
 }
@@ -298,6 +356,17 @@ fn add_event(
   time: Second,
   decision: Decision,
 ) -> Event {
+  claim result == Event { number: old history.size + 1, zone, time, decision }
+  claim history == old history + [result] and unlogged == old unlogged + 1
+  claim every name: Name {
+    events.last_resumption(history, name)
+      == if name == zone and decision is :resumption(_) {
+        time
+      } else {
+        events.last_resumption(old history, name)
+      }
+  }
+
   event = Event { number: history.size + 1, zone, time, decision }
   history.push(event)
   unlogged += 1

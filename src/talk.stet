@@ -59,7 +59,8 @@ fn sign_in(edit connection: listener.Connection, tokens: config.Tokens) -> Text?
 }
 
 pub fn handle_connection(edit connection: listener.Connection, site: Site, tokens: config.Tokens) {
-  // No request is acted on before a valid token, and a resumption has the name of its owner.
+  // No request is acted on before a valid token, and a resumption or an order has the name of its
+  // owner.
   claim before respond(_, _, _) {
     auth_throttle.verify_token_text(_, _, tokens) returned :valid(_)
   }
@@ -68,9 +69,20 @@ pub fn handle_connection(edit connection: listener.Connection, site: Site, token
     last auth_throttle.verify_token_text(_, _, tokens) returned :valid(owner) and name == owner
   }
 
+  claim before engine.change_service(_, _, _, _, name, _) {
+    last auth_throttle.verify_token_text(_, _, tokens) returned :valid(owner) and name == owner
+  }
+
   // A resumption is judged by every monitor that the site file gives the zone.
   claim before engine.resume(zone, conditions, _, _) {
     site.zones.get(zone) is some(listed) and conditions.monitors == listed
+  }
+
+  // An order goes to its monitor's zone, whose other monitors are the only cover.
+  claim before engine.change_service(zone, conditions, _, monitor, _, _) {
+    site.zone_of(monitor) == zone
+      and site.zones.get(zone) is some(listed)
+      and conditions.monitors == listed
   }
 
   supervisor = sign_in(edit connection, tokens) else return connection.send("ERR denied\n")

@@ -53,7 +53,9 @@ pub fn Track.holds_any(self, first: Second, last: Second, hold: Span) -> Bool {
   require first <= last
   claim result == any second in first..=last { @level_at(second, hold) is not none }
 
-  @samples.last_where(sample => sample.time <= last) is some(latest) and first < latest.time + hold
+  latest = @samples.last_where(sample => sample.time <= last) else return false
+  prove if first < latest.time + hold { @level_at(max(first, latest.time), hold) is not none }
+  first < latest.time + hold
 }
 
 pub spec fn Track.agrees_from(self, second: Int, other: Track) -> Bool {

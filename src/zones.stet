@@ -219,6 +219,22 @@ pub fn Zone.levels(self, from: Second, to: Second, hold: Span) -> List<Level?> {
   levels
 }
 
+proof fn levels_agree(zone: Zone, other: Zone, from: Second, to: Second, hold: Span) {
+  require from <= to
+  require every monitor: Name {
+    every second in from..to {
+      zone.counted_at(monitor, second, hold) == other.counted_at(monitor, second, hold)
+    }
+  }
+
+  claim zone.levels(from, to, hold) == other.levels(from, to, hold)
+
+  levels = zone.levels(from, to, hold)
+  others = other.levels(from, to, hold)
+  prove every i in 0..levels.size { is_at_least(levels[i], others[i]) }
+  prove every i in 0..levels.size { is_at_least(others[i], levels[i]) }
+}
+
 spec fn is_at_least(level: Level?, other: Level?) -> Bool {
   other is none or (level is some(high) and other is some(low) and high >= low)
 }
@@ -274,6 +290,15 @@ pub fn Zone.latest_time(self, monitor: Name) -> Second? {
   @tracks.get(monitor)?.samples.last()?.time
 }
 
+// Whether nothing differs from `before` but this monitor's service and outage.
+pub spec fn Zone.differs_only_in_monitor(self, monitor: Name, before: Zone) -> Bool {
+  identical(self, Zone { ..before, services: @services, outages: @outages }) and every other: Name {
+    other == monitor
+      or (@services.get(other) == before.services.get(other)
+        and @outages.get(other) == before.outages.get(other))
+  }
+}
+
 pub type MonitorState = withdrawn | live | no_reading
 
 fn Zone.state_of(self, monitor: Name, conditions: Conditions) -> MonitorState {
@@ -294,8 +319,84 @@ pub fn Zone.monitor_status(self, monitor: Name, conditions: Conditions) -> Monit
 
 pub type ServiceRefusal = withdrawn | in_service | no_cover
 
+// Whether another of the zone's monitors is in service and live.
+spec fn Zone.has_cover(self, monitor: Name, conditions: Conditions) -> Bool {
+  any other in conditions.monitors {
+    other != monitor and not @is_withdrawn(other) and @is_live(other, conditions)
+  }
+}
+
+pub spec fn Zone.refusal_of(
+  self,
+  action: Action,
+  monitor: Name,
+  conditions: Conditions,
+) -> ServiceRefusal? {
+  match (action, @is_withdrawn(monitor)) {
+    (:withdraw, true) => :withdrawn
+    (:withdraw, false) => if @has_cover(monitor, conditions) { none } else { :no_cover }
+    (:restore, true) => none
+    (:restore, false) => :in_service
+  }
+}
+
+// Whether this is the zone `before` with the monitor out of service. It's left out of each later
+// second, apart from those that the zone shows to be past already.
+pub spec fn Zone.has_withdrawn(self, monitor: Name, now: Second, before: Zone) -> Bool {
+  time = max(now, max(before.over_at, (before.latest_time(monitor) else 0) - 60))
+  @is_withdrawn(monitor) and not @outages.has(monitor) and every second: Int {
+    @leaves_out(monitor, second) == (before.leaves_out(monitor, second) or second > time)
+  }
+}
+
+// Whether this is the zone `before` with the monitor back in service. It counts from now on, unless
+// the clock is back before another of its restorations.
+pub spec fn Zone.has_restored(self, monitor: Name, now: Second, before: Zone) -> Bool {
+  not @is_withdrawn(monitor)
+    and @restored_at(monitor) == now
+    and identical(@outages, before.outages)
+    and every second: Int {
+      if second < now {
+        @leaves_out(monitor, second) == before.leaves_out(monitor, second)
+      } else {
+        not @leaves_out(monitor, second)
+          or (before.services.get(monitor) is some(service) and service.is_restored_after(second))
+      }
+    }
+}
+
+// Whether each of the zone's levels before `time` is as it was.
+pub spec fn Zone.keeps_levels_before(self, time: Second, before: Zone) -> Bool {
+  every from: Second, hold: Span {
+    if from <= time { @levels(from, time, hold) == before.levels(from, time, hold) }
+  }
+}
+
 pub fn Zone.change_service(edit self, action: Action, monitor: Name, conditions: Conditions)
     fails ServiceRefusal {
+  claim match (old self).refusal_of(action, monitor, conditions) {
+    some(:withdrawn) => fails :withdrawn
+    some(:in_service) => fails :in_service
+    some(:no_cover) => fails :no_cover
+    none => succeeds
+  }
+
+  claim if fails { identical(self, old self) }
+  claim @differs_only_in_monitor(monitor, old self)
+  claim if succeeds and action is :withdraw { @has_withdrawn(monitor, conditions.now, old self) }
+  claim if succeeds and action is :restore { @has_restored(monitor, conditions.now, old self) }
+
+  // No dust that was breathed is taken back, and none is added.
+  claim @keeps_levels_before(conditions.now, old self) by {
+    prove every from: Second, hold: Span {
+      if from <= conditions.now {
+        @levels(from, conditions.now, hold) == (old self).levels(from, conditions.now, hold)
+      }
+    } by {
+      levels_agree(self, old self, from, conditions.now, hold)
+    }
+  }
+
   match action {
     :withdraw => @withdraw(monitor, conditions)
     :restore => @restore(monitor, conditions)
@@ -369,6 +470,45 @@ fn Zone.news_of(self, monitor: Name, conditions: Conditions, started_at: Second)
   }
 }
 
+// Whether this is the news of a check of the zone `before`, and the outage has begun or ended with
+// it.
+pub spec fn Zone.has_checked(
+  self,
+  before: Zone,
+  monitor: Name,
+  conditions: Conditions,
+  started_at: Second,
+  news: Decision?,
+) -> Bool {
+  last = before.latest_time(monitor)
+  if before.outages.get(monitor) is some(outage) {
+    is_replayed = conditions.now < outage.reported_at and last == outage.last
+    if before.is_live(monitor, conditions) and not is_replayed {
+      news == :heard(monitor) and not @outages.has(monitor)
+    } else {
+      news is none and @outages.get(monitor) == outage
+    }
+  } else if before.is_silent(monitor, conditions, started_at) {
+    news == :silence(monitor, last)
+      and @outages.get(monitor) == Outage { reported_at: conditions.now, last }
+  } else {
+    news is none and not @outages.has(monitor)
+  }
+}
+
+// Whether the monitor's service is as it was in `before`, except that no absence that has ended
+// reaches past both a minute from now and its latest reading.
+pub spec fn Zone.has_rewound(self, monitor: Name, now: Second, before: Zone) -> Bool {
+  withdrawn_at = before.services.get(monitor)?.withdrawn_at
+  @services.get(monitor)?.withdrawn_at == withdrawn_at and every second: Int {
+    if second < max(now + 60, before.latest_time(monitor) else 0) {
+      @leaves_out(monitor, second) == before.leaves_out(monitor, second)
+    } else {
+      @leaves_out(monitor, second) == (withdrawn_at is some(time) and time < second)
+    }
+  }
+}
+
 // Whether `check_monitor` has anything to do.
 pub fn Zone.needs_check(self, monitor: Name, conditions: Conditions, started_at: Second) -> Bool {
   deadline = @restoration_deadline(monitor, conditions.now)
@@ -384,15 +524,22 @@ pub fn Zone.check_monitor(
   conditions: Conditions,
   started_at: Second,
 ) -> Decision? {
-  deadline = @restoration_deadline(monitor, conditions.now)
-  if edit @services.get(monitor) is some(service) { service.restore_by(deadline) }
+  claim @has_checked(old self, monitor, conditions, started_at, result)
+  claim @has_rewound(monitor, conditions.now, old self)
+  claim @differs_only_in_monitor(monitor, old self)
+  claim if not (old self).needs_check(monitor, conditions, started_at) {
+    result is none and identical(self, old self)
+  }
 
-  news = try @news_of(monitor, conditions, started_at)
-  if news is :silence(_, last) {
+  news = @news_of(monitor, conditions, started_at)
+  if news is some(:silence(_, last)) {
     @outages[monitor] = Outage { reported_at: conditions.now, last }
-  } else {
+  } else if news is some(:heard(_)) {
     _ = @outages.swap_remove(monitor)
   }
+
+  deadline = @restoration_deadline(monitor, conditions.now)
+  if edit @services.get(monitor) is some(service) { service.restore_by(deadline) }
 
   news
 }
@@ -612,12 +759,10 @@ pub spec fn Zone.is_silent_after(self, time: Second) -> Bool {
 
 proof fn levels_are_kept(zone: Zone, before: Zone, shift: Shift, to: Second, hold: Span) {
   require zone.keeps_readings(before) and zone.open_shifts.has(shift)
-  require shift.start <= to <= shift.end
+  require identical(zone.services, before.services) and shift.start <= to <= shift.end
   claim zone.levels(shift.start, to, hold) == before.levels(shift.start, to, hold)
 
-  levels = zone.levels(shift.start, to, hold)
-  earlier = before.levels(shift.start, to, hold)
-  prove every i in 0..levels.size { is_at_least(levels[i], earlier[i]) }
+  levels_agree(zone, before, shift.start, to, hold)
 }
 
 // Whether `update_shifts` has anything to do.
@@ -630,6 +775,7 @@ pub fn Zone.are_shifts_due(self, conditions: Conditions) -> Bool {
 pub fn Zone.update_shifts(edit self, conditions: Conditions) {
   claim @is_stopped == old @is_stopped and @over_in == old @over_in
   claim @over_at == old @over_at and @resumed_at == old @resumed_at
+  claim identical(@services, old @services) and identical(@outages, old @outages)
   claim @has_summed_up(old self, conditions)
   claim @keeps_summaries(old self)
   claim @keeps_readings(old self)
