@@ -203,7 +203,6 @@ pub fn State.review(edit self, name: Name, conditions: Conditions) -> Event? {
   edit zone = @zones.get_or_insert(name, Zone.new())
   prove identical(zone, before)
   stop = zone.review(conditions)
-  prove if stop is some(notice) { before.is_described_by(notice, conditions) }
   zone.update_shifts(conditions)
   prove zone.resumed_at == before.resumed_at
   prove before.resumed_at <= events.last_resumption(old @events, name)

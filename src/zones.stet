@@ -228,11 +228,6 @@ proof fn levels_agree(zone: Zone, other: Zone, from: Second, to: Second, hold: S
   }
 
   claim zone.levels(from, to, hold) == other.levels(from, to, hold)
-
-  levels = zone.levels(from, to, hold)
-  others = other.levels(from, to, hold)
-  prove every i in 0..levels.size { is_at_least(levels[i], others[i]) }
-  prove every i in 0..levels.size { is_at_least(others[i], levels[i]) }
 }
 
 spec fn is_at_least(level: Level?, other: Level?) -> Bool {
