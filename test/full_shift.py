@@ -16,6 +16,7 @@ TOKEN = "0123456789abcdef0123456789abcdef"
 ZONES = {f"z{z}": [f"z{z}-{m}" for m in range(3)] for z in range(int(os.environ.get("ZONES", 30)))}
 START = (int(time.time()) - 7 * 3600) // 60 * 60
 BURST = 150  # few enough to fit in the smallest receive buffer
+ROUNDS = 500  # of a withdrawal and a restoration
 
 
 def clock_time(second):
@@ -64,11 +65,15 @@ def filed_count():
     return sum(len(open(name).readlines()) - 1 for name in glob.glob("data/readings/*.csv"))
 
 
-def write_site(hours):
+def count_events(kind):
+    return ask("\n".join(f"HISTORY {zone}" for zone in ZONES)).count(f"\n{kind} ")
+
+
+def write_site(hours, hold=3600, silent=86400):
     shift = {"start": clock_time(START), "end": clock_time(START + hours * 3600)}
-    site = {"limit": 0.05, "hold_seconds": 3600, "time_zone": "UTC", "shifts": [shift]}
+    site = {"limit": 0.05, "hold_seconds": hold, "silent_seconds": silent, "time_zone": "UTC"}
     with open("site.json", "w") as file:
-        json.dump({**site, "zones": ZONES}, file)
+        json.dump({**site, "shifts": [shift], "zones": ZONES}, file)
 
 
 write_site(hours=8)
@@ -133,6 +138,28 @@ try:
     assert ask("RESUME z2 " + "." * 500) == "ERR bad_reason\n"
     assert ask("RESUME z2 " + "." * 499 + "x") == "OK\n"
     print(f"three requests to resume in {time.monotonic() - began:.2f} s")
+
+    # Withdrawing that monitor lets its zone be resumed. Another goes out and back many times.
+    began = time.monotonic()
+    assert ask("WITHDRAW z1-new " + "x" * 500) == "OK\n" and ask("RESUME z1 swept") == "OK\n"
+    assert ask("\n".join(["WITHDRAW z2-1 due", "RESTORE z2-1 done"] * ROUNDS)) == "OK\n" * 2 * ROUNDS
+    print(f"{2 * ROUNDS} changes of service in {time.monotonic() - began:.1f} s")
+    assert ask("STATUS").count(" live=3/3\n") == len(ZONES)
+
+    # With a short hold, every monitor that's in service falls silent at once, and is then heard.
+    server.terminate()
+    assert server.wait(30) == 0
+    write_site(hours=8, hold=1, silent=1)
+    server = start_server()
+    began = time.monotonic()
+    wait_until("the outages", lambda: count_events("SILENT") == 3 * len(ZONES))
+    print(f"every outage in {time.monotonic() - began:.1f} s")
+    server.terminate()
+    assert server.wait(30) == 0
+    write_site(hours=8)
+    server = start_server()
+    wait_until("their ends", lambda: count_events("HEARD") == 3 * len(ZONES))
+    assert count_events("SILENT") == 3 * len(ZONES)
 
     server.terminate()
     assert server.wait(30) == 0
