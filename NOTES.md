@@ -58,6 +58,7 @@ None.
   catches up. If it goes back to before a second in which the zone was found over the limit,
   `RESUME` gets `over_limit` until it catches up. In case it's the earlier clock that was wrong, a
   new reading ends either wait a minute after its own time.
+- If the clock goes back to before the server's start, silence is counted from the clock's new time.
 - A clock that goes back to a dead monitor's old readings doesn't end its outage. That takes a new
   reading. One that goes back to a time when a monitor held no reading can begin a new outage.
 - If the clock goes back into a shift that has its `SHIFT` line, the shift is summed up again when

@@ -1,6 +1,6 @@
 # Demolition dust exposure
 
-A server that gathers a site's dust readings over UDP, and keeps each zone's time-weighted average over the shift. Every second it projects that to an eight-hour average at the end of the shift. When the projection crosses the limit, it stops the zone and sends a notice to the site office. The crossing lasts until a supervisor resumes the zone, with a reason, so a zone that's left stopped gets at most one notice in each shift. The history survives restarts.
+A server that gathers a site's dust readings over UDP, and keeps each zone's time-weighted average over the shift. Every second it projects that to an eight-hour average at the end of the shift. When the projection crosses the limit, it stops the zone and sends a notice to the site office. The crossing lasts until a supervisor resumes the zone, with a reason, so a zone that's left stopped gets at most one notice in each shift. The office is also told when a monitor falls silent, and a supervisor can take one out of service. The history survives restarts.
 
 ## Running it
 `stet build` writes tmp/main. `SUPERVISORS` is a list of `name:token` pairs, separated by commas.
@@ -25,6 +25,7 @@ It's read at each start. [site.example.json](site.example.json) has every field.
 | `limit` | The limit on the eight-hour average, in mg/m³ |
 | `hold_seconds` | How long a reading stands if no other follows it. After that, time is missing. 60 by default |
 | `recent_seconds` | How many seconds are averaged for the recent level. 300 by default |
+| `silent_seconds` | How long a monitor can hold no reading before the office is told, from 1 to 86,400. 120 by default |
 | `time_zone`, `shifts` | The daily shifts in local time, which can't overlap |
 | `zones` | Each zone's monitors. A name is up to 64 letters, digits, `-` and `_` |
 
@@ -37,10 +38,21 @@ For overtime, or any other change to `shifts`, edit the file and restart.
 - A shift is summed up five minutes after its end, and a `SHIFT` line that's in the history stays. **So lengthening a shift after that can add a second line,** which covers the whole of the longer shift.
 
 ## The figures
-- A zone's **level** in each second is the highest that any of its monitors holds then. If none holds one, the second is **missing**.
+- A zone's **level** in each second is the highest that any of its monitors holds then, leaving out those that were out of service. If none holds one, the second is **missing**.
 - The **average** is the mean of the shift's measured seconds. Missing ones are left out, and not counted as clean.
 - The **recent** level is the average of the `recent_seconds` that end with the last measured second, leaving out any from before the shift.
 - The **projection** fills the rest of the shift with the recent level, takes the mean, and multiplies it by the shift's length over eight hours.
+
+## Silent and withdrawn monitors
+A monitor is **live** when it holds a reading, in its zone, for the current second.
+
+An **outage** begins when a monitor in service holds no reading for any of the last `silent_seconds`. Those must all be in the current shift, and none before the server's start or the monitor's last `RESTORE`. The office gets one `SILENT`, whose `last` is the time of the monitor's latest reading in that zone, or `none`. The outage lasts through restarts and later shifts, until the monitor is live and the office gets `HEARD`. Silence never stops a zone.
+
+A supervisor can `WITHDRAW` a monitor while another of the zone's is in service and live, and `RESTORE` it later. It's left out of the zone's level in every second after the withdrawal's and before the restoration's, however late its readings arrive. They're still accepted and filed. A withdrawn monitor has no outages, and withdrawing ends one without a `HEARD`.
+
+- **A faulty monitor's earlier dust still counts.** So one that stuck high can keep its zone stopped until the shift ends, even once it's withdrawn.
+- Withdrawals and outages belong to the zone. A moved monitor starts afresh in its new one, and one that returns is as it left.
+- **If the clock goes back, a change of service errs toward counting the monitor.** A withdrawal keeps its time. A restoration moves back to a minute from now, or to the monitor's latest reading if that's later, and `RESUME` gets `no_reading` while it's still left out. A new withdrawal takes out no second up to the last that the zone was found over the limit in, and none that's a minute or more before the monitor's latest reading.
 
 ## The protocols
 **A monitor** sends one reading in each datagram, and gets no reply. A reading is its id, the Unix time in whole seconds, and the level in mg/m³, from 0 to 100,000 with up to six decimal places.
@@ -51,6 +63,10 @@ For overtime, or any other change to `shifts`, edit the file and restart.
 
     STOP 1 zone=north time=2027-03-01T09:00:01Z projection=0.2 limit=0.05 recent=0.2
     RESUME 2 zone=north time=2027-03-01T09:06:40Z recent=0.01 by="ann" reason="hosed down"
+    SILENT 3 zone=north time=2027-03-01T09:12:59Z monitor=north-1 last=2027-03-01T09:10:00Z
+    HEARD 4 zone=north time=2027-03-01T09:30:00Z monitor=north-1
+    WITHDRAW 5 zone=north time=2027-03-01T09:31:00Z monitor=north-1 level=9 by="ann" reason="inlet blocked"
+    RESTORE 6 zone=north time=2027-03-01T10:00:00Z monitor=north-1 level=0.02 by="ann" reason="cleaned"
 
 The office replies with a line such as `ACK 2`, which acknowledges every event through that number. If it hasn't in 10 seconds, or the connection fails, the server reconnects and sends the rest again. So an event may arrive twice, and each repeat needs its `ACK` too. **An event is a repeat only if its whole line is the same,** since numbers are used again if the saved state is lost or restored from a backup.
 
@@ -59,36 +75,39 @@ The office replies with a line such as `ACK 2`, which acknowledges every event t
 | Request | Reply |
 |-|-|
 | `LOGIN token` | `OK`, or `ERR denied`. It has to come first |
-| `STATUS` | A listing of each zone's figures, and whether work is `allowed` or `stopped`. `measured`, `missing` and `remaining` are in seconds |
-| `MONITORS` | A listing of each monitor's latest reading |
+| `STATUS` | A listing of each zone's figures, and whether work is `allowed` or `stopped`. `measured`, `missing` and `remaining` are in seconds. `live=1/2` says that two monitors are in service, and one of those is live |
+| `MONITORS` | A listing of each monitor's latest reading, and its `state`: `withdrawn`, or else `live` or `no_reading` |
 | `HISTORY zone` | A listing of the zone's events and finished shifts, or `ERR unknown_zone` |
 | `RESUME zone reason…` | `OK`, or `ERR` and `unknown_zone`, `bad_reason`, `not_stopped`, `over_limit` or `no_reading`, whichever applies first |
+| `WITHDRAW monitor reason…` | `OK`, or `ERR` and `unknown_monitor`, `bad_reason`, `withdrawn` or `no_cover`, whichever applies first |
+| `RESTORE monitor reason…` | `OK`, or `ERR` and `unknown_monitor`, `bad_reason` or `in_service`, whichever applies first |
 
-A reason needs a letter or a digit, in any script. A zone can be resumed only while every monitor that the site file gives it holds a reading, in that zone, for the current second. That's so between shifts too. **A dead monitor has to be replaced or taken out of the site file** before its zone can be resumed. `MONITORS` shows which one it is.
+A reason needs a letter or a digit, in any script. A zone can be resumed only while it has a monitor in service, and all of those are live. That's so between shifts too. **A dead monitor has to be withdrawn or replaced** before its zone can be resumed. `MONITORS` shows which one it is.
 
-`ERR denied` and `ERR bad_request` close the connection. After `ERR unavailable`, a `RESUME` may or may not have happened, so check `STATUS`.
+`ERR denied` and `ERR bad_request` close the connection. After `ERR unavailable`, a `RESUME`, `WITHDRAW` or `RESTORE` may or may not have happened, so check `HISTORY`.
 
 Events are also logged to standard error, once they're saved. A restart just then can delay an event's line until the next start, or repeat it with the same number.
 
 Every accepted reading is written to `readings/*.csv` in the data folder within a minute, or else at the next start, 10,000 to a file. If the saved state is lost or restored from a backup, a file that would be overwritten is first renamed, as in `000007-earlier-1.csv`. A reading can then be in two files.
 
 ## Limits
-- The office isn't told when the server can't see a zone, whether its monitors are silent or the disk is full, and if only some are silent the others stand for the zone's figures.
-- A monitor whose clock is slow isn't reported, and since its readings count at their own times, a clean monitor beside it can delay the notice until after the dose is spent.
+- The office isn't told while the disk is full, and an outage can't begin between shifts. If only some of a zone's monitors are silent, the others stand for its figures.
+- A monitor whose clock is slow is reported only once it's behind by about the hold time and `silent_seconds` together. Since its readings count at their own times, a clean monitor beside it can delay the notice until after the dose is spent.
+- After the clock goes back, a new reading ends the wait to resume a minute after its own time, since that's how the server learns that its earlier clock was ahead. A slow or late monitor looks the same, even if it's withdrawn. So if the clock then stands in a dip, the zone can be resumed although it has gone over the limit since.
 - If a monitor's clock and the server's were both ahead, its true readings are dropped unlogged until that time comes, unless it's given a new id.
 - A shift's first seconds are enough to stop a zone, since the recent level doesn't reach back before the shift.
 - Readings aren't signed, so anyone who can reach the UDP port can speak for a monitor, or shut its true readings out by stamping theirs a minute ahead.
 - An hour that was worked isn't always in exactly one `SHIFT` line: overtime that's entered after the summing up gives two, and a shift that the server missed, or a past piece of one that's split, has none.
 
 ## What's proved
-The saved state changes only by commands: a reading, a review of a zone, a resumption, an acknowledgment, a mark that events are logged, a closed file or a change of the hours. The proofs are about one command at a time, given its time, its shift and the site's rules.
+The saved state changes only by commands: a reading, a review of a zone, a check of a monitor, a resumption, a withdrawal or restoration, an acknowledgment, a mark that events are logged, a closed file or a change of the hours. The proofs are about one command at a time, given its time, its shift and the site's rules.
 
 **Readings**
 - A datagram that parses is passed on exactly when its monitor has a zone and its time is from a day behind the clock to a minute ahead. All that it can do is record its own reading, in that zone.
 - A reading is then refused, and changes nothing, exactly when the saved readings have that time or a later one from its monitor. No later command lets it in. Any other reading joins its monitor's earlier ones in that zone, and changes no other monitor or zone.
 
 **The figures**
-- Each second's level is the highest that the zone's monitors hold then, and a reading is held until the next one or for the set time, whichever ends first.
+- Each second's level is the highest that the zone's monitors hold then, apart from those left out of that second, and a reading is held until the next one or for the set time, whichever ends first.
 - Each second of a shift counts once, as measured, missing or still to come. The average, the recent level, the projection and the test against the limit follow the definitions above.
 - A dose that's already past the limit always counts as over it. So does air that was over the limit whenever it was measured, in a shift of eight hours or more. Air that was always within the limit never does, in a shift of up to eight hours.
 
@@ -96,8 +115,17 @@ The saved state changes only by commands: a reading, a review of a zone, a resum
 - A review of a zone gives a notice exactly when its projection is over the limit, and that shift has had no notice since the zone was last resumed. The notice has that zone's name, the time, its projection, its recent level and the limit. A zone that's over the limit ends up stopped, and no other zone changes.
 - That holds whatever the clock has done, except while it's back before the zone's last resumption, when a review gives no notice and stops nothing. A new reading in the zone ends that wait, a minute after the reading's time at the latest.
 - Between one resumption and the next, a zone gets at most one notice for each shift. No other command makes it forget that a shift has had one.
-- A zone can be resumed exactly when it's stopped, isn't over the limit, each monitor that the site file gives it holds a reading there for that second, and the clock isn't back before a second in which a review found it over the limit. A new reading ends that last wait in the same way. A resumption adds the supervisor and the reason to the history, keeps its readings, and changes no other zone. No other command resumes a zone, and only a notice stops one.
-- No request on a connection is acted on until its token has been found valid, and a resumption that it asks for has the name of the token's owner.
+- A zone can be resumed exactly when it's stopped, isn't over the limit, one or more of the monitors that the site file gives it are in service, each of those is live and counts in that second, and the clock isn't back before a second in which a review found it over the limit. A new reading ends that last wait in the same way. A resumption adds the supervisor and the reason to the history, keeps its readings, and changes no other zone. No other command resumes a zone, and only a notice stops one.
+- No request on a connection is acted on until its token has been found valid, and a resumption, withdrawal or restoration that it asks for has the name of the token's owner.
+
+**Outages**
+- A check of a monitor gives a `SILENT` exactly when it's in service, has no outage yet, and holds no reading for any of the last `silent_seconds`, all in the shift and since the server's start and its last restoration. So a live monitor never gets one.
+- An outage begins only with its `SILENT`, and ends only with a `HEARD` or a withdrawal. A check gives the `HEARD` exactly when the monitor is live, unless the clock is back before the `SILENT` and the monitor's latest reading is still the same.
+
+**Out of service**
+- A monitor can be withdrawn exactly when it's in service and another that the site file gives its zone is in service and live. It can be restored exactly when it's withdrawn. Either adds the supervisor, the reason and the level that it holds to the history, and no other command does either.
+- Neither changes an earlier second's level, resumes a zone, or changes another monitor or zone.
+- A withdrawal leaves the monitor out of each second after its own, and a restoration counts it from its own second on, apart from the rule above for a clock that goes back. Only that rule changes those seconds afterwards.
 
 **The history**
 - A review sums up each of the zone's open shifts that ended at least five minutes ago, from the levels of exactly its seconds, unless it has a fuller summary already. The other summaries stay as they are.
@@ -113,10 +141,10 @@ The saved state changes only by commands: a reading, a review of a zone, a resum
 - In every zone its notice goes with it. It's then waiting to be summed up under the new hours only, unless those have their `SHIFT` line already. Moving it resumes no zone, and changes no reading, event or `SHIFT` line.
 
 ## What's only tested
-- **What feeds the commands:** parsing, which reasons are refused, that the site file's settings and zones are the ones used, turning local hours into shifts, finding the current shift, and that each zone is reviewed every second, even after it leaves the site file. The calls that carry each command and query to the saved state are only tested too. Checking a token is left to Stet's library.
-- **What comes out:** the wording and order of replies and of the log, delivery to the office, and the CSV files.
+- **What feeds the commands:** parsing, which reasons are refused, that the site file's settings and zones are the ones used, turning local hours into shifts, finding the current shift, the time of the server's start, that each monitor is checked every second, and that each zone is reviewed every second, even after it leaves the site file. The calls that carry each command and query to the saved state are only tested too. Checking a token is left to Stet's library.
+- **What comes out:** the wording and order of replies and of the log, the `state` and `live` fields, delivery to the office, and the CSV files.
 - **Recovery** from crashes, power cuts, a full disk, a restored backup and a clock that jumps, and finding which shifts have had a notice in an earlier build's data.
 
-The rules are also compared with a slow model that has two zones, monitors that move, and a limit, hold and recent window that change. That model also checks random steps back of the clock. Random changes of the hours run through the server against a second model. test/full_shift.py runs the built server through seven hours of readings. With 300 monitors that each report every five seconds, the reviews took about 4% of a core, and the server about 6% with every zone over the limit.
+The rules are also compared with a slow model that has two zones, monitors that move, fall silent and are withdrawn, and settings that change. That model also checks notices and resumptions under random steps back of the clock. Random changes of the hours run through the server against a second model. test/full_shift.py runs the built server through seven hours of readings. With 300 monitors that each report every five seconds, the reviews took about 4% of a core, and the server about 6% with every zone over the limit.
 
 Saved data is checked as it's loaded: each monitor's times must rise, the events must be numbered in order, a zone with a standing notice must be stopped, and no zone may be spared a review beyond its last resumption.
