@@ -282,6 +282,10 @@ pub fn Zone.restored_at(self, monitor: Name) -> Second {
 }
 
 pub fn Zone.latest_time(self, monitor: Name) -> Second? {
+  claim every time: Second {
+    @has_reached(monitor, time) == (result is some(latest) and latest >= time)
+  }
+
   @tracks.get(monitor)?.samples.last()?.time
 }
 
@@ -495,13 +499,16 @@ pub spec fn Zone.has_checked(
 // reaches past both a minute from now and its latest reading.
 pub spec fn Zone.has_rewound(self, monitor: Name, now: Second, before: Zone) -> Bool {
   withdrawn_at = before.services.get(monitor)?.withdrawn_at
-  @services.get(monitor)?.withdrawn_at == withdrawn_at and every second: Int {
-    if second < max(now + 60, before.latest_time(monitor) else 0) {
-      @leaves_out(monitor, second) == before.leaves_out(monitor, second)
-    } else {
-      @leaves_out(monitor, second) == (withdrawn_at is some(time) and time < second)
+  deadline = max(now + 60, before.latest_time(monitor) else 0)
+  @services.get(monitor)?.withdrawn_at == withdrawn_at
+    and @restored_at(monitor) == min(before.restored_at(monitor), deadline)
+    and every second: Int {
+      if second < deadline {
+        @leaves_out(monitor, second) == before.leaves_out(monitor, second)
+      } else {
+        @leaves_out(monitor, second) == (withdrawn_at is some(time) and time < second)
+      }
     }
-  }
 }
 
 // Whether `check_monitor` has anything to do.
