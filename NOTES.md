@@ -1,7 +1,11 @@
 # Notes
 
 ## Open questions about the spec
-None.
+- **Should a pause end on time in a zone that isn't safe to go back into?** The ticket for `PAUSE`
+  says that work is allowed again at `until`, but rule 5 sends nobody into a zone that's over the
+  limit or isn't measured. Rule 5 is kept. A zone that crosses the limit during a pause stays stopped
+  until a supervisor resumes it. One with a monitor that isn't live stays paused past `until`, and the
+  office isn't told why, apart from any `SILENT`.
 
 ## Rules that must always hold
 1. A reading that repeats its monitor's time, or arrives after a later one, changes nothing.
@@ -13,14 +17,18 @@ None.
    restarts, the site file changes or the clock goes back.
 5. A zone whose projection is over the limit is stopped, with a notice, even if it was resumed
    earlier. Only the seconds before its last resumption are spared. Nobody is sent back in while
-   it's over the limit, or has no monitor in service, or has one in service that isn't live.
-6. Only a supervisor resumes a zone, or withdraws or restores a monitor, and their name and reason
-   are kept.
+   it's over the limit, or has no monitor in service, or has one in service that isn't live. That's so
+   at the end of a pause too.
+6. Only a supervisor pauses or resumes a zone, or withdraws or restores a monitor, and their name and
+   reason are kept. Whoever orders a pause orders its end in advance, but not the end of a stop.
 7. A restart loses no history, and every notice reaches the office in the end.
 8. Changing a shift's hours before it's summed up never records it twice, and never loses its record.
 9. Taking a monitor out of service or putting it back changes no earlier second's level, and resumes
    no zone.
 10. Each outage gets exactly one `SILENT`, and a live monitor never gets one.
+11. A paused zone's work isn't allowed again before its time is up, unless a supervisor resumes it.
+12. A pause changes no figure and no other zone, and the history says who ordered it, until when, and
+    why.
 
 ## Other rules
 - A zone can't be resumed while its projection is over the limit. So a dose that's already spent can
@@ -39,6 +47,16 @@ None.
 - A monitor can be withdrawn only while another of its zone's is in service and live.
 - Withdrawals and outages belong to the zone, and last through shifts, restarts and changes to the
   site file.
+- A notice during a pause takes the pause's place. The zone is then stopped, nothing happens at
+  `until`, and one `RESUME` allows work again, even before `until`.
+- A pause whose time is up ends as soon as `RESUME` would be accepted. So if the monitors are off
+  between shifts, or the server was down for longer than the hold time, it waits for their readings.
+- A pause's end is a resumption like any other, including for a clock that goes back.
+- `until` is by the server's clock, so setting that back lengthens a pause, and setting it ahead
+  shortens one.
+- A paused zone that leaves the site file has no monitors, so it stays paused until it returns.
+- `PAUSE` with nothing after it gets `ERR bad_request`, as `RESUME` does. Minutes can have leading
+  zeros.
 - A reading is dropped if it's malformed (which includes a negative level), from a monitor that
   isn't in the site file, over 60 seconds ahead of the server's clock, or over a day behind it. Each
   of those is logged at most once a minute. Repeated and late readings aren't logged.
