@@ -2,7 +2,7 @@
 // each command carries all that it depends on.
 import bytes { Bytes }
 import server/state_machine
-import ./events { Action, Decision, Event, LegibleReason, Order, Reason }
+import ./events { Action, Decision, Event, LegibleReason, Order, Pause, Reason }
 import ./readings { Name, Reading, Second }
 import ./shifts { Moves, Shift }
 import ./state { Batch, History, Refusal, State }
@@ -20,6 +20,7 @@ pub type Command =
   | mark_logged(number: Size)
   | check_monitor(zone: Name, monitor: Name, conditions: Conditions, started_at: Second)
   | change_service(zone: Name, conditions: Conditions, order: Order)
+  | begin_pause(zone: Name, now: Second, pause: Pause)
 
 pub Command is Bytes
 
@@ -254,6 +255,7 @@ pub fn execute(edit state: State, command: Command) -> Answer fails Refusal {
       :decided(state.check_monitor(zone, monitor, conditions, started_at) else return :done)
     :change_service(zone, conditions, order) =>
       :decided(state.change_service(zone, conditions, order))
+    :begin_pause(zone, now, pause) => :decided(state.begin_pause(zone, now, pause))
   }
 }
 
@@ -295,7 +297,8 @@ pub fn precheck(state: State, command: Command) fails Refusal {
     }
     :acknowledge(number) => if not state.can_acknowledge(number) { fail :nothing_due }
     :move_shifts(moves) => if moves.by_old_shift.is_empty() { fail :nothing_due }
-    :resume(_, _, _, _) | :change_service(_, _, _) | :close_batch(_, _) | :mark_logged(_) => {}
+    :resume(_, _, _, _) | :change_service(_, _, _) | :begin_pause(_, _, _) => {}
+    :close_batch(_, _) | :mark_logged(_) => {}
   }
 }
 
@@ -390,6 +393,14 @@ pub fn resume(zone: Name, conditions: Conditions, supervisor: Str, reason: Legib
     :resume(zone, conditions, supervisor, reason),
   ) catch Refusal(refusal) {
     :cannot_resume(why) = refusal else panic("a resumption has its own refusals")
+    fail why
+  }
+}
+
+pub fn begin_pause(zone: Name, now: Second, until: Second, supervisor: Str, reason: LegibleReason) {
+  pause = Pause { until, supervisor, reason }
+  _ = state_machine.execute(Engine, :begin_pause(zone, now, pause)) catch Refusal(refusal) {
+    :cannot_pause(why) = refusal else panic("a pause has its own refusals")
     fail why
   }
 }

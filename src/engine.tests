@@ -18,7 +18,7 @@ type Place = north | south
 
 type Step =
   | hear(Monitor, Skew, Steps)
-  | pass(Pause)
+  | pass(Wait)
   | near_summing_up
   | next_day
   | long_pause
@@ -30,7 +30,7 @@ type Step =
 
 type Skew = Int where -4 <= it <= 2
 type Steps = Int where 0 <= it <= 3
-type Pause = Int where 1 <= it <= 5
+type Wait = Int where 1 <= it <= 5
 
 // The longest hold carries a reading into the next day.
 table Hold | seconds: Int {
@@ -305,7 +305,7 @@ fn figures_of(outlook: Outlook) -> Figures {
 fn compare(state: State, model: Model, place: Place) {
   area = model.areas[Int(place)]
   :status(found) = look_up(state, :status(place.name, model.conditions_in(place))) else wrong_view()
-  expect found.is_stopped == area.is_stopped
+  expect found.work == if area.is_stopped { :stopped } else { :allowed }
   expect found.live == model.live(place).size and found.in_service == model.in_service(place).size
   expect found.outlook.map(outlook => figures_of(outlook)) == model.current(place)
 

@@ -25,6 +25,9 @@ fn is_legible(c: Char) -> Bool {
 // `recent` is the zone's level at the time, if it had one.
 pub data Resumption { supervisor: Text, reason: Reason, recent: Level? }
 
+// A supervisor's word to keep a zone clear until that second.
+pub data Pause { until: Second, supervisor: Text, reason: Reason }
+
 pub type Action = withdraw | restore
 
 // A supervisor's word to take a monitor out of service, or to put it back.
@@ -37,6 +40,7 @@ pub type Decision =
   | silence(monitor: Name, last: Second?)
   | heard(monitor: Name)
   | service_change(order: Order, level: Level?)
+  | pause(Pause)
 
 // Events are numbered from 1, across the whole site.
 pub data Event { number: Size, zone: Name, time: Second, decision: Decision }

@@ -1292,8 +1292,14 @@ fn write_zones(zones: Str, settings: Str = "") {
 
 const north_alone = `{"north":["n1","n2"]}`
 
-// What n1 and n2 read, or none if they don't report. n1's clock is slow by `lag` seconds.
-type Pair { n1: Level? = 0.01, n2: Level? = 0.01, lag: Int = 0, next: Int = -3 * 3_600 }
+// What n1 and its partner read, or none if they don't report. n1's clock is slow by `lag` seconds.
+type Pair {
+  n1: Level? = 0.01,
+  n2: Level? = 0.01,
+  partner: Text = "n2",
+  lag: Int = 0,
+  next: Int = -3 * 3_600,
+}
 
 // Runs a scenario that begins at 06:00, on a server that has run since 05:00.
 fn with_pair(scenario: fn()) {
@@ -1336,7 +1342,7 @@ fn wait_for(at: Int) {
 fn Pair.report(edit self) {
   if read_clock() < @next { set_clock(@next) }
   if @n1 is some(level) { report("n1", @next - @lag, level) }
-  if @n2 is some(level) { report("n2", @next, level) }
+  if @n2 is some(level) { report(@partner, @next, level) }
   @next += 5
 }
 
@@ -1805,5 +1811,139 @@ test "a start with a stale clock doesn't bring back the readings that were left 
     wait(3s)
     set_clock(clock_at("06:40:00"))
     expect ask("STATUS") == before and ask("RESUME north swept") == "OK\n"
+  })
+}
+
+// ## Pauses
+
+const bobs_token = "fedcba9876543210fedcba9876543210"
+
+// Runs a scenario that begins at 06:00. North has n1, south has s1, and bob is a supervisor too.
+fn with_two_zones(scenario: fn(edit Pair)) {
+  settings = "{flags},bob:{bobs_token}"
+  scenarios.run(main, autostart: false, settings: settings.words().list(), () => {
+    set_clock(clock_at("06:00"))
+    udp_connect_to("monitors", 8091)
+    write_zones(`{"north":["n1"],"south":["s1"]}`)
+    start([])
+    var pair = Pair { partner: "s1" }
+    scenario(edit pair)
+  })
+}
+
+fn ask_as_bob(request: Str) -> Text {
+  reply = send("bob", "LOGIN {bobs_token}\n{request}\n")
+  scenarios.close("bob")
+  reply.trim_prefix("OK\n")
+}
+
+fn work_in(zone: Str) -> Text {
+  ask("STATUS").cut_text("\n{zone} work=").1?.cut(' ').0 else panic("it isn't listed")
+}
+
+// Pauses north from 09:00 to 09:10, and returns the event's line.
+fn drop_wall(edit pair: Pair) -> Text {
+  pair.skip_to("09:00:00")
+  expect ask("PAUSE north 10 dropping the east wall") == "OK\n"
+  `PAUSE 1 zone=north time=2027-03-01T09:00:00Z until=2027-03-01T09:10:00Z by="ann"`
+    + ` reason="dropping the east wall"`
+}
+
+test "any supervisor can end a pause sooner, and nothing more happens at its time" {
+  with_two_zones(pair => {
+    since = checkpoint()
+    paused = drop_wall(edit pair)
+    pair.run_to("09:04:00")
+    expect work_in("north") == "paused" and work_in("south") == "allowed"
+    expect ask_as_bob("RESUME north wall is down") == "OK\n" and work_in("north") == "allowed"
+    pair.run_to("09:11:00")
+
+    resumed = event("RESUME 2", "09:04:00", `recent=0.01 by="bob" reason="wall is down"`)
+    listen_at("office", 9000)
+    wait(2s)
+    expect send("office", "") == "{paused}\n{resumed}\n" and history() == [paused, resumed]
+    expect since.was_logged(
+      `work paused number=1 zone="north" until="2027-03-01T09:10:00Z" by="ann" reason="dropping `
+    )
+  })
+}
+
+test "a pause that's refused changes nothing, and leaves the connection open" {
+  with_two_zones(pair => {
+    is_stopped = each(false, true)
+    if is_stopped { pair.n1 = 0.2 }
+    pair.run_to("06:01:00")
+    expect send("ann", "LOGIN {token}\n") == "OK\n"
+    for minutes in ["0", "241", "1.5", "-5", "ten", "+5", "1_0", "٣", "9".repeat(30)] {
+      expect send("ann", "PAUSE north {minutes} ...\n") == "ERR bad_minutes\n"
+    }
+
+    for (request, reply) in [
+      ("PAUSE east 0 ...", "ERR unknown_zone"),
+      ("PAUSE north", "ERR bad_minutes"),
+      ("PAUSE north 240", "ERR bad_reason"),
+      ("PAUSE north 240 ...", "ERR bad_reason"),
+      ("PAUSE  north  010  ...", "ERR bad_reason"),
+      ("PAUSE north 240 crane lift", if is_stopped { "ERR stopped" } else { "OK" }),
+      ("PAUSE north 1 short lift", if is_stopped { "ERR stopped" } else { "ERR paused" }),
+      ("PAUSE", "ERR bad_request"),
+    ] {
+      set_clock(clock_at("06:01:00"))  // Each request takes a little time.
+      expect send("ann", "{request}\n") == "{reply}\n"
+    }
+
+    [only] = history()[..] else panic("not one")
+    if is_stopped {
+      expect only.starts_with("STOP 1 ") and work_in("north") == "stopped"
+    } else {
+      expect only
+        == event("PAUSE 1", "06:01:00", `until=2027-03-01T10:01:00Z by="ann" reason="crane lift"`)
+    }
+  })
+}
+
+test "a supervisor can't end a pause while a monitor isn't live, until that's withdrawn" {
+  with_pair(() => {
+    var pair = Pair { n1: none }
+    pair.run_to("06:01:00")
+    expect ask("PAUSE north 10 crane lift") == "OK\n"
+    expect ask("RESUME north lifted") == "ERR no_reading\n"
+    expect ask("WITHDRAW n1 crushed") == "OK\n" and work_in("north") == "paused"
+    expect ask("RESUME north lifted") == "OK\n" and work_in("north") == "allowed"
+  })
+}
+
+test "a zone that crosses the limit during a pause is stopped, and one resumption ends both" {
+  with_two_zones(pair => {
+    _ = drop_wall(edit pair)
+    pair.n1 = 0.5
+    pair.run_to("09:01:00")
+    expect history()[1].starts_with("STOP 2 ") and work_in("north") == "stopped"
+    expect ask("RESUME north wall is down") == "ERR over_limit\n"
+
+    pair.n1 = 0.01
+    pair.run_to("09:07:00")
+    expect ask("RESUME north hosed down") == "OK\n" and work_in("north") == "allowed"
+    pair.run_to("09:11:00")
+    expect events_in(ask("HISTORY north")) == ["STOP 2", "RESUME 3"]
+  })
+}
+
+test "supervisors who pause a zone at the same time pause it once" {
+  with_server(() => {
+    replies =
+      simulate(only: [], () => tasks.map_index(3, i => ask("PAUSE north {i + 1} lift", "s{i}")))
+    expect replies.sorted() == ["ERR paused\n", "ERR paused\n", "OK\n"] and history().size == 1
+  })
+}
+
+test "whatever fails, a pause that was confirmed is kept" {
+  with_server(() => {
+    reply = simulate(() => ask("PAUSE north 240 crane lift"))
+    power_loss()
+    start([])
+    is_in_history = ask("HISTORY north").contains("PAUSE 1 ")
+    expect is_in_history == (work_in("north") == "paused")
+    if reply == "OK\n" { expect is_in_history }
   })
 }

@@ -27,7 +27,7 @@ fn tally_fields(tally: Tally) -> Text {
 }
 
 pub fn status_line(zone: Name, status: Status, conditions: Conditions) -> Text {
-  work = if status.is_stopped { "stopped" } else { "allowed" }
+  work = status.work.name
   live = "{status.live}/{status.in_service}"
   current = status.outlook else return "{zone} work={work} shift=none live={live}"
   limit = format_level(conditions.rules.limit)
@@ -53,6 +53,8 @@ pub fn event_line(event: Event) -> Text {
     :service_change(order, level) => "{verb(order.action)} {heading} monitor={order.monitor}"
       + " level={level_or_none(level)}"
       + " by={json.quote(order.supervisor)} reason={json.quote(order.reason)}"
+    :pause(pause) => "PAUSE {heading} until={format_time(pause.until)}"
+      + " by={json.quote(pause.supervisor)} reason={json.quote(pause.reason)}"
   }
 }
 
@@ -122,5 +124,13 @@ pub fn log(event: Event) {
         ("decided", "{format_time(event.time)}"),
       ],
     )
+    :pause(pause) => logging.info("work paused", [
+      ("number", "{event.number}"),
+      ("zone", "{event.zone}"),
+      ("until", "{format_time(pause.until)}"),
+      ("by", "{pause.supervisor}"),
+      ("reason", "{pause.reason}"),
+      ("decided", "{format_time(event.time)}"),
+    ])
   }
 }

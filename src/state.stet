@@ -1,10 +1,10 @@
 // Everything that's saved, and the rules that span zones. Nothing here waits or reads a clock.
 import bytes { Bytes }
-import ./events { Decision, Event, Order, Reason, Resumption }
+import ./events { Decision, Event, Order, Pause, Reason, Resumption }
 import ./exposure { Outlook }
 import ./readings { Name, Reading, Second }
 import ./shifts { Moves, Shift }
-import ./zones { Conditions, ResumeRefusal, ServiceRefusal, Zone }
+import ./zones { Conditions, PauseRefusal, ResumeRefusal, ServiceRefusal, Zone }
 
 pub data Entry { zone: Name, reading: Reading }
 
@@ -56,6 +56,7 @@ pub type Refusal =
   | nothing_due
   | cannot_resume(ResumeRefusal)
   | cannot_change(ServiceRefusal)
+  | cannot_pause(PauseRefusal)
 
 pub fn State.new() -> State { State {} }
 
@@ -265,6 +266,11 @@ spec fn State.has_added_event(self, event: Event, before: State) -> Bool {
   @events == before.events + [event]
     and @unlogged == before.unlogged + 1
     and identical(self, State { ..before, zones: @zones, events: @events, unlogged: @unlogged })
+}
+
+pub fn State.begin_pause(edit self, name: Name, now: Second, pause: Pause) -> Event fails Refusal {
+  @zones.get_or_insert(name, Zone.new()).begin_pause(pause) catch why { fail :cannot_pause(why) }
+  add_event(edit @events, edit @unlogged, name, now, :pause(pause))
 }
 
 pub fn State.change_service(edit self, name: Name, conditions: Conditions, order: Order) -> Event

@@ -10,7 +10,7 @@ import ./events { Action, LegibleReason }
 import ./readings { Name }
 import ./reports
 import ./site { Site }
-import ./zones { Conditions, ResumeRefusal, ServiceRefusal }
+import ./zones { Conditions, PauseRefusal, ResumeRefusal, ServiceRefusal }
 
 const max_line_size = 1_024
 
@@ -21,10 +21,13 @@ pub const options: listener.Options = listener.Options {
   files_per_connection: 0,
 }
 
+type Minutes = Int where 1 <= it <= 240
+
 type Request =
   | monitors
   | status
   | history(zone: Text)
+  | pause(zone: Text, minutes: Text, reason: Text)
   | resume(zone: Text, reason: Text)
   | change_service(action: Action, monitor: Text, reason: Text)
 
@@ -34,9 +37,13 @@ fn parse_request(line: [u8]) -> Request? {
     ("MONITORS", none) => :monitors
     ("STATUS", none) => :status
     ("HISTORY", some(zone)) => :history(zone.trim())
+    ("PAUSE", some(arguments)) => {
+      (zone, words) = cut_word(arguments)
+      (minutes, reason) = cut_word(words)
+      :pause(zone, minutes, reason)
+    }
     ("RESUME" | "WITHDRAW" | "RESTORE", some(arguments)) => {
-      (subject, words) = arguments.trim().cut(' ')
-      reason = (words else "").trim()
+      (subject, reason) = cut_word(arguments)
       match verb {
         "WITHDRAW" => :change_service(:withdraw, subject, reason)
         "RESTORE" => :change_service(:restore, subject, reason)
@@ -47,7 +54,15 @@ fn parse_request(line: [u8]) -> Request? {
   }
 }
 
-type Rejection = unknown_zone | unknown_monitor | bad_reason
+// Returns the first word and the rest, either of which may be empty.
+fn cut_word(text: Str) -> (Str, Str) {
+  (word, rest) = text.trim().cut(' ')
+  (word, (rest else "").trim())
+}
+
+fn parse_minutes(text: Str) -> Minutes? { Minutes.of(try text.parse_digits(10)) }
+
+type Rejection = unknown_zone | unknown_monitor | bad_minutes | bad_reason
 
 // Reads the first line, and returns the name of the supervisor whose token it has.
 fn sign_in(edit connection: listener.Connection, tokens: config.Tokens) -> Text? {
@@ -96,6 +111,7 @@ pub fn handle_connection(edit connection: listener.Connection, site: Site, token
     reply = respond(request, site, supervisor) catch e {
       match e {
         Rejection(why) => "ERR {why.name}\n"
+        PauseRefusal(why) => "ERR {why.name}\n"
         ResumeRefusal(why) => "ERR {why.name}\n"
         ServiceRefusal(why) => "ERR {why.name}\n"
         error.Error(failure) => {
@@ -114,6 +130,14 @@ fn respond(request: Request, site: Site, supervisor: Str) -> Text {
     :monitors => listing(monitor_lines(site))
     :status => listing(status_lines(site))
     :history(zone) => listing(history_lines(site, zone))
+    :pause(zone, digits, words) => {
+      name = known_zone(site, zone)
+      minutes = parse_minutes(digits) else fail Rejection.bad_minutes
+      reason = LegibleReason.of(words) else fail Rejection.bad_reason
+      now = readings.now()
+      engine.begin_pause(name, now, until: now + minutes * 60, supervisor, reason)
+      "OK\n"
+    }
     :resume(zone, words) => {
       name = known_zone(site, zone)
       reason = LegibleReason.of(words) else fail Rejection.bad_reason

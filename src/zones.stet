@@ -1,6 +1,6 @@
 // One zone of the site.
 import bytes { Bytes }
-import ./events { Action, Decision, Event, Stop }
+import ./events { Action, Decision, Event, Pause, Stop }
 import ./exposure { Outlook, Rules, Tally }
 import ./readings { Level, Name, Reading, Second, Span }
 import ./service { Service }
@@ -55,9 +55,15 @@ pub type Zone {
   // By monitor. One that's moved leaves these here, and finds them again if it returns.
   pub readonly outages: Map<Name, Outage> = Map(),
   pub readonly services: Map<Name, Service> = Map(),  // only for those that have been withdrawn
+
+  // A notice takes a pause's place, so that only a supervisor can let the crew back in.
+  pub readonly pause: Pause? = none,
 }
   // Work never goes on in a zone that was found to be over the limit.
   claim @over_in.is_empty() or @is_stopped
+
+  // A stopped zone has no pause whose end could let the crew back in.
+  claim @pause is none or not @is_stopped
 
 pub Zone is Bytes {
   is_saved = true
@@ -546,15 +552,22 @@ pub fn Zone.check_monitor(
   news
 }
 
-// ## Stopping and resuming work
+// ## Stopping, pausing and resuming work
+
+pub type Work = allowed | paused | stopped
+
+pub fn Zone.work(self) -> Work {
+  if @is_stopped { return :stopped }
+  if @pause is none { :allowed } else { :paused }
+}
 
 // `live` and `in_service` count monitors.
-pub data Status { is_stopped: Bool, outlook: Outlook?, live: Size, in_service: Size }
+pub data Status { work: Work, outlook: Outlook?, live: Size, in_service: Size }
 
 pub fn Zone.status(self, conditions: Conditions) -> Status {
   states = conditions.monitors.map(monitor => @state_of(monitor, conditions))
   Status {
-    is_stopped: @is_stopped,
+    work: @work(),
     outlook: @outlook(conditions),
     live: states.count(state => state is :live),
     in_service: states.count(state => state is not :withdrawn),
@@ -657,8 +670,19 @@ pub fn Zone.review(edit self, conditions: Conditions) -> Stop? {
   @over_at = max(@over_at, conditions.now)
   if @over_in.has(shift) { return none }
   @is_stopped = true
+  @pause = none
   @over_in.push(shift)
   Stop { projection, limit, recent: try outlook.recent }
+}
+
+pub type PauseRefusal = stopped | paused
+
+pub fn Zone.begin_pause(edit self, pause: Pause) fails PauseRefusal {
+  match @work() {
+    :stopped => fail :stopped
+    :paused => fail :paused
+    :allowed => @pause = pause
+  }
 }
 
 pub type ResumeRefusal = not_stopped | over_limit | no_reading
@@ -673,7 +697,7 @@ pub fn Zone.resume(edit self, conditions: Conditions) fails ResumeRefusal {
   claim @differs_only_in_decisions(old self)
   claim @outlook(conditions) == (old self).outlook(conditions)
 
-  if not @is_stopped { fail :not_stopped }
+  if @work() is :allowed { fail :not_stopped }
   if conditions.now < @over_at or @is_over(conditions) { fail :over_limit }
   if conditions.monitors.all(monitor => @is_withdrawn(monitor)) { fail :no_reading }
   for monitor in conditions.monitors {
@@ -685,6 +709,7 @@ pub fn Zone.resume(edit self, conditions: Conditions) fails ResumeRefusal {
 
   @over_in.clear()
   @is_stopped = false
+  @pause = none
   @resumed_at = conditions.now
 }
 
