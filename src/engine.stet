@@ -21,6 +21,7 @@ pub type Command =
   | check_monitor(zone: Name, monitor: Name, conditions: Conditions, started_at: Second)
   | change_service(zone: Name, conditions: Conditions, order: Order)
   | begin_pause(zone: Name, now: Second, pause: Pause)
+  | end_pause(zone: Name, conditions: Conditions)
 
 pub Command is Bytes
 
@@ -256,6 +257,7 @@ pub fn execute(edit state: State, command: Command) -> Answer fails Refusal {
     :change_service(zone, conditions, order) =>
       :decided(state.change_service(zone, conditions, order))
     :begin_pause(zone, now, pause) => :decided(state.begin_pause(zone, now, pause))
+    :end_pause(zone, conditions) => :decided(state.end_pause(zone, conditions))
   }
 }
 
@@ -294,6 +296,9 @@ pub fn precheck(state: State, command: Command) fails Refusal {
     :review(zone, conditions) => if not state.needs_review(zone, conditions) { fail :nothing_due }
     :check_monitor(zone, monitor, conditions, started_at) => {
       if not state.needs_check(zone, monitor, conditions, started_at) { fail :nothing_due }
+    }
+    :end_pause(zone, conditions) => {
+      if state.pause_to_end(zone, conditions) is none { fail :nothing_due }
     }
     :acknowledge(number) => if not state.can_acknowledge(number) { fail :nothing_due }
     :move_shifts(moves) => if moves.by_old_shift.is_empty() { fail :nothing_due }

@@ -1849,6 +1849,47 @@ fn drop_wall(edit pair: Pair) -> Text {
     + ` reason="dropping the east wall"`
 }
 
+fn pause_ended(
+  number: Int,
+  time_of_day: Str,
+  recent: Str = "0.01",
+  supervisor: Str = "ann",
+) -> Text {
+  event(
+    "RESUME {number}",
+    time_of_day,
+    "recent={recent} by=\"{supervisor}\" reason=\"pause ended\"",
+  )
+}
+
+test "a pause ends at its time, in its supervisor's name, even across a restart" {
+  with_two_zones(pair => {
+    since = checkpoint()
+    paused = drop_wall(edit pair)
+    pair.run_to("09:05:00")
+    if each(false, true) {
+      kill()
+      start([])
+    }
+
+    pair.run_to("09:09:59")
+    [_, north, south] = ask("STATUS").lines()[..] else panic("not two zones")
+    expect north.starts_with("north work=paused ")
+    expect south == north.replace("north work=paused", "south work=allowed")
+
+    pair.run_to("09:10:01")
+    resumed = pause_ended(2, "09:10:00")
+    expect work_in("north") == "allowed"
+    expect history() == [paused, resumed] and history("south").is_empty()
+    expect since.was_logged(
+      `work resumed number=2 zone="north" level="0.01" by="ann" reason="pause ended"`
+    )
+    listen_at("office", 9000)
+    wait(2s)
+    expect send("office", "") == "{paused}\n{resumed}\n"
+  })
+}
+
 test "any supervisor can end a pause sooner, and nothing more happens at its time" {
   with_two_zones(pair => {
     since = checkpoint()
@@ -1865,6 +1906,153 @@ test "any supervisor can end a pause sooner, and nothing more happens at its tim
     expect since.was_logged(
       `work paused number=1 zone="north" until="2027-03-01T09:10:00Z" by="ann" reason="dropping `
     )
+  })
+}
+
+test "a second pause has its own time and supervisor" {
+  with_two_zones(pair => {
+    _ = drop_wall(edit pair)
+    pair.run_to("09:04:00")
+    expect ask_as_bob("RESUME north wall is down") == "OK\n"
+    pair.run_to("09:05:00")
+    expect ask_as_bob("PAUSE north 10 second wall") == "OK\n"
+    pair.run_to("09:14:59")
+    expect work_in("north") == "paused"
+    pair.run_to("09:16:00")
+    expect history()[2..] == [
+      event("PAUSE 3", "09:05:00", `until=2027-03-01T09:15:00Z by="bob" reason="second wall"`),
+      pause_ended(4, "09:15:00", supervisor: "bob"),
+    ]
+  })
+}
+
+test "a pause that ran out while the server was down ends after it starts" {
+  with_two_zones(pair => {
+    paused = drop_wall(edit pair)
+    pair.run_to("09:09:50")
+    kill()
+    set_clock(clock_at("09:10:10"))
+    start([])
+    pair.next = clock_at("09:10:15")
+    pair.run_to("09:11:00")
+    expect history() == [paused, pause_ended(2, "09:10:11")]
+  })
+}
+
+test "dust during a pause counts as at any other time" {
+  set_time_limit(120s)
+  with_two_zones(pair => {
+    paused = drop_wall(edit pair)
+    pair.run_to("09:01:59")
+    pair.n1 = 0.04
+    pair.run_to("09:04:59")
+    pair.n1 = 0.01
+    pair.run_to("09:10:05")
+    pair.skip_to("14:00:00")
+    pair.run_to("14:06:00")
+    expect events() == [paused, pause_ended(2, "09:10:00")]
+    expect history()[2].ends_with(" eight_hour=0.010188 average=0.010187 measured=28800 missing=0")
+  })
+}
+
+test "a pause lasts past the end of its shift" {
+  set_time_limit(120s)
+  with_two_zones(pair => {
+    pair.skip_to("13:55:00")
+    expect ask("PAUSE north 10 last drop") == "OK\n"
+    pair.run_to("14:02:00")
+    expect ask("STATUS").lines()[1] == "north work=paused shift=none live=1/1"
+    pair.run_to("14:06:00")
+    expect events()[1..] == [pause_ended(2, "14:05:00", recent: "none")]
+  })
+}
+
+test "a pause that's ordered between shifts lasts into the next" {
+  with_two_zones(pair => {
+    pair.next = clock_at("05:58:00")
+    set_clock(pair.next)
+    expect ask("PAUSE north 5 first drop") == "OK\n"
+    pair.run_to("06:04:00")
+    expect history()[1..] == [pause_ended(2, "06:03:00")]
+  })
+}
+
+test "a pause's end doesn't resume a zone that was stopped meanwhile" {
+  with_two_zones(pair => {
+    _ = drop_wall(edit pair)
+    pair.n1 = 0.5
+    pair.run_to("09:01:00")
+    is_cleared = each(true, false)
+    if is_cleared { pair.n1 = 0.01 }
+    pair.run_to("09:12:00")
+    expect work_in("north") == "stopped" and events_in(ask("HISTORY north")) == ["STOP 2"]
+    expect ask("RESUME north hosed down") == if is_cleared { "OK\n" } else { "ERR over_limit\n" }
+  })
+}
+
+test "a zone that crosses the limit in its pause's last second is stopped, and not resumed" {
+  with_two_zones(pair => {
+    _ = drop_wall(edit pair)
+    pair.run_to("09:09:59")
+    report("n1", clock_at("09:10:00"), 100)
+    pair.run_to("09:10:05")
+    expect history().size == 2 and history()[1].starts_with(event("STOP 2", "09:10:00", ""))
+  })
+}
+
+test "a pause outlasts its time while a monitor is dead, until that's heard or withdrawn" {
+  with_pair(() => {
+    var pair = Pair {}
+    pair.run_to("06:00:00")
+    expect ask("PAUSE north 5 dropping the east wall") == "OK\n"
+    pair.n1 = none
+    pair.run_to("06:07:59")
+    expect work_in("north") == "paused" and ask("PAUSE north 1 again") == "ERR paused\n"
+
+    is_mended = each(true, false)
+    if is_mended { pair.n1 = 0.01 }
+    pair.run_to("06:08:00")
+    if not is_mended { expect ask("WITHDRAW n1 crushed") == "OK\n" }
+    pair.run_to("06:09:00")
+    expect history().map(line => "{line.cut(' ').0}")
+      == ["PAUSE", "SILENT", if is_mended { "HEARD" } else { "WITHDRAW" }, "RESUME"]
+    expect history()[3] == pause_ended(4, "06:08:00")
+  })
+}
+
+test "after the server has been down for long, a pause ends with the first readings" {
+  with_two_zones(pair => {
+    paused = drop_wall(edit pair)
+    power_loss()
+    set_clock(clock_at("09:30:00"))
+    start([])
+    pair.next = clock_at("09:30:05")
+    pair.run_to("09:31:00")
+    expect history() == [paused, pause_ended(2, "09:30:05")]
+  })
+}
+
+test "a clock that jumps past the readings and comes back doesn't cut a pause short" {
+  with_two_zones(pair => {
+    _ = drop_wall(edit pair)
+    pass_to(each(-3_600, 3_600, 365 * 86_400))
+    set_clock(clock_at("09:00:04"))
+    pair.run_to("09:09:59")
+    expect work_in("north") == "paused"
+    pair.run_to("09:10:01")
+    expect events().last()?.contains(" time=2027-03-01T09:10:00Z recent=0.01 by=") == true
+  })
+}
+
+test "a paused zone that leaves the site file stays paused until it returns" {
+  with_two_zones(pair => {
+    paused = drop_wall(edit pair)
+    pair.run_to("09:09:55")
+    change_zones(`{"south":["s1"]}`)
+    pair.run_to("09:14:59")
+    change_zones(`{"north":["n1"],"south":["s1"]}`)
+    pair.run_to("09:16:00")
+    expect history() == [paused, pause_ended(2, "09:15:00")]
   })
 }
 
@@ -1945,5 +2133,38 @@ test "whatever fails, a pause that was confirmed is kept" {
     is_in_history = ask("HISTORY north").contains("PAUSE 1 ")
     expect is_in_history == (work_in("north") == "paused")
     if reply == "OK\n" { expect is_in_history }
+  })
+}
+
+test "whatever fails, a pause ends once" {
+  with_north(`"n1"`, () => {
+    expect ask("PAUSE north 1 crane lift") == "OK\n"
+    report_live("n1", 58, 0.01)
+    simulate(() => wait(3s))
+    power_loss()
+    start([])
+    report("n1", read_clock(), 0.01)
+    wait(2s)
+    expect events_in(ask("HISTORY north")) == ["RESUME 2"] and work_in("north") == "allowed"
+  })
+}
+
+test "a supervisor who resumes a zone just as its pause ends doesn't resume it twice" {
+  with_north(`"n1"`, () => {
+    expect ask("PAUSE north 1 crane lift") == "OK\n"
+    report_live("n1", 58, 0.01)
+    (_, reply) = simulate(
+      only: [],
+      () => tasks.all(
+        () => wait(2s),
+        () => {
+          wait(each(0ms, 800ms, 900ms, 1s, 2s))
+          ask("RESUME north lifted")
+        },
+      ),
+    )
+
+    [_, resumed] = history()[..] else panic("not two")
+    expect reply == if resumed.ends_with(`reason="lifted"`) { "OK\n" } else { "ERR not_stopped\n" }
   })
 }

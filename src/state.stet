@@ -273,6 +273,16 @@ pub fn State.begin_pause(edit self, name: Name, now: Second, pause: Pause) -> Ev
   add_event(edit @events, edit @unlogged, name, now, :pause(pause))
 }
 
+pub fn State.pause_to_end(self, name: Name, conditions: Conditions) -> Pause? {
+  (try @zones.get(name)).pause_to_end(conditions)
+}
+
+// The supervisor who paused the zone ordered this resumption in advance.
+pub fn State.end_pause(edit self, name: Name, conditions: Conditions) -> Event fails Refusal {
+  pause = @pause_to_end(name, conditions) else fail :nothing_due
+  @resume(name, conditions, pause.supervisor, "pause ended")
+}
+
 pub fn State.change_service(edit self, name: Name, conditions: Conditions, order: Order) -> Event
     fails Refusal {
   spec before = (old self).zone(name)

@@ -1,5 +1,6 @@
-// Reviews every zone and checks every monitor once a second. A projection moves with time as well
-// as with readings, so it can cross the limit while a zone's monitors are silent.
+// Once a second, reviews every zone, checks every monitor and ends the pauses that are over. A
+// projection moves with time as well as with readings, so it can cross the limit while a zone's
+// monitors are silent.
 import error
 import logging
 import tasks
@@ -43,6 +44,8 @@ fn review_zones(site: Site, removed: [Name], edit started_at: Second, edit error
     for monitor in monitors {
       calls.push(:execute(:check_monitor(zone, monitor, conditions, started_at)))
     }
+
+    calls.push(:execute(:end_pause(zone, Conditions { ..conditions, monitors })))
   }
 
   for reply in state_machine.call_all(Engine, calls) {

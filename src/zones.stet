@@ -687,6 +687,26 @@ pub fn Zone.begin_pause(edit self, pause: Pause) fails PauseRefusal {
 
 pub type ResumeRefusal = not_stopped | over_limit | no_reading
 
+// Why nobody may be sent back in now, if that's so.
+fn Zone.hazard(self, conditions: Conditions) -> ResumeRefusal? {
+  if conditions.now < @over_at or @is_over(conditions) { return :over_limit }
+  if conditions.monitors.all(monitor => @is_withdrawn(monitor)) { return :no_reading }
+  for monitor in conditions.monitors {
+    if @is_withdrawn(monitor) { continue }
+    if @leaves_out(monitor, conditions.now) or not @is_live(monitor, conditions) {
+      return :no_reading
+    }
+  }
+
+  none
+}
+
+// The zone's pause, if its time is up and the crew can go back in.
+pub fn Zone.pause_to_end(self, conditions: Conditions) -> Pause? {
+  pause = try @pause
+  if conditions.now >= pause.until and @hazard(conditions) is none { pause } else { none }
+}
+
 pub fn Zone.resume(edit self, conditions: Conditions) fails ResumeRefusal {
   // Nobody is sent back into a zone that's still over the limit, where no new crossing could ever
   // warn them, or into one that isn't measured. Any other stopped zone can be resumed, and its next
@@ -698,15 +718,7 @@ pub fn Zone.resume(edit self, conditions: Conditions) fails ResumeRefusal {
   claim @outlook(conditions) == (old self).outlook(conditions)
 
   if @work() is :allowed { fail :not_stopped }
-  if conditions.now < @over_at or @is_over(conditions) { fail :over_limit }
-  if conditions.monitors.all(monitor => @is_withdrawn(monitor)) { fail :no_reading }
-  for monitor in conditions.monitors {
-    if @is_withdrawn(monitor) { continue }
-    if @leaves_out(monitor, conditions.now) or not @is_live(monitor, conditions) {
-      fail :no_reading
-    }
-  }
-
+  if @hazard(conditions) is some(why) { fail why }
   @over_in.clear()
   @is_stopped = false
   @pause = none
