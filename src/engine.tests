@@ -23,6 +23,7 @@ type Step =
   | next_day
   | long_pause
   | resume(Place)
+  | pause(Place, Wait)
   | restart
   | move(Monitor)
   | change(Settings)
@@ -165,16 +166,38 @@ fn Model.add_event(edit self, place: Place, decision: Decision) -> Answer {
   :decided(event)
 }
 
-fn Model.resume(edit self, place: Place) -> Answer? {
+// The pause that's in force, by the history: the last one, if no notice or resumption has followed.
+fn Model.pause_in(self, place: Place) -> Pause? {
+  latest = try @areas[Int(place)].events.last_where(
+    event => event.decision is :pause(_) | :stop(_) | :resumption(_)
+  )
+  if latest.decision is :pause(pause) { pause } else { none }
+}
+
+fn Model.work(self, place: Place) -> zones.Work {
+  if @pause_in(place) is not none { return :paused }
+  if @areas[Int(place)].is_stopped { :stopped } else { :allowed }
+}
+
+fn Model.begin_pause(edit self, place: Place, pause: Pause) -> Answer? {
+  if @work(place) is :allowed { @add_event(place, :pause(pause)) } else { none }
+}
+
+fn Model.end_pause(edit self, place: Place) -> Answer? {
+  pause = try @pause_in(place)
+  if @now < pause.until { none } else { @resume(place, pause.supervisor, "pause ended") }
+}
+
+fn Model.resume(edit self, place: Place, supervisor: Str, reason: Reason) -> Answer? {
+  if @work(place) is :allowed { return none }
   figures = @current(place)
   if figures?.projection is some(units) and units > @settings.limit_units() { return none }
   if @live(place).is_empty() or @live(place) != @in_service(place) { return none }
   edit area = @areas[Int(place)]
-  if not area.is_stopped { return none }
   area.is_stopped = false
   area.notified.clear()
   recent = figures?.recent.map(units => Concentration.units(units))
-  @add_event(place, :resumption(events.Resumption { supervisor: "ann", reason: "swept", recent }))
+  @add_event(place, :resumption(events.Resumption { supervisor, reason, recent }))
 }
 
 // Returns the notice, if there is one.
@@ -260,7 +283,12 @@ fn take_step(edit state: State, edit model: Model, step: Step) {
     :long_pause => model.now += 233 * day  // Nearly 26 hours, after which readings are forgotten.
     :resume(place) => {
       answer = submit(edit state, :resume(place.name, model.conditions_in(place), "ann", "swept"))
-      expect answer == model.resume(place)
+      expect answer == model.resume(place, "ann", "swept")
+    }
+    :pause(place, seconds) => {
+      pause = Pause { until: model.now + seconds, supervisor: "bob", reason: "wall" }
+      answer = submit(edit state, :begin_pause(place.name, model.now, pause))
+      expect answer == model.begin_pause(place, pause)
     }
     :order(action, monitor) => {
       place = model.places[Int(monitor)]
@@ -292,6 +320,11 @@ fn check_both(edit state: State, edit model: Model, monitor: Monitor) {
   expect (submit(edit state, command) else :done) == (model.check(monitor) else :done)
 }
 
+fn end_pause_in_both(edit state: State, edit model: Model, place: Place) {
+  answer = submit(edit state, :end_pause(place.name, model.conditions_in(place)))
+  expect answer == model.end_pause(place)
+}
+
 fn figures_of(outlook: Outlook) -> Figures {
   Figures {
     measured: outlook.so_far.measured,
@@ -305,7 +338,7 @@ fn figures_of(outlook: Outlook) -> Figures {
 fn compare(state: State, model: Model, place: Place) {
   area = model.areas[Int(place)]
   :status(found) = look_up(state, :status(place.name, model.conditions_in(place))) else wrong_view()
-  expect found.work == if area.is_stopped { :stopped } else { :allowed }
+  expect found.work == model.work(place)
   expect found.live == model.live(place).size and found.in_service == model.in_service(place).size
   expect found.outlook.map(outlook => figures_of(outlook)) == model.current(place)
 
@@ -321,6 +354,7 @@ fn follow(settings: Settings, steps: List<Step>) {
     take_step(edit state, edit model, step)
     for place in Place.all { review_both(edit state, edit model, place) }
     for monitor in Monitor.all { check_both(edit state, edit model, monitor) }
+    for place in Place.all { end_pause_in_both(edit state, edit model, place) }
     for place in Place.all { compare(state, model, place) }
   }
 }
@@ -345,6 +379,24 @@ test "the engine agrees with the model while monitors go in and out of service" 
     }
 
     if beat.is_resumed { steps.push(:resume(:north)) }
+    steps.push(:pass(1))
+  }
+
+  follow(settings, steps)
+}
+
+// One second in north. Steps that are drawn freely seldom leave both monitors live as a pause ends.
+data PauseBeat { levels: (Steps, Steps)?, pause: Wait?, is_resumed: Bool }
+
+test "the engine agrees with the model while a zone is paused" (
+  settings: Settings,
+  beats: List<PauseBeat>,
+) {
+  var steps = List<Step>()
+  for beat in beats {
+    if beat.levels is some((a, b)) { steps += [:hear(:a, 0, a), :hear(:b, 0, b)] }
+    if beat.is_resumed { steps.push(:resume(:north)) }
+    if beat.pause is some(seconds) { steps.push(:pause(:north, seconds)) }
     steps.push(:pass(1))
   }
 
@@ -457,6 +509,6 @@ test "a notice and its acknowledgment aren't refused when memory is short" (
   conditions: Conditions,
 ) {
   expect not may_grow(:review("north", conditions)) and not may_grow(:acknowledge(1))
-  expect not may_grow(:close_batch(1, 1))
+  expect not may_grow(:close_batch(1, 1)) and not may_grow(:end_pause("north", conditions))
   expect may_grow(:record("north", Reading { monitor: "n1", time: 0, level: 0 }))
 }
