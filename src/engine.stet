@@ -64,6 +64,68 @@ pub fn execute(edit state: State, command: Command) -> Answer fails Refusal {
     }
   }
 
+  // A zone is paused from its PAUSE to its next notice or resumption, and at no other time.
+  claim every name: Name {
+    spec had_pause = (old state).zone(name).pause
+    state.zone(name).pause
+      == if succeeds and result is :decided(event) and event.zone == name {
+        pause_after(event.decision, had_pause)
+      } else {
+        had_pause
+      }
+  }
+
+  // A paused zone's work isn't allowed again before its time is up, unless a supervisor resumes it.
+  claim every name: Name {
+    if (old state).zone(name).pause is some(pause) and state.zone(name).work() is :allowed {
+      (command is :resume(resumed, _, _, _) and resumed == name)
+        or (command is :end_pause(zone, conditions)
+          and zone == name
+          and conditions.now >= pause.until)
+    }
+  }
+
+  // Whatever lets a crew back in, their zone is within the limit and measured.
+  claim every name: Name {
+    spec before = (old state).zone(name)
+    if before.work() is not :allowed and state.zone(name).work() is :allowed {
+      command is :resume(_, conditions, _, _) | :end_pause(_, conditions)
+        and not before.is_over(conditions)
+        and before.is_measured(conditions)
+    }
+  }
+
+  // Neither a pause nor its end changes a figure or another zone.
+  claim if command is :begin_pause(name, _, _) | :end_pause(name, _) | :resume(name, _, _, _) {
+    spec before = (old state).zone(name)
+    state.keeps_other_zones(old state, name)
+      and state.zone(name).differs_only_in_decisions(before)
+      and every conditions: Conditions {
+        state.zone(name).outlook(conditions) == before.outlook(conditions)
+      }
+  }
+
+  // The history says who ordered a pause, until when and why, and who ended it.
+  claim if succeeds and command is :begin_pause(name, now, pause) {
+    result is :decided(event)
+      and event.zone == name
+      and event.time == now
+      and event.decision == :pause(pause)
+  }
+
+  claim if succeeds and result is :decided(event) and event.decision is :pause(_) {
+    command is :begin_pause(_, _, _)
+  }
+
+  claim if succeeds and command is :resume(name, conditions, supervisor, reason) {
+    is_resumption(result, name, conditions.now, supervisor, reason)
+  }
+
+  claim if succeeds and command is :end_pause(name, conditions) {
+    (old state).zone(name).pause is some(pause)
+      and is_resumption(result, name, conditions.now, pause.supervisor, "pause ended")
+  }
+
   // Between one resumption and the next, a zone gets at most one notice for each shift. A notice
   // goes only to a shift that isn't marked, and marks it. Only a resumption takes the mark away.
   claim if succeeds and result is :decided(event) and event.decision is :stop(_) {
@@ -112,7 +174,7 @@ pub fn execute(edit state: State, command: Command) -> Answer fails Refusal {
   claim every name: Name {
     state.zone(name).resumed_at <= (old state).zone(name).resumed_at
       or (succeeds
-        and command is :resume(resumed, conditions, _, _)
+        and command is :resume(resumed, conditions, _, _) | :end_pause(resumed, conditions)
         and resumed == name
         and state.zone(name).resumed_at == conditions.now)
   }
@@ -225,7 +287,19 @@ pub fn execute(edit state: State, command: Command) -> Answer fails Refusal {
 
   claim if command is :resume(name, conditions, _, _)
       and (old state).zone(name).is_safe_to_resume(conditions) {
-    not state.zone(name).is_stopped
+    state.zone(name).work() is :allowed
+  }
+
+  claim if command is :begin_pause(name, _, _) {
+    succeeds == ((old state).zone(name).work() is :allowed)
+  }
+
+  claim if command is :end_pause(name, conditions) {
+    spec before = (old state).zone(name)
+    succeeds
+      == (before.pause is some(pause)
+        and conditions.now >= pause.until
+        and before.is_safe_to_resume(conditions))
   }
 
   match command {
@@ -273,6 +347,29 @@ spec fn is_called_for(decision: Decision, command: Command, zone: Zone) -> Bool 
     command is :review(_, conditions)
       and decision is :stop(stop)
       and zone.is_described_by(stop, conditions)
+  }
+}
+
+spec fn is_resumption(
+  answer: Answer,
+  zone: Name,
+  time: Second,
+  supervisor: Str,
+  reason: Str,
+) -> Bool {
+  answer is :decided(event)
+    and event.zone == zone
+    and event.time == time
+    and event.decision is :resumption(logged)
+    and logged.supervisor == supervisor
+    and logged.reason == reason
+}
+
+spec fn pause_after(decision: Decision, had_pause: Pause?) -> Pause? {
+  match decision {
+    :pause(pause) => pause
+    :stop(_) | :resumption(_) => none
+    else => had_pause
   }
 }
 

@@ -17,8 +17,9 @@ import ./state { State }
 import ./talk
 import ./watch
 
-// Only a connection that has signed in asks for a zone to be resumed, or a monitor's service to be
-// changed.
+// Only a connection that has signed in asks for a zone to be paused or resumed, or a monitor's
+// service to be changed.
+claim never uses engine.begin_pause except [talk.handle_connection]
 claim never uses engine.resume except [talk.handle_connection]
 claim never uses engine.change_service except [talk.handle_connection]
 

@@ -63,7 +63,7 @@ pub fn State.new() -> State { State {} }
 // A zone that has nothing saved yet is like a new one.
 pub spec fn State.zone(self, name: Name) -> Zone { @zones.get(name) else Zone.new() }
 
-spec fn State.keeps_other_zones(self, before: State, name: Name) -> Bool {
+pub spec fn State.keeps_other_zones(self, before: State, name: Name) -> Bool {
   every other: Name {
     other == name or identical(@zones.get(other), before.zones.get(other))
   }
@@ -184,6 +184,7 @@ pub fn State.review(edit self, name: Name, conditions: Conditions) -> Event? {
   // Only a notice stops the zone, and it isn't left working while it's over the limit.
   claim @zone(name).is_stopped == (before.is_stopped or result is not none)
   claim if before.is_found_over(conditions) { @zone(name).is_stopped }
+  claim @zone(name).pause == if result is none { before.pause } else { none }
   claim @keeps_other_zones(old self, name)
 
   // Its finished shifts are summed up, and its figures are as they were.
@@ -219,21 +220,20 @@ pub fn State.resume(
 ) -> Event fails Refusal {
   spec before = (old self).zone(name)
 
-  // A zone can be resumed exactly when it's stopped, measured and not over the limit.
-  claim succeeds == (before.is_stopped and before.is_safe_to_resume(conditions))
+  // A zone can be resumed exactly when it's stopped or paused, measured and not over the limit.
+  spec is_idle = before.work() is not :allowed
+  claim succeeds == (is_idle and before.is_safe_to_resume(conditions))
   claim if fails { identical(self, old self) }
-  claim if not before.is_stopped { fails :cannot_resume(:not_stopped) }
-  claim if before.is_stopped and before.may_be_over(conditions) {
-    fails :cannot_resume(:over_limit)
-  }
+  claim if not is_idle { fails :cannot_resume(:not_stopped) }
+  claim if is_idle and before.may_be_over(conditions) { fails :cannot_resume(:over_limit) }
 
-  claim if before.is_stopped and not before.may_be_over(conditions) and fails {
+  claim if is_idle and not before.may_be_over(conditions) and fails {
     fails :cannot_resume(:no_reading)
   }
 
   // Work goes on there and nowhere else, and its next crossing will get a notice.
   claim if succeeds {
-    not @zone(name).is_stopped
+    @zone(name).work() is :allowed
       and @zone(name).over_in.is_empty()
       and @zone(name).resumed_at == conditions.now
   }
@@ -269,6 +269,23 @@ spec fn State.has_added_event(self, event: Event, before: State) -> Bool {
 }
 
 pub fn State.begin_pause(edit self, name: Name, now: Second, pause: Pause) -> Event fails Refusal {
+  spec before = (old self).zone(name)
+  claim match before.work() {
+    :stopped => fails :cannot_pause(:stopped)
+    :paused => fails :cannot_pause(:paused)
+    :allowed => succeeds
+  }
+
+  claim if fails { identical(self, old self) }
+  claim @keeps_other_zones(old self, name)
+  claim if succeeds {
+    @zone(name).has_paused(pause, before)
+      and @has_added_event(result, old self)
+      and result.zone == name
+      and result.time == now
+      and result.decision == :pause(pause)
+  }
+
   @zones.get_or_insert(name, Zone.new()).begin_pause(pause) catch why { fail :cannot_pause(why) }
   add_event(edit @events, edit @unlogged, name, now, :pause(pause))
 }

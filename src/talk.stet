@@ -74,10 +74,14 @@ fn sign_in(edit connection: listener.Connection, tokens: config.Tokens) -> Text?
 }
 
 pub fn handle_connection(edit connection: listener.Connection, site: Site, tokens: config.Tokens) {
-  // No request is acted on before a valid token, and a resumption or an order has the name of its
-  // owner.
+  // No request is acted on before a valid token, and a pause, a resumption or an order has the name
+  // of its owner.
   claim before respond(_, _, _) {
     auth_throttle.verify_token_text(_, _, tokens) returned :valid(_)
+  }
+
+  claim before engine.begin_pause(_, _, _, name, _) {
+    last auth_throttle.verify_token_text(_, _, tokens) returned :valid(owner) and name == owner
   }
 
   claim before engine.resume(_, _, name, _) {
@@ -86,6 +90,11 @@ pub fn handle_connection(edit connection: listener.Connection, site: Site, token
 
   claim before engine.change_service(_, _, _, _, name, _) {
     last auth_throttle.verify_token_text(_, _, tokens) returned :valid(owner) and name == owner
+  }
+
+  // A pause is for one of the site's zones, and its time is up from 1 to 240 minutes later.
+  claim before engine.begin_pause(zone, now, until, _, _) {
+    site.zones.has(zone) and 60 <= until - now <= 240 * 60
   }
 
   // A resumption is judged by every monitor that the site file gives the zone.

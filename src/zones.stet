@@ -557,6 +557,9 @@ pub fn Zone.check_monitor(
 pub type Work = allowed | paused | stopped
 
 pub fn Zone.work(self) -> Work {
+  claim (result is :stopped) == @is_stopped
+  claim (result is :paused) == (@pause is not none)
+
   if @is_stopped { return :stopped }
   if @pause is none { :allowed } else { :paused }
 }
@@ -617,10 +620,11 @@ pub spec fn Zone.is_described_by(self, stop: Stop, conditions: Conditions) -> Bo
     and stop.projection > stop.limit
 }
 
-spec fn Zone.differs_only_in_decisions(self, before: Zone) -> Bool {
+pub spec fn Zone.differs_only_in_decisions(self, before: Zone) -> Bool {
   identical(self, Zone {
     ..before,
     is_stopped: @is_stopped,
+    pause: @pause,
     over_in: @over_in,
     over_at: @over_at,
     resumed_at: @resumed_at,
@@ -657,6 +661,7 @@ pub fn Zone.review(edit self, conditions: Conditions) -> Stop? {
   // Only a notice stops a zone, and a review never resumes one.
   claim @is_stopped == (old @is_stopped or result is not none)
   claim if is_over { @is_stopped }
+  claim @pause == if result is none { old @pause } else { none }
   claim @over_at == if is_over { max(old @over_at, conditions.now) } else { old @over_at }
   claim @differs_only_in_decisions(old self) and @resumed_at == old @resumed_at
   claim if not (old self).needs_review(conditions) { result is none and identical(self, old self) }
@@ -677,7 +682,20 @@ pub fn Zone.review(edit self, conditions: Conditions) -> Stop? {
 
 pub type PauseRefusal = stopped | paused
 
+// Whether this is the zone `before` with that pause, and nothing else changed.
+pub spec fn Zone.has_paused(self, pause: Pause, before: Zone) -> Bool {
+  identical(self, Zone { ..before, pause })
+}
+
 pub fn Zone.begin_pause(edit self, pause: Pause) fails PauseRefusal {
+  claim match (old self).work() {
+    :stopped => fails :stopped
+    :paused => fails :paused
+    :allowed => succeeds
+  }
+
+  claim if succeeds { @has_paused(pause, old self) } else { identical(self, old self) }
+
   match @work() {
     :stopped => fail :stopped
     :paused => fail :paused
@@ -689,6 +707,11 @@ pub type ResumeRefusal = not_stopped | over_limit | no_reading
 
 // Why nobody may be sent back in now, if that's so.
 fn Zone.hazard(self, conditions: Conditions) -> ResumeRefusal? {
+  claim (result is none) == @is_safe_to_resume(conditions)
+  claim if result is some(why) {
+    why == if @may_be_over(conditions) { :over_limit } else { :no_reading }
+  }
+
   if conditions.now < @over_at or @is_over(conditions) { return :over_limit }
   if conditions.monitors.all(monitor => @is_withdrawn(monitor)) { return :no_reading }
   for monitor in conditions.monitors {
@@ -709,10 +732,15 @@ pub fn Zone.pause_to_end(self, conditions: Conditions) -> Pause? {
 
 pub fn Zone.resume(edit self, conditions: Conditions) fails ResumeRefusal {
   // Nobody is sent back into a zone that's still over the limit, where no new crossing could ever
-  // warn them, or into one that isn't measured. Any other stopped zone can be resumed, and its next
-  // crossing gets a notice.
-  claim succeeds == (old @is_stopped and (old self).is_safe_to_resume(conditions))
-  claim if succeeds { not @is_stopped and @over_in.is_empty() } else { identical(self, old self) }
+  // warn them, or into one that isn't measured. Any other zone that's stopped or paused can be
+  // resumed, and its next crossing gets a notice.
+  claim succeeds == ((old self).work() is not :allowed and (old self).is_safe_to_resume(conditions))
+  claim if succeeds {
+    @work() is :allowed and @over_in.is_empty()
+  } else {
+    identical(self, old self)
+  }
+
   claim if succeeds { @resumed_at == conditions.now and @over_at == old @over_at }
   claim @differs_only_in_decisions(old self)
   claim @outlook(conditions) == (old self).outlook(conditions)
@@ -812,7 +840,7 @@ pub fn Zone.are_shifts_due(self, conditions: Conditions) -> Bool {
 
 // Opens the current shift, and sums up those that are over.
 pub fn Zone.update_shifts(edit self, conditions: Conditions) {
-  claim @is_stopped == old @is_stopped and @over_in == old @over_in
+  claim @is_stopped == old @is_stopped and @pause == old @pause and @over_in == old @over_in
   claim @over_at == old @over_at and @resumed_at == old @resumed_at
   claim identical(@services, old @services) and identical(@outages, old @outages)
   claim @has_summed_up(old self, conditions)
