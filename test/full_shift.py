@@ -16,7 +16,7 @@ TOKEN = "0123456789abcdef0123456789abcdef"
 ZONES = {f"z{z}": [f"z{z}-{m}" for m in range(3)] for z in range(int(os.environ.get("ZONES", 30)))}
 START = (int(time.time()) - 7 * 3600) // 60 * 60
 BURST = 150  # few enough to fit in the smallest receive buffer
-ROUNDS = 500  # of a withdrawal and a restoration
+ROUNDS = 500  # of a withdrawal and a restoration, or of a pause and a resumption
 
 
 def clock_time(second):
@@ -145,6 +145,19 @@ try:
     assert ask("\n".join(["WITHDRAW z2-1 due", "RESTORE z2-1 done"] * ROUNDS)) == "OK\n" * 2 * ROUNDS
     print(f"{2 * ROUNDS} changes of service in {time.monotonic() - began:.1f} s")
     assert ask("STATUS").count(" live=3/3\n") == len(ZONES)
+
+    # That zone is paused and resumed many times, and its longest pause outlasts a kill.
+    began = time.monotonic()
+    assert ask("\n".join(["PAUSE z2 1 lift", "RESUME z2 done"] * ROUNDS)) == "OK\n" * 2 * ROUNDS
+    print(f"{ROUNDS} pauses in {time.monotonic() - began:.1f} s")
+    assert ask("PAUSE z0 1 lift") == "ERR stopped\n"
+    assert ask("PAUSE z2 " + "9" * 1000) == "ERR bad_minutes\n"
+    assert ask("PAUSE z2 " + "0" * 500 + "240 " + "x" * 500) == "OK\n"
+    server.kill()
+    server.wait()
+    server = start_server()
+    assert "\nz2 work=paused projection=0.04 " in ask("STATUS")
+    assert count_events("PAUSE") == ROUNDS + 1
 
     # With a short hold, every monitor that's in service falls silent at once, and is then heard.
     server.terminate()
