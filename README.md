@@ -1,6 +1,6 @@
 # Demolition dust exposure
 
-A server that gathers a site's dust readings over UDP, and keeps each zone's time-weighted average over the shift. Every second it projects that to an eight-hour average at the end of the shift. When the projection crosses the limit, it stops the zone and sends a notice to the site office. The crossing lasts until a supervisor resumes the zone, with a reason, so a zone that's left stopped gets at most one notice in each shift. The office is also told when a monitor falls silent, and a supervisor can take one out of service. The history survives restarts.
+A server that gathers a site's dust readings over UDP, and keeps each zone's time-weighted average over the shift. Every second it projects that to an eight-hour average at the end of the shift. When the projection crosses the limit, it stops the zone and sends a notice to the site office. The crossing lasts until a supervisor resumes the zone, with a reason, so a zone that's left stopped gets at most one notice in each shift. The office is also told when a monitor falls silent, and a supervisor can take one out of service, or pause a zone for a few minutes. The history survives restarts.
 
 ## Running it
 `stet build` writes tmp/main. `SUPERVISORS` is a list of `name:token` pairs, separated by commas.
@@ -54,6 +54,12 @@ A supervisor can `WITHDRAW` a monitor while another of the zone's is in service 
 - Withdrawals and outages belong to the zone. A moved monitor starts afresh in its new one, and one that returns is as it left.
 - **If the clock goes back, a change of service errs toward counting the monitor.** A withdrawal keeps its time. A restoration moves back to a minute from now, or to the monitor's latest reading if that's later, and `RESUME` gets `no_reading` while it's still left out. A new withdrawal takes out no second up to the last that the zone was found over the limit in, and none that's a minute or more before the monitor's latest reading.
 
+## Pauses
+A supervisor can `PAUSE` a zone for 1 to 240 minutes, between shifts too. When the server's clock reaches `until`, work is allowed again, and the office gets a `RESUME` in that supervisor's name, with the reason `pause ended`. Any supervisor can end it sooner by `RESUME`. A pause lasts through restarts and into the next shift, and dust counts as at any other time.
+
+- **A zone that crosses the limit during a pause is stopped,** with its notice. Nothing then happens at `until`, and it stays stopped until a supervisor resumes it.
+- **A pause ends only when the zone could be resumed.** So while a monitor in service isn't live, the zone stays `paused` past `until`. The pause ends by itself once that monitor is heard or withdrawn.
+
 ## The protocols
 **A monitor** sends one reading in each datagram, and gets no reply. A reading is its id, the Unix time in whole seconds, and the level in mg/m³, from 0 to 100,000 with up to six decimal places.
 
@@ -67,6 +73,7 @@ A supervisor can `WITHDRAW` a monitor while another of the zone's is in service 
     HEARD 4 zone=north time=2027-03-01T09:30:00Z monitor=north-1
     WITHDRAW 5 zone=north time=2027-03-01T09:31:00Z monitor=north-1 level=9 by="ann" reason="inlet blocked"
     RESTORE 6 zone=north time=2027-03-01T10:00:00Z monitor=north-1 level=0.02 by="ann" reason="cleaned"
+    PAUSE 7 zone=north time=2027-03-01T11:00:00Z until=2027-03-01T11:10:00Z by="ann" reason="dropping the east wall"
 
 The office replies with a line such as `ACK 2`, which acknowledges every event through that number. If it hasn't in 10 seconds, or the connection fails, the server reconnects and sends the rest again. So an event may arrive twice, and each repeat needs its `ACK` too. **An event is a repeat only if its whole line is the same,** since numbers are used again if the saved state is lost or restored from a backup.
 
@@ -75,16 +82,17 @@ The office replies with a line such as `ACK 2`, which acknowledges every event t
 | Request | Reply |
 |-|-|
 | `LOGIN token` | `OK`, or `ERR denied`. It has to come first |
-| `STATUS` | A listing of each zone's figures, and whether work is `allowed` or `stopped`. `measured`, `missing` and `remaining` are in seconds. `live=1/2` says that two monitors are in service, and one of those is live |
+| `STATUS` | A listing of each zone's figures, and whether work is `allowed`, `paused` or `stopped`. `measured`, `missing` and `remaining` are in seconds. `live=1/2` says that two monitors are in service, and one of those is live |
 | `MONITORS` | A listing of each monitor's latest reading, and its `state`: `withdrawn`, or else `live` or `no_reading` |
 | `HISTORY zone` | A listing of the zone's events and finished shifts, or `ERR unknown_zone` |
-| `RESUME zone reason…` | `OK`, or `ERR` and `unknown_zone`, `bad_reason`, `not_stopped`, `over_limit` or `no_reading`, whichever applies first |
+| `PAUSE zone minutes reason…` | `OK`, or `ERR` and `unknown_zone`, `bad_minutes`, `bad_reason`, `stopped` or `paused`, whichever applies first |
+| `RESUME zone reason…` | `OK`, or `ERR` and `unknown_zone`, `bad_reason`, `not_stopped`, `over_limit` or `no_reading`, whichever applies first. It ends a stop or a pause |
 | `WITHDRAW monitor reason…` | `OK`, or `ERR` and `unknown_monitor`, `bad_reason`, `withdrawn` or `no_cover`, whichever applies first |
 | `RESTORE monitor reason…` | `OK`, or `ERR` and `unknown_monitor`, `bad_reason` or `in_service`, whichever applies first |
 
 A reason needs a letter or a digit, in any script. A zone can be resumed only while it has a monitor in service, and all of those are live. That's so between shifts too. **A dead monitor has to be withdrawn or replaced** before its zone can be resumed. `MONITORS` shows which one it is.
 
-`ERR denied` and `ERR bad_request` close the connection. After `ERR unavailable`, a `RESUME`, `WITHDRAW` or `RESTORE` may or may not have happened, so check `HISTORY`.
+`ERR denied` and `ERR bad_request` close the connection. After `ERR unavailable`, a `PAUSE`, `RESUME`, `WITHDRAW` or `RESTORE` may or may not have happened, so check `HISTORY`.
 
 Events are also logged to standard error, once they're saved. A restart just then can delay an event's line until the next start, or repeat it with the same number.
 
@@ -100,7 +108,7 @@ Every accepted reading is written to `readings/*.csv` in the data folder within 
 - An hour that was worked isn't always in exactly one `SHIFT` line: overtime that's entered after the summing up gives two, and a shift that the server missed, or a past piece of one that's split, has none.
 
 ## What's proved
-The saved state changes only by commands: a reading, a review of a zone, a check of a monitor, a resumption, a withdrawal or restoration, an acknowledgment, a mark that events are logged, a closed file or a change of the hours. The proofs are about one command at a time, given its time, its shift and the site's rules.
+The saved state changes only by commands: a reading, a review of a zone, a check of a monitor, a pause or its end, a resumption, a withdrawal or restoration, an acknowledgment, a mark that events are logged, a closed file or a change of the hours. The proofs are about one command at a time, given its time, its shift and the site's rules.
 
 **Readings**
 - A datagram that parses is passed on exactly when its monitor has a zone and its time is from a day behind the clock to a minute ahead. All that it can do is record its own reading, in that zone.
@@ -115,8 +123,15 @@ The saved state changes only by commands: a reading, a review of a zone, a check
 - A review of a zone gives a notice exactly when its projection is over the limit, and that shift has had no notice since the zone was last resumed. The notice has that zone's name, the time, its projection, its recent level and the limit. A zone that's over the limit ends up stopped, and no other zone changes.
 - That holds whatever the clock has done, except while it's back before the zone's last resumption, when a review gives no notice and stops nothing. A new reading in the zone ends that wait, a minute after the reading's time at the latest.
 - Between one resumption and the next, a zone gets at most one notice for each shift. No other command makes it forget that a shift has had one.
-- A zone can be resumed exactly when it's stopped, isn't over the limit, one or more of the monitors that the site file gives it are in service, each of those is live and counts in that second, and the clock isn't back before a second in which a review found it over the limit. A new reading ends that last wait in the same way. A resumption adds the supervisor and the reason to the history, keeps its readings, and changes no other zone. No other command resumes a zone, and only a notice stops one.
-- No request on a connection is acted on until its token has been found valid, and a resumption, withdrawal or restoration that it asks for has the name of the token's owner.
+- A zone can be resumed exactly when it's stopped or paused, isn't over the limit, one or more of the monitors that the site file gives it are in service, each of those is live and counts in that second, and the clock isn't back before a second in which a review found it over the limit. A new reading ends that last wait in the same way. A resumption adds the supervisor and the reason to the history, keeps its readings, and changes no other zone. No other command resumes a stopped zone, and only a notice stops one.
+- No request on a connection is acted on until its token has been found valid, and a pause, resumption, withdrawal or restoration that it asks for has the name of the token's owner.
+
+**Pauses**
+- A zone can be paused exactly when it's neither stopped nor paused already. That adds the supervisor, `until` and the reason to the history. It's then paused until its next notice or resumption, and at no other time.
+- A paused zone's work isn't allowed again before `until`, unless a supervisor resumes it.
+- A try at ending a pause succeeds exactly when its time is up and the zone could be resumed. So it never ends a stop, or sends anyone into a zone that's over the limit or isn't measured. The history gets a resumption in the name of whoever ordered the pause, with the reason `pause ended`.
+- Neither a pause nor its end changes a reading, a figure, a `SHIFT` line or another zone.
+- `until` is from 1 to 240 minutes after the pause's time. That it's the very minutes that were asked for is only tested.
 
 **Outages**
 - A check of a monitor gives a `SILENT` exactly when it's in service, has no outage yet, and holds no reading for any of the last `silent_seconds`, all in the shift and since the server's start and its last restoration. So a live monitor never gets one.
@@ -141,10 +156,10 @@ The saved state changes only by commands: a reading, a review of a zone, a check
 - In every zone its notice goes with it. It's then waiting to be summed up under the new hours only, unless those have their `SHIFT` line already. Moving it resumes no zone, and changes no reading, event or `SHIFT` line.
 
 ## What's only tested
-- **What feeds the commands:** parsing, which reasons are refused, that the site file's settings and zones are the ones used, turning local hours into shifts, finding the current shift, the time of the server's start, that each monitor is checked every second, and that each zone is reviewed every second, even after it leaves the site file. The calls that carry each command and query to the saved state are only tested too. Checking a token is left to Stet's library.
-- **What comes out:** the wording and order of replies and of the log, the `state` and `live` fields, delivery to the office, and the CSV files.
+- **What feeds the commands:** parsing, which reasons are refused, that the site file's settings and zones are the ones used, turning local hours into shifts, finding the current shift, the time of the server's start, that each monitor is checked every second, that each pause's end is tried every second with all of its zone's monitors, and that each zone is reviewed every second, even after it leaves the site file. The calls that carry each command and query to the saved state are only tested too. Checking a token is left to Stet's library.
+- **What comes out:** the wording and order of replies and of the log, the `work`, `state` and `live` fields, delivery to the office, and the CSV files.
 - **Recovery** from crashes, power cuts, a full disk, a restored backup and a clock that jumps, and finding which shifts have had a notice in an earlier build's data.
 
-The rules are also compared with a slow model that has two zones, monitors that move, fall silent and are withdrawn, and settings that change. That model also checks notices and resumptions under random steps back of the clock. Random changes of the hours run through the server against a second model. test/full_shift.py runs the built server through seven hours of readings. With 300 monitors that each report every five seconds, the reviews took about 4% of a core, and the server about 6% with every zone over the limit.
+The rules are also compared with a slow model that has two zones, pauses, monitors that move, fall silent and are withdrawn, and settings that change. That model also checks notices and resumptions under random steps back of the clock. Random changes of the hours run through the server against a second model. test/full_shift.py runs the built server through seven hours of readings. With 300 monitors that each report every five seconds, the reviews took about 4% of a core, and the server about 6% with every zone over the limit.
 
 Saved data is checked as it's loaded: each monitor's times must rise, the events must be numbered in order, a zone with a standing notice must be stopped, and no zone may be spared a review beyond its last resumption.
