@@ -108,10 +108,12 @@ Every accepted reading is written to `readings/*.csv` in the data folder within 
 - An hour that was worked isn't always in exactly one `SHIFT` line: overtime that's entered after the summing up gives two, and a shift that the server missed, or a past piece of one that's split, has none.
 
 ## What's proved
-The saved state changes only by commands: a reading, a review of a zone, a check of a monitor, a pause or its end, a resumption, a withdrawal or restoration, an acknowledgment, a mark that events are logged, a closed file or a change of the hours. The proofs are about one command at a time, given its time, its shift and the site's rules.
+The saved state changes only by commands: a reading, a review of a zone, a check of a monitor, a pause or its end, a resumption, a withdrawal or restoration, an acknowledgment, a mark that events are logged, a closed file or a change of the hours. The proofs are about one command at a time, and take as given the server's clock, the current shift and the site file.
+
+**Over the limit** is about the projection, and not the dust of the moment. Between shifts there's no projection, so no zone is over the limit then, however dusty it is.
 
 **Readings**
-- A datagram that parses is passed on exactly when its monitor has a zone and its time is from a day behind the clock to a minute ahead. All that it can do is record its own reading, in that zone.
+- A datagram that parses is passed on exactly when its monitor has a zone and its time is from a day behind the clock to a minute ahead. It can be recorded only as it was sent, and only in that zone.
 - A reading is then refused, and changes nothing, exactly when the saved readings have that time or a later one from its monitor. No later command lets it in. Any other reading joins its monitor's earlier ones in that zone, and changes no other monitor or zone.
 
 **The figures**
@@ -121,15 +123,19 @@ The saved state changes only by commands: a reading, a review of a zone, a check
 
 **Stopping and resuming**
 - A review of a zone gives a notice exactly when its projection is over the limit, and that shift has had no notice since the zone was last resumed. The notice has that zone's name, the time, its projection, its recent level and the limit. A zone that's over the limit ends up stopped, and no other zone changes.
-- That holds whatever the clock has done, except while it's back before the zone's last resumption, when a review gives no notice and stops nothing. A new reading in the zone ends that wait, a minute after the reading's time at the latest.
+- That holds whatever the clock has done, except while it's back before the zone's last resumption or the end of its last pause, when a review gives no notice and stops nothing. A new reading in the zone ends that wait, a minute after the reading's time at the latest.
 - Between one resumption and the next, a zone gets at most one notice for each shift. No other command makes it forget that a shift has had one.
-- A zone can be resumed exactly when it's stopped or paused, isn't over the limit, one or more of the monitors that the site file gives it are in service, each of those is live and counts in that second, and the clock isn't back before a second in which a review found it over the limit. A new reading ends that last wait in the same way. A resumption adds the supervisor and the reason to the history, keeps its readings, and changes no other zone. No other command resumes a stopped zone, and only a notice stops one.
+- A stopped or paused zone can be resumed exactly when all of these hold:
+  - It isn't over the limit.
+  - It has a monitor in service, and each of those is live and counts in that second. A live monitor's reading can be almost `hold_seconds` old.
+  - The clock isn't back before a second in which the zone was found over the limit. A new reading ends this wait too, a minute after its own time at the latest.
+- A resumption adds the supervisor and the reason to the history, keeps the zone's readings, and changes no other zone. No other command resumes a stopped zone, and only a notice stops one.
 - No request on a connection is acted on until its token has been found valid, and a pause, resumption, withdrawal or restoration that it asks for has the name of the token's owner.
 
 **Pauses**
 - A zone can be paused exactly when it's neither stopped nor paused already. That adds the supervisor, `until` and the reason to the history. It's then paused until its next notice or resumption, and at no other time.
-- A paused zone's work isn't allowed again before `until`, unless a supervisor resumes it.
-- A try at ending a pause succeeds exactly when its time is up and the zone could be resumed. So it never ends a stop, or sends anyone into a zone that's over the limit or isn't measured. The history gets a resumption in the name of whoever ordered the pause, with the reason `pause ended`.
+- A paused zone's work isn't allowed again before the server's clock reaches `until`, unless a supervisor resumes it. If a notice has stopped the zone meanwhile, the `RESUME` that ends the stop is enough.
+- When the server checks a pause, it ends it exactly when its time is up and the zone could be resumed. That never ends a stop. The history gets a resumption in the name of whoever ordered the pause, with the reason `pause ended`. It's only tested that each pause is checked every second, against all of its zone's monitors.
 - Neither a pause nor its end changes a reading, a figure, a `SHIFT` line or another zone.
 - `until` is from 1 to 240 minutes after the pause's time. That it's the very minutes that were asked for is only tested.
 
@@ -138,15 +144,15 @@ The saved state changes only by commands: a reading, a review of a zone, a check
 - An outage begins only with its `SILENT`, and ends only with a `HEARD` or a withdrawal. A check gives the `HEARD` exactly when the monitor is live, unless the clock is back before the `SILENT` and the monitor's latest reading is still the same.
 
 **Out of service**
-- A monitor can be withdrawn exactly when it's in service and another that the site file gives its zone is in service and live. It can be restored exactly when it's withdrawn. Either adds the supervisor, the reason and the level that it holds to the history, and no other command does either.
-- Neither changes an earlier second's level, resumes a zone, or changes another monitor or zone.
+- A monitor can be withdrawn exactly when it's in service and another that the site file gives its zone is in service and live. It can be restored exactly when it's withdrawn. Either adds the supervisor, the reason and the level that it holds to the history. Nothing else takes a monitor out of service or puts it back.
+- Neither changes an earlier second's level, ends a stop, or changes another monitor or zone. Neither ends a pause itself, but a pause whose time is up can end straight afterwards, if it was waiting for that monitor.
 - A withdrawal leaves the monitor out of each second after its own, and a restoration counts it from its own second on, apart from the rule above for a clock that goes back. Only that rule changes those seconds afterwards.
 
 **The history**
-- A review sums up each of the zone's open shifts that ended at least five minutes ago, from the levels of exactly its seconds, unless it has a fuller summary already. The other summaries stay as they are.
+- A shift is open from the zone's first review in it until it's summed up. A review sums up each open shift that ended at least five minutes ago, from the levels of exactly its seconds, unless it has a fuller summary already. The other summaries stay as they are.
 - Forgetting old readings changes no level of a shift that's still open. Nor does it touch the last 26 hours, whether they're counted back from the clock or from the zone's latest reading.
 - No command changes or removes an event, removes a summary, or replaces one with a summary of fewer measured seconds.
-- An event stays due to the office until its number or a later one is acknowledged, and events are handed out for sending oldest first, with none skipped.
+- An event stays due to the office until its number or a later one is acknowledged, and events are handed out for sending oldest first, with none skipped. That they reach the office isn't proved, and [REVIEWS.md](REVIEWS.md) has a case in which they don't.
 - An event is handed out for logging until it's marked as logged. That its line is written before the mark is only tested.
 - A command that's refused changes nothing. One that's kept out of the log, such as a review with nothing to do, would have changed nothing and given no notice.
 
