@@ -2168,3 +2168,72 @@ test "a supervisor who resumes a zone just as its pause ends doesn't resume it t
     expect reply == if resumed.ends_with(`reason="lifted"`) { "OK\n" } else { "ERR not_stopped\n" }
   })
 }
+
+// ## A stop during a pause
+
+// Ann pauses north from 09:00 to 13:00, and half a minute of dust stops it.
+fn stop_during_pause(edit pair: Pair) {
+  pair.skip_to("09:00:00")
+  expect ask("PAUSE north 240 dropping the east wall") == "OK\n"
+  pair.run_to("09:00:59")
+  pair.n1 = 1
+  pair.run_to("09:01:29")
+  pair.n1 = 0.01
+  pair.run_to("09:02:00")
+  expect events()[1].starts_with(event("STOP 2", "09:01:19", ""))
+}
+
+fn north_status() -> Text { ask("STATUS").lines()[1] }
+
+test "another supervisor can't resume a stopped zone until its pause's time is up" {
+  set_time_limit(120s)
+  with_two_zones(pair => {
+    stop_during_pause(edit pair)
+    request = "RESUME north dust has settled"
+    expect ask_as_bob(request) == "ERR over_limit\n"
+    pair.skip_to("09:10:00")
+    expect send("bob", "LOGIN {bobs_token}\n{request}\n{request}\n")
+      == "OK\nERR paused\nERR paused\n"
+    scenarios.close("bob")
+
+    kill()
+    start([])
+    for time_of_day in ["09:10:05", "12:59:59"] {
+      pair.skip_to(time_of_day)
+      expect ask_as_bob(request) == "ERR paused\n" and work_in("north") == "stopped"
+      expect north_status().ends_with(" live=1/1 until=2027-03-01T13:00:00Z")
+    }
+
+    pair.run_to("13:00:00")
+    expect north_status().ends_with(" live=1/1")
+    pair.run_to("13:00:05")
+    expect work_in("north") == "stopped" and events().size == 2
+    expect ask_as_bob(request) == "OK\n"
+    expect events()[2]
+      == event("RESUME 3", "13:00:05", `recent=0.01 by="bob" reason="dust has settled"`)
+  })
+}
+
+test "the supervisor who ordered a pause ends both it and the stop" {
+  set_time_limit(120s)
+  with_two_zones(pair => {
+    stop_during_pause(edit pair)
+    pair.skip_to("09:10:00")
+    expect ask("RESUME north wall is down") == "OK\n"
+    expect work_in("north") == "allowed" and north_status().ends_with(" live=1/1")
+    pair.skip_to("12:59:55")
+    pair.run_to("13:00:05")
+    expect events().size == 3 and work_in("north") == "allowed"
+  })
+}
+
+test "a stopped zone's pause holds after the clock has been past its time and come back" {
+  with_two_zones(pair => {
+    stop_during_pause(edit pair)
+    pair.skip_to("09:10:00")
+    pass_to(clock_at("13:30:00"))
+    expect ask_as_bob("RESUME north swept") == "ERR no_reading\n"
+    set_clock(clock_at("09:10:05"))
+    expect ask_as_bob("RESUME north swept") == "ERR paused\n"
+  })
+}
