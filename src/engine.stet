@@ -64,7 +64,7 @@ pub fn execute(edit state: State, command: Command) -> Answer fails Refusal {
     }
   }
 
-  // A zone is paused from its PAUSE to its next notice or resumption, and at no other time.
+  // A zone has a pause from its PAUSE to its next resumption, and at no other time.
   claim every name: Name {
     spec had_pause = (old state).zone(name).pause
     state.zone(name).pause
@@ -82,6 +82,16 @@ pub fn execute(edit state: State, command: Command) -> Answer fails Refusal {
         or (command is :end_pause(zone, conditions)
           and zone == name
           and conditions.now >= pause.until)
+    }
+  }
+
+  // While a stopped zone's pause has time left, only the supervisor who ordered it lets the crew
+  // back in.
+  claim every name: Name {
+    spec before = (old state).zone(name)
+    if before.is_stopped and before.pause is some(pause) and state.zone(name).work() is :allowed {
+      command is :resume(_, conditions, supervisor, _)
+        and (supervisor == pause.supervisor or conditions.now >= pause.until)
     }
   }
 
@@ -368,7 +378,7 @@ spec fn is_resumption(
 spec fn pause_after(decision: Decision, had_pause: Pause?) -> Pause? {
   match decision {
     :pause(pause) => pause
-    :stop(_) | :resumption(_) => none
+    :resumption(_) => none
     else => had_pause
   }
 }
