@@ -1,11 +1,7 @@
 # Notes
 
 ## Open questions about the spec
-- **Should a pause end on time in a zone that isn't safe to go back into?** The ticket for `PAUSE`
-  says that work is allowed again at `until`, but rule 5 sends nobody into a zone that's over the
-  limit or isn't measured. Rule 5 is kept. A zone that crosses the limit during a pause stays stopped
-  until a supervisor resumes it. One with a monitor that isn't live stays paused past `until`, and the
-  office isn't told why, apart from any `SILENT`.
+None.
 
 ## Rules that must always hold
 1. A reading that repeats its monitor's time, or arrives after a later one, changes nothing.
@@ -29,6 +25,8 @@
 11. A paused zone's work isn't allowed again before its time is up, unless a supervisor resumes it.
 12. A pause changes no figure and no other zone, and the history says who ordered it, until when, and
     why.
+13. While a stopped zone's pause has time left, only the supervisor who ordered it can let the crew
+    back in.
 
 ## Other rules
 - A zone can't be resumed while its projection is over the limit. So a dose that's already spent can
@@ -47,10 +45,11 @@
 - A monitor can be withdrawn only while another of its zone's is in service and live.
 - Withdrawals and outages belong to the zone, and last through shifts, restarts and changes to the
   site file.
-- A notice during a pause takes the pause's place. The zone is then stopped, nothing happens at
-  `until`, and one `RESUME` allows work again, even before `until`.
+- A pause belongs to its supervisor's name. If that name leaves `SUPERVISORS`, a stopped zone waits
+  for `until`.
 - A pause whose time is up ends as soon as `RESUME` would be accepted. So if the monitors are off
   between shifts, or the server was down for longer than the hold time, it waits for their readings.
+  The office isn't told why, apart from any `SILENT`, and `STATUS` no longer shows its `until`.
 - A pause's end is a resumption like any other, including for a clock that goes back.
 - `until` is by the server's clock, so setting that back lengthens a pause, and setting it ahead
   shortens one.

@@ -55,9 +55,9 @@ A supervisor can `WITHDRAW` a monitor while another of the zone's is in service 
 - **If the clock goes back, a change of service errs toward counting the monitor.** A withdrawal keeps its time. A restoration moves back to a minute from now, or to the monitor's latest reading if that's later, and `RESUME` gets `no_reading` while it's still left out. A new withdrawal takes out no second up to the last that the zone was found over the limit in, and none that's a minute or more before the monitor's latest reading.
 
 ## Pauses
-A supervisor can `PAUSE` a zone for 1 to 240 minutes, between shifts too. When the server's clock reaches `until`, work is allowed again, and the office gets a `RESUME` in that supervisor's name, with the reason `pause ended`. Any supervisor can end it sooner by `RESUME`. A pause lasts through restarts and into the next shift, and dust counts as at any other time.
+A supervisor can `PAUSE` a zone for 1 to 240 minutes, between shifts too. When the server's clock reaches `until`, work is allowed again, and the office gets a `RESUME` in that supervisor's name, with the reason `pause ended`. Any supervisor can end it sooner by `RESUME`, unless the zone is stopped. A pause lasts through restarts and into the next shift, and dust counts as at any other time.
 
-- **A zone that crosses the limit during a pause is stopped,** with its notice. Nothing then happens at `until`, and it stays stopped until a supervisor resumes it.
+- **A zone that crosses the limit during a pause is stopped,** with its notice, and the pause goes on. While that has time left, only the supervisor who ordered it can resume the zone, which ends both. Any other gets `ERR paused`. Nothing happens at `until`, and the zone stays stopped until a supervisor resumes it.
 - **A pause ends only when the zone could be resumed.** So while a monitor in service isn't live, the zone stays `paused` past `until`. The pause ends by itself once that monitor is heard or withdrawn.
 
 ## The protocols
@@ -82,11 +82,11 @@ The office replies with a line such as `ACK 2`, which acknowledges every event t
 | Request | Reply |
 |-|-|
 | `LOGIN token` | `OK`, or `ERR denied`. It has to come first |
-| `STATUS` | A listing of each zone's figures, and whether work is `allowed`, `paused` or `stopped`. `measured`, `missing` and `remaining` are in seconds. `live=1/2` says that two monitors are in service, and one of those is live |
+| `STATUS` | A listing of each zone's figures, and whether work is `allowed`, `paused` or `stopped`. `measured`, `missing` and `remaining` are in seconds. `live=1/2` says that two monitors are in service, and one of those is live. While a pause has time left, the line ends with its `until`, even if the zone is stopped |
 | `MONITORS` | A listing of each monitor's latest reading, and its `state`: `withdrawn`, or else `live` or `no_reading` |
 | `HISTORY zone` | A listing of the zone's events and finished shifts, or `ERR unknown_zone` |
 | `PAUSE zone minutes reason…` | `OK`, or `ERR` and `unknown_zone`, `bad_minutes`, `bad_reason`, `stopped` or `paused`, whichever applies first |
-| `RESUME zone reason…` | `OK`, or `ERR` and `unknown_zone`, `bad_reason`, `not_stopped`, `over_limit` or `no_reading`, whichever applies first. It ends a stop or a pause |
+| `RESUME zone reason…` | `OK`, or `ERR` and `unknown_zone`, `bad_reason`, `not_stopped`, `over_limit`, `no_reading` or `paused`, whichever applies first. It ends a stop, a pause or both |
 | `WITHDRAW monitor reason…` | `OK`, or `ERR` and `unknown_monitor`, `bad_reason`, `withdrawn` or `no_cover`, whichever applies first |
 | `RESTORE monitor reason…` | `OK`, or `ERR` and `unknown_monitor`, `bad_reason` or `in_service`, whichever applies first |
 
@@ -129,13 +129,14 @@ The saved state changes only by commands: a reading, a review of a zone, a check
   - It isn't over the limit.
   - It has a monitor in service, and each of those is live and counts in that second. A live monitor's reading can be almost `hold_seconds` old.
   - The clock isn't back before a second in which the zone was found over the limit. A new reading ends this wait too, a minute after its own time at the latest.
+  - If it's stopped and has a pause with time left, the supervisor is the one who ordered that.
 - A resumption adds the supervisor and the reason to the history, keeps the zone's readings, and changes no other zone. No other command resumes a stopped zone, and only a notice stops one.
 - No request on a connection is acted on until its token has been found valid, and a pause, resumption, withdrawal or restoration that it asks for has the name of the token's owner.
 
 **Pauses**
-- A zone can be paused exactly when it's neither stopped nor paused already. That adds the supervisor, `until` and the reason to the history. It's then paused until its next notice or resumption, and at no other time.
-- A paused zone's work isn't allowed again before the server's clock reaches `until`, unless a supervisor resumes it. If a notice has stopped the zone meanwhile, the `RESUME` that ends the stop is enough.
-- When the server checks a pause, it ends it exactly when its time is up and the zone could be resumed. That never ends a stop. The history gets a resumption in the name of whoever ordered the pause, with the reason `pause ended`. It's only tested that each pause is checked every second, against all of its zone's monitors.
+- A zone can be paused exactly when it's neither stopped nor paused already. That adds the supervisor, `until` and the reason to the history. It then has that pause until its next resumption, through any notice, and at no other time.
+- A paused zone's work isn't allowed again before the server's clock reaches `until`, unless a supervisor resumes it. If a notice has stopped the zone meanwhile, it has to be the supervisor who ordered the pause.
+- When the server checks a pause, it ends it exactly when its time is up, the zone isn't stopped, and it could be resumed. The history gets a resumption in the name of whoever ordered the pause, with the reason `pause ended`. It's only tested that each pause is checked every second, against all of its zone's monitors.
 - Neither a pause nor its end changes a reading, a figure, a `SHIFT` line or another zone.
 - `until` is from 1 to 240 minutes after the pause's time. That it's the very minutes that were asked for is only tested.
 
@@ -163,7 +164,7 @@ The saved state changes only by commands: a reading, a review of a zone, a check
 
 ## What's only tested
 - **What feeds the commands:** parsing, which reasons are refused, that the site file's settings and zones are the ones used, turning local hours into shifts, finding the current shift, the time of the server's start, that each monitor is checked every second, that each pause's end is tried every second with all of its zone's monitors, and that each zone is reviewed every second, even after it leaves the site file. The calls that carry each command and query to the saved state are only tested too. Checking a token is left to Stet's library.
-- **What comes out:** the wording and order of replies and of the log, the `work`, `state` and `live` fields, delivery to the office, and the CSV files.
+- **What comes out:** the wording and order of replies and of the log, the `work`, `state`, `live` and `until` fields, delivery to the office, and the CSV files.
 - **Recovery** from crashes, power cuts, a full disk, a restored backup and a clock that jumps, and finding which shifts have had a notice in an earlier build's data.
 
 The rules are also compared with a slow model that has two zones, pauses, monitors that move, fall silent and are withdrawn, and settings that change. That model also checks notices and resumptions under random steps back of the clock. Random changes of the hours run through the server against a second model. test/full_shift.py runs the built server through seven hours of readings. With 300 monitors that each report every five seconds, the reviews took about 4% of a core, and the server about 6% with every zone over the limit.

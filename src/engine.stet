@@ -295,8 +295,9 @@ pub fn execute(edit state: State, command: Command) -> Answer fails Refusal {
     every name, before in old state.zones { state.zone(name).has_moved(before, moves) }
   }
 
-  claim if command is :resume(name, conditions, _, _)
-      and (old state).zone(name).is_safe_to_resume(conditions) {
+  claim if command is :resume(name, conditions, supervisor, _)
+      and (old state).zone(name).is_safe_to_resume(conditions)
+      and not (old state).zone(name).is_held_against(supervisor, conditions.now) {
     state.zone(name).work() is :allowed
   }
 
@@ -307,7 +308,8 @@ pub fn execute(edit state: State, command: Command) -> Answer fails Refusal {
   claim if command is :end_pause(name, conditions) {
     spec before = (old state).zone(name)
     succeeds
-      == (before.pause is some(pause)
+      == (not before.is_stopped
+        and before.pause is some(pause)
         and conditions.now >= pause.until
         and before.is_safe_to_resume(conditions))
   }

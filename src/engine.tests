@@ -15,6 +15,7 @@ const step_units = 2_400 * 1_000_000
 
 type Monitor = a | b | c
 type Place = north | south
+type Supervisor = ann | bob  // Bob orders the pauses.
 
 type Step =
   | hear(Monitor, Skew, Steps)
@@ -22,7 +23,7 @@ type Step =
   | near_summing_up
   | next_day
   | long_pause
-  | resume(Place)
+  | resume(Place, Supervisor)
   | pause(Place, Wait)
   | restart
   | move(Monitor)
@@ -166,17 +167,16 @@ fn Model.add_event(edit self, place: Place, decision: Decision) -> Answer {
   :decided(event)
 }
 
-// The pause that's in force, by the history: the last one, if no notice or resumption has followed.
+// The pause that's in force, by the history: the last one, if no resumption has followed.
 fn Model.pause_in(self, place: Place) -> Pause? {
-  latest = try @areas[Int(place)].events.last_where(
-    event => event.decision is :pause(_) | :stop(_) | :resumption(_)
-  )
+  latest =
+    try @areas[Int(place)].events.last_where(event => event.decision is :pause(_) | :resumption(_))
   if latest.decision is :pause(pause) { pause } else { none }
 }
 
 fn Model.work(self, place: Place) -> zones.Work {
-  if @pause_in(place) is not none { return :paused }
-  if @areas[Int(place)].is_stopped { :stopped } else { :allowed }
+  if @areas[Int(place)].is_stopped { return :stopped }
+  if @pause_in(place) is none { :allowed } else { :paused }
 }
 
 fn Model.begin_pause(edit self, place: Place, pause: Pause) -> Answer? {
@@ -185,7 +185,8 @@ fn Model.begin_pause(edit self, place: Place, pause: Pause) -> Answer? {
 
 fn Model.end_pause(edit self, place: Place) -> Answer? {
   pause = try @pause_in(place)
-  if @now < pause.until { none } else { @resume(place, pause.supervisor, "pause ended") }
+  if @work(place) is :stopped or @now < pause.until { return none }
+  @resume(place, pause.supervisor, "pause ended")
 }
 
 fn Model.resume(edit self, place: Place, supervisor: Str, reason: Reason) -> Answer? {
@@ -193,6 +194,10 @@ fn Model.resume(edit self, place: Place, supervisor: Str, reason: Reason) -> Ans
   figures = @current(place)
   if figures?.projection is some(units) and units > @settings.limit_units() { return none }
   if @live(place).is_empty() or @live(place) != @in_service(place) { return none }
+  if @work(place) is :stopped and @pause_in(place) is some(pause) {
+    if @now < pause.until and supervisor != pause.supervisor { return none }
+  }
+
   edit area = @areas[Int(place)]
   area.is_stopped = false
   area.notified.clear()
@@ -281,9 +286,9 @@ fn take_step(edit state: State, edit model: Model, step: Step) {
     :near_summing_up => model.now += max(shift_seconds + 299 - model.now % day, 0)
     :next_day => model.now += day - model.now % day
     :long_pause => model.now += 233 * day  // Nearly 26 hours, after which readings are forgotten.
-    :resume(place) => {
-      answer = submit(edit state, :resume(place.name, model.conditions_in(place), "ann", "swept"))
-      expect answer == model.resume(place, "ann", "swept")
+    :resume(place, supervisor) => {
+      command: Command = :resume(place.name, model.conditions_in(place), supervisor.name, "swept")
+      expect submit(edit state, command) == model.resume(place, supervisor.name, "swept")
     }
     :pause(place, seconds) => {
       pause = Pause { until: model.now + seconds, supervisor: "bob", reason: "wall" }
@@ -339,6 +344,8 @@ fn compare(state: State, model: Model, place: Place) {
   area = model.areas[Int(place)]
   :status(found) = look_up(state, :status(place.name, model.conditions_in(place))) else wrong_view()
   expect found.work == model.work(place)
+  until = model.pause_in(place)?.until
+  expect found.until == if (until else 0) > model.now { until } else { none }
   expect found.live == model.live(place).size and found.in_service == model.in_service(place).size
   expect found.outlook.map(outlook => figures_of(outlook)) == model.current(place)
 
@@ -378,7 +385,7 @@ test "the engine agrees with the model while monitors go in and out of service" 
       steps.push(:order(action, if is_a { :a } else { :b }))
     }
 
-    if beat.is_resumed { steps.push(:resume(:north)) }
+    if beat.is_resumed { steps.push(:resume(:north, :ann)) }
     steps.push(:pass(1))
   }
 
@@ -386,7 +393,7 @@ test "the engine agrees with the model while monitors go in and out of service" 
 }
 
 // One second in north. Steps that are drawn freely seldom leave both monitors live as a pause ends.
-data PauseBeat { levels: (Steps, Steps)?, pause: Wait?, is_resumed: Bool }
+data PauseBeat { levels: (Steps, Steps)?, pause: Wait?, resumed_by: Supervisor? }
 
 test "the engine agrees with the model while a zone is paused" (
   settings: Settings,
@@ -395,7 +402,7 @@ test "the engine agrees with the model while a zone is paused" (
   var steps = List<Step>()
   for beat in beats {
     if beat.levels is some((a, b)) { steps += [:hear(:a, 0, a), :hear(:b, 0, b)] }
-    if beat.is_resumed { steps.push(:resume(:north)) }
+    if beat.resumed_by is some(supervisor) { steps.push(:resume(:north, supervisor)) }
     if beat.pause is some(seconds) { steps.push(:pause(:north, seconds)) }
     steps.push(:pass(1))
   }
@@ -417,7 +424,7 @@ test "going over the same seconds again gives no notice, and lets nobody back in
   for tick in ticks {
     if tick.heard is some(steps) { take_step(edit state, edit model, :hear(:a, 0, steps)) }
     review_both(edit state, edit model, :north)
-    if tick.is_resumed { take_step(edit state, edit model, :resume(:north)) }
+    if tick.is_resumed { take_step(edit state, edit model, :resume(:north, :ann)) }
 
     is_over = model.current(:north)?.projection is some(units) and units > settings.limit_units()
     if is_over { last_over = model.now }

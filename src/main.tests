@@ -1875,7 +1875,8 @@ test "a pause ends at its time, in its supervisor's name, even across a restart"
     pair.run_to("09:09:59")
     [_, north, south] = ask("STATUS").lines()[..] else panic("not two zones")
     expect north.starts_with("north work=paused ")
-    expect south == north.replace("north work=paused", "south work=allowed")
+    expect north
+      == south.replace("south work=allowed", "north work=paused") + " until=2027-03-01T09:10:00Z"
 
     pair.run_to("09:10:01")
     resumed = pause_ended(2, "09:10:00")
@@ -1961,7 +1962,8 @@ test "a pause lasts past the end of its shift" {
     pair.skip_to("13:55:00")
     expect ask("PAUSE north 10 last drop") == "OK\n"
     pair.run_to("14:02:00")
-    expect ask("STATUS").lines()[1] == "north work=paused shift=none live=1/1"
+    expect ask("STATUS").lines()[1]
+      == "north work=paused shift=none live=1/1 until=2027-03-01T14:05:00Z"
     pair.run_to("14:06:00")
     expect events()[1..] == [pause_ended(2, "14:05:00", recent: "none")]
   })
@@ -2008,6 +2010,7 @@ test "a pause outlasts its time while a monitor is dead, until that's heard or w
     pair.n1 = none
     pair.run_to("06:07:59")
     expect work_in("north") == "paused" and ask("PAUSE north 1 again") == "ERR paused\n"
+    expect north_status().ends_with(" live=1/2")
 
     is_mended = each(true, false)
     if is_mended { pair.n1 = 0.01 }
@@ -2235,5 +2238,22 @@ test "a stopped zone's pause holds after the clock has been past its time and co
     expect ask_as_bob("RESUME north swept") == "ERR no_reading\n"
     set_clock(clock_at("09:10:05"))
     expect ask_as_bob("RESUME north swept") == "ERR paused\n"
+  })
+}
+
+test "supervisors who resume a stopped and paused zone at the same time end it in ann's name" {
+  with_two_zones(pair => {
+    expect ask("PAUSE north 240 dropping the east wall") == "OK\n"
+    pair.n1 = 0.06
+    pair.run_to("06:00:04")
+    pair.n1 = 0.01
+    pair.run_to("06:01:00")
+    (bobs, anns) = simulate(
+      only: [],
+      () => tasks.all(() => ask_as_bob("RESUME north swept"), () => ask("RESUME north swept")),
+    )
+
+    expect anns == "OK\n" and (bobs == "ERR paused\n" or bobs == "ERR not_stopped\n")
+    expect history().size == 3 and history()[2].ends_with(` by="ann" reason="swept"`)
   })
 }

@@ -29,11 +29,12 @@ fn tally_fields(tally: Tally) -> Text {
 pub fn status_line(zone: Name, status: Status, conditions: Conditions) -> Text {
   work = status.work.name
   live = "{status.live}/{status.in_service}"
-  current = status.outlook else return "{zone} work={work} shift=none live={live}"
+  until = if status.until is some(time) { " until={format_time(time)}" } else { "" }
+  current = status.outlook else return "{zone} work={work} shift=none live={live}{until}"
   limit = format_level(conditions.rules.limit)
   "{zone} work={work} projection={level_or_none(current.projection())} limit={limit}"
     + " recent={level_or_none(current.recent)} {tally_fields(current.so_far)}"
-    + " remaining={current.remaining} live={live}"
+    + " remaining={current.remaining} live={live}{until}"
 }
 
 table verb(action: Action) -> Str {

@@ -184,7 +184,7 @@ pub fn State.review(edit self, name: Name, conditions: Conditions) -> Event? {
   // Only a notice stops the zone, and it isn't left working while it's over the limit.
   claim @zone(name).is_stopped == (before.is_stopped or result is not none)
   claim if before.is_found_over(conditions) { @zone(name).is_stopped }
-  claim @zone(name).pause == if result is none { before.pause } else { none }
+  claim @zone(name).pause == before.pause
   claim @keeps_other_zones(old self, name)
 
   // Its finished shifts are summed up, and its figures are as they were.
@@ -220,15 +220,23 @@ pub fn State.resume(
 ) -> Event fails Refusal {
   spec before = (old self).zone(name)
 
-  // A zone can be resumed exactly when it's stopped or paused, measured and not over the limit.
+  // A zone can be resumed exactly when it's stopped or paused, measured, not over the limit, and
+  // not held by another supervisor's pause.
   spec is_idle = before.work() is not :allowed
-  claim succeeds == (is_idle and before.is_safe_to_resume(conditions))
+  claim succeeds
+    == (is_idle
+      and before.is_safe_to_resume(conditions)
+      and not before.is_held_against(supervisor, conditions.now))
   claim if fails { identical(self, old self) }
   claim if not is_idle { fails :cannot_resume(:not_stopped) }
   claim if is_idle and before.may_be_over(conditions) { fails :cannot_resume(:over_limit) }
 
   claim if is_idle and not before.may_be_over(conditions) and fails {
-    fails :cannot_resume(:no_reading)
+    if before.is_measured(conditions) {
+      fails :cannot_resume(:paused)
+    } else {
+      fails :cannot_resume(:no_reading)
+    }
   }
 
   // Work goes on there and nowhere else, and its next crossing will get a notice.
@@ -255,7 +263,7 @@ pub fn State.resume(
   }
 
   edit zone = @zones.get(name) else fail :cannot_resume(:not_stopped)
-  zone.resume(conditions) catch why { fail :cannot_resume(why) }
+  zone.resume(conditions, supervisor) catch why { fail :cannot_resume(why) }
   recent = zone.outlook(conditions)?.recent
   resumption = Resumption { supervisor, reason, recent }
   add_event(edit @events, edit @unlogged, name, conditions.now, :resumption(resumption))

@@ -56,14 +56,11 @@ pub type Zone {
   pub readonly outages: Map<Name, Outage> = Map(),
   pub readonly services: Map<Name, Service> = Map(),  // only for those that have been withdrawn
 
-  // A notice takes a pause's place, so that only a supervisor can let the crew back in.
+  // It lasts until the zone is resumed, even through a stop.
   pub readonly pause: Pause? = none,
 }
   // Work never goes on in a zone that was found to be over the limit.
   claim @over_in.is_empty() or @is_stopped
-
-  // A stopped zone has no pause whose end could let the crew back in.
-  claim @pause is none or not @is_stopped
 
 pub Zone is Bytes {
   is_saved = true
@@ -558,14 +555,20 @@ pub type Work = allowed | paused | stopped
 
 pub fn Zone.work(self) -> Work {
   claim (result is :stopped) == @is_stopped
-  claim (result is :paused) == (@pause is not none)
+  claim (result is :paused) == (@pause is not none and not @is_stopped)
 
   if @is_stopped { return :stopped }
   if @pause is none { :allowed } else { :paused }
 }
 
-// `live` and `in_service` count monitors.
-pub data Status { work: Work, outlook: Outlook?, live: Size, in_service: Size }
+// The zone's pause, if it has time left.
+fn Zone.running_pause(self, now: Second) -> Pause? {
+  pause = try @pause
+  if now < pause.until { pause } else { none }
+}
+
+// `live` and `in_service` count monitors. `until` is the end of a pause that has time left.
+pub data Status { work: Work, outlook: Outlook?, live: Size, in_service: Size, until: Second? }
 
 pub fn Zone.status(self, conditions: Conditions) -> Status {
   states = conditions.monitors.map(monitor => @state_of(monitor, conditions))
@@ -574,6 +577,7 @@ pub fn Zone.status(self, conditions: Conditions) -> Status {
     outlook: @outlook(conditions),
     live: states.count(state => state is :live),
     in_service: states.count(state => state is not :withdrawn),
+    until: @running_pause(conditions.now)?.until,
   }
 }
 
@@ -609,6 +613,11 @@ pub spec fn Zone.is_measured(self, conditions: Conditions) -> Bool {
 
 pub spec fn Zone.is_safe_to_resume(self, conditions: Conditions) -> Bool {
   not @may_be_over(conditions) and @is_measured(conditions)
+}
+
+// Whether it's stopped, and another supervisor's pause has time left.
+pub spec fn Zone.is_held_against(self, supervisor: Str, now: Second) -> Bool {
+  @is_stopped and @pause is some(pause) and now < pause.until and pause.supervisor != supervisor
 }
 
 // Whether a notice has this zone's own figures, and they're over the limit.
@@ -661,7 +670,7 @@ pub fn Zone.review(edit self, conditions: Conditions) -> Stop? {
   // Only a notice stops a zone, and a review never resumes one.
   claim @is_stopped == (old @is_stopped or result is not none)
   claim if is_over { @is_stopped }
-  claim @pause == if result is none { old @pause } else { none }
+  claim @pause == old @pause
   claim @over_at == if is_over { max(old @over_at, conditions.now) } else { old @over_at }
   claim @differs_only_in_decisions(old self) and @resumed_at == old @resumed_at
   claim if not (old self).needs_review(conditions) { result is none and identical(self, old self) }
@@ -675,7 +684,6 @@ pub fn Zone.review(edit self, conditions: Conditions) -> Stop? {
   @over_at = max(@over_at, conditions.now)
   if @over_in.has(shift) { return none }
   @is_stopped = true
-  @pause = none
   @over_in.push(shift)
   Stop { projection, limit, recent: try outlook.recent }
 }
@@ -703,7 +711,7 @@ pub fn Zone.begin_pause(edit self, pause: Pause) fails PauseRefusal {
   }
 }
 
-pub type ResumeRefusal = not_stopped | over_limit | no_reading
+pub type ResumeRefusal = not_stopped | over_limit | no_reading | paused
 
 // Why nobody may be sent back in now, if that's so.
 fn Zone.hazard(self, conditions: Conditions) -> ResumeRefusal? {
@@ -724,17 +732,21 @@ fn Zone.hazard(self, conditions: Conditions) -> ResumeRefusal? {
   none
 }
 
-// The zone's pause, if its time is up and the crew can go back in.
+// The zone's pause, if its time is up and the crew can go back in. A stop never ends by itself.
 pub fn Zone.pause_to_end(self, conditions: Conditions) -> Pause? {
+  if @is_stopped { return none }
   pause = try @pause
   if conditions.now >= pause.until and @hazard(conditions) is none { pause } else { none }
 }
 
-pub fn Zone.resume(edit self, conditions: Conditions) fails ResumeRefusal {
+pub fn Zone.resume(edit self, conditions: Conditions, supervisor: Str) fails ResumeRefusal {
   // Nobody is sent back into a zone that's still over the limit, where no new crossing could ever
   // warn them, or into one that isn't measured. Any other zone that's stopped or paused can be
-  // resumed, and its next crossing gets a notice.
-  claim succeeds == ((old self).work() is not :allowed and (old self).is_safe_to_resume(conditions))
+  // resumed, unless it's held by another's pause, and its next crossing gets a notice.
+  claim succeeds
+    == ((old self).work() is not :allowed
+      and (old self).is_safe_to_resume(conditions)
+      and not (old self).is_held_against(supervisor, conditions.now))
   claim if succeeds {
     @work() is :allowed and @over_in.is_empty()
   } else {
@@ -747,6 +759,8 @@ pub fn Zone.resume(edit self, conditions: Conditions) fails ResumeRefusal {
 
   if @work() is :allowed { fail :not_stopped }
   if @hazard(conditions) is some(why) { fail why }
+  pause = @running_pause(conditions.now)
+  if @is_stopped and pause is some(running) and running.supervisor != supervisor { fail :paused }
   @over_in.clear()
   @is_stopped = false
   @pause = none

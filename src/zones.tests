@@ -56,10 +56,10 @@ test "each shift's projection crosses for itself, and there's none between shift
 test "a zone that's resumed between two reviews is stopped again by its next crossing" {
   var zone = Zone.new()
   expect zone.hear(0, 6)
-  expect zone.resume(at(0)) fails :over_limit
+  expect zone.resume(at(0), "ann") fails :over_limit
   zone.record(Reading { monitor: "a", time: 1, level: 1 })
-  zone.resume(at(1))
-  expect zone.resume(at(1)) fails :not_stopped
+  zone.resume(at(1), "ann")
+  expect zone.resume(at(1), "ann") fails :not_stopped
   expect zone.hear(2, 6) and zone.is_stopped
 }
 
