@@ -1,8 +1,10 @@
 // These tests run the delivery loop against a scripted office.
+import error
 import fake_net
 import system { FakeDisk }
 import test_peers { PeerEvent, Step, with_peers }
-import ./engine { Engine }
+import ./engine { Command, Engine, Query }
+import ./events { Pause }
 import ./exposure { Rules }
 import ./readings { Reading }
 import ./shifts { Shift }
@@ -25,9 +27,26 @@ fn stop_two_zones() {
   stop_zone("south")
 }
 
+fn run_office() {
+  run(settings.parse_peer("127.0.0.1:9000") else panic("that's an address"))
+}
+
 fn serve() {
-  office = settings.parse_peer("127.0.0.1:9000") else panic("that's an address")
-  _ = tasks.all(() => stop_two_zones() catch e { panic("{e}") }, () => run(office))
+  _ = tasks.all(() => stop_two_zones() catch e { panic("{e}") }, () => run_office())
+}
+
+fn run_engine(work: concurrent fn() fails error.Error) {
+  state_machine.run(
+    Engine,
+    "data",
+    State.new,
+    execute: engine.execute,
+    look_up: engine.look_up,
+    serve: () => work(),
+    precheck: engine.precheck,
+  ) catch e {
+    panic("{e}")
+  }
 }
 
 // Returns what the office read in a minute, as "second: connection event". `answer` is given the
@@ -50,19 +69,7 @@ fn deliveries(opens_at_ms: Int = 0, answer: fn(Int, Int) -> List<Step>) -> List<
       steps
     },
     () => {
-      with Engine = state_machine.new() {
-        state_machine.run(
-          Engine,
-          "data",
-          State.new,
-          execute: engine.execute,
-          look_up: engine.look_up,
-          serve: () => serve(),
-          precheck: engine.precheck,
-        ) catch e {
-          panic("{e}")
-        }
-      }
+      with Engine = state_machine.new() { run_engine(() => serve()) }
     },
   )
   expect outcome.unfinished_steps.is_empty()
@@ -122,4 +129,136 @@ test "a notice is sent again after a reset, a close or a bad reply" {
   )
   expect deliveries((connection, number) => if connection == 0 { [mishap] } else { ack(number) })
     == ["2s: connection 0, event 1", "3s: connection 1, event 1", "4s: connection 1, event 2"]
+}
+
+// ## Long backlogs
+
+// Makes that many events, by pausing and resuming a zone.
+fn make_backlog(size: Size) {
+  rules = Rules { limit: 1, hold_seconds: 60, recent_seconds: 60 }
+  conditions = Conditions { now: 0, shift: none, rules, monitors: ["b1"] }
+  _ = state_machine.execute(Engine, :record("busy", Reading { monitor: "b1", time: 0, level: 0 }))
+  for done in 0..size by 500 {
+    calls = List<state_machine.Call<Command, Query>>.filled_by(min(size - done, 500), i => {
+      if i % 2 == 1 { return :execute(:resume("busy", conditions, "ann", "x")) }
+      :execute(:begin_pause("busy", 0, Pause { until: 60, supervisor: "ann", reason: "x" }))
+    })
+
+    expect state_machine.call_all(Engine, calls).all(reply => reply is :answered(_))
+  }
+}
+
+// When an office replies: to each line, or once two seconds have passed with no more.
+type Habit = each_line | when_quiet
+
+// It doesn't reply on its first `mute_connections`.
+data Office {
+  habit: Habit,
+  gives_highest: Bool = false,  // the highest number that it has read, and not the last
+  mute_connections: Size = 0,
+  bytes_per_second: Int? = none,
+}
+
+// What an office has seen. Times are in milliseconds.
+data Inbox {
+  highest: Int = 0,
+  last: Int = 0,
+  last_at: Int = 0,
+  notice_at: Int? = none,
+  opened_at: List<Int> = [],
+  lines: List<Int> = [],  // how many it read on each connection
+}
+
+fn Inbox.hear(edit self, office: Office, event: PeerEvent, edit received: List<u8>) -> List<Step> {
+  connection = event.peer.trim_prefix("9000/").to_int() else panic("no count")
+  var steps = List<Step>()
+  if event.kind is :opened {
+    @opened_at.push(event.at_ms)
+    @lines.push(0)
+    if office.bytes_per_second is some(rate) {
+      steps.push(Step { action: :limit_reads(rate / 10, 100) })
+    }
+  }
+
+  var replies = ""
+  while test_peers.read_line(edit received) is some(line) {
+    @last = line.words().get(1)?.to_int() else panic("no number")
+    expect @last <= @highest + 1  // None is skipped.
+    @highest = max(@highest, @last)
+    @last_at = event.at_ms
+    @lines[connection] += 1
+    if line.starts_with("STOP ") { @notice_at = @notice_at else event.at_ms }
+    if office.habit is :each_line { replies += @reply(office) }
+  }
+
+  if connection < office.mute_connections { return steps }
+  if office.habit is :when_quiet {
+    if event.kind is :bytes { steps.push(Step { after_ms: 2_000, action: :wake }) }
+    if event.kind is :timer and event.at_ms == @last_at + 2_000 { replies = @reply(office) }
+  }
+
+  if replies != "" { steps.push(test_peers.send(0, replies)) }
+  steps
+}
+
+fn Inbox.reply(self, office: Office) -> Text {
+  "ACK {if office.gives_highest { @highest } else { @last }}\n"
+}
+
+// Delivers a backlog and then a notice, for that long. If the office has mute connections, the
+// notice comes after the first, and the server may be restarted then.
+fn deliver_backlog(
+  size: Size,
+  office: Office,
+  time: Duration,
+  is_restarted: Bool = false,
+) -> Inbox {
+  var inbox = Inbox {}
+  notice_delay = if office.mute_connections > 0 { 10_500ms } else { 0s }
+  _ = with_peers(
+    time + 1m,
+    [test_peers.Server { port: 9000 }],
+    [],
+    (event, received) => inbox.hear(office, event, edit received),
+    () => {
+      with Engine = state_machine.new() {
+        run_engine(() => {
+          make_backlog(size) catch e { panic("{e}") }
+          if is_restarted { tasks.limit_waits(notice_delay, () => run_office()) }
+        })
+      }
+
+      with Engine = state_machine.new() {
+        run_engine(
+          () => serve_until(time, stop_after: if is_restarted { 0s } else { notice_delay })
+        )
+      }
+    },
+  )
+  inbox
+}
+
+// By then, the office has to have acknowledged everything.
+fn serve_until(time: Duration, stop_after: Duration) {
+  _ = tasks.all(
+    () => {
+      _ = tasks.sleep(stop_after)
+      stop_zone("north") catch e { panic("{e}") }
+    },
+    () => tasks.limit_waits(time, () => run_office()),
+  )
+  expect engine.unacknowledged(after: 0).size == 0
+}
+
+test "an office that gives the highest number that it has read gets the notice behind a backlog" {
+  size = each(2_500, 5_000)
+  office = Office { habit: :each_line, gives_highest: true, mute_connections: 1 }
+  inbox = deliver_backlog(size, office, 1m, is_restarted: each(false, true))
+  expect inbox.lines[0] == size and inbox.notice_at is not none
+  expect inbox.highest == size + 1 and inbox.opened_at.size == 2
+}
+
+test "an office that replies when it's quiet gets the notice behind a backlog, and nothing twice" {
+  inbox = deliver_backlog(14_000, Office { habit: :when_quiet }, 1m)
+  expect inbox.notice_at is not none and inbox.lines == [14_001]
 }
