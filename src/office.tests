@@ -159,50 +159,46 @@ data Office {
   bytes_per_second: Int? = none,
 }
 
-// What an office has seen. Times are in milliseconds.
-data Inbox {
-  highest: Int = 0,
-  last: Int = 0,
-  last_at: Int = 0,
-  notice_at: Int? = none,
-  opened_at: List<Int> = [],
-  lines: List<Int> = [],  // how many it read on each connection
-}
+// What an office has read on one connection. Times are in milliseconds.
+data Visit { opened_at: Int, lines: Int = 0, last: Int = 0, last_at: Int = 0 }
+data Inbox { visits: List<Visit> = [], highest: Int = 0, has_notice: Bool = false }
 
 fn Inbox.hear(edit self, office: Office, event: PeerEvent, edit received: List<u8>) -> List<Step> {
   connection = event.peer.trim_prefix("9000/").to_int() else panic("no count")
   var steps = List<Step>()
   if event.kind is :opened {
-    @opened_at.push(event.at_ms)
-    @lines.push(0)
+    @visits.push(Visit { opened_at: event.at_ms })
     if office.bytes_per_second is some(rate) {
-      steps.push(Step { action: :limit_reads(rate / 10, 100) })
+      steps.push(Step { action: :limit_reads(rate, 1_000) })
     }
   }
 
+  edit visit = @visits[connection]
   var replies = ""
   while test_peers.read_line(edit received) is some(line) {
-    @last = line.words().get(1)?.to_int() else panic("no number")
-    expect @last <= @highest + 1  // None is skipped.
-    @highest = max(@highest, @last)
-    @last_at = event.at_ms
-    @lines[connection] += 1
-    if line.starts_with("STOP ") { @notice_at = @notice_at else event.at_ms }
-    if office.habit is :each_line { replies += @reply(office) }
+    visit.last = line.words().get(1)?.to_int() else panic("no number")
+    visit.last_at = event.at_ms
+    visit.lines += 1
+    expect visit.last <= @highest + 1  // None is skipped.
+    @highest = max(@highest, visit.last)
+    if line.starts_with("STOP ") { @has_notice = true }
+    if office.habit is :each_line { replies += office.reply(visit.last, @highest) }
   }
 
   if connection < office.mute_connections { return steps }
   if office.habit is :when_quiet {
     if event.kind is :bytes { steps.push(Step { after_ms: 2_000, action: :wake }) }
-    if event.kind is :timer and event.at_ms == @last_at + 2_000 { replies = @reply(office) }
+    if event.kind is :timer and event.at_ms == visit.last_at + 2_000 {
+      replies = office.reply(visit.last, @highest)
+    }
   }
 
   if replies != "" { steps.push(test_peers.send(0, replies)) }
   steps
 }
 
-fn Inbox.reply(self, office: Office) -> Text {
-  "ACK {if office.gives_highest { @highest } else { @last }}\n"
+fn Office.reply(self, last: Int, highest: Int) -> Text {
+  "ACK {if @gives_highest { highest } else { last }}\n"
 }
 
 // Delivers a backlog and then a notice, for that long. If the office has mute connections, the
@@ -254,11 +250,62 @@ test "an office that gives the highest number that it has read gets the notice b
   size = each(2_500, 5_000)
   office = Office { habit: :each_line, gives_highest: true, mute_connections: 1 }
   inbox = deliver_backlog(size, office, 1m, is_restarted: each(false, true))
-  expect inbox.lines[0] == size and inbox.notice_at is not none
-  expect inbox.highest == size + 1 and inbox.opened_at.size == 2
+  expect inbox.has_notice and inbox.visits.map(visit => visit.lines) == [size, size + 1]
 }
 
 test "an office that replies when it's quiet gets the notice behind a backlog, and nothing twice" {
   inbox = deliver_backlog(14_000, Office { habit: :when_quiet }, 1m)
-  expect inbox.notice_at is not none and inbox.lines == [14_001]
+  expect inbox.has_notice and inbox.visits.map(visit => visit.lines) == [14_001]
+}
+
+// The slowest of these reads about 50 lines a second.
+test "whatever its habits, an office that acknowledges what it has read gets every event" {
+  set_time_limit(120s)
+  office = Office {
+    habit: each(Habit.all),
+    gives_highest: each(false, true),
+    mute_connections: each(0, 2),
+    bytes_per_second: each(none, Size.of(80_000), Size.of(4_500)),
+  }
+
+  size = each(900, 12_000)
+  inbox = deliver_backlog(size, office, 30m)
+  expect inbox.has_notice and inbox.highest == size + 1
+}
+
+test "an office that doesn't reply is hung up on, and is sent all of a backlog again" {
+  inbox = deliver_backlog(2_500, Office { habit: :each_line, mute_connections: 3 }, 1m)
+  expect inbox.visits.map(visit => visit.lines) == [2_500, 2_501, 2_501, 2_501]
+  expect inbox.visits.map(visit => visit.opened_at / 1_000) == [0, 11, 22, 33]
+}
+
+test "an office can't acknowledge the part of a backlog that it hasn't been sent" {
+  number = each(1_000, 2_500, 5_001, 9_999)  // The simulated socket holds about 750 lines.
+  var inbox = Inbox {}
+  _ = with_peers(
+    2m,
+    [test_peers.Server { port: 9000 }],
+    [],
+    (event, received) => {
+      steps = inbox.hear(Office { habit: :each_line }, event, edit received)
+      if event.peer != "9000/0" { return steps }
+      if event.kind is not :opened { return [] }
+
+      // On its first connection it reads nothing.
+      [
+        Step { action: :limit_reads(0, 1_000) },
+        test_peers.send(100, "ACK {number}\n"),
+        Step { after_ms: 3_000, action: :reset },
+      ]
+    },
+    () => {
+      with Engine = state_machine.new() {
+        run_engine(() => {
+          make_backlog(5_000) catch e { panic("{e}") }
+          serve_until(1m, stop_after: 0s)
+        })
+      }
+    },
+  )
+  expect inbox.visits.last()?.lines == 5_001
 }
