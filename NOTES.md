@@ -17,7 +17,8 @@ None.
    at the end of a pause too.
 6. Only a supervisor pauses or resumes a zone, or withdraws or restores a monitor, and their name and
    reason are kept. Whoever orders a pause orders its end in advance, but not the end of a stop.
-7. A restart loses no history, and every notice reaches the office in the end.
+7. A restart loses no history, and every notice reaches an office that acknowledges what it has read,
+   however long the backlog. No event is skipped that the office was never sent.
 8. Changing a shift's hours before it's summed up never records it twice, and never loses its record.
 9. Taking a monitor out of service or putting it back changes no earlier second's level, and resumes
    no zone.
@@ -94,4 +95,6 @@ None.
   reading. After that it may be only in the CSV files.
 - A reason is one line of up to 500 bytes, with no control characters. A new one needs a letter or a
   decimal digit, in any script. A letter that shows nothing, such as U+3164, doesn't count.
+- An `ACK` for an event that doesn't exist acknowledges nothing. It ends the connection, unless that
+  has carried a backlog of over a megabyte.
 - A supervisor's connection is closed after ten idle minutes.

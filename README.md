@@ -77,6 +77,8 @@ A supervisor can `PAUSE` a zone for 1 to 240 minutes, between shifts too. When t
 
 The office replies with a line such as `ACK 2`, which acknowledges every event through that number. If it hasn't in 10 seconds, or the connection fails, the server reconnects and sends the rest again. So an event may arrive twice, and each repeat needs its `ACK` too. **An event is a repeat only if its whole line is the same,** since numbers are used again if the saved state is lost or restored from a backup.
 
+A backlog is sent as fast as the office takes it, and the office has a millisecond for each event that's waiting on its reply, if that's more than the 10 seconds. Each time that runs out it's doubled, up to 128 ms, until the office has caught up. An `ACK` counts only once its event has been sent on the same connection, so one that's ahead of a backlog is passed over.
+
 **A supervisor** connects, and sends a request on each line. A listing is `OK n` and then n lines.
 
 | Request | Reply |
@@ -153,7 +155,7 @@ The saved state changes only by commands: a reading, a review of a zone, a check
 - A shift is open from the zone's first review in it until it's summed up. A review sums up each open shift that ended at least five minutes ago, from the levels of exactly its seconds, unless it has a fuller summary already. The other summaries stay as they are.
 - Forgetting old readings changes no level of a shift that's still open. Nor does it touch the last 26 hours, whether they're counted back from the clock or from the zone's latest reading.
 - No command changes or removes an event, removes a summary, or replaces one with a summary of fewer measured seconds.
-- An event stays due to the office until its number or a later one is acknowledged, and events are handed out for sending oldest first, with none skipped. That they reach the office isn't proved, and [REVIEWS.md](REVIEWS.md) has a case in which they don't.
+- An event stays due to the office until its number or a later one is acknowledged, and events are handed out for sending oldest first, with none skipped. That they reach the office is only tested.
 - An event is handed out for logging until it's marked as logged. That its line is written before the mark is only tested.
 - A command that's refused changes nothing. One that's kept out of the log, such as a review with nothing to do, would have changed nothing and given no notice.
 

@@ -13,6 +13,12 @@ const retry_delay = 1s
 
 // A dead connection can look healthy for minutes, so one that owes an answer this long is replaced.
 const ack_timeout = 10s
+
+// An office may not answer until it has read all of a backlog, so it's given this long for each
+// event if that's more. It's doubled whenever it runs out, since the office may just be slow.
+const min_time_per_event = 1ms
+const max_time_per_event = 128ms
+
 const max_line_size = 64
 
 const limits = conns.Limits {
@@ -26,18 +32,26 @@ const office_key = 0
 
 type LinkError = closed | no_acknowledgment | bad_reply
 
+// The office has owed an answer for the events after this number, since this time.
+data Wait { after: Int, since: MonotonicTime }
+
 type Link {
   connections: Conns<Int>,
   input: List<u8> = [],
-  sent_through: Size = 0,                // the last event that was sent on this connection
-  waiting_since: MonotonicTime? = none,  // none if the office has acknowledged that one
+  queued_through: Size = 0,  // the last event that was given to this connection
+  has_filled: Bool = false,  // whether a backlog has been too long for its buffer
+  wait: Wait? = none,        // none if the office has acknowledged all that's queued
+
+  // How many bytes have been queued, in all and through each line that may still be in the buffer.
+  queued_bytes: Size = 0,
+  line_ends: Deque<Size> = Deque(),
 }
 
 // Runs until it's canceled.
 pub fn run(office: settings.Peer) {
-  var warnings = Throttle.new()
+  var warnings = Throttle.new(), time_per_event = min_time_per_event
   loop {
-    deliver(office) catch e {
+    deliver(office, edit time_per_event) catch e {
       if not tasks.is_canceled() and warnings.allow() {
         logging.warn("can't deliver to the office", [("error", "{e}")])
       }
@@ -47,7 +61,7 @@ pub fn run(office: settings.Peer) {
   }
 }
 
-fn deliver(office: settings.Peer) {
+fn deliver(office: settings.Peer, edit time_per_event: Duration) {
   var link = Link { connections: Conns<Int>.new(limits) }
   if not link.connections.add(office_key, net.connect(office.host, office.port)) {
     panic("a new link has room for its one connection")
@@ -62,18 +76,46 @@ fn deliver(office: settings.Peer) {
       () => tasks.cancel_on_wake(state_machine.on_change(), () => link.connections.wait()),
     )
     link.read_replies()
-    if link.waiting_since is some(since) and Clock.monotonic() - since >= ack_timeout {
+    if link.wait is none {
+      time_per_event = min_time_per_event
+    } else if link.is_overdue(time_per_event) {
+      time_per_event = min(time_per_event * 2, max_time_per_event)
       fail LinkError.no_acknowledgment
     }
   }
 }
 
+fn Link.is_overdue(self, time_per_event: Duration) -> Bool {
+  wait = @wait else return false
+  Clock.monotonic() - wait.since
+    >= max(ack_timeout, time_per_event * (@queued_through - wait.after))
+}
+
+// Queues all that's due, or as much as the buffer takes.
 fn Link.send_new_events(edit self) {
-  for event in engine.unacknowledged(after: @sent_through) {
-    if @connections.send(office_key, "{reports.event_line(event)}\n") is not :queued { return }
-    @sent_through = event.number
-    @waiting_since = @waiting_since else Clock.monotonic()
+  loop {
+    due = engine.unacknowledged(after: @queued_through)
+    if due.is_empty() { return }
+    for event in due {
+      line = "{reports.event_line(event)}\n"
+      if @connections.send(office_key, line) is not :queued {
+        @has_filled = true
+        return
+      }
+
+      @queued_through = event.number
+      @queued_bytes += line.size
+      @line_ends.push_back(@queued_bytes)
+      @wait = @wait else Wait { after: event.number - 1, since: Clock.monotonic() }
+    }
   }
+}
+
+// The last event that has left the buffer.
+fn Link.sent_through(edit self) -> Int {
+  sent_bytes = @queued_bytes - @connections.unsent_bytes(office_key)
+  while @line_ends.first() is some(end) and end <= sent_bytes { _ = @line_ends.pop_front() }
+  @queued_through - @line_ends.size
 }
 
 fn Link.read_replies(edit self) {
@@ -93,11 +135,17 @@ fn Link.read_acknowledgments(edit self, bytes: [u8]) {
     number =
       @input[..end].trim().strip_prefix("ACK ")?.parse_digits(10) else fail LinkError.bad_reply
 
-    // The office can't have read what it wasn't sent.
-    if number > @sent_through { fail LinkError.bad_reply }
     @input.remove_range(0, end + 1)
-    if engine.acknowledge(number) {
-      @waiting_since = if number < @sent_through { Clock.monotonic() } else { none }
+
+    // The office can't have read an event that doesn't exist. It may have read the rest of a
+    // backlog on an earlier connection, but that only counts once it has been sent again.
+    if number > @queued_through and not @has_filled { fail LinkError.bad_reply }
+    if number <= @sent_through() and engine.acknowledge(number) {
+      @wait = if number < @queued_through {
+        Wait { after: number, since: Clock.monotonic() }
+      } else {
+        none
+      }
     }
   }
 

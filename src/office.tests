@@ -276,11 +276,14 @@ test "whatever its habits, an office that acknowledges what it has read gets eve
 test "an office that doesn't reply is hung up on, and is sent all of a backlog again" {
   inbox = deliver_backlog(2_500, Office { habit: :each_line, mute_connections: 3 }, 1m)
   expect inbox.visits.map(visit => visit.lines) == [2_500, 2_501, 2_501, 2_501]
-  expect inbox.visits.map(visit => visit.opened_at / 1_000) == [0, 11, 22, 33]
+
+  // The third wait is 4 ms for each event, which is just over ten seconds.
+  expect inbox.visits.map(visit => visit.opened_at / 1_000) == [0, 11, 22, 34]
 }
 
 test "an office can't acknowledge the part of a backlog that it hasn't been sent" {
   number = each(1_000, 2_500, 5_001, 9_999)  // The simulated socket holds about 750 lines.
+  reset_after_ms = each(0, 3_000)
   var inbox = Inbox {}
   _ = with_peers(
     2m,
@@ -295,7 +298,7 @@ test "an office can't acknowledge the part of a backlog that it hasn't been sent
       [
         Step { action: :limit_reads(0, 1_000) },
         test_peers.send(100, "ACK {number}\n"),
-        Step { after_ms: 3_000, action: :reset },
+        Step { after_ms: reset_after_ms, action: :reset },
       ]
     },
     () => {
