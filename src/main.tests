@@ -891,6 +891,89 @@ test "whatever fails as the hours change, there's one notice and one record" {
   })
 }
 
+// ## Undoing a change of the hours
+
+const two_shifts = "06:00-14:00 14:00-22:00"
+const wrong_shifts = "06:00-08:00 08:00-22:00"
+
+// When each notice was given, to the minute.
+fn notice_times() -> List<Text> {
+  history_of("STOP").map(line => "{(line.cut_text("-01T").1 else panic("no time"))[..5]}")
+}
+
+test "undoing a wrong edit leaves each shift its record" {
+  from_six_o_clock(() => {
+    var monitor = begin_day(two_shifts, 0.02)
+    monitor.run_until("14:02")
+    for hours in [wrong_shifts, two_shifts] { change_hours(hours) }
+    monitor.run_until("22:10")
+    expect history_of("SHIFT")
+      == [shift_line("06:00-14:00", "0.02", "0.02"), shift_line("14:00-22:00", "0.02", "0.02")]
+  })
+}
+
+test "undoing a wrong edit leaves each shift its own notice" {
+  from_six_o_clock(() => {
+    var monitor = begin_day(two_shifts, 0.3)
+    monitor.run_until("09:00")
+    for hours in [wrong_shifts, two_shifts] { change_hours(hours) }
+    for time_of_day in ["14:00", "22:10"] { monitor.run_until(time_of_day) }
+    expect notice_times() == ["06:00", "14:00"]
+  })
+}
+
+test "a shift goes back to the hours that it had last, even after another restart" {
+  from_six_o_clock(() => {
+    var monitor = begin_day(two_shifts, 0.02)
+    monitor.run_until("13:00")
+    overtime = "06:00-15:00 15:00-22:00"
+    change_hours(overtime)
+    monitor.run_until("15:02")
+    for hours in [wrong_shifts, wrong_shifts, overtime] { change_hours(hours) }
+    monitor.run_until("22:10")
+    expect history_of("SHIFT")
+      == [shift_line("06:00-15:00", "0.0225", "0.02"), shift_line("15:00-22:00", "0.0175", "0.02")]
+  })
+}
+
+test "shifts that were merged before the second began are parted, even once it has ended" {
+  from_six_o_clock(() => {
+    var monitor = begin_day(two_shifts, 0.02)
+    monitor.run_until("09:00")
+    change_hours(wrong_shifts)
+    monitor.run_until("22:02")
+    change_hours(two_shifts)
+    monitor.run_until("22:10")
+    expect history_of("SHIFT")
+      == [shift_line("06:00-14:00", "0.02", "0.02"), shift_line("14:00-22:00", "0.02", "0.02")]
+  })
+}
+
+test "the notice of a shift that's summed up doesn't pass to the next by an edit that's undone" {
+  from_six_o_clock(() => {
+    var monitor = begin_day(two_shifts, 0.08)
+    monitor.run_until("13:00")
+    monitor.level = 0.01
+    monitor.run_until("14:30")
+    for hours in [wrong_shifts, two_shifts] { change_hours(hours) }
+    monitor.run_until("15:59:30")
+    monitor.level = 5
+    monitor.run_until("16:00")
+    monitor.run_until("16:01")
+    expect notice_times() == ["06:00", "16:00"]
+  })
+}
+
+test "a shift that's summed up doesn't go back to the hours that it had before that" {
+  from_six_o_clock(() => {
+    var monitor = begin_day("06:00-08:00", 0.08)
+    change_hours("06:00-14:00")
+    monitor.run_until("14:30")
+    change_hours("06:00-08:00 08:00-16:00")
+    expect ask("STATUS").contains(" projection=0.08 ") and notice_times() == ["06:00"]
+  })
+}
+
 // ## Any change of the hours, against a model
 
 // The day is cut at these hours, and each piece is either a shift or time off.
