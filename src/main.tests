@@ -1015,8 +1015,14 @@ fn Minutes.shared_with(self, other: Minutes) -> Int {
   List.filled_by((@to - @from) / 60, i => @from + i * 60).count(minute => other.has(minute))
 }
 
-// A crew's shift stays the same one, whatever becomes of its hours.
-data Crew { hours: Minutes, is_summed_up: Bool = false, has_notice: Bool = false }
+// A crew's shift stays the same one, whatever becomes of its hours. `had` is the hours that it can
+// go back to, oldest first.
+data Crew {
+  hours: Minutes,
+  had: List<Minutes> = [],
+  is_summed_up: Bool = false,
+  has_notice: Bool = false,
+}
 
 // The zone's level never changes, so only the shift's length decides its projection.
 data Diary {
@@ -1037,8 +1043,17 @@ fn Diary.is_over(self) -> Bool {
 
 fn Diary.change(edit self, roster: Roster) {
   @shifts = roster.shifts()
+  var parted = List<Minutes>()
   for edit crew in @crews {
     was = crew.hours
+    crew.had.push(was)
+    if crew.had.last_where(hours => @shifts.has(hours)) is some(back) {
+      crew.hours = back
+      if crew.is_summed_up { continue }
+      parted += @shifts.filter(next => back.to <= next.from < was.to and next.from <= @now)
+      continue
+    }
+
     var most = 0
     for shift in @shifts {
       if was.shared_with(shift) <= most { continue }
@@ -1046,6 +1061,12 @@ fn Diary.change(edit self, roster: Roster) {
       crew.hours = shift
     }
   }
+
+  for hours in parted { @begin(hours) }
+}
+
+fn Diary.begin(edit self, hours: Minutes) {
+  if @crews.all(crew => crew.hours != hours or crew.is_summed_up) { @crews.push(Crew { hours }) }
 }
 
 fn Diary.end_crossing(edit self) {
@@ -1054,34 +1075,40 @@ fn Diary.end_crossing(edit self) {
 
 fn Diary.review(edit self) {
   if @current() is some(hours) {
-    is_new_crossing = not @crews.any(crew => crew.hours == hours and crew.has_notice)
-    if @is_over() and is_new_crossing {
+    @begin(hours)
+    if @is_over() and not @crews.any(crew => crew.hours == hours and crew.has_notice) {
       @notices += 1
       @is_stopped = true
+      for edit crew in @crews {
+        if crew.hours == hours and not crew.is_summed_up { crew.has_notice = true }
+      }
     }
-
-    @crews.push(Crew { hours, has_notice: @is_over() })
   }
 
+  ended = @crews.filter(crew => not crew.is_summed_up and @now >= crew.hours.to + 5)
   for edit crew in @crews {
-    if crew.is_summed_up or @now < crew.hours.to + 5 { continue }
+    if not ended.any(other => other.hours == crew.hours) { continue }
     crew.is_summed_up = true
-    @records.push_unique(crew.hours)
+    if not @records.has(crew.hours) { crew.had.clear() }
   }
+
+  for crew in ended { @records.push_unique(crew.hours) }
+}
+
+fn Minutes.heading(self) -> Text {
+  start_time = readings.format_time(nine_o_clock + (@from - 9 * 60) * 60)
+  end_time = readings.format_time(nine_o_clock + (@to - 9 * 60) * 60)
+  "SHIFT zone=b start={start_time} end={end_time}"
+}
+
+fn shift_headings() -> List<Text> {
+  history_of("SHIFT").map(line => "{line.cut_text(" eight_hour").0}")
 }
 
 fn Diary.check(self) {
   expect history_of("STOP").size == @notices
   expect ask("STATUS").contains("work=stopped") == @is_stopped
-
-  headings = @records.map(hours => {
-    start_time = readings.format_time(nine_o_clock + (hours.from - 9 * 60) * 60)
-    end_time = readings.format_time(nine_o_clock + (hours.to - 9 * 60) * 60)
-    "SHIFT zone=b start={start_time} end={end_time}"
-  })
-
-  lines = history_of("SHIFT").map(line => "{line.cut_text(" eight_hour").0}")
-  expect lines.sorted() == headings.sorted()
+  expect shift_headings().sorted() == @records.map(hours => hours.heading()).sorted()
 }
 
 // Two minutes after its end a shift isn't summed up yet, and after thirty it is.
@@ -1096,8 +1123,10 @@ table Air    | level: Level {
   borderline | 0.045
 }
 
-// Time passes, for an hour or to the shift's end and then a little more. Then come the changes.
-data Turn { is_to_end: Bool, delay: Delay, is_resumed: Bool, roster: Roster? }
+// Time passes, for an hour or to the shift's end and then a little more. Then come the changes:
+// a new file, and a return to one from that many files ago.
+data Turn { is_to_end: Bool, delay: Delay, is_resumed: Bool, roster: Roster?, back: Back? = none }
+type Back = Int where 1 <= it <= 3
 type Turns = List<Turn> where it.size <= 4
 
 test "however the hours change, a shift has one record and a crossing has one notice" (
@@ -1106,7 +1135,7 @@ test "however the hours change, a shift has one record and a crossing has one no
   turns: Turns,
 ) {
   from_six_o_clock(() => {
-    var diary = Diary { level: air.level, shifts: first.shifts() }
+    var diary = Diary { level: air.level, shifts: first.shifts() }, files: List<Roster> = [first]
     change_hours(first.hours(), hold: 86_400)
     last_turn = Turn { is_to_end: true, delay: :long, is_resumed: false, roster: none }
     report("b1", read_clock(), air.level)
@@ -1133,11 +1162,37 @@ test "however the hours change, a shift has one record and a crossing has one no
         diary.end_crossing()
       }
 
-      roster = turn.roster else continue
-      change_hours(roster.hours(), hold: 86_400)
-      diary.change(roster)
-      diary.review()
-      diary.check()
+      done = files.size
+      if turn.roster is some(roster) { files.push(roster) }
+      if turn.back is some(steps) { files.push(files[max(files.size - 1 - steps, 0)]) }
+      for roster in files[done..] {
+        change_hours(roster.hours(), hold: 86_400)
+        diary.change(roster)
+        diary.review()
+        diary.check()
+      }
+    }
+  })
+}
+
+// This knows nothing of what a change does to a shift. The wrong file has one shift or two, whose
+// hours may be anywhere in the day, and it may be followed by a second wrong one.
+test "any edit that's undone before a shift is summed up leaves it its one record" {
+  set_time_limit(120s)
+  from_six_o_clock(() => {
+    second = Cut { hour: each(0..8) * 3, is_worked: each(false, true) }
+    slip = Roster { first: each(0..6) * 4 + 1, others: [second] }
+    change_hours(two_shifts)
+    pass_to(clock_at(each("09:00", "14:02")))
+    change_hours(slip.hours())
+    if each(false, true) { change_hours(wrong_shifts) }
+
+    // Hours that are long over have a shift summed up at once.
+    if not shift_headings().is_empty() { return }
+    change_hours(two_shifts)
+    for time_of_day in ["15:00", "22:10"] { pass_to(clock_at(time_of_day)) }
+    for hours in [Minutes { from: 6 * 60, to: 14 * 60 }, Minutes { from: 14 * 60, to: 22 * 60 }] {
+      expect shift_headings().count(heading => heading == hours.heading()) == 1
     }
   })
 }
