@@ -1,7 +1,11 @@
 # Notes
 
 ## Open questions about the spec
-None.
+- **Should an undone edit bring back a shift that never began under its own hours?** Rule 8 says that
+  it keeps its line, but the ticket's rule only knows the hours that a shift has had. One that the
+  edit merged into an earlier shift does come back. One that the edit removed, or gave other hours
+  before it began, follows the rule of most shared seconds, so it can have no line if the edit is
+  undone only after its end.
 
 ## Rules that must always hold
 1. A reading that repeats its monitor's time, or arrives after a later one, changes nothing.
@@ -20,6 +24,7 @@ None.
 7. A restart loses no history, and every notice reaches an office that acknowledges what it has read,
    however long the backlog. No event is skipped that the office was never sent.
 8. Changing a shift's hours before it's summed up never records it twice, and never loses its record.
+   An edit that's undone before then leaves the shift its one `SHIFT` line.
 9. Taking a monitor out of service or putting it back changes no earlier second's level, and resumes
    no zone.
 10. Each outage gets exactly one `SILENT`, and a live monitor never gets one.
@@ -90,6 +95,11 @@ None.
   have its time. So if the hours had been moved off it, the stopped zone can get one more.
 - Two shifts that are merged before they're summed up have one `SHIFT` line. If a shift is split, a
   piece that it doesn't become is a new shift, which has no summary if it's already over.
+- A notice in merged hours is for each of the merged shifts, and stays with each if they're parted.
+- When a shift goes back to hours that end sooner, a shift that begins in the time that it gives up
+  is summed up even if it's already over, so long as the zone has had a reading since its start.
+- A shift that's summed up can't go back to the hours that it had before that. But if an edit moves
+  its notice, undoing the edit brings that back, so the next shift still gets its own.
 - A shift that's given the very hours of a `SHIFT` line leaves that line as it is, and adds none.
 - A reading can count in a shift for at least 26 hours, by both the clock and the zone's latest
   reading. After that it may be only in the CSV files.

@@ -32,7 +32,10 @@ It's read at each start. [site.example.json](site.example.json) has every field.
 ### Changing the hours
 For overtime, or any other change to `shifts`, edit the file and restart.
 
-- A shift that isn't summed up yet becomes the new file's shift that shares the most seconds with it, the earlier on a tie. If none shares any, it's summed up by its old hours.
+**Don't enter tomorrow's hours until today's shift is summed up.** They'd apply to today, and can leave out dust that was breathed.
+
+- A shift that isn't summed up yet goes back to any hours that it has had, if the new file has those very hours, and takes its notice with it. If there are several, it takes those that it had last. So undoing a wrong edit puts it right, and parts the shifts that it merged. But an edit that makes a shift end five minutes ago or more has it summed up at once.
+- Otherwise it becomes the new file's shift that shares the most seconds with it, the earlier on a tie. If none shares any, it's summed up by its old hours.
 - It's still the same shift. It has one `SHIFT` line in `HISTORY`, and a zone that has had its notice gets no other until it's resumed. The following shift has its own crossing.
 - A zone that the change takes over the limit gets one notice, unless that shift has had it. One that it brings under stays stopped until it's resumed.
 - A shift is summed up five minutes after its end, and a `SHIFT` line that's in the history stays. **So lengthening a shift after that can add a second line,** which covers the whole of the longer shift.
@@ -160,9 +163,9 @@ The saved state changes only by commands: a reading, a review of a zone, a check
 - A command that's refused changes nothing. One that's kept out of the log, such as a review with nothing to do, would have changed nothing and given no notice.
 
 **Changing the hours**
-- The shifts that are looked at are all those that any zone has waiting to be summed up, or has a standing notice for. No review begins until they've been moved.
-- Each is compared with the new file's shifts on the days around it. It keeps its hours if they're among those, or if none shares a second with it. Otherwise it becomes the one that shares the most seconds, the earlier on a tie. That enough days are searched is only tested.
-- In every zone its notice goes with it. It's then waiting to be summed up under the new hours only, unless those have their `SHIFT` line already. Moving it resumes no zone, and changes no reading, event or `SHIFT` line.
+- The shifts that are looked at are all those that any zone has waiting to be summed up, or has a standing notice for, with the earlier hours that they can go back to. No review begins until they've been moved.
+- Each is compared with the new file's shifts on the days around it. It keeps its hours if they're among those, and failing that takes the last of its earlier hours that is. So an edit that's undone leaves it the hours that it had, unless the edit gave it those of another shift in the right file. Failing both, it keeps its hours if none shares a second with it, and otherwise becomes the one that shares the most seconds, the earlier on a tie. That enough days are searched is only tested.
+- In every zone its notice goes with it. It's then waiting to be summed up under the new hours only, unless those have their `SHIFT` line already. Moving it resumes no zone, and changes no reading, event or `SHIFT` line. Finding the shifts that began while they were merged into it is only tested.
 
 ## What's only tested
 - **What feeds the commands:** parsing, which reasons are refused, that the site file's settings and zones are the ones used, turning local hours into shifts, finding the current shift, the time of the server's start, that each monitor is checked every second, that each pause's end is tried every second with all of its zone's monitors, and that each zone is reviewed every second, even after it leaves the site file. The calls that carry each command and query to the saved state are only tested too. Checking a token is left to Stet's library.

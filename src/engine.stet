@@ -141,15 +141,20 @@ pub fn execute(edit state: State, command: Command) -> Answer fails Refusal {
   claim if succeeds and result is :decided(event) and event.decision is :stop(_) {
     command is :review(_, conditions)
       and conditions.shift is some(shift)
-      and not (old state).zone(event.zone).over_in.has(shift)
-      and state.zone(event.zone).over_in.has(shift)
+      and not (old state).zone(event.zone).has_notice(shift)
+      and state.zone(event.zone).has_notice(shift)
   }
 
   claim every name: Name {
     (succeeds and command is :resume(resumed, _, _, _) and resumed == name)
-      or every shift in (old state).zone(name).over_in {
-        state.zone(name).over_in
-          .has(if command is :move_shifts(moves) { moves.apply(shift) } else { shift })
+      or every notice in (old state).zone(name).over_in {
+        state.zone(name).over_in.has(
+          if command is :move_shifts(moves) {
+            (old state).zone(name).moved_notice(notice, moves)
+          } else {
+            notice
+          }
+        )
       }
   }
 
@@ -410,7 +415,7 @@ pub fn precheck(state: State, command: Command) fails Refusal {
       if state.pause_to_end(zone, conditions) is none { fail :nothing_due }
     }
     :acknowledge(number) => if not state.can_acknowledge(number) { fail :nothing_due }
-    :move_shifts(moves) => if moves.by_old_shift.is_empty() { fail :nothing_due }
+    :move_shifts(moves) => if not state.needs_move(moves) { fail :nothing_due }
     :resume(_, _, _, _) | :change_service(_, _, _) | :begin_pause(_, _, _) => {}
     :close_batch(_, _) | :mark_logged(_) => {}
   }

@@ -512,6 +512,31 @@ test "a reason that an earlier build saved stays in the history, though it has n
     == `RESUME 5 zone=b time=1970-01-01T00:00:20Z recent=0.01 by="ann" reason="..."`
 }
 
+// A state with version 2 of Zone. At second 10, zone a was stopped, ann paused b until 70, and b1
+// was withdrawn. At 500, b2 was reported silent.
+const zone_version_2 =
+  "8700005a033566d674eed4fee55cf10200a402c579d7df832774447cd8c64261311a8038010a4161"
+    + "832774447cd8c64261321a8038010a4161832774447cd8c64262311910270a4162832774447cd8c6"
+    + "4262321910270a41626441618b00002f1684425f471a4e6467149009a31aacecd034e902a102241f"
+    + "f46119807000606000a102241ff461198070000ae00164426131819aafa102447cd8c61a8038010a"
+    + "426132819aafa102447cd8c61a8038010a6041628b00002f1684425f471a4e6467149009a31aacec"
+    + "d034e90260606242623182a433d6890a6000a102241ff4611980700000830e24fa9bbaa643616e6e"
+    + "18464477616c6c0064426231819aafa102447cd8c61910270a426232819aafa102447cd8c6191027"
+    + "0a6242623282f8bb60bd0a19f4010004a404766b86c4d8c6d7df01c1b6e1830b04c99deeeb1a8038"
+    + "011a8038011950c30a416102c109a3830e24fa9bbaa643616e6e18464477616c6c0a416203c24f0f"
+    + "840e242774baa69bea43616e6e42623143647565c0399c1910270a416204c2ff264262320a19f401"
+    + "4162"
+
+test "a state from before shifts kept their earlier hours has all that it had" {
+  var state = load(zone_version_2)
+  expect state.review("a", saved_conditions(11)) is none and state.zones["a"].is_stopped
+  b = state.zones["b"]
+  expect b.pause?.until == 70 and b.is_withdrawn("b1") and b.outages.keys() == ["b2"]
+
+  _ = state.review("a", saved_conditions(30_000))
+  expect state.zones["a"].finished_shifts.values().map(ending => ending.so_far.measured) == [60]
+}
+
 test "a notice and its acknowledgment aren't refused when memory is short" (
   conditions: Conditions,
 ) {

@@ -949,6 +949,31 @@ test "shifts that were merged before the second began are parted, even once it h
   })
 }
 
+test "a shift that's parted from another has a notice only if it has had one" {
+  from_six_o_clock(() => {
+    // At 0.04, only the merged hours are over the limit, and their notice is for both shifts.
+    is_morning_dusty = each(true, false)
+    var monitor = begin_day(two_shifts, if is_morning_dusty { 0.08 } else { 0.04 })
+    monitor.run_until("13:00")
+    monitor.level = 0.04
+    monitor.run_until("14:02")
+    for hours in [wrong_shifts, two_shifts] { change_hours(hours) }
+    monitor.level = 50
+    monitor.run_until("14:03")
+    expect notice_times() == if is_morning_dusty { ["06:00", "14:03"] } else { ["14:02"] }
+  })
+}
+
+test "a shift goes back to its hours even from ones that share no second with them" {
+  from_six_o_clock(() => {
+    var monitor = begin_day("06:00-14:00", 0.02)
+    monitor.run_until("14:02")
+    for hours in ["13:00-20:00", "19:00-23:00", "06:00-14:00"] { change_hours(hours) }
+    monitor.run_until("23:10")
+    expect history_of("SHIFT") == [shift_line("06:00-14:00", "0.02", "0.02")]
+  })
+}
+
 test "the notice of a shift that's summed up doesn't pass to the next by an edit that's undone" {
   from_six_o_clock(() => {
     var monitor = begin_day(two_shifts, 0.08)
@@ -957,9 +982,8 @@ test "the notice of a shift that's summed up doesn't pass to the next by an edit
     monitor.run_until("14:30")
     for hours in [wrong_shifts, two_shifts] { change_hours(hours) }
     monitor.run_until("15:59:30")
-    monitor.level = 5
+    monitor.level = 50
     monitor.run_until("16:00")
-    monitor.run_until("16:01")
     expect notice_times() == ["06:00", "16:00"]
   })
 }
@@ -1046,6 +1070,7 @@ fn Diary.change(edit self, roster: Roster) {
   var parted = List<Minutes>()
   for edit crew in @crews {
     was = crew.hours
+    if @records.has(was) { crew.had.clear() }
     crew.had.push(was)
     if crew.had.last_where(hours => @shifts.has(hours)) is some(back) {
       crew.hours = back
@@ -1085,14 +1110,11 @@ fn Diary.review(edit self) {
     }
   }
 
-  ended = @crews.filter(crew => not crew.is_summed_up and @now >= crew.hours.to + 5)
   for edit crew in @crews {
-    if not ended.any(other => other.hours == crew.hours) { continue }
+    if crew.is_summed_up or @now < crew.hours.to + 5 { continue }
     crew.is_summed_up = true
-    if not @records.has(crew.hours) { crew.had.clear() }
+    @records.push_unique(crew.hours)
   }
-
-  for crew in ended { @records.push_unique(crew.hours) }
 }
 
 fn Minutes.heading(self) -> Text {

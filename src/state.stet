@@ -120,14 +120,17 @@ pub fn State.close_batch(edit self, number: Size, size: Size) fails Refusal {
 
 pub fn State.movable_shifts(self) -> List<Shift> {
   claim every shift: Shift {
-    result.has(shift)
-      == any _, zone in @zones { zone.open_shifts.has(shift) or zone.over_in.has(shift) }
+    result.has(shift) == any _, zone in @zones { zone.remembers(shift) }
   }
 
   var found = Set<Shift>()
   for _, zone in @zones { found.extend(zone.movable_shifts()) }
 
   found.keys()
+}
+
+pub fn State.needs_move(self, moves: Moves) -> Bool {
+  @zones.any((_, zone) => zone.needs_move(moves))
 }
 
 pub fn State.move_shifts(edit self, moves: Moves) {
@@ -137,9 +140,9 @@ pub fn State.move_shifts(edit self, moves: Moves) {
 
   claim @zones.keys() == (old @zones).keys()
   claim identical(self, State { ..old self, zones: @zones })
-  claim if moves.by_old_shift.is_empty() { identical(self, old self) }
+  claim if not (old self).needs_move(moves) { identical(self, old self) }
 
-  if moves.by_old_shift.is_empty() { return }
+  if not @needs_move(moves) { return }
   for _, edit zone in @zones { zone.move_shifts(moves) }
 }
 
@@ -158,9 +161,9 @@ pub fn State.review(edit self, name: Name, conditions: Conditions) -> Event? {
   claim (result is not none)
     == (before.is_found_over(conditions)
       and conditions.shift is some(shift)
-      and not before.over_in.has(shift))
+      and not before.has_notice(shift))
   claim if result is not none and conditions.shift is some(shift) {
-    @zone(name).over_in == before.over_in + [shift]
+    @zone(name).over_in == before.over_in + before.lineages_of(shift)
   } else {
     @zone(name).over_in == before.over_in
   }

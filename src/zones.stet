@@ -4,7 +4,7 @@ import ./events { Action, Decision, Event, Pause, Stop }
 import ./exposure { Outlook, Rules, Tally }
 import ./readings { Level, Name, Reading, Second, Span }
 import ./service { Service }
-import ./shifts { Moves, Shift }
+import ./shifts { Lineage, Moves, Shift }
 import ./tracks { Sample, Track }
 
 // How long after its end a shift is summed up, so that its last readings have time to arrive.
@@ -38,7 +38,7 @@ pub type Zone {
 
   // The shifts that have had a notice since the zone was last resumed. One that has ended stays
   // here, since longer hours can bring it back.
-  pub readonly over_in: List<Shift> = [],
+  pub readonly over_in: List<Lineage> = [],
 
   // The latest second in which it was found over the limit. If the clock goes back, it can't be
   // resumed before this. The start of a crossing wouldn't do, as late readings can put a dip after
@@ -49,7 +49,7 @@ pub type Zone {
   pub readonly resumed_at: Second = 0,
 
   // The shifts that have begun and aren't summed up yet, and how each of the others ended.
-  pub readonly open_shifts: List<Shift> = [],
+  pub readonly open_shifts: List<Lineage> = [],
   pub readonly finished_shifts: Map<Shift, Outlook> = Map(),
 
   // By monitor. One that's moved leaves these here, and finds them again if it returns.
@@ -64,11 +64,43 @@ pub type Zone {
 
 pub Zone is Bytes {
   is_saved = true
+  version = 3
+  fn upgrade(take old: ZoneV2) -> Zone {
+    Zone {
+      tracks: take old.tracks,
+      is_stopped: old.is_stopped,
+      over_in: old.over_in.map(hours => Lineage { hours }),
+      over_at: old.over_at,
+      resumed_at: old.resumed_at,
+      open_shifts: old.open_shifts.map(hours => Lineage { hours }),
+      finished_shifts: take old.finished_shifts,
+      outages: take old.outages,
+      services: take old.services,
+      pause: take old.pause,
+    }
+  }
+}
+
+type ZoneV2 {
+  tracks: Map<Name, Track> = Map(),
+  is_stopped: Bool = false,
+  over_in: List<Shift> = [],
+  over_at: Second = 0,
+  resumed_at: Second = 0,
+  open_shifts: List<Shift> = [],
+  finished_shifts: Map<Shift, Outlook> = Map(),
+  outages: Map<Name, Outage> = Map(),
+  services: Map<Name, Service> = Map(),
+  pause: Pause? = none,
+}
+  claim @over_in.is_empty() or @is_stopped
+
+pub ZoneV2 is Bytes {
   version = 2
   over_at as "decided_at"
-  fn upgrade(take old: ZoneV1) -> Zone {
+  fn upgrade(take old: ZoneV1) -> ZoneV2 {
     ZoneV1 { tracks, is_stopped, over_in, open_shifts, finished_shifts } = take old
-    Zone {
+    ZoneV2 {
       tracks,
       is_stopped,
       over_in: if over_in is some(shift) { [shift] } else { [] },
@@ -97,12 +129,12 @@ pub fn Zone.recall(edit self, name: Name, history: [Event]) {
 
   @resumed_at = min(@over_at, events.last_resumption(history, name))
   if not @is_stopped { return }
-  known = @open_shifts + @finished_shifts.keys()
+  known = @open_shifts.map(open => open.hours) + @finished_shifts.keys()
   for _, event in reverse history {
     if event.zone != name { continue }
     if event.decision is :resumption(_) { break }
     for shift in known {
-      if shift.has(event.time) { @over_in.push_unique(shift) }
+      if shift.has(event.time) { @over_in.push_unique(Lineage { hours: shift }) }
     }
   }
 }
@@ -640,6 +672,17 @@ pub spec fn Zone.differs_only_in_decisions(self, before: Zone) -> Bool {
   })
 }
 
+pub fn Zone.has_notice(self, shift: Shift) -> Bool { @over_in.any(each => each.hours == shift) }
+
+// The shifts that a notice in these hours is for. That's more than one if an edit has merged them.
+pub fn Zone.lineages_of(self, hours: Shift) -> List<Lineage> {
+  claim not result.is_empty() and result.all(each => each.hours == hours)
+  claim every open in @open_shifts { result.has(open) == (open.hours == hours) }
+
+  open = @open_shifts.filter(each => each.hours == hours)
+  if open.is_empty() { [Lineage { hours }] } else { open }
+}
+
 // Whether `review` may have anything to do.
 pub fn Zone.needs_review(self, conditions: Conditions) -> Bool {
   if @is_rewound(conditions) { return false }
@@ -647,7 +690,7 @@ pub fn Zone.needs_review(self, conditions: Conditions) -> Bool {
 
   // A zone that was over a second ago most likely still is, so its outlook is worked out only once.
   if @over_at == conditions.now - 1 { return true }
-  @is_over(conditions) and (conditions.now > @over_at or not @over_in.has(shift))
+  @is_over(conditions) and (conditions.now > @over_at or not @has_notice(shift))
 }
 
 // Stops the zone and returns a notice if it's over the limit for the first time in this shift since
@@ -658,9 +701,9 @@ pub fn Zone.review(edit self, conditions: Conditions) -> Stop? {
   // There's a notice exactly when the projection is over the limit, and this shift hasn't had one
   // for that crossing. No review ends a crossing.
   claim (result is not none)
-    == (is_over and conditions.shift is some(shift) and not (old @over_in).has(shift))
+    == (is_over and conditions.shift is some(shift) and not (old self).has_notice(shift))
   claim if result is not none and conditions.shift is some(shift) {
-    @over_in == old @over_in + [shift]
+    @over_in == old @over_in + (old self).lineages_of(shift)
   } else {
     @over_in == old @over_in
   }
@@ -682,9 +725,9 @@ pub fn Zone.review(edit self, conditions: Conditions) -> Stop? {
   limit = conditions.rules.limit
   if not outlook.is_over(limit) { return none }
   @over_at = max(@over_at, conditions.now)
-  if @over_in.has(shift) { return none }
+  if @has_notice(shift) { return none }
   @is_stopped = true
-  @over_in.push(shift)
+  @over_in.append(@lineages_of(shift))
   Stop { projection, limit, recent: try outlook.recent }
 }
 
@@ -769,6 +812,8 @@ pub fn Zone.resume(edit self, conditions: Conditions, supervisor: Str) fails Res
 
 // ## The record of shifts
 
+pub fn Zone.is_open(self, shift: Shift) -> Bool { @open_shifts.any(open => open.hours == shift) }
+
 fn is_settled(shift: Shift, now: Second) -> Bool {
   claim result == (now - shift.end >= 5 * 60)
 
@@ -794,13 +839,16 @@ fn Zone.summary(self, shift: Shift, rules: Rules) -> Outlook {
 // Whether this is what becomes of the shifts in `before`. Each that has settled is summed up and
 // closed, the current one is open, and every other is as it was.
 pub spec fn Zone.has_summed_up(self, before: Zone, conditions: Conditions) -> Bool {
-  every shift: Shift {
-    if before.open_shifts.has(shift) and is_settled(shift, conditions.now) {
-      @finished_shifts.get(shift) == before.summary(shift, conditions.rules)
-        and not @open_shifts.has(shift)
+  is_each_kept = every open in before.open_shifts {
+    is_settled(open.hours, conditions.now) or @open_shifts.has(open)
+  }
+
+  is_each_kept and every shift: Shift {
+    if before.is_open(shift) and is_settled(shift, conditions.now) {
+      @finished_shifts.get(shift) == before.summary(shift, conditions.rules) and not @is_open(shift)
     } else {
       @finished_shifts.get(shift) == before.finished_shifts.get(shift)
-        and @open_shifts.has(shift) == (before.open_shifts.has(shift) or conditions.shift == shift)
+        and @is_open(shift) == (before.is_open(shift) or conditions.shift == shift)
     }
   }
 }
@@ -819,7 +867,7 @@ pub spec fn Zone.keeps_readings(self, before: Zone) -> Bool {
     if before.tracks.get(monitor) is some(was) {
       @tracks.get(monitor) is some(track)
         and track.samples.last() == was.samples.last()
-        and every shift in @open_shifts { track.agrees_from(shift.start, was) }
+        and every open in @open_shifts { track.agrees_from(open.hours.start, was) }
     } else {
       not @tracks.has(monitor)
     }
@@ -839,17 +887,21 @@ pub spec fn Zone.is_silent_after(self, time: Second) -> Bool {
 }
 
 proof fn levels_are_kept(zone: Zone, before: Zone, shift: Shift, to: Second, hold: Span) {
-  require zone.keeps_readings(before) and zone.open_shifts.has(shift)
+  require zone.keeps_readings(before) and zone.is_open(shift)
   require identical(zone.services, before.services) and shift.start <= to <= shift.end
   claim zone.levels(shift.start, to, hold) == before.levels(shift.start, to, hold)
 
   levels_agree(zone, before, shift.start, to, hold)
 }
 
+fn Zone.open(edit self, hours: Shift) {
+  if not @is_open(hours) { @open_shifts.push(Lineage { hours }) }
+}
+
 // Whether `update_shifts` has anything to do.
 pub fn Zone.are_shifts_due(self, conditions: Conditions) -> Bool {
-  has_begun = conditions.shift is some(current) and not @open_shifts.has(current)
-  has_begun or @open_shifts.any(shift => is_settled(shift, conditions.now))
+  has_begun = conditions.shift is some(current) and not @is_open(current)
+  has_begun or @open_shifts.any(open => is_settled(open.hours, conditions.now))
 }
 
 // Opens the current shift, and sums up those that are over.
@@ -869,10 +921,11 @@ pub fn Zone.update_shifts(edit self, conditions: Conditions) {
 
   // Forgetting readings changes no open shift's levels, and so not the projection either.
   spec hold = conditions.rules.hold_seconds
-  claim every shift in @open_shifts {
-    @levels(shift.start, shift.end, hold) == (old self).levels(shift.start, shift.end, hold)
+  claim every open in @open_shifts {
+    @levels(open.hours.start, open.hours.end, hold)
+      == (old self).levels(open.hours.start, open.hours.end, hold)
   } by {
-    levels_are_kept(self, old self, shift, shift.end, hold)
+    levels_are_kept(self, old self, open.hours, open.hours.end, hold)
   }
 
   claim @outlook(conditions) == (old self).outlook(conditions) by {
@@ -883,8 +936,8 @@ pub fn Zone.update_shifts(edit self, conditions: Conditions) {
 
   claim if not (old self).are_shifts_due(conditions) { identical(self, old self) }
 
-  if conditions.shift is some(current) { _ = @open_shifts.push_unique(current) }
-  settled = @open_shifts.filter(shift => is_settled(shift, conditions.now))
+  if conditions.shift is some(current) { @open(current) }
+  settled = @open_shifts.map(open => open.hours).filter(shift => is_settled(shift, conditions.now))
   if settled.is_empty() { return }
   for at, shift in settled {
     invariant identical(@tracks, old @tracks)
@@ -902,37 +955,72 @@ pub fn Zone.update_shifts(edit self, conditions: Conditions) {
 
   // A change of the hours can bring earlier readings into a shift. Their age is also judged by the
   // latest one, so that a clock that has jumped ahead by mistake doesn't wipe them out.
-  first_start = @open_shifts.map(shift => shift.start).min() else panic("a settled shift is open")
+  first_start =
+    @open_shifts.map(open => open.hours.start).min() else panic("a settled shift is open")
   oldest = min(first_start, max(min(conditions.now, @last_heard()) - kept_seconds, 0))
   for _, edit track in @tracks { track.forget_before(oldest) }
 
-  @open_shifts.retain(shift => not is_settled(shift, conditions.now))
+  @open_shifts.retain(open => not is_settled(open.hours, conditions.now))
 }
 
 // ## Changes to the hours
 
-// The shifts that `move_shifts` can affect.
-pub fn Zone.movable_shifts(self) -> List<Shift> { @open_shifts + @over_in }
+// The hours that `move_shifts` has to know about.
+pub fn Zone.movable_shifts(self) -> List<Shift> {
+  claim every hours: Shift { result.has(hours) == @remembers(hours) }
+
+  (@open_shifts + @over_in).flat_map(shift => shift.earlier + [shift.hours])
+}
+
+// Whether a shift that's open or has a notice has these hours, or can go back to them.
+pub spec fn Zone.remembers(self, hours: Shift) -> Bool {
+  (any shift in @open_shifts { shift.hours == hours or shift.earlier.has(hours) })
+    or any shift in @over_in { shift.hours == hours or shift.earlier.has(hours) }
+}
+
+// A notice follows its shift. Once that's summed up, it can't go back to the hours from before.
+pub fn Zone.moved_notice(self, notice: Lineage, moves: Moves) -> Lineage {
+  is_summed_up = @finished_shifts.has(notice.hours)
+  moves.follow(if is_summed_up { Lineage { hours: notice.hours } } else { notice })
+}
+
+// The shifts that began while an edit had merged them into an earlier one, and are parted from it.
+fn Zone.parted_shifts(self, moves: Moves) -> List<Shift> {
+  last_heard = @last_heard()
+  @open_shifts
+    .flat_map(was => moves.parted_from(was))
+    .filter(hours => hours.start <= last_heard and not @finished_shifts.has(hours))
+}
+
+// Whether `move_shifts` has anything to do.
+pub fn Zone.needs_move(self, moves: Moves) -> Bool {
+  @open_shifts.any(was => moves.follow(was) != was)
+    or @over_in.any(was => @moved_notice(was, moves) != was)
+}
 
 // Whether this is the zone `before`, with its shifts under their new hours.
 pub spec fn Zone.has_moved(self, before: Zone, moves: Moves) -> Bool {
   // No shift's record is lost.
   is_each_kept = every was in before.open_shifts {
-    @open_shifts.has(moves.apply(was)) or @finished_shifts.has(moves.apply(was))
+    @open_shifts.has(moves.follow(was)) or @finished_shifts.has(moves.follow(was).hours)
   }
 
+  parted = before.parted_shifts(moves)
+  is_each_parted = every hours in parted { @is_open(hours) }
+
   // None is left waiting under its old hours as well, or for a second summary under its new ones.
-  is_none_added = every shift in @open_shifts {
-    any was in before.open_shifts {
-      moves.apply(was) == shift and (was == shift or not @finished_shifts.has(shift))
+  is_none_added = every open in @open_shifts {
+    parted.has(open.hours) or any was in before.open_shifts {
+      moves.follow(was) == open and (was == open or not @finished_shifts.has(open.hours))
     }
   }
 
   // A notice goes with its shift, and to no other. Nobody is sent back in, and the readings and the
   // history stay as they are.
   is_each_kept
+    and is_each_parted
     and is_none_added
-    and @over_in == before.over_in.map(shift => moves.apply(shift))
+    and @over_in == before.over_in.map(notice => before.moved_notice(notice, moves))
     and identical(self, Zone { ..before, open_shifts: @open_shifts, over_in: @over_in })
 }
 
@@ -940,15 +1028,17 @@ pub spec fn Zone.has_moved(self, before: Zone, moves: Moves) -> Bool {
 pub fn Zone.move_shifts(edit self, moves: Moves) {
   claim @has_moved(old self, moves)
 
-  @over_in = @over_in.map(shift => moves.apply(shift))
+  parted = @parted_shifts(moves)
+  @over_in = @over_in.map(notice => @moved_notice(notice, moves))
 
-  var open_shifts = List<Shift>()
-  for shift in @open_shifts {
-    moved = moves.apply(shift)
+  var open_shifts = List<Lineage>()
+  for was in @open_shifts {
+    moved = moves.follow(was)
 
     // If the new hours have been summed up already, that record stands.
-    if moved == shift or not @finished_shifts.has(moved) { open_shifts.push_unique(moved) }
+    if moved == was or not @finished_shifts.has(moved.hours) { open_shifts.push_unique(moved) }
   }
 
   @open_shifts = open_shifts
+  for hours in parted { @open(hours) }
 }
