@@ -2417,3 +2417,62 @@ test "supervisors who resume a stopped and paused zone at the same time end it i
     expect history().size == 3 and history()[2].ends_with(` by="ann" reason="swept"`)
   })
 }
+
+// ## A zone with no monitor in service
+
+const n2_in_north = `{"north":["n1","n2"],"south":["s1"]}`
+const n2_in_south = `{"north":["n1"],"south":["s1","n2"]}`
+
+fn unwatched_lines(zone: Str = "north") -> List<Text> {
+  history(zone).filter(line => line.starts_with("UNWATCHED"))
+}
+
+test "the office is told once when a zone is left with no monitor in service" {
+  set_time_limit(120s)
+  with_pair(() => {
+    var pair = Pair {}
+    pair.skip_to("09:00:00")
+    expect ask("WITHDRAW n1 dirty") == "OK\n"
+    pair.skip_to("10:00:00")
+    since = checkpoint()
+    change_zones(n2_in_south)
+    listen_at("office", 9000)
+    wait(1s)
+    first = "UNWATCHED 2 zone=north time=2027-03-01T10:00:00Z"
+    expect send("office", "").lines()[1..] == [first] and history()[1..] == [first]
+    expect since.was_logged(`zone unwatched number=2 zone="north" decided="2027-03-01T10:00:00Z"`)
+    expect work_in("north") == "allowed" and north_status().ends_with(" live=0/0")
+
+    kill()
+    start([])
+    pair.skip_to("11:00:00")
+    change_zones(north_alone)
+    pair.skip_to("15:00:00")
+    expect events()[1..] == [first]
+
+    change_zones(n2_in_south)
+    pair.run_to("15:00:05")
+    expect ask("RESTORE n1 cleaned") == "OK\n" and north_status().ends_with(" live=1/1")
+    expect events().map(line => "{line.cut(' ').0}")
+      == ["WITHDRAW", "UNWATCHED", "UNWATCHED", "RESTORE"]
+    expect events()[2].ends_with(" zone=north time=2027-03-01T15:00:00Z")
+  })
+}
+
+test "whatever fails, a zone that's left with no monitor is reported once" {
+  with_server(() => {
+    report("n2", 0, 0.01)
+    expect ask("WITHDRAW n1 due") == "OK\n"
+    send_sigterm()
+    write_file("site.json", site_file(n2_in_south))
+    simulate(() => {
+      start([])
+      wait(3s)
+    })
+
+    power_loss()
+    start([])
+    wait(2s)
+    expect unwatched_lines().size == 1
+  })
+}
