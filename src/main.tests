@@ -2476,3 +2476,51 @@ test "whatever fails, a zone that's left with no monitor is reported once" {
     expect unwatched_lines().size == 1
   })
 }
+
+// Whatever leaves north with no monitor in service, or gives it one again. North can leave the site
+// file, and n1 is in it whenever it's there.
+type Upset = move_n2 | move_north | restart | toggle_n1 | toggle_n2
+
+test "each time that a zone is left with no monitor in service, the office is told once" {
+  set_time_limit(120s)
+  with_server(() => {
+    report("n2", 0, 0.01)
+    expect ask("WITHDRAW n1 due") == "OK\n"
+    var has_north = true, has_n2 = true, was_watched = true, lapses = 0
+    for _ in 0..4 {
+      match each(Upset.all) {
+        :toggle_n1 => toggle_service("n1")
+        :toggle_n2 => toggle_service("n2")
+        upset => {
+          if upset is :move_n2 { has_n2 = not has_n2 }
+          if upset is :move_north { has_north = not has_north }
+          zones = if not has_north {
+            `{"south":["s1","n1","n2"]}`
+          } else if has_n2 {
+            n2_in_north
+          } else {
+            n2_in_south
+          }
+
+          kill()
+          write_file("site.json", site_file(zones))
+          start([])
+        }
+      }
+
+      if not has_north { continue }
+      is_watched = not north_status().ends_with("/0")
+      if was_watched and not is_watched { lapses += 1 }
+      was_watched = is_watched
+      expect unwatched_lines().size == lapses
+    }
+
+    expect unwatched_lines("south").is_empty()
+  })
+}
+
+// The withdrawal may be refused for want of cover.
+fn toggle_service(monitor: Str) {
+  for each in ["n1", "n2"] { report(each, read_clock(), 0.01) }
+  if ask("RESTORE {monitor} cleaned") != "OK\n" { _ = ask("WITHDRAW {monitor} due") }
+}
