@@ -33,6 +33,7 @@
     why.
 13. While a stopped zone's pause has time left, only the supervisor who ordered it can let the crew
     back in.
+14. The office is told once each time that a zone in the site file is left with no monitor in service.
 
 ## Other rules
 - A zone can't be resumed while its projection is over the limit. So a dose that's already spent can
@@ -51,6 +52,8 @@
 - A monitor can be withdrawn only while another of its zone's is in service and live.
 - Withdrawals and outages belong to the zone, and last through shifts, restarts and changes to the
   site file.
+- A zone that leaves the site file and returns, still with no monitor in service, gets no second
+  `UNWATCHED`.
 - A pause belongs to its supervisor's name. If that name leaves `SUPERVISORS`, a stopped zone waits
   for `until`.
 - A pause whose time is up ends as soon as `RESUME` would be accepted. So if the monitors are off

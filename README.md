@@ -1,6 +1,6 @@
 # Demolition dust exposure
 
-A server that gathers a site's dust readings over UDP, and keeps each zone's time-weighted average over the shift. Every second it projects that to an eight-hour average at the end of the shift. When the projection crosses the limit, it stops the zone and sends a notice to the site office. The crossing lasts until a supervisor resumes the zone, with a reason, so a zone that's left stopped gets at most one notice in each shift. The office is also told when a monitor falls silent, and a supervisor can take one out of service, or pause a zone for a few minutes. The history survives restarts.
+A server that gathers a site's dust readings over UDP, and keeps each zone's time-weighted average over the shift. Every second it projects that to an eight-hour average at the end of the shift. When the projection crosses the limit, it stops the zone and sends a notice to the site office. The crossing lasts until a supervisor resumes the zone, with a reason, so a zone that's left stopped gets at most one notice in each shift. The office is also told when a monitor falls silent or a zone has none in service, and a supervisor can take one out of service, or pause a zone for a few minutes. The history survives restarts.
 
 ## Running it
 `stet build` writes tmp/main. `SUPERVISORS` is a list of `name:token` pairs, separated by commas.
@@ -53,6 +53,7 @@ An **outage** begins when a monitor in service holds no reading for any of the l
 
 A supervisor can `WITHDRAW` a monitor while another of the zone's is in service and live, and `RESTORE` it later. It's left out of the zone's level in every second after the withdrawal's and before the restoration's, however late its readings arrive. They're still accepted and filed. A withdrawn monitor has no outages, and withdrawing ends one without a `HEARD`.
 
+- **A new site file can leave a zone with no monitor in service.** The office then gets an `UNWATCHED` as the server starts, between shifts too. It gets no other for that zone until the zone has had a monitor in service again. That stops no zone and restores no monitor.
 - **A faulty monitor's earlier dust still counts.** So one that stuck high can keep its zone stopped until the shift ends, even once it's withdrawn.
 - Withdrawals and outages belong to the zone. A moved monitor starts afresh in its new one, and one that returns is as it left.
 - **If the clock goes back, a change of service errs toward counting the monitor.** A withdrawal keeps its time. A restoration moves back to a minute from now, or to the monitor's latest reading if that's later, and `RESUME` gets `no_reading` while it's still left out. A new withdrawal takes out no second up to the last that the zone was found over the limit in, and none that's a minute or more before the monitor's latest reading.
@@ -77,6 +78,7 @@ A supervisor can `PAUSE` a zone for 1 to 240 minutes, between shifts too. When t
     WITHDRAW 5 zone=north time=2027-03-01T09:31:00Z monitor=north-1 level=9 by="ann" reason="inlet blocked"
     RESTORE 6 zone=north time=2027-03-01T10:00:00Z monitor=north-1 level=0.02 by="ann" reason="cleaned"
     PAUSE 7 zone=north time=2027-03-01T11:00:00Z until=2027-03-01T11:10:00Z by="ann" reason="dropping the east wall"
+    UNWATCHED 8 zone=north time=2027-03-01T12:00:00Z
 
 The office replies with a line such as `ACK 2`, which acknowledges every event through that number. If it hasn't in 10 seconds, or the connection fails, the server reconnects and sends the rest again. So an event may arrive twice, and each repeat needs its `ACK` too. **An event is a repeat only if its whole line is the same,** since numbers are used again if the saved state is lost or restored from a backup.
 
@@ -113,7 +115,7 @@ Every accepted reading is written to `readings/*.csv` in the data folder within 
 - An hour that was worked isn't always in exactly one `SHIFT` line: overtime that's entered after the summing up gives two, and a shift that the server missed, or a past piece of one that's split, has none.
 
 ## What's proved
-The saved state changes only by commands: a reading, a review of a zone, a check of a monitor, a pause or its end, a resumption, a withdrawal or restoration, an acknowledgment, a mark that events are logged, a closed file or a change of the hours. The proofs are about one command at a time, and take as given the server's clock, the current shift and the site file.
+The saved state changes only by commands: a reading, a review of a zone, a check of a monitor, a check that a zone has one in service, a pause or its end, a resumption, a withdrawal or restoration, an acknowledgment, a mark that events are logged, a closed file or a change of the hours. The proofs are about one command at a time, and take as given the server's clock, the current shift and the site file.
 
 **Over the limit** is about the projection, and not the dust of the moment. Between shifts there's no projection, so no zone is over the limit then, however dusty it is.
 
@@ -153,6 +155,7 @@ The saved state changes only by commands: a reading, a review of a zone, a check
 - A monitor can be withdrawn exactly when it's in service and another that the site file gives its zone is in service and live. It can be restored exactly when it's withdrawn. Either adds the supervisor, the reason and the level that it holds to the history. Nothing else takes a monitor out of service or puts it back.
 - Neither changes an earlier second's level, ends a stop, or changes another monitor or zone. Neither ends a pause itself, but a pause whose time is up can end straight afterwards, if it was waiting for that monitor.
 - A withdrawal leaves the monitor out of each second after its own, and a restoration counts it from its own second on, apart from the rule above for a clock that goes back. Only that rule changes those seconds afterwards.
+- No withdrawal leaves a zone with no monitor in service. A check of a zone gives an `UNWATCHED` exactly when it has none, unless it has had that event and no check or restoration has found one in service since. The check changes nothing else. That each zone is checked at each start is only tested.
 
 **The history**
 - A shift is open from the zone's first review in it until it's summed up. A review sums up each open shift that ended at least five minutes ago, from the levels of exactly its seconds, unless it has a fuller summary already. The other summaries stay as they are.

@@ -22,6 +22,7 @@ pub type Command =
   | change_service(zone: Name, conditions: Conditions, order: Order)
   | begin_pause(zone: Name, now: Second, pause: Pause)
   | end_pause(zone: Name, conditions: Conditions)
+  | check_watch(zone: Name, now: Second, monitors: List<Name>)
 
 pub Command is Bytes
 
@@ -252,6 +253,46 @@ pub fn execute(edit state: State, command: Command) -> Answer fails Refusal {
       and not before.is_withdrawn(monitor)
   }
 
+  // A check gives an UNWATCHED exactly when none of the zone's monitors is in service and it hasn't
+  // had one for that. It changes nothing else in any zone.
+  claim if command is :check_watch(name, now, monitors) and not monitors.is_empty() {
+    spec before = (old state).zone(name)
+    spec has_none = every monitor in monitors { before.is_withdrawn(monitor) }
+    succeeds
+      and state.keeps_other_zones(old state, name)
+      and state.zone(name).differs_only_in_watch(has_none, before)
+      and if has_none and not before.is_unwatched {
+        result is :decided(event)
+          and event.zone == name
+          and event.time == now
+          and event.decision is :unwatched
+      } else {
+        result is :done
+      }
+  }
+
+  claim if succeeds and result is :decided(event) and event.decision is :unwatched {
+    command is :check_watch(_, _, _)
+  }
+
+  // Apart from such a check, only a restoration makes way for the zone's next UNWATCHED.
+  claim every name: Name {
+    command is :check_watch(_, _, _)
+      or state.zone(name).is_unwatched
+        == ((old state).zone(name).is_unwatched
+          and not (succeeds
+            and command is :change_service(zone, _, order)
+            and zone == name
+            and order.action is :restore))
+  }
+
+  // No order leaves a zone with no monitor in service, so only a new site file can.
+  claim if succeeds
+      and command is :change_service(name, conditions, order)
+      and conditions.monitors.has(order.monitor) {
+    any monitor in conditions.monitors { not state.zone(name).is_withdrawn(monitor) }
+  }
+
   // Only the office's acknowledgment ends the sending of an event, and a reading only stops waiting
   // to be filed when its file is closed.
   claim state.acknowledged
@@ -349,6 +390,8 @@ pub fn execute(edit state: State, command: Command) -> Answer fails Refusal {
       :decided(state.change_service(zone, conditions, order))
     :begin_pause(zone, now, pause) => :decided(state.begin_pause(zone, now, pause))
     :end_pause(zone, conditions) => :decided(state.end_pause(zone, conditions))
+    :check_watch(zone, now, monitors) =>
+      :decided(state.check_watch(zone, now, monitors) else return :done)
   }
 }
 
@@ -413,6 +456,9 @@ pub fn precheck(state: State, command: Command) fails Refusal {
     }
     :end_pause(zone, conditions) => {
       if state.pause_to_end(zone, conditions) is none { fail :nothing_due }
+    }
+    :check_watch(zone, _, monitors) => {
+      if not state.needs_watch_check(zone, monitors) { fail :nothing_due }
     }
     :acknowledge(number) => if not state.can_acknowledge(number) { fail :nothing_due }
     :move_shifts(moves) => if not state.needs_move(moves) { fail :nothing_due }
@@ -576,6 +622,11 @@ pub fn movable_shifts() -> List<Shift> {
 pub fn move_shifts(moves: Moves) {
   // It's refused if there's nothing to move.
   _ = state_machine.execute(Engine, :move_shifts(moves)) catch Refusal(_) { return }
+}
+
+pub fn check_watch(zone: Name, now: Second, monitors: [Name]) {
+  // It's refused if there's no change.
+  _ = state_machine.execute(Engine, :check_watch(zone, now, monitors)) catch Refusal(_) { return }
 }
 
 pub fn zones() -> List<Name> {

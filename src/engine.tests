@@ -60,6 +60,7 @@ data Area {
   summaries: Map<Int, Figures> = Map(),
   events: List<Event> = [],
   silent: Set<Monitor> = Set(),
+  is_unwatched: Bool = false,
 }
 
 data Model {
@@ -231,6 +232,7 @@ fn Model.change_service(edit self, monitor: Monitor, order: Order) -> Answer? {
     @areas[Int(place)].silent.swap_remove(monitor)
   }
 
+  @areas[Int(place)].is_unwatched = false
   level = @held(place, monitor, @now).map(units => Concentration.units(units))
   @add_event(place, :service_change(order, level))
 }
@@ -254,6 +256,17 @@ fn Model.check(edit self, monitor: Monitor) -> Answer? {
   @areas[Int(place)].silent.add(monitor)
   last = @heard.last_where(each => each.place == place and each.monitor == monitor)?.time
   @add_event(place, :silence(monitor.name, last))
+}
+
+// Returns the news, if there is any.
+fn Model.check_watch(edit self, place: Place) -> Answer? {
+  was_unwatched = @areas[Int(place)].is_unwatched
+  @areas[Int(place)].is_unwatched = @in_service(place).is_empty()
+  if was_unwatched or not @in_service(place).is_empty() {
+    none
+  } else {
+    @add_event(place, :unwatched)
+  }
 }
 
 fn Model.sum_up(edit self, place: Place) {
@@ -308,6 +321,12 @@ fn take_step(edit state: State, edit model: Model, step: Step) {
     :move(monitor) => {
       edit place = model.places[Int(monitor)]
       place = if place is :north { :south } else { :north }
+      for each in Place.all {
+        monitors = model.conditions_in(each).monitors
+        if monitors.is_empty() { continue }  // It has left the site file.
+        answer = submit(edit state, :check_watch(each.name, model.now, monitors))
+        expect (answer else :done) == (model.check_watch(each) else :done)
+      }
     }
     :change(settings) => model.settings = settings
   }
@@ -371,7 +390,14 @@ test "the engine agrees with the model" (settings: Settings, steps: List<Step>) 
 }
 
 // One second in north. Steps that are drawn freely seldom leave a monitor with cover.
-data Beat { a: Steps?, b: Steps?, skew: Skew, order: (Action, Bool)?, is_resumed: Bool }
+data Beat {
+  a: Steps?,
+  b: Steps?,
+  skew: Skew,
+  order: (Action, Bool)?,
+  is_resumed: Bool,
+  is_b_away: Bool,
+}
 
 test "the engine agrees with the model while monitors go in and out of service" (
   settings: Settings,
@@ -385,6 +411,7 @@ test "the engine agrees with the model while monitors go in and out of service" 
       steps.push(:order(action, if is_a { :a } else { :b }))
     }
 
+    if beat.is_b_away { steps += [:move(:b), :move(:b)] }
     if beat.is_resumed { steps.push(:resume(:north, :ann)) }
     steps.push(:pass(1))
   }

@@ -41,6 +41,7 @@ pub type Decision =
   | heard(monitor: Name)
   | service_change(order: Order, level: Level?)
   | pause(Pause)
+  | unwatched
 
 // Events are numbered from 1, across the whole site.
 pub data Event { number: Size, zone: Name, time: Second, decision: Decision }

@@ -56,6 +56,7 @@ pub fn event_line(event: Event) -> Text {
       + " by={json.quote(order.supervisor)} reason={json.quote(order.reason)}"
     :pause(pause) => "PAUSE {heading} until={format_time(pause.until)}"
       + " by={json.quote(pause.supervisor)} reason={json.quote(pause.reason)}"
+    :unwatched => "UNWATCHED {heading}"
   }
 }
 
@@ -131,6 +132,11 @@ pub fn log(event: Event) {
       ("until", "{format_time(pause.until)}"),
       ("by", "{pause.supervisor}"),
       ("reason", "{pause.reason}"),
+      ("decided", "{format_time(event.time)}"),
+    ])
+    :unwatched => logging.warn("zone unwatched", [
+      ("number", "{event.number}"),
+      ("zone", "{event.zone}"),
       ("decided", "{format_time(event.time)}"),
     ])
   }

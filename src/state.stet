@@ -187,7 +187,7 @@ pub fn State.review(edit self, name: Name, conditions: Conditions) -> Event? {
   // Only a notice stops the zone, and it isn't left working while it's over the limit.
   claim @zone(name).is_stopped == (before.is_stopped or result is not none)
   claim if before.is_found_over(conditions) { @zone(name).is_stopped }
-  claim @zone(name).pause == before.pause
+  claim @zone(name).pause == before.pause and @zone(name).is_unwatched == before.is_unwatched
   claim @keeps_other_zones(old self, name)
 
   // Its finished shifts are summed up, and its figures are as they were.
@@ -334,6 +334,8 @@ pub fn State.change_service(edit self, name: Name, conditions: Conditions, order
   }
 
   claim @zone(name).keeps_levels_before(conditions.now, before)
+  claim @zone(name).is_unwatched
+    == (before.is_unwatched and not (succeeds and order.action is :restore))
 
   // The order joins the history, with the level that the monitor holds.
   claim if succeeds {
@@ -376,6 +378,7 @@ pub fn State.check_monitor(
   spec before = (old self).zone(name)
   claim @zone(name).has_checked(before, monitor, conditions, started_at, result?.decision)
   claim @zone(name).has_rewound(monitor, conditions.now, before)
+  claim @zone(name).is_unwatched == before.is_unwatched
   claim @keeps_other_zones(old self, name) and @zone(name).differs_only_in_monitor(monitor, before)
   claim if result is some(event) {
     @has_added_event(event, old self) and event.zone == name and event.time == conditions.now
@@ -390,6 +393,17 @@ pub fn State.check_monitor(
 
   news = try @zones.get_or_insert(name, Zone.new()).check_monitor(monitor, conditions, started_at)
   add_event(edit @events, edit @unlogged, name, conditions.now, news)
+}
+
+// Whether `check_watch` has anything to do. A zone that has nothing saved yet has withdrawn none.
+pub fn State.needs_watch_check(self, name: Name, monitors: [Name]) -> Bool {
+  @zones.get(name) is some(zone) and zone.is_unwatched != zone.has_none_in_service(monitors)
+}
+
+pub fn State.check_watch(edit self, name: Name, now: Second, monitors: [Name]) -> Event? {
+  if not @needs_watch_check(name, monitors) { return none }
+  if not @zones[name].check_watch(monitors) { return none }
+  add_event(edit @events, edit @unlogged, name, now, :unwatched)
 }
 
 fn add_event(

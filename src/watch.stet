@@ -19,7 +19,9 @@ pub fn run(site: Site) {
   loop {
     // The hours may have changed since the last run. A review would take a shift that hasn't been
     // moved to its new ones for another shift.
-    if move_shifts(site, edit errors) and removed_zones(site, edit errors) is some(removed) {
+    if move_shifts(site, edit errors)
+        and check_watches(site, edit errors)
+        and removed_zones(site, edit errors) is some(removed) {
       while tasks.sleep(1s) is :woke { review_zones(site, removed, edit started_at, edit errors) }
       return
     }
@@ -63,6 +65,19 @@ fn move_shifts(site: Site, edit errors: Throttle) -> Bool {
   engine.move_shifts(site.schedule.moves(engine.movable_shifts())) catch e {
     log_failure(e, edit errors)
     return false
+  }
+
+  true
+}
+
+// Only a new site file can leave a zone with no monitor in service, so once is enough. Returns
+// false if it has to be tried again.
+fn check_watches(site: Site, edit errors: Throttle) -> Bool {
+  for zone, monitors in site.zones {
+    engine.check_watch(zone, readings.now(), monitors) catch e {
+      log_failure(e, edit errors)
+      return false
+    }
   }
 
   true

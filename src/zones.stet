@@ -56,6 +56,9 @@ pub type Zone {
   pub readonly outages: Map<Name, Outage> = Map(),
   pub readonly services: Map<Name, Service> = Map(),  // only for those that have been withdrawn
 
+  // Whether the office has been told that it has no monitor in service, and it has had none since.
+  pub readonly is_unwatched: Bool = false,
+
   // It lasts until the zone is resumed, even through a stop.
   pub readonly pause: Pause? = none,
 }
@@ -324,13 +327,20 @@ pub fn Zone.latest_time(self, monitor: Name) -> Second? {
   @tracks.get(monitor)?.samples.last()?.time
 }
 
-// Whether nothing differs from `before` but this monitor's service and outage.
+// Whether nothing differs from `before` but this monitor's service and outage, and whether the zone
+// is watched.
 pub spec fn Zone.differs_only_in_monitor(self, monitor: Name, before: Zone) -> Bool {
-  identical(self, Zone { ..before, services: @services, outages: @outages }) and every other: Name {
-    other == monitor
-      or (@services.get(other) == before.services.get(other)
-        and @outages.get(other) == before.outages.get(other))
-  }
+  identical(self, Zone {
+    ..before,
+    services: @services,
+    outages: @outages,
+    is_unwatched: @is_unwatched,
+  })
+    and every other: Name {
+      other == monitor
+        or (@services.get(other) == before.services.get(other)
+          and @outages.get(other) == before.outages.get(other))
+    }
 }
 
 pub type MonitorState = withdrawn | live | no_reading
@@ -418,6 +428,7 @@ pub fn Zone.change_service(edit self, action: Action, monitor: Name, conditions:
   claim if fails { identical(self, old self) }
   claim @differs_only_in_monitor(monitor, old self)
   claim if succeeds and action is :withdraw { @has_withdrawn(monitor, conditions.now, old self) }
+  claim @is_unwatched == (old @is_unwatched and not (succeeds and action is :restore))
   claim if succeeds and action is :restore { @has_restored(monitor, conditions.now, old self) }
 
   // No dust that was breathed is taken back, and none is added.
@@ -452,6 +463,26 @@ fn Zone.withdraw(edit self, monitor: Name, conditions: Conditions) fails Service
 fn Zone.restore(edit self, monitor: Name, conditions: Conditions) fails ServiceRefusal {
   if not @is_withdrawn(monitor) { fail :in_service }
   @services[monitor].restore(conditions.now)
+  @is_unwatched = false
+}
+
+pub fn Zone.has_none_in_service(self, monitors: [Name]) -> Bool {
+  monitors.all(monitor => @is_withdrawn(monitor))
+}
+
+pub spec fn Zone.differs_only_in_watch(self, is_unwatched: Bool, before: Zone) -> Bool {
+  identical(self, Zone { ..before, is_unwatched })
+}
+
+// `monitors` are those that the site file gives the zone. Returns whether the office has to be told
+// that none is in service.
+pub fn Zone.check_watch(edit self, monitors: [Name]) -> Bool {
+  spec is_unwatched = every monitor in monitors { (old self).is_withdrawn(monitor) }
+  claim result == (is_unwatched and not old @is_unwatched)
+  claim @differs_only_in_watch(is_unwatched, old self)
+
+  was_unwatched = replace(edit @is_unwatched, @has_none_in_service(monitors))
+  @is_unwatched and not was_unwatched
 }
 
 // A restoration that was made with the clock ahead mustn't leave its monitor out until that time
@@ -563,7 +594,7 @@ pub fn Zone.check_monitor(
 ) -> Decision? {
   claim @has_checked(old self, monitor, conditions, started_at, result)
   claim @has_rewound(monitor, conditions.now, old self)
-  claim @differs_only_in_monitor(monitor, old self)
+  claim @differs_only_in_monitor(monitor, old self) and @is_unwatched == old @is_unwatched
   claim if not (old self).needs_check(monitor, conditions, started_at) {
     result is none and identical(self, old self)
   }
@@ -764,7 +795,7 @@ fn Zone.hazard(self, conditions: Conditions) -> ResumeRefusal? {
   }
 
   if conditions.now < @over_at or @is_over(conditions) { return :over_limit }
-  if conditions.monitors.all(monitor => @is_withdrawn(monitor)) { return :no_reading }
+  if @has_none_in_service(conditions.monitors) { return :no_reading }
   for monitor in conditions.monitors {
     if @is_withdrawn(monitor) { continue }
     if @leaves_out(monitor, conditions.now) or not @is_live(monitor, conditions) {
@@ -907,7 +938,9 @@ pub fn Zone.are_shifts_due(self, conditions: Conditions) -> Bool {
 // Opens the current shift, and sums up those that are over.
 pub fn Zone.update_shifts(edit self, conditions: Conditions) {
   claim @is_stopped == old @is_stopped and @pause == old @pause and @over_in == old @over_in
-  claim @over_at == old @over_at and @resumed_at == old @resumed_at
+  claim @over_at == old @over_at
+    and @resumed_at == old @resumed_at
+    and @is_unwatched == old @is_unwatched
   claim identical(@services, old @services) and identical(@outages, old @outages)
   claim @has_summed_up(old self, conditions)
   claim @keeps_summaries(old self)
