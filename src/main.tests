@@ -2524,3 +2524,48 @@ fn toggle_service(monitor: Str) {
   for each in ["n1", "n2"] { report(each, read_clock(), 0.01) }
   if ask("RESTORE {monitor} cleaned") != "OK\n" { _ = ask("WITHDRAW {monitor} due") }
 }
+
+// ## Levels with many decimal places
+
+test "a level is rounded to six places, wherever it's shown" {
+  with_server(() => {
+    var rows = "time,zone,monitor,level\n"
+    for at, (sent, shown) in [
+      ("0.30000001192092896", "0.3"),
+      ("0.0499995", "0.05"),
+      ("0.0499994", "0.049999"),
+      ("0.0000004", "0"),
+      ("9.999999747378752e-06", "0.00001"),
+    ] {
+      send_datagram("n1 {nine_o_clock + at} {sent}")
+      expect ask("MONITORS").contains("n1 zone=north time=2027-03-01T09:00:0{at}Z level={shown} ")
+      rows += "2027-03-01T09:00:0{at}Z,north,n1,{shown}\n"
+    }
+
+    for sent in ["100000.0000001", "-0.0000001"] { send_datagram("n1 {nine_o_clock + 9} {sent}") }
+    wait(1m)
+    expect read_file("data/readings/000001.csv") == rows
+  })
+}
+
+test "a level with many decimal places stops its zone" {
+  with_server(() => {
+    send_datagram("n1 {nine_o_clock} 0.30000001192092896")
+    wait(2s)
+    expect history() == [event("STOP 1", "09:00:01", "projection=0.3 limit=0.05 recent=0.3")]
+  })
+}
+
+test "a level that rounds to the limit doesn't cross it" {
+  with_server(() => {
+    for at in 0..8 * 3_600 by 60 {
+      set_clock(at)
+      send_datagram("n1 {nine_o_clock + at} 0.05000000074505806")
+      wait(1s)
+    }
+
+    pass_to(9 * 3_600)
+    [line] = history()[..] else panic("not one")
+    expect line.ends_with(" eight_hour=0.05 average=0.05 measured=28800 missing=0")
+  })
+}
