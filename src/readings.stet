@@ -69,3 +69,28 @@ test "a datagram that isn't one whole reading is refused" {
 test "any reading can be sent" (time: Second, level: Level) {
   expect parse("a {time} {format_level(level)}") == Reading { monitor: "a", time, level }
 }
+
+test "any float that a monitor prints is taken, to the nearest millionth" (level: Level) {
+  sent = F64(F32(F64(level.units) / 1e6))
+  taken = parse("a 5 {sent}")?.level else panic("it was dropped")
+  expect (F64(taken.units) - sent * 1e6).abs() <= 0.5001
+}
+
+// The level is `units` millionths, moved by half a millionth or by none, and then by a hair that's
+// far smaller. It's written with the exponent that's given.
+test "a level is rounded exactly, however it's written" (units: u32) {
+  whole = i128(each(Int(units), 0, 49_999, 999_999, max_level.units - 1, max_level.units))
+  one = i128(10_000_000_000) * 10_000_000_000
+  exact = whole * one + each(0, one / 2) + each(-1, 0, 1)
+  exponent = each(-9, -1, 0, 1, 3)
+  digits = "{exact.abs()}".pad_start(40, '0')
+  point = digits.size - 26 - exponent
+  sent = "{if exact < 0 { "-" } else { "" }}{digits[..point]}.{digits[point..]}e{exponent}"
+
+  taken = parse("a 5 {sent}")?.level.units
+  if 0 <= exact <= one * max_level.units {
+    expect taken == Int((exact + one / 2) / one)
+  } else {
+    expect taken is none
+  }
+}
