@@ -65,7 +65,7 @@ A supervisor can `PAUSE` a zone for 1 to 240 minutes, between shifts too. When t
 - **A pause ends only when the zone could be resumed.** So while a monitor in service isn't live, the zone stays `paused` past `until`. The pause ends by itself once that monitor is heard or withdrawn.
 
 ## The protocols
-**A monitor** sends one reading in each datagram, and gets no reply. A reading is its id, the Unix time in whole seconds, and the level in mg/m³, from 0 to 100,000 with up to six decimal places.
+**A monitor** sends one reading in each datagram, and gets no reply. A reading is its id, the Unix time in whole seconds, and the level in mg/m³, from 0 to 100,000. It's rounded to six decimal places, with a half going up, and can have an exponent, as in `9.9e-06`.
 
     north-1 1803891600 0.042
 
@@ -120,7 +120,7 @@ The saved state changes only by commands: a reading, a review of a zone, a check
 **Over the limit** is about the projection, and not the dust of the moment. Between shifts there's no projection, so no zone is over the limit then, however dusty it is.
 
 **Readings**
-- A datagram that parses is passed on exactly when its monitor has a zone and its time is from a day behind the clock to a minute ahead. It can be recorded only as it was sent, and only in that zone.
+- A datagram that parses is passed on exactly when its monitor has a zone and its time is from a day behind the clock to a minute ahead. It can be recorded only as it was parsed, and only in that zone.
 - A reading is then refused, and changes nothing, exactly when the saved readings have that time or a later one from its monitor. No later command lets it in. Any other reading joins its monitor's earlier ones in that zone, and changes no other monitor or zone.
 
 **The figures**
@@ -171,7 +171,7 @@ The saved state changes only by commands: a reading, a review of a zone, a check
 - In every zone its notice goes with it. It's then waiting to be summed up under the new hours only, unless those have their `SHIFT` line already. Moving it resumes no zone, and changes no reading, event or `SHIFT` line. Finding the shifts that began while they were merged into it is only tested.
 
 ## What's only tested
-- **What feeds the commands:** parsing, which reasons are refused, that the site file's settings and zones are the ones used, turning local hours into shifts, finding the current shift, the time of the server's start, that each monitor is checked every second, that each pause's end is tried every second with all of its zone's monitors, and that each zone is reviewed every second, even after it leaves the site file. The calls that carry each command and query to the saved state are only tested too. Checking a token is left to Stet's library.
+- **What feeds the commands:** parsing and the rounding of levels, which reasons are refused, that the site file's settings and zones are the ones used, turning local hours into shifts, finding the current shift, the time of the server's start, that each monitor is checked every second, that each pause's end is tried every second with all of its zone's monitors, and that each zone is reviewed every second, even after it leaves the site file. The calls that carry each command and query to the saved state are only tested too. Checking a token is left to Stet's library.
 - **What comes out:** the wording and order of replies and of the log, the `work`, `state`, `live` and `until` fields, delivery to the office, and the CSV files.
 - **Recovery** from crashes, power cuts, a full disk, a restored backup and a clock that jumps, and finding which shifts have had a notice in an earlier build's data.
 

@@ -1,5 +1,6 @@
 // What a monitor sends, and the form that it takes in a datagram.
 import bytes { Bytes }
+import decimal
 import zone
 
 pub type Name = Text where is_name(it)
@@ -30,6 +31,23 @@ pub type Level = Concentration where 0 <= it <= max_level
 
 pub fn format_level(level: Concentration) -> Text { level.text().without_trailing_zeros() }
 
+// Rounds to six places, with a half going up. Returns none if it's out of range before that.
+fn parse_level(text: Str) -> Level? {
+  written = try decimal.split(text)
+  (digits, scale) = written.significant()
+  if digits.is_empty() { return 0 }
+  if written.is_negative { return none }
+
+  // Only the seventh place decides the rounding, so the digits after it are cut off.
+  cut = max(-7 - scale, 0)
+  if cut >= digits.size { return 0 }
+  tenths =
+    try decimal.from_digits(try digits.first_bytes(digits.size - cut).to_int(), scale + cut, 7)
+  max_tenths = max_level.units * 10
+  if tenths > max_tenths or (tenths == max_tenths and cut > 0) { return none }
+  Level.of(Concentration.units((tenths + 5) / 10))
+}
+
 pub data Reading { monitor: Name, time: Second, level: Level }
 pub Reading is Bytes
 
@@ -39,7 +57,7 @@ pub fn parse(datagram: [u8]) -> Reading? {
   Reading {
     monitor: try Name.of(monitor),
     time: try Second.of(try time.parse_digits(10)),
-    level: try Level.of(try Concentration.read(level)),
+    level: try parse_level(level),
   }
 }
 
@@ -47,6 +65,7 @@ expect parse("north-1 1803891600 0.042\n")
   == Reading { monitor: "north-1", time: 1803891600, level: 0.042 }
 
 expect parse("a 0 100000") == Reading { monitor: "a", time: 0, level: 100_000 }
+expect parse("a 0 {each("-0.0", "0.0000001", "1e-99999999999999999999")}")?.level == 0
 
 test "a datagram that isn't one whole reading is refused" {
   datagram = each(
@@ -61,7 +80,10 @@ test "a datagram that isn't one whole reading is refused" {
     "a 5 -0.1",
     "a 5 NaN",
     "a 5 100000.1",
-    "a 5 0.0000001",
+    "a 5 100000.0000001",
+    "a 5 -0.0000001",
+    "a 5 1e99999999999999999999",
+    "a 5 -1e-99999999999999999999",
   )
   expect parse(datagram) is none
 }
