@@ -193,6 +193,10 @@ pub fn State.review(edit self, name: Name, conditions: Conditions) -> Event? {
   // Its finished shifts are summed up, and its figures are as they were.
   claim @zone(name).has_summed_up(before, conditions) and @zone(name).keeps_summaries(before)
   claim @zone(name).keeps_readings(before)
+  claim every time: Second {
+    if before.is_silent_after(time) { @zone(name).keeps_day_before(time, before) }
+  }
+
   claim identical(@zone(name).services, before.services)
     and identical(@zone(name).outages, before.outages)
   claim @zone(name).outlook(conditions) == before.outlook(conditions)
