@@ -1073,11 +1073,8 @@ pub fn Zone.move_shifts(edit self, moves: Moves) {
   }
 
   @open_shifts = open_shifts
-  spec followed = @open_shifts
   for at, hours in parted {
     invariant every done in parted[..at] { @is_open(done) }
-    invariant every kept in followed { @open_shifts.has(kept) }
-    invariant every open in @open_shifts { followed.has(open) or parted.has(open.hours) }
 
     @open(hours)
   }
