@@ -39,6 +39,7 @@ type Link {
   connections: Conns<Int>,
   input: List<u8> = [],
   queued_through: Size = 0,  // the last event that was given to this connection
+  sent_through: Size = 0,    // the last that's known to have left its buffer
   has_filled: Bool = false,  // whether a backlog has been too long for its buffer
   wait: Wait? = none,        // none if the office has acknowledged all that's queued
 
@@ -69,6 +70,7 @@ fn deliver(office: settings.Peer, edit time_per_event: Duration) {
 
   while not tasks.is_canceled() {
     link.send_new_events()
+    link.flush()
 
     // An event that was added during that call is found when this times out.
     tasks.limit_waits(
@@ -111,14 +113,23 @@ fn Link.send_new_events(edit self) {
   }
 }
 
-// The last event that has left the buffer.
-fn Link.sent_through(edit self) -> Int {
+// Writes what the socket takes at once, so that it's known to be sent even if a reset follows.
+fn Link.flush(edit self) {
+  if @line_ends.is_empty() { return }
+  tasks.limit_waits(0s, () => @connections.wait())
+  @note_sent()
+}
+
+fn Link.note_sent(edit self) {
+  // A connection that has been reset has nothing waiting, but that isn't because it was sent.
+  if @connections.send(office_key, "") is :closed { return }
   sent_bytes = @queued_bytes - @connections.unsent_bytes(office_key)
   while @line_ends.first() is some(end) and end <= sent_bytes { _ = @line_ends.pop_front() }
-  @queued_through - @line_ends.size
+  @sent_through = @queued_through - @line_ends.size
 }
 
 fn Link.read_replies(edit self) {
+  @note_sent()
   while @connections.next() is some(news) {
     match news {
       :data(_, bytes) => @read_acknowledgments(bytes)
@@ -140,7 +151,7 @@ fn Link.read_acknowledgments(edit self, bytes: [u8]) {
     // The office can't have read an event that doesn't exist. It may have read the rest of a
     // backlog on an earlier connection, but that only counts once it has been sent again.
     if number > @queued_through and not @has_filled { fail LinkError.bad_reply }
-    if number <= @sent_through() and engine.acknowledge(number) {
+    if number <= @sent_through and engine.acknowledge(number) {
       @wait = if number < @queued_through {
         Wait { after: number, since: Clock.monotonic() }
       } else {
