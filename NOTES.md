@@ -68,7 +68,7 @@
 - A reading is dropped if it's malformed (which includes a level that's negative or over 100,000
   before it's rounded), from a monitor that isn't in the site file, over 60 seconds ahead of the
   server's clock, or over a day behind it. Each of those is logged at most once a minute. Repeated
-  and late readings aren't logged, and nor is a datagram of over 512 bytes, which is dropped too.
+  and late readings aren't logged. A datagram of over 512 bytes is dropped too.
 - A reading that's ahead of the clock counts once its time comes. One from before a shift is held
   into it.
 - A projection that equals the limit hasn't crossed it. Projections are rounded up to six places,

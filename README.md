@@ -175,6 +175,6 @@ The saved state changes only by commands: a reading, a review of a zone, a check
 - **What comes out:** the wording and order of replies and of the log, the `work`, `state`, `live` and `until` fields, delivery to the office, and the CSV files.
 - **Recovery** from crashes, power cuts, a full disk, a restored backup and a clock that jumps, and finding which shifts have had a notice in an earlier build's data.
 
-The rules are also compared with a slow model that has two zones, pauses, monitors that move, fall silent and are withdrawn, and settings that change. That model also checks notices and resumptions under random steps back of the clock. Random changes of the hours run through the server against a second model. test/full_shift.py runs the built server through seven hours of readings. With 300 monitors that each report every five seconds, the reviews took about 4% of a core, and the server about 6% with every zone over the limit.
+The rules are also compared with a slow model that has two zones, pauses, monitors that move, fall silent and are withdrawn, and settings that change. That model also checks notices and resumptions under random steps back of the clock. Random changes of the hours, and returns to earlier ones, run through the server against a second model. Backlogs go to offices of several habits and speeds, and test/backlog.py sends 14,000 events on real sockets. test/full_shift.py runs the built server through seven hours of readings. With 300 monitors that each report every five seconds, the reviews took about 4% of a core, and the server about 6% with every zone over the limit.
 
 Saved data is checked as it's loaded: each monitor's times must rise, the events must be numbered in order, a zone with a standing notice must be stopped, and no zone may be spared a review beyond its last resumption.

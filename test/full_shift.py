@@ -88,7 +88,7 @@ try:
         (monitor, second, level)
         for second in range(START, START + 7 * 3600 - 300, 5)
         for names in ZONES.values()
-        for monitor, level in zip(names, ["0.01", "0.04", "0.02"])
+        for monitor, level in zip(names, ["0.01", "0.03999999910593033", "1.9999999552965164e-02"])
     ]
     began = time.monotonic()
     send(shift_so_far)
@@ -101,7 +101,7 @@ try:
     for junk in [b"", b"\xff" * 512, b"z0-0 " * 13_000]:
         monitors.sendto(junk, ("127.0.0.1", MONITOR_PORT))
     began = time.monotonic()
-    send([("z0-0", int(time.time()), "100000")])
+    send([("z0-0", int(time.time()), "99999." + "9" * 490)])
     notice = link.makefile().readline()
     print(f"a notice in {time.monotonic() - began:.1f} s")
     assert notice.startswith("STOP 1 zone=z0 "), notice
@@ -157,6 +157,7 @@ try:
     server.wait()
     server = start_server()
     assert "\nz2 work=paused projection=0.04 " in ask("STATUS")
+    assert ask("STATUS").count(" until=") == 1
     assert count_events("PAUSE") == ROUNDS + 1
 
     # With a short hold, every monitor that's in service falls silent at once, and is then heard.
@@ -173,6 +174,17 @@ try:
     server = start_server()
     wait_until("their ends", lambda: count_events("HEARD") == 3 * len(ZONES))
     assert count_events("SILENT") == 3 * len(ZONES)
+
+    # Every zone is left with just a withdrawn monitor.
+    assert all(ask(f"WITHDRAW {names[0]} due") == "OK\n" for names in ZONES.values())
+    server.terminate()
+    assert server.wait(30) == 0
+    ZONES = {zone: names[:1] for zone, names in ZONES.items()}
+    write_site(hours=8)
+    server = start_server()
+    began = time.monotonic()
+    wait_until("the unwatched zones", lambda: count_events("UNWATCHED") == len(ZONES))
+    print(f"every unwatched zone in {time.monotonic() - began:.1f} s")
 
     server.terminate()
     assert server.wait(30) == 0
