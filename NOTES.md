@@ -56,9 +56,10 @@
   `UNWATCHED`.
 - A pause belongs to its supervisor's name. If that name leaves `SUPERVISORS`, a stopped zone waits
   for `until`.
-- A pause whose time is up ends as soon as `RESUME` would be accepted. So if the monitors are off
-  between shifts, or the server was down for longer than the hold time, it waits for their readings.
-  The office isn't told why, apart from any `SILENT`, and `STATUS` no longer shows its `until`.
+- Unless its zone is stopped, a pause whose time is up ends as soon as `RESUME` would be accepted. So
+  if the monitors are off between shifts, or the server was down for longer than the hold time, it
+  waits for their readings. The office isn't told why, apart from any `SILENT`, and `STATUS` doesn't
+  show an `until` that has passed.
 - A pause's end is a resumption like any other, including for a clock that goes back.
 - `until` is by the server's clock, so setting that back lengthens a pause, and setting it ahead
   shortens one.
@@ -97,8 +98,8 @@
   summed up, unless the zone was resumed meanwhile.
 - In data from a build whose crossings ended at a dip, a notice counts for the shifts whose hours
   have its time. So if the hours had been moved off it, the stopped zone can get one more.
-- Two shifts that are merged before they're summed up have one `SHIFT` line. If a shift is split, a
-  piece that it doesn't become is a new shift, which has no summary if it's already over.
+- Two shifts that are still merged when they're summed up have one `SHIFT` line. If a shift is split,
+  a piece that it doesn't become is a new shift, which has no summary if it's already over.
 - A notice in merged hours is for each of the merged shifts, and stays with each if they're parted.
 - When a shift goes back to hours that end sooner, a shift that begins in the time that it gives up
   is summed up even if it's already over, so long as the zone has had a reading since its start.

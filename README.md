@@ -158,7 +158,7 @@ The saved state changes only by commands: a reading, a review of a zone, a check
 - No withdrawal leaves a zone with no monitor in service. A check of a zone gives an `UNWATCHED` exactly when it has none, unless it has had that event and no check or restoration has found one in service since. The check changes nothing else. That each zone is checked at each start is only tested.
 
 **The history**
-- A shift is open from the zone's first review in it until it's summed up. A review sums up each open shift that ended at least five minutes ago, from the levels of exactly its seconds, unless it has a fuller summary already. The other summaries stay as they are.
+- A shift is open from the zone's first review in it, or from its parting from another, until it's summed up. A review sums up each open shift that ended at least five minutes ago, from the levels of exactly its seconds, unless it has a fuller summary already. The other summaries stay as they are.
 - Forgetting old readings changes no level of a shift that's still open. Nor does it touch the last 26 hours, whether they're counted back from the clock or from the zone's latest reading.
 - No command changes or removes an event, removes a summary, or replaces one with a summary of fewer measured seconds.
 - An event stays due to the office until its number or a later one is acknowledged, and events are handed out for sending oldest first, with none skipped. That they reach the office is only tested.
@@ -168,7 +168,7 @@ The saved state changes only by commands: a reading, a review of a zone, a check
 **Changing the hours**
 - The shifts that are looked at are all those that any zone has waiting to be summed up, or has a standing notice for, with the earlier hours that they can go back to. No review begins until they've been moved.
 - Each is compared with the new file's shifts on the days around it. It keeps its hours if they're among those, and failing that takes the last of its earlier hours that is. So an edit that's undone leaves it the hours that it had, unless the edit gave it those of another shift in the right file. Failing both, it keeps its hours if none shares a second with it, and otherwise becomes the one that shares the most seconds, the earlier on a tie. That enough days are searched is only tested.
-- In every zone its notice goes with it. It's then waiting to be summed up under the new hours only, unless those have their `SHIFT` line already. Moving it resumes no zone, and changes no reading, event or `SHIFT` line. Finding the shifts that began while they were merged into it is only tested.
+- In every zone its notice goes with it. It's then waiting to be summed up under the new hours only, unless those have their `SHIFT` line already. Moving it resumes no zone, and changes no reading, event or `SHIFT` line. These are only tested: the order of its earlier hours, where its notice goes once it's summed up, and finding and opening the shifts that began while they were merged into it.
 
 ## What's only tested
 - **What feeds the commands:** parsing and the rounding of levels, which reasons are refused, that the site file's settings and zones are the ones used, turning local hours into shifts, finding the current shift, the time of the server's start, that each monitor is checked every second, that each pause's end is tried every second with all of its zone's monitors, and that each zone is reviewed every second, even after it leaves the site file. The calls that carry each command and query to the saved state are only tested too. Checking a token is left to Stet's library.

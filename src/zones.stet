@@ -1013,6 +1013,8 @@ pub spec fn Zone.remembers(self, hours: Shift) -> Bool {
 
 // A notice follows its shift. Once that's summed up, it can't go back to the hours from before.
 pub fn Zone.moved_notice(self, notice: Lineage, moves: Moves) -> Lineage {
+  claim @finished_shifts.has(notice.hours) or result == moves.follow(notice)
+
   is_summed_up = @finished_shifts.has(notice.hours)
   moves.follow(if is_summed_up { Lineage { hours: notice.hours } } else { notice })
 }
