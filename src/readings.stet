@@ -99,20 +99,24 @@ test "any float that a monitor prints is taken, to the nearest millionth" (level
 }
 
 // The level is `units` millionths, moved by half a millionth or by none, and then by a hair that's
-// far smaller. It's written with the exponent that's given.
+// far smaller. It's written with several exponents.
 test "a level is rounded exactly, however it's written" (units: u32) {
-  whole = i128(each(Int(units), 0, 49_999, 999_999, max_level.units - 1, max_level.units))
   one = i128(10_000_000_000) * 10_000_000_000
-  exact = whole * one + each(0, one / 2) + each(-1, 0, 1)
-  exponent = each(-9, -1, 0, 1, 3)
-  digits = "{exact.abs()}".pad_start(40, '0')
-  point = digits.size - 26 - exponent
-  sent = "{if exact < 0 { "-" } else { "" }}{digits[..point]}.{digits[point..]}e{exponent}"
+  for whole in [Int(units), 0, 49_999, 999_999, max_level.units - 1, max_level.units] {
+    for offset in [-1, 0, 1, one / 2 - 1, one / 2, one / 2 + 1] {
+      for exponent in [-9, -1, 0, 1, 3] {
+        exact = one * whole + offset
+        digits = "{exact.abs()}".pad_start(40, '0')
+        point = digits.size - 26 - exponent
+        sent = "{if exact < 0 { "-" } else { "" }}{digits[..point]}.{digits[point..]}e{exponent}"
 
-  taken = parse("a 5 {sent}")?.level.units
-  if 0 <= exact <= one * max_level.units {
-    expect taken == Int((exact + one / 2) / one)
-  } else {
-    expect taken is none
+        taken = parse("a 5 {sent}")?.level.units
+        if 0 <= exact <= one * max_level.units {
+          expect taken == Int((exact + one / 2) / one)
+        } else {
+          expect taken is none
+        }
+      }
+    }
   }
 }
