@@ -26,7 +26,7 @@ It's read at each start. [site.example.json](site.example.json) has every field.
 | `hold_seconds` | How long a reading stands if no other follows it. After that, time is missing. 60 by default |
 | `recent_seconds` | How many seconds are averaged for the recent level. 300 by default |
 | `silent_seconds` | How long a monitor can hold no reading before the office is told, from 1 to 86,400. 120 by default |
-| `time_zone`, `shifts` | The daily shifts in local time, which can't overlap |
+| `time_zone`, `shifts` | The daily shifts in local time, which can't overlap. One whose end isn't after its start ends on the next day |
 | `zones` | Each zone's monitors. A name is up to 64 letters, digits, `-` and `_` |
 
 ### Changing the hours
@@ -62,10 +62,10 @@ A supervisor can `WITHDRAW` a monitor while another of the zone's is in service 
 A supervisor can `PAUSE` a zone for 1 to 240 minutes, between shifts too. When the server's clock reaches `until`, work is allowed again, and the office gets a `RESUME` in that supervisor's name, with the reason `pause ended`. Any supervisor can end it sooner by `RESUME`, unless the zone is stopped. A pause lasts through restarts and into the next shift, and dust counts as at any other time.
 
 - **A zone that crosses the limit during a pause is stopped,** with its notice, and the pause goes on. While that has time left, only the supervisor who ordered it can resume the zone, which ends both. Any other gets `ERR paused`. Nothing happens at `until`, and the zone stays stopped until a supervisor resumes it.
-- **A pause ends only when the zone could be resumed.** So while a monitor in service isn't live, the zone stays `paused` past `until`. The pause ends by itself once that monitor is heard or withdrawn.
+- **A pause ends only when the zone could be resumed.** So while a monitor in service isn't live, the zone stays `paused` past `until`. The pause ends by itself once that monitor is heard or withdrawn. The office isn't told why it's late, apart from any `SILENT`.
 
 ## The protocols
-**A monitor** sends one reading in each datagram, and gets no reply. A reading is its id, the Unix time in whole seconds, and the level in mg/m³, from 0 to 100,000. It's rounded to six decimal places, with a half going up, and can have an exponent, as in `9.9e-06`.
+**A monitor** sends one reading in each datagram, and gets no reply. A reading is its id, the Unix time in whole seconds, and the level in mg/m³, from 0 to 100,000. It's rounded to six decimal places, with a half going up, and can have an exponent, as in `9.9e-06`. A datagram of over 512 bytes is dropped.
 
     north-1 1803891600 0.042
 
@@ -97,22 +97,25 @@ A backlog is sent as fast as the office takes it, and the office has a milliseco
 | `WITHDRAW monitor reason…` | `OK`, or `ERR` and `unknown_monitor`, `bad_reason`, `withdrawn` or `no_cover`, whichever applies first |
 | `RESTORE monitor reason…` | `OK`, or `ERR` and `unknown_monitor`, `bad_reason` or `in_service`, whichever applies first |
 
-A reason needs a letter or a digit, in any script. A zone can be resumed only while it has a monitor in service, and all of those are live. That's so between shifts too. **A dead monitor has to be withdrawn or replaced** before its zone can be resumed. `MONITORS` shows which one it is.
+A reason is one line of up to 500 bytes, with no control characters. It needs a letter or a digit, in any script. A zone can be resumed only while it has a monitor in service, and all of those are live. That's so between shifts too. **A dead monitor has to be withdrawn or replaced** before its zone can be resumed. `MONITORS` shows which one it is.
 
-`ERR denied` and `ERR bad_request` close the connection. After `ERR unavailable`, a `PAUSE`, `RESUME`, `WITHDRAW` or `RESTORE` may or may not have happened, so check `HISTORY`.
+`ERR denied` and `ERR bad_request` close the connection, and so do ten idle minutes. After `ERR unavailable`, a `PAUSE`, `RESUME`, `WITHDRAW` or `RESTORE` may or may not have happened, so check `HISTORY`.
 
-Events are also logged to standard error, once they're saved. A restart just then can delay an event's line until the next start, or repeat it with the same number.
+Repeated and late readings aren't logged. Events are logged to standard error, once they're saved. A restart just then can delay an event's line until the next start, or repeat it with the same number.
 
 Every accepted reading is written to `readings/*.csv` in the data folder within a minute, or else at the next start, 10,000 to a file. If the saved state is lost or restored from a backup, a file that would be overwritten is first renamed, as in `000007-earlier-1.csv`. A reading can then be in two files.
 
 ## Limits
-- The office isn't told while the disk is full, and an outage can't begin between shifts. If only some of a zone's monitors are silent, the others stand for its figures.
+- While the disk is full, no reading or notice can be saved, so none is acted on. That's logged each minute, but the office isn't told.
+- An outage can't begin between shifts. If only some of a zone's monitors are silent, the others stand for its figures.
 - A monitor whose clock is slow is reported only once it's behind by about the hold time and `silent_seconds` together. Since its readings count at their own times, a clean monitor beside it can delay the notice until after the dose is spent.
 - After the clock goes back, a new reading ends the wait to resume a minute after its own time, since that's how the server learns that its earlier clock was ahead. A slow or late monitor looks the same, even if it's withdrawn. So if the clock then stands in a dip, the zone can be resumed although it has gone over the limit since.
 - If a monitor's clock and the server's were both ahead, its true readings are dropped unlogged until that time comes, unless it's given a new id.
 - A shift's first seconds are enough to stop a zone, since the recent level doesn't reach back before the shift.
 - Readings aren't signed, so anyone who can reach the UDP port can speak for a monitor, or shut its true readings out by stamping theirs a minute ahead.
 - An hour that was worked isn't always in exactly one `SHIFT` line: overtime that's entered after the summing up gives two, and a shift that the server missed, or a past piece of one that's split, has none.
+- A shift that an edit removed, or gave other hours, before it began can have no `SHIFT` line if the edit is undone only after its end.
+- `until` is by the server's clock, so setting that back lengthens a pause, and setting it ahead shortens one.
 
 ## What's proved
 The saved state changes only by commands: a reading, a review of a zone, a check of a monitor, a check that a zone has one in service, a pause or its end, a resumption, a withdrawal or restoration, an acknowledgment, a mark that events are logged, a closed file or a change of the hours. The proofs are about one command at a time, and take as given the server's clock, the current shift and the site file.
