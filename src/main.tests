@@ -1,68 +1,20 @@
 // These tests run the real main on a simulated network, disk and clock. The clock starts on
 // 2027-03-01, just after 09:00 UTC.
-import time
 import server/scenarios {
   checkpoint, kill, listen_at, move_clock, power_loss, read_file, send_sigterm, set_disk_fault,
   start, udp_connect_to, wait, write_bytes, write_file,
 }
 import ./readings { Level }
+import ./scenes/harness {
+  TestSite, anns_token, ask, ask_as_bob, bobs_token, clock_at, nine_o_clock, nine_to_five,
+  one_monitor, pass_to, read_clock, report, report_live, restart_with, send, send_datagram,
+  set_clock, two_monitors, two_zones, with_site, write_site,
+}
 
 with scenarios
 
-const nine_o_clock = 1_803_891_600
-
-const token = "0123456789abcdef0123456789abcdef"
-
-const flags = "--site site.json --data data --monitors 127.0.0.1:8091 --listen 127.0.0.1:8090"
-  + " --office 127.0.0.1:9000 SUPERVISORS=ann:{token}"
-
-// The shift is too short for an outage, so that a test only has to play the monitors that it needs.
-fn site_file(zones: Str) -> Text {
-  `{"limit":0.05,"silent_seconds":86400,"time_zone":"UTC",`
-    + `"shifts":[{"start":"09:00","end":"17:00"}],"zones":`
-    + zones
-    + "}"
-}
-
-fn with_server(scenario: fn()) {
-  scenarios.run(
-    main,
-    settings: flags.words().list(),
-    files: [("site.json", site_file(`{"north":["n1","n2"],"south":["s1"]}`))],
-    () => {
-      udp_connect_to("monitors", 8091)
-      scenario()
-    },
-  )
-}
-
-// Sends text on the named connection, which stays open, and returns what arrives within a second.
-fn send(connection: Str, text: Str) -> Text {
-  write_bytes(connection, text, 1s).bytes().utf8_lossy()
-}
-
-fn send_datagram(text: Str) {
-  expect write_bytes("monitors", text, 10ms).bytes().is_empty()
-}
-
-// Times are in seconds from the start of the first shift.
-fn report(monitor: Str, at: Int, level: Level) {
-  send_datagram("{monitor} {nine_o_clock + at} {level}")
-}
-
-fn set_clock(at: Int) {
-  move_clock(Duration.from_ms((nine_o_clock + at) * 1_000 - checkpoint().at))
-}
-
-// Signs in on a new connection, sends a request, and returns the reply.
-fn ask(request: Str, connection: Str = "supervisor") -> Text {
-  reply = send(connection, "LOGIN {token}\n{request}\n")
-  scenarios.close(connection)
-  reply.trim_prefix("OK\n")
-}
-
 test "repeated, late and malformed readings change nothing, even after a restart" {
-  with_server(() => {
+  with_site(nine_to_five, () => {
     send_datagram("n1 {nine_o_clock} 0.02")
     kill()
     start([])
@@ -80,7 +32,7 @@ test "repeated, late and malformed readings change nothing, even after a restart
 }
 
 test "a reading with a wild time is dropped, and doesn't shut out its monitor's true ones" {
-  with_server(() => {
+  with_site(nine_to_five, () => {
     since = checkpoint()
     send_datagram("n1 {nine_o_clock + 61} 9")
     send_datagram("n1 {nine_o_clock + 99_000_000} 9")
@@ -101,11 +53,9 @@ test "a reading with a wild time is dropped, and doesn't shut out its monitor's 
 }
 
 test "a monitor that has been moved can't repeat a reading in its new zone" {
-  with_server(() => {
+  with_site(nine_to_five, () => {
     send_datagram("n2 {nine_o_clock} 0.02")
-    send_sigterm()
-    write_file("site.json", site_file(`{"north":["n1"],"south":["n2"]}`))
-    start([])
+    restart_with(nine_to_five.with_zones(`{"north":["n1"],"south":["n2"]}`))
     send_datagram("n2 {nine_o_clock} 0.02")
     expect ask("MONITORS").contains("n2 zone=south time=none")
     send_datagram("n2 {nine_o_clock + 1} 0.03")
@@ -114,7 +64,7 @@ test "a monitor that has been moved can't repeat a reading in its new zone" {
 }
 
 test "the status shows each zone's average and projection" {
-  with_server(() => {
+  with_site(nine_to_five, () => {
     set_clock(600)
     report("n1", 0, 0.02)
     report("n2", 30, 0.04)
@@ -134,7 +84,7 @@ test "the status shows each zone's average and projection" {
 }
 
 test "a monitor is live from its reading's time until the hold ends" {
-  with_server(() => {
+  with_site(nine_to_five, () => {
     report("s1", 30, 0.01)
     for (at, state) in [(29, "no_reading"), (30, "live"), (89, "live"), (90, "no_reading")] {
       set_clock(at)
@@ -144,7 +94,7 @@ test "a monitor is live from its reading's time until the hold ends" {
 }
 
 test "a zone is stopped once, as soon as its projection crosses the limit" {
-  with_server(() => {
+  with_site(nine_to_five, () => {
     since = checkpoint()
     report("n1", 0, 0.05)
     wait(5s)
@@ -168,7 +118,7 @@ test "a zone is stopped once, as soon as its projection crosses the limit" {
 }
 
 test "the site file's limit, hold, recent window and time zone decide the notice" {
-  with_server(() => {
+  with_site(nine_to_five, () => {
     send_sigterm()
     write_file(
       "site.json",
@@ -196,7 +146,7 @@ test "the site file's limit, hold, recent window and time zone decide the notice
 }
 
 test "a zone is stopped in the very second that it crosses the limit" {
-  with_server(() => {
+  with_site(nine_to_five, () => {
     at = each(5..9)
     report("n1", at, 0.2)
     wait(10s)
@@ -205,7 +155,7 @@ test "a zone is stopped in the very second that it crosses the limit" {
 }
 
 test "readings that queue behind a slow disk are taken in the order that they came" {
-  with_server(() => {
+  with_site(nine_to_five, () => {
     set_disk_fault(:slow(1s))
     for at in [0, 1, 3, 2, 4] { report("n1", at, 0.01) }
 
@@ -217,7 +167,7 @@ test "readings that queue behind a slow disk are taken in the order that they ca
 }
 
 test "the office is sent a notice until it acknowledges it, across restarts" {
-  with_server(() => {
+  with_site(nine_to_five, () => {
     report("n1", 0, 0.2)
     wait(2s)
     power_loss()
@@ -237,7 +187,7 @@ test "the office is sent a notice until it acknowledges it, across restarts" {
 }
 
 test "a held reading can take a silent zone over the limit" {
-  with_server(() => {
+  with_site(nine_to_five, () => {
     since = checkpoint()
     set_clock(600)
     for at in 0..600 by 60 { report("n1", at, 0.04) }
@@ -259,7 +209,7 @@ fn stop_and_remediate() {
 }
 
 test "a supervisor resumes a zone, which is logged and sent to the office with the reason" {
-  with_server(() => {
+  with_site(nine_to_five, () => {
     stop_and_remediate()
     since = checkpoint()
     expect ask(`RESUME north hosed down, "twice"`) == "OK\n"
@@ -281,7 +231,7 @@ test "a supervisor resumes a zone, which is logged and sent to the office with t
 }
 
 test "a resumption whose sync fails is logged once it's saved" {
-  with_server(() => {
+  with_site(nine_to_five, () => {
     stop_and_remediate()
     since = checkpoint()
     set_disk_fault(:error)
@@ -295,7 +245,7 @@ test "a resumption whose sync fails is logged once it's saved" {
 }
 
 test "a notice that's being saved as the server stops is logged" {
-  with_server(() => {
+  with_site(nine_to_five, () => {
     wait(2s)
     since = checkpoint()
     report("n1", 4, 0.2)
@@ -310,21 +260,18 @@ test "a notice that's being saved as the server stops is logged" {
 }
 
 test "a resumption has the name of the supervisor who asked for it" {
-  with_server(() => {
-    other_token = "fedcba9876543210fedcba9876543210"
-    send_sigterm()
-    start(["SUPERVISORS=ann:{token},bo:{other_token}"])
+  with_site(nine_to_five, () => {
     stop_and_remediate()
-    expect send("bo", "LOGIN {other_token}\n") == "OK\n"
-    expect send("ann", "LOGIN {token}\n") == "OK\n"
+    expect send("bob", "LOGIN {bobs_token}\n") == "OK\n"
+    expect send("ann", "LOGIN {anns_token}\n") == "OK\n"
     expect send("stranger", "RESUME north swept\n") == "ERR denied\n"
-    expect send("bo", "RESUME north swept\n") == "OK\n"
-    expect ask("HISTORY north").ends_with(`by="bo" reason="swept"` + "\n")
+    expect send("bob", "RESUME north swept\n") == "OK\n"
+    expect ask("HISTORY north").ends_with(`by="bob" reason="swept"` + "\n")
   })
 }
 
 test "a resumption needs a stopped zone that's back under the limit, and a reason" {
-  with_server(() => {
+  with_site(nine_to_five, () => {
     report("n1", 0, 0.2)
     wait(2s)
     expect ask("RESUME north we're behind schedule") == "ERR over_limit\n"
@@ -339,7 +286,7 @@ test "a resumption needs a stopped zone that's back under the limit, and a reaso
 }
 
 test "supervisors who resume a zone at the same time resume it once" {
-  with_server(() => {
+  with_site(nine_to_five, () => {
     stop_and_remediate()
     replies = simulate(only: [], () => tasks.map_index(3, i => ask("RESUME north swept", "s{i}")))
     expect replies.sorted() == ["ERR not_stopped\n", "ERR not_stopped\n", "OK\n"]
@@ -347,7 +294,7 @@ test "supervisors who resume a zone at the same time resume it once" {
 }
 
 test "the history outlasts a long outage, and the zone's removal from the site" {
-  with_server(() => {
+  with_site(nine_to_five, () => {
     stop_and_remediate()
     expect ask("RESUME north swept") == "OK\n"
     power_loss()
@@ -356,9 +303,7 @@ test "the history outlasts a long outage, and the zone's removal from the site" 
     report("n1", 3 * 86_400, 0.1)
     wait(2s)
 
-    send_sigterm()
-    write_file("site.json", site_file(`{"east":["e1"]}`))
-    start([])
+    restart_with(nine_to_five.with_zones(`{"east":["e1"]}`))
     expect ask("HISTORY north") == """
       OK 4
       STOP 1 zone=north time=2027-03-01T09:00:01Z projection=0.2 limit=0.05 recent=0.2
@@ -372,7 +317,7 @@ test "the history outlasts a long outage, and the zone's removal from the site" 
 }
 
 test "a shift goes on where it was after the clock jumps ahead and comes back" {
-  with_server(() => {
+  with_site(nine_to_five, () => {
     stop_and_remediate()
     before = ask("STATUS")
     set_clock(365 * 86_400)
@@ -383,7 +328,7 @@ test "a shift goes on where it was after the clock jumps ahead and comes back" {
 }
 
 test "a clock that steps back over a crossing gives it no second notice" {
-  with_server(() => {
+  with_site(nine_to_five, () => {
     pass_to(600)
     for at in 0..=600 by 60 { report("n1", at, 0.04) }
     report("n1", 605, 20)
@@ -398,7 +343,7 @@ test "a clock that steps back over a crossing gives it no second notice" {
 }
 
 test "a start with a stale clock doesn't let a crew back in after its dose is spent" {
-  with_server(() => {
+  with_site(nine_to_five, () => {
     report("n1", 0, 0.01)
     pass_to(3_600)
     report("n1", 3_600, 100)
@@ -412,7 +357,7 @@ test "a start with a stale clock doesn't let a crew back in after its dose is sp
 }
 
 test "a clock that goes back doesn't stop a resumed zone again for the same dust" {
-  with_server(() => {
+  with_site(nine_to_five, () => {
     stop_and_remediate()
     expect ask("RESUME north swept") == "OK\n"
     for at in [30, 500] { pass_to(at) }
@@ -421,7 +366,7 @@ test "a clock that goes back doesn't stop a resumed zone again for the same dust
 }
 
 test "a resumption with the clock set back leaves nobody in the dust of the seconds after it" {
-  with_north(`"n1"`, () => {
+  with_site(nine_to_five.with_zones(`{"north":["n1"]}`), () => {
     for at in 0..=600 by 60 { report_live("n1", at, 0.01) }
     report_live("n1", 605, 4)
     for at in 610..=1_000 by 30 { report_live("n1", at, 0.01) }
@@ -433,15 +378,15 @@ test "a resumption with the clock set back leaves nobody in the dust of the seco
 }
 
 test "a decision that was made while the clock was ahead delays a notice by a minute at most" {
-  with_server(() => {
+  with_site(nine_to_five, () => {
     stop_and_remediate()
 
     // The resumption needs a monitor whose clock is ahead too.
     ahead = each(3_600, 365 * 86_400)
-    give_north(`"n2"`)
+    restart_with(nine_to_five.with_zones(`{"north":["n2"]}`))
     report_live("n2", ahead, 0.01)
     expect ask("RESUME north swept") == "OK\n"
-    give_north(`"n1"`)
+    restart_with(nine_to_five.with_zones(`{"north":["n1"]}`))
     pass_to(500)
     report("n1", 500, 20)
     wait(1m)
@@ -453,18 +398,12 @@ fn shift_lines(zone: Str) -> List<Text> {
   ask("HISTORY {zone}").lines().filter(line => line.starts_with("SHIFT")).map(line => "{line}")
 }
 
-// Moves the clock, and lets the zones be reviewed.
-fn pass_to(at: Int) {
-  set_clock(at)
-  wait(2s)
-}
-
 test "a zone that's taken out of the site file has its last shift summed up, and no later one" {
-  with_server(() => {
+  with_site(nine_to_five, () => {
     report("n1", 0, 0.04)
     wait(2s)
     send_sigterm()
-    write_file("site.json", site_file(`{"south":["s1"]}`))
+    write_site(nine_to_five.with_zones(`{"south":["s1"]}`))
     set_clock(each(3_600, 23 * 3_600))
     start([])
     wait(2s)
@@ -479,7 +418,7 @@ test "a zone that's taken out of the site file has its last shift summed up, and
 }
 
 test "a SHIFT line that a jump of the clock wrote early is replaced when the shift really ends" {
-  with_server(() => {
+  with_site(nine_to_five, () => {
     report("n1", 0, 0.04)
     pass_to(100)
     pass_to(10 * 3_600)
@@ -494,7 +433,7 @@ test "a SHIFT line that a jump of the clock wrote early is replaced when the shi
 }
 
 test "a start with the clock set back to an old shift doesn't wipe out its SHIFT line" {
-  with_server(() => {
+  with_site(nine_to_five, () => {
     // By the third day, the first one's readings are forgotten.
     for midday in [3 * 3_600, 27 * 3_600, 51 * 3_600] {
       pass_to(midday)
@@ -516,7 +455,7 @@ test "a start with the clock set back to an old shift doesn't wipe out its SHIFT
 }
 
 test "accepted readings are in a file within a minute, or at the next start" {
-  with_server(() => {
+  with_site(nine_to_five, () => {
     report("n1", 1, 0.02)
     report("n1", each(0, 1), 0.03)
     wait(1m)
@@ -532,7 +471,7 @@ test "accepted readings are in a file within a minute, or at the next start" {
 }
 
 test "whatever fails, a crossing gets one notice, which reaches the office" {
-  with_server(() => {
+  with_site(nine_to_five, () => {
     simulate(() => {
       report("n1", 0, 0.2)
       wait(2s)
@@ -551,7 +490,7 @@ test "whatever fails, a crossing gets one notice, which reaches the office" {
 }
 
 test "whatever fails, a resumption that was confirmed is kept" {
-  with_server(() => {
+  with_site(nine_to_five, () => {
     stop_and_remediate()
     reply = simulate(() => ask("RESUME north swept"))
     power_loss()
@@ -563,7 +502,7 @@ test "whatever fails, a resumption that was confirmed is kept" {
 }
 
 test "whatever fails, the log has each event of the history, and no other" {
-  with_server(() => {
+  with_site(nine_to_five, () => {
     since = checkpoint()
     stop_and_remediate()
     simulate(() => {
@@ -582,7 +521,7 @@ test "whatever fails, the log has each event of the history, and no other" {
 }
 
 test "a full disk is reported, and the watch goes on once there's room" {
-  with_server(() => {
+  with_site(nine_to_five, () => {
     wait(2s)
     since = checkpoint()
     set_disk_fault(:full)
@@ -600,23 +539,23 @@ test "a full disk is reported, and the watch goes on once there's room" {
 }
 
 test "nothing is answered before a supervisor's token" {
-  with_server(() => {
-    first_line = each("STATUS", "LOGIN", "LOGIN ", "LOGIN ann", "LOGIN {token}0")
+  with_site(nine_to_five, () => {
+    first_line = each("STATUS", "LOGIN", "LOGIN ", "LOGIN ann", "LOGIN {anns_token}0")
     reply = write_bytes("a", "{first_line}\nSTATUS\n", 1s)
     expect reply.bytes() == "ERR denied\n" and reply.is_closed()
   })
 }
 
 test "a line that isn't a request closes the connection" {
-  with_server(() => {
-    reply = write_bytes("a", "LOGIN {token}\nDANCE\nMONITORS\n", 1s)
+  with_site(nine_to_five, () => {
+    reply = write_bytes("a", "LOGIN {anns_token}\nDANCE\nMONITORS\n", 1s)
     expect reply.bytes() == "OK\nERR bad_request\n" and reply.is_closed()
   })
 }
 
 test "a shutdown doesn't wait for an idle client" {
-  with_server(() => {
-    expect send("a", "LOGIN {token}\n") == "OK\n"
+  with_site(nine_to_five, () => {
+    expect send("a", "LOGIN {anns_token}\n") == "OK\n"
     since = checkpoint()
     send_sigterm()
     expect since.exit_codes() == [0] and checkpoint().at - since.at < 1000
@@ -625,44 +564,18 @@ test "a shutdown doesn't wait for an idle client" {
 
 // ## Changing the hours
 
-// Reads a time of the first day, such as "06:00", as `set_clock` takes it.
-fn clock_at(time_of_day: Str) -> Int {
-  parsed = time.TimeOfDay.parse(time_of_day) else panic("a bad time")
-  parsed.ms_since_midnight() / 1_000 - 9 * 3_600
-}
-
-fn read_clock() -> Int { checkpoint().at / 1_000 - nine_o_clock }
-
-// Writes a site file with hours such as "06:00-14:00 14:00-22:00".
-fn write_hours(hours: Str, hold: Int = 60) {
-  shifts = hours.words().map(word => "\{\"start\":\"{word[..5]}\",\"end\":\"{word[6..]}\"}")
-  write_file(
-    "site.json",
-    `{"limit":0.05,"time_zone":"UTC","zones":{"b":["b1"]},`
-      + "\"hold_seconds\":{hold},\"shifts\":[{shifts.join(",")}]}",
-  )
-}
-
-fn change_hours(hours: Str, hold: Int = 60) {
-  write_hours(hours, hold)
+// Restarts the server with these hours, and lets the zones be reviewed.
+fn change_hours(hours: Str, hold_seconds: Int? = none) {
+  write_site(TestSite { ..one_monitor, hours, hold_seconds })
   start([])
   wait(2s)
 }
 
-// Runs a scenario that begins at 06:00, with no data and the server not started.
-fn from_six_o_clock(scenario: fn()) {
-  scenarios.run(main, autostart: false, settings: flags.words().list(), () => {
-    set_clock(clock_at("06:00"))
-    udp_connect_to("monitors", 8091)
-    scenario()
-  })
-}
-
-// Zone b's monitor, which reports every 30 seconds.
+// North's monitor, which reports every 30 seconds.
 type Monitor { level: Level, next: Int }
 
-fn begin_day(hours: Str, level: Level) -> Monitor {
-  change_hours(hours)
+fn begin_day(level: Level) -> Monitor {
+  wait(2s)
   var monitor = Monitor { level, next: clock_at("06:00") }
   monitor.run_until("06:00")
   monitor
@@ -671,7 +584,7 @@ fn begin_day(hours: Str, level: Level) -> Monitor {
 fn Monitor.run_until(edit self, time_of_day: Str) {
   while @next <= clock_at(time_of_day) {
     if read_clock() < @next { set_clock(@next) }
-    report("b1", @next, @level)
+    report("n1", @next, @level)
     @next += 30
   }
 
@@ -679,19 +592,19 @@ fn Monitor.run_until(edit self, time_of_day: Str) {
 }
 
 fn history_of(kind: Str) -> List<Text> {
-  ask("HISTORY b").lines().filter(line => line.starts_with(kind)).map(line => "{line}")
+  ask("HISTORY north").lines().filter(line => line.starts_with(kind)).map(line => "{line}")
 }
 
 // The line of a shift that was measured throughout.
 fn shift_line(hours: Str, eight_hour: Str, average: Str) -> Text {
-  "SHIFT zone=b start=2027-03-01T{hours[..5]}:00Z end=2027-03-01T{hours[6..]}:00Z"
+  "SHIFT zone=north start=2027-03-01T{hours[..5]}:00Z end=2027-03-01T{hours[6..]}:00Z"
     + " eight_hour={eight_hour} average={average}"
     + " measured={clock_at(hours[6..]) - clock_at(hours[..5])} missing=0"
 }
 
 test "overtime gives no second notice, and one record" {
-  from_six_o_clock(() => {
-    var monitor = begin_day("06:00-14:00", 0.08)
+  with_site(one_monitor.with_hours("06:00-14:00"), () => {
+    var monitor = begin_day(0.08)
     expect history_of("STOP").size == 1
     monitor.run_until("13:00")
     change_hours("06:00-16:00")
@@ -706,8 +619,8 @@ test "overtime gives no second notice, and one record" {
 }
 
 test "overtime that takes a zone over the limit gives one notice" {
-  from_six_o_clock(() => {
-    var monitor = begin_day("06:00-14:00", 0.045)
+  with_site(one_monitor.with_hours("06:00-14:00"), () => {
+    var monitor = begin_day(0.045)
     monitor.run_until("13:00")
     expect history_of("STOP").is_empty()
     change_hours("06:00-16:00")
@@ -719,12 +632,12 @@ test "overtime that takes a zone over the limit gives one notice" {
 }
 
 test "a zone that shorter hours bring under the limit stays stopped until it's resumed" {
-  from_six_o_clock(() => {
-    var monitor = begin_day("06:00-14:00", 0.06)
+  with_site(one_monitor.with_hours("06:00-14:00"), () => {
+    var monitor = begin_day(0.06)
     monitor.run_until("11:00")
     change_hours("06:00-12:00")
     expect ask("STATUS").contains("work=stopped projection=0.045 ")
-    expect ask("RESUME b going home early") == "OK\n"
+    expect ask("RESUME north going home early") == "OK\n"
     monitor.run_until("14:10")
     history = history_of("")
     expect history.map(line => "{line.cut(' ').0}") == ["OK", "STOP", "RESUME", "SHIFT"]
@@ -733,8 +646,8 @@ test "a zone that shorter hours bring under the limit stays stopped until it's r
 }
 
 test "a shift whose new end has passed is summed up by the new hours" {
-  from_six_o_clock(() => {
-    var monitor = begin_day("06:00-14:00", 0.08)
+  with_site(one_monitor.with_hours("06:00-14:00"), () => {
+    var monitor = begin_day(0.08)
     monitor.run_until("13:00")
     change_hours("06:00-12:00")
     expect ask("STATUS").contains("work=stopped shift=none")
@@ -747,8 +660,8 @@ test "a shift whose new end has passed is summed up by the new hours" {
 }
 
 test "moving a shift's start gives no second notice, and one record" {
-  from_six_o_clock(() => {
-    var monitor = begin_day("06:00-14:00", 0.08)
+  with_site(one_monitor.with_hours("06:00-14:00"), () => {
+    var monitor = begin_day(0.08)
     monitor.run_until("10:00")
     change_hours("07:00-14:00")
     expect ask("STATUS").contains("projection=0.07 ")
@@ -759,8 +672,8 @@ test "moving a shift's start gives no second notice, and one record" {
 }
 
 test "the shift after a lengthened one has its own crossing" {
-  from_six_o_clock(() => {
-    var monitor = begin_day("06:00-14:00 14:00-22:00", 0.08)
+  with_site(one_monitor.with_hours("06:00-14:00 14:00-22:00"), () => {
+    var monitor = begin_day(0.08)
     monitor.run_until("13:00")
     change_hours("06:00-15:00 15:00-22:00")
     for time_of_day in ["14:00", "14:59", "15:00", "22:10"] { monitor.run_until(time_of_day) }
@@ -774,8 +687,8 @@ test "the shift after a lengthened one has its own crossing" {
 }
 
 test "a shift that shares no second with the new hours is summed up by its old ones" {
-  from_six_o_clock(() => {
-    var monitor = begin_day("06:00-14:00", 0.02)
+  with_site(one_monitor.with_hours("06:00-14:00"), () => {
+    var monitor = begin_day(0.02)
     monitor.run_until("10:00")
     change_hours("18:00-22:00")
     monitor.run_until("14:10")
@@ -784,8 +697,8 @@ test "a shift that shares no second with the new hours is summed up by its old o
 }
 
 test "lengthening a shift that's summed up leaves its line, and adds another" {
-  from_six_o_clock(() => {
-    var monitor = begin_day("06:00-14:00", 0.02)
+  with_site(one_monitor.with_hours("06:00-14:00"), () => {
+    var monitor = begin_day(0.02)
     monitor.run_until("14:30")
     change_hours("06:00-16:00")
     monitor.run_until("16:10")
@@ -795,8 +708,8 @@ test "lengthening a shift that's summed up leaves its line, and adds another" {
 }
 
 test "overtime that's entered after the shift's end gives no second notice" {
-  from_six_o_clock(() => {
-    var monitor = begin_day("06:00-14:00", 0.08)
+  with_site(one_monitor.with_hours("06:00-14:00"), () => {
+    var monitor = begin_day(0.08)
     (time_of_day, lines) = each(("14:02", 1), ("14:30", 2))
     monitor.run_until(time_of_day)
     change_hours("06:00-16:00")
@@ -806,8 +719,8 @@ test "overtime that's entered after the shift's end gives no second notice" {
 }
 
 test "overtime that's entered after the next shift has begun leaves each shift one notice" {
-  from_six_o_clock(() => {
-    var monitor = begin_day("06:00-14:00 14:00-22:00", 0.08)
+  with_site(one_monitor.with_hours("06:00-14:00 14:00-22:00"), () => {
+    var monitor = begin_day(0.08)
     monitor.run_until("14:02")
     expect history_of("STOP").size == 2
     change_hours("06:00-15:00 15:00-22:00")
@@ -820,29 +733,29 @@ test "overtime that's entered after the next shift has begun leaves each shift o
 }
 
 test "a zone that was resumed after its shift's end is stopped again by overtime" {
-  from_six_o_clock(() => {
-    var monitor = begin_day("06:00-14:00", 0.08)
+  with_site(one_monitor.with_hours("06:00-14:00"), () => {
+    var monitor = begin_day(0.08)
     monitor.run_until("14:02")
-    expect ask("RESUME b the shift is over") == "OK\n"
+    expect ask("RESUME north the shift is over") == "OK\n"
     change_hours("06:00-16:00")
     expect ask("STATUS").contains("work=stopped") and history_of("STOP").size == 2
   })
 }
 
 test "a SHIFT line stays as it is when a lengthened shift gets its old hours back" {
-  from_six_o_clock(() => {
-    var monitor = begin_day("06:00-14:00", 0.02)
+  with_site(one_monitor.with_hours("06:00-14:00"), () => {
+    var monitor = begin_day(0.02)
     monitor.run_until("14:30")
     change_hours("06:00-16:00")
-    change_hours("06:00-14:00", hold: 10)  // With this hold, a new summary would differ.
+    change_hours("06:00-14:00", hold_seconds: 10)  // With this hold, a new summary would differ.
     monitor.run_until("16:10")
     expect history_of("SHIFT") == [shift_line("06:00-14:00", "0.02", "0.02")]
   })
 }
 
 test "merging the day's shifts counts the dust of those that were summed up" {
-  from_six_o_clock(() => {
-    var monitor = begin_day("06:00-10:00 10:00-12:00 12:00-16:00", 0.09)
+  with_site(one_monitor.with_hours("06:00-10:00 10:00-12:00 12:00-16:00"), () => {
+    var monitor = begin_day(0.09)
     monitor.run_until("10:00")
     monitor.level = 0.02
     monitor.run_until("13:00")
@@ -855,8 +768,8 @@ test "merging the day's shifts counts the dust of those that were summed up" {
 }
 
 test "a spent dose still counts after the clock has been ahead for the end of another shift" {
-  from_six_o_clock(() => {
-    var monitor = begin_day("06:00-14:00 14:00-22:00", 0.2)
+  with_site(one_monitor.with_hours("06:00-14:00 14:00-22:00"), () => {
+    var monitor = begin_day(0.2)
     monitor.run_until("09:00")
     monitor.level = 0.01
     monitor.run_until("10:00")
@@ -865,16 +778,16 @@ test "a spent dose still counts after the clock has been ahead for the end of an
 
     pass_to(clock_at("10:07"))
     monitor.run_until("10:10")
-    expect ask("RESUME b swept") == "ERR over_limit\n"
+    expect ask("RESUME north swept") == "ERR over_limit\n"
     expect ask("STATUS").contains(" missing=0 ")
   })
 }
 
 test "whatever fails as the hours change, there's one notice and one record" {
-  from_six_o_clock(() => {
-    _ = begin_day("06:00-14:00", 0.08)
+  with_site(one_monitor.with_hours("06:00-14:00"), () => {
+    _ = begin_day(0.08)
     send_sigterm()
-    write_hours("06:00-16:00")
+    write_site(one_monitor.with_hours("06:00-16:00"))
     simulate(() => {
       start([])
       wait(3s)
@@ -902,8 +815,8 @@ fn notice_times() -> List<Text> {
 }
 
 test "undoing a wrong edit leaves each shift its record" {
-  from_six_o_clock(() => {
-    var monitor = begin_day(two_shifts, 0.02)
+  with_site(one_monitor.with_hours(two_shifts), () => {
+    var monitor = begin_day(0.02)
     monitor.run_until("14:02")
     for hours in [wrong_shifts, two_shifts] { change_hours(hours) }
     monitor.run_until("22:10")
@@ -913,8 +826,8 @@ test "undoing a wrong edit leaves each shift its record" {
 }
 
 test "undoing a wrong edit leaves each shift its own notice" {
-  from_six_o_clock(() => {
-    var monitor = begin_day(two_shifts, 0.3)
+  with_site(one_monitor.with_hours(two_shifts), () => {
+    var monitor = begin_day(0.3)
     monitor.run_until("09:00")
     for hours in [wrong_shifts, two_shifts] { change_hours(hours) }
     for time_of_day in ["14:00", "22:10"] { monitor.run_until(time_of_day) }
@@ -923,8 +836,8 @@ test "undoing a wrong edit leaves each shift its own notice" {
 }
 
 test "a shift goes back to the hours that it had last, even after another restart" {
-  from_six_o_clock(() => {
-    var monitor = begin_day(two_shifts, 0.02)
+  with_site(one_monitor.with_hours(two_shifts), () => {
+    var monitor = begin_day(0.02)
     monitor.run_until("13:00")
     overtime = "06:00-15:00 15:00-22:00"
     change_hours(overtime)
@@ -937,8 +850,8 @@ test "a shift goes back to the hours that it had last, even after another restar
 }
 
 test "shifts that were merged before the second began are parted, even once it has ended" {
-  from_six_o_clock(() => {
-    var monitor = begin_day(two_shifts, 0.02)
+  with_site(one_monitor.with_hours(two_shifts), () => {
+    var monitor = begin_day(0.02)
     monitor.run_until("09:00")
     change_hours(wrong_shifts)
     monitor.run_until("22:02")
@@ -950,10 +863,10 @@ test "shifts that were merged before the second began are parted, even once it h
 }
 
 test "a shift that's parted from another has a notice only if it has had one" {
-  from_six_o_clock(() => {
+  with_site(one_monitor.with_hours(two_shifts), () => {
     // At 0.04, only the merged hours are over the limit, and their notice is for both shifts.
     is_morning_dusty = each(true, false)
-    var monitor = begin_day(two_shifts, if is_morning_dusty { 0.08 } else { 0.04 })
+    var monitor = begin_day(if is_morning_dusty { 0.08 } else { 0.04 })
     monitor.run_until("13:00")
     monitor.level = 0.04
     monitor.run_until("14:02")
@@ -965,8 +878,8 @@ test "a shift that's parted from another has a notice only if it has had one" {
 }
 
 test "a shift goes back to its hours even from ones that share no second with them" {
-  from_six_o_clock(() => {
-    var monitor = begin_day("06:00-14:00", 0.02)
+  with_site(one_monitor.with_hours("06:00-14:00"), () => {
+    var monitor = begin_day(0.02)
     monitor.run_until("14:02")
     for hours in ["13:00-20:00", "19:00-23:00", "06:00-14:00"] { change_hours(hours) }
     monitor.run_until("23:10")
@@ -975,8 +888,8 @@ test "a shift goes back to its hours even from ones that share no second with th
 }
 
 test "the notice of a shift that's summed up doesn't pass to the next by an edit that's undone" {
-  from_six_o_clock(() => {
-    var monitor = begin_day(two_shifts, 0.08)
+  with_site(one_monitor.with_hours(two_shifts), () => {
+    var monitor = begin_day(0.08)
     monitor.run_until("13:00")
     monitor.level = 0.01
     monitor.run_until("14:30")
@@ -989,8 +902,8 @@ test "the notice of a shift that's summed up doesn't pass to the next by an edit
 }
 
 test "a shift that's summed up doesn't go back to the hours that it had before that" {
-  from_six_o_clock(() => {
-    var monitor = begin_day("06:00-08:00", 0.08)
+  with_site(one_monitor.with_hours("06:00-08:00"), () => {
+    var monitor = begin_day(0.08)
     change_hours("06:00-14:00")
     monitor.run_until("14:30")
     change_hours("06:00-08:00 08:00-16:00")
@@ -1120,7 +1033,7 @@ fn Diary.review(edit self) {
 fn Minutes.heading(self) -> Text {
   start_time = readings.format_time(nine_o_clock + (@from - 9 * 60) * 60)
   end_time = readings.format_time(nine_o_clock + (@to - 9 * 60) * 60)
-  "SHIFT zone=b start={start_time} end={end_time}"
+  "SHIFT zone=north start={start_time} end={end_time}"
 }
 
 fn shift_headings() -> List<Text> {
@@ -1156,11 +1069,11 @@ test "however the hours change, a shift has one record and a crossing has one no
   first: Roster,
   turns: Turns,
 ) {
-  from_six_o_clock(() => {
+  with_site(TestSite { ..one_monitor, hours: first.hours(), hold_seconds: 86_400 }, () => {
     var diary = Diary { level: air.level, shifts: first.shifts() }, files: List<Roster> = [first]
-    change_hours(first.hours(), hold: 86_400)
+    wait(2s)
     last_turn = Turn { is_to_end: true, delay: :long, is_resumed: false, roster: none }
-    report("b1", read_clock(), air.level)
+    report("n1", read_clock(), air.level)
     wait(2s)
     diary.review()
 
@@ -1173,13 +1086,13 @@ test "however the hours change, a shift has one record and a crossing has one no
 
       diary.now = hour - hour % 60 + turn.delay.minutes
       set_clock((diary.now - 9 * 60) * 60)
-      report("b1", read_clock(), air.level)
+      report("n1", read_clock(), air.level)
       wait(2s)
       diary.review()
       diary.check()
 
       if turn.is_resumed and diary.is_stopped and not diary.is_over() {
-        expect ask("RESUME b swept") == "OK\n"
+        expect ask("RESUME north swept") == "OK\n"
         diary.is_stopped = false
         diary.end_crossing()
       }
@@ -1188,7 +1101,7 @@ test "however the hours change, a shift has one record and a crossing has one no
       if turn.roster is some(roster) { files.push(roster) }
       if turn.back is some(steps) { files.push(files[max(files.size - 1 - steps, 0)]) }
       for roster in files[done..] {
-        change_hours(roster.hours(), hold: 86_400)
+        change_hours(roster.hours(), hold_seconds: 86_400)
         diary.change(roster)
         diary.review()
         diary.check()
@@ -1201,10 +1114,10 @@ test "however the hours change, a shift has one record and a crossing has one no
 // hours may be anywhere in the day, and it may be followed by a second wrong one.
 test "any edit that's undone before a shift is summed up leaves it its one record" {
   set_time_limit(120s)
-  from_six_o_clock(() => {
+  with_site(one_monitor.with_hours(two_shifts), () => {
     second = Cut { hour: each(0..8) * 3, is_worked: each(false, true) }
     slip = Roster { first: each(0..6) * 4 + 1, others: [second] }
-    change_hours(two_shifts)
+    wait(2s)
     pass_to(clock_at(each("09:00", "14:02")))
     change_hours(slip.hours())
     if each(false, true) { change_hours(wrong_shifts) }
@@ -1221,27 +1134,6 @@ test "any edit that's undone before a shift is summed up leaves it its one recor
 
 // ## Resuming only on live readings
 
-// Runs a scenario on a site whose one zone is north, with these monitors.
-fn with_north(monitors: Str, scenario: fn()) {
-  with_server(() => {
-    give_north(monitors)
-    scenario()
-  })
-}
-
-fn give_north(monitors: Str) {
-  send_sigterm()
-  write_file("site.json", site_file("\{\"north\":[{monitors}]}"))
-  start([])
-}
-
-// Moves the clock to the reading's time, and lets the zones be reviewed.
-fn report_live(monitor: Str, at: Int, level: Level) {
-  set_clock(at)
-  report(monitor, at, level)
-  wait(1s)
-}
-
 fn resume_at(at: Int) -> Text {
   set_clock(at)
   ask("RESUME north swept")
@@ -1255,7 +1147,7 @@ fn events_in(lines: Str) -> List<Text> {
 }
 
 test "a zone whose monitor has died can't be resumed until it reports again" {
-  with_north(`"n1"`, () => {
+  with_site(nine_to_five.with_zones(`{"north":["n1"]}`), () => {
     for at in 0..15_000 by 60 {
       report_live("n1", at, if at < 14_400 { 0.005 } else { 0.2 })
     }
@@ -1263,7 +1155,7 @@ test "a zone whose monitor has died can't be resumed until it reports again" {
     expect resume_at(6 * 3_600) == "ERR over_limit\n"
 
     set_clock(25_800)
-    expect send("ann", "LOGIN {token}\nRESUME north hosed down\n") == "OK\nERR no_reading\n"
+    expect send("ann", "LOGIN {anns_token}\nRESUME north hosed down\n") == "OK\nERR no_reading\n"
     expect ask("STATUS").contains("north work=stopped projection=0.04")
     history = ask("HISTORY north")
     expect history.starts_with("OK 1\n") and events_in(history) == ["STOP 1"]
@@ -1274,7 +1166,7 @@ test "a zone whose monitor has died can't be resumed until it reports again" {
 }
 
 test "a clean monitor can't stand in for a dead one, until that's taken out of the site file" {
-  with_north(`"n1","n2"`, () => {
+  with_site(nine_to_five.with_zones(`{"north":["n1","n2"]}`), () => {
     for at in 0..=7_200 by 60 {
       report_live("n2", at, 0.005)
       if at < 6_600 {
@@ -1286,21 +1178,21 @@ test "a clean monitor can't stand in for a dead one, until that's taken out of t
     expect ask("STATUS").contains("north work=stopped projection=0.009")
     expect ask("RESUME north swept") == "ERR no_reading\n"
 
-    give_north(`"n2"`)
+    restart_with(nine_to_five.with_zones(`{"north":["n2"]}`))
     report_live("n2", 7_230, 0.005)
     expect ask("RESUME north swept") == "OK\n"
   })
 }
 
 test "a reading allows a resumption until its hold ends" {
-  with_north(`"n1"`, () => {
+  with_site(nine_to_five.with_zones(`{"north":["n1"]}`), () => {
     stop_and_remediate()
     expect resume_at(400 + 59) == "OK\n"
   })
 }
 
 test "a reading that's ahead of the clock allows no resumption until its time comes" {
-  with_north(`"n1"`, () => {
+  with_site(nine_to_five.with_zones(`{"north":["n1"]}`), () => {
     stop_and_remediate()
     expect resume_at(400 + 60) == "ERR no_reading\n"
     set_clock(400 + 60)
@@ -1311,7 +1203,7 @@ test "a reading that's ahead of the clock allows no resumption until its time co
 }
 
 test "a resumption needs a reading between shifts too" {
-  with_north(`"n1"`, () => {
+  with_site(nine_to_five.with_zones(`{"north":["n1"]}`), () => {
     stop_and_remediate()
     expect resume_at(9 * 3_600) == "ERR no_reading\n"
     report_live("n1", 9 * 3_600 + 10, 0.01)
@@ -1321,10 +1213,10 @@ test "a resumption needs a reading between shifts too" {
 }
 
 test "a moved monitor's reading in its old zone allows no resumption in its new one" {
-  with_server(() => {
+  with_site(nine_to_five, () => {
     stop_and_remediate()
     report("s1", 400, 0.01)
-    give_north(`"n1","s1"`)
+    restart_with(nine_to_five.with_zones(`{"north":["n1","s1"]}`))
     expect resume_at(410) == "ERR no_reading\n"
     report("s1", 410, 0.01)
     expect ask("RESUME north swept") == "OK\n"
@@ -1361,16 +1253,19 @@ fn is_projected_over() -> Bool {
 }
 
 test "a projection that hovers at the limit gives one notice, even across a restart" {
-  with_north(`"n1"`, () => {
-    monitors = each("", `"n1"`, `"n1","n2"`)
-    hover(0, second => if second == 7 and monitors != "" { give_north(monitors) })
+  with_site(nine_to_five.with_zones(`{"north":["n1"]}`), () => {
+    zones = each("", `{"north":["n1"]}`, `{"north":["n1","n2"]}`)
+    hover(0, second => {
+      if second == 7 and zones != "" { restart_with(nine_to_five.with_zones(zones)) }
+    })
+
     history = ask("HISTORY north")
     expect events_in(history) == ["STOP 1"] and history.contains("time=2027-03-01T13:00:00Z")
   })
 }
 
 test "a clock that goes back to a dip lets nobody back in" {
-  with_north(`"n1"`, () => {
+  with_site(nine_to_five.with_zones(`{"north":["n1"]}`), () => {
     hover(0, _ => {})
     for second in [19, 9] {
       set_clock(hovering_from + second)
@@ -1384,7 +1279,7 @@ test "a clock that goes back to a dip lets nobody back in" {
 }
 
 test "a clock that goes back to a dip that no review saw lets nobody back in" {
-  with_north(`"n1"`, () => {
+  with_site(nine_to_five.with_zones(`{"north":["n1"]}`), () => {
     report_live("n1", 0, 0.06)
     pass_to(20)
 
@@ -1397,7 +1292,7 @@ test "a clock that goes back to a dip that no review saw lets nobody back in" {
 }
 
 test "a zone that's resumed in a dip gets one more notice, for its next crossing" {
-  with_north(`"n1"`, () => {
+  with_site(nine_to_five.with_zones(`{"north":["n1"]}`), () => {
     hover(0, second => if second == 9 { expect ask("RESUME north swept") == "OK\n" })
     listen_at("office", 9000)
     wait(2s)
@@ -1410,7 +1305,7 @@ test "a zone that's resumed in a dip gets one more notice, for its next crossing
 }
 
 test "a zone that's left stopped gets one notice in a later shift" {
-  with_north(`"n1"`, () => {
+  with_site(nine_to_five.with_zones(`{"north":["n1"]}`), () => {
     report_live("n1", 0, 0.2)
     wait(1s)
     hover(86_400, _ => {})
@@ -1423,7 +1318,7 @@ test "a zone that's left stopped gets one notice in a later shift" {
 // ## Reasons
 
 test "a reason with no letter or digit that can be seen is refused" {
-  with_server(() => {
+  with_site(nine_to_five, () => {
     stop_and_remediate()
     reason = each("\u{200b}", "...", "\u{3164}")  // The last is a letter, but a blank one.
     expect ask("RESUME north {reason}") == "ERR bad_reason\n"
@@ -1432,7 +1327,7 @@ test "a reason with no letter or digit that can be seen is refused" {
 }
 
 test "a letter or a digit in any script makes a reason" {
-  with_server(() => {
+  with_site(nine_to_five, () => {
     stop_and_remediate()
     reason = each("ok", "3", "散水", "٣", "...ok\u{200b}")
     expect ask("RESUME north {reason}") == "OK\n"
@@ -1441,17 +1336,6 @@ test "a letter or a digit in any script makes a reason" {
 
 // ## Outages
 
-// North, with the default settings and one shift from 06:00 to 14:00.
-fn write_zones(zones: Str, settings: Str = "") {
-  write_file(
-    "site.json",
-    `{"limit":0.05,"time_zone":"UTC","shifts":[{"start":"06:00","end":"14:00"}],`
-      + "{settings}\"zones\":{zones}}",
-  )
-}
-
-const north_alone = `{"north":["n1","n2"]}`
-
 // What n1 and its partner read, or none if they don't report. n1's clock is slow by `lag` seconds.
 type Pair {
   n1: Level? = 0.01,
@@ -1459,19 +1343,6 @@ type Pair {
   partner: Text = "n2",
   lag: Int = 0,
   next: Int = -3 * 3_600,
-}
-
-// Runs a scenario that begins at 06:00, on a server that has run since 05:00.
-fn with_pair(scenario: fn()) {
-  scenarios.run(main, autostart: false, settings: flags.words().list(), () => {
-    set_clock(clock_at("05:00"))
-    udp_connect_to("monitors", 8091)
-    write_zones(north_alone)
-    start([])
-    wait(2s)
-    set_clock(clock_at("06:00"))
-    scenario()
-  })
 }
 
 // Plays each fifth second's reports through that time, and leaves the clock in it. The clock jumps
@@ -1526,7 +1397,7 @@ fn state_of(monitor: Str) -> Text {
 
 test "a monitor that falls silent is reported once, and so is its return" {
   set_time_limit(120s)
-  with_pair(() => {
+  with_site(two_monitors, () => {
     since = checkpoint()
     var pair = Pair {}
     pair.skip_to("09:00:00")
@@ -1565,7 +1436,7 @@ test "a monitor that falls silent is reported once, and so is its return" {
 
 test "a monitor that never reports, or whose clock is slow, has one outage through both days" {
   set_time_limit(120s)
-  with_pair(() => {
+  with_site(two_monitors, () => {
     (level, last) = each((Level.of(0.01), "2027-03-01T05:51:55Z"), (none, "none"))
     var pair = Pair { n1: level, lag: 600 }
     pair.run_to("06:02:00")
@@ -1583,7 +1454,7 @@ test "a monitor that never reports, or whose clock is slow, has one outage throu
 }
 
 test "the time that the server was down isn't counted as silence" {
-  with_pair(() => {
+  with_site(two_monitors, () => {
     var pair = Pair {}
     pair.skip_to("09:00:00")
     kill()
@@ -1596,7 +1467,7 @@ test "the time that the server was down isn't counted as silence" {
 }
 
 test "an outage can end between shifts, but can't begin there" {
-  with_pair(() => {
+  with_site(two_monitors, () => {
     var pair = Pair { n1: none }
     pair.run_to("06:02:00")
     pair.skip_to("13:58:00")
@@ -1612,11 +1483,9 @@ test "an outage can end between shifts, but can't begin there" {
 }
 
 test "the site file says how long a silence has to be" {
-  with_pair(() => {
+  with_site(two_monitors, () => {
     (seconds, time_of_day) = each((1, "06:01:00"), (300, "06:05:59"))
-    send_sigterm()
-    write_zones(north_alone, "\"silent_seconds\":{seconds},")
-    start([])
+    restart_with(TestSite { ..two_monitors, silent_seconds: seconds })
     var pair = Pair {}
     pair.run_to("06:00:00")
     pair.n1 = none
@@ -1626,7 +1495,7 @@ test "the site file says how long a silence has to be" {
 }
 
 test "a monitor that's only live between two checks is heard, and its next outage is reported" {
-  with_pair(() => {
+  with_site(two_monitors, () => {
     move_clock(each(0ms, 400ms))
     var pair = Pair { n1: none }
     pair.run_to("06:03:00")
@@ -1643,7 +1512,7 @@ test "a monitor that's only live between two checks is heard, and its next outag
 }
 
 test "a clock that goes back to a dead monitor's readings doesn't report its outage again" {
-  with_pair(() => {
+  with_site(two_monitors, () => {
     var pair = Pair {}
     pair.run_to("06:00:00")
     pair.n1 = none
@@ -1655,7 +1524,7 @@ test "a clock that goes back to a dead monitor's readings doesn't report its out
 }
 
 test "a start with the clock ahead neither prolongs an outage nor hides the next" {
-  with_pair(() => {
+  with_site(two_monitors, () => {
     send_sigterm()
     set_clock(365 * 86_400)
     start([])
@@ -1685,7 +1554,7 @@ type Mishap = nothing | restart | late_readings
 
 test "a withdrawn monitor's readings are filed, but count in no figure" {
   set_time_limit(120s)
-  with_pair(() => {
+  with_site(two_monitors, () => {
     mishap = each(Mishap.all)
     since = checkpoint()
     var pair = withdraw_before_fault()
@@ -1729,7 +1598,7 @@ test "a withdrawn monitor's readings are filed, but count in no figure" {
 }
 
 test "a monitor that's restored while it's still faulty counts from that second" {
-  with_pair(() => {
+  with_site(two_monitors, () => {
     var pair = withdraw_before_fault()
     pair.skip_to("10:00:00")
     expect ask("RESTORE n1 cleaned") == "OK\n"
@@ -1740,7 +1609,7 @@ test "a monitor that's restored while it's still faulty counts from that second"
 
 test "withdrawing a stuck monitor doesn't take back its earlier dust" {
   set_time_limit(120s)
-  with_pair(() => {
+  with_site(two_monitors, () => {
     var pair = Pair {}
     pair.skip_to("07:59:59")
     pair.n1 = 5
@@ -1756,7 +1625,7 @@ test "withdrawing a stuck monitor doesn't take back its earlier dust" {
 
 test "a zone whose monitor has died can be resumed once that's withdrawn" {
   set_time_limit(120s)
-  with_pair(() => {
+  with_site(two_monitors, () => {
     var pair = Pair { n1: 0.005, n2: 0.005 }
     pair.skip_to("07:39:59")
     pair.n1 = 0.2
@@ -1765,7 +1634,7 @@ test "a zone whose monitor has died can be resumed once that's withdrawn" {
     pair.run_to("08:00:00")
     replies = send(
       "ann",
-      "LOGIN {token}\nRESUME north hosed down\nWITHDRAW n1 pump failed\nSTATUS\n"
+      "LOGIN {anns_token}\nRESUME north hosed down\nWITHDRAW n1 pump failed\nSTATUS\n"
         + "RESUME north hosed down\n",
     )
     expect replies.starts_with("OK\nERR no_reading\nOK\nOK 1\nnorth work=stopped ")
@@ -1789,12 +1658,6 @@ test "a zone whose monitor has died can be resumed once that's withdrawn" {
   })
 }
 
-fn change_zones(zones: Str) {
-  send_sigterm()
-  write_zones(zones)
-  start([])
-}
-
 // Leaves north stopped but within the limit, with n1 withdrawn.
 fn stop_and_withdraw() -> Pair {
   var pair = Pair { n1: 0.06 }
@@ -1806,9 +1669,9 @@ fn stop_and_withdraw() -> Pair {
 }
 
 test "a zone with no monitor in service can't be resumed" {
-  with_pair(() => {
+  with_site(two_monitors, () => {
     _ = stop_and_withdraw()
-    change_zones(`{"north":["n1"],"south":["n2"]}`)
+    restart_with(two_monitors.with_zones(`{"north":["n1"],"south":["n2"]}`))
     expect ask("STATUS").contains(" live=0/0\nsouth ")
     expect ask("RESUME north swept") == "ERR no_reading\n"
     expect ask("RESTORE n1 cleaned") == "OK\n" and ask("RESUME north swept") == "OK\n"
@@ -1816,30 +1679,30 @@ test "a zone with no monitor in service can't be resumed" {
 }
 
 test "a withdrawn monitor is in service in another zone, and still withdrawn when it returns" {
-  with_pair(() => {
+  with_site(two_monitors, () => {
     var pair = stop_and_withdraw()
-    change_zones(`{"north":["n2"],"south":["n1"]}`)
+    restart_with(two_monitors.with_zones(`{"north":["n2"],"south":["n1"]}`))
     pair.n1 = 0.03
     pair.run_to("06:02:00")
     expect state_of("n1") == "live"
     expect ask("STATUS").contains("south work=allowed projection=0.03 ")
 
-    change_zones(north_alone)
+    restart_with(two_monitors)
     pair.skip_to("06:00:00", days: 1)
     expect state_of("n1") == "withdrawn" and ask("STATUS").contains(" projection=0.01 ")
   })
 }
 
 test "a silent monitor starts afresh in another zone, and is still silent when it returns" {
-  with_pair(() => {
+  with_site(two_monitors, () => {
     var pair = Pair { n1: none }
     pair.run_to("06:03:00")
-    change_zones(`{"north":["n2"],"south":["n1"]}`)
+    restart_with(two_monitors.with_zones(`{"north":["n2"],"south":["n1"]}`))
     pair.run_to("06:06:00")
     expect history("south")
       == ["SILENT 2 zone=south time=2027-03-01T06:04:59Z monitor=n1 last=none"]
 
-    change_zones(north_alone)
+    restart_with(two_monitors)
     pair.run_to("06:09:55")
     pair.n1 = 0.01
     pair.run_to("06:10:05")
@@ -1849,10 +1712,10 @@ test "a silent monitor starts afresh in another zone, and is still silent when i
 }
 
 test "a change of service that's refused changes nothing, and leaves the connection open" {
-  with_pair(() => {
+  with_site(two_monitors, () => {
     var pair = Pair {}
     pair.run_to("06:01:00")
-    expect send("ann", "LOGIN {token}\n") == "OK\n"
+    expect send("ann", "LOGIN {anns_token}\n") == "OK\n"
     for (request, reply) in [
       ("WITHDRAW x9 ...", "ERR unknown_monitor"),
       ("RESTORE n/1 fine", "ERR unknown_monitor"),
@@ -1873,7 +1736,7 @@ test "a change of service that's refused changes nothing, and leaves the connect
 }
 
 test "a monitor that isn't live is no cover, and nor is another zone's" {
-  with_server(() => {
+  with_site(nine_to_five, () => {
     expect ask("WITHDRAW n1 due") == "ERR no_cover\n" and ask("RESTORE n1 ok") == "ERR in_service\n"
     report("n2", 0, 0.01)
     set_clock(60)
@@ -1883,7 +1746,7 @@ test "a monitor that isn't live is no cover, and nor is another zone's" {
 }
 
 test "supervisors who withdraw both monitors at the same time leave one in service" {
-  with_server(() => {
+  with_site(nine_to_five, () => {
     for monitor in ["n1", "n2"] { report(monitor, 0, 0.01) }
     replies =
       simulate(only: [], () => tasks.map_index(3, i => ask("WITHDRAW n{i % 2 + 1} due", "s{i}")))
@@ -1893,7 +1756,7 @@ test "supervisors who withdraw both monitors at the same time leave one in servi
 }
 
 test "whatever fails, a withdrawal that was confirmed is kept" {
-  with_server(() => {
+  with_site(nine_to_five, () => {
     report("n2", 0, 0.01)
     reply = simulate(() => ask("WITHDRAW n1 due"))
     power_loss()
@@ -1907,7 +1770,7 @@ test "whatever fails, a withdrawal that was confirmed is kept" {
 // ## A clock that goes back over a change of service
 
 test "a withdrawal with the clock back doesn't take out dust that was breathed" {
-  with_pair(() => {
+  with_site(two_monitors, () => {
     var pair = Pair {}
     pair.skip_to("06:09:59")
     pair.n1 = 0.04
@@ -1924,7 +1787,7 @@ test "a withdrawal with the clock back doesn't take out dust that was breathed" 
 }
 
 test "a withdrawal with the clock a few seconds back doesn't undo a crossing" {
-  with_pair(() => {
+  with_site(two_monitors, () => {
     var pair = Pair {}
     pair.skip_to("06:09:59")
     pair.n1 = 100
@@ -1937,7 +1800,7 @@ test "a withdrawal with the clock a few seconds back doesn't undo a crossing" {
 }
 
 test "a monitor that was restored with the clock ahead counts again within a minute" {
-  with_pair(() => {
+  with_site(two_monitors, () => {
     var pair = stop_and_withdraw()
     set_clock(each(clock_at("07:00"), 365 * 86_400))
     expect ask("RESTORE n1 cleaned") == "OK\n"
@@ -1955,7 +1818,7 @@ test "a monitor that was restored with the clock ahead counts again within a min
 }
 
 test "a start with a stale clock doesn't bring back the readings that were left out" {
-  with_pair(() => {
+  with_site(two_monitors, () => {
     var pair = stop_and_withdraw()
     pair.n1 = 9
     pair.skip_to("06:29:59")
@@ -1975,27 +1838,6 @@ test "a start with a stale clock doesn't bring back the readings that were left 
 }
 
 // ## Pauses
-
-const bobs_token = "fedcba9876543210fedcba9876543210"
-
-// Runs a scenario that begins at 06:00. North has n1, south has s1, and bob is a supervisor too.
-fn with_two_zones(scenario: fn(edit Pair)) {
-  settings = "{flags},bob:{bobs_token}"
-  scenarios.run(main, autostart: false, settings: settings.words().list(), () => {
-    set_clock(clock_at("06:00"))
-    udp_connect_to("monitors", 8091)
-    write_zones(`{"north":["n1"],"south":["s1"]}`)
-    start([])
-    var pair = Pair { partner: "s1" }
-    scenario(edit pair)
-  })
-}
-
-fn ask_as_bob(request: Str) -> Text {
-  reply = send("bob", "LOGIN {bobs_token}\n{request}\n")
-  scenarios.close("bob")
-  reply.trim_prefix("OK\n")
-}
 
 fn work_in(zone: Str) -> Text {
   ask("STATUS").cut_text("\n{zone} work=").1?.cut(' ').0 else panic("it isn't listed")
@@ -2023,7 +1865,8 @@ fn pause_ended(
 }
 
 test "a pause ends at its time, in its supervisor's name, even across a restart" {
-  with_two_zones(pair => {
+  with_site(two_zones, () => {
+    var pair = Pair { partner: "s1" }
     since = checkpoint()
     paused = drop_wall(edit pair)
     pair.run_to("09:05:00")
@@ -2052,7 +1895,8 @@ test "a pause ends at its time, in its supervisor's name, even across a restart"
 }
 
 test "any supervisor can end a pause sooner, and nothing more happens at its time" {
-  with_two_zones(pair => {
+  with_site(two_zones, () => {
+    var pair = Pair { partner: "s1" }
     since = checkpoint()
     paused = drop_wall(edit pair)
     pair.run_to("09:04:00")
@@ -2071,7 +1915,8 @@ test "any supervisor can end a pause sooner, and nothing more happens at its tim
 }
 
 test "a second pause has its own time and supervisor" {
-  with_two_zones(pair => {
+  with_site(two_zones, () => {
+    var pair = Pair { partner: "s1" }
     _ = drop_wall(edit pair)
     pair.run_to("09:04:00")
     expect ask_as_bob("RESUME north wall is down") == "OK\n"
@@ -2088,7 +1933,8 @@ test "a second pause has its own time and supervisor" {
 }
 
 test "a pause that ran out while the server was down ends after it starts" {
-  with_two_zones(pair => {
+  with_site(two_zones, () => {
+    var pair = Pair { partner: "s1" }
     paused = drop_wall(edit pair)
     pair.run_to("09:09:50")
     kill()
@@ -2102,7 +1948,8 @@ test "a pause that ran out while the server was down ends after it starts" {
 
 test "dust during a pause counts as at any other time" {
   set_time_limit(120s)
-  with_two_zones(pair => {
+  with_site(two_zones, () => {
+    var pair = Pair { partner: "s1" }
     paused = drop_wall(edit pair)
     pair.run_to("09:01:59")
     pair.n1 = 0.04
@@ -2118,7 +1965,8 @@ test "dust during a pause counts as at any other time" {
 
 test "a pause lasts past the end of its shift" {
   set_time_limit(120s)
-  with_two_zones(pair => {
+  with_site(two_zones, () => {
+    var pair = Pair { partner: "s1" }
     pair.skip_to("13:55:00")
     expect ask("PAUSE north 10 last drop") == "OK\n"
     pair.run_to("14:02:00")
@@ -2130,7 +1978,8 @@ test "a pause lasts past the end of its shift" {
 }
 
 test "a pause that's ordered between shifts lasts into the next" {
-  with_two_zones(pair => {
+  with_site(two_zones, () => {
+    var pair = Pair { partner: "s1" }
     pair.next = clock_at("05:58:00")
     set_clock(pair.next)
     expect ask("PAUSE north 5 first drop") == "OK\n"
@@ -2140,7 +1989,8 @@ test "a pause that's ordered between shifts lasts into the next" {
 }
 
 test "a pause's end doesn't resume a zone that was stopped meanwhile" {
-  with_two_zones(pair => {
+  with_site(two_zones, () => {
+    var pair = Pair { partner: "s1" }
     _ = drop_wall(edit pair)
     pair.n1 = 0.5
     pair.run_to("09:01:00")
@@ -2153,7 +2003,8 @@ test "a pause's end doesn't resume a zone that was stopped meanwhile" {
 }
 
 test "a zone that crosses the limit in its pause's last second is stopped, and not resumed" {
-  with_two_zones(pair => {
+  with_site(two_zones, () => {
+    var pair = Pair { partner: "s1" }
     _ = drop_wall(edit pair)
     pair.run_to("09:09:59")
     report("n1", clock_at("09:10:00"), 100)
@@ -2163,7 +2014,7 @@ test "a zone that crosses the limit in its pause's last second is stopped, and n
 }
 
 test "a pause outlasts its time while a monitor is dead, until that's heard or withdrawn" {
-  with_pair(() => {
+  with_site(two_monitors, () => {
     var pair = Pair {}
     pair.run_to("06:00:00")
     expect ask("PAUSE north 5 dropping the east wall") == "OK\n"
@@ -2184,7 +2035,8 @@ test "a pause outlasts its time while a monitor is dead, until that's heard or w
 }
 
 test "after the server has been down for long, a pause ends with the first readings" {
-  with_two_zones(pair => {
+  with_site(two_zones, () => {
+    var pair = Pair { partner: "s1" }
     paused = drop_wall(edit pair)
     power_loss()
     set_clock(clock_at("09:30:00"))
@@ -2196,7 +2048,8 @@ test "after the server has been down for long, a pause ends with the first readi
 }
 
 test "a clock that jumps past the readings and comes back doesn't cut a pause short" {
-  with_two_zones(pair => {
+  with_site(two_zones, () => {
+    var pair = Pair { partner: "s1" }
     _ = drop_wall(edit pair)
     pass_to(each(-3_600, 3_600, 365 * 86_400))
     set_clock(clock_at("09:00:04"))
@@ -2208,23 +2061,25 @@ test "a clock that jumps past the readings and comes back doesn't cut a pause sh
 }
 
 test "a paused zone that leaves the site file stays paused until it returns" {
-  with_two_zones(pair => {
+  with_site(two_zones, () => {
+    var pair = Pair { partner: "s1" }
     paused = drop_wall(edit pair)
     pair.run_to("09:09:55")
-    change_zones(`{"south":["s1"]}`)
+    restart_with(two_zones.with_zones(`{"south":["s1"]}`))
     pair.run_to("09:14:59")
-    change_zones(`{"north":["n1"],"south":["s1"]}`)
+    restart_with(two_zones)
     pair.run_to("09:16:00")
     expect history() == [paused, pause_ended(2, "09:15:00")]
   })
 }
 
 test "a pause that's refused changes nothing, and leaves the connection open" {
-  with_two_zones(pair => {
+  with_site(two_zones, () => {
+    var pair = Pair { partner: "s1" }
     is_stopped = each(false, true)
     if is_stopped { pair.n1 = 0.2 }
     pair.run_to("06:01:00")
-    expect send("ann", "LOGIN {token}\n") == "OK\n"
+    expect send("ann", "LOGIN {anns_token}\n") == "OK\n"
     for minutes in ["0", "241", "1.5", "-5", "ten", "+5", "1_0", "٣", "9".repeat(30)] {
       expect send("ann", "PAUSE north {minutes} ...\n") == "ERR bad_minutes\n"
     }
@@ -2254,7 +2109,7 @@ test "a pause that's refused changes nothing, and leaves the connection open" {
 }
 
 test "a supervisor can't end a pause while a monitor isn't live, until that's withdrawn" {
-  with_pair(() => {
+  with_site(two_monitors, () => {
     var pair = Pair { n1: none }
     pair.run_to("06:01:00")
     expect ask("PAUSE north 10 crane lift") == "OK\n"
@@ -2265,7 +2120,8 @@ test "a supervisor can't end a pause while a monitor isn't live, until that's wi
 }
 
 test "a zone that crosses the limit during a pause is stopped, and one resumption ends both" {
-  with_two_zones(pair => {
+  with_site(two_zones, () => {
+    var pair = Pair { partner: "s1" }
     _ = drop_wall(edit pair)
     pair.n1 = 0.5
     pair.run_to("09:01:00")
@@ -2281,7 +2137,7 @@ test "a zone that crosses the limit during a pause is stopped, and one resumptio
 }
 
 test "supervisors who pause a zone at the same time pause it once" {
-  with_server(() => {
+  with_site(nine_to_five, () => {
     replies =
       simulate(only: [], () => tasks.map_index(3, i => ask("PAUSE north {i + 1} lift", "s{i}")))
     expect replies.sorted() == ["ERR paused\n", "ERR paused\n", "OK\n"] and history().size == 1
@@ -2289,7 +2145,7 @@ test "supervisors who pause a zone at the same time pause it once" {
 }
 
 test "whatever fails, a pause that was confirmed is kept" {
-  with_server(() => {
+  with_site(nine_to_five, () => {
     reply = simulate(() => ask("PAUSE north 240 crane lift"))
     power_loss()
     start([])
@@ -2300,7 +2156,7 @@ test "whatever fails, a pause that was confirmed is kept" {
 }
 
 test "whatever fails, a pause ends once" {
-  with_north(`"n1"`, () => {
+  with_site(nine_to_five.with_zones(`{"north":["n1"]}`), () => {
     expect ask("PAUSE north 1 crane lift") == "OK\n"
     report_live("n1", 58, 0.01)
     simulate(() => wait(3s))
@@ -2313,7 +2169,7 @@ test "whatever fails, a pause ends once" {
 }
 
 test "a supervisor who resumes a zone just as its pause ends doesn't resume it twice" {
-  with_north(`"n1"`, () => {
+  with_site(nine_to_five.with_zones(`{"north":["n1"]}`), () => {
     expect ask("PAUSE north 1 crane lift") == "OK\n"
     report_live("n1", 58, 0.01)
     (_, reply) = simulate(
@@ -2350,7 +2206,8 @@ fn north_status() -> Text { ask("STATUS").lines()[1] }
 
 test "another supervisor can't resume a stopped zone until its pause's time is up" {
   set_time_limit(120s)
-  with_two_zones(pair => {
+  with_site(two_zones, () => {
+    var pair = Pair { partner: "s1" }
     stop_during_pause(edit pair)
     request = "RESUME north dust has settled"
     expect ask_as_bob(request) == "ERR over_limit\n"
@@ -2379,7 +2236,8 @@ test "another supervisor can't resume a stopped zone until its pause's time is u
 
 test "the supervisor who ordered a pause ends both it and the stop" {
   set_time_limit(120s)
-  with_two_zones(pair => {
+  with_site(two_zones, () => {
+    var pair = Pair { partner: "s1" }
     stop_during_pause(edit pair)
     pair.skip_to("09:10:00")
     expect ask("RESUME north wall is down") == "OK\n"
@@ -2391,7 +2249,8 @@ test "the supervisor who ordered a pause ends both it and the stop" {
 }
 
 test "a stopped zone's pause holds after the clock has been past its time and come back" {
-  with_two_zones(pair => {
+  with_site(two_zones, () => {
+    var pair = Pair { partner: "s1" }
     stop_during_pause(edit pair)
     pair.skip_to("09:10:00")
     pass_to(clock_at("13:30:00"))
@@ -2402,7 +2261,8 @@ test "a stopped zone's pause holds after the clock has been past its time and co
 }
 
 test "supervisors who resume a stopped and paused zone at the same time end it in ann's name" {
-  with_two_zones(pair => {
+  with_site(two_zones, () => {
+    var pair = Pair { partner: "s1" }
     expect ask("PAUSE north 240 dropping the east wall") == "OK\n"
     pair.n1 = 0.06
     pair.run_to("06:00:04")
@@ -2429,13 +2289,13 @@ fn unwatched_lines(zone: Str = "north") -> List<Text> {
 
 test "the office is told once when a zone is left with no monitor in service" {
   set_time_limit(120s)
-  with_pair(() => {
+  with_site(two_monitors, () => {
     var pair = Pair {}
     pair.skip_to("09:00:00")
     expect ask("WITHDRAW n1 dirty") == "OK\n"
     pair.skip_to("10:00:00")
     since = checkpoint()
-    change_zones(n2_in_south)
+    restart_with(two_monitors.with_zones(n2_in_south))
     listen_at("office", 9000)
     wait(1s)
     first = "UNWATCHED 2 zone=north time=2027-03-01T10:00:00Z"
@@ -2446,11 +2306,11 @@ test "the office is told once when a zone is left with no monitor in service" {
     kill()
     start([])
     pair.skip_to("11:00:00")
-    change_zones(north_alone)
+    restart_with(two_monitors)
     pair.skip_to("15:00:00")
     expect events()[1..] == [first]
 
-    change_zones(n2_in_south)
+    restart_with(two_monitors.with_zones(n2_in_south))
     pair.run_to("15:00:05")
     expect ask("RESTORE n1 cleaned") == "OK\n" and north_status().ends_with(" live=1/1")
     expect events().map(line => "{line.cut(' ').0}")
@@ -2460,11 +2320,11 @@ test "the office is told once when a zone is left with no monitor in service" {
 }
 
 test "whatever fails, a zone that's left with no monitor is reported once" {
-  with_server(() => {
+  with_site(nine_to_five, () => {
     report("n2", 0, 0.01)
     expect ask("WITHDRAW n1 due") == "OK\n"
     send_sigterm()
-    write_file("site.json", site_file(n2_in_south))
+    write_site(nine_to_five.with_zones(n2_in_south))
     simulate(() => {
       start([])
       wait(3s)
@@ -2483,7 +2343,7 @@ type Upset = move_n2 | move_north | restart | toggle_n1 | toggle_n2
 
 test "each time that a zone is left with no monitor in service, the office is told once" {
   set_time_limit(120s)
-  with_server(() => {
+  with_site(nine_to_five, () => {
     report("n2", 0, 0.01)
     expect ask("WITHDRAW n1 due") == "OK\n"
     var has_north = true, has_n2 = true, was_watched = true, lapses = 0
@@ -2503,7 +2363,7 @@ test "each time that a zone is left with no monitor in service, the office is to
           }
 
           kill()
-          write_file("site.json", site_file(zones))
+          write_site(nine_to_five.with_zones(zones))
           start([])
         }
       }
@@ -2528,7 +2388,7 @@ fn toggle_service(monitor: Str) {
 // ## Levels with many decimal places
 
 test "a level is rounded to six places, wherever it's shown" {
-  with_server(() => {
+  with_site(nine_to_five, () => {
     var rows = "time,zone,monitor,level\n"
     for at, (sent, shown) in [
       ("0.30000001192092896", "0.3"),
@@ -2549,7 +2409,7 @@ test "a level is rounded to six places, wherever it's shown" {
 }
 
 test "a level with many decimal places stops its zone" {
-  with_server(() => {
+  with_site(nine_to_five, () => {
     send_datagram("n1 {nine_o_clock} 0.30000001192092896")
     wait(2s)
     expect history() == [event("STOP 1", "09:00:01", "projection=0.3 limit=0.05 recent=0.3")]
@@ -2557,7 +2417,7 @@ test "a level with many decimal places stops its zone" {
 }
 
 test "a level that rounds to the limit doesn't cross it" {
-  with_server(() => {
+  with_site(nine_to_five, () => {
     for at in 0..8 * 3_600 by 60 {
       set_clock(at)
       send_datagram("n1 {nine_o_clock + at} 0.05000000074505806")
