@@ -2,13 +2,14 @@
 // 2027-03-01, just after 09:00 UTC.
 import server/scenarios {
   checkpoint, kill, listen_at, move_clock, power_loss, read_file, send_sigterm, set_disk_fault,
-  start, udp_connect_to, wait, write_bytes, write_file,
+  start, wait, write_bytes, write_file,
 }
 import ./readings { Level }
 import ./scenes/harness {
   TestSite, anns_token, ask, ask_as_bob, bobs_token, clock_at, nine_o_clock, nine_to_five,
   one_monitor, pass_to, read_clock, report, report_live, restart_with, send, send_datagram,
-  set_clock, two_monitors, two_zones, with_site, write_site,
+  set_clock, two_monitors, two_zones, with_site, write_site, event, field, headings, history, kinds,
+  open_office, shift_line, state_of, status_of, work_in,
 }
 
 with scenarios
@@ -333,12 +334,12 @@ test "a clock that steps back over a crossing gives it no second notice" {
     for at in 0..=600 by 60 { report("n1", at, 0.04) }
     report("n1", 605, 20)
     wait(6s)
-    history = ask("HISTORY north")
-    expect history.starts_with("OK 1\nSTOP 1 ")
+    before = history()
+    expect headings(before) == ["STOP 1"]
 
     move_clock(-10s)
     wait(15s)
-    expect ask("HISTORY north") == history
+    expect history() == before
   })
 }
 
@@ -394,10 +395,6 @@ test "a decision that was made while the clock was ahead delays a notice by a mi
   })
 }
 
-fn shift_lines(zone: Str) -> List<Text> {
-  ask("HISTORY {zone}").lines().filter(line => line.starts_with("SHIFT")).map(line => "{line}")
-}
-
 test "a zone that's taken out of the site file has its last shift summed up, and no later one" {
   with_site(nine_to_five, () => {
     report("n1", 0, 0.04)
@@ -422,12 +419,12 @@ test "a SHIFT line that a jump of the clock wrote early is replaced when the shi
     report("n1", 0, 0.04)
     pass_to(100)
     pass_to(10 * 3_600)
-    expect shift_lines("north")[0].ends_with("average=0.04 measured=60 missing=28740")
+    expect history(:shifts)[0].ends_with("average=0.04 measured=60 missing=28740")
 
     pass_to(200)
     report("n1", 200, 0)
     pass_to(10 * 3_600)
-    [line] = shift_lines("north")[..] else panic("not one")
+    [line] = history(:shifts)[..] else panic("not one")
     expect line.ends_with("average=0.02 measured=120 missing=28680")
   })
 }
@@ -442,7 +439,7 @@ test "a start with the clock set back to an old shift doesn't wipe out its SHIFT
       pass_to(midday + 7 * 3_600)
     }
 
-    lines = shift_lines("north")
+    lines = history(:shifts)
     expect lines.size == 3 and lines.all(line => line.contains("average=0.025 measured=120 "))
 
     power_loss()
@@ -450,7 +447,7 @@ test "a start with the clock set back to an old shift doesn't wipe out its SHIFT
     start([])
     wait(2s)
     pass_to(59 * 3_600)
-    expect shift_lines("north") == lines
+    expect history(:shifts) == lines
   })
 }
 
@@ -591,30 +588,19 @@ fn Monitor.run_until(edit self, time_of_day: Str) {
   wait(2s)
 }
 
-fn history_of(kind: Str) -> List<Text> {
-  ask("HISTORY north").lines().filter(line => line.starts_with(kind)).map(line => "{line}")
-}
-
-// The line of a shift that was measured throughout.
-fn shift_line(hours: Str, eight_hour: Str, average: Str) -> Text {
-  "SHIFT zone=north start=2027-03-01T{hours[..5]}:00Z end=2027-03-01T{hours[6..]}:00Z"
-    + " eight_hour={eight_hour} average={average}"
-    + " measured={clock_at(hours[6..]) - clock_at(hours[..5])} missing=0"
-}
-
 test "overtime gives no second notice, and one record" {
   with_site(one_monitor.with_hours("06:00-14:00"), () => {
     var monitor = begin_day(0.08)
-    expect history_of("STOP").size == 1
+    expect history(:stops).size == 1
     monitor.run_until("13:00")
     change_hours("06:00-16:00")
     expect ask("STATUS").contains("work=stopped projection=0.1 ")
     start([])
     monitor.run_until("14:10")
-    expect history_of("STOP").size == 1 and history_of("SHIFT").is_empty()
+    expect history(:stops).size == 1 and history(:shifts).is_empty()
     monitor.run_until("16:10")
-    expect history_of("SHIFT") == [shift_line("06:00-16:00", "0.1", "0.08")]
-    expect history_of("STOP").size == 1
+    expect history(:shifts) == [shift_line("06:00-16:00", "0.1", "0.08")]
+    expect history(:stops).size == 1
   })
 }
 
@@ -622,12 +608,12 @@ test "overtime that takes a zone over the limit gives one notice" {
   with_site(one_monitor.with_hours("06:00-14:00"), () => {
     var monitor = begin_day(0.045)
     monitor.run_until("13:00")
-    expect history_of("STOP").is_empty()
+    expect history(:stops).is_empty()
     change_hours("06:00-16:00")
     monitor.run_until("16:10")
-    stops = history_of("STOP")
+    stops = history(:stops)
     expect stops.size == 1 and stops[0].contains("projection=0.05625 ")
-    expect history_of("SHIFT") == [shift_line("06:00-16:00", "0.05625", "0.045")]
+    expect history(:shifts) == [shift_line("06:00-16:00", "0.05625", "0.045")]
   })
 }
 
@@ -639,9 +625,8 @@ test "a zone that shorter hours bring under the limit stays stopped until it's r
     expect ask("STATUS").contains("work=stopped projection=0.045 ")
     expect ask("RESUME north going home early") == "OK\n"
     monitor.run_until("14:10")
-    history = history_of("")
-    expect history.map(line => "{line.cut(' ').0}") == ["OK", "STOP", "RESUME", "SHIFT"]
-    expect history[3] == shift_line("06:00-12:00", "0.045", "0.06")
+    expect kinds(history()) == ["STOP", "RESUME", "SHIFT"]
+    expect history()[2] == shift_line("06:00-12:00", "0.045", "0.06")
   })
 }
 
@@ -653,8 +638,8 @@ test "a shift whose new end has passed is summed up by the new hours" {
     expect ask("STATUS").contains("work=stopped shift=none")
     for time_of_day in ["13:01", "14:10"] {
       monitor.run_until(time_of_day)
-      expect history_of("STOP").size == 1
-      expect history_of("SHIFT") == [shift_line("06:00-12:00", "0.06", "0.08")]
+      expect history(:stops).size == 1
+      expect history(:shifts) == [shift_line("06:00-12:00", "0.06", "0.08")]
     }
   })
 }
@@ -666,8 +651,8 @@ test "moving a shift's start gives no second notice, and one record" {
     change_hours("07:00-14:00")
     expect ask("STATUS").contains("projection=0.07 ")
     monitor.run_until("14:10")
-    expect history_of("STOP").size == 1
-    expect history_of("SHIFT") == [shift_line("07:00-14:00", "0.07", "0.08")]
+    expect history(:stops).size == 1
+    expect history(:shifts) == [shift_line("07:00-14:00", "0.07", "0.08")]
   })
 }
 
@@ -678,10 +663,10 @@ test "the shift after a lengthened one has its own crossing" {
     change_hours("06:00-15:00 15:00-22:00")
     for time_of_day in ["14:00", "14:59", "15:00", "22:10"] { monitor.run_until(time_of_day) }
 
-    stops = history_of("STOP")
+    stops = history(:stops)
     expect stops.size == 2
     expect stops[1].contains("time=2027-03-01T15:00:0") and stops[1].contains("projection=0.07 ")
-    expect history_of("SHIFT")
+    expect history(:shifts)
       == [shift_line("06:00-15:00", "0.09", "0.08"), shift_line("15:00-22:00", "0.07", "0.08")]
   })
 }
@@ -692,7 +677,7 @@ test "a shift that shares no second with the new hours is summed up by its old o
     monitor.run_until("10:00")
     change_hours("18:00-22:00")
     monitor.run_until("14:10")
-    expect history_of("SHIFT") == [shift_line("06:00-14:00", "0.02", "0.02")]
+    expect history(:shifts) == [shift_line("06:00-14:00", "0.02", "0.02")]
   })
 }
 
@@ -702,7 +687,7 @@ test "lengthening a shift that's summed up leaves its line, and adds another" {
     monitor.run_until("14:30")
     change_hours("06:00-16:00")
     monitor.run_until("16:10")
-    expect history_of("SHIFT")
+    expect history(:shifts)
       == [shift_line("06:00-14:00", "0.02", "0.02"), shift_line("06:00-16:00", "0.025", "0.02")]
   })
 }
@@ -714,7 +699,7 @@ test "overtime that's entered after the shift's end gives no second notice" {
     monitor.run_until(time_of_day)
     change_hours("06:00-16:00")
     monitor.run_until("16:10")
-    expect history_of("STOP").size == 1 and history_of("SHIFT").size == lines
+    expect history(:stops).size == 1 and history(:shifts).size == lines
   })
 }
 
@@ -722,12 +707,12 @@ test "overtime that's entered after the next shift has begun leaves each shift o
   with_site(one_monitor.with_hours("06:00-14:00 14:00-22:00"), () => {
     var monitor = begin_day(0.08)
     monitor.run_until("14:02")
-    expect history_of("STOP").size == 2
+    expect history(:stops).size == 2
     change_hours("06:00-15:00 15:00-22:00")
     for time_of_day in ["15:00", "22:10"] { monitor.run_until(time_of_day) }
 
-    expect history_of("STOP").size == 2
-    expect history_of("SHIFT")
+    expect history(:stops).size == 2
+    expect history(:shifts)
       == [shift_line("06:00-15:00", "0.09", "0.08"), shift_line("15:00-22:00", "0.07", "0.08")]
   })
 }
@@ -738,7 +723,7 @@ test "a zone that was resumed after its shift's end is stopped again by overtime
     monitor.run_until("14:02")
     expect ask("RESUME north the shift is over") == "OK\n"
     change_hours("06:00-16:00")
-    expect ask("STATUS").contains("work=stopped") and history_of("STOP").size == 2
+    expect ask("STATUS").contains("work=stopped") and history(:stops).size == 2
   })
 }
 
@@ -749,7 +734,7 @@ test "a SHIFT line stays as it is when a lengthened shift gets its old hours bac
     change_hours("06:00-16:00")
     change_hours("06:00-14:00", hold_seconds: 10)  // With this hold, a new summary would differ.
     monitor.run_until("16:10")
-    expect history_of("SHIFT") == [shift_line("06:00-14:00", "0.02", "0.02")]
+    expect history(:shifts) == [shift_line("06:00-14:00", "0.02", "0.02")]
   })
 }
 
@@ -798,9 +783,9 @@ test "whatever fails as the hours change, there's one notice and one record" {
     wait(2s)
     set_clock(clock_at("16:10"))
     wait(2s)
-    lines = history_of("SHIFT")
+    lines = history(:shifts)
     expect lines.size == 1 and lines[0].contains("end=2027-03-01T16:00:00Z")
-    expect history_of("STOP").size == 1
+    expect history(:stops).size == 1
   })
 }
 
@@ -811,7 +796,7 @@ const wrong_shifts = "06:00-08:00 08:00-22:00"
 
 // When each notice was given, to the minute.
 fn notice_times() -> List<Text> {
-  history_of("STOP").map(line => "{(line.cut_text("-01T").1 else panic("no time"))[..5]}")
+  history(:stops).map(line => "{(line.cut_text("-01T").1 else panic("no time"))[..5]}")
 }
 
 test "undoing a wrong edit leaves each shift its record" {
@@ -820,7 +805,7 @@ test "undoing a wrong edit leaves each shift its record" {
     monitor.run_until("14:02")
     for hours in [wrong_shifts, two_shifts] { change_hours(hours) }
     monitor.run_until("22:10")
-    expect history_of("SHIFT")
+    expect history(:shifts)
       == [shift_line("06:00-14:00", "0.02", "0.02"), shift_line("14:00-22:00", "0.02", "0.02")]
   })
 }
@@ -844,7 +829,7 @@ test "a shift goes back to the hours that it had last, even after another restar
     monitor.run_until("15:02")
     for hours in [wrong_shifts, wrong_shifts, overtime] { change_hours(hours) }
     monitor.run_until("22:10")
-    expect history_of("SHIFT")
+    expect history(:shifts)
       == [shift_line("06:00-15:00", "0.0225", "0.02"), shift_line("15:00-22:00", "0.0175", "0.02")]
   })
 }
@@ -857,7 +842,7 @@ test "shifts that were merged before the second began are parted, even once it h
     monitor.run_until("22:02")
     change_hours(two_shifts)
     monitor.run_until("22:10")
-    expect history_of("SHIFT")
+    expect history(:shifts)
       == [shift_line("06:00-14:00", "0.02", "0.02"), shift_line("14:00-22:00", "0.02", "0.02")]
   })
 }
@@ -883,7 +868,7 @@ test "a shift goes back to its hours even from ones that share no second with th
     monitor.run_until("14:02")
     for hours in ["13:00-20:00", "19:00-23:00", "06:00-14:00"] { change_hours(hours) }
     monitor.run_until("23:10")
-    expect history_of("SHIFT") == [shift_line("06:00-14:00", "0.02", "0.02")]
+    expect history(:shifts) == [shift_line("06:00-14:00", "0.02", "0.02")]
   })
 }
 
@@ -1037,11 +1022,11 @@ fn Minutes.heading(self) -> Text {
 }
 
 fn shift_headings() -> List<Text> {
-  history_of("SHIFT").map(line => "{line.cut_text(" eight_hour").0}")
+  history(:shifts).map(line => "{line.cut_text(" eight_hour").0}")
 }
 
 fn Diary.check(self) {
-  expect history_of("STOP").size == @notices
+  expect history(:stops).size == @notices
   expect ask("STATUS").contains("work=stopped") == @is_stopped
   expect shift_headings().sorted() == @records.map(hours => hours.heading()).sorted()
 }
@@ -1139,13 +1124,6 @@ fn resume_at(at: Int) -> Text {
   ask("RESUME north swept")
 }
 
-// The kind and number of each event among some lines, such as "STOP 1".
-fn events_in(lines: Str) -> List<Text> {
-  lines.lines()
-    .filter(line => line.starts_with("STOP") or line.starts_with("RESUME"))
-    .map(line => line.words().list()[..2].join(" "))
-}
-
 test "a zone whose monitor has died can't be resumed until it reports again" {
   with_site(nine_to_five.with_zones(`{"north":["n1"]}`), () => {
     for at in 0..15_000 by 60 {
@@ -1157,8 +1135,7 @@ test "a zone whose monitor has died can't be resumed until it reports again" {
     set_clock(25_800)
     expect send("ann", "LOGIN {anns_token}\nRESUME north hosed down\n") == "OK\nERR no_reading\n"
     expect ask("STATUS").contains("north work=stopped projection=0.04")
-    history = ask("HISTORY north")
-    expect history.starts_with("OK 1\n") and events_in(history) == ["STOP 1"]
+    expect headings(history()) == ["STOP 1"]
 
     report_live("n1", 25_810, 0.005)
     expect send("ann", "RESUME north hosed down\n") == "OK\n"
@@ -1174,7 +1151,7 @@ test "a clean monitor can't stand in for a dead one, until that's taken out of t
       }
     }
 
-    expect events_in(ask("HISTORY north")) == ["STOP 1"]
+    expect headings(history(:stops_and_resumptions)) == ["STOP 1"]
     expect ask("STATUS").contains("north work=stopped projection=0.009")
     expect ask("RESUME north swept") == "ERR no_reading\n"
 
@@ -1248,7 +1225,7 @@ fn hover(shift_start: Int, then: fn(Int)) {
 }
 
 fn is_projected_over() -> Bool {
-  figure = ask("STATUS").cut_text("projection=").1?.cut(' ').0 else panic("no projection")
+  figure = field(status_of("north"), "projection")
   (readings.Concentration.read(figure) else panic("no figure")) > 0.05
 }
 
@@ -1259,8 +1236,8 @@ test "a projection that hovers at the limit gives one notice, even across a rest
       if second == 7 and zones != "" { restart_with(nine_to_five.with_zones(zones)) }
     })
 
-    history = ask("HISTORY north")
-    expect events_in(history) == ["STOP 1"] and history.contains("time=2027-03-01T13:00:00Z")
+    told = history(:stops_and_resumptions)
+    expect headings(told) == ["STOP 1"] and told[0].contains("time=2027-03-01T13:00:00Z")
   })
 }
 
@@ -1274,7 +1251,7 @@ test "a clock that goes back to a dip lets nobody back in" {
     }
 
     wait(20s)
-    expect events_in(ask("HISTORY north")) == ["STOP 1"]
+    expect headings(history(:stops_and_resumptions)) == ["STOP 1"]
   })
 }
 
@@ -1294,10 +1271,8 @@ test "a clock that goes back to a dip that no review saw lets nobody back in" {
 test "a zone that's resumed in a dip gets one more notice, for its next crossing" {
   with_site(nine_to_five.with_zones(`{"north":["n1"]}`), () => {
     hover(0, second => if second == 9 { expect ask("RESUME north swept") == "OK\n" })
-    listen_at("office", 9000)
-    wait(2s)
-    told = send("office", "")
-    expect events_in(told) == ["STOP 1", "RESUME 2", "STOP 3"]
+    told = open_office()
+    expect headings(told.lines().map(line => "{line}")) == ["STOP 1", "RESUME 2", "STOP 3"]
     expect [10, 11, 12, 13, 14].any(
       second => told.contains("STOP 3 zone=north time=2027-03-01T13:00:{second}Z")
     )
@@ -1309,9 +1284,9 @@ test "a zone that's left stopped gets one notice in a later shift" {
     report_live("n1", 0, 0.2)
     wait(1s)
     hover(86_400, _ => {})
-    history = ask("HISTORY north")
-    expect events_in(history) == ["STOP 1", "STOP 2"]
-    expect history.contains("STOP 2 zone=north time=2027-03-02T13:00:00Z")
+    told = history(:stops_and_resumptions)
+    expect headings(told) == ["STOP 1", "STOP 2"]
+    expect told[1].starts_with("STOP 2 zone=north time=2027-03-02T13:00:00Z")
   })
 }
 
@@ -1322,7 +1297,7 @@ test "a reason with no letter or digit that can be seen is refused" {
     stop_and_remediate()
     reason = each("\u{200b}", "...", "\u{3164}")  // The last is a letter, but a blank one.
     expect ask("RESUME north {reason}") == "ERR bad_reason\n"
-    expect events_in(ask("HISTORY north")) == ["STOP 1"]
+    expect headings(history(:stops_and_resumptions)) == ["STOP 1"]
   })
 }
 
@@ -1377,24 +1352,6 @@ fn Pair.report(edit self) {
   @next += 5
 }
 
-fn history(zone: Str = "north") -> List<Text> {
-  ask("HISTORY {zone}").lines()[1..].map(line => "{line}")
-}
-
-fn events(zone: Str = "north") -> List<Text> {
-  history(zone).filter(line => not line.starts_with("SHIFT"))
-}
-
-// An event's line, for north on the first day.
-fn event(heading: Str, time_of_day: Str, fields: Str) -> Text {
-  "{heading} zone=north time=2027-03-01T{time_of_day}Z {fields}"
-}
-
-fn state_of(monitor: Str) -> Text {
-  line = ask("MONITORS").lines().first_where(each => each.starts_with("{monitor} ")) else ""
-  line.cut_text(" state=").1 else panic("it isn't listed")
-}
-
 test "a monitor that falls silent is reported once, and so is its return" {
   set_time_limit(120s)
   with_site(two_monitors, () => {
@@ -1428,9 +1385,7 @@ test "a monitor that falls silent is reported once, and so is its return" {
       `monitor silent number=1 zone="north" monitor="n1" last="2027-03-01T09:`
     )
     expect since.was_logged(`monitor heard number=2 zone="north" monitor="n1"`)
-    listen_at("office", 9000)
-    wait(2s)
-    expect send("office", "") == "{told[0]}\n{told[1]}\n"
+    expect open_office() == "{told[0]}\n{told[1]}\n"
   })
 }
 
@@ -1449,7 +1404,7 @@ test "a monitor that never reports, or whose clock is slow, has one outage throu
     pair.n2 = 0.01
     pair.run_to("06:03:00", days: 1)
     pair.skip_to("12:00:00", days: 1)
-    expect events() == [event("SILENT 1", "06:01:59", "monitor=n1 last={last}")]
+    expect history(:events) == [event("SILENT 1", "06:01:59", "monitor=n1 last={last}")]
   })
 }
 
@@ -1475,7 +1430,7 @@ test "an outage can end between shifts, but can't begin there" {
     pair.run_to("14:09:55")
     pair.n1 = 0.01
     pair.run_to("14:10:05")
-    expect events() == [
+    expect history(:events) == [
       event("SILENT 1", "06:01:59", "monitor=n1 last=none"),
       event("HEARD 2", "14:10:00", "monitor=n1"),
     ]
@@ -1534,8 +1489,7 @@ test "a start with the clock ahead neither prolongs an outage nor hides the next
     pair.run_to("06:00:00")
     pair.n1 = none
     pair.run_to("06:03:00")
-    expect events().map(line => "{line.cut(' ').0}")
-      == ["SILENT", "SILENT", "HEARD", "HEARD", "SILENT"]
+    expect kinds(history(:events)) == ["SILENT", "SILENT", "HEARD", "HEARD", "SILENT"]
   })
 }
 
@@ -1584,16 +1538,14 @@ test "a withdrawn monitor's readings are filed, but count in no figure" {
       event("RESTORE 2", "10:00:00", `monitor=n1 level=0.02 by="ann" reason="cleaned"`),
     ]
 
-    expect events() == told
+    expect history(:events) == told
     expect history()[2].ends_with(" eight_hour=0.0225 average=0.0225 measured=28800 missing=0")
     expect read_file("data/readings/000001.csv")?.count(",north,n1,9\n") == 2 * 720
     expect since.was_logged(
       `monitor withdrawn number=1 zone="north" monitor="n1" level="0.04" by="ann" reason="inlet b`
     )
     expect since.was_logged(`monitor restored number=2 zone="north" monitor="n1" level="0.02" by=`)
-    listen_at("office", 9000)
-    wait(2s)
-    expect send("office", "") == "{told[0]}\n{told[1]}\n"
+    expect open_office() == "{told[0]}\n{told[1]}\n"
   })
 }
 
@@ -1603,7 +1555,7 @@ test "a monitor that's restored while it's still faulty counts from that second"
     pair.skip_to("10:00:00")
     expect ask("RESTORE n1 cleaned") == "OK\n"
     pair.run_to("10:00:05")
-    expect events()[2].starts_with(event("STOP 3", "10:00:02", "projection=0.063378 "))
+    expect history(:events)[2].starts_with(event("STOP 3", "10:00:02", "projection=0.063378 "))
   })
 }
 
@@ -1619,7 +1571,7 @@ test "withdrawing a stuck monitor doesn't take back its earlier dust" {
     expect ask("RESUME north it was the monitor") == "ERR over_limit\n"
     pair.skip_to("14:00:00")
     pair.run_to("14:06:00")
-    expect shift_lines("north")[0].contains(" eight_hour=0.113959 ")
+    expect history(:shifts)[0].contains(" eight_hour=0.113959 ")
   })
 }
 
@@ -1699,7 +1651,7 @@ test "a silent monitor starts afresh in another zone, and is still silent when i
     pair.run_to("06:03:00")
     restart_with(two_monitors.with_zones(`{"north":["n2"],"south":["n1"]}`))
     pair.run_to("06:06:00")
-    expect history("south")
+    expect history(zone: "south")
       == ["SILENT 2 zone=south time=2027-03-01T06:04:59Z monitor=n1 last=none"]
 
     restart_with(two_monitors)
@@ -1707,7 +1659,7 @@ test "a silent monitor starts afresh in another zone, and is still silent when i
     pair.n1 = 0.01
     pair.run_to("06:10:05")
     expect history()[1..] == [event("HEARD 3", "06:10:00", "monitor=n1")]
-    expect history("south").size == 1
+    expect history(zone: "south").size == 1
   })
 }
 
@@ -1813,7 +1765,8 @@ test "a monitor that was restored with the clock ahead counts again within a min
 
     pair.n1 = none
     pair.run_to("06:06:00")
-    expect events().last()?.starts_with("SILENT 4 zone=north time=2027-03-01T06:05:04Z ") == true
+    expect history(:events).last()?.starts_with("SILENT 4 zone=north time=2027-03-01T06:05:04Z ")
+      == true
   })
 }
 
@@ -1838,10 +1791,6 @@ test "a start with a stale clock doesn't bring back the readings that were left 
 }
 
 // ## Pauses
-
-fn work_in(zone: Str) -> Text {
-  ask("STATUS").cut_text("\n{zone} work=").1?.cut(' ').0 else panic("it isn't listed")
-}
 
 // Pauses north from 09:00 to 09:10, and returns the event's line.
 fn drop_wall(edit pair: Pair) -> Text {
@@ -1884,13 +1833,11 @@ test "a pause ends at its time, in its supervisor's name, even across a restart"
     pair.run_to("09:10:01")
     resumed = pause_ended(2, "09:10:00")
     expect work_in("north") == "allowed"
-    expect history() == [paused, resumed] and history("south").is_empty()
+    expect history() == [paused, resumed] and history(zone: "south").is_empty()
     expect since.was_logged(
       `work resumed number=2 zone="north" level="0.01" by="ann" reason="pause ended"`
     )
-    listen_at("office", 9000)
-    wait(2s)
-    expect send("office", "") == "{paused}\n{resumed}\n"
+    expect open_office() == "{paused}\n{resumed}\n"
   })
 }
 
@@ -1905,9 +1852,7 @@ test "any supervisor can end a pause sooner, and nothing more happens at its tim
     pair.run_to("09:11:00")
 
     resumed = event("RESUME 2", "09:04:00", `recent=0.01 by="bob" reason="wall is down"`)
-    listen_at("office", 9000)
-    wait(2s)
-    expect send("office", "") == "{paused}\n{resumed}\n" and history() == [paused, resumed]
+    expect open_office() == "{paused}\n{resumed}\n" and history() == [paused, resumed]
     expect since.was_logged(
       `work paused number=1 zone="north" until="2027-03-01T09:10:00Z" by="ann" reason="dropping `
     )
@@ -1958,7 +1903,7 @@ test "dust during a pause counts as at any other time" {
     pair.run_to("09:10:05")
     pair.skip_to("14:00:00")
     pair.run_to("14:06:00")
-    expect events() == [paused, pause_ended(2, "09:10:00")]
+    expect history(:events) == [paused, pause_ended(2, "09:10:00")]
     expect history()[2].ends_with(" eight_hour=0.010188 average=0.010187 measured=28800 missing=0")
   })
 }
@@ -1973,7 +1918,7 @@ test "a pause lasts past the end of its shift" {
     expect ask("STATUS").lines()[1]
       == "north work=paused shift=none live=1/1 until=2027-03-01T14:05:00Z"
     pair.run_to("14:06:00")
-    expect events()[1..] == [pause_ended(2, "14:05:00", recent: "none")]
+    expect history(:events)[1..] == [pause_ended(2, "14:05:00", recent: "none")]
   })
 }
 
@@ -1997,7 +1942,7 @@ test "a pause's end doesn't resume a zone that was stopped meanwhile" {
     is_cleared = each(true, false)
     if is_cleared { pair.n1 = 0.01 }
     pair.run_to("09:12:00")
-    expect work_in("north") == "stopped" and events_in(ask("HISTORY north")) == ["STOP 2"]
+    expect work_in("north") == "stopped" and headings(history(:stops_and_resumptions)) == ["STOP 2"]
     expect ask("RESUME north hosed down") == if is_cleared { "OK\n" } else { "ERR over_limit\n" }
   })
 }
@@ -2021,14 +1966,14 @@ test "a pause outlasts its time while a monitor is dead, until that's heard or w
     pair.n1 = none
     pair.run_to("06:07:59")
     expect work_in("north") == "paused" and ask("PAUSE north 1 again") == "ERR paused\n"
-    expect north_status().ends_with(" live=1/2")
+    expect status_of("north").ends_with(" live=1/2")
 
     is_mended = each(true, false)
     if is_mended { pair.n1 = 0.01 }
     pair.run_to("06:08:00")
     if not is_mended { expect ask("WITHDRAW n1 crushed") == "OK\n" }
     pair.run_to("06:09:00")
-    expect history().map(line => "{line.cut(' ').0}")
+    expect kinds(history())
       == ["PAUSE", "SILENT", if is_mended { "HEARD" } else { "WITHDRAW" }, "RESUME"]
     expect history()[3] == pause_ended(4, "06:08:00")
   })
@@ -2056,7 +2001,7 @@ test "a clock that jumps past the readings and comes back doesn't cut a pause sh
     pair.run_to("09:09:59")
     expect work_in("north") == "paused"
     pair.run_to("09:10:01")
-    expect events().last()?.contains(" time=2027-03-01T09:10:00Z recent=0.01 by=") == true
+    expect history(:events).last()?.contains(" time=2027-03-01T09:10:00Z recent=0.01 by=") == true
   })
 }
 
@@ -2132,7 +2077,7 @@ test "a zone that crosses the limit during a pause is stopped, and one resumptio
     pair.run_to("09:07:00")
     expect ask("RESUME north hosed down") == "OK\n" and work_in("north") == "allowed"
     pair.run_to("09:11:00")
-    expect events_in(ask("HISTORY north")) == ["STOP 2", "RESUME 3"]
+    expect headings(history(:stops_and_resumptions)) == ["STOP 2", "RESUME 3"]
   })
 }
 
@@ -2164,7 +2109,8 @@ test "whatever fails, a pause ends once" {
     start([])
     report("n1", read_clock(), 0.01)
     wait(2s)
-    expect events_in(ask("HISTORY north")) == ["RESUME 2"] and work_in("north") == "allowed"
+    expect headings(history(:stops_and_resumptions)) == ["RESUME 2"]
+      and work_in("north") == "allowed"
   })
 }
 
@@ -2199,10 +2145,8 @@ fn stop_during_pause(edit pair: Pair) {
   pair.run_to("09:01:29")
   pair.n1 = 0.01
   pair.run_to("09:02:00")
-  expect events()[1].starts_with(event("STOP 2", "09:01:19", ""))
+  expect history(:events)[1].starts_with(event("STOP 2", "09:01:19", ""))
 }
-
-fn north_status() -> Text { ask("STATUS").lines()[1] }
 
 test "another supervisor can't resume a stopped zone until its pause's time is up" {
   set_time_limit(120s)
@@ -2221,15 +2165,15 @@ test "another supervisor can't resume a stopped zone until its pause's time is u
     for time_of_day in ["09:10:05", "12:59:59"] {
       pair.skip_to(time_of_day)
       expect ask_as_bob(request) == "ERR paused\n" and work_in("north") == "stopped"
-      expect north_status().ends_with(" live=1/1 until=2027-03-01T13:00:00Z")
+      expect status_of("north").ends_with(" live=1/1 until=2027-03-01T13:00:00Z")
     }
 
     pair.run_to("13:00:00")
-    expect north_status().ends_with(" live=1/1")
+    expect status_of("north").ends_with(" live=1/1")
     pair.run_to("13:00:05")
-    expect work_in("north") == "stopped" and events().size == 2
+    expect work_in("north") == "stopped" and history(:events).size == 2
     expect ask_as_bob(request) == "OK\n"
-    expect events()[2]
+    expect history(:events)[2]
       == event("RESUME 3", "13:00:05", `recent=0.01 by="bob" reason="dust has settled"`)
   })
 }
@@ -2241,10 +2185,10 @@ test "the supervisor who ordered a pause ends both it and the stop" {
     stop_during_pause(edit pair)
     pair.skip_to("09:10:00")
     expect ask("RESUME north wall is down") == "OK\n"
-    expect work_in("north") == "allowed" and north_status().ends_with(" live=1/1")
+    expect work_in("north") == "allowed" and status_of("north").ends_with(" live=1/1")
     pair.skip_to("12:59:55")
     pair.run_to("13:00:05")
-    expect events().size == 3 and work_in("north") == "allowed"
+    expect history(:events).size == 3 and work_in("north") == "allowed"
   })
 }
 
@@ -2283,10 +2227,6 @@ test "supervisors who resume a stopped and paused zone at the same time end it i
 const n2_in_north = `{"north":["n1","n2"],"south":["s1"]}`
 const n2_in_south = `{"north":["n1"],"south":["s1","n2"]}`
 
-fn unwatched_lines(zone: Str = "north") -> List<Text> {
-  history(zone).filter(line => line.starts_with("UNWATCHED"))
-}
-
 test "the office is told once when a zone is left with no monitor in service" {
   set_time_limit(120s)
   with_site(two_monitors, () => {
@@ -2301,21 +2241,20 @@ test "the office is told once when a zone is left with no monitor in service" {
     first = "UNWATCHED 2 zone=north time=2027-03-01T10:00:00Z"
     expect send("office", "").lines()[1..] == [first] and history()[1..] == [first]
     expect since.was_logged(`zone unwatched number=2 zone="north" decided="2027-03-01T10:00:00Z"`)
-    expect work_in("north") == "allowed" and north_status().ends_with(" live=0/0")
+    expect work_in("north") == "allowed" and status_of("north").ends_with(" live=0/0")
 
     kill()
     start([])
     pair.skip_to("11:00:00")
     restart_with(two_monitors)
     pair.skip_to("15:00:00")
-    expect events()[1..] == [first]
+    expect history(:events)[1..] == [first]
 
     restart_with(two_monitors.with_zones(n2_in_south))
     pair.run_to("15:00:05")
-    expect ask("RESTORE n1 cleaned") == "OK\n" and north_status().ends_with(" live=1/1")
-    expect events().map(line => "{line.cut(' ').0}")
-      == ["WITHDRAW", "UNWATCHED", "UNWATCHED", "RESTORE"]
-    expect events()[2].ends_with(" zone=north time=2027-03-01T15:00:00Z")
+    expect ask("RESTORE n1 cleaned") == "OK\n" and status_of("north").ends_with(" live=1/1")
+    expect kinds(history(:events)) == ["WITHDRAW", "UNWATCHED", "UNWATCHED", "RESTORE"]
+    expect history(:events)[2].ends_with(" zone=north time=2027-03-01T15:00:00Z")
   })
 }
 
@@ -2333,7 +2272,7 @@ test "whatever fails, a zone that's left with no monitor is reported once" {
     power_loss()
     start([])
     wait(2s)
-    expect unwatched_lines().size == 1
+    expect history(:unwatched).size == 1
   })
 }
 
@@ -2369,13 +2308,13 @@ test "each time that a zone is left with no monitor in service, the office is to
       }
 
       if not has_north { continue }
-      is_watched = not north_status().ends_with("/0")
+      is_watched = not status_of("north").ends_with("/0")
       if was_watched and not is_watched { lapses += 1 }
       was_watched = is_watched
-      expect unwatched_lines().size == lapses
+      expect history(:unwatched).size == lapses
     }
 
-    expect unwatched_lines("south").is_empty()
+    expect history(:unwatched, zone: "south").is_empty()
   })
 }
 

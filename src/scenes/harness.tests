@@ -2,7 +2,8 @@
 import sim
 import time
 import server/scenarios {
-  checkpoint, move_clock, send_sigterm, start, udp_connect_to, wait, write_bytes, write_file,
+  checkpoint, listen_at, move_clock, send_sigterm, start, udp_connect_to, wait, write_bytes,
+  write_file,
 }
 import ../main
 import ../readings { Level }
@@ -129,3 +130,71 @@ pub fn ask(request: Str, connection: Str = "supervisor", token: Str = anns_token
 }
 
 pub fn ask_as_bob(request: Str) -> Text { ask(request, "bob", bobs_token) }
+
+// Until this is called, the office is down. Returns what it's then sent.
+pub fn open_office() -> Text {
+  listen_at("office", 9000)
+  wait(2s)
+  send("office", "")
+}
+
+// ## What the server shows
+
+pub fn status_of(zone: Str) -> Text { listed_line("STATUS", zone) }
+
+pub fn work_in(zone: Str) -> Text { field(status_of(zone), "work") }
+
+pub fn state_of(monitor: Str) -> Text { field(listed_line("MONITORS", monitor), "state") }
+
+pub type Lines = everything | events | shifts | stops | stops_and_resumptions | unwatched
+
+table includes(lines: Lines, first_word: Str) -> Bool {
+  :everything            | _                  => true
+  :events                | _                  => first_word != "SHIFT"
+  :shifts                | "SHIFT"            => true
+  :stops                 | "STOP"             => true
+  :stops_and_resumptions | "STOP" or "RESUME" => true
+  :unwatched             | "UNWATCHED"        => true
+  _                      | _                  => false
+}
+
+pub fn history(lines: Lines = :everything, zone: Str = "north") -> List<Text> {
+  listing("HISTORY {zone}").filter(line => includes(lines, line.cut(' ').0))
+}
+
+fn listing(request: Str) -> List<Text> {
+  lines = ask(request).lines().map(line => "{line}")
+  expect lines.first() == "OK {lines.size - 1}"
+  lines[1..]
+}
+
+fn listed_line(request: Str, subject: Str) -> Text {
+  listing(request).first_where(line => line.starts_with("{subject} ")) else panic("it isn't listed")
+}
+
+// ## Lines
+
+// The value of a line's `name=value` pair.
+pub fn field(line: Str, name: Str) -> Text {
+  line.cut_text(" {name}=").1?.cut(' ').0 else panic("there's no such field")
+}
+
+// Each line's first word, such as "STOP".
+pub fn kinds(lines: [Text]) -> List<Text> { lines.map(line => "{line.cut(' ').0}") }
+
+// Each event's kind and number, such as "STOP 1".
+pub fn headings(lines: [Text]) -> List<Text> {
+  lines.map(line => line.words().list()[..2].join(" "))
+}
+
+// An event's line, for north on the first day.
+pub fn event(heading: Str, time_of_day: Str, fields: Str) -> Text {
+  "{heading} zone=north time=2027-03-01T{time_of_day}Z {fields}"
+}
+
+// The line of a shift on the first day, in which north was measured throughout.
+pub fn shift_line(hours: Str, eight_hour: Str, average: Str) -> Text {
+  "SHIFT zone=north start=2027-03-01T{hours[..5]}:00Z end=2027-03-01T{hours[6..]}:00Z"
+    + " eight_hour={eight_hour} average={average}"
+    + " measured={clock_at(hours[6..]) - clock_at(hours[..5])} missing=0"
+}
