@@ -6,7 +6,7 @@ import server/scenarios {
 }
 import ./readings { Level }
 import ./scenes/harness {
-  TestSite, anns_token, ask, ask_as_bob, bobs_token, clock_at, nine_o_clock, nine_to_five,
+  Monitors, TestSite, anns_token, ask, ask_as_bob, bobs_token, clock_at, nine_o_clock, nine_to_five,
   one_monitor, pass_to, read_clock, report, report_live, restart_with, send, send_datagram,
   set_clock, two_monitors, two_zones, with_site, write_site, event, field, headings, history, kinds,
   open_office, shift_line, state_of, status_of, work_in,
@@ -568,37 +568,25 @@ fn change_hours(hours: Str, hold_seconds: Int? = none) {
   wait(2s)
 }
 
-// North's monitor, which reports every 30 seconds.
-type Monitor { level: Level, next: Int }
-
-fn begin_day(level: Level) -> Monitor {
+// Has n1 report every 30 seconds from 06:00, and lets its first reading be reviewed.
+fn begin_day(level: Level) -> Monitors {
   wait(2s)
-  var monitor = Monitor { level, next: clock_at("06:00") }
-  monitor.run_until("06:00")
-  monitor
-}
-
-fn Monitor.run_until(edit self, time_of_day: Str) {
-  while @next <= clock_at(time_of_day) {
-    if read_clock() < @next { set_clock(@next) }
-    report("n1", @next, @level)
-    @next += 30
-  }
-
-  wait(2s)
+  var monitors = Monitors { n1: level, interval: 30 }
+  monitors.pass_to("06:00")
+  monitors
 }
 
 test "overtime gives no second notice, and one record" {
   with_site(one_monitor.with_hours("06:00-14:00"), () => {
-    var monitor = begin_day(0.08)
+    var monitors = begin_day(0.08)
     expect history(:stops).size == 1
-    monitor.run_until("13:00")
+    monitors.pass_to("13:00")
     change_hours("06:00-16:00")
     expect ask("STATUS").contains("work=stopped projection=0.1 ")
     start([])
-    monitor.run_until("14:10")
+    monitors.pass_to("14:10")
     expect history(:stops).size == 1 and history(:shifts).is_empty()
-    monitor.run_until("16:10")
+    monitors.pass_to("16:10")
     expect history(:shifts) == [shift_line("06:00-16:00", "0.1", "0.08")]
     expect history(:stops).size == 1
   })
@@ -606,11 +594,11 @@ test "overtime gives no second notice, and one record" {
 
 test "overtime that takes a zone over the limit gives one notice" {
   with_site(one_monitor.with_hours("06:00-14:00"), () => {
-    var monitor = begin_day(0.045)
-    monitor.run_until("13:00")
+    var monitors = begin_day(0.045)
+    monitors.pass_to("13:00")
     expect history(:stops).is_empty()
     change_hours("06:00-16:00")
-    monitor.run_until("16:10")
+    monitors.pass_to("16:10")
     stops = history(:stops)
     expect stops.size == 1 and stops[0].contains("projection=0.05625 ")
     expect history(:shifts) == [shift_line("06:00-16:00", "0.05625", "0.045")]
@@ -619,12 +607,12 @@ test "overtime that takes a zone over the limit gives one notice" {
 
 test "a zone that shorter hours bring under the limit stays stopped until it's resumed" {
   with_site(one_monitor.with_hours("06:00-14:00"), () => {
-    var monitor = begin_day(0.06)
-    monitor.run_until("11:00")
+    var monitors = begin_day(0.06)
+    monitors.pass_to("11:00")
     change_hours("06:00-12:00")
     expect ask("STATUS").contains("work=stopped projection=0.045 ")
     expect ask("RESUME north going home early") == "OK\n"
-    monitor.run_until("14:10")
+    monitors.pass_to("14:10")
     expect kinds(history()) == ["STOP", "RESUME", "SHIFT"]
     expect history()[2] == shift_line("06:00-12:00", "0.045", "0.06")
   })
@@ -632,12 +620,12 @@ test "a zone that shorter hours bring under the limit stays stopped until it's r
 
 test "a shift whose new end has passed is summed up by the new hours" {
   with_site(one_monitor.with_hours("06:00-14:00"), () => {
-    var monitor = begin_day(0.08)
-    monitor.run_until("13:00")
+    var monitors = begin_day(0.08)
+    monitors.pass_to("13:00")
     change_hours("06:00-12:00")
     expect ask("STATUS").contains("work=stopped shift=none")
     for time_of_day in ["13:01", "14:10"] {
-      monitor.run_until(time_of_day)
+      monitors.pass_to(time_of_day)
       expect history(:stops).size == 1
       expect history(:shifts) == [shift_line("06:00-12:00", "0.06", "0.08")]
     }
@@ -646,11 +634,11 @@ test "a shift whose new end has passed is summed up by the new hours" {
 
 test "moving a shift's start gives no second notice, and one record" {
   with_site(one_monitor.with_hours("06:00-14:00"), () => {
-    var monitor = begin_day(0.08)
-    monitor.run_until("10:00")
+    var monitors = begin_day(0.08)
+    monitors.pass_to("10:00")
     change_hours("07:00-14:00")
     expect ask("STATUS").contains("projection=0.07 ")
-    monitor.run_until("14:10")
+    monitors.pass_to("14:10")
     expect history(:stops).size == 1
     expect history(:shifts) == [shift_line("07:00-14:00", "0.07", "0.08")]
   })
@@ -658,10 +646,10 @@ test "moving a shift's start gives no second notice, and one record" {
 
 test "the shift after a lengthened one has its own crossing" {
   with_site(one_monitor.with_hours("06:00-14:00 14:00-22:00"), () => {
-    var monitor = begin_day(0.08)
-    monitor.run_until("13:00")
+    var monitors = begin_day(0.08)
+    monitors.pass_to("13:00")
     change_hours("06:00-15:00 15:00-22:00")
-    for time_of_day in ["14:00", "14:59", "15:00", "22:10"] { monitor.run_until(time_of_day) }
+    for time_of_day in ["14:00", "14:59", "15:00", "22:10"] { monitors.pass_to(time_of_day) }
 
     stops = history(:stops)
     expect stops.size == 2
@@ -673,20 +661,20 @@ test "the shift after a lengthened one has its own crossing" {
 
 test "a shift that shares no second with the new hours is summed up by its old ones" {
   with_site(one_monitor.with_hours("06:00-14:00"), () => {
-    var monitor = begin_day(0.02)
-    monitor.run_until("10:00")
+    var monitors = begin_day(0.02)
+    monitors.pass_to("10:00")
     change_hours("18:00-22:00")
-    monitor.run_until("14:10")
+    monitors.pass_to("14:10")
     expect history(:shifts) == [shift_line("06:00-14:00", "0.02", "0.02")]
   })
 }
 
 test "lengthening a shift that's summed up leaves its line, and adds another" {
   with_site(one_monitor.with_hours("06:00-14:00"), () => {
-    var monitor = begin_day(0.02)
-    monitor.run_until("14:30")
+    var monitors = begin_day(0.02)
+    monitors.pass_to("14:30")
     change_hours("06:00-16:00")
-    monitor.run_until("16:10")
+    monitors.pass_to("16:10")
     expect history(:shifts)
       == [shift_line("06:00-14:00", "0.02", "0.02"), shift_line("06:00-16:00", "0.025", "0.02")]
   })
@@ -694,22 +682,22 @@ test "lengthening a shift that's summed up leaves its line, and adds another" {
 
 test "overtime that's entered after the shift's end gives no second notice" {
   with_site(one_monitor.with_hours("06:00-14:00"), () => {
-    var monitor = begin_day(0.08)
+    var monitors = begin_day(0.08)
     (time_of_day, lines) = each(("14:02", 1), ("14:30", 2))
-    monitor.run_until(time_of_day)
+    monitors.pass_to(time_of_day)
     change_hours("06:00-16:00")
-    monitor.run_until("16:10")
+    monitors.pass_to("16:10")
     expect history(:stops).size == 1 and history(:shifts).size == lines
   })
 }
 
 test "overtime that's entered after the next shift has begun leaves each shift one notice" {
   with_site(one_monitor.with_hours("06:00-14:00 14:00-22:00"), () => {
-    var monitor = begin_day(0.08)
-    monitor.run_until("14:02")
+    var monitors = begin_day(0.08)
+    monitors.pass_to("14:02")
     expect history(:stops).size == 2
     change_hours("06:00-15:00 15:00-22:00")
-    for time_of_day in ["15:00", "22:10"] { monitor.run_until(time_of_day) }
+    for time_of_day in ["15:00", "22:10"] { monitors.pass_to(time_of_day) }
 
     expect history(:stops).size == 2
     expect history(:shifts)
@@ -719,8 +707,8 @@ test "overtime that's entered after the next shift has begun leaves each shift o
 
 test "a zone that was resumed after its shift's end is stopped again by overtime" {
   with_site(one_monitor.with_hours("06:00-14:00"), () => {
-    var monitor = begin_day(0.08)
-    monitor.run_until("14:02")
+    var monitors = begin_day(0.08)
+    monitors.pass_to("14:02")
     expect ask("RESUME north the shift is over") == "OK\n"
     change_hours("06:00-16:00")
     expect ask("STATUS").contains("work=stopped") and history(:stops).size == 2
@@ -729,21 +717,21 @@ test "a zone that was resumed after its shift's end is stopped again by overtime
 
 test "a SHIFT line stays as it is when a lengthened shift gets its old hours back" {
   with_site(one_monitor.with_hours("06:00-14:00"), () => {
-    var monitor = begin_day(0.02)
-    monitor.run_until("14:30")
+    var monitors = begin_day(0.02)
+    monitors.pass_to("14:30")
     change_hours("06:00-16:00")
     change_hours("06:00-14:00", hold_seconds: 10)  // With this hold, a new summary would differ.
-    monitor.run_until("16:10")
+    monitors.pass_to("16:10")
     expect history(:shifts) == [shift_line("06:00-14:00", "0.02", "0.02")]
   })
 }
 
 test "merging the day's shifts counts the dust of those that were summed up" {
   with_site(one_monitor.with_hours("06:00-10:00 10:00-12:00 12:00-16:00"), () => {
-    var monitor = begin_day(0.09)
-    monitor.run_until("10:00")
-    monitor.level = 0.02
-    monitor.run_until("13:00")
+    var monitors = begin_day(0.09)
+    monitors.pass_to("10:00")
+    monitors.n1 = 0.02
+    monitors.pass_to("13:00")
     change_hours("06:00-16:00")
 
     // That's (14,430 × 0.09 + 21,570 × 0.02) / 28,800.
@@ -754,15 +742,15 @@ test "merging the day's shifts counts the dust of those that were summed up" {
 
 test "a spent dose still counts after the clock has been ahead for the end of another shift" {
   with_site(one_monitor.with_hours("06:00-14:00 14:00-22:00"), () => {
-    var monitor = begin_day(0.2)
-    monitor.run_until("09:00")
-    monitor.level = 0.01
-    monitor.run_until("10:00")
+    var monitors = begin_day(0.2)
+    monitors.pass_to("09:00")
+    monitors.n1 = 0.01
+    monitors.pass_to("10:00")
     days = each(0, 365)
     for time_of_day in ["21:59", "22:06"] { pass_to(days * 86_400 + clock_at(time_of_day)) }
 
     pass_to(clock_at("10:07"))
-    monitor.run_until("10:10")
+    monitors.pass_to("10:10")
     expect ask("RESUME north swept") == "ERR over_limit\n"
     expect ask("STATUS").contains(" missing=0 ")
   })
@@ -801,10 +789,10 @@ fn notice_times() -> List<Text> {
 
 test "undoing a wrong edit leaves each shift its record" {
   with_site(one_monitor.with_hours(two_shifts), () => {
-    var monitor = begin_day(0.02)
-    monitor.run_until("14:02")
+    var monitors = begin_day(0.02)
+    monitors.pass_to("14:02")
     for hours in [wrong_shifts, two_shifts] { change_hours(hours) }
-    monitor.run_until("22:10")
+    monitors.pass_to("22:10")
     expect history(:shifts)
       == [shift_line("06:00-14:00", "0.02", "0.02"), shift_line("14:00-22:00", "0.02", "0.02")]
   })
@@ -812,23 +800,23 @@ test "undoing a wrong edit leaves each shift its record" {
 
 test "undoing a wrong edit leaves each shift its own notice" {
   with_site(one_monitor.with_hours(two_shifts), () => {
-    var monitor = begin_day(0.3)
-    monitor.run_until("09:00")
+    var monitors = begin_day(0.3)
+    monitors.pass_to("09:00")
     for hours in [wrong_shifts, two_shifts] { change_hours(hours) }
-    for time_of_day in ["14:00", "22:10"] { monitor.run_until(time_of_day) }
+    for time_of_day in ["14:00", "22:10"] { monitors.pass_to(time_of_day) }
     expect notice_times() == ["06:00", "14:00"]
   })
 }
 
 test "a shift goes back to the hours that it had last, even after another restart" {
   with_site(one_monitor.with_hours(two_shifts), () => {
-    var monitor = begin_day(0.02)
-    monitor.run_until("13:00")
+    var monitors = begin_day(0.02)
+    monitors.pass_to("13:00")
     overtime = "06:00-15:00 15:00-22:00"
     change_hours(overtime)
-    monitor.run_until("15:02")
+    monitors.pass_to("15:02")
     for hours in [wrong_shifts, wrong_shifts, overtime] { change_hours(hours) }
-    monitor.run_until("22:10")
+    monitors.pass_to("22:10")
     expect history(:shifts)
       == [shift_line("06:00-15:00", "0.0225", "0.02"), shift_line("15:00-22:00", "0.0175", "0.02")]
   })
@@ -836,12 +824,12 @@ test "a shift goes back to the hours that it had last, even after another restar
 
 test "shifts that were merged before the second began are parted, even once it has ended" {
   with_site(one_monitor.with_hours(two_shifts), () => {
-    var monitor = begin_day(0.02)
-    monitor.run_until("09:00")
+    var monitors = begin_day(0.02)
+    monitors.pass_to("09:00")
     change_hours(wrong_shifts)
-    monitor.run_until("22:02")
+    monitors.pass_to("22:02")
     change_hours(two_shifts)
-    monitor.run_until("22:10")
+    monitors.pass_to("22:10")
     expect history(:shifts)
       == [shift_line("06:00-14:00", "0.02", "0.02"), shift_line("14:00-22:00", "0.02", "0.02")]
   })
@@ -851,46 +839,46 @@ test "a shift that's parted from another has a notice only if it has had one" {
   with_site(one_monitor.with_hours(two_shifts), () => {
     // At 0.04, only the merged hours are over the limit, and their notice is for both shifts.
     is_morning_dusty = each(true, false)
-    var monitor = begin_day(if is_morning_dusty { 0.08 } else { 0.04 })
-    monitor.run_until("13:00")
-    monitor.level = 0.04
-    monitor.run_until("14:02")
+    var monitors = begin_day(if is_morning_dusty { 0.08 } else { 0.04 })
+    monitors.pass_to("13:00")
+    monitors.n1 = 0.04
+    monitors.pass_to("14:02")
     for hours in [wrong_shifts, two_shifts] { change_hours(hours) }
-    monitor.level = 50
-    monitor.run_until("14:03")
+    monitors.n1 = 50
+    monitors.pass_to("14:03")
     expect notice_times() == if is_morning_dusty { ["06:00", "14:03"] } else { ["14:02"] }
   })
 }
 
 test "a shift goes back to its hours even from ones that share no second with them" {
   with_site(one_monitor.with_hours("06:00-14:00"), () => {
-    var monitor = begin_day(0.02)
-    monitor.run_until("14:02")
+    var monitors = begin_day(0.02)
+    monitors.pass_to("14:02")
     for hours in ["13:00-20:00", "19:00-23:00", "06:00-14:00"] { change_hours(hours) }
-    monitor.run_until("23:10")
+    monitors.pass_to("23:10")
     expect history(:shifts) == [shift_line("06:00-14:00", "0.02", "0.02")]
   })
 }
 
 test "the notice of a shift that's summed up doesn't pass to the next by an edit that's undone" {
   with_site(one_monitor.with_hours(two_shifts), () => {
-    var monitor = begin_day(0.08)
-    monitor.run_until("13:00")
-    monitor.level = 0.01
-    monitor.run_until("14:30")
+    var monitors = begin_day(0.08)
+    monitors.pass_to("13:00")
+    monitors.n1 = 0.01
+    monitors.pass_to("14:30")
     for hours in [wrong_shifts, two_shifts] { change_hours(hours) }
-    monitor.run_until("15:59:30")
-    monitor.level = 50
-    monitor.run_until("16:00")
+    monitors.pass_to("15:59:30")
+    monitors.n1 = 50
+    monitors.pass_to("16:00")
     expect notice_times() == ["06:00", "16:00"]
   })
 }
 
 test "a shift that's summed up doesn't go back to the hours that it had before that" {
   with_site(one_monitor.with_hours("06:00-08:00"), () => {
-    var monitor = begin_day(0.08)
+    var monitors = begin_day(0.08)
     change_hours("06:00-14:00")
-    monitor.run_until("14:30")
+    monitors.pass_to("14:30")
     change_hours("06:00-08:00 08:00-16:00")
     expect ask("STATUS").contains(" projection=0.08 ") and notice_times() == ["06:00"]
   })
@@ -1311,69 +1299,28 @@ test "a letter or a digit in any script makes a reason" {
 
 // ## Outages
 
-// What n1 and its partner read, or none if they don't report. n1's clock is slow by `lag` seconds.
-type Pair {
-  n1: Level? = 0.01,
-  n2: Level? = 0.01,
-  partner: Text = "n2",
-  lag: Int = 0,
-  next: Int = -3 * 3_600,
-}
-
-// Plays each fifth second's reports through that time, and leaves the clock in it. The clock jumps
-// from one report to the next, so only some seconds are reviewed.
-fn Pair.skip_to(edit self, time_of_day: Str, days: Int = 0) {
-  end = days * 86_400 + clock_at(time_of_day)
-  while @next <= end { @report() }
-
-  set_clock(end)
-}
-
-// The same, but every second is reviewed.
-fn Pair.run_to(edit self, time_of_day: Str, days: Int = 0) {
-  end = days * 86_400 + clock_at(time_of_day)
-  while @next <= end {
-    wait_for(@next)
-    @report()
-  }
-
-  wait_for(end)
-}
-
-fn wait_for(at: Int) {
-  left = (nine_o_clock + at) * 1_000 - checkpoint().at
-  if left > 0 { wait(Duration.from_ms(left)) }
-}
-
-fn Pair.report(edit self) {
-  if read_clock() < @next { set_clock(@next) }
-  if @n1 is some(level) { report("n1", @next - @lag, level) }
-  if @n2 is some(level) { report(@partner, @next, level) }
-  @next += 5
-}
-
 test "a monitor that falls silent is reported once, and so is its return" {
   set_time_limit(120s)
   with_site(two_monitors, () => {
     since = checkpoint()
-    var pair = Pair {}
-    pair.skip_to("09:00:00")
-    pair.n1 = none
-    pair.run_to("09:00:59")
+    var monitors = Monitors { n1: 0.01, n2: 0.01 }
+    monitors.skip_to("09:00:00")
+    monitors.n1 = none
+    monitors.run_to("09:00:59")
     expect state_of("n1") == "live"
-    pair.run_to("09:01:00")
+    monitors.run_to("09:01:00")
     expect state_of("n1") == "no_reading"
     status = ask("STATUS")
     expect status.contains(" work=allowed ") and status.ends_with(" live=1/2\n")
 
-    pair.run_to("09:03:00")
-    pair.skip_to("09:10:00")
+    monitors.run_to("09:03:00")
+    monitors.skip_to("09:10:00")
     kill()
     start([])
-    pair.run_to("09:13:00")
-    pair.skip_to("09:29:55")
-    pair.n1 = 0.01
-    pair.run_to("09:30:05")
+    monitors.run_to("09:13:00")
+    monitors.skip_to("09:29:55")
+    monitors.n1 = 0.01
+    monitors.run_to("09:30:05")
 
     told = [
       event("SILENT 1", "09:02:59", "monitor=n1 last=2027-03-01T09:00:00Z"),
@@ -1393,43 +1340,43 @@ test "a monitor that never reports, or whose clock is slow, has one outage throu
   set_time_limit(120s)
   with_site(two_monitors, () => {
     (level, last) = each((Level.of(0.01), "2027-03-01T05:51:55Z"), (none, "none"))
-    var pair = Pair { n1: level, lag: 600 }
-    pair.run_to("06:02:00")
-    pair.skip_to("14:00:00")
-    pair.n2 = none
-    pair.run_to("14:05:00")
-    pair.next = 86_400 + clock_at("05:55:00")
-    pair.skip_to("05:59:55", days: 1)
-    pair.run_to("06:00:55", days: 1)
-    pair.n2 = 0.01
-    pair.run_to("06:03:00", days: 1)
-    pair.skip_to("12:00:00", days: 1)
+    var monitors = Monitors { n1: level, n2: 0.01, n1_lag: 600 }
+    monitors.run_to("06:02:00")
+    monitors.skip_to("14:00:00")
+    monitors.n2 = none
+    monitors.run_to("14:05:00")
+    monitors.next = 86_400 + clock_at("05:55:00")
+    monitors.skip_to("05:59:55", days: 1)
+    monitors.run_to("06:00:55", days: 1)
+    monitors.n2 = 0.01
+    monitors.run_to("06:03:00", days: 1)
+    monitors.skip_to("12:00:00", days: 1)
     expect history(:events) == [event("SILENT 1", "06:01:59", "monitor=n1 last={last}")]
   })
 }
 
 test "the time that the server was down isn't counted as silence" {
   with_site(two_monitors, () => {
-    var pair = Pair {}
-    pair.skip_to("09:00:00")
+    var monitors = Monitors { n1: 0.01, n2: 0.01 }
+    monitors.skip_to("09:00:00")
     kill()
     set_clock(clock_at("09:10:00"))
     start([])
-    pair = Pair { n1: none, next: clock_at("09:10:05") }
-    pair.run_to("09:15:00")
+    monitors = Monitors { n1: none, n2: 0.01, next: clock_at("09:10:05") }
+    monitors.run_to("09:15:00")
     expect history() == [event("SILENT 1", "09:11:59", "monitor=n1 last=2027-03-01T09:00:00Z")]
   })
 }
 
 test "an outage can end between shifts, but can't begin there" {
   with_site(two_monitors, () => {
-    var pair = Pair { n1: none }
-    pair.run_to("06:02:00")
-    pair.skip_to("13:58:00")
-    pair.n2 = none
-    pair.run_to("14:09:55")
-    pair.n1 = 0.01
-    pair.run_to("14:10:05")
+    var monitors = Monitors { n1: none, n2: 0.01 }
+    monitors.run_to("06:02:00")
+    monitors.skip_to("13:58:00")
+    monitors.n2 = none
+    monitors.run_to("14:09:55")
+    monitors.n1 = 0.01
+    monitors.run_to("14:10:05")
     expect history(:events) == [
       event("SILENT 1", "06:01:59", "monitor=n1 last=none"),
       event("HEARD 2", "14:10:00", "monitor=n1"),
@@ -1441,10 +1388,10 @@ test "the site file says how long a silence has to be" {
   with_site(two_monitors, () => {
     (seconds, time_of_day) = each((1, "06:01:00"), (300, "06:05:59"))
     restart_with(TestSite { ..two_monitors, silent_seconds: seconds })
-    var pair = Pair {}
-    pair.run_to("06:00:00")
-    pair.n1 = none
-    pair.run_to("06:07:00")
+    var monitors = Monitors { n1: 0.01, n2: 0.01 }
+    monitors.run_to("06:00:00")
+    monitors.n1 = none
+    monitors.run_to("06:07:00")
     expect history() == [event("SILENT 1", time_of_day, "monitor=n1 last=2027-03-01T06:00:00Z")]
   })
 }
@@ -1452,13 +1399,13 @@ test "the site file says how long a silence has to be" {
 test "a monitor that's only live between two checks is heard, and its next outage is reported" {
   with_site(two_monitors, () => {
     move_clock(each(0ms, 400ms))
-    var pair = Pair { n1: none }
-    pair.run_to("06:03:00")
+    var monitors = Monitors { n1: none, n2: 0.01 }
+    monitors.run_to("06:03:00")
 
     // The reading arrives in the last second of its hold, before or after that second's check.
     wait(each(0ms, 700ms))
     report("n1", clock_at("06:02:01"), 0.01)
-    pair.run_to("06:06:00")
+    monitors.run_to("06:06:00")
     expect history()[1..] == [
       event("HEARD 2", "06:03:00", "monitor=n1"),
       event("SILENT 3", "06:05:00", "monitor=n1 last=2027-03-01T06:02:01Z"),
@@ -1468,12 +1415,12 @@ test "a monitor that's only live between two checks is heard, and its next outag
 
 test "a clock that goes back to a dead monitor's readings doesn't report its outage again" {
   with_site(two_monitors, () => {
-    var pair = Pair {}
-    pair.run_to("06:00:00")
-    pair.n1 = none
-    pair.run_to("06:04:00")
+    var monitors = Monitors { n1: 0.01, n2: 0.01 }
+    monitors.run_to("06:00:00")
+    monitors.n1 = none
+    monitors.run_to("06:04:00")
     set_clock(clock_at("06:00:30"))
-    pair.run_to("06:08:00")
+    monitors.run_to("06:08:00")
     expect history() == [event("SILENT 1", "06:02:59", "monitor=n1 last=2027-03-01T06:00:00Z")]
   })
 }
@@ -1485,10 +1432,10 @@ test "a start with the clock ahead neither prolongs an outage nor hides the next
     start([])
     wait(3m)
     set_clock(clock_at("06:00:00"))
-    var pair = Pair {}
-    pair.run_to("06:00:00")
-    pair.n1 = none
-    pair.run_to("06:03:00")
+    var monitors = Monitors { n1: 0.01, n2: 0.01 }
+    monitors.run_to("06:00:00")
+    monitors.n1 = none
+    monitors.run_to("06:03:00")
     expect kinds(history(:events)) == ["SILENT", "SILENT", "HEARD", "HEARD", "SILENT"]
   })
 }
@@ -1496,12 +1443,12 @@ test "a start with the clock ahead neither prolongs an outage nor hides the next
 // ## Monitors out of service
 
 // n1 reads 0.04 until it's withdrawn at 07:59:59, and 9 from then on.
-fn withdraw_before_fault() -> Pair {
-  var pair = Pair { n1: 0.04 }
-  pair.skip_to("07:59:59")
+fn withdraw_before_fault() -> Monitors {
+  var monitors = Monitors { n1: 0.04, n2: 0.01 }
+  monitors.skip_to("07:59:59")
   expect ask("WITHDRAW n1 inlet blocked") == "OK\n"
-  pair.n1 = 9
-  pair
+  monitors.n1 = 9
+  monitors
 }
 
 type Mishap = nothing | restart | late_readings
@@ -1511,15 +1458,15 @@ test "a withdrawn monitor's readings are filed, but count in no figure" {
   with_site(two_monitors, () => {
     mishap = each(Mishap.all)
     since = checkpoint()
-    var pair = withdraw_before_fault()
-    if mishap is :late_readings { pair.n1 = none }
-    pair.skip_to("09:00:00")
+    var monitors = withdraw_before_fault()
+    if mishap is :late_readings { monitors.n1 = none }
+    monitors.skip_to("09:00:00")
     if mishap is :restart {
       kill()
       start([])
     }
 
-    pair.skip_to("09:59:59")
+    monitors.skip_to("09:59:59")
     if mishap is :late_readings {
       for at in clock_at("08:00")..clock_at("10:00") by 5 {
         set_clock(clock_at("09:59:59"))
@@ -1527,11 +1474,11 @@ test "a withdrawn monitor's readings are filed, but count in no figure" {
       }
     }
 
-    pair.n1 = 0.02
-    pair.skip_to("10:00:00")
+    monitors.n1 = 0.02
+    monitors.skip_to("10:00:00")
     expect ask("RESTORE n1 cleaned") == "OK\n"
-    pair.skip_to("14:00:00")
-    pair.run_to("14:06:00")
+    monitors.skip_to("14:00:00")
+    monitors.run_to("14:06:00")
 
     told = [
       event("WITHDRAW 1", "07:59:59", `monitor=n1 level=0.04 by="ann" reason="inlet blocked"`),
@@ -1551,10 +1498,10 @@ test "a withdrawn monitor's readings are filed, but count in no figure" {
 
 test "a monitor that's restored while it's still faulty counts from that second" {
   with_site(two_monitors, () => {
-    var pair = withdraw_before_fault()
-    pair.skip_to("10:00:00")
+    var monitors = withdraw_before_fault()
+    monitors.skip_to("10:00:00")
     expect ask("RESTORE n1 cleaned") == "OK\n"
-    pair.run_to("10:00:05")
+    monitors.run_to("10:00:05")
     expect history(:events)[2].starts_with(event("STOP 3", "10:00:02", "projection=0.063378 "))
   })
 }
@@ -1562,15 +1509,15 @@ test "a monitor that's restored while it's still faulty counts from that second"
 test "withdrawing a stuck monitor doesn't take back its earlier dust" {
   set_time_limit(120s)
   with_site(two_monitors, () => {
-    var pair = Pair {}
-    pair.skip_to("07:59:59")
-    pair.n1 = 5
-    pair.skip_to("08:09:59")
+    var monitors = Monitors { n1: 0.01, n2: 0.01 }
+    monitors.skip_to("07:59:59")
+    monitors.n1 = 5
+    monitors.skip_to("08:09:59")
     expect ask("WITHDRAW n1 stuck") == "OK\n"
-    pair.skip_to("13:00:00")
+    monitors.skip_to("13:00:00")
     expect ask("RESUME north it was the monitor") == "ERR over_limit\n"
-    pair.skip_to("14:00:00")
-    pair.run_to("14:06:00")
+    monitors.skip_to("14:00:00")
+    monitors.run_to("14:06:00")
     expect history(:shifts)[0].contains(" eight_hour=0.113959 ")
   })
 }
@@ -1578,12 +1525,12 @@ test "withdrawing a stuck monitor doesn't take back its earlier dust" {
 test "a zone whose monitor has died can be resumed once that's withdrawn" {
   set_time_limit(120s)
   with_site(two_monitors, () => {
-    var pair = Pair { n1: 0.005, n2: 0.005 }
-    pair.skip_to("07:39:59")
-    pair.n1 = 0.2
-    pair.run_to("07:49:55")
-    pair.n1 = none
-    pair.run_to("08:00:00")
+    var monitors = Monitors { n1: 0.005, n2: 0.005 }
+    monitors.skip_to("07:39:59")
+    monitors.n1 = 0.2
+    monitors.run_to("07:49:55")
+    monitors.n1 = none
+    monitors.run_to("08:00:00")
     replies = send(
       "ann",
       "LOGIN {anns_token}\nRESUME north hosed down\nWITHDRAW n1 pump failed\nSTATUS\n"
@@ -1601,23 +1548,23 @@ test "a zone whose monitor has died can be resumed once that's withdrawn" {
 
     // The withdrawal has ended the outage.
     is_mended = each(true, false)
-    if is_mended { pair.n1 = 0.005 }
-    pair.skip_to("09:00:00")
+    if is_mended { monitors.n1 = 0.005 }
+    monitors.skip_to("09:00:00")
     expect ask("RESTORE n1 new pump") == "OK\n"
-    pair.run_to("09:05:00")
+    monitors.run_to("09:05:00")
     again = event("SILENT 6", "09:01:59", "monitor=n1 last=2027-03-01T07:49:55Z")
     expect history()[5..] == if is_mended { List<Text>() } else { [again] }
   })
 }
 
 // Leaves north stopped but within the limit, with n1 withdrawn.
-fn stop_and_withdraw() -> Pair {
-  var pair = Pair { n1: 0.06 }
-  pair.run_to("06:00:04")
-  pair.n1 = 0.01
-  pair.run_to("06:01:00")
+fn stop_and_withdraw() -> Monitors {
+  var monitors = Monitors { n1: 0.06, n2: 0.01 }
+  monitors.run_to("06:00:04")
+  monitors.n1 = 0.01
+  monitors.run_to("06:01:00")
   expect ask("WITHDRAW n1 dirty") == "OK\n"
-  pair
+  monitors
 }
 
 test "a zone with no monitor in service can't be resumed" {
@@ -1632,32 +1579,32 @@ test "a zone with no monitor in service can't be resumed" {
 
 test "a withdrawn monitor is in service in another zone, and still withdrawn when it returns" {
   with_site(two_monitors, () => {
-    var pair = stop_and_withdraw()
+    var monitors = stop_and_withdraw()
     restart_with(two_monitors.with_zones(`{"north":["n2"],"south":["n1"]}`))
-    pair.n1 = 0.03
-    pair.run_to("06:02:00")
+    monitors.n1 = 0.03
+    monitors.run_to("06:02:00")
     expect state_of("n1") == "live"
     expect ask("STATUS").contains("south work=allowed projection=0.03 ")
 
     restart_with(two_monitors)
-    pair.skip_to("06:00:00", days: 1)
+    monitors.skip_to("06:00:00", days: 1)
     expect state_of("n1") == "withdrawn" and ask("STATUS").contains(" projection=0.01 ")
   })
 }
 
 test "a silent monitor starts afresh in another zone, and is still silent when it returns" {
   with_site(two_monitors, () => {
-    var pair = Pair { n1: none }
-    pair.run_to("06:03:00")
+    var monitors = Monitors { n1: none, n2: 0.01 }
+    monitors.run_to("06:03:00")
     restart_with(two_monitors.with_zones(`{"north":["n2"],"south":["n1"]}`))
-    pair.run_to("06:06:00")
+    monitors.run_to("06:06:00")
     expect history(zone: "south")
       == ["SILENT 2 zone=south time=2027-03-01T06:04:59Z monitor=n1 last=none"]
 
     restart_with(two_monitors)
-    pair.run_to("06:09:55")
-    pair.n1 = 0.01
-    pair.run_to("06:10:05")
+    monitors.run_to("06:09:55")
+    monitors.n1 = 0.01
+    monitors.run_to("06:10:05")
     expect history()[1..] == [event("HEARD 3", "06:10:00", "monitor=n1")]
     expect history(zone: "south").size == 1
   })
@@ -1665,8 +1612,8 @@ test "a silent monitor starts afresh in another zone, and is still silent when i
 
 test "a change of service that's refused changes nothing, and leaves the connection open" {
   with_site(two_monitors, () => {
-    var pair = Pair {}
-    pair.run_to("06:01:00")
+    var monitors = Monitors { n1: 0.01, n2: 0.01 }
+    monitors.run_to("06:01:00")
     expect send("ann", "LOGIN {anns_token}\n") == "OK\n"
     for (request, reply) in [
       ("WITHDRAW x9 ...", "ERR unknown_monitor"),
@@ -1723,12 +1670,12 @@ test "whatever fails, a withdrawal that was confirmed is kept" {
 
 test "a withdrawal with the clock back doesn't take out dust that was breathed" {
   with_site(two_monitors, () => {
-    var pair = Pair {}
-    pair.skip_to("06:09:59")
-    pair.n1 = 0.04
-    pair.skip_to("06:20:00")
-    pair.n1 = 0.01
-    pair.run_to("06:22:00")
+    var monitors = Monitors { n1: 0.01, n2: 0.01 }
+    monitors.skip_to("06:09:59")
+    monitors.n1 = 0.04
+    monitors.skip_to("06:20:00")
+    monitors.n1 = 0.01
+    monitors.run_to("06:22:00")
     before = ask("STATUS")
 
     set_clock(clock_at("06:09:00"))
@@ -1740,31 +1687,31 @@ test "a withdrawal with the clock back doesn't take out dust that was breathed" 
 
 test "a withdrawal with the clock a few seconds back doesn't undo a crossing" {
   with_site(two_monitors, () => {
-    var pair = Pair {}
-    pair.skip_to("06:09:59")
-    pair.n1 = 100
-    pair.run_to("06:10:30")
+    var monitors = Monitors { n1: 0.01, n2: 0.01 }
+    monitors.skip_to("06:09:59")
+    monitors.n1 = 100
+    monitors.run_to("06:10:30")
     set_clock(clock_at("06:09:59"))
     expect ask("WITHDRAW n1 faulty") == "OK\n"
-    pair.run_to("06:20:00")
+    monitors.run_to("06:20:00")
     expect ask("RESUME north swept") == "ERR over_limit\n"
   })
 }
 
 test "a monitor that was restored with the clock ahead counts again within a minute" {
   with_site(two_monitors, () => {
-    var pair = stop_and_withdraw()
+    var monitors = stop_and_withdraw()
     set_clock(each(clock_at("07:00"), 365 * 86_400))
     expect ask("RESTORE n1 cleaned") == "OK\n"
     set_clock(clock_at("06:01:00"))
-    pair.n1 = 9
-    pair.run_to("06:01:55")
+    monitors.n1 = 9
+    monitors.run_to("06:01:55")
     expect ask("RESUME north swept") == "ERR no_reading\n"
-    pair.run_to("06:02:05")
+    monitors.run_to("06:02:05")
     expect ask("RESUME north swept") == "ERR over_limit\n"
 
-    pair.n1 = none
-    pair.run_to("06:06:00")
+    monitors.n1 = none
+    monitors.run_to("06:06:00")
     expect history(:events).last()?.starts_with("SILENT 4 zone=north time=2027-03-01T06:05:04Z ")
       == true
   })
@@ -1772,13 +1719,13 @@ test "a monitor that was restored with the clock ahead counts again within a min
 
 test "a start with a stale clock doesn't bring back the readings that were left out" {
   with_site(two_monitors, () => {
-    var pair = stop_and_withdraw()
-    pair.n1 = 9
-    pair.skip_to("06:29:59")
-    pair.n1 = 0.01
-    pair.skip_to("06:30:00")
+    var monitors = stop_and_withdraw()
+    monitors.n1 = 9
+    monitors.skip_to("06:29:59")
+    monitors.n1 = 0.01
+    monitors.skip_to("06:30:00")
     expect ask("RESTORE n1 cleaned") == "OK\n"
-    pair.skip_to("06:40:00")
+    monitors.skip_to("06:40:00")
     before = ask("STATUS")
 
     power_loss()
@@ -1793,8 +1740,8 @@ test "a start with a stale clock doesn't bring back the readings that were left 
 // ## Pauses
 
 // Pauses north from 09:00 to 09:10, and returns the event's line.
-fn drop_wall(edit pair: Pair) -> Text {
-  pair.skip_to("09:00:00")
+fn drop_wall(edit monitors: Monitors) -> Text {
+  monitors.skip_to("09:00:00")
   expect ask("PAUSE north 10 dropping the east wall") == "OK\n"
   `PAUSE 1 zone=north time=2027-03-01T09:00:00Z until=2027-03-01T09:10:00Z by="ann"`
     + ` reason="dropping the east wall"`
@@ -1815,22 +1762,22 @@ fn pause_ended(
 
 test "a pause ends at its time, in its supervisor's name, even across a restart" {
   with_site(two_zones, () => {
-    var pair = Pair { partner: "s1" }
+    var monitors = Monitors { n1: 0.01, s1: 0.01 }
     since = checkpoint()
-    paused = drop_wall(edit pair)
-    pair.run_to("09:05:00")
+    paused = drop_wall(edit monitors)
+    monitors.run_to("09:05:00")
     if each(false, true) {
       kill()
       start([])
     }
 
-    pair.run_to("09:09:59")
+    monitors.run_to("09:09:59")
     [_, north, south] = ask("STATUS").lines()[..] else panic("not two zones")
     expect north.starts_with("north work=paused ")
     expect north
       == south.replace("south work=allowed", "north work=paused") + " until=2027-03-01T09:10:00Z"
 
-    pair.run_to("09:10:01")
+    monitors.run_to("09:10:01")
     resumed = pause_ended(2, "09:10:00")
     expect work_in("north") == "allowed"
     expect history() == [paused, resumed] and history(zone: "south").is_empty()
@@ -1843,13 +1790,13 @@ test "a pause ends at its time, in its supervisor's name, even across a restart"
 
 test "any supervisor can end a pause sooner, and nothing more happens at its time" {
   with_site(two_zones, () => {
-    var pair = Pair { partner: "s1" }
+    var monitors = Monitors { n1: 0.01, s1: 0.01 }
     since = checkpoint()
-    paused = drop_wall(edit pair)
-    pair.run_to("09:04:00")
+    paused = drop_wall(edit monitors)
+    monitors.run_to("09:04:00")
     expect work_in("north") == "paused" and work_in("south") == "allowed"
     expect ask_as_bob("RESUME north wall is down") == "OK\n" and work_in("north") == "allowed"
-    pair.run_to("09:11:00")
+    monitors.run_to("09:11:00")
 
     resumed = event("RESUME 2", "09:04:00", `recent=0.01 by="bob" reason="wall is down"`)
     expect open_office() == "{paused}\n{resumed}\n" and history() == [paused, resumed]
@@ -1861,15 +1808,15 @@ test "any supervisor can end a pause sooner, and nothing more happens at its tim
 
 test "a second pause has its own time and supervisor" {
   with_site(two_zones, () => {
-    var pair = Pair { partner: "s1" }
-    _ = drop_wall(edit pair)
-    pair.run_to("09:04:00")
+    var monitors = Monitors { n1: 0.01, s1: 0.01 }
+    _ = drop_wall(edit monitors)
+    monitors.run_to("09:04:00")
     expect ask_as_bob("RESUME north wall is down") == "OK\n"
-    pair.run_to("09:05:00")
+    monitors.run_to("09:05:00")
     expect ask_as_bob("PAUSE north 10 second wall") == "OK\n"
-    pair.run_to("09:14:59")
+    monitors.run_to("09:14:59")
     expect work_in("north") == "paused"
-    pair.run_to("09:16:00")
+    monitors.run_to("09:16:00")
     expect history()[2..] == [
       event("PAUSE 3", "09:05:00", `until=2027-03-01T09:15:00Z by="bob" reason="second wall"`),
       pause_ended(4, "09:15:00", supervisor: "bob"),
@@ -1879,14 +1826,14 @@ test "a second pause has its own time and supervisor" {
 
 test "a pause that ran out while the server was down ends after it starts" {
   with_site(two_zones, () => {
-    var pair = Pair { partner: "s1" }
-    paused = drop_wall(edit pair)
-    pair.run_to("09:09:50")
+    var monitors = Monitors { n1: 0.01, s1: 0.01 }
+    paused = drop_wall(edit monitors)
+    monitors.run_to("09:09:50")
     kill()
     set_clock(clock_at("09:10:10"))
     start([])
-    pair.next = clock_at("09:10:15")
-    pair.run_to("09:11:00")
+    monitors.next = clock_at("09:10:15")
+    monitors.run_to("09:11:00")
     expect history() == [paused, pause_ended(2, "09:10:11")]
   })
 }
@@ -1894,15 +1841,15 @@ test "a pause that ran out while the server was down ends after it starts" {
 test "dust during a pause counts as at any other time" {
   set_time_limit(120s)
   with_site(two_zones, () => {
-    var pair = Pair { partner: "s1" }
-    paused = drop_wall(edit pair)
-    pair.run_to("09:01:59")
-    pair.n1 = 0.04
-    pair.run_to("09:04:59")
-    pair.n1 = 0.01
-    pair.run_to("09:10:05")
-    pair.skip_to("14:00:00")
-    pair.run_to("14:06:00")
+    var monitors = Monitors { n1: 0.01, s1: 0.01 }
+    paused = drop_wall(edit monitors)
+    monitors.run_to("09:01:59")
+    monitors.n1 = 0.04
+    monitors.run_to("09:04:59")
+    monitors.n1 = 0.01
+    monitors.run_to("09:10:05")
+    monitors.skip_to("14:00:00")
+    monitors.run_to("14:06:00")
     expect history(:events) == [paused, pause_ended(2, "09:10:00")]
     expect history()[2].ends_with(" eight_hour=0.010188 average=0.010187 measured=28800 missing=0")
   })
@@ -1911,37 +1858,37 @@ test "dust during a pause counts as at any other time" {
 test "a pause lasts past the end of its shift" {
   set_time_limit(120s)
   with_site(two_zones, () => {
-    var pair = Pair { partner: "s1" }
-    pair.skip_to("13:55:00")
+    var monitors = Monitors { n1: 0.01, s1: 0.01 }
+    monitors.skip_to("13:55:00")
     expect ask("PAUSE north 10 last drop") == "OK\n"
-    pair.run_to("14:02:00")
+    monitors.run_to("14:02:00")
     expect ask("STATUS").lines()[1]
       == "north work=paused shift=none live=1/1 until=2027-03-01T14:05:00Z"
-    pair.run_to("14:06:00")
+    monitors.run_to("14:06:00")
     expect history(:events)[1..] == [pause_ended(2, "14:05:00", recent: "none")]
   })
 }
 
 test "a pause that's ordered between shifts lasts into the next" {
   with_site(two_zones, () => {
-    var pair = Pair { partner: "s1" }
-    pair.next = clock_at("05:58:00")
-    set_clock(pair.next)
+    var monitors = Monitors { n1: 0.01, s1: 0.01 }
+    monitors.next = clock_at("05:58:00")
+    set_clock(monitors.next)
     expect ask("PAUSE north 5 first drop") == "OK\n"
-    pair.run_to("06:04:00")
+    monitors.run_to("06:04:00")
     expect history()[1..] == [pause_ended(2, "06:03:00")]
   })
 }
 
 test "a pause's end doesn't resume a zone that was stopped meanwhile" {
   with_site(two_zones, () => {
-    var pair = Pair { partner: "s1" }
-    _ = drop_wall(edit pair)
-    pair.n1 = 0.5
-    pair.run_to("09:01:00")
+    var monitors = Monitors { n1: 0.01, s1: 0.01 }
+    _ = drop_wall(edit monitors)
+    monitors.n1 = 0.5
+    monitors.run_to("09:01:00")
     is_cleared = each(true, false)
-    if is_cleared { pair.n1 = 0.01 }
-    pair.run_to("09:12:00")
+    if is_cleared { monitors.n1 = 0.01 }
+    monitors.run_to("09:12:00")
     expect work_in("north") == "stopped" and headings(history(:stops_and_resumptions)) == ["STOP 2"]
     expect ask("RESUME north hosed down") == if is_cleared { "OK\n" } else { "ERR over_limit\n" }
   })
@@ -1949,30 +1896,30 @@ test "a pause's end doesn't resume a zone that was stopped meanwhile" {
 
 test "a zone that crosses the limit in its pause's last second is stopped, and not resumed" {
   with_site(two_zones, () => {
-    var pair = Pair { partner: "s1" }
-    _ = drop_wall(edit pair)
-    pair.run_to("09:09:59")
+    var monitors = Monitors { n1: 0.01, s1: 0.01 }
+    _ = drop_wall(edit monitors)
+    monitors.run_to("09:09:59")
     report("n1", clock_at("09:10:00"), 100)
-    pair.run_to("09:10:05")
+    monitors.run_to("09:10:05")
     expect history().size == 2 and history()[1].starts_with(event("STOP 2", "09:10:00", ""))
   })
 }
 
 test "a pause outlasts its time while a monitor is dead, until that's heard or withdrawn" {
   with_site(two_monitors, () => {
-    var pair = Pair {}
-    pair.run_to("06:00:00")
+    var monitors = Monitors { n1: 0.01, n2: 0.01 }
+    monitors.run_to("06:00:00")
     expect ask("PAUSE north 5 dropping the east wall") == "OK\n"
-    pair.n1 = none
-    pair.run_to("06:07:59")
+    monitors.n1 = none
+    monitors.run_to("06:07:59")
     expect work_in("north") == "paused" and ask("PAUSE north 1 again") == "ERR paused\n"
     expect status_of("north").ends_with(" live=1/2")
 
     is_mended = each(true, false)
-    if is_mended { pair.n1 = 0.01 }
-    pair.run_to("06:08:00")
+    if is_mended { monitors.n1 = 0.01 }
+    monitors.run_to("06:08:00")
     if not is_mended { expect ask("WITHDRAW n1 crushed") == "OK\n" }
-    pair.run_to("06:09:00")
+    monitors.run_to("06:09:00")
     expect kinds(history())
       == ["PAUSE", "SILENT", if is_mended { "HEARD" } else { "WITHDRAW" }, "RESUME"]
     expect history()[3] == pause_ended(4, "06:08:00")
@@ -1981,49 +1928,49 @@ test "a pause outlasts its time while a monitor is dead, until that's heard or w
 
 test "after the server has been down for long, a pause ends with the first readings" {
   with_site(two_zones, () => {
-    var pair = Pair { partner: "s1" }
-    paused = drop_wall(edit pair)
+    var monitors = Monitors { n1: 0.01, s1: 0.01 }
+    paused = drop_wall(edit monitors)
     power_loss()
     set_clock(clock_at("09:30:00"))
     start([])
-    pair.next = clock_at("09:30:05")
-    pair.run_to("09:31:00")
+    monitors.next = clock_at("09:30:05")
+    monitors.run_to("09:31:00")
     expect history() == [paused, pause_ended(2, "09:30:05")]
   })
 }
 
 test "a clock that jumps past the readings and comes back doesn't cut a pause short" {
   with_site(two_zones, () => {
-    var pair = Pair { partner: "s1" }
-    _ = drop_wall(edit pair)
+    var monitors = Monitors { n1: 0.01, s1: 0.01 }
+    _ = drop_wall(edit monitors)
     pass_to(each(-3_600, 3_600, 365 * 86_400))
     set_clock(clock_at("09:00:04"))
-    pair.run_to("09:09:59")
+    monitors.run_to("09:09:59")
     expect work_in("north") == "paused"
-    pair.run_to("09:10:01")
+    monitors.run_to("09:10:01")
     expect history(:events).last()?.contains(" time=2027-03-01T09:10:00Z recent=0.01 by=") == true
   })
 }
 
 test "a paused zone that leaves the site file stays paused until it returns" {
   with_site(two_zones, () => {
-    var pair = Pair { partner: "s1" }
-    paused = drop_wall(edit pair)
-    pair.run_to("09:09:55")
+    var monitors = Monitors { n1: 0.01, s1: 0.01 }
+    paused = drop_wall(edit monitors)
+    monitors.run_to("09:09:55")
     restart_with(two_zones.with_zones(`{"south":["s1"]}`))
-    pair.run_to("09:14:59")
+    monitors.run_to("09:14:59")
     restart_with(two_zones)
-    pair.run_to("09:16:00")
+    monitors.run_to("09:16:00")
     expect history() == [paused, pause_ended(2, "09:15:00")]
   })
 }
 
 test "a pause that's refused changes nothing, and leaves the connection open" {
   with_site(two_zones, () => {
-    var pair = Pair { partner: "s1" }
+    var monitors = Monitors { n1: 0.01, s1: 0.01 }
     is_stopped = each(false, true)
-    if is_stopped { pair.n1 = 0.2 }
-    pair.run_to("06:01:00")
+    if is_stopped { monitors.n1 = 0.2 }
+    monitors.run_to("06:01:00")
     expect send("ann", "LOGIN {anns_token}\n") == "OK\n"
     for minutes in ["0", "241", "1.5", "-5", "ten", "+5", "1_0", "٣", "9".repeat(30)] {
       expect send("ann", "PAUSE north {minutes} ...\n") == "ERR bad_minutes\n"
@@ -2055,8 +2002,8 @@ test "a pause that's refused changes nothing, and leaves the connection open" {
 
 test "a supervisor can't end a pause while a monitor isn't live, until that's withdrawn" {
   with_site(two_monitors, () => {
-    var pair = Pair { n1: none }
-    pair.run_to("06:01:00")
+    var monitors = Monitors { n1: none, n2: 0.01 }
+    monitors.run_to("06:01:00")
     expect ask("PAUSE north 10 crane lift") == "OK\n"
     expect ask("RESUME north lifted") == "ERR no_reading\n"
     expect ask("WITHDRAW n1 crushed") == "OK\n" and work_in("north") == "paused"
@@ -2066,17 +2013,17 @@ test "a supervisor can't end a pause while a monitor isn't live, until that's wi
 
 test "a zone that crosses the limit during a pause is stopped, and one resumption ends both" {
   with_site(two_zones, () => {
-    var pair = Pair { partner: "s1" }
-    _ = drop_wall(edit pair)
-    pair.n1 = 0.5
-    pair.run_to("09:01:00")
+    var monitors = Monitors { n1: 0.01, s1: 0.01 }
+    _ = drop_wall(edit monitors)
+    monitors.n1 = 0.5
+    monitors.run_to("09:01:00")
     expect history()[1].starts_with("STOP 2 ") and work_in("north") == "stopped"
     expect ask("RESUME north wall is down") == "ERR over_limit\n"
 
-    pair.n1 = 0.01
-    pair.run_to("09:07:00")
+    monitors.n1 = 0.01
+    monitors.run_to("09:07:00")
     expect ask("RESUME north hosed down") == "OK\n" and work_in("north") == "allowed"
-    pair.run_to("09:11:00")
+    monitors.run_to("09:11:00")
     expect headings(history(:stops_and_resumptions)) == ["STOP 2", "RESUME 3"]
   })
 }
@@ -2137,25 +2084,25 @@ test "a supervisor who resumes a zone just as its pause ends doesn't resume it t
 // ## A stop during a pause
 
 // Ann pauses north from 09:00 to 13:00, and half a minute of dust stops it.
-fn stop_during_pause(edit pair: Pair) {
-  pair.skip_to("09:00:00")
+fn stop_during_pause(edit monitors: Monitors) {
+  monitors.skip_to("09:00:00")
   expect ask("PAUSE north 240 dropping the east wall") == "OK\n"
-  pair.run_to("09:00:59")
-  pair.n1 = 1
-  pair.run_to("09:01:29")
-  pair.n1 = 0.01
-  pair.run_to("09:02:00")
+  monitors.run_to("09:00:59")
+  monitors.n1 = 1
+  monitors.run_to("09:01:29")
+  monitors.n1 = 0.01
+  monitors.run_to("09:02:00")
   expect history(:events)[1].starts_with(event("STOP 2", "09:01:19", ""))
 }
 
 test "another supervisor can't resume a stopped zone until its pause's time is up" {
   set_time_limit(120s)
   with_site(two_zones, () => {
-    var pair = Pair { partner: "s1" }
-    stop_during_pause(edit pair)
+    var monitors = Monitors { n1: 0.01, s1: 0.01 }
+    stop_during_pause(edit monitors)
     request = "RESUME north dust has settled"
     expect ask_as_bob(request) == "ERR over_limit\n"
-    pair.skip_to("09:10:00")
+    monitors.skip_to("09:10:00")
     expect send("bob", "LOGIN {bobs_token}\n{request}\n{request}\n")
       == "OK\nERR paused\nERR paused\n"
     scenarios.close("bob")
@@ -2163,14 +2110,14 @@ test "another supervisor can't resume a stopped zone until its pause's time is u
     kill()
     start([])
     for time_of_day in ["09:10:05", "12:59:59"] {
-      pair.skip_to(time_of_day)
+      monitors.skip_to(time_of_day)
       expect ask_as_bob(request) == "ERR paused\n" and work_in("north") == "stopped"
       expect status_of("north").ends_with(" live=1/1 until=2027-03-01T13:00:00Z")
     }
 
-    pair.run_to("13:00:00")
+    monitors.run_to("13:00:00")
     expect status_of("north").ends_with(" live=1/1")
-    pair.run_to("13:00:05")
+    monitors.run_to("13:00:05")
     expect work_in("north") == "stopped" and history(:events).size == 2
     expect ask_as_bob(request) == "OK\n"
     expect history(:events)[2]
@@ -2181,22 +2128,22 @@ test "another supervisor can't resume a stopped zone until its pause's time is u
 test "the supervisor who ordered a pause ends both it and the stop" {
   set_time_limit(120s)
   with_site(two_zones, () => {
-    var pair = Pair { partner: "s1" }
-    stop_during_pause(edit pair)
-    pair.skip_to("09:10:00")
+    var monitors = Monitors { n1: 0.01, s1: 0.01 }
+    stop_during_pause(edit monitors)
+    monitors.skip_to("09:10:00")
     expect ask("RESUME north wall is down") == "OK\n"
     expect work_in("north") == "allowed" and status_of("north").ends_with(" live=1/1")
-    pair.skip_to("12:59:55")
-    pair.run_to("13:00:05")
+    monitors.skip_to("12:59:55")
+    monitors.run_to("13:00:05")
     expect history(:events).size == 3 and work_in("north") == "allowed"
   })
 }
 
 test "a stopped zone's pause holds after the clock has been past its time and come back" {
   with_site(two_zones, () => {
-    var pair = Pair { partner: "s1" }
-    stop_during_pause(edit pair)
-    pair.skip_to("09:10:00")
+    var monitors = Monitors { n1: 0.01, s1: 0.01 }
+    stop_during_pause(edit monitors)
+    monitors.skip_to("09:10:00")
     pass_to(clock_at("13:30:00"))
     expect ask_as_bob("RESUME north swept") == "ERR no_reading\n"
     set_clock(clock_at("09:10:05"))
@@ -2206,12 +2153,12 @@ test "a stopped zone's pause holds after the clock has been past its time and co
 
 test "supervisors who resume a stopped and paused zone at the same time end it in ann's name" {
   with_site(two_zones, () => {
-    var pair = Pair { partner: "s1" }
+    var monitors = Monitors { n1: 0.01, s1: 0.01 }
     expect ask("PAUSE north 240 dropping the east wall") == "OK\n"
-    pair.n1 = 0.06
-    pair.run_to("06:00:04")
-    pair.n1 = 0.01
-    pair.run_to("06:01:00")
+    monitors.n1 = 0.06
+    monitors.run_to("06:00:04")
+    monitors.n1 = 0.01
+    monitors.run_to("06:01:00")
     (bobs, anns) = simulate(
       only: [],
       () => tasks.all(() => ask_as_bob("RESUME north swept"), () => ask("RESUME north swept")),
@@ -2230,10 +2177,10 @@ const n2_in_south = `{"north":["n1"],"south":["s1","n2"]}`
 test "the office is told once when a zone is left with no monitor in service" {
   set_time_limit(120s)
   with_site(two_monitors, () => {
-    var pair = Pair {}
-    pair.skip_to("09:00:00")
+    var monitors = Monitors { n1: 0.01, n2: 0.01 }
+    monitors.skip_to("09:00:00")
     expect ask("WITHDRAW n1 dirty") == "OK\n"
-    pair.skip_to("10:00:00")
+    monitors.skip_to("10:00:00")
     since = checkpoint()
     restart_with(two_monitors.with_zones(n2_in_south))
     listen_at("office", 9000)
@@ -2245,13 +2192,13 @@ test "the office is told once when a zone is left with no monitor in service" {
 
     kill()
     start([])
-    pair.skip_to("11:00:00")
+    monitors.skip_to("11:00:00")
     restart_with(two_monitors)
-    pair.skip_to("15:00:00")
+    monitors.skip_to("15:00:00")
     expect history(:events)[1..] == [first]
 
     restart_with(two_monitors.with_zones(n2_in_south))
-    pair.run_to("15:00:05")
+    monitors.run_to("15:00:05")
     expect ask("RESTORE n1 cleaned") == "OK\n" and status_of("north").ends_with(" live=1/1")
     expect kinds(history(:events)) == ["WITHDRAW", "UNWATCHED", "UNWATCHED", "RESTORE"]
     expect history(:events)[2].ends_with(" zone=north time=2027-03-01T15:00:00Z")

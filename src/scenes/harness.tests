@@ -95,6 +95,11 @@ pub fn pass_to(at: Int) {
   wait(2s)
 }
 
+fn wait_until(at: Int) {
+  left = (nine_o_clock + at) * 1_000 - checkpoint().at
+  if left > 0 { wait(Duration.from_ms(left)) }
+}
+
 // ## Monitors
 
 pub fn send_datagram(text: Str) {
@@ -110,6 +115,51 @@ pub fn report_live(monitor: Str, at: Int, level: Level) {
   set_clock(at)
   report(monitor, at, level)
   wait(1s)
+}
+
+// Monitors that report steadily. Each reads the level of its name, or is silent if that's none.
+pub data Monitors {
+  n1: Level? = none,
+  n2: Level? = none,
+  s1: Level? = none,
+  n1_lag: Int = 0,         // how many seconds n1's clock is slow by
+  interval: Int = 5,       // the seconds between reports
+  next: Int = -3 * 3_600,  // the time of the next, which is 06:00 at first
+}
+
+// Plays the reports through that time, and leaves the clock in it. Every second is reviewed.
+pub fn Monitors.run_to(edit self, time_of_day: Str, days: Int = 0) {
+  end = days * 86_400 + clock_at(time_of_day)
+  while @next <= end {
+    wait_until(@next)
+    @report()
+  }
+
+  wait_until(end)
+}
+
+// The same, but far quicker. The clock jumps from one report to the next, so only some seconds are
+// reviewed.
+pub fn Monitors.skip_to(edit self, time_of_day: Str, days: Int = 0) {
+  end = days * 86_400 + clock_at(time_of_day)
+  while @next <= end { @report() }
+
+  set_clock(end)
+}
+
+// Skips through the reports without ever setting the clock back, and lets the zones be reviewed.
+pub fn Monitors.pass_to(edit self, time_of_day: Str) {
+  while @next <= clock_at(time_of_day) { @report() }
+
+  wait(2s)
+}
+
+fn Monitors.report(edit self) {
+  if read_clock() < @next { set_clock(@next) }
+  if @n1 is some(level) { report("n1", @next - @n1_lag, level) }
+  if @n2 is some(level) { report("n2", @next, level) }
+  if @s1 is some(level) { report("s1", @next, level) }
+  @next += @interval
 }
 
 // ## Supervisors and the office
