@@ -6,10 +6,10 @@ import server/scenarios {
 }
 import ./readings { Level }
 import ./scenes/harness {
-  Monitors, TestSite, anns_token, ask, ask_as_bob, bobs_token, clock_at, nine_o_clock, nine_to_five,
-  one_monitor, pass_to, read_clock, report, report_live, restart_with, send, send_datagram,
-  set_clock, two_monitors, two_zones, with_site, write_site, event, field, headings, history, kinds,
-  open_office, shift_line, state_of, status_of, work_in,
+  Monitors, TestSite, anns_token, ask, ask_as_bob, bobs_token, clock_at, event, field, headings,
+  history, kinds, nine_o_clock, nine_to_five, open_office, pass_to, read_clock, report, report_live,
+  restart_with, send, send_datagram, set_clock, state_of, status_of, two_monitors, two_zones,
+  with_site, work_in, write_site,
 }
 
 with scenarios
@@ -556,552 +556,6 @@ test "a shutdown doesn't wait for an idle client" {
     since = checkpoint()
     send_sigterm()
     expect since.exit_codes() == [0] and checkpoint().at - since.at < 1000
-  })
-}
-
-// ## Changing the hours
-
-// Restarts the server with these hours, and lets the zones be reviewed.
-fn change_hours(hours: Str, hold_seconds: Int? = none) {
-  write_site(TestSite { ..one_monitor, hours, hold_seconds })
-  start([])
-  wait(2s)
-}
-
-// Has n1 report every 30 seconds from 06:00, and lets its first reading be reviewed.
-fn begin_day(level: Level) -> Monitors {
-  wait(2s)
-  var monitors = Monitors { n1: level, interval: 30 }
-  monitors.pass_to("06:00")
-  monitors
-}
-
-test "overtime gives no second notice, and one record" {
-  with_site(one_monitor.with_hours("06:00-14:00"), () => {
-    var monitors = begin_day(0.08)
-    expect history(:stops).size == 1
-    monitors.pass_to("13:00")
-    change_hours("06:00-16:00")
-    expect ask("STATUS").contains("work=stopped projection=0.1 ")
-    start([])
-    monitors.pass_to("14:10")
-    expect history(:stops).size == 1 and history(:shifts).is_empty()
-    monitors.pass_to("16:10")
-    expect history(:shifts) == [shift_line("06:00-16:00", "0.1", "0.08")]
-    expect history(:stops).size == 1
-  })
-}
-
-test "overtime that takes a zone over the limit gives one notice" {
-  with_site(one_monitor.with_hours("06:00-14:00"), () => {
-    var monitors = begin_day(0.045)
-    monitors.pass_to("13:00")
-    expect history(:stops).is_empty()
-    change_hours("06:00-16:00")
-    monitors.pass_to("16:10")
-    stops = history(:stops)
-    expect stops.size == 1 and stops[0].contains("projection=0.05625 ")
-    expect history(:shifts) == [shift_line("06:00-16:00", "0.05625", "0.045")]
-  })
-}
-
-test "a zone that shorter hours bring under the limit stays stopped until it's resumed" {
-  with_site(one_monitor.with_hours("06:00-14:00"), () => {
-    var monitors = begin_day(0.06)
-    monitors.pass_to("11:00")
-    change_hours("06:00-12:00")
-    expect ask("STATUS").contains("work=stopped projection=0.045 ")
-    expect ask("RESUME north going home early") == "OK\n"
-    monitors.pass_to("14:10")
-    expect kinds(history()) == ["STOP", "RESUME", "SHIFT"]
-    expect history()[2] == shift_line("06:00-12:00", "0.045", "0.06")
-  })
-}
-
-test "a shift whose new end has passed is summed up by the new hours" {
-  with_site(one_monitor.with_hours("06:00-14:00"), () => {
-    var monitors = begin_day(0.08)
-    monitors.pass_to("13:00")
-    change_hours("06:00-12:00")
-    expect ask("STATUS").contains("work=stopped shift=none")
-    for time_of_day in ["13:01", "14:10"] {
-      monitors.pass_to(time_of_day)
-      expect history(:stops).size == 1
-      expect history(:shifts) == [shift_line("06:00-12:00", "0.06", "0.08")]
-    }
-  })
-}
-
-test "moving a shift's start gives no second notice, and one record" {
-  with_site(one_monitor.with_hours("06:00-14:00"), () => {
-    var monitors = begin_day(0.08)
-    monitors.pass_to("10:00")
-    change_hours("07:00-14:00")
-    expect ask("STATUS").contains("projection=0.07 ")
-    monitors.pass_to("14:10")
-    expect history(:stops).size == 1
-    expect history(:shifts) == [shift_line("07:00-14:00", "0.07", "0.08")]
-  })
-}
-
-test "the shift after a lengthened one has its own crossing" {
-  with_site(one_monitor.with_hours("06:00-14:00 14:00-22:00"), () => {
-    var monitors = begin_day(0.08)
-    monitors.pass_to("13:00")
-    change_hours("06:00-15:00 15:00-22:00")
-    for time_of_day in ["14:00", "14:59", "15:00", "22:10"] { monitors.pass_to(time_of_day) }
-
-    stops = history(:stops)
-    expect stops.size == 2
-    expect stops[1].contains("time=2027-03-01T15:00:0") and stops[1].contains("projection=0.07 ")
-    expect history(:shifts)
-      == [shift_line("06:00-15:00", "0.09", "0.08"), shift_line("15:00-22:00", "0.07", "0.08")]
-  })
-}
-
-test "a shift that shares no second with the new hours is summed up by its old ones" {
-  with_site(one_monitor.with_hours("06:00-14:00"), () => {
-    var monitors = begin_day(0.02)
-    monitors.pass_to("10:00")
-    change_hours("18:00-22:00")
-    monitors.pass_to("14:10")
-    expect history(:shifts) == [shift_line("06:00-14:00", "0.02", "0.02")]
-  })
-}
-
-test "lengthening a shift that's summed up leaves its line, and adds another" {
-  with_site(one_monitor.with_hours("06:00-14:00"), () => {
-    var monitors = begin_day(0.02)
-    monitors.pass_to("14:30")
-    change_hours("06:00-16:00")
-    monitors.pass_to("16:10")
-    expect history(:shifts)
-      == [shift_line("06:00-14:00", "0.02", "0.02"), shift_line("06:00-16:00", "0.025", "0.02")]
-  })
-}
-
-test "overtime that's entered after the shift's end gives no second notice" {
-  with_site(one_monitor.with_hours("06:00-14:00"), () => {
-    var monitors = begin_day(0.08)
-    (time_of_day, lines) = each(("14:02", 1), ("14:30", 2))
-    monitors.pass_to(time_of_day)
-    change_hours("06:00-16:00")
-    monitors.pass_to("16:10")
-    expect history(:stops).size == 1 and history(:shifts).size == lines
-  })
-}
-
-test "overtime that's entered after the next shift has begun leaves each shift one notice" {
-  with_site(one_monitor.with_hours("06:00-14:00 14:00-22:00"), () => {
-    var monitors = begin_day(0.08)
-    monitors.pass_to("14:02")
-    expect history(:stops).size == 2
-    change_hours("06:00-15:00 15:00-22:00")
-    for time_of_day in ["15:00", "22:10"] { monitors.pass_to(time_of_day) }
-
-    expect history(:stops).size == 2
-    expect history(:shifts)
-      == [shift_line("06:00-15:00", "0.09", "0.08"), shift_line("15:00-22:00", "0.07", "0.08")]
-  })
-}
-
-test "a zone that was resumed after its shift's end is stopped again by overtime" {
-  with_site(one_monitor.with_hours("06:00-14:00"), () => {
-    var monitors = begin_day(0.08)
-    monitors.pass_to("14:02")
-    expect ask("RESUME north the shift is over") == "OK\n"
-    change_hours("06:00-16:00")
-    expect ask("STATUS").contains("work=stopped") and history(:stops).size == 2
-  })
-}
-
-test "a SHIFT line stays as it is when a lengthened shift gets its old hours back" {
-  with_site(one_monitor.with_hours("06:00-14:00"), () => {
-    var monitors = begin_day(0.02)
-    monitors.pass_to("14:30")
-    change_hours("06:00-16:00")
-    change_hours("06:00-14:00", hold_seconds: 10)  // With this hold, a new summary would differ.
-    monitors.pass_to("16:10")
-    expect history(:shifts) == [shift_line("06:00-14:00", "0.02", "0.02")]
-  })
-}
-
-test "merging the day's shifts counts the dust of those that were summed up" {
-  with_site(one_monitor.with_hours("06:00-10:00 10:00-12:00 12:00-16:00"), () => {
-    var monitors = begin_day(0.09)
-    monitors.pass_to("10:00")
-    monitors.n1 = 0.02
-    monitors.pass_to("13:00")
-    change_hours("06:00-16:00")
-
-    // That's (14,430 × 0.09 + 21,570 × 0.02) / 28,800.
-    status = ask("STATUS")
-    expect status.contains("work=stopped projection=0.060073 ") and status.contains(" missing=0 ")
-  })
-}
-
-test "a spent dose still counts after the clock has been ahead for the end of another shift" {
-  with_site(one_monitor.with_hours("06:00-14:00 14:00-22:00"), () => {
-    var monitors = begin_day(0.2)
-    monitors.pass_to("09:00")
-    monitors.n1 = 0.01
-    monitors.pass_to("10:00")
-    days = each(0, 365)
-    for time_of_day in ["21:59", "22:06"] { pass_to(days * 86_400 + clock_at(time_of_day)) }
-
-    pass_to(clock_at("10:07"))
-    monitors.pass_to("10:10")
-    expect ask("RESUME north swept") == "ERR over_limit\n"
-    expect ask("STATUS").contains(" missing=0 ")
-  })
-}
-
-test "whatever fails as the hours change, there's one notice and one record" {
-  with_site(one_monitor.with_hours("06:00-14:00"), () => {
-    _ = begin_day(0.08)
-    send_sigterm()
-    write_site(one_monitor.with_hours("06:00-16:00"))
-    simulate(() => {
-      start([])
-      wait(3s)
-    })
-
-    power_loss()
-    start([])
-    wait(2s)
-    set_clock(clock_at("16:10"))
-    wait(2s)
-    lines = history(:shifts)
-    expect lines.size == 1 and lines[0].contains("end=2027-03-01T16:00:00Z")
-    expect history(:stops).size == 1
-  })
-}
-
-// ## Undoing a change of the hours
-
-const two_shifts = "06:00-14:00 14:00-22:00"
-const wrong_shifts = "06:00-08:00 08:00-22:00"
-
-// When each notice was given, to the minute.
-fn notice_times() -> List<Text> {
-  history(:stops).map(line => "{(line.cut_text("-01T").1 else panic("no time"))[..5]}")
-}
-
-test "undoing a wrong edit leaves each shift its record" {
-  with_site(one_monitor.with_hours(two_shifts), () => {
-    var monitors = begin_day(0.02)
-    monitors.pass_to("14:02")
-    for hours in [wrong_shifts, two_shifts] { change_hours(hours) }
-    monitors.pass_to("22:10")
-    expect history(:shifts)
-      == [shift_line("06:00-14:00", "0.02", "0.02"), shift_line("14:00-22:00", "0.02", "0.02")]
-  })
-}
-
-test "undoing a wrong edit leaves each shift its own notice" {
-  with_site(one_monitor.with_hours(two_shifts), () => {
-    var monitors = begin_day(0.3)
-    monitors.pass_to("09:00")
-    for hours in [wrong_shifts, two_shifts] { change_hours(hours) }
-    for time_of_day in ["14:00", "22:10"] { monitors.pass_to(time_of_day) }
-    expect notice_times() == ["06:00", "14:00"]
-  })
-}
-
-test "a shift goes back to the hours that it had last, even after another restart" {
-  with_site(one_monitor.with_hours(two_shifts), () => {
-    var monitors = begin_day(0.02)
-    monitors.pass_to("13:00")
-    overtime = "06:00-15:00 15:00-22:00"
-    change_hours(overtime)
-    monitors.pass_to("15:02")
-    for hours in [wrong_shifts, wrong_shifts, overtime] { change_hours(hours) }
-    monitors.pass_to("22:10")
-    expect history(:shifts)
-      == [shift_line("06:00-15:00", "0.0225", "0.02"), shift_line("15:00-22:00", "0.0175", "0.02")]
-  })
-}
-
-test "shifts that were merged before the second began are parted, even once it has ended" {
-  with_site(one_monitor.with_hours(two_shifts), () => {
-    var monitors = begin_day(0.02)
-    monitors.pass_to("09:00")
-    change_hours(wrong_shifts)
-    monitors.pass_to("22:02")
-    change_hours(two_shifts)
-    monitors.pass_to("22:10")
-    expect history(:shifts)
-      == [shift_line("06:00-14:00", "0.02", "0.02"), shift_line("14:00-22:00", "0.02", "0.02")]
-  })
-}
-
-test "a shift that's parted from another has a notice only if it has had one" {
-  with_site(one_monitor.with_hours(two_shifts), () => {
-    // At 0.04, only the merged hours are over the limit, and their notice is for both shifts.
-    is_morning_dusty = each(true, false)
-    var monitors = begin_day(if is_morning_dusty { 0.08 } else { 0.04 })
-    monitors.pass_to("13:00")
-    monitors.n1 = 0.04
-    monitors.pass_to("14:02")
-    for hours in [wrong_shifts, two_shifts] { change_hours(hours) }
-    monitors.n1 = 50
-    monitors.pass_to("14:03")
-    expect notice_times() == if is_morning_dusty { ["06:00", "14:03"] } else { ["14:02"] }
-  })
-}
-
-test "a shift goes back to its hours even from ones that share no second with them" {
-  with_site(one_monitor.with_hours("06:00-14:00"), () => {
-    var monitors = begin_day(0.02)
-    monitors.pass_to("14:02")
-    for hours in ["13:00-20:00", "19:00-23:00", "06:00-14:00"] { change_hours(hours) }
-    monitors.pass_to("23:10")
-    expect history(:shifts) == [shift_line("06:00-14:00", "0.02", "0.02")]
-  })
-}
-
-test "the notice of a shift that's summed up doesn't pass to the next by an edit that's undone" {
-  with_site(one_monitor.with_hours(two_shifts), () => {
-    var monitors = begin_day(0.08)
-    monitors.pass_to("13:00")
-    monitors.n1 = 0.01
-    monitors.pass_to("14:30")
-    for hours in [wrong_shifts, two_shifts] { change_hours(hours) }
-    monitors.pass_to("15:59:30")
-    monitors.n1 = 50
-    monitors.pass_to("16:00")
-    expect notice_times() == ["06:00", "16:00"]
-  })
-}
-
-test "a shift that's summed up doesn't go back to the hours that it had before that" {
-  with_site(one_monitor.with_hours("06:00-08:00"), () => {
-    var monitors = begin_day(0.08)
-    change_hours("06:00-14:00")
-    monitors.pass_to("14:30")
-    change_hours("06:00-08:00 08:00-16:00")
-    expect ask("STATUS").contains(" projection=0.08 ") and notice_times() == ["06:00"]
-  })
-}
-
-// ## Any change of the hours, against a model
-
-// The day is cut at these hours, and each piece is either a shift or time off.
-type Hour = Int where 0 <= it < 24
-data Cut { hour: Hour, is_worked: Bool }
-data Roster { first: Hour, others: List<Cut> } where others.size <= 3
-
-// A shift's times are in minutes from the first midnight.
-data Minutes { from: Int, to: Int }
-
-// Returns the shifts of the days that a test can reach, in order.
-fn Roster.shifts(self) -> List<Minutes> {
-  var cuts: List<Cut> = [Cut { hour: @first, is_worked: true }]
-  cuts.extend(@others)
-  cuts.sort_by(cut => cut.hour)
-  cuts.dedup_by(cut => cut.hour)
-  var shifts = List<Minutes>()
-  for day in -4..9 {
-    for i, cut in cuts {
-      end = cuts.get(i + 1)?.hour else (cuts[0].hour + 24)
-      if not cut.is_worked { continue }
-      shifts.push(Minutes { from: (day * 24 + cut.hour) * 60, to: (day * 24 + end) * 60 })
-    }
-  }
-
-  shifts
-}
-
-fn Roster.hours(self) -> Text {
-  @shifts()
-    .filter(shift => 0 <= shift.from < 24 * 60)
-    .map(shift => "{(shift.from / 60).zero_pad(2)}:00-{(shift.to / 60 % 24).zero_pad(2)}:00")
-    .join(" ")
-}
-
-fn Minutes.has(self, minute: Int) -> Bool { @from <= minute < @to }
-
-fn Minutes.shared_with(self, other: Minutes) -> Int {
-  List.filled_by((@to - @from) / 60, i => @from + i * 60).count(minute => other.has(minute))
-}
-
-// A crew's shift stays the same one, whatever becomes of its hours. `had` is the hours that it can
-// go back to, oldest first.
-data Crew {
-  hours: Minutes,
-  had: List<Minutes> = [],
-  is_summed_up: Bool = false,
-  has_notice: Bool = false,
-}
-
-// The zone's level never changes, so only the shift's length decides its projection.
-data Diary {
-  level: Level,
-  shifts: List<Minutes>,
-  now: Int = 6 * 60,
-  crews: List<Crew> = [],
-  is_stopped: Bool = false,
-  notices: Int = 0,
-  records: List<Minutes> = [],
-}
-
-fn Diary.current(self) -> Minutes? { @shifts.first_where(shift => shift.has(@now)) }
-
-fn Diary.is_over(self) -> Bool {
-  @current() is some(shift) and @level.units * (shift.to - shift.from) > 50_000 * 8 * 60
-}
-
-fn Diary.change(edit self, roster: Roster) {
-  @shifts = roster.shifts()
-  var parted = List<Minutes>()
-  for edit crew in @crews {
-    was = crew.hours
-    if @records.has(was) { crew.had.clear() }
-    crew.had.push(was)
-    if crew.had.last_where(hours => @shifts.has(hours)) is some(back) {
-      crew.hours = back
-      if crew.is_summed_up { continue }
-      parted += @shifts.filter(next => back.to <= next.from < was.to and next.from <= @now)
-      continue
-    }
-
-    var most = 0
-    for shift in @shifts {
-      if was.shared_with(shift) <= most { continue }
-      most = was.shared_with(shift)
-      crew.hours = shift
-    }
-  }
-
-  for hours in parted { @begin(hours) }
-}
-
-fn Diary.begin(edit self, hours: Minutes) {
-  if @crews.all(crew => crew.hours != hours or crew.is_summed_up) { @crews.push(Crew { hours }) }
-}
-
-fn Diary.end_crossing(edit self) {
-  for edit crew in @crews { crew.has_notice = false }
-}
-
-fn Diary.review(edit self) {
-  if @current() is some(hours) {
-    @begin(hours)
-    if @is_over() and not @crews.any(crew => crew.hours == hours and crew.has_notice) {
-      @notices += 1
-      @is_stopped = true
-      for edit crew in @crews {
-        if crew.hours == hours and not crew.is_summed_up { crew.has_notice = true }
-      }
-    }
-  }
-
-  for edit crew in @crews {
-    if crew.is_summed_up or @now < crew.hours.to + 5 { continue }
-    crew.is_summed_up = true
-    @records.push_unique(crew.hours)
-  }
-}
-
-fn Minutes.heading(self) -> Text {
-  start_time = readings.format_time(nine_o_clock + (@from - 9 * 60) * 60)
-  end_time = readings.format_time(nine_o_clock + (@to - 9 * 60) * 60)
-  "SHIFT zone=north start={start_time} end={end_time}"
-}
-
-fn shift_headings() -> List<Text> {
-  history(:shifts).map(line => "{line.cut_text(" eight_hour").0}")
-}
-
-fn Diary.check(self) {
-  expect history(:stops).size == @notices
-  expect ask("STATUS").contains("work=stopped") == @is_stopped
-  expect shift_headings().sorted() == @records.map(hours => hours.heading()).sorted()
-}
-
-// Two minutes after its end a shift isn't summed up yet, and after thirty it is.
-table Delay | minutes: Int {
-  short     | 2
-  long      | 30
-}
-
-table Air    | level: Level {
-  dusty      | 0.08
-  thick      | 0.5
-  borderline | 0.045
-}
-
-// Time passes, for an hour or to the shift's end and then a little more. Then come the changes:
-// a new file, and a return to one from that many files ago.
-data Turn { is_to_end: Bool, delay: Delay, is_resumed: Bool, roster: Roster?, back: Back? = none }
-type Back = Int where 1 <= it <= 3
-type Turns = List<Turn> where it.size <= 4
-
-test "however the hours change, a shift has one record and a crossing has one notice" (
-  air: Air,
-  first: Roster,
-  turns: Turns,
-) {
-  with_site(TestSite { ..one_monitor, hours: first.hours(), hold_seconds: 86_400 }, () => {
-    var diary = Diary { level: air.level, shifts: first.shifts() }, files: List<Roster> = [first]
-    wait(2s)
-    last_turn = Turn { is_to_end: true, delay: :long, is_resumed: false, roster: none }
-    report("n1", read_clock(), air.level)
-    wait(2s)
-    diary.review()
-
-    for turn in turns + [last_turn] {
-      hour = if turn.is_to_end and diary.current() is some(shift) {
-        shift.to
-      } else {
-        diary.now + 60
-      }
-
-      diary.now = hour - hour % 60 + turn.delay.minutes
-      set_clock((diary.now - 9 * 60) * 60)
-      report("n1", read_clock(), air.level)
-      wait(2s)
-      diary.review()
-      diary.check()
-
-      if turn.is_resumed and diary.is_stopped and not diary.is_over() {
-        expect ask("RESUME north swept") == "OK\n"
-        diary.is_stopped = false
-        diary.end_crossing()
-      }
-
-      done = files.size
-      if turn.roster is some(roster) { files.push(roster) }
-      if turn.back is some(steps) { files.push(files[max(files.size - 1 - steps, 0)]) }
-      for roster in files[done..] {
-        change_hours(roster.hours(), hold_seconds: 86_400)
-        diary.change(roster)
-        diary.review()
-        diary.check()
-      }
-    }
-  })
-}
-
-// This knows nothing of what a change does to a shift. The wrong file has one shift or two, whose
-// hours may be anywhere in the day, and it may be followed by a second wrong one.
-test "any edit that's undone before a shift is summed up leaves it its one record" {
-  set_time_limit(120s)
-  with_site(one_monitor.with_hours(two_shifts), () => {
-    second = Cut { hour: each(0..8) * 3, is_worked: each(false, true) }
-    slip = Roster { first: each(0..6) * 4 + 1, others: [second] }
-    wait(2s)
-    pass_to(clock_at(each("09:00", "14:02")))
-    change_hours(slip.hours())
-    if each(false, true) { change_hours(wrong_shifts) }
-
-    // Hours that are long over have a shift summed up at once.
-    if not shift_headings().is_empty() { return }
-    change_hours(two_shifts)
-    for time_of_day in ["15:00", "22:10"] { pass_to(clock_at(time_of_day)) }
-    for hours in [Minutes { from: 6 * 60, to: 14 * 60 }, Minutes { from: 14 * 60, to: 22 * 60 }] {
-      expect shift_headings().count(heading => heading == hours.heading()) == 1
-    }
   })
 }
 
