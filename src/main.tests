@@ -1,14 +1,13 @@
 // These tests run the real main on a simulated network, disk and clock. The clock starts on
 // 2027-03-01, just after 09:00 UTC.
 import server/scenarios {
-  checkpoint, kill, listen_at, move_clock, power_loss, read_file, send_sigterm, set_disk_fault,
-  start, wait, write_bytes, write_file,
+  checkpoint, kill, move_clock, power_loss, read_file, send_sigterm, set_disk_fault, start, wait,
+  write_bytes,
 }
-import ./readings { Level }
 import ./scenes/harness {
-  anns_token, ask, bobs_token, event, field, headings, history, nine_o_clock, nine_to_five,
-  open_office, pass_to, report, report_live, restart_with, send, send_datagram, set_clock,
-  status_of, with_site, write_site,
+  anns_token, ask, event, headings, history, nine_o_clock, nine_to_five, pass_to, report,
+  report_live, restart_with, resume_at, send, send_datagram, set_clock, stop_and_remediate,
+  with_site, write_site,
 }
 
 with scenarios
@@ -93,67 +92,6 @@ test "a monitor is live from its reading's time until the hold ends" {
   })
 }
 
-test "a zone is stopped once, as soon as its projection crosses the limit" {
-  with_site(nine_to_five, () => {
-    since = checkpoint()
-    report("n1", 0, 0.05)
-    wait(5s)
-    expect not since.was_logged("stop work")
-
-    for at in 5..10 {
-      report("n1", at, 0.2)
-      wait(1s)
-      expect since.was_logged("stop work")
-    }
-
-    kill()
-    start([])
-    wait(5s)
-    [notice] =
-      since.log_lines().filter(line => line.contains("stop work"))[..] else panic("not one")
-    expect notice.contains(`zone="north" level="`) and notice.contains(`over the limit 0.05"`)
-    status = ask("STATUS")
-    expect status.contains("north work=stopped") and status.contains("south work=allowed")
-  })
-}
-
-test "the site file's limit, hold, recent window and time zone decide the notice" {
-  with_site(nine_to_five, () => {
-    send_sigterm()
-    write_file(
-      "site.json",
-      `{"limit":2,"hold_seconds":20,"recent_seconds":10,"time_zone":"Asia/Tokyo",`
-        + `"shifts":[{"start":"18:00","end":"02:00"}],"zones":{"north":["n1"],"south":["s1"]}}`,
-    )
-    set_clock(100)
-    start([])
-    since = checkpoint()
-    report("n1", 0, 1)
-    report("n1", 95, 1)
-    report("s1", 100, 2)
-    report("n1", 102, 12)
-    wait(5s)
-
-    // North has 27 seconds at 1, and then one at 12. The recent level is (7 + 12) / 8, and the
-    // projection is (27 + 12 + 2.375 × 28,697) / 28,725.
-    figures = "projection=2.374043 limit=2 recent=2.375"
-    expect ask("HISTORY north") == "OK 1\nSTOP 1 zone=north time=2027-03-01T09:01:42Z {figures}\n"
-    expect since.was_logged(
-      `zone="north" level="2.375" reason="projection 2.374043 is over the limit 2"`
-    )
-    expect ask("HISTORY south") == "OK 0\n"
-  })
-}
-
-test "a zone is stopped in the very second that it crosses the limit" {
-  with_site(nine_to_five, () => {
-    at = each(5..9)
-    report("n1", at, 0.2)
-    wait(10s)
-    expect ask("HISTORY north").contains("STOP 1 zone=north time=2027-03-01T09:00:0{at}Z ")
-  })
-}
-
 test "readings that queue behind a slow disk are taken in the order that they came" {
   with_site(nine_to_five, () => {
     set_disk_fault(:slow(1s))
@@ -163,133 +101,6 @@ test "readings that queue behind a slow disk are taken in the order that they ca
     wait(65s)
     rows = [0, 1, 3, 4].map(at => "2027-03-01T09:00:0{at}Z,north,n1,0.01\n")
     expect read_file("data/readings/000001.csv") == "time,zone,monitor,level\n" + rows.join("")
-  })
-}
-
-test "the office is sent a notice until it acknowledges it, across restarts" {
-  with_site(nine_to_five, () => {
-    report("n1", 0, 0.2)
-    wait(2s)
-    power_loss()
-    listen_at("office", 9000)
-    start([])
-    expect send("office", "")
-      == "STOP 1 zone=north time=2027-03-01T09:00:01Z projection=0.2 limit=0.05 recent=0.2\n"
-    expect send("office", "ACK 1\n") == ""
-
-    power_loss()
-    listen_at("office", 9000)
-    start([])
-    report("s1", 0, 0.06)
-    wait(2s)
-    expect send("office", "").starts_with("STOP 2 zone=south ")
-  })
-}
-
-test "a held reading can take a silent zone over the limit" {
-  with_site(nine_to_five, () => {
-    since = checkpoint()
-    set_clock(600)
-    for at in 0..600 by 60 { report("n1", at, 0.04) }
-    report("n1", 600, 0.14)
-    wait(25s)
-    expect not since.was_logged("stop work")
-    wait(10s)
-    expect since.was_logged("stop work")
-  })
-}
-
-// Stops the north zone with event 1, and then clears its air. That takes the clock to 400.
-fn stop_and_remediate() {
-  report("n1", 0, 0.2)
-  wait(2s)
-  set_clock(400)
-  for at in 60..=400 by 20 { report("n1", at, 0.01) }
-  report("n2", 400, 0.01)
-}
-
-test "a supervisor resumes a zone, which is logged and sent to the office with the reason" {
-  with_site(nine_to_five, () => {
-    stop_and_remediate()
-    since = checkpoint()
-    expect ask(`RESUME north hosed down, "twice"`) == "OK\n"
-    expect since.was_logged(
-      `work resumed number=2 zone="north" level="0.01" by="ann" reason="hosed down`
-    )
-
-    power_loss()
-    listen_at("office", 9000)
-    start([])
-    expect ask("STATUS").contains("north work=allowed")
-    expect send("office", "").lines()[1]
-      == `RESUME 2 zone=north time=2027-03-01T09:06:40Z recent=0.01 by="ann" reason="hosed down, \"twice\""`
-
-    report("n1", 401, 20)
-    wait(3s)
-    expect send("office", "").starts_with("STOP 3 zone=north ")
-  })
-}
-
-test "a resumption whose sync fails is logged once it's saved" {
-  with_site(nine_to_five, () => {
-    stop_and_remediate()
-    since = checkpoint()
-    set_disk_fault(:error)
-    _ = ask("RESUME north swept")
-    wait(1m)
-    set_disk_fault(:ok)
-    wait(1m)
-    expect ask("HISTORY north").contains("RESUME 2 ")
-    expect since.log_lines().count(line => line.contains("work resumed number=2 ")) == 1
-  })
-}
-
-test "a notice that's being saved as the server stops is logged" {
-  with_site(nine_to_five, () => {
-    wait(2s)
-    since = checkpoint()
-    report("n1", 4, 0.2)
-    set_disk_fault(:slow(5s))
-    wait(3s)
-    if each(true, false) { send_sigterm() } else { kill() }
-    set_disk_fault(:ok)
-    start([])
-    wait(2s)
-    expect ask("HISTORY north").contains("STOP 1 ") and since.was_logged("stop work number=1 ")
-  })
-}
-
-test "a resumption has the name of the supervisor who asked for it" {
-  with_site(nine_to_five, () => {
-    stop_and_remediate()
-    expect send("bob", "LOGIN {bobs_token}\n") == "OK\n"
-    expect send("ann", "LOGIN {anns_token}\n") == "OK\n"
-    expect send("stranger", "RESUME north swept\n") == "ERR denied\n"
-    expect send("bob", "RESUME north swept\n") == "OK\n"
-    expect ask("HISTORY north").ends_with(`by="bob" reason="swept"` + "\n")
-  })
-}
-
-test "a resumption needs a stopped zone that's back under the limit, and a reason" {
-  with_site(nine_to_five, () => {
-    report("n1", 0, 0.2)
-    wait(2s)
-    expect ask("RESUME north we're behind schedule") == "ERR over_limit\n"
-    expect ask("RESUME south swept") == "ERR not_stopped\n"
-    expect ask("RESUME east swept") == "ERR unknown_zone\n"
-    for reason in ["", " \u{a0}", "a\rSTOP 9", "x".repeat(501)] {
-      expect ask("RESUME north {reason}") == "ERR bad_reason\n"
-    }
-
-    expect ask("STATUS").contains("north work=stopped")
-  })
-}
-
-test "supervisors who resume a zone at the same time resume it once" {
-  with_site(nine_to_five, () => {
-    stop_and_remediate()
-    replies = simulate(only: [], () => tasks.map_index(3, i => ask("RESUME north swept", "s{i}")))
-    expect replies.sorted() == ["ERR not_stopped\n", "ERR not_stopped\n", "OK\n"]
   })
 }
 
@@ -466,37 +277,6 @@ test "accepted readings are in a file within a minute, or at the next start" {
   })
 }
 
-test "whatever fails, a crossing gets one notice, which reaches the office" {
-  with_site(nine_to_five, () => {
-    simulate(() => {
-      report("n1", 0, 0.2)
-      wait(2s)
-    })
-
-    // The reading may have been lost, and its monitor goes on.
-    report("n1", checkpoint().at / 1_000 - nine_o_clock, 0.2)
-    wait(2s)
-    power_loss()
-    listen_at("office", 9000)
-    start([])
-    notice = send("office", "")
-    expect notice.starts_with("STOP 1 zone=north ") and notice.lines().size == 1
-    expect ask("HISTORY north") == "OK 1\n{notice}"
-  })
-}
-
-test "whatever fails, a resumption that was confirmed is kept" {
-  with_site(nine_to_five, () => {
-    stop_and_remediate()
-    reply = simulate(() => ask("RESUME north swept"))
-    power_loss()
-    start([])
-    is_in_history = ask("HISTORY north").contains("RESUME 2 ")
-    expect is_in_history == ask("STATUS").contains("north work=allowed")
-    if reply == "OK\n" { expect is_in_history }
-  })
-}
-
 test "whatever fails, the log has each event of the history, and no other" {
   with_site(nine_to_five, () => {
     since = checkpoint()
@@ -513,24 +293,6 @@ test "whatever fails, the log has each event of the history, and no other" {
     saved = ask("HISTORY north").lines()[1..].filter_map(line => line.words().get(1)?.to_int())
     logged = since.log_lines().filter_map(line => line.cut_text(" number=").1?.cut(' ').0.to_int())
     expect Set.of(logged) == Set.of(saved)
-  })
-}
-
-test "a full disk is reported, and the watch goes on once there's room" {
-  with_site(nine_to_five, () => {
-    wait(2s)
-    since = checkpoint()
-    set_disk_fault(:full)
-    report("n1", 2, 0.2)
-    wait(5s)
-    expect since.was_logged("not_saved")
-      and ask("STATUS").contains("north work=allowed projection=none")
-
-    set_disk_fault(:ok)
-    wait(5s)
-    report("n1", 12, 0.2)
-    wait(2s)
-    expect ask("STATUS").contains("north work=stopped")
   })
 }
 
@@ -555,198 +317,6 @@ test "a shutdown doesn't wait for an idle client" {
     since = checkpoint()
     send_sigterm()
     expect since.exit_codes() == [0] and checkpoint().at - since.at < 1000
-  })
-}
-
-// ## Resuming only on live readings
-
-fn resume_at(at: Int) -> Text {
-  set_clock(at)
-  ask("RESUME north swept")
-}
-
-test "a zone whose monitor has died can't be resumed until it reports again" {
-  with_site(nine_to_five.with_zones(`{"north":["n1"]}`), () => {
-    for at in 0..15_000 by 60 {
-      report_live("n1", at, if at < 14_400 { 0.005 } else { 0.2 })
-    }
-
-    expect resume_at(6 * 3_600) == "ERR over_limit\n"
-
-    set_clock(25_800)
-    expect send("ann", "LOGIN {anns_token}\nRESUME north hosed down\n") == "OK\nERR no_reading\n"
-    expect ask("STATUS").contains("north work=stopped projection=0.04")
-    expect headings(history()) == ["STOP 1"]
-
-    report_live("n1", 25_810, 0.005)
-    expect send("ann", "RESUME north hosed down\n") == "OK\n"
-  })
-}
-
-test "a clean monitor can't stand in for a dead one, until that's taken out of the site file" {
-  with_site(nine_to_five.with_zones(`{"north":["n1","n2"]}`), () => {
-    for at in 0..=7_200 by 60 {
-      report_live("n2", at, 0.005)
-      if at < 6_600 {
-        report_live("n1", at, if at < 6_000 { 0.005 } else { 0.2 })
-      }
-    }
-
-    expect headings(history(:stops_and_resumptions)) == ["STOP 1"]
-    expect ask("STATUS").contains("north work=stopped projection=0.009")
-    expect ask("RESUME north swept") == "ERR no_reading\n"
-
-    restart_with(nine_to_five.with_zones(`{"north":["n2"]}`))
-    report_live("n2", 7_230, 0.005)
-    expect ask("RESUME north swept") == "OK\n"
-  })
-}
-
-test "a reading allows a resumption until its hold ends" {
-  with_site(nine_to_five.with_zones(`{"north":["n1"]}`), () => {
-    stop_and_remediate()
-    expect resume_at(400 + 59) == "OK\n"
-  })
-}
-
-test "a reading that's ahead of the clock allows no resumption until its time comes" {
-  with_site(nine_to_five.with_zones(`{"north":["n1"]}`), () => {
-    stop_and_remediate()
-    expect resume_at(400 + 60) == "ERR no_reading\n"
-    set_clock(400 + 60)
-    report("n1", 400 + 90, 0.01)
-    for at in [60, 89] { expect resume_at(400 + at) == "ERR no_reading\n" }
-    expect resume_at(400 + 90) == "OK\n"
-  })
-}
-
-test "a resumption needs a reading between shifts too" {
-  with_site(nine_to_five.with_zones(`{"north":["n1"]}`), () => {
-    stop_and_remediate()
-    expect resume_at(9 * 3_600) == "ERR no_reading\n"
-    report_live("n1", 9 * 3_600 + 10, 0.01)
-    expect ask("RESUME north swept") == "OK\n"
-    expect resume_at(10 * 3_600) == "ERR not_stopped\n"
-  })
-}
-
-test "a moved monitor's reading in its old zone allows no resumption in its new one" {
-  with_site(nine_to_five, () => {
-    stop_and_remediate()
-    report("s1", 400, 0.01)
-    restart_with(nine_to_five.with_zones(`{"north":["n1","s1"]}`))
-    expect resume_at(410) == "ERR no_reading\n"
-    report("s1", 410, 0.01)
-    expect ask("RESUME north swept") == "OK\n"
-  })
-}
-
-// ## Stopping a zone only once
-
-// After four hours at the limit, five seconds of each of these leave the projection over it,
-// within, over, within and over.
-const hovering: List<Level> = [0.06, 0.03, 0.08, 0.01, 0.1]
-const hovering_from = 4 * 3_600
-
-// Plays those readings in the shift that begins at `shift_start`. `then` is called in each of their
-// seconds, which it's given counted from 0.
-fn hover(shift_start: Int, then: fn(Int)) {
-  from = shift_start + hovering_from
-  for at in shift_start..from by 60 { report_live("n1", at, 0.05) }
-  for i, level in hovering {
-    for second in 5 * i..5 * i + 5 {
-      report_live("n1", from + second, level)
-      set_clock(from + second)
-      then(second)
-    }
-
-    set_clock(from + 5 * i + 4)
-    expect is_projected_over() == (i % 2 == 0)
-  }
-}
-
-fn is_projected_over() -> Bool {
-  figure = field(status_of("north"), "projection")
-  (readings.Concentration.read(figure) else panic("no figure")) > 0.05
-}
-
-test "a projection that hovers at the limit gives one notice, even across a restart" {
-  with_site(nine_to_five.with_zones(`{"north":["n1"]}`), () => {
-    zones = each("", `{"north":["n1"]}`, `{"north":["n1","n2"]}`)
-    hover(0, second => {
-      if second == 7 and zones != "" { restart_with(nine_to_five.with_zones(zones)) }
-    })
-
-    told = history(:stops_and_resumptions)
-    expect headings(told) == ["STOP 1"] and told[0].contains("time=2027-03-01T13:00:00Z")
-  })
-}
-
-test "a clock that goes back to a dip lets nobody back in" {
-  with_site(nine_to_five.with_zones(`{"north":["n1"]}`), () => {
-    hover(0, _ => {})
-    for second in [19, 9] {
-      set_clock(hovering_from + second)
-      expect not is_projected_over()
-      expect resume_at(hovering_from + second) == "ERR over_limit\n"
-    }
-
-    wait(20s)
-    expect headings(history(:stops_and_resumptions)) == ["STOP 1"]
-  })
-}
-
-test "a clock that goes back to a dip that no review saw lets nobody back in" {
-  with_site(nine_to_five.with_zones(`{"north":["n1"]}`), () => {
-    report_live("n1", 0, 0.06)
-    pass_to(20)
-
-    // The dip's reading arrives late, along with the one that ends it.
-    report("n1", 5, 0)
-    report("n1", 10, 9)
-    wait(2s)
-    expect resume_at(9) == "ERR over_limit\n"
-  })
-}
-
-test "a zone that's resumed in a dip gets one more notice, for its next crossing" {
-  with_site(nine_to_five.with_zones(`{"north":["n1"]}`), () => {
-    hover(0, second => if second == 9 { expect ask("RESUME north swept") == "OK\n" })
-    told = open_office()
-    expect headings(told.lines().map(line => "{line}")) == ["STOP 1", "RESUME 2", "STOP 3"]
-    expect [10, 11, 12, 13, 14].any(
-      second => told.contains("STOP 3 zone=north time=2027-03-01T13:00:{second}Z")
-    )
-  })
-}
-
-test "a zone that's left stopped gets one notice in a later shift" {
-  with_site(nine_to_five.with_zones(`{"north":["n1"]}`), () => {
-    report_live("n1", 0, 0.2)
-    wait(1s)
-    hover(86_400, _ => {})
-    told = history(:stops_and_resumptions)
-    expect headings(told) == ["STOP 1", "STOP 2"]
-    expect told[1].starts_with("STOP 2 zone=north time=2027-03-02T13:00:00Z")
-  })
-}
-
-// ## Reasons
-
-test "a reason with no letter or digit that can be seen is refused" {
-  with_site(nine_to_five, () => {
-    stop_and_remediate()
-    reason = each("\u{200b}", "...", "\u{3164}")  // The last is a letter, but a blank one.
-    expect ask("RESUME north {reason}") == "ERR bad_reason\n"
-    expect headings(history(:stops_and_resumptions)) == ["STOP 1"]
-  })
-}
-
-test "a letter or a digit in any script makes a reason" {
-  with_site(nine_to_five, () => {
-    stop_and_remediate()
-    reason = each("ok", "3", "散水", "٣", "...ok\u{200b}")
-    expect ask("RESUME north {reason}") == "OK\n"
   })
 }
 

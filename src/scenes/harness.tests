@@ -188,6 +188,22 @@ pub fn open_office() -> Text {
   send("office", "")
 }
 
+// ## Stopping and resuming north
+
+// Stops it in `nine_to_five` with event 1, and then clears its air. That takes the clock to 400.
+pub fn stop_and_remediate() {
+  report("n1", 0, 0.2)
+  wait(2s)
+  set_clock(400)
+  for at in 60..=400 by 20 { report("n1", at, 0.01) }
+  report("n2", 400, 0.01)
+}
+
+pub fn resume_at(at: Int) -> Text {
+  set_clock(at)
+  ask("RESUME north swept")
+}
+
 // ## What the server shows
 
 pub fn status_of(zone: Str) -> Text { listed_line("STATUS", zone) }
