@@ -1,7 +1,7 @@
 #!/usr/bin/env python3
 """Has the built server deliver long backlogs on real sockets, whose buffers the simulation lacks.
 
-PROGRAM is the server, and PORT is the first of three free ports. Set EVENTS to try a longer one.
+Set EVENTS to try a longer one.
 """
 import json
 import os
@@ -10,49 +10,21 @@ import struct
 import subprocess
 import time
 
-PORT = int(os.environ["PORT"])
-MONITOR_PORT, OFFICE_PORT = PORT + 1, PORT + 2
-TOKEN = "0123456789abcdef0123456789abcdef"
+from harness import OFFICE_PORT, ask, report, start_server, stop_server, wait_until
+
 EVENTS = int(os.environ.get("EVENTS", 14_000))
 ROUNDS = 250  # of a pause and a resumption, on one connection
 
 
-def start_server():
-    server = subprocess.Popen(
-        [os.environ["PROGRAM"], "--site", "backlog.json", "--data", "backlog",
-         "--listen", f"127.0.0.1:{PORT}", "--monitors", f"127.0.0.1:{MONITOR_PORT}",
-         "--office", f"127.0.0.1:{OFFICE_PORT}"],
-        env={**os.environ, "SUPERVISORS": f"ann:{TOKEN}"},
-        stdout=subprocess.PIPE,
-        stderr=subprocess.DEVNULL,
-    )
-    assert server.stdout.readline().startswith(b"listening")
-    return server
-
-
-def ask(request):
-    with socket.create_connection(("127.0.0.1", PORT), timeout=30) as connection:
-        connection.sendall(f"LOGIN {TOKEN}\n{request}\n".encode())
-        connection.shutdown(socket.SHUT_WR)
-        return connection.makefile().read().removeprefix("OK\n")
-
-
-def report(monitor, level):
-    monitors.sendto(f"{monitor} {int(time.time())} {level}".encode(), ("127.0.0.1", MONITOR_PORT))
-
-
 def wait_for_status(text):
-    deadline = time.monotonic() + 30
-    while text not in ask("STATUS"):
-        assert time.monotonic() < deadline, f"gave up waiting for {text}"
-        time.sleep(0.01)
+    wait_until(text, lambda: text in ask("STATUS"), seconds=30)
 
 
 def make_backlog(size, zone):
     """Makes that many events while the office is down, and then stops the zone."""
     for _ in range(size // (2 * ROUNDS)):
         assert ask("\n".join(["PAUSE busy 1 x", "RESUME busy x"] * ROUNDS)) == "OK\n" * 2 * ROUNDS
-    report(f"{zone}1", "50.000000745058060")
+    report(f"{zone}1", int(time.time()), "50.000000745058060")
     wait_for_status(f"{zone} work=stopped")
 
 
@@ -78,14 +50,13 @@ def number_of(line):
 shift = {"start": time.strftime("%H:%M", time.gmtime(time.time() - 3600))}
 shift["end"] = shift["start"]
 zones = {zone: [f"{zone}1"] for zone in ["busy", "north", "south"]}
-with open("backlog.json", "w") as file:
+with open("site.json", "w") as file:
     json.dump({"limit": 0.05, "hold_seconds": 3600, "silent_seconds": 86400, "time_zone": "UTC",
                "shifts": [shift], "zones": zones}, file)
 
-monitors = socket.socket(socket.AF_INET, socket.SOCK_DGRAM)
-server = start_server()
+server = start_server(stderr=subprocess.DEVNULL)
 try:
-    report("busy1", 0)
+    report("busy1", int(time.time()), 0)
     wait_for_status("live=1/1")
 
     # This office replies only once two seconds pass with no more lines.
@@ -119,7 +90,7 @@ try:
             assert number_of(reader.readline()) == number
     server.kill()
     server.wait()
-    server = start_server()
+    server = start_server(stderr=subprocess.DEVNULL)
 
     # It then answers each line with the highest number that it has read.
     with accept_once(is_narrow=True) as link, link.makefile("rb") as reader:
@@ -130,7 +101,6 @@ try:
         assert number_of(line) == highest + 1
         print(f"the notice behind the repeats in {time.monotonic() - began:.1f} s")
 
-    server.terminate()
-    assert server.wait(30) == 0
+    stop_server(server)
 finally:
     server.kill()

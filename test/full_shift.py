@@ -1,18 +1,16 @@
 #!/usr/bin/env python3
 """Runs the built server on real sockets, with nearly a whole shift of readings from every monitor.
 
-PROGRAM is the server, and PORT is the first of three free ports. Set ZONES to try a larger site.
+Set ZONES to try a larger site.
 """
 import glob
 import json
 import os
 import socket
-import subprocess
 import time
 
-PORT = int(os.environ["PORT"])
-MONITOR_PORT, OFFICE_PORT = PORT + 1, PORT + 2
-TOKEN = "0123456789abcdef0123456789abcdef"
+from harness import OFFICE_PORT, ask, report, send_datagram, start_server, stop_server, wait_until
+
 ZONES = {f"z{z}": [f"z{z}-{m}" for m in range(3)] for z in range(int(os.environ.get("ZONES", 30)))}
 START = (int(time.time()) - 7 * 3600) // 60 * 60
 BURST = 150  # few enough to fit in the smallest receive buffer
@@ -23,38 +21,12 @@ def clock_time(second):
     return time.strftime("%H:%M", time.gmtime(second))
 
 
-def start_server():
-    server = subprocess.Popen(
-        [os.environ["PROGRAM"], "--site", "site.json", "--data", "data",
-         "--listen", f"127.0.0.1:{PORT}", "--monitors", f"127.0.0.1:{MONITOR_PORT}",
-         "--office", f"127.0.0.1:{OFFICE_PORT}"],
-        env={**os.environ, "SUPERVISORS": f"ann:{TOKEN}"},
-        stdout=subprocess.PIPE,
-    )
-    assert server.stdout.readline().startswith(b"listening")
-    return server
-
-
-def ask(request):
-    with socket.create_connection(("127.0.0.1", PORT), timeout=30) as connection:
-        connection.sendall(f"LOGIN {TOKEN}\n{request}\n".encode())
-        connection.shutdown(socket.SHUT_WR)
-        return connection.makefile().read().removeprefix("OK\n")
-
-
-def wait_until(what, test):
-    deadline = time.monotonic() + 60
-    while not test():
-        assert time.monotonic() < deadline, f"gave up waiting for {what}"
-        time.sleep(0.001)
-
-
 def send(readings):
     """Sends them no faster than the server takes them, since UDP would drop the rest."""
     for at in range(0, len(readings), BURST):
         burst = readings[at:at + BURST]
         for reading in burst:
-            monitors.sendto("{} {} {}".format(*reading).encode(), ("127.0.0.1", MONITOR_PORT))
+            report(*reading)
         monitor, second, _ = burst[-1]
         stamp = time.strftime("%Y-%m-%dT%H:%M:%SZ", time.gmtime(second))
         line = f"\n{monitor} zone={monitor.split('-')[0]} time={stamp}"
@@ -77,7 +49,6 @@ def write_site(hours, hold=3600, silent=86400):
 
 
 write_site(hours=8)
-monitors = socket.socket(socket.AF_INET, socket.SOCK_DGRAM)
 office = socket.create_server(("127.0.0.1", OFFICE_PORT))
 office.settimeout(30)
 server = start_server()
@@ -99,7 +70,7 @@ try:
 
     # Junk, up to the largest datagram, changes nothing.
     for junk in [b"", b"\xff" * 512, b"z0-0 " * 13_000]:
-        monitors.sendto(junk, ("127.0.0.1", MONITOR_PORT))
+        send_datagram(junk)
     began = time.monotonic()
     send([("z0-0", int(time.time()), "99999." + "9" * 490)])
     notice = link.makefile().readline()
@@ -117,8 +88,7 @@ try:
     wait_until("the files", lambda: filed_count() == len(shift_so_far) + 1)
 
     # The longest overtime takes every other zone over the limit, and z0 has had its notice.
-    server.terminate()
-    assert server.wait(30) == 0
+    stop_server(server)
     write_site(hours=24)
     began = time.monotonic()
     server = start_server()
@@ -128,8 +98,7 @@ try:
     assert all(ask(f"HISTORY {zone}").startswith("OK 1\nSTOP ") for zone in ZONES)
 
     # Without the overtime they can be resumed, but not one whose new monitor hasn't reported.
-    server.terminate()
-    assert server.wait(30) == 0
+    stop_server(server)
     ZONES["z1"].append("z1-new")
     write_site(hours=8)
     server = start_server()
@@ -161,15 +130,13 @@ try:
     assert count_events("PAUSE") == ROUNDS + 1
 
     # With a short hold, every monitor that's in service falls silent at once, and is then heard.
-    server.terminate()
-    assert server.wait(30) == 0
+    stop_server(server)
     write_site(hours=8, hold=1, silent=1)
     server = start_server()
     began = time.monotonic()
     wait_until("the outages", lambda: count_events("SILENT") == 3 * len(ZONES))
     print(f"every outage in {time.monotonic() - began:.1f} s")
-    server.terminate()
-    assert server.wait(30) == 0
+    stop_server(server)
     write_site(hours=8)
     server = start_server()
     wait_until("their ends", lambda: count_events("HEARD") == 3 * len(ZONES))
@@ -177,8 +144,7 @@ try:
 
     # Every zone is left with just a withdrawn monitor.
     assert all(ask(f"WITHDRAW {names[0]} due") == "OK\n" for names in ZONES.values())
-    server.terminate()
-    assert server.wait(30) == 0
+    stop_server(server)
     ZONES = {zone: names[:1] for zone, names in ZONES.items()}
     write_site(hours=8)
     server = start_server()
@@ -186,7 +152,6 @@ try:
     wait_until("the unwatched zones", lambda: count_events("UNWATCHED") == len(ZONES))
     print(f"every unwatched zone in {time.monotonic() - began:.1f} s")
 
-    server.terminate()
-    assert server.wait(30) == 0
+    stop_server(server)
 finally:
     server.kill()
