@@ -2,8 +2,8 @@
 import server/scenarios { power_loss, send_sigterm, start, wait }
 import ../readings { Level }
 import ./harness {
-  Monitors, TestSite, ask, clock_at, history, kinds, one_monitor, pass_to, set_clock, shift_line,
-  with_site, write_site,
+  Monitors, TestSite, ask, clock_at, history, kinds, one_monitor, pass_to, restart_with, set_clock,
+  shift_line, two_zones, with_site, write_site,
 }
 
 with scenarios
@@ -279,6 +279,20 @@ test "shifts that were merged before the second began are parted, even once it h
     monitors.pass_to("22:10")
     expect history(:shifts)
       == [shift_line("06:00-14:00", "0.02", "0.02"), shift_line("14:00-22:00", "0.02", "0.02")]
+  })
+}
+
+test "a shift that's removed before it begins has its record only if it's put back by its end" {
+  set_time_limit(120s)
+  with_site(two_zones.with_hours(two_shifts), () => {
+    (put_back_at, recorded) = each(("21:00", two_shifts), ("22:02", "06:00-14:00"))
+    var monitors = Monitors { n1: 0.01, s1: 0.01 }
+    monitors.skip_to("09:00")
+    restart_with(two_zones.with_hours("06:00-14:00"))
+    monitors.skip_to(put_back_at)
+    restart_with(two_zones.with_hours(two_shifts))
+    monitors.pass_to("22:10")
+    expect history(:shifts) == recorded.words().map(hours => shift_line(hours, "0.01", "0.01"))
   })
 }
 

@@ -1,8 +1,8 @@
 // Which readings are taken, and how they are shown and filed.
 import server/scenarios { checkpoint, kill, power_loss, read_file, set_disk_fault, start, wait }
 import ./harness {
-  ask, event, history, nine_o_clock, nine_to_five, pass_to, report, restart_with, send_datagram,
-  set_clock, with_site,
+  ask, event, field, history, nine_o_clock, nine_to_five, pass_to, read_clock, report, restart_with,
+  send_datagram, set_clock, two_zones, with_site,
 }
 
 with scenarios
@@ -43,6 +43,14 @@ test "a reading with a wild time is dropped, and doesn't shut out its monitor's 
     later = checkpoint()
     send_datagram("stranger {nine_o_clock} 9")
     expect later.was_logged("unknown_monitor")
+  })
+}
+
+test "a datagram can have 512 bytes, and no more" {
+  with_site(two_zones, () => {
+    (size, level) = each((512, "0.02"), (513, "none"))
+    send_datagram("n1 {nine_o_clock + read_clock()} 0.02".pad_end(size, '0'))
+    expect field(ask("MONITORS").lines()[1], "level") == level
   })
 }
 

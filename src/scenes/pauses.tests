@@ -139,6 +139,19 @@ test "a pause lasts past the end of its shift" {
   })
 }
 
+test "between shifts, a pause ends whatever the dust" {
+  set_time_limit(120s)
+  with_site(two_zones, () => {
+    var monitors = Monitors { n1: 0.01, s1: 0.01 }
+    monitors.skip_to("14:10:00")
+    expect ask("PAUSE north 10 last drop") == "OK\n"
+    monitors.n1 = 50
+    monitors.run_to("14:21:00")
+    expect open_office().lines()[1..] == [pause_ended(2, "14:20:00", recent: "none")]
+    expect status_of("north") == "north work=allowed shift=none live=1/1"
+  })
+}
+
 test "a pause that's ordered between shifts lasts into the next" {
   with_site(two_zones, () => {
     var monitors = Monitors { n1: 0.01, s1: 0.01 }
@@ -232,6 +245,26 @@ test "a paused zone that leaves the site file stays paused until it returns" {
     restart_with(two_zones)
     monitors.run_to("09:16:00")
     expect history() == [paused, pause_ended(2, "09:15:00")]
+  })
+}
+
+test "a renamed zone starts afresh, and has its pause again with its old name" {
+  with_site(two_zones, () => {
+    var monitors = Monitors { n1: 0.01, s1: 0.01 }
+    monitors.skip_to("09:00:00")
+    expect ask("PAUSE north 240 crane lift") == "OK\n"
+    paused = event("PAUSE 1", "09:00:00", `until=2027-03-01T13:00:00Z by="ann" reason="crane lift"`)
+    monitors.run_to("09:00:30")
+    restart_with(two_zones.with_zones(`{"North":["n1"],"south":["s1"]}`))
+    monitors.run_to("09:05:00")
+    expect work_in("North") == "allowed" and not status_of("North").contains("until")
+    expect ask("HISTORY North") == "OK 0\n" and history() == [paused]
+
+    restart_with(two_zones)
+    monitors.run_to("09:10:00")
+    expect work_in("north") == "paused"
+    expect status_of("north").ends_with(" until=2027-03-01T13:00:00Z")
+    expect open_office() == "{paused}\n"
   })
 }
 
@@ -406,6 +439,37 @@ test "the supervisor who ordered a pause ends both it and the stop" {
     monitors.skip_to("12:59:55")
     monitors.run_to("13:00:05")
     expect history(:events).size == 3 and work_in("north") == "allowed"
+  })
+}
+
+test "a stopped zone waits for its pause's time if whoever ordered that is no longer a supervisor" {
+  set_time_limit(120s)
+  with_site(two_zones, () => {
+    var monitors = Monitors { n1: 0.01, s1: 0.01 }
+    stop_during_pause(edit monitors)
+    monitors.skip_to("09:10:00")
+    start(["SUPERVISORS=bob:{bobs_token}"])
+    for time_of_day in ["09:11:00", "12:59:59"] {
+      monitors.skip_to(time_of_day)
+      expect ask_as_bob("RESUME north swept") == "ERR paused\n"
+    }
+
+    monitors.skip_to("13:00:00")
+    expect ask_as_bob("RESUME north swept") == "OK\n"
+  })
+}
+
+test "a pause stays with its supervisor when their token changes" {
+  with_site(two_zones, () => {
+    var monitors = Monitors { n1: 0.01, s1: 0.01 }
+    stop_during_pause(edit monitors)
+    monitors.skip_to("09:10:00")
+    new_token = "00112233445566778899aabbccddeeff"
+    start(["SUPERVISORS=ann:{new_token},bob:{bobs_token}"])
+    expect ask("RESUME north swept") == "ERR denied\n"
+    monitors.run_to("09:11:00")
+    expect ask_as_bob("RESUME north swept") == "ERR paused\n"
+    expect ask("RESUME north swept", token: new_token) == "OK\n"
   })
 }
 

@@ -1,8 +1,8 @@
 // What's kept in the history and the log.
 import server/scenarios { checkpoint, power_loss, send_sigterm, start, wait }
 import ./harness {
-  ask, nine_to_five, pass_to, report, restart_with, set_clock, stop_and_remediate, with_site,
-  write_site,
+  Monitors, ask, clock_at, event, history, nine_to_five, pass_to, report, restart_with, set_clock,
+  shift_line, stop_and_remediate, two_zones, with_site, work_in, write_site,
 }
 
 with scenarios
@@ -46,6 +46,39 @@ test "a zone that's taken out of the site file has its last shift summed up, and
       SHIFT zone=north start=2027-03-01T09:00:00Z end=2027-03-01T17:00:00Z eight_hour=0.04 average=0.04 measured=60 missing=28740
 
       """
+  })
+}
+
+test "each of a day's two shifts has a whole allowance" {
+  set_time_limit(120s)
+  with_site(two_zones.with_hours("06:00-10:00 11:00-15:00"), () => {
+    var monitors = Monitors { n1: 0.095, s1: 0.01 }
+    monitors.pass_to("15:10")
+    expect history()
+      == ["06:00-10:00", "11:00-15:00"].map(hours => shift_line(hours, "0.0475", "0.095"))
+  })
+}
+
+test "readings that arrive just after a shift's end are in its record, but give no notice" {
+  set_time_limit(120s)
+  with_site(two_zones, () => {
+    var monitors = Monitors { n1: 0.01, s1: 0.01 }
+    monitors.skip_to("13:29:55")
+    monitors.n1 = none
+    monitors.run_to("14:00:15")
+    for at in clock_at("13:30:00")..=clock_at("14:00:15") by 5 {
+      set_clock(clock_at("14:00:15"))
+      report("n1", at, 2)
+    }
+
+    monitors.n1 = 2
+    monitors.run_to("14:06:00")
+    expect work_in("north") == "allowed"
+    expect history() == [
+      event("SILENT 1", "13:32:54", "monitor=n1 last=2027-03-01T13:29:55Z"),
+      shift_line("06:00-14:00", "0.134375", "0.134375"),
+      event("HEARD 2", "14:00:15", "monitor=n1"),
+    ]
   })
 }
 
