@@ -1,4 +1,6 @@
 // One zone of the site.
+part zones/summaries, zones/hours, zones/versions
+
 import bytes { Bytes }
 import ./events { Action, Decision, Event, Pause, Stop }
 import ./exposure { Outlook, Rules, Tally }
@@ -6,12 +8,6 @@ import ./readings { Level, Name, Reading, Second, Span }
 import ./service { Service }
 import ./shifts { Lineage, Moves, Shift }
 import ./tracks { Sample, Track }
-
-// How long after its end a shift is summed up, so that its last readings have time to arrive.
-const settling_seconds = 300
-
-// How long readings are kept at least. That's the longest shift, on a day when the clocks go back.
-const kept_seconds = 26 * 3_600
 
 // How far a reading may be behind a zone's `over_at` or `resumed_at` before the clock is taken to
 // have been ahead then.
@@ -65,82 +61,7 @@ pub type Zone {
   // Work never goes on in a zone that was found to be over the limit.
   claim @over_in.is_empty() or @is_stopped
 
-pub Zone is Bytes {
-  is_saved = true
-  version = 3
-  fn upgrade(take old: ZoneV2) -> Zone {
-    Zone {
-      tracks: take old.tracks,
-      is_stopped: old.is_stopped,
-      over_in: old.over_in.map(hours => Lineage { hours }),
-      over_at: old.over_at,
-      resumed_at: old.resumed_at,
-      open_shifts: old.open_shifts.map(hours => Lineage { hours }),
-      finished_shifts: take old.finished_shifts,
-      outages: take old.outages,
-      services: take old.services,
-      pause: take old.pause,
-    }
-  }
-}
-
-type ZoneV2 {
-  tracks: Map<Name, Track> = Map(),
-  is_stopped: Bool = false,
-  over_in: List<Shift> = [],
-  over_at: Second = 0,
-  resumed_at: Second = 0,
-  open_shifts: List<Shift> = [],
-  finished_shifts: Map<Shift, Outlook> = Map(),
-  outages: Map<Name, Outage> = Map(),
-  services: Map<Name, Service> = Map(),
-  pause: Pause? = none,
-}
-  claim @over_in.is_empty() or @is_stopped
-
-pub ZoneV2 is Bytes {
-  version = 2
-  over_at as "decided_at"
-  fn upgrade(take old: ZoneV1) -> ZoneV2 {
-    ZoneV1 { tracks, is_stopped, over_in, open_shifts, finished_shifts } = take old
-    ZoneV2 {
-      tracks,
-      is_stopped,
-      over_in: if over_in is some(shift) { [shift] } else { [] },
-      open_shifts,
-      finished_shifts,
-    }
-  }
-}
-
-type ZoneV1 {
-  tracks: Map<Name, Track> = Map(),
-  is_stopped: Bool = false,
-  over_in: Shift? = none,
-  open_shifts: List<Shift> = [],
-  finished_shifts: Map<Shift, Outlook> = Map(),
-} where over_in is none or is_stopped
-
-pub ZoneV1 is Bytes
-
 pub fn Zone.new() -> Zone { Zone {} }
-
-// Fills in, from the site's history, what version 1 of the state didn't keep. There `over_at` was
-// also set by a resumption, and a dip below the limit emptied `over_in`.
-pub fn Zone.recall(edit self, name: Name, history: [Event]) {
-  claim @resumed_at <= events.last_resumption(history, name)
-
-  @resumed_at = min(@over_at, events.last_resumption(history, name))
-  if not @is_stopped { return }
-  known = @open_shifts.map(open => open.hours) + @finished_shifts.keys()
-  for _, event in reverse history {
-    if event.zone != name { continue }
-    if event.decision is :resumption(_) { break }
-    for shift in known {
-      if shift.has(event.time) { @over_in.push_unique(Lineage { hours: shift }) }
-    }
-  }
-}
 
 // ## Readings
 
@@ -839,245 +760,4 @@ pub fn Zone.resume(edit self, conditions: Conditions, supervisor: Str) fails Res
   @is_stopped = false
   @pause = none
   @resumed_at = conditions.now
-}
-
-// ## The record of shifts
-
-pub fn Zone.is_open(self, shift: Shift) -> Bool { @open_shifts.any(open => open.hours == shift) }
-
-fn is_settled(shift: Shift, now: Second) -> Bool {
-  claim result == (now - shift.end >= 5 * 60)
-
-  now >= shift.end + settling_seconds
-}
-
-// If the clock went back, a shift can end twice, and its readings may be forgotten by the second
-// time. So the fuller summary stands.
-fn Zone.summary(self, shift: Shift, rules: Rules) -> Outlook {
-  spec tally = Tally.of(@levels(shift.start, shift.end, rules.hold_seconds))
-  claim if @finished_shifts.get(shift) is some(first) and tally.shows_less_than(first.so_far) {
-    result == first
-  } else {
-    result.so_far == tally and result.remaining == 0
-  }
-
-  levels = @levels(shift.start, shift.end, rules.hold_seconds)
-  summary = Outlook.of(levels, remaining: 0, rules.recent_seconds)
-  first = @finished_shifts.get(shift) else return summary
-  if summary.so_far.shows_less_than(first.so_far) { first } else { summary }
-}
-
-// Whether this is what becomes of the shifts in `before`. Each that has settled is summed up and
-// closed, the current one is open, and every other is as it was.
-pub spec fn Zone.has_summed_up(self, before: Zone, conditions: Conditions) -> Bool {
-  is_each_kept = every open in before.open_shifts {
-    is_settled(open.hours, conditions.now) or @open_shifts.has(open)
-  }
-
-  is_each_kept and every shift: Shift {
-    if before.is_open(shift) and is_settled(shift, conditions.now) {
-      @finished_shifts.get(shift) == before.summary(shift, conditions.rules) and not @is_open(shift)
-    } else {
-      @finished_shifts.get(shift) == before.finished_shifts.get(shift)
-        and @is_open(shift) == (before.is_open(shift) or conditions.shift == shift)
-    }
-  }
-}
-
-// Whether no summary that `before` had is lost, or has lost a measured second.
-pub spec fn Zone.keeps_summaries(self, before: Zone) -> Bool {
-  every shift, earlier in before.finished_shifts {
-    @finished_shifts.get(shift) is some(kept) and kept.so_far.measured >= earlier.so_far.measured
-  }
-}
-
-// Whether each monitor has the latest reading that it had in `before`, and the same levels from the
-// start of each open shift on.
-pub spec fn Zone.keeps_readings(self, before: Zone) -> Bool {
-  every monitor: Name {
-    if before.tracks.get(monitor) is some(was) {
-      @tracks.get(monitor) is some(track)
-        and track.samples.last() == was.samples.last()
-        and every open in @open_shifts { track.agrees_from(open.hours.start, was) }
-    } else {
-      not @tracks.has(monitor)
-    }
-  }
-}
-
-// Whether each monitor has the levels that it had in `before`, from 26 hours before `time` on. No
-// shift that has `time` begins earlier, however its hours are changed.
-pub spec fn Zone.keeps_day_before(self, time: Second, before: Zone) -> Bool {
-  every monitor, was in before.tracks {
-    @tracks.get(monitor) is some(track) and track.agrees_from(time - 26 * 3_600, was)
-  }
-}
-
-pub spec fn Zone.is_silent_after(self, time: Second) -> Bool {
-  every _, track in @tracks { track.samples.all(sample => sample.time <= time) }
-}
-
-proof fn levels_are_kept(zone: Zone, before: Zone, shift: Shift, to: Second, hold: Span) {
-  require zone.keeps_readings(before) and zone.is_open(shift)
-  require identical(zone.services, before.services) and shift.start <= to <= shift.end
-  claim zone.levels(shift.start, to, hold) == before.levels(shift.start, to, hold)
-
-  levels_agree(zone, before, shift.start, to, hold)
-}
-
-fn Zone.open(edit self, hours: Shift) {
-  if not @is_open(hours) { @open_shifts.push(Lineage { hours }) }
-}
-
-// Whether `update_shifts` has anything to do.
-pub fn Zone.are_shifts_due(self, conditions: Conditions) -> Bool {
-  has_begun = conditions.shift is some(current) and not @is_open(current)
-  has_begun or @open_shifts.any(open => is_settled(open.hours, conditions.now))
-}
-
-// Opens the current shift, and sums up those that are over.
-pub fn Zone.update_shifts(edit self, conditions: Conditions) {
-  claim @is_stopped == old @is_stopped and @pause == old @pause and @over_in == old @over_in
-  claim @over_at == old @over_at
-    and @resumed_at == old @resumed_at
-    and @is_unwatched == old @is_unwatched
-  claim identical(@services, old @services) and identical(@outages, old @outages)
-  claim @has_summed_up(old self, conditions)
-  claim @keeps_summaries(old self)
-  claim @keeps_readings(old self)
-
-  // The last day's dust is kept, both by the clock and by the monitors, since either may be wrong.
-  claim @keeps_day_before(conditions.now, old self)
-  claim every time: Second {
-    if (old self).is_silent_after(time) { @keeps_day_before(time, old self) }
-  }
-
-  // Forgetting readings changes no open shift's levels, and so not the projection either.
-  spec hold = conditions.rules.hold_seconds
-  claim every open in @open_shifts {
-    @levels(open.hours.start, open.hours.end, hold)
-      == (old self).levels(open.hours.start, open.hours.end, hold)
-  } by {
-    levels_are_kept(self, old self, open.hours, open.hours.end, hold)
-  }
-
-  claim @outlook(conditions) == (old self).outlook(conditions) by {
-    if conditions.shift is some(shift) {
-      levels_are_kept(self, old self, shift, conditions.now + 1, hold)
-    }
-  }
-
-  claim if not (old self).are_shifts_due(conditions) { identical(self, old self) }
-
-  if conditions.shift is some(current) { @open(current) }
-  settled = @open_shifts.map(open => open.hours).filter(shift => is_settled(shift, conditions.now))
-  if settled.is_empty() { return }
-  for at, shift in settled {
-    invariant identical(@tracks, old @tracks)
-    invariant every each: Shift {
-      @finished_shifts.get(each)
-        == if settled[..at].has(each) {
-          (old self).summary(each, conditions.rules)
-        } else {
-          (old @finished_shifts).get(each)
-        }
-    }
-
-    @finished_shifts[shift] = @summary(shift, conditions.rules)
-  }
-
-  // A change of the hours can bring earlier readings into a shift. Their age is also judged by the
-  // latest one, so that a clock that has jumped ahead by mistake doesn't wipe them out.
-  first_start =
-    @open_shifts.map(open => open.hours.start).min() else panic("a settled shift is open")
-  oldest = min(first_start, max(min(conditions.now, @last_heard()) - kept_seconds, 0))
-  for _, edit track in @tracks { track.forget_before(oldest) }
-
-  @open_shifts.retain(open => not is_settled(open.hours, conditions.now))
-}
-
-// ## Changes to the hours
-
-// The hours that `move_shifts` has to know about.
-pub fn Zone.movable_shifts(self) -> List<Shift> {
-  claim every hours: Shift { result.has(hours) == @remembers(hours) }
-
-  (@open_shifts + @over_in).flat_map(shift => shift.earlier + [shift.hours])
-}
-
-// Whether a shift that's open or has a notice has these hours, or can go back to them.
-pub spec fn Zone.remembers(self, hours: Shift) -> Bool {
-  (any shift in @open_shifts { shift.hours == hours or shift.earlier.has(hours) })
-    or any shift in @over_in { shift.hours == hours or shift.earlier.has(hours) }
-}
-
-// A notice follows its shift. Once that's summed up, it can't go back to the hours from before.
-pub fn Zone.moved_notice(self, notice: Lineage, moves: Moves) -> Lineage {
-  claim @finished_shifts.has(notice.hours) or result == moves.follow(notice)
-
-  is_summed_up = @finished_shifts.has(notice.hours)
-  moves.follow(if is_summed_up { Lineage { hours: notice.hours } } else { notice })
-}
-
-// The shifts that began while an edit had merged them into an earlier one, and are parted from it.
-fn Zone.parted_shifts(self, moves: Moves) -> List<Shift> {
-  last_heard = @last_heard()
-  @open_shifts
-    .flat_map(was => moves.parted_from(was))
-    .filter(hours => hours.start <= last_heard and not @finished_shifts.has(hours))
-}
-
-// Whether `move_shifts` has anything to do.
-pub fn Zone.needs_move(self, moves: Moves) -> Bool {
-  @open_shifts.any(was => moves.follow(was) != was)
-    or @over_in.any(was => @moved_notice(was, moves) != was)
-}
-
-// Whether this is the zone `before`, with its shifts under their new hours.
-pub spec fn Zone.has_moved(self, before: Zone, moves: Moves) -> Bool {
-  // No shift's record is lost.
-  is_each_kept = every was in before.open_shifts {
-    @open_shifts.has(moves.follow(was)) or @finished_shifts.has(moves.follow(was).hours)
-  }
-
-  parted = before.parted_shifts(moves)
-  is_each_parted = every hours in parted { @is_open(hours) }
-
-  // None is left waiting under its old hours as well, or for a second summary under its new ones.
-  is_none_added = every open in @open_shifts {
-    parted.has(open.hours) or any was in before.open_shifts {
-      moves.follow(was) == open and (was == open or not @finished_shifts.has(open.hours))
-    }
-  }
-
-  // A notice goes with its shift, and to no other. Nobody is sent back in, and the readings and the
-  // history stay as they are.
-  is_each_kept
-    and is_each_parted
-    and is_none_added
-    and @over_in == before.over_in.map(notice => before.moved_notice(notice, moves))
-    and identical(self, Zone { ..before, open_shifts: @open_shifts, over_in: @over_in })
-}
-
-// Each shift is still the same one under its new hours.
-pub fn Zone.move_shifts(edit self, moves: Moves) {
-  claim @has_moved(old self, moves)
-
-  parted = @parted_shifts(moves)
-  @over_in = @over_in.map(notice => @moved_notice(notice, moves))
-
-  var open_shifts = List<Lineage>()
-  for was in @open_shifts {
-    moved = moves.follow(was)
-
-    // If the new hours have been summed up already, that record stands.
-    if moved == was or not @finished_shifts.has(moved.hours) { open_shifts.push_unique(moved) }
-  }
-
-  @open_shifts = open_shifts
-  for at, hours in parted {
-    invariant every done in parted[..at] { @is_open(done) }
-
-    @open(hours)
-  }
 }
