@@ -1,4 +1,5 @@
 // One zone of the site.
+part zones/levels, zones/monitors, zones/withdrawals, zones/outages
 part zones/summaries, zones/hours, zones/versions
 
 import bytes { Bytes }
@@ -9,23 +10,12 @@ import ./service { Service }
 import ./shifts { Lineage, Moves, Shift }
 import ./tracks { Sample, Track }
 
-// How far a reading may be behind a zone's `over_at` or `resumed_at` before the clock is taken to
-// have been ahead then.
-const max_reading_lag = 60
-
-// How far the clock can be behind a monitor's reading or restoration before it's taken to have gone
-// back.
-const max_clock_lag = 60
-
 // What a zone is judged by at one moment. `shift` is none between shifts. `monitors` are those that
 // the site file gives the zone, which a review doesn't need.
 pub data Conditions { now: Second, shift: Shift?, rules: Rules, monitors: List<Name> = [] }
   where if shift is some(current) { current.has(now) }
 
 pub Conditions is Bytes
-
-// When the office was told that a monitor was silent, and the time of its latest reading then.
-pub data Outage { reported_at: Second, last: Second? }
 
 pub type Zone {
   // If a monitor is moved, its earlier readings stay in the zone where they were taken.
@@ -62,476 +52,6 @@ pub type Zone {
   claim @over_in.is_empty() or @is_stopped
 
 pub fn Zone.new() -> Zone { Zone {} }
-
-// ## Readings
-
-// Whether the monitor has already reported this time or a later one, in this zone.
-pub fn Zone.has_reached(self, monitor: Name, time: Second) -> Bool {
-  claim result
-    == (@tracks.get(monitor) is some(track) and track.samples.any(sample => sample.time >= time))
-
-  @tracks.get(monitor) is some(track) and track.has_reached(time)
-}
-
-// The time of the latest reading, or 0 if there's none.
-fn Zone.last_heard(self) -> Second {
-  claim every time: Second {
-    if @is_silent_after(time) { result <= time }
-  }
-
-  var latest: Second = 0
-  for _, track in @tracks {
-    if track.samples.last() is some(sample) { latest = max(latest, sample.time) }
-  }
-
-  latest
-}
-
-// Whether this is the zone `before`, with the reading after its monitor's earlier ones. All else
-// that can change is that the zone is judged again from a minute after the reading's time.
-pub spec fn Zone.has_added(self, reading: Reading, before: Zone) -> Bool {
-  earlier = before.tracks.get(reading.monitor) else Track.new()
-  @tracks.get(reading.monitor) is some(own)
-    and own.samples == earlier.samples + [Sample { time: reading.time, level: reading.level }]
-    and @over_at == min(before.over_at, reading.time + 60)
-    and @resumed_at == min(before.resumed_at, reading.time + 60)
-    and identical(self, Zone {
-      ..before,
-      tracks: @tracks,
-      over_at: @over_at,
-      resumed_at: @resumed_at,
-    })
-    and every other: Name {
-      other == reading.monitor or @tracks.get(other) == before.tracks.get(other)
-    }
-}
-
-pub fn Zone.record(edit self, reading: Reading) {
-  proved require not @has_reached(reading.monitor, reading.time)
-  claim @has_reached(reading.monitor, reading.time)
-  claim @has_added(reading, old self)
-
-  // A reading changes no second before its own, so it can't wipe out dust that was breathed.
-  claim every monitor, track in old @tracks {
-    every second in 0..reading.time {
-      every hold: Span {
-        @tracks[monitor].level_at(second, hold) == track.level_at(second, hold)
-      }
-    }
-  }
-
-  @over_at = min(@over_at, reading.time + max_reading_lag)
-  @resumed_at = min(@resumed_at, reading.time + max_reading_lag)
-  edit track = @tracks.get_or_insert(reading.monitor, Track.new())
-  track.add(Sample { time: reading.time, level: reading.level })
-}
-
-// The current second counts as past, so a reading takes effect at once. Returns none between
-// shifts.
-pub fn Zone.outlook(self, conditions: Conditions) -> Outlook? {
-  claim (result is none) == (conditions.shift is none)
-
-  // Each second of the shift is measured, missing or still to come, and only one of those.
-  claim if result is some(outlook) and conditions.shift is some(shift) {
-    outlook.so_far.measured + outlook.so_far.missing == conditions.now + 1 - shift.start
-      and outlook.remaining == shift.end - (conditions.now + 1)
-  }
-
-  // The figures come from the zone's levels in exactly those seconds.
-  claim if result is some(outlook) and conditions.shift is some(shift) {
-    outlook == Outlook.of(
-      @levels(shift.start, conditions.now + 1, conditions.rules.hold_seconds),
-      outlook.remaining,
-      conditions.rules.recent_seconds,
-    )
-  }
-
-  shift = try conditions.shift
-  levels = @levels(shift.start, conditions.now + 1, conditions.rules.hold_seconds)
-  Outlook.of(levels, shift.end - (conditions.now + 1), conditions.rules.recent_seconds)
-}
-
-// Returns one level for each second of `from..to`, however many monitors there are.
-pub fn Zone.levels(self, from: Second, to: Second, hold: Span) -> List<Level?> {
-  require from <= to
-  claim result.size == to - from
-
-  // A clean monitor can't hide a dusty one, and a second is missing only if every monitor missed it
-  // or was out of service.
-  claim every i in 0..result.size {
-    every monitor, _ in @tracks { is_at_least(result[i], @counted_at(monitor, from + i, hold)) }
-  }
-
-  // A level is never made up, or taken from a monitor that was out of service.
-  claim every i in 0..result.size {
-    result[i] is none
-      or any monitor, _ in @tracks { @counted_at(monitor, from + i, hold) == result[i] }
-  }
-
-  var levels = List<Level?>.filled(to - from, none)
-  for monitor, track in @tracks {
-    var own = track.levels(from, to, hold)
-    if @services.get(monitor) is some(service) { service.leave_out(edit own, from) }
-    raise(edit levels, own)
-  }
-
-  levels
-}
-
-proof fn levels_agree(zone: Zone, other: Zone, from: Second, to: Second, hold: Span) {
-  require from <= to
-  require every monitor: Name {
-    every second in from..to {
-      zone.counted_at(monitor, second, hold) == other.counted_at(monitor, second, hold)
-    }
-  }
-
-  claim zone.levels(from, to, hold) == other.levels(from, to, hold)
-}
-
-spec fn is_at_least(level: Level?, other: Level?) -> Bool {
-  other is none or (level is some(high) and other is some(low) and high >= low)
-}
-
-fn raise(edit levels: [Level?], others: [Level?]) {
-  require levels.size == others.size
-  claim every i in 0..levels.size {
-    is_at_least(levels[i], others[i]) and is_at_least(levels[i], (old levels)[i])
-  }
-
-  claim every i in 0..levels.size { levels[i] == others[i] or levels[i] == (old levels)[i] }
-
-  for i, other in others {
-    if other is some(level) and level >= (levels[i] else level) { levels[i] = level }
-  }
-}
-
-// ## Monitors
-
-pub spec fn Zone.reading_at(self, monitor: Name, second: Int, hold: Int) -> Level? {
-  (try @tracks.get(monitor)).level_at(second, hold)
-}
-
-pub fn Zone.leaves_out(self, monitor: Name, second: Int) -> Bool {
-  @services.get(monitor) is some(service) and service.leaves_out(second)
-}
-
-// What the monitor adds to the zone's level in that second.
-pub spec fn Zone.counted_at(self, monitor: Name, second: Int, hold: Int) -> Level? {
-  if @leaves_out(monitor, second) { none } else { @reading_at(monitor, second, hold) }
-}
-
-pub fn Zone.held_level(self, monitor: Name, conditions: Conditions) -> Level? {
-  claim result == @reading_at(monitor, conditions.now, conditions.rules.hold_seconds)
-
-  (try @tracks.get(monitor)).held_level(conditions.now, conditions.rules.hold_seconds)
-}
-
-// Whether the monitor holds a reading in this zone for the current second.
-pub fn Zone.is_live(self, monitor: Name, conditions: Conditions) -> Bool {
-  @held_level(monitor, conditions) is not none
-}
-
-pub fn Zone.is_withdrawn(self, monitor: Name) -> Bool {
-  @services.get(monitor)?.withdrawn_at is not none
-}
-
-pub fn Zone.restored_at(self, monitor: Name) -> Second {
-  @services.get(monitor)?.restored_at() else 0
-}
-
-pub fn Zone.latest_time(self, monitor: Name) -> Second? {
-  claim every time: Second {
-    @has_reached(monitor, time) == (result is some(latest) and latest >= time)
-  }
-
-  @tracks.get(monitor)?.samples.last()?.time
-}
-
-// Whether nothing differs from `before` but this monitor's service and outage, and whether the zone
-// is watched.
-pub spec fn Zone.differs_only_in_monitor(self, monitor: Name, before: Zone) -> Bool {
-  identical(self, Zone {
-    ..before,
-    services: @services,
-    outages: @outages,
-    is_unwatched: @is_unwatched,
-  })
-    and every other: Name {
-      other == monitor
-        or (@services.get(other) == before.services.get(other)
-          and @outages.get(other) == before.outages.get(other))
-    }
-}
-
-pub type MonitorState = withdrawn | live | no_reading
-
-fn Zone.state_of(self, monitor: Name, conditions: Conditions) -> MonitorState {
-  if @is_withdrawn(monitor) { return :withdrawn }
-  if @is_live(monitor, conditions) { :live } else { :no_reading }
-}
-
-pub data MonitorStatus { latest: Sample?, state: MonitorState }
-
-pub fn Zone.monitor_status(self, monitor: Name, conditions: Conditions) -> MonitorStatus {
-  MonitorStatus {
-    latest: @tracks.get(monitor)?.samples.last(),
-    state: @state_of(monitor, conditions),
-  }
-}
-
-// ## Taking monitors out of service
-
-pub type ServiceRefusal = withdrawn | in_service | no_cover
-
-// Whether another of the zone's monitors is in service and live.
-spec fn Zone.has_cover(self, monitor: Name, conditions: Conditions) -> Bool {
-  any other in conditions.monitors {
-    other != monitor and not @is_withdrawn(other) and @is_live(other, conditions)
-  }
-}
-
-pub spec fn Zone.refusal_of(
-  self,
-  action: Action,
-  monitor: Name,
-  conditions: Conditions,
-) -> ServiceRefusal? {
-  match (action, @is_withdrawn(monitor)) {
-    (:withdraw, true) => :withdrawn
-    (:withdraw, false) => if @has_cover(monitor, conditions) { none } else { :no_cover }
-    (:restore, true) => none
-    (:restore, false) => :in_service
-  }
-}
-
-// Whether this is the zone `before` with the monitor out of service. It's left out of each later
-// second, apart from those that the zone shows to be past already.
-pub spec fn Zone.has_withdrawn(self, monitor: Name, now: Second, before: Zone) -> Bool {
-  time = max(now, max(before.over_at, (before.latest_time(monitor) else 0) - 60))
-  @is_withdrawn(monitor) and not @outages.has(monitor) and every second: Int {
-    @leaves_out(monitor, second) == (before.leaves_out(monitor, second) or second > time)
-  }
-}
-
-// Whether this is the zone `before` with the monitor back in service. It counts from now on, unless
-// the clock is back before another of its restorations.
-pub spec fn Zone.has_restored(self, monitor: Name, now: Second, before: Zone) -> Bool {
-  not @is_withdrawn(monitor)
-    and @restored_at(monitor) == now
-    and identical(@outages, before.outages)
-    and every second: Int {
-      if second < now {
-        @leaves_out(monitor, second) == before.leaves_out(monitor, second)
-      } else {
-        not @leaves_out(monitor, second)
-          or (before.services.get(monitor) is some(service) and service.is_restored_after(second))
-      }
-    }
-}
-
-// Whether each of the zone's levels before `time` is as it was.
-pub spec fn Zone.keeps_levels_before(self, time: Second, before: Zone) -> Bool {
-  every from: Second, hold: Span {
-    if from <= time { @levels(from, time, hold) == before.levels(from, time, hold) }
-  }
-}
-
-pub fn Zone.change_service(edit self, action: Action, monitor: Name, conditions: Conditions)
-    fails ServiceRefusal {
-  claim match (old self).refusal_of(action, monitor, conditions) {
-    some(:withdrawn) => fails :withdrawn
-    some(:in_service) => fails :in_service
-    some(:no_cover) => fails :no_cover
-    none => succeeds
-  }
-
-  claim if fails { identical(self, old self) }
-  claim @differs_only_in_monitor(monitor, old self)
-  claim if succeeds and action is :withdraw { @has_withdrawn(monitor, conditions.now, old self) }
-  claim @is_unwatched == (old @is_unwatched and not (succeeds and action is :restore))
-  claim if succeeds and action is :restore { @has_restored(monitor, conditions.now, old self) }
-
-  // No dust that was breathed is taken back, and none is added.
-  claim @keeps_levels_before(conditions.now, old self) by {
-    prove every from: Second, hold: Span {
-      if from <= conditions.now {
-        @levels(from, conditions.now, hold) == (old self).levels(from, conditions.now, hold)
-      }
-    } by {
-      levels_agree(self, old self, from, conditions.now, hold)
-    }
-  }
-
-  match action {
-    :withdraw => @withdraw(monitor, conditions)
-    :restore => @restore(monitor, conditions)
-  }
-}
-
-fn Zone.withdraw(edit self, monitor: Name, conditions: Conditions) fails ServiceRefusal {
-  if @is_withdrawn(monitor) { fail :withdrawn }
-  has_cover =
-    conditions.monitors.any(other => other != monitor and @state_of(other, conditions) is :live)
-  if not has_cover { fail :no_cover }
-
-  // If the clock has gone back, some of the seconds after it have been breathed already.
-  reached = max(@over_at, (@latest_time(monitor) else 0) - max_clock_lag)
-  @services.get_or_insert(monitor, Service.new()).withdraw(max(conditions.now, reached))
-  _ = @outages.swap_remove(monitor)
-}
-
-fn Zone.restore(edit self, monitor: Name, conditions: Conditions) fails ServiceRefusal {
-  if not @is_withdrawn(monitor) { fail :in_service }
-  @services[monitor].restore(conditions.now)
-  @is_unwatched = false
-}
-
-pub fn Zone.has_none_in_service(self, monitors: [Name]) -> Bool {
-  monitors.all(monitor => @is_withdrawn(monitor))
-}
-
-pub spec fn Zone.differs_only_in_watch(self, is_unwatched: Bool, before: Zone) -> Bool {
-  identical(self, Zone { ..before, is_unwatched })
-}
-
-// `monitors` are those that the site file gives the zone. Returns whether the office has to be told
-// that none is in service.
-pub fn Zone.check_watch(edit self, monitors: [Name]) -> Bool {
-  spec is_unwatched = every monitor in monitors { (old self).is_withdrawn(monitor) }
-  claim result == (is_unwatched and not old @is_unwatched)
-  claim @differs_only_in_watch(is_unwatched, old self)
-
-  was_unwatched = replace(edit @is_unwatched, @has_none_in_service(monitors))
-  @is_unwatched and not was_unwatched
-}
-
-// A restoration that was made with the clock ahead mustn't leave its monitor out until that time
-// comes. But if it's this clock that's wrong, the readings that were left out should stay out.
-fn Zone.restoration_deadline(self, monitor: Name, now: Second) -> Int {
-  max(now + max_clock_lag, @latest_time(monitor) else 0)
-}
-
-// ## Outages
-
-// Whether the monitor is in service and holds no reading for any of the last `silent_seconds`, all
-// of which are in this shift, and since the server's start and the monitor's last restoration.
-pub fn Zone.is_silent(self, monitor: Name, conditions: Conditions, started_at: Second) -> Bool {
-  spec from = conditions.now + 1 - conditions.rules.silent_seconds
-  claim result
-    == (not @is_withdrawn(monitor)
-      and conditions.shift is some(current)
-      and from >= current.start
-      and from >= started_at
-      and from >= @restored_at(monitor)
-      and every second in from..=conditions.now {
-        @reading_at(monitor, second, conditions.rules.hold_seconds) is none
-      })
-
-  claim if result { not @is_live(monitor, conditions) }
-
-  if @is_withdrawn(monitor) { return false }
-  shift = conditions.shift else return false
-  first = conditions.now + 1 - conditions.rules.silent_seconds
-  if first < max(shift.start, max(started_at, @restored_at(monitor))) { return false }
-  track = @tracks.get(monitor) else return true
-  not track.holds_any(first, conditions.now, conditions.rules.hold_seconds)
-}
-
-// A clock that goes back to a dead monitor's old readings doesn't end its outage, which would then
-// be reported twice.
-fn Zone.ends(self, outage: Outage, monitor: Name, conditions: Conditions) -> Bool {
-  @is_live(monitor, conditions)
-    and (conditions.now >= outage.reported_at or @latest_time(monitor) != outage.last)
-}
-
-// What the office has yet to be told about a monitor.
-fn Zone.news_of(self, monitor: Name, conditions: Conditions, started_at: Second) -> Decision? {
-  if @outages.get(monitor) is some(outage) {
-    if @ends(outage, monitor, conditions) { :heard(monitor) } else { none }
-  } else if @is_silent(monitor, conditions, started_at) {
-    :silence(monitor, @latest_time(monitor))
-  } else {
-    none
-  }
-}
-
-// Whether this is the news of a check of the zone `before`, and the outage has begun or ended with
-// it.
-pub spec fn Zone.has_checked(
-  self,
-  before: Zone,
-  monitor: Name,
-  conditions: Conditions,
-  started_at: Second,
-  news: Decision?,
-) -> Bool {
-  last = before.latest_time(monitor)
-  if before.outages.get(monitor) is some(outage) {
-    is_replayed = conditions.now < outage.reported_at and last == outage.last
-    if before.is_live(monitor, conditions) and not is_replayed {
-      news == :heard(monitor) and not @outages.has(monitor)
-    } else {
-      news is none and @outages.get(monitor) == outage
-    }
-  } else if before.is_silent(monitor, conditions, started_at) {
-    news == :silence(monitor, last)
-      and @outages.get(monitor) == Outage { reported_at: conditions.now, last }
-  } else {
-    news is none and not @outages.has(monitor)
-  }
-}
-
-// Whether the monitor's service is as it was in `before`, except that no absence that has ended
-// reaches past both a minute from now and its latest reading.
-pub spec fn Zone.has_rewound(self, monitor: Name, now: Second, before: Zone) -> Bool {
-  withdrawn_at = before.services.get(monitor)?.withdrawn_at
-  deadline = max(now + 60, before.latest_time(monitor) else 0)
-  @services.get(monitor)?.withdrawn_at == withdrawn_at
-    and @restored_at(monitor) == min(before.restored_at(monitor), deadline)
-    and every second: Int {
-      if second < deadline {
-        @leaves_out(monitor, second) == before.leaves_out(monitor, second)
-      } else {
-        @leaves_out(monitor, second) == (withdrawn_at is some(time) and time < second)
-      }
-    }
-}
-
-// Whether `check_monitor` has anything to do.
-pub fn Zone.needs_check(self, monitor: Name, conditions: Conditions, started_at: Second) -> Bool {
-  deadline = @restoration_deadline(monitor, conditions.now)
-  (@services.get(monitor) is some(service) and service.is_restored_after(deadline))
-    or @news_of(monitor, conditions, started_at) is not none
-}
-
-// Begins or ends the monitor's outage, and returns the news of that. If the clock has gone back
-// past its restoration, that's moved back too.
-pub fn Zone.check_monitor(
-  edit self,
-  monitor: Name,
-  conditions: Conditions,
-  started_at: Second,
-) -> Decision? {
-  claim @has_checked(old self, monitor, conditions, started_at, result)
-  claim @has_rewound(monitor, conditions.now, old self)
-  claim @differs_only_in_monitor(monitor, old self) and @is_unwatched == old @is_unwatched
-  claim if not (old self).needs_check(monitor, conditions, started_at) {
-    result is none and identical(self, old self)
-  }
-
-  news = @news_of(monitor, conditions, started_at)
-  if news is some(:silence(_, last)) {
-    @outages[monitor] = Outage { reported_at: conditions.now, last }
-  } else if news is some(:heard(_)) {
-    _ = @outages.swap_remove(monitor)
-  }
-
-  deadline = @restoration_deadline(monitor, conditions.now)
-  if edit @services.get(monitor) is some(service) { service.restore_by(deadline) }
-
-  news
-}
 
 // ## Stopping, pausing and resuming work
 
