@@ -22,9 +22,9 @@ pub type Command =
   | change_service(zone: Name, conditions: Conditions, order: Order)
   | begin_pause(zone: Name, now: Second, pause: Pause)
   | end_pause(zone: Name, conditions: Conditions)
-  | check_watch(zone: Name, now: Second, monitors: List<Name>)
+  | check_unwatched(zone: Name, now: Second, monitors: List<Name>)
 
-pub Command is Bytes
+pub Command is Bytes { check_unwatched as "check_watch" }
 
 pub type Answer = done | decided(Event)
 
@@ -50,7 +50,7 @@ pub fn execute(edit state: State, command: Command) -> Answer fails Refusal {
 
   // Whatever the clock says, only a new reading changes the day before a zone's latest one.
   claim every name: Name, time: Second {
-    if command is not :record(_, _) and (old state).zone(name).is_silent_after(time) {
+    if command is not :record(_, _) and (old state).zone(name).has_no_reading_after(time) {
       state.zone(name).keeps_day_before(time, (old state).zone(name))
     }
   }
@@ -148,8 +148,8 @@ pub fn execute(edit state: State, command: Command) -> Answer fails Refusal {
 
   claim every name: Name {
     (succeeds and command is :resume(resumed, _, _, _) and resumed == name)
-      or every notice in (old state).zone(name).over_in {
-        state.zone(name).over_in.has(
+      or every notice in (old state).zone(name).notices {
+        state.zone(name).notices.has(
           if command is :move_shifts(moves) {
             (old state).zone(name).moved_notice(notice, moves)
           } else {
@@ -255,12 +255,12 @@ pub fn execute(edit state: State, command: Command) -> Answer fails Refusal {
 
   // A check gives an UNWATCHED exactly when none of the zone's monitors is in service and it hasn't
   // had one for that. It changes nothing else in any zone.
-  claim if command is :check_watch(name, now, monitors) and not monitors.is_empty() {
+  claim if command is :check_unwatched(name, now, monitors) and not monitors.is_empty() {
     spec before = (old state).zone(name)
     spec has_none = every monitor in monitors { before.is_withdrawn(monitor) }
     succeeds
       and state.keeps_other_zones(old state, name)
-      and state.zone(name).differs_only_in_watch(has_none, before)
+      and state.zone(name).differs_only_in_unwatched(has_none, before)
       and if has_none and not before.is_unwatched {
         result is :decided(event)
           and event.zone == name
@@ -272,12 +272,12 @@ pub fn execute(edit state: State, command: Command) -> Answer fails Refusal {
   }
 
   claim if succeeds and result is :decided(event) and event.decision is :unwatched {
-    command is :check_watch(_, _, _)
+    command is :check_unwatched(_, _, _)
   }
 
   // Apart from such a check, only a restoration makes way for the zone's next UNWATCHED.
   claim every name: Name {
-    command is :check_watch(_, _, _)
+    command is :check_unwatched(_, _, _)
       or state.zone(name).is_unwatched
         == ((old state).zone(name).is_unwatched
           and not (succeeds
@@ -390,8 +390,8 @@ pub fn execute(edit state: State, command: Command) -> Answer fails Refusal {
       :decided(state.change_service(zone, conditions, order))
     :begin_pause(zone, now, pause) => :decided(state.begin_pause(zone, now, pause))
     :end_pause(zone, conditions) => :decided(state.end_pause(zone, conditions))
-    :check_watch(zone, now, monitors) =>
-      :decided(state.check_watch(zone, now, monitors) else return :done)
+    :check_unwatched(zone, now, monitors) =>
+      :decided(state.check_unwatched(zone, now, monitors) else return :done)
   }
 }
 
@@ -457,8 +457,8 @@ pub fn precheck(state: State, command: Command) fails Refusal {
     :end_pause(zone, conditions) => {
       if state.pause_to_end(zone, conditions) is none { fail :nothing_due }
     }
-    :check_watch(zone, _, monitors) => {
-      if not state.needs_watch_check(zone, monitors) { fail :nothing_due }
+    :check_unwatched(zone, _, monitors) => {
+      if not state.needs_unwatched_check(zone, monitors) { fail :nothing_due }
     }
     :acknowledge(number) => if not state.can_acknowledge(number) { fail :nothing_due }
     :move_shifts(moves) => if not state.needs_move(moves) { fail :nothing_due }
@@ -624,9 +624,11 @@ pub fn move_shifts(moves: Moves) {
   _ = state_machine.execute(Engine, :move_shifts(moves)) catch Refusal(_) { return }
 }
 
-pub fn check_watch(zone: Name, now: Second, monitors: [Name]) {
+pub fn check_unwatched(zone: Name, now: Second, monitors: [Name]) {
   // It's refused if there's no change.
-  _ = state_machine.execute(Engine, :check_watch(zone, now, monitors)) catch Refusal(_) { return }
+  _ = state_machine.execute(Engine, :check_unwatched(zone, now, monitors)) catch Refusal(_) {
+    return
+  }
 }
 
 pub fn zones() -> List<Name> {

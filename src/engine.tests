@@ -259,7 +259,7 @@ fn Model.check(edit self, monitor: Monitor) -> Answer? {
 }
 
 // Returns the news, if there is any.
-fn Model.check_watch(edit self, place: Place) -> Answer? {
+fn Model.check_unwatched(edit self, place: Place) -> Answer? {
   was_unwatched = @areas[Int(place)].is_unwatched
   @areas[Int(place)].is_unwatched = @in_service(place).is_empty()
   if was_unwatched or not @in_service(place).is_empty() {
@@ -324,8 +324,8 @@ fn take_step(edit state: State, edit model: Model, step: Step) {
       for each in Place.all {
         monitors = model.conditions_in(each).monitors
         if monitors.is_empty() { continue }  // It has left the site file.
-        answer = submit(edit state, :check_watch(each.name, model.now, monitors))
-        expect (answer else :done) == (model.check_watch(each) else :done)
+        answer = submit(edit state, :check_unwatched(each.name, model.now, monitors))
+        expect (answer else :done) == (model.check_unwatched(each) else :done)
       }
     }
     :change(settings) => model.settings = settings
@@ -562,6 +562,33 @@ test "a state from before shifts kept their earlier hours has all that it had" {
 
   _ = state.review("a", saved_conditions(30_000))
   expect state.zones["a"].finished_shifts.values().map(ending => ending.so_far.measured) == [60]
+}
+
+// Commands that an earlier build logged, and the state that it saved after them. Zone a was stopped
+// by a1, a2 was withdrawn, the shift was lengthened to ten hours, and a1 left the site file.
+const logged_commands =
+  "65c2fc014161832774447cd8c64261311a8038010ac2b6504161842f27434146b246c784dd0d5050"
+    + "a980eeeb01183c18781950c3600a82241ff46119807000c377394161842f27434146b246c784dd0d"
+    + "5050a980eeeb01183c18781950c3624261314261320a82241ff46119807000840e242774baa69bea"
+    + "43616e6e42613243647565c0399cc114d9822c9bc1f66282241ff4611980700082241ff46119a08c"
+    + "00a102241ff46119a08c00c3c23c41611461426132"
+
+const zone_version_3 =
+  "8700005a033566d674eed4fee55cf10200a102c579d7df832774447cd8c64261311a8038010a4161"
+    + "6241618c00002f167b2f84425f471a4e6467398609a31aacecd034e903a102cb05eaa082241ff461"
+    + "19a08c00a102241ff4611980700001606242613282a433d6890a6000a102cb05eaa082241ff46119"
+    + "a08c00a102241ff461198070000ae00162426131819aafa102447cd8c61a8038010a600003a30476"
+    + "6b86c4d8c6d7df01c1b6e1830b04c99deeeb1a8038011a8038011950c30a416102c24f0f840e2427"
+    + "74baa69bea43616e6e42613243647565c0399ce00a416103c0f568144161"
+
+test "the commands that an earlier build logged give the very state that it saved" {
+  logged = codec.from_hex(logged_commands) else panic("it isn't hex")
+  commands = bytes.try_decode<List<Command>>(logged) else panic("they didn't load")
+  var state = State.new()
+  for command in commands { expect submit(edit state, command) is not none }
+
+  expect state == load(zone_version_3) and codec.hex(bytes.encode(state)) == zone_version_3
+  expect state.events.size == 3 and state.zones["a"].has_notice(Shift { start: 0, end: 36_000 })
 }
 
 test "a notice and its acknowledgment aren't refused when memory is short" (

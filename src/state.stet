@@ -163,9 +163,9 @@ pub fn State.review(edit self, name: Name, conditions: Conditions) -> Event? {
       and conditions.shift is some(shift)
       and not before.has_notice(shift))
   claim if result is not none and conditions.shift is some(shift) {
-    @zone(name).over_in == before.over_in + before.lineages_of(shift)
+    @zone(name).notices == before.notices + before.lineages_of(shift)
   } else {
-    @zone(name).over_in == before.over_in
+    @zone(name).notices == before.notices
   }
 
   claim @zone(name).resumed_at == before.resumed_at
@@ -194,7 +194,7 @@ pub fn State.review(edit self, name: Name, conditions: Conditions) -> Event? {
   claim @zone(name).has_summed_up(before, conditions) and @zone(name).keeps_summaries(before)
   claim @zone(name).keeps_readings(before)
   claim every time: Second {
-    if before.is_silent_after(time) { @zone(name).keeps_day_before(time, before) }
+    if before.has_no_reading_after(time) { @zone(name).keeps_day_before(time, before) }
   }
 
   claim identical(@zone(name).services, before.services)
@@ -249,7 +249,7 @@ pub fn State.resume(
   // Work goes on there and nowhere else, and its next crossing will get a notice.
   claim if succeeds {
     @zone(name).work() is :allowed
-      and @zone(name).over_in.is_empty()
+      and @zone(name).notices.is_empty()
       and @zone(name).resumed_at == conditions.now
   }
 
@@ -399,14 +399,15 @@ pub fn State.check_monitor(
   add_event(edit @events, edit @unlogged, name, conditions.now, news)
 }
 
-// Whether `check_watch` has anything to do. A zone that has nothing saved yet has withdrawn none.
-pub fn State.needs_watch_check(self, name: Name, monitors: [Name]) -> Bool {
+// Whether `check_unwatched` has anything to do. A zone that has nothing saved yet has withdrawn
+// none.
+pub fn State.needs_unwatched_check(self, name: Name, monitors: [Name]) -> Bool {
   @zones.get(name) is some(zone) and zone.is_unwatched != zone.has_none_in_service(monitors)
 }
 
-pub fn State.check_watch(edit self, name: Name, now: Second, monitors: [Name]) -> Event? {
-  if not @needs_watch_check(name, monitors) { return none }
-  if not @zones[name].check_watch(monitors) { return none }
+pub fn State.check_unwatched(edit self, name: Name, now: Second, monitors: [Name]) -> Event? {
+  if not @needs_unwatched_check(name, monitors) { return none }
+  if not @zones[name].check_unwatched(monitors) { return none }
   add_event(edit @events, edit @unlogged, name, now, :unwatched)
 }
 

@@ -74,7 +74,7 @@ fn move_shifts(site: Site, edit errors: Throttle) -> Bool {
 // false if it has to be tried again.
 fn check_watches(site: Site, edit errors: Throttle) -> Bool {
   for zone, monitors in site.zones {
-    engine.check_watch(zone, readings.now(), monitors) catch e {
+    engine.check_unwatched(zone, readings.now(), monitors) catch e {
       log_failure(e, edit errors)
       return false
     }

@@ -25,7 +25,7 @@ pub type Zone {
 
   // The shifts that have had a notice since the zone was last resumed. One that has ended stays
   // here, since longer hours can bring it back.
-  pub readonly over_in: List<Lineage> = [],
+  pub readonly notices: List<Lineage> = [],
 
   // The latest second in which it was found over the limit. If the clock goes back, it can't be
   // resumed before this. The start of a crossing wouldn't do, as late readings can put a dip after
@@ -50,7 +50,7 @@ pub type Zone {
   pub readonly pause: Pause? = none,
 }
   // Work never goes on in a zone that was found to be over the limit.
-  claim @over_in.is_empty() or @is_stopped
+  claim @notices.is_empty() or @is_stopped
 
 pub fn Zone.new() -> Zone { Zone {} }
 
@@ -83,7 +83,7 @@ pub spec fn Zone.differs_only_in_decisions(self, before: Zone) -> Bool {
     ..before,
     is_stopped: @is_stopped,
     pause: @pause,
-    over_in: @over_in,
+    notices: @notices,
     over_at: @over_at,
     resumed_at: @resumed_at,
   })

@@ -5,13 +5,13 @@ part of zones
 pub fn Zone.movable_shifts(self) -> List<Shift> {
   claim every hours: Shift { result.has(hours) == @remembers(hours) }
 
-  (@open_shifts + @over_in).flat_map(shift => shift.earlier + [shift.hours])
+  (@open_shifts + @notices).flat_map(shift => shift.earlier + [shift.hours])
 }
 
 // Whether a shift that's open or has a notice has these hours, or can go back to them.
 pub spec fn Zone.remembers(self, hours: Shift) -> Bool {
   (any shift in @open_shifts { shift.hours == hours or shift.earlier.has(hours) })
-    or any shift in @over_in { shift.hours == hours or shift.earlier.has(hours) }
+    or any shift in @notices { shift.hours == hours or shift.earlier.has(hours) }
 }
 
 // A notice follows its shift. Once that's summed up, it can't go back to the hours from before.
@@ -33,7 +33,7 @@ fn Zone.parted_shifts(self, moves: Moves) -> List<Shift> {
 // Whether `move_shifts` has anything to do.
 pub fn Zone.needs_move(self, moves: Moves) -> Bool {
   @open_shifts.any(was => moves.follow(was) != was)
-    or @over_in.any(was => @moved_notice(was, moves) != was)
+    or @notices.any(was => @moved_notice(was, moves) != was)
 }
 
 // Whether this is the zone `before`, with its shifts under their new hours.
@@ -58,8 +58,8 @@ pub spec fn Zone.has_moved(self, before: Zone, moves: Moves) -> Bool {
   is_each_kept
     and is_each_parted
     and is_none_added
-    and @over_in == before.over_in.map(notice => before.moved_notice(notice, moves))
-    and identical(self, Zone { ..before, open_shifts: @open_shifts, over_in: @over_in })
+    and @notices == before.notices.map(notice => before.moved_notice(notice, moves))
+    and identical(self, Zone { ..before, open_shifts: @open_shifts, notices: @notices })
 }
 
 // Each shift is still the same one under its new hours.
@@ -67,7 +67,7 @@ pub fn Zone.move_shifts(edit self, moves: Moves) {
   claim @has_moved(old self, moves)
 
   parted = @parted_shifts(moves)
-  @over_in = @over_in.map(notice => @moved_notice(notice, moves))
+  @notices = @notices.map(notice => @moved_notice(notice, moves))
 
   var open_shifts = List<Lineage>()
   for was in @open_shifts {

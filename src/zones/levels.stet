@@ -16,7 +16,7 @@ pub fn Zone.has_reached(self, monitor: Name, time: Second) -> Bool {
 // The time of the latest reading, or 0 if there's none.
 fn Zone.last_heard(self) -> Second {
   claim every time: Second {
-    if @is_silent_after(time) { result <= time }
+    if @has_no_reading_after(time) { result <= time }
   }
 
   var latest: Second = 0

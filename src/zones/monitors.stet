@@ -45,8 +45,7 @@ pub fn Zone.latest_time(self, monitor: Name) -> Second? {
   @tracks.get(monitor)?.samples.last()?.time
 }
 
-// Whether nothing differs from `before` but this monitor's service and outage, and whether the zone
-// is watched.
+// Whether nothing differs from `before` but this monitor's service and outage, and `is_unwatched`.
 pub spec fn Zone.differs_only_in_monitor(self, monitor: Name, before: Zone) -> Bool {
   identical(self, Zone {
     ..before,

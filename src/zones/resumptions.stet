@@ -55,7 +55,7 @@ pub fn Zone.resume(edit self, conditions: Conditions, supervisor: Str) fails Res
       and (old self).is_safe_to_resume(conditions)
       and not (old self).is_held_against(supervisor, conditions.now))
   claim if succeeds {
-    @work() is :allowed and @over_in.is_empty()
+    @work() is :allowed and @notices.is_empty()
   } else {
     identical(self, old self)
   }
@@ -68,7 +68,7 @@ pub fn Zone.resume(edit self, conditions: Conditions, supervisor: Str) fails Res
   if @hazard(conditions) is some(why) { fail why }
   pause = @running_pause(conditions.now)
   if @is_stopped and pause is some(running) and running.supervisor != supervisor { fail :paused }
-  @over_in.clear()
+  @notices.clear()
   @is_stopped = false
   @pause = none
   @resumed_at = conditions.now

@@ -25,7 +25,7 @@ pub spec fn Zone.is_described_by(self, stop: Stop, conditions: Conditions) -> Bo
     and stop.projection > stop.limit
 }
 
-pub fn Zone.has_notice(self, shift: Shift) -> Bool { @over_in.any(each => each.hours == shift) }
+pub fn Zone.has_notice(self, shift: Shift) -> Bool { @notices.any(each => each.hours == shift) }
 
 // The shifts that a notice in these hours is for. That's more than one if an edit has merged them.
 pub fn Zone.lineages_of(self, hours: Shift) -> List<Lineage> {
@@ -56,9 +56,9 @@ pub fn Zone.review(edit self, conditions: Conditions) -> Stop? {
   claim (result is not none)
     == (is_over and conditions.shift is some(shift) and not (old self).has_notice(shift))
   claim if result is not none and conditions.shift is some(shift) {
-    @over_in == old @over_in + (old self).lineages_of(shift)
+    @notices == old @notices + (old self).lineages_of(shift)
   } else {
-    @over_in == old @over_in
+    @notices == old @notices
   }
 
   claim if result is some(stop) { (old self).is_described_by(stop, conditions) }
@@ -80,6 +80,6 @@ pub fn Zone.review(edit self, conditions: Conditions) -> Stop? {
   @over_at = max(@over_at, conditions.now)
   if @has_notice(shift) { return none }
   @is_stopped = true
-  @over_in.append(@lineages_of(shift))
+  @notices.append(@lineages_of(shift))
   Stop { projection, limit, recent: try outlook.recent }
 }

@@ -77,7 +77,7 @@ pub spec fn Zone.keeps_day_before(self, time: Second, before: Zone) -> Bool {
   }
 }
 
-pub spec fn Zone.is_silent_after(self, time: Second) -> Bool {
+pub spec fn Zone.has_no_reading_after(self, time: Second) -> Bool {
   every _, track in @tracks { track.samples.all(sample => sample.time <= time) }
 }
 
@@ -101,7 +101,7 @@ pub fn Zone.are_shifts_due(self, conditions: Conditions) -> Bool {
 
 // Opens the current shift, and sums up those that are over.
 pub fn Zone.update_shifts(edit self, conditions: Conditions) {
-  claim @is_stopped == old @is_stopped and @pause == old @pause and @over_in == old @over_in
+  claim @is_stopped == old @is_stopped and @pause == old @pause and @notices == old @notices
   claim @over_at == old @over_at
     and @resumed_at == old @resumed_at
     and @is_unwatched == old @is_unwatched
@@ -113,7 +113,7 @@ pub fn Zone.update_shifts(edit self, conditions: Conditions) {
   // The last day's dust is kept, both by the clock and by the monitors, since either may be wrong.
   claim @keeps_day_before(conditions.now, old self)
   claim every time: Second {
-    if (old self).is_silent_after(time) { @keeps_day_before(time, old self) }
+    if (old self).has_no_reading_after(time) { @keeps_day_before(time, old self) }
   }
 
   // Forgetting readings changes no open shift's levels, and so not the projection either.

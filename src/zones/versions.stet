@@ -4,11 +4,12 @@ part of zones
 pub Zone is Bytes {
   is_saved = true
   version = 3
+  notices as "over_in"
   fn upgrade(take old: ZoneV2) -> Zone {
     Zone {
       tracks: take old.tracks,
       is_stopped: old.is_stopped,
-      over_in: old.over_in.map(hours => Lineage { hours }),
+      notices: old.over_in.map(hours => Lineage { hours }),
       over_at: old.over_at,
       resumed_at: old.resumed_at,
       open_shifts: old.open_shifts.map(hours => Lineage { hours }),
@@ -60,7 +61,7 @@ type ZoneV1 {
 pub ZoneV1 is Bytes
 
 // Fills in, from the site's history, what version 1 of the state didn't keep. There `over_at` was
-// also set by a resumption, and a dip below the limit emptied `over_in`.
+// also set by a resumption, and a dip below the limit emptied `notices`.
 pub fn Zone.recall(edit self, name: Name, history: [Event]) {
   claim @resumed_at <= events.last_resumption(history, name)
 
@@ -71,7 +72,7 @@ pub fn Zone.recall(edit self, name: Name, history: [Event]) {
     if event.zone != name { continue }
     if event.decision is :resumption(_) { break }
     for shift in known {
-      if shift.has(event.time) { @over_in.push_unique(Lineage { hours: shift }) }
+      if shift.has(event.time) { @notices.push_unique(Lineage { hours: shift }) }
     }
   }
 }

@@ -112,16 +112,16 @@ pub fn Zone.has_none_in_service(self, monitors: [Name]) -> Bool {
   monitors.all(monitor => @is_withdrawn(monitor))
 }
 
-pub spec fn Zone.differs_only_in_watch(self, is_unwatched: Bool, before: Zone) -> Bool {
+pub spec fn Zone.differs_only_in_unwatched(self, is_unwatched: Bool, before: Zone) -> Bool {
   identical(self, Zone { ..before, is_unwatched })
 }
 
 // `monitors` are those that the site file gives the zone. Returns whether the office has to be told
 // that none is in service.
-pub fn Zone.check_watch(edit self, monitors: [Name]) -> Bool {
+pub fn Zone.check_unwatched(edit self, monitors: [Name]) -> Bool {
   spec is_unwatched = every monitor in monitors { (old self).is_withdrawn(monitor) }
   claim result == (is_unwatched and not old @is_unwatched)
-  claim @differs_only_in_watch(is_unwatched, old self)
+  claim @differs_only_in_unwatched(is_unwatched, old self)
 
   was_unwatched = replace(edit @is_unwatched, @has_none_in_service(monitors))
   @is_unwatched and not was_unwatched
