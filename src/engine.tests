@@ -145,7 +145,7 @@ fn Model.figures(self, place: Place, start: Int) -> Figures {
 
 fn Model.current(self, place: Place) -> Figures? { @figures(place, try @shift_start()) }
 
-fn Model.conditions(self) -> Conditions {
+fn Model.conditions(self, monitors: [Name]) -> Conditions {
   shift = @shift_start().map(start => Shift { start, end: start + shift_seconds })
   rules = Rules {
     limit: Concentration.units(@settings.limit_units()),
@@ -154,11 +154,12 @@ fn Model.conditions(self) -> Conditions {
     silent_seconds: @settings.silence,
   }
 
-  Conditions { now: @now, shift, rules }
+  Conditions(@now, shift, rules, monitors)
 }
 
 fn Model.conditions_in(self, place: Place) -> Conditions {
-  Conditions { ..@conditions(), monitors: @monitors(place).map(monitor => monitor.name) }
+  names: List<Name> = @monitors(place).map(monitor => monitor.name)
+  @conditions(names)
 }
 
 fn Model.add_event(edit self, place: Place, decision: Decision) -> Answer {
@@ -333,14 +334,15 @@ fn take_step(edit state: State, edit model: Model, step: Step) {
 }
 
 fn review_both(edit state: State, edit model: Model, place: Place) {
-  answer = submit(edit state, :review(place.name, model.conditions()))
+  answer = submit(edit state, :review(place.name, model.conditions(monitors: [])))
   expect (answer else :done) == (model.review(place) else :done)
   model.sum_up(place)
 }
 
 fn check_both(edit state: State, edit model: Model, monitor: Monitor) {
   place = model.places[Int(monitor)]
-  command: Command = :check_monitor(place.name, monitor.name, model.conditions(), model.started_at)
+  command: Command =
+    :check_monitor(place.name, monitor.name, model.conditions(monitors: []), model.started_at)
   expect (submit(edit state, command) else :done) == (model.check(monitor) else :done)
 }
 
@@ -456,7 +458,7 @@ test "going over the same seconds again gives no notice, and lets nobody back in
     is_over = model.current(:north)?.projection is some(units) and units > settings.limit_units()
     if is_over { last_over = model.now }
     for now in model.now - tick.rewind..=model.now {
-      conditions = Conditions { ..Model { settings, now }.conditions(), monitors: ["a"] }
+      conditions = Model { settings, now }.conditions(monitors: ["a"])
       expect submit(edit state, :review("north", conditions)) is none | some(:done)
       if now <= last_over {
         expect submit(edit state, :resume("north", conditions, "ann", "swept")) is none
@@ -482,10 +484,10 @@ test "a state that an earlier build saved keeps its crossing, and has one record
     by_old_shift: Map.of_pairs([(Shift { start: 0, end: 28_800 }, shift)]),
   })
 
-  expect state.review("z", Conditions { now: 2, shift, rules }) is none
+  expect state.review("z", Conditions(now: 2, shift, rules, monitors: [])) is none
   expect state.zones["z"].is_stopped and state.events.size == 2 and state.unlogged == 0
 
-  _ = state.review("z", Conditions { now: 40_000, shift: none, rules })
+  _ = state.review("z", Conditions(now: 40_000, shift: none, rules, monitors: []))
   expect state.zones["z"].finished_shifts.keys() == [shift]
   expect state.zones["z"].finished_shifts[shift].so_far.measured == 60
 }
@@ -513,7 +515,7 @@ fn load(hex: Str) -> State {
 fn saved_conditions(now: Second) -> Conditions {
   start = now - now % 28_800
   rules = Rules { limit: 0.05, hold_seconds: 60, recent_seconds: 1 }
-  Conditions { now, shift: Shift { start, end: start + 28_800 }, rules }
+  Conditions(now, shift: Shift { start, end: start + 28_800 }, rules, monitors: [])
 }
 
 test "a zone that an earlier build resumed is stopped again only by the dust since then" {

@@ -49,7 +49,7 @@ fn last_chance(command: Command, site: Site, now: Second) -> Command? {
   :record(zone, reading) = command else return none
   seconds_left = reading.time + site.rules.hold_seconds - now
   if not (1 <= seconds_left <= max_check_gap) { return none }
-  conditions = Conditions { now, shift: none, rules: site.rules }
+  conditions = Conditions(now, shift: none, site.rules, monitors: [])
   :check_monitor(zone, reading.monitor, conditions, started_at: now)
 }
 

@@ -15,7 +15,7 @@ with fake_net, Fs, Disk, FileInfo, FileControl = FakeDisk.new()
 
 fn stop_zone(zone: Str) {
   rules = Rules { limit: 1, hold_seconds: 60, recent_seconds: 60 }
-  conditions = Conditions { now: 0, shift: Shift { start: 0, end: 28_800 }, rules }
+  conditions = Conditions(now: 0, Shift { start: 0, end: 28_800 }, rules, monitors: [])
   _ = state_machine.execute(Engine, :record(zone, Reading { monitor: zone, time: 0, level: 2 }))
   _ = state_machine.execute(Engine, :review(zone, conditions))
 }
@@ -136,7 +136,7 @@ test "a notice is sent again after a reset, a close or a bad reply" {
 // Makes that many events, by pausing and resuming a zone.
 fn make_backlog(size: Size) {
   rules = Rules { limit: 1, hold_seconds: 60, recent_seconds: 60 }
-  conditions = Conditions { now: 0, shift: none, rules, monitors: ["b1"] }
+  conditions = Conditions(now: 0, shift: none, rules, monitors: ["b1"])
   _ = state_machine.execute(Engine, :record("busy", Reading { monitor: "b1", time: 0, level: 0 }))
   for done in 0..size by 500 {
     calls = List<state_machine.Call<Command, Query>>.filled_by(min(size - done, 500), i => {

@@ -70,6 +70,19 @@ fn index_monitors(file: SiteFile) -> Map<Name, Name> {
 
 pub fn Site.zone_of(self, monitor: Name) -> Name? { @zone_by_monitor.get(monitor) }
 
-pub fn Site.conditions(self, now: Second) -> Conditions {
-  Conditions { now, shift: @schedule.shift_at(now), rules: @rules }
+pub fn Site.conditions_in(self, zone: Name, now: Second) -> Conditions {
+  require @zones.has(zone)
+
+  Conditions(now, @schedule.shift_at(now), @rules, @zones[zone])
+}
+
+pub fn Site.conditions_by_zone(self, now: Second) -> List<(Name, Conditions)> {
+  shift = @schedule.shift_at(now)
+  @zones.map((zone, monitors) => (zone, Conditions(now, shift, @rules, monitors)))
+}
+
+// For a review, or for a call about one monitor. Those are made often and don't read the list, so
+// they're spared a copy of it.
+pub fn Site.conditions_without_monitors(self, now: Second) -> Conditions {
+  Conditions(now, @schedule.shift_at(now), @rules, monitors: [])
 }

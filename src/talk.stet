@@ -10,7 +10,7 @@ import ./events { Action, LegibleReason }
 import ./readings { Name }
 import ./reports
 import ./site { Site }
-import ./zones { Conditions, PauseRefusal, ResumeRefusal, ServiceRefusal }
+import ./zones { PauseRefusal, ResumeRefusal, ServiceRefusal }
 
 const max_line_size = 1_024
 
@@ -150,15 +150,14 @@ fn respond(request: Request, site: Site, supervisor: Str) -> Text {
     :resume(zone, words) => {
       name = known_zone(site, zone)
       reason = LegibleReason.of(words) else fail Rejection.bad_reason
-      conditions = Conditions { ..site.conditions(readings.now()), monitors: site.zones[name] }
-      engine.resume(name, conditions, supervisor, reason)
+      engine.resume(name, site.conditions_in(name, readings.now()), supervisor, reason)
       "OK\n"
     }
     :change_service(action, text, words) => {
       monitor = Name.of(text) else fail Rejection.unknown_monitor
       zone = site.zone_of(monitor) else fail Rejection.unknown_monitor
       reason = LegibleReason.of(words) else fail Rejection.bad_reason
-      conditions = Conditions { ..site.conditions(readings.now()), monitors: site.zones[zone] }
+      conditions = site.conditions_in(zone, readings.now())
       engine.change_service(zone, conditions, action, monitor, supervisor, reason)
       "OK\n"
     }
@@ -174,7 +173,7 @@ fn known_zone(site: Site, text: Str) -> Name {
 }
 
 fn monitor_lines(site: Site) -> List<Text> {
-  conditions = site.conditions(readings.now())
+  conditions = site.conditions_without_monitors(readings.now())
   var lines = List<Text>()
   for zone, monitors in site.zones {
     for monitor in monitors {
@@ -187,10 +186,8 @@ fn monitor_lines(site: Site) -> List<Text> {
 }
 
 fn status_lines(site: Site) -> List<Text> {
-  conditions = site.conditions(readings.now())
-  site.zones.map((zone, monitors) => {
-    status = engine.status(zone, Conditions { ..conditions, monitors })
-    reports.status_line(zone, status, conditions)
+  site.conditions_by_zone(readings.now()).map(((zone, conditions)) => {
+    reports.status_line(zone, engine.status(zone, conditions), conditions)
   })
 }
 

@@ -31,23 +31,24 @@ pub fn run(site: Site) {
 }
 
 fn review_zones(site: Site, removed: [Name], edit started_at: Second, edit errors: Throttle) {
-  conditions = site.conditions(readings.now())
+  now = readings.now()
+  conditions = site.conditions_without_monitors(now)
   var calls: List<state_machine.Call<Command, Query>> =
     site.zones.map((zone, _) => :execute(:review(zone, conditions)))
 
   // Nobody works in a zone that has left the site file, but its last shift still needs summing up.
   for zone in removed {
-    calls.push(:execute(:review(zone, Conditions { ..conditions, shift: none })))
+    calls.push(:execute(:review(zone, Conditions(now, shift: none, site.rules, monitors: []))))
   }
 
   // A start with the clock ahead mustn't hide every outage until that time comes.
-  started_at = min(started_at, conditions.now)
-  for zone, monitors in site.zones {
-    for monitor in monitors {
+  started_at = min(started_at, now)
+  for (zone, in_zone) in take site.conditions_by_zone(now) {
+    for monitor in in_zone.monitors {
       calls.push(:execute(:check_monitor(zone, monitor, conditions, started_at)))
     }
 
-    calls.push(:execute(:end_pause(zone, Conditions { ..conditions, monitors })))
+    calls.push(:execute(:end_pause(zone, in_zone)))
   }
 
   for reply in state_machine.call_all(Engine, calls) {

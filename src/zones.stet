@@ -11,12 +11,23 @@ import ./service { Service }
 import ./shifts { Lineage, Moves, Shift }
 import ./tracks { Sample, Track }
 
-// What a zone is judged by at one moment. `shift` is none between shifts. `monitors` are those that
-// the site file gives the zone, which a review doesn't need.
-pub data Conditions { now: Second, shift: Shift?, rules: Rules, monitors: List<Name> = [] }
-  where if shift is some(current) { current.has(now) }
+// What a zone is judged by at one moment.
+pub type Conditions {
+  pub readonly now: Second,
+  pub readonly shift: Shift?,  // none between shifts
+  pub readonly rules: Rules,
+
+  // Those that the site file gives the zone. The default is only for reading old commands.
+  pub readonly monitors: List<Name> = [],
+} where if shift is some(current) { current.has(now) }
 
 pub Conditions is Bytes
+
+pub fn Conditions.new(now: Second, shift: Shift?, rules: Rules, monitors: [Name]) -> Conditions {
+  require if shift is some(current) { current.has(now) }
+
+  Conditions { now, shift, rules, monitors }
+}
 
 pub type Zone {
   // If a monitor is moved, its earlier readings stay in the zone where they were taken.

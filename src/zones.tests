@@ -25,10 +25,11 @@ const day_shift = Shift { start: 0, end: 28_800 }
 const late_shift = Shift { start: 28_800, end: 57_600 }
 
 // The recent level is just the last measured second's.
+const rules = Rules { limit: 5, hold_seconds: 10, recent_seconds: 1 }
+
 fn at(now: Second) -> Conditions {
   shift = [day_shift, late_shift].first_where(each => each.has(now))
-  rules = Rules { limit: 5, hold_seconds: 10, recent_seconds: 1 }
-  Conditions { now, shift, rules, monitors: ["a"] }
+  Conditions(now, shift, rules, monitors: ["a"])
 }
 
 // Returns whether there's a notice.
@@ -95,9 +96,9 @@ test "a time with no projection doesn't end a crossing" {
 
   later = Shift { start: 100, end: 28_800 }
   zone.move_shifts(Moves { by_old_shift: Map.of_pairs([(day_shift, later)]) })
-  expect zone.review(Conditions { ..at(100), shift: later }) is none
+  expect zone.review(Conditions(now: 100, later, rules, monitors: ["a"])) is none
 
   zone.record(Reading { monitor: "a", time: 101, level: 9 })
-  conditions = Conditions { ..at(101), shift: later }
+  conditions = Conditions(now: 101, later, rules, monitors: ["a"])
   expect zone.is_over(conditions) and zone.review(conditions) is none
 }
