@@ -29,13 +29,15 @@ pub Command is Bytes { check_unwatched as "check_watch" }
 pub type Answer = done | decided(Event)
 
 pub fn execute(edit state: State, command: Command) -> Answer fails Refusal {
+  // ## Every command
+
   // A refusal changes nothing, and nor would a command that `precheck` keeps out of the log.
   claim if fails { identical(state, old state) }
   claim if is_kept_out(old state, command) {
     identical(state, old state) and (fails or result is :done)
   }
 
-  // Whatever the command, no event or summary is lost, and no old reading can get in again.
+  // The history gains the event that's in the answer, and no other event changes.
   claim state.events
     == if succeeds and result is :decided(event) {
       old state.events + [event]
@@ -43,7 +45,13 @@ pub fn execute(edit state: State, command: Command) -> Answer fails Refusal {
       old state.events
     }
 
-  claim every name: Name { state.zone(name).keeps_summaries((old state).zone(name)) }
+  // ## Readings
+
+  // A new reading joins its zone, and no old one can get in again.
+  claim if command is :record(name, reading) and not (old state).is_stale(reading) {
+    state.zone(name).has_added(reading, (old state).zone(name))
+  }
+
   claim every reading: Reading {
     if (old state).is_stale(reading) { state.is_stale(reading) }
   }
@@ -55,7 +63,24 @@ pub fn execute(edit state: State, command: Command) -> Answer fails Refusal {
     }
   }
 
-  // Work only stops with a notice, and only goes on again with a supervisor's name and reason.
+  // A reading only stops waiting to be filed when its file is closed.
+  claim command is :close_batch(_, _)
+    or state.unfiled.first_items(old state.unfiled.size) == old state.unfiled
+
+  // ## Stops
+
+  // A review stops a zone that's over the limit, unless the clock is back before its `resumed_at`.
+  claim if command is :review(name, conditions)
+      and (old state).zone(name).is_found_over(conditions) {
+    state.zone(name).is_stopped
+  }
+
+  // So whatever the clock has done, it's spared only before the last resumption in its history.
+  claim if command is :review(name, conditions) and (old state).zone(name).is_over(conditions) {
+    state.zone(name).is_stopped or conditions.now < events.last_resumption(old state.events, name)
+  }
+
+  // Work only stops with a notice, and a stop only ends with a supervisor's name and reason.
   claim every name: Name {
     if state.zone(name).is_stopped != (old state).zone(name).is_stopped {
       succeeds
@@ -63,78 +88,6 @@ pub fn execute(edit state: State, command: Command) -> Answer fails Refusal {
         and event.zone == name
         and is_called_for(event.decision, command, (old state).zone(name))
     }
-  }
-
-  // A zone has a pause from its PAUSE to its next resumption, and at no other time.
-  claim every name: Name {
-    spec had_pause = (old state).zone(name).pause
-    state.zone(name).pause
-      == if succeeds and result is :decided(event) and event.zone == name {
-        pause_after(event.decision, had_pause)
-      } else {
-        had_pause
-      }
-  }
-
-  // A paused zone's work isn't allowed again before its time is up, unless a supervisor resumes it.
-  claim every name: Name {
-    if (old state).zone(name).pause is some(pause) and state.zone(name).work() is :allowed {
-      (command is :resume(resumed, _, _, _) and resumed == name)
-        or (command is :end_pause(zone, conditions)
-          and zone == name
-          and conditions.now >= pause.until)
-    }
-  }
-
-  // While a stopped zone's pause has time left, only the supervisor who ordered it lets the crew
-  // back in.
-  claim every name: Name {
-    spec before = (old state).zone(name)
-    if before.is_stopped and before.pause is some(pause) and state.zone(name).work() is :allowed {
-      command is :resume(_, conditions, supervisor, _)
-        and (supervisor == pause.supervisor or conditions.now >= pause.until)
-    }
-  }
-
-  // Whatever lets a crew back in, their zone is within the limit and measured.
-  claim every name: Name {
-    spec before = (old state).zone(name)
-    if before.work() is not :allowed and state.zone(name).work() is :allowed {
-      command is :resume(_, conditions, _, _) | :end_pause(_, conditions)
-        and not before.is_over(conditions)
-        and before.is_measured(conditions)
-    }
-  }
-
-  // Neither a pause nor its end changes a figure or another zone.
-  claim if command is :begin_pause(name, _, _) | :end_pause(name, _) | :resume(name, _, _, _) {
-    spec before = (old state).zone(name)
-    state.keeps_other_zones(old state, name)
-      and state.zone(name).differs_only_in_decisions(before)
-      and every conditions: Conditions {
-        state.zone(name).outlook(conditions) == before.outlook(conditions)
-      }
-  }
-
-  // The history says who ordered a pause, until when and why, and who ended it.
-  claim if succeeds and command is :begin_pause(name, now, pause) {
-    result is :decided(event)
-      and event.zone == name
-      and event.time == now
-      and event.decision == :pause(pause)
-  }
-
-  claim if succeeds and result is :decided(event) and event.decision is :pause(_) {
-    command is :begin_pause(_, _, _)
-  }
-
-  claim if succeeds and command is :resume(name, conditions, supervisor, reason) {
-    is_resumption(result, name, conditions.now, supervisor, reason)
-  }
-
-  claim if succeeds and command is :end_pause(name, conditions) {
-    (old state).zone(name).pause is some(pause)
-      and is_resumption(result, name, conditions.now, pause.supervisor, "pause ended")
   }
 
   // Between one resumption and the next, a zone gets at most one notice for each shift. A notice
@@ -159,15 +112,30 @@ pub fn execute(edit state: State, command: Command) -> Answer fails Refusal {
       }
   }
 
-  // Nobody is sent back into a zone with no monitor in service, or with one that isn't live.
-  claim if succeeds and command is :resume(name, conditions, _, _) {
-    (old state).zone(name).is_measured(conditions)
+  // ## Resumptions
+
+  // A supervisor can resume a zone exactly when it's stopped or paused, within the limit, measured,
+  // and not held by another's pause. The history says who did, and why.
+  claim if command is :resume(name, conditions, supervisor, _) {
+    spec before = (old state).zone(name)
+    spec may_resume = before.work() is not :allowed
+      and before.is_safe_to_resume(conditions)
+      and not before.is_held_against(supervisor, conditions.now)
+    if may_resume { succeeds and state.zone(name).work() is :allowed } else { fails }
   }
 
-  // A zone that's over the limit is stopped, whatever the clock has done, unless it's back before
-  // the last resumption in the zone's history.
-  claim if command is :review(name, conditions) and (old state).zone(name).is_over(conditions) {
-    state.zone(name).is_stopped or conditions.now < events.last_resumption(old state.events, name)
+  claim if succeeds and command is :resume(name, conditions, supervisor, reason) {
+    is_resumption(result, name, conditions.now, supervisor, reason)
+  }
+
+  // Whatever lets a crew back in, their zone is within the limit and measured.
+  claim every name: Name {
+    spec before = (old state).zone(name)
+    if before.work() is not :allowed and state.zone(name).work() is :allowed {
+      command is :resume(_, conditions, _, _) | :end_pause(_, conditions)
+        and not before.is_over(conditions)
+        and before.is_measured(conditions)
+    }
   }
 
   // A zone isn't resumed in a second before one that it was found over the limit in. Only a new
@@ -186,7 +154,7 @@ pub fn execute(edit state: State, command: Command) -> Answer fails Refusal {
           }
   }
 
-  // A wait that a reading has cut short stays that short, until the zone's next resumption.
+  // Only a resumption adds to the seconds in which a zone is spared a review.
   claim every name: Name {
     state.zone(name).resumed_at <= (old state).zone(name).resumed_at
       or (succeeds
@@ -195,7 +163,97 @@ pub fn execute(edit state: State, command: Command) -> Answer fails Refusal {
         and state.zone(name).resumed_at == conditions.now)
   }
 
-  // A monitor goes out of service or back in only by a supervisor's order, which joins the history.
+  // ## Pauses
+
+  // A zone can be paused exactly when its work is allowed. That gives a PAUSE, which says who
+  // ordered it, until when and why. No other command gives one.
+  claim if command is :begin_pause(name, _, _) {
+    succeeds == ((old state).zone(name).work() is :allowed)
+  }
+
+  claim if succeeds and command is :begin_pause(name, now, pause) {
+    result is :decided(event)
+      and event.zone == name
+      and event.time == now
+      and event.decision == :pause(pause)
+  }
+
+  claim if succeeds and result is :decided(event) and event.decision is :pause(_) {
+    command is :begin_pause(_, _, _)
+  }
+
+  // A zone has a pause from its PAUSE to its next resumption, and at no other time.
+  claim every name: Name {
+    spec had_pause = (old state).zone(name).pause
+    state.zone(name).pause
+      == if succeeds and result is :decided(event) and event.zone == name {
+        pause_after(event.decision, had_pause)
+      } else {
+        had_pause
+      }
+  }
+
+  // A pause ends by itself exactly when its time is up, and the zone isn't stopped and could be
+  // resumed. That's a resumption in the name of whoever ordered it.
+  claim if command is :end_pause(name, conditions) {
+    spec before = (old state).zone(name)
+    succeeds
+      == (not before.is_stopped
+        and before.pause is some(pause)
+        and conditions.now >= pause.until
+        and before.is_safe_to_resume(conditions))
+  }
+
+  claim if succeeds and command is :end_pause(name, conditions) {
+    (old state).zone(name).pause is some(pause)
+      and is_resumption(result, name, conditions.now, pause.supervisor, "pause ended")
+  }
+
+  // A paused zone's work isn't allowed again before its time is up, unless a supervisor resumes it.
+  claim every name: Name {
+    if (old state).zone(name).pause is some(pause) and state.zone(name).work() is :allowed {
+      (command is :resume(resumed, _, _, _) and resumed == name)
+        or (command is :end_pause(zone, conditions)
+          and zone == name
+          and conditions.now >= pause.until)
+    }
+  }
+
+  // If the zone is also stopped, that has to be the supervisor who ordered the pause.
+  claim every name: Name {
+    spec before = (old state).zone(name)
+    if before.is_stopped and before.pause is some(pause) and state.zone(name).work() is :allowed {
+      command is :resume(_, conditions, supervisor, _)
+        and (supervisor == pause.supervisor or conditions.now >= pause.until)
+    }
+  }
+
+  // No pause or resumption changes a figure or another zone.
+  claim if command is :begin_pause(name, _, _) | :end_pause(name, _) | :resume(name, _, _, _) {
+    spec before = (old state).zone(name)
+    state.keeps_other_zones(old state, name)
+      and state.zone(name).differs_only_in_decisions(before)
+      and every conditions: Conditions {
+        state.zone(name).outlook(conditions) == before.outlook(conditions)
+      }
+  }
+
+  // ## Withdrawals and restorations
+
+  // An order is carried out unless the zone refuses it, and then joins the history.
+  claim if command is :change_service(name, conditions, order) {
+    succeeds == ((old state).zone(name).refusal_of(order.action, order.monitor, conditions) is none)
+  }
+
+  claim if succeeds and command is :change_service(name, conditions, order) {
+    result is :decided(event)
+      and event.zone == name
+      and event.time == conditions.now
+      and event.decision is :service_change(logged, _)
+      and logged == order
+  }
+
+  // Nothing else takes a monitor out of service, or puts it back.
   claim every name: Name, monitor: Name {
     state.zone(name).is_withdrawn(monitor)
       == if succeeds
@@ -206,14 +264,6 @@ pub fn execute(edit state: State, command: Command) -> Answer fails Refusal {
           } else {
             (old state).zone(name).is_withdrawn(monitor)
           }
-  }
-
-  claim if succeeds and command is :change_service(name, conditions, order) {
-    result is :decided(event)
-      and event.zone == name
-      and event.time == conditions.now
-      and event.decision is :service_change(logged, _)
-      and logged == order
   }
 
   // An order changes no earlier second's level. Nor does any other command change which seconds a
@@ -232,29 +282,17 @@ pub fn execute(edit state: State, command: Command) -> Answer fails Refusal {
         and state.zone(name).has_rewound(monitor, conditions.now, before))
   }
 
-  // Each outage gets exactly one SILENT. It begins with that event and no other way, and ends only
-  // with a HEARD or a withdrawal.
-  claim every name: Name, monitor: Name {
-    spec had_outage = (old state).zone(name).outages.has(monitor)
-    state.zone(name).outages.has(monitor)
-      == if succeeds and result is :decided(event) and event.zone == name {
-        has_outage_after(event.decision, monitor, had_outage)
-      } else {
-        had_outage
-      }
-  }
+  // ## A zone with no monitor in service
 
-  // No SILENT is for a monitor that has had one for this outage, or is live or withdrawn.
-  claim if succeeds and result is :decided(event) and event.decision is :silence(monitor, _) {
-    spec before = (old state).zone(event.zone)
-    command is :check_monitor(_, _, conditions, _)
-      and not before.outages.has(monitor)
-      and not before.is_live(monitor, conditions)
-      and not before.is_withdrawn(monitor)
+  // No order leaves a zone with none, so only a new site file can.
+  claim if succeeds
+      and command is :change_service(name, conditions, order)
+      and conditions.monitors.has(order.monitor) {
+    any monitor in conditions.monitors { not state.zone(name).is_withdrawn(monitor) }
   }
 
   // A check gives an UNWATCHED exactly when none of the zone's monitors is in service and it hasn't
-  // had one for that. It changes nothing else in any zone.
+  // had one for that. It changes nothing else in any zone, and no other command gives one.
   claim if command is :check_unwatched(name, now, monitors) and not monitors.is_empty() {
     spec before = (old state).zone(name)
     spec has_none = every monitor in monitors { before.is_withdrawn(monitor) }
@@ -286,42 +324,9 @@ pub fn execute(edit state: State, command: Command) -> Answer fails Refusal {
             and order.action is :restore))
   }
 
-  // No order leaves a zone with no monitor in service, so only a new site file can.
-  claim if succeeds
-      and command is :change_service(name, conditions, order)
-      and conditions.monitors.has(order.monitor) {
-    any monitor in conditions.monitors { not state.zone(name).is_withdrawn(monitor) }
-  }
+  // ## Outages
 
-  // Only the office's acknowledgment ends the sending of an event, and a reading only stops waiting
-  // to be filed when its file is closed.
-  claim state.acknowledged
-    == if succeeds and command is :acknowledge(number) { number } else { old state.acknowledged }
-  claim command is :close_batch(_, _)
-    or state.unfiled.first_items(old state.unfiled.size) == old state.unfiled
-
-  // A new event waits to be logged, and only a mark ends that wait.
-  claim state.logged_through()
-    == if succeeds and command is :mark_logged(number) {
-      number
-    } else {
-      (old state).logged_through()
-    }
-
-  // None of that comes from doing nothing.
-  claim if command is :record(name, reading) and not (old state).is_stale(reading) {
-    state.zone(name).has_added(reading, (old state).zone(name))
-  }
-
-  claim if command is :review(name, conditions)
-      and (old state).zone(name).is_found_over(conditions) {
-    state.zone(name).is_stopped
-  }
-
-  claim if command is :review(name, conditions) {
-    state.zone(name).has_summed_up((old state).zone(name), conditions)
-  }
-
+  // A check begins or ends the monitor's outage whenever that's due.
   claim if command is :check_monitor(name, monitor, conditions, started_at) {
     succeeds
       and state.zone(name).has_checked(
@@ -333,32 +338,54 @@ pub fn execute(edit state: State, command: Command) -> Answer fails Refusal {
       )
   }
 
-  claim if command is :change_service(name, conditions, order) {
-    succeeds == ((old state).zone(name).refusal_of(order.action, order.monitor, conditions) is none)
+  // Each outage gets exactly one SILENT. It begins with that event and no other way, and ends only
+  // with a HEARD or a withdrawal.
+  claim every name: Name, monitor: Name {
+    spec had_outage = (old state).zone(name).outages.has(monitor)
+    state.zone(name).outages.has(monitor)
+      == if succeeds and result is :decided(event) and event.zone == name {
+        has_outage_after(event.decision, monitor, had_outage)
+      } else {
+        had_outage
+      }
   }
 
+  // No SILENT is for a monitor that has had one for this outage, or is live or withdrawn.
+  claim if succeeds and result is :decided(event) and event.decision is :silence(monitor, _) {
+    spec before = (old state).zone(event.zone)
+    command is :check_monitor(_, _, conditions, _)
+      and not before.outages.has(monitor)
+      and not before.is_live(monitor, conditions)
+      and not before.is_withdrawn(monitor)
+  }
+
+  // ## Shifts
+
+  // A review opens the current shift, and sums up those that are over. No command loses a summary.
+  claim if command is :review(name, conditions) {
+    state.zone(name).has_summed_up((old state).zone(name), conditions)
+  }
+
+  claim every name: Name { state.zone(name).keeps_summaries((old state).zone(name)) }
+
+  // A change of the hours moves every zone's shifts.
   claim if command is :move_shifts(moves) {
     every name, before in old state.zones { state.zone(name).has_moved(before, moves) }
   }
 
-  claim if command is :resume(name, conditions, supervisor, _)
-      and (old state).zone(name).is_safe_to_resume(conditions)
-      and not (old state).zone(name).is_held_against(supervisor, conditions.now) {
-    state.zone(name).work() is :allowed
-  }
+  // ## The office and the log
 
-  claim if command is :begin_pause(name, _, _) {
-    succeeds == ((old state).zone(name).work() is :allowed)
-  }
+  // Only the office's acknowledgment ends the sending of an event.
+  claim state.acknowledged
+    == if succeeds and command is :acknowledge(number) { number } else { old state.acknowledged }
 
-  claim if command is :end_pause(name, conditions) {
-    spec before = (old state).zone(name)
-    succeeds
-      == (not before.is_stopped
-        and before.pause is some(pause)
-        and conditions.now >= pause.until
-        and before.is_safe_to_resume(conditions))
-  }
+  // A new event waits to be logged, and only a mark ends that wait.
+  claim state.logged_through()
+    == if succeeds and command is :mark_logged(number) {
+      number
+    } else {
+      (old state).logged_through()
+    }
 
   match command {
     :record(zone, reading) => {
