@@ -480,10 +480,7 @@ test "a state that an earlier build saved keeps its crossing, and has one record
   var state = load(version_1)
   shift = Shift { start: 0, end: 36_000 }
   rules = Rules { limit: 0.05, hold_seconds: 60, recent_seconds: 300 }
-  state.move_shifts(Moves {
-    by_old_shift: Map.of_pairs([(Shift { start: 0, end: 28_800 }, shift)]),
-  })
-
+  state.move_shifts(Moves { offered: [shift] })
   expect state.review("z", Conditions(now: 2, shift, rules, monitors: [])) is none
   expect state.zones["z"].is_stopped and state.events.size == 2 and state.unlogged == 0
 

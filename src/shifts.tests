@@ -43,7 +43,9 @@ test "shifts around the clock leave no gap when the clocks change" {
   }
 }
 
-fn moved(was: Shift, hours: Str) -> Shift { london(hours).moves([was]).apply(was) }
+fn Moves.hours_for(self, was: Shift) -> Shift { @follow(Lineage { hours: was }).hours }
+
+fn moved(was: Shift, hours: Str) -> Shift { london(hours).moves([was]).hours_for(was) }
 
 test "a shift becomes the one that shares the most with it, and the earlier on a tie" {
   was = shift("2027-01-07T06:00:00", "2027-01-07T14:00:00")
@@ -64,7 +66,8 @@ test "the same hours move nothing, even when the clocks change" {
   schedule = london(each("06:00-18:00 18:00-06:00", "01:00-01:00", "17:30-01:30 02:00-02:15"))
   midnight = utc(each("2027-03-28T00:00:00", "2027-10-31T00:00:00"))
   shifts = List.filled_by(48, i => schedule.shift_at(midnight + i * 600)).filter_map(each => each)
-  expect shifts.size > 0 and schedule.moves(shifts).by_old_shift.is_empty()
+  moves = schedule.moves(shifts)
+  expect shifts.size > 0 and shifts.all(was => moves.hours_for(was) == was)
 }
 
 test "a repeated time is taken the first time, and a skipped one moves on with the clocks" {
@@ -101,7 +104,7 @@ test "no shift is overlooked around a change of the clocks" {
 
       for length in [600, 86_400] {
         was = Shift { start: now, end: now + length }
-        expect schedule.moves([was]).apply(was) == (was.closest(shifts) else was)
+        expect schedule.moves([was]).hours_for(was) == Moves { offered: shifts }.hours_for(was)
       }
     }
   }

@@ -95,7 +95,7 @@ test "a time with no projection doesn't end a crossing" {
   expect zone.hear(0, 9)
 
   later = Shift { start: 100, end: 28_800 }
-  zone.move_shifts(Moves { by_old_shift: Map.of_pairs([(day_shift, later)]) })
+  zone.move_shifts(Moves { offered: [later] })
   expect zone.review(Conditions(now: 100, later, rules, monitors: ["a"])) is none
 
   zone.record(Reading { monitor: "a", time: 101, level: 9 })
