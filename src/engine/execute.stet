@@ -77,7 +77,7 @@ pub fn execute(edit state: State, command: Command) -> Answer fails Refusal {
       or every notice in (old state).zone(name).notices {
         state.zone(name).notices.has(
           if command is :move_shifts(moves) {
-            (old state).zone(name).moved_notice(notice, moves)
+            moves.follow_notice(notice, (old state).zone(name).finished_shifts.keys())
           } else {
             notice
           }

@@ -59,9 +59,53 @@ pub proof fn undoing_restores_hours(was: Lineage, wrong: Moves, right: Moves) {
   }
 }
 
+// ## A zone's notices and open shifts
+// `summed_up` has the hours of the zone's SHIFT lines, and `last_heard` is the time of its latest
+// reading.
+
+// A notice follows its shift. Once that's summed up, it can't go back to the hours from before.
+pub fn Moves.follow_notice(self, notice: Lineage, summed_up: [Shift]) -> Lineage {
+  claim summed_up.has(notice.hours) or result == @follow(notice)
+
+  @follow(if summed_up.has(notice.hours) { Lineage { hours: notice.hours } } else { notice })
+}
+
+// Returns the shifts that wait to be summed up under the new file. Those are the `open` ones, and
+// any that are parted from them.
+pub fn Moves.follow_open(
+  self,
+  open: [Lineage],
+  summed_up: [Shift],
+  last_heard: Second,
+) -> List<Lineage> {
+  var waiting = List<Lineage>()
+  for was in open {
+    moved = @follow(was)
+
+    // If the new hours have been summed up already, that record stands.
+    if moved == was or not summed_up.has(moved.hours) { waiting.push_unique(moved) }
+  }
+
+  parted = @parted(open, summed_up, last_heard)
+  for at, hours in parted {
+    invariant every done in parted[..at] { waiting.any(each => each.hours == done) }
+
+    if not waiting.any(each => each.hours == hours) { waiting.push(Lineage { hours }) }
+  }
+
+  waiting
+}
+
+// The shifts that began while an edit had merged them into an open one, and are parted from it.
+pub fn Moves.parted(self, open: [Lineage], summed_up: [Shift], last_heard: Second) -> List<Shift> {
+  open
+    .flat_map(was => @parted_from(was))
+    .filter(hours => hours.start <= last_heard and not summed_up.has(hours))
+}
+
 // If the shift goes back to hours that end sooner, these are the shifts that begin in the time that
 // it gives up.
-pub fn Moves.parted_from(self, was: Lineage) -> List<Shift> {
+fn Moves.parted_from(self, was: Lineage) -> List<Shift> {
   back = @new_hours(was)
   if not was.earlier.has(back) { return [] }
   @offered.filter(next => back.end <= next.start < was.hours.end)

@@ -1,4 +1,4 @@
-// Moving a zone's shifts to a new site file's hours.
+// Moving a zone's shifts to a new site file's hours. shifts/moves.stet says what becomes of each.
 part of zones
 
 // The hours that `move_shifts` has to know about.
@@ -14,26 +14,11 @@ pub spec fn Zone.remembers(self, hours: Shift) -> Bool {
     or any shift in @notices { shift.hours == hours or shift.earlier.has(hours) }
 }
 
-// A notice follows its shift. Once that's summed up, it can't go back to the hours from before.
-pub fn Zone.moved_notice(self, notice: Lineage, moves: Moves) -> Lineage {
-  claim @finished_shifts.has(notice.hours) or result == moves.follow(notice)
-
-  is_summed_up = @finished_shifts.has(notice.hours)
-  moves.follow(if is_summed_up { Lineage { hours: notice.hours } } else { notice })
-}
-
-// The shifts that began while an edit had merged them into an earlier one, and are parted from it.
-fn Zone.parted_shifts(self, moves: Moves) -> List<Shift> {
-  last_heard = @last_heard()
-  @open_shifts
-    .flat_map(was => moves.parted_from(was))
-    .filter(hours => hours.start <= last_heard and not @finished_shifts.has(hours))
-}
-
 // Whether `move_shifts` has anything to do.
 pub fn Zone.needs_move(self, moves: Moves) -> Bool {
+  summed_up = @finished_shifts.keys()
   @open_shifts.any(was => moves.follow(was) != was)
-    or @notices.any(was => @moved_notice(was, moves) != was)
+    or @notices.any(was => moves.follow_notice(was, summed_up) != was)
 }
 
 // Whether this is the zone `before`, with its shifts under their new hours.
@@ -43,7 +28,8 @@ pub spec fn Zone.has_moved(self, before: Zone, moves: Moves) -> Bool {
     @open_shifts.has(moves.follow(was)) or @finished_shifts.has(moves.follow(was).hours)
   }
 
-  parted = before.parted_shifts(moves)
+  summed_up = before.finished_shifts.keys()
+  parted = moves.parted(before.open_shifts, summed_up, before.last_heard())
   is_each_parted = every hours in parted { @is_open(hours) }
 
   // None is left waiting under its old hours as well, or for a second summary under its new ones.
@@ -58,7 +44,7 @@ pub spec fn Zone.has_moved(self, before: Zone, moves: Moves) -> Bool {
   is_each_kept
     and is_each_parted
     and is_none_added
-    and @notices == before.notices.map(notice => before.moved_notice(notice, moves))
+    and @notices == before.notices.map(notice => moves.follow_notice(notice, summed_up))
     and identical(self, Zone { ..before, open_shifts: @open_shifts, notices: @notices })
 }
 
@@ -66,21 +52,7 @@ pub spec fn Zone.has_moved(self, before: Zone, moves: Moves) -> Bool {
 pub fn Zone.move_shifts(edit self, moves: Moves) {
   claim @has_moved(old self, moves)
 
-  parted = @parted_shifts(moves)
-  @notices = @notices.map(notice => @moved_notice(notice, moves))
-
-  var open_shifts = List<Lineage>()
-  for was in @open_shifts {
-    moved = moves.follow(was)
-
-    // If the new hours have been summed up already, that record stands.
-    if moved == was or not @finished_shifts.has(moved.hours) { open_shifts.push_unique(moved) }
-  }
-
-  @open_shifts = open_shifts
-  for at, hours in parted {
-    invariant every done in parted[..at] { @is_open(done) }
-
-    @open(hours)
-  }
+  summed_up = @finished_shifts.keys()
+  @notices = @notices.map(notice => moves.follow_notice(notice, summed_up))
+  @open_shifts = moves.follow_open(@open_shifts, summed_up, @last_heard())
 }
