@@ -281,6 +281,16 @@ test "an office that doesn't reply is hung up on, and is sent all of a backlog a
   expect inbox.visits.map(visit => visit.opened_at / 1_000) == [0, 11, 22, 34]
 }
 
+// Delivers a backlog and then a notice, for a minute.
+fn serve_backlog(size: Size) {
+  with Engine = state_machine.new() {
+    run_engine(() => {
+      make_backlog(size) catch e { panic("{e}") }
+      serve_until(1m, stop_after: 0s)
+    })
+  }
+}
+
 test "an office can't acknowledge the part of a backlog that it hasn't been sent" {
   number = each(1_000, 2_500, 5_001, 9_999)  // The simulated socket holds about 750 lines.
   reset_after_ms = each(0, 3_000)
@@ -301,14 +311,24 @@ test "an office can't acknowledge the part of a backlog that it hasn't been sent
         Step { after_ms: reset_after_ms, action: :reset },
       ]
     },
-    () => {
-      with Engine = state_machine.new() {
-        run_engine(() => {
-          make_backlog(5_000) catch e { panic("{e}") }
-          serve_until(1m, stop_after: 0s)
-        })
-      }
-    },
+    () => serve_backlog(5_000),
   )
   expect inbox.visits.last()?.lines == 5_001
+}
+
+test "an ACK for no event ends a connection, unless that has carried a backlog of over a megabyte" {
+  (size, connections) = each((2_500, 2), (14_000, 1))
+  var inbox = Inbox {}
+  _ = with_peers(
+    2m,
+    [test_peers.Server { port: 9000 }],
+    [],
+    (event, received) => {
+      steps = inbox.hear(Office { habit: :each_line }, event, edit received)
+      is_caught_up = event.peer == "9000/0" and event.kind is :bytes and inbox.has_notice
+      if is_caught_up { steps + [test_peers.send(5_000, "ACK 99999\n")] } else { steps }
+    },
+    () => serve_backlog(size),
+  )
+  expect inbox.has_notice and inbox.visits.size == connections
 }
