@@ -6,6 +6,7 @@ import settings
 import tasks
 import server/state_machine
 import ./engine
+import ./outbox { Outbox }
 import ./reports
 import ./throttle { Throttle }
 
@@ -38,14 +39,8 @@ data Wait { after: Int, since: MonotonicTime }
 type Link {
   connections: Conns<Int>,
   input: List<u8> = [],
-  queued_through: Size = 0,  // the last event that was given to this connection
-  sent_through: Size = 0,    // the last that's known to have left its buffer
-  has_filled: Bool = false,  // whether a backlog has been too long for its buffer
-  wait: Wait? = none,        // none if the office has acknowledged all that's queued
-
-  // How many bytes have been queued, in all and through each line that may still be in the buffer.
-  queued_bytes: Size = 0,
-  line_ends: Deque<Size> = Deque(),
+  outbox: Outbox = Outbox.new(),
+  wait: Wait? = none,  // none if the office has acknowledged all that's queued
 }
 
 // Runs until it's canceled.
@@ -90,24 +85,19 @@ fn deliver(office: settings.Peer, edit time_per_event: Duration) {
 fn Link.is_overdue(self, time_per_event: Duration) -> Bool {
   wait = @wait else return false
   Clock.monotonic() - wait.since
-    >= max(ack_timeout, time_per_event * (@queued_through - wait.after))
+    >= max(ack_timeout, time_per_event * (@outbox.queued_through - wait.after))
 }
 
 // Queues all that's due, or as much as the buffer takes.
 fn Link.send_new_events(edit self) {
   loop {
-    due = engine.unacknowledged(after: @queued_through)
+    due = engine.unacknowledged(after: @outbox.queued_through)
     if due.is_empty() { return }
     for event in due {
       line = "{reports.event_line(event)}\n"
-      if @connections.send(office_key, line) is not :queued {
-        @has_filled = true
-        return
-      }
+      if @connections.send(office_key, line) is not :queued { return @outbox.note_overflow() }
 
-      @queued_through = event.number
-      @queued_bytes += line.size
-      @line_ends.push_back(@queued_bytes)
+      @outbox.note_queued(event.number, line.size)
       @wait = @wait else Wait { after: event.number - 1, since: Clock.monotonic() }
     }
   }
@@ -115,7 +105,7 @@ fn Link.send_new_events(edit self) {
 
 // Writes what the socket takes at once, so that it's known to be sent even if a reset follows.
 fn Link.flush(edit self) {
-  if @line_ends.is_empty() { return }
+  if @outbox.is_all_sent() { return }
   tasks.limit_waits(0s, () => @connections.wait())
   @note_sent()
 }
@@ -123,9 +113,7 @@ fn Link.flush(edit self) {
 fn Link.note_sent(edit self) {
   // A connection that has been reset has nothing waiting, but that isn't because it was sent.
   if @connections.send(office_key, "") is :closed { return }
-  sent_bytes = @queued_bytes - @connections.unsent_bytes(office_key)
-  while @line_ends.first() is some(end) and end <= sent_bytes { _ = @line_ends.pop_front() }
-  @sent_through = @queued_through - @line_ends.size
+  @outbox.note_sent(@connections.unsent_bytes(office_key))
 }
 
 fn Link.read_replies(edit self) {
@@ -147,18 +135,18 @@ fn Link.read_acknowledgments(edit self, bytes: [u8]) {
       @input[..end].trim().strip_prefix("ACK ")?.parse_digits(10) else fail LinkError.bad_reply
 
     @input.remove_range(0, end + 1)
-
-    // The office can't have read an event that doesn't exist. It may have read the rest of a
-    // backlog on an earlier connection, but that only counts once it has been sent again.
-    if number > @queued_through and not @has_filled { fail LinkError.bad_reply }
-    if number <= @sent_through and engine.acknowledge(number) {
-      @wait = if number < @queued_through {
-        Wait { after: number, since: Clock.monotonic() }
-      } else {
-        none
-      }
+    match @outbox.judge_ack(number) {
+      :counts => @acknowledge(number)
+      :too_early => {}
+      :impossible => fail LinkError.bad_reply
     }
   }
 
   if @input.size > max_line_size { fail LinkError.bad_reply }
+}
+
+fn Link.acknowledge(edit self, number: Int) {
+  if not engine.acknowledge(number) { return }  // A repeat earns the office no more time.
+  is_caught_up = number == @outbox.queued_through
+  @wait = if is_caught_up { none } else { Wait { after: number, since: Clock.monotonic() } }
 }
