@@ -12,14 +12,6 @@ import ./throttle { Throttle }
 
 const retry_delay = 1s
 
-// A dead connection can look healthy for minutes, so one that owes an answer this long is replaced.
-const ack_timeout = 10s
-
-// An office may not answer until it has read all of a backlog, so it's given this long for each
-// event if that's more. It's doubled whenever it runs out, since the office may just be slow.
-const min_time_per_event = 1ms
-const max_time_per_event = 128ms
-
 const max_line_size = 64
 
 const limits = conns.Limits {
@@ -33,9 +25,6 @@ const office_key = 0
 
 type LinkError = closed | no_acknowledgment | bad_reply
 
-// The office has owed an answer for the events after this number, since this time.
-data Wait { after: Int, since: MonotonicTime }
-
 type Link {
   connections: Conns<Int>,
   input: List<u8> = [],
@@ -45,9 +34,9 @@ type Link {
 
 // Runs until it's canceled.
 pub fn run(office: settings.Peer) {
-  var warnings = Throttle.new(), time_per_event = min_time_per_event
+  var warnings = Throttle.new(), patience = Patience {}
   loop {
-    deliver(office, edit time_per_event) catch e {
+    deliver(office, edit patience) catch e {
       if not tasks.is_canceled() and warnings.allow() {
         logging.warn("can't deliver to the office", [("error", "{e}")])
       }
@@ -57,7 +46,7 @@ pub fn run(office: settings.Peer) {
   }
 }
 
-fn deliver(office: settings.Peer, edit time_per_event: Duration) {
+fn deliver(office: settings.Peer, edit patience: Patience) {
   var link = Link { connections: Conns<Int>.new(limits) }
   if not link.connections.add(office_key, net.connect(office.host, office.port)) {
     panic("a new link has room for its one connection")
@@ -73,19 +62,8 @@ fn deliver(office: settings.Peer, edit time_per_event: Duration) {
       () => tasks.cancel_on_wake(state_machine.on_change(), () => link.connections.wait()),
     )
     link.read_replies()
-    if link.wait is none {
-      time_per_event = min_time_per_event
-    } else if link.is_overdue(time_per_event) {
-      time_per_event = min(time_per_event * 2, max_time_per_event)
-      fail LinkError.no_acknowledgment
-    }
+    if patience.runs_out(link.wait, link.outbox.queued_through) { fail LinkError.no_acknowledgment }
   }
-}
-
-fn Link.is_overdue(self, time_per_event: Duration) -> Bool {
-  wait = @wait else return false
-  Clock.monotonic() - wait.since
-    >= max(ack_timeout, time_per_event * (@outbox.queued_through - wait.after))
 }
 
 // Queues all that's due, or as much as the buffer takes.
@@ -149,4 +127,33 @@ fn Link.acknowledge(edit self, number: Int) {
   if not engine.acknowledge(number) { return }  // A repeat earns the office no more time.
   is_caught_up = number == @outbox.queued_through
   @wait = if is_caught_up { none } else { Wait { after: number, since: Clock.monotonic() } }
+}
+
+// ## The time allowed for a reply
+
+// A dead connection can look healthy for minutes, so one that owes an answer this long is replaced.
+const ack_timeout = 10s
+
+// An office may not answer until it has read all of a backlog, so it's given this long for each
+// event if that's more. It's doubled whenever it runs out, since the office may just be slow.
+const min_time_per_event = 1ms
+const max_time_per_event = 128ms
+
+// The office has owed an answer for the events after this number, since this time.
+data Wait { after: Int, since: MonotonicTime }
+
+// This outlasts a connection, so that a slow office has longer on its next.
+type Patience { time_per_event: Duration = min_time_per_event }
+
+// Returns whether the office has had its time, and sets the time that it's allowed from now on.
+fn Patience.runs_out(edit self, wait: Wait?, queued_through: Size) -> Bool {
+  owed = wait else {
+    @time_per_event = min_time_per_event
+    return false
+  }
+
+  allowed = max(ack_timeout, @time_per_event * (queued_through - owed.after))
+  if Clock.monotonic() - owed.since < allowed { return false }
+  @time_per_event = min(@time_per_event * 2, max_time_per_event)
+  true
 }
