@@ -11,38 +11,58 @@ import ./site { Site }
 import ./throttle { Throttle }
 import ./zones { Conditions }
 
+type Call = state_machine.Call<Command, Query>
+
 // Runs until it's canceled.
 pub fn run(site: Site) {
-  claim before review_zones(_, _, _, _) { move_shifts(site: site) returned true }
+  // A review would take a shift that hasn't been moved to its new hours for another shift.
+  claim before make_round(_, _, _, _) { move_shifts(site: site) returned _ }
 
   var errors = Throttle.new(), started_at: Second = readings.now()
-  loop {
-    // The hours may have changed since the last run. A review would take a shift that hasn't been
-    // moved to its new ones for another shift.
-    if move_shifts(site, edit errors)
-        and check_watches(site, edit errors)
-        and removed_zones(site, edit errors) is some(removed) {
-      while tasks.sleep(1s) is :woke { review_zones(site, removed, edit started_at, edit errors) }
-      return
-    }
+  removed = adopt_with_retries(site, edit errors) else return
+  while tasks.sleep(1s) is :woke { make_round(site, removed, edit started_at, edit errors) }
+}
 
-    if tasks.sleep(1s) is not :woke { return }
+// ## At the start
+
+// Returns none if it's canceled first.
+fn adopt_with_retries(site: Site, edit errors: Throttle) -> List<Name>? {
+  loop {
+    { return adopt(site) } catch e { log_failure(e, edit errors) }
+    if tasks.sleep(1s) is not :woke { return none }
   }
 }
 
-fn review_zones(site: Site, removed: [Name], edit started_at: Second, edit errors: Throttle) {
-  now = readings.now()
-  conditions = site.conditions_without_monitors(now)
-  var calls: List<state_machine.Call<Command, Query>> =
-    site.zones.map((zone, _) => :execute(:review(zone, conditions)))
+// Brings the saved state into line with the site file, which may have changed since the last run.
+// Returns the zones that have left it. It's safe to repeat.
+fn adopt(site: Site) -> List<Name> {
+  move_shifts(site)
 
-  // Nobody works in a zone that has left the site file, but its last shift still needs summing up.
-  for zone in removed {
-    calls.push(:execute(:review(zone, Conditions(now, shift: none, site.rules, monitors: []))))
+  // Only a new site file can leave a zone with no monitor in service, so once is enough.
+  for zone, monitors in site.zones { engine.check_unwatched(zone, readings.now(), monitors) }
+
+  engine.zones().filter(zone => not site.zones.has(zone))
+}
+
+fn move_shifts(site: Site) {
+  claim if succeeds { engine.move_shifts returned _ }
+  claim before engine.move_shifts(moves) {
+    last engine.movable_shifts returned saved and identical(moves, site.schedule.moves(saved))
   }
+
+  engine.move_shifts(site.schedule.moves(engine.movable_shifts()))
+}
+
+// ## Every second
+
+fn make_round(site: Site, removed: [Name], edit started_at: Second, edit errors: Throttle) {
+  now = readings.now()
 
   // A start with the clock ahead mustn't hide every outage until that time comes.
   started_at = min(started_at, now)
+
+  conditions = site.conditions_without_monitors(now)
+  var calls = reviews(site, removed, conditions)
   for (zone, in_zone) in take site.conditions_by_zone(now) {
     for monitor in in_zone.monitors {
       calls.push(:execute(:check_monitor(zone, monitor, conditions, started_at)))
@@ -56,42 +76,14 @@ fn review_zones(site: Site, removed: [Name], edit started_at: Second, edit error
   }
 }
 
-// Returns false if it has to be tried again.
-fn move_shifts(site: Site, edit errors: Throttle) -> Bool {
-  claim if result { engine.move_shifts returned _ }
-  claim before engine.move_shifts(moves) {
-    last engine.movable_shifts returned saved and identical(moves, site.schedule.moves(saved))
-  }
+fn reviews(site: Site, removed: [Name], conditions: Conditions) -> List<Call> {
+  var calls: List<Call> = site.zones.map((zone, _) => :execute(:review(zone, conditions)))
 
-  engine.move_shifts(site.schedule.moves(engine.movable_shifts())) catch e {
-    log_failure(e, edit errors)
-    return false
-  }
+  // Nobody works in a zone that has left the site file, but its last shift still needs summing up.
+  off_shift = Conditions(conditions.now, shift: none, site.rules, monitors: [])
+  for zone in removed { calls.push(:execute(:review(zone, off_shift))) }
 
-  true
-}
-
-// Only a new site file can leave a zone with no monitor in service, so once is enough. Returns
-// false if it has to be tried again.
-fn check_watches(site: Site, edit errors: Throttle) -> Bool {
-  for zone, monitors in site.zones {
-    engine.check_unwatched(zone, readings.now(), monitors) catch e {
-      log_failure(e, edit errors)
-      return false
-    }
-  }
-
-  true
-}
-
-// Returns none if it has to be tried again.
-fn removed_zones(site: Site, edit errors: Throttle) -> List<Name>? {
-  saved = engine.zones() catch e {
-    log_failure(e, edit errors)
-    return none
-  }
-
-  saved.filter(zone => not site.zones.has(zone))
+  calls
 }
 
 fn log_failure(failure: error.Error, edit errors: Throttle) {
