@@ -70,6 +70,31 @@ pub fn Moves.follow_notice(self, notice: Lineage, summed_up: [Shift]) -> Lineage
   @follow(if summed_up.has(notice.hours) { Lineage { hours: notice.hours } } else { notice })
 }
 
+// Whether `waiting` has just the shifts that were `open`, under their new hours, and the `parted`.
+pub spec fn Moves.carries_over(
+  self,
+  open: [Lineage],
+  waiting: [Lineage],
+  summed_up: [Shift],
+  parted: [Shift],
+) -> Bool {
+  // No shift's record is lost.
+  is_each_kept = every was in open {
+    waiting.has(@follow(was)) or summed_up.has(@follow(was).hours)
+  }
+
+  is_each_parted = every hours in parted { waiting.any(each => each.hours == hours) }
+
+  // None is left waiting under its old hours as well, or for a second summary under its new ones.
+  is_none_added = every shift in waiting {
+    parted.has(shift.hours) or any was in open {
+      @follow(was) == shift and (was == shift or not summed_up.has(shift.hours))
+    }
+  }
+
+  is_each_kept and is_each_parted and is_none_added
+}
+
 // Returns the shifts that wait to be summed up under the new file. Those are the `open` ones, and
 // any that are parted from them.
 pub fn Moves.follow_open(
@@ -78,6 +103,8 @@ pub fn Moves.follow_open(
   summed_up: [Shift],
   last_heard: Second,
 ) -> List<Lineage> {
+  claim @carries_over(open, result, summed_up, @parted(open, summed_up, last_heard))
+
   var waiting = List<Lineage>()
   for was in open {
     moved = @follow(was)

@@ -23,27 +23,12 @@ pub fn Zone.needs_move(self, moves: Moves) -> Bool {
 
 // Whether this is the zone `before`, with its shifts under their new hours.
 pub spec fn Zone.has_moved(self, before: Zone, moves: Moves) -> Bool {
-  // No shift's record is lost.
-  is_each_kept = every was in before.open_shifts {
-    @open_shifts.has(moves.follow(was)) or @finished_shifts.has(moves.follow(was).hours)
-  }
-
   summed_up = before.finished_shifts.keys()
   parted = moves.parted(before.open_shifts, summed_up, before.last_heard())
-  is_each_parted = every hours in parted { @is_open(hours) }
-
-  // None is left waiting under its old hours as well, or for a second summary under its new ones.
-  is_none_added = every open in @open_shifts {
-    parted.has(open.hours) or any was in before.open_shifts {
-      moves.follow(was) == open and (was == open or not @finished_shifts.has(open.hours))
-    }
-  }
 
   // A notice goes with its shift, and to no other. Nobody is sent back in, and the readings and the
   // history stay as they are.
-  is_each_kept
-    and is_each_parted
-    and is_none_added
+  moves.carries_over(before.open_shifts, @open_shifts, summed_up, parted)
     and @notices == before.notices.map(notice => moves.follow_notice(notice, summed_up))
     and identical(self, Zone { ..before, open_shifts: @open_shifts, notices: @notices })
 }
