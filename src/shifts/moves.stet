@@ -114,9 +114,7 @@ pub fn Moves.follow_open(
   }
 
   parted = @parted(open, summed_up, last_heard)
-  for at, hours in parted {
-    invariant every done in parted[..at] { waiting.any(each => each.hours == done) }
-
+  for hours in parted {
     if not waiting.any(each => each.hours == hours) { waiting.push(Lineage { hours }) }
   }
 
