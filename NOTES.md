@@ -17,10 +17,10 @@
    but not the end of a stop.
 7. A restart loses no history, and every notice reaches an office that acknowledges what it has read,
    however long the backlog. No event is skipped that the office was never sent.
-8. Changing a shift's hours before it's summed up never records it twice, and never loses the record
-   of one that has begun. An edit that's undone before then leaves the shift its one `SHIFT` line.
-   The exception is a shift that the edit removed, or gave other hours, before it began. That can
-   have no line if the edit is undone only after its end.
+8. Changing a shift's hours before it's summed up never records it twice, and never loses its record.
+   An edit that's undone before then leaves the shift its one `SHIFT` line. The exception is a shift
+   that the edit removed, or gave other hours, before it began. That can have no line if the edit is
+   undone only after its end.
 9. Taking a monitor out of service or putting it back changes no earlier second's level, and resumes
    no zone.
 10. Each outage gets exactly one `SILENT`, and a live monitor never gets one.
@@ -53,12 +53,14 @@
   summed up, unless the zone was resumed meanwhile.
 - Two shifts that are still merged when they're summed up have one `SHIFT` line. A notice in merged
   hours is for each of them, and stays with each if they're parted.
-- If a shift is split, a piece that it doesn't become is a new shift. But when a shift goes back to
-  hours that end sooner, one that begins in the time that it gives up is summed up even if it's
-  already over, so long as the zone has had a reading since its start.
+- If a shift is split, a piece that it doesn't become is a new shift.
+- When a shift goes back to hours that end sooner, a shift that begins in the time that it gives up
+  is summed up even if it's already over, so long as the zone has had a reading since its start.
 - A shift that's summed up can't go back to the hours that it had before that. But if an edit moves
   its notice, undoing the edit brings that back, so the next shift still gets its own.
 - A shift that's given the very hours of a `SHIFT` line leaves that line as it is, and adds none.
+- In data from a build whose crossings ended at a dip, a notice counts for the shifts whose hours
+  have its time. So if the hours had been moved off it, the stopped zone can get one more.
 
 ### A clock that goes back
 - While it's before a second in which a zone was found over the limit, the refusal that `RESUME`
@@ -74,7 +76,6 @@
   `SUPERVISORS`, a stopped zone waits for `until`.
 - `PAUSE` with nothing after it gets `ERR bad_request`, as `RESUME` does. Minutes can have leading
   zeros.
-- A letter that shows nothing, such as U+3164, doesn't count as a reason's letter. A reason that's
-  already saved needs none.
+- A letter that shows nothing, such as U+3164, doesn't count as a reason's letter.
 - An `ACK` for an event that doesn't exist acknowledges nothing. It ends the connection, unless that
   has carried a backlog of over a megabyte.
